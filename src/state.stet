@@ -1,0 +1,24 @@
+// The stored data, and the rules that every change to it has to follow.
+import server/saved_state { Tx }
+import server/store
+import ./tree { Nodes }
+
+pub const staff_role = 1
+pub const admin_role = 2
+
+pub type State { pub nodes: Nodes = store.Table() }
+pub State is store.Tables
+
+pub const database = saved_state.Database<State>.new()
+
+pub State is saved_state.Stored {
+  keeps_members = true
+
+  fn rules(before: State, after: State, edit tx: Tx) {
+    // A new table won't compile until it's listed here.
+    State { nodes } = after
+
+    only_staff = nodes.all_changes(before.nodes, (_, _, _) => tx.role >= staff_role)
+    tx.guard_rule("only staff change the hosting tree", only_staff)
+  }
+}
