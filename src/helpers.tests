@@ -1,5 +1,6 @@
 // Steps that the scenes share.
-import server/scenarios { TestClient, anonymous, as_user }
+import json
+import server/scenarios { Reply, TestClient, anonymous, as_user }
 
 pub const server_settings: List<Text> = ["ADMIN_NAME=admin", "ADMIN_PASSWORD=admin password"]
 
@@ -13,3 +14,13 @@ fn enter(path: Str, name: Str) -> Person {
 
 pub fn sign_up(name: Str) -> Person { enter("/join", name) }
 pub fn log_in(name: Str) -> Person { enter("/login", name) }
+
+pub fn set_staff(by: Person, member: Person, is_staff: Bool) -> Reply {
+  by.client.put("/members/{member.id}/role", json.object().put("is_staff", is_staff).finish())
+}
+
+pub fn hire(name: Str) -> Person {
+  person = sign_up(name)
+  expect set_staff(log_in("admin"), person, true).status() == 204
+  person
+}

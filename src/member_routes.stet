@@ -1,16 +1,22 @@
-// Signing up and logging in. A new member can do nothing until they're given a part to play.
-import server/http { Anyone, NoLimit, Request, Response, SignedIn }
+// Signing up, logging in and appointing staff. A new member can do nothing until they're given a
+// part to play. Nobody is ever removed, since cases name those who acted in them.
+import error
+import json { Json }
+import server/account
+import server/http { Anyone, NoLimit, Request, Response, SignedIn, Staff }
 import server/members
 import server/verbs { Verbs }
-import ./state { database }
+import ./state { admin_role, database, staff_role }
 
 pub fn add_routes(edit router: http.Router<Text>) {
   router.write("POST /logout", log_out)
+  router.write("PUT /members/:id/role", set_role)
 
   // These hash a password, so they get a longer time limit.
   router.with(members.slow, group => {
     group.write("POST /join", join)
     group.write("POST /login", log_in)
+    group.write("POST /password", change_password)
   })
 }
 
@@ -25,4 +31,29 @@ fn log_in(_: Anyone<NoLimit>, request: Request) -> Response {
 
 fn log_out(caller: SignedIn<Text>, request: Request) -> Response {
   members.log_out(request, caller, database)
+}
+
+data PasswordChange is Json { password: account.Password, new_password: account.Password }
+
+fn change_password(caller: SignedIn<Text>, request: Request, change: PasswordChange) -> Response {
+  members.new_password(
+    request,
+    caller,
+    change.password,
+    change.new_password,
+    database,
+    (_, member) => member.to_response(),
+  )
+}
+
+data Appointment is Json { is_staff: Bool }
+
+// Only an admin appoints staff, or any approver could make up a second one.
+fn set_role(caller: Staff<Text>, request: Request, id: Str, appointment: Appointment) -> Response {
+  if caller.role < admin_role { fail error.forbidden("only an admin appoints staff") }
+  role = if appointment.is_staff { staff_role } else { 0 }
+  database.write(request, caller, (_, tx) => {
+    members.set_role(edit tx, id, role, members.as_staff(caller), database)
+    http.empty(204)
+  })
 }
