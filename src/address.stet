@@ -1,0 +1,51 @@
+// Domains and page addresses, each with one spelling, so that reports about the same page meet.
+import url
+
+// A site's name, in lowercase ASCII and without "www.".
+pub type Domain = Text where is_domain(it)
+
+fn is_domain(name: Str) -> Bool {
+  name.size <= 253 and name.contains(".") and name.split('.').all(label => is_label(label))
+}
+
+fn is_label(label: Str) -> Bool {
+  1 <= label.size <= 63 and label.bytes.all(c => c is 'a'..='z' | '0'..='9' | '-' | '_')
+}
+
+pub fn parse_domain(text: Str) -> Domain? {
+  lowered = text.trim_suffix(".").lower_ascii()
+  var name = lowered[..]
+  while name.strip_prefix("www.") is some(rest) and rest.contains(".") { name = rest }
+  Domain.of(name)
+}
+
+// A page on a site. The home page's path is empty.
+pub data Address { domain: Domain, path: List<Text> }
+
+// What RFC 3986 allows in a path's segment without an escape.
+const unescaped =
+  ascii_set_where(c => { c.is_letter() or c.is_digit() or "-._~!$&'()*+,;=:@".has(c) })
+
+// Reads an http or https URL. A block can't tell schemes, ports or queries apart, so those are
+// dropped.
+pub fn parse(text: Str) -> Address? {
+  repaired = try url.repair(text)
+  parts = try url.parse(repaired)
+  scheme = try parts.normalized_scheme()
+  if scheme != "http" and scheme != "https" { return none }
+
+  domain = try parse_domain(try parts.normalized_host())
+  var path = List<Text>()
+  for segment in url.remove_dot_segments(parts.path).split('/') {
+    if segment.is_empty() { continue }
+    decoded = try segment.bytes.percent_decode()
+    path.push(decoded.percent_encode(keep: unescaped))
+  }
+
+  Address { domain, path }
+}
+
+pub fn path_text(path: [Text]) -> Text { "/{path.join("/")}" }
+
+// As in "example.de/shop/login".
+pub fn Address.text(self) -> Text { "{@domain}{path_text(@path)}" }
