@@ -24,3 +24,89 @@ pub fn hire(name: Str) -> Person {
   expect set_staff(log_in("admin"), person, true).status() == 204
   person
 }
+
+// The narrowest block that the company can put on a site.
+pub type Reach = paths | whole_site | nothing
+
+fn created(reply: Reply) -> Text {
+  expect reply.status() == 201
+  reply.text_at("id")
+}
+
+pub fn Person.add_server(self, name: Str) -> Text {
+  created(@client.post("/servers", json.object().put("name", name).finish()))
+}
+
+pub fn Person.post_account(self, parent: Str, holder: Str, can_block: Bool) -> Reply {
+  body = json.object().put("parent", parent).put("name", "account of {holder}")
+  @client.post("/accounts", body.put("holder", holder).put("can_block", can_block).finish())
+}
+
+pub fn Person.add_account(self, parent: Str, holder: Person, can_block: Bool) -> Text {
+  created(@post_account(parent, holder.id, can_block))
+}
+
+pub fn Person.post_site(self, parent: Str, domain: Str, reach: Reach) -> Reply {
+  body = json.object()
+    .put("parent", parent)
+    .put("domain", domain)
+    .put("can_block", reach is not :nothing)
+    .put("can_block_paths", reach is :paths)
+  @client.post("/sites", body.finish())
+}
+
+pub fn Person.add_site(self, parent: Str, domain: Str, reach: Reach) -> Text {
+  created(@post_site(parent, domain, reach))
+}
+
+pub fn refusal(reply: Reply) -> Text { "{reply.status()} {reply.text_at("error")}" }
+
+// Sam and Sue are staff. This is the tree, with a star where a block is available:
+//
+//     server*
+//       rita's account*           Rita is a reseller.
+//         carl's account          Carl is her customer.
+//           shop.example*         Its paths can be blocked too.
+//           blog.example*
+//           wiki.example
+//         bea's account           Bea is another.
+//           bakery.example
+pub data World {
+  sam: Person,
+  sue: Person,
+  rita: Person,
+  carl: Person,
+  bea: Person,
+  server: Text,
+  ritas_account: Text,
+  carls_account: Text,
+  beas_account: Text,
+  shop: Text,
+  blog: Text,
+  wiki: Text,
+  bakery: Text,
+}
+
+pub fn new_world() -> World {
+  (sam, sue) = (hire("sam"), hire("sue"))
+  (rita, carl, bea) = (sign_up("rita"), sign_up("carl"), sign_up("bea"))
+  server = sam.add_server("web-1")
+  ritas_account = sam.add_account(server, rita, true)
+  carls_account = sam.add_account(ritas_account, carl, false)
+  beas_account = sam.add_account(ritas_account, bea, false)
+  World {
+    sam,
+    sue,
+    rita,
+    carl,
+    bea,
+    server,
+    ritas_account,
+    carls_account,
+    beas_account,
+    shop: sam.add_site(carls_account, "shop.example", :paths),
+    blog: sam.add_site(carls_account, "blog.example", :whole_site),
+    wiki: sam.add_site(carls_account, "wiki.example", :nothing),
+    bakery: sam.add_site(beas_account, "bakery.example", :nothing),
+  }
+}
