@@ -2,6 +2,8 @@
 // test of the caller is here.
 import error
 import server/http { SignedIn }
+import ./cases { Case }
+import ./reports { Report }
 import ./state { State, staff_role }
 import ./tree { Node }
 
@@ -20,4 +22,20 @@ pub fn node(state: State, viewer: Viewer, id: Str) -> Node {
   }
 
   found
+}
+
+// A party sees a case once their turn has come.
+pub fn case(state: State, viewer: Viewer, id: Str) -> Case {
+  claim if succeeds { viewer.is_staff or result.reached().has(viewer.id) }
+
+  found = error.found(state.cases.get(id))
+  if not (viewer.is_staff or found.reached().has(viewer.id)) { fail error.not_found() }
+  found
+}
+
+// Whoever is complained about could take it out on the reporter.
+pub fn reporter(viewer: Viewer, report: Report) -> Text? {
+  claim if result is not none { viewer.is_staff }
+
+  if viewer.is_staff { report.reporter } else { none }
 }

@@ -110,3 +110,20 @@ pub fn new_world() -> World {
     bakery: sam.add_site(beas_account, "bakery.example", :nothing),
   }
 }
+
+pub fn report(address: Str, category: Str = "phishing") -> Reply {
+  body = json.object()
+    .put("url", "https://{address}")
+    .put("category", category)
+    .put("description", "It asks for bank logins.")
+    .put("reporter", "cert@bank.example")
+  anonymous().post("/reports", body.finish())
+}
+
+// Reports these addresses, and returns the path of the newest case.
+pub fn World.complain(self, addresses: [Str], category: Str = "phishing") -> Text {
+  for address in addresses { expect report(address, category).status() == 201 }
+  listed = @sam.client.get("/cases")
+  id = listed.text_at("items.{listed.int_at("items.size") - 1}.id")
+  "/cases/{id}"
+}

@@ -8,13 +8,17 @@ import server/config
 import server/http
 import server/members
 import server/saved_state
+import ./case_routes
 import ./member_routes
+import ./report_routes { Policy }
 import ./state { admin_role, database, staff_role }
 import ./tree_routes
 
 fn add_routes(edit router: http.Router<Text>) {
   member_routes.add_routes(edit router)
   tree_routes.add_routes(edit router)
+  report_routes.add_routes(edit router)
+  case_routes.add_routes(edit router)
   router.health("/healthz", () => true)
 }
 
@@ -22,15 +26,25 @@ fn sign_in(request: http.SignInRequest) -> auth.SignIn<Text> {
   members.identify_caller(request, database.members())
 }
 
+fn read_policy() -> Policy {
+  turn_length = settings.duration("TURN_LENGTH") else 48h
+  if not (1s <= turn_length <= 8_760h) {
+    fail settings.invalid("TURN_LENGTH", "it has to be from a second to a year")
+  }
+
+  Policy { turn_length }
+}
+
 fn main() {
   system.private_file_modes()  // so that this machine's other users can't read what it saves
   host = settings.host("HOST") else "127.0.0.1"
   port = settings.port("PORT") else 8080
+  policy = read_policy()
   http_config = http.Config { max_body: 65_536, staff_role }
 
   // Check the settings first, since opening the data may upgrade it, and that can't be undone.
   http_config.validate(host)
-  with saved_state.Store = database.open() {
+  with saved_state.Store = database.open(), settings.Given = settings.give(policy) {
     members.add_admin_from_env("ADMIN_NAME", "ADMIN_PASSWORD", database, role: admin_role)
     cores.each(config.core_count(port), _ => {
       http.serve(

@@ -1,6 +1,9 @@
 // These tests run the real server on a simulated network, disk and clock.
-import server/scenarios { anonymous }
-import ./helpers { World, hire, log_in, new_world, refusal, server_settings, set_staff, sign_up }
+import json
+import server/scenarios { anonymous, wait }
+import ./helpers {
+  World, hire, log_in, new_world, refusal, report, server_settings, set_staff, sign_up,
+}
 
 fn with_server(scene: fn()) { scenarios.run(main, settings: server_settings, scene) }
 fn with_world(scene: fn(World)) { with_server(() => scene(new_world())) }
@@ -64,5 +67,62 @@ test "a party sees what they hold and what's below it" with scenarios {
     sites = "/nodes/{w.carls_account}/children?limit=2"
     next = w.carl.client.get(sites).text_at("next")
     expect w.carl.client.get("{sites}&from={next}").text_at("items.0.id") == w.wiki
+  })
+}
+
+// ## Reports
+
+test "reports about one account and one kind of abuse share a case" with scenarios {
+  with_world(w => {
+    case = w.complain(["shop.example/a", "www.shop.example/a/?id=1", "blog.example/b"])
+    shown = w.sam.client.get(case)
+    expect shown.int_at("locations.size") == 2
+    expect shown.json_at("chain") == json.encode([w.rita.id, w.carl.id])
+    expect w.sam.client.get("{case}/reports").int_at("items.size") == 3
+
+    expect w.complain(["shop.example/a"], "spam") != case
+    _ = w.complain(["bakery.example/a"])
+    expect w.sam.client.get("/cases").int_at("items.size") == 3
+  })
+}
+
+test "after an hour, a known page joins its case and a new page opens another" with scenarios {
+  with_world(w => {
+    case = w.complain(["shop.example/a"])
+    wait(61m)
+    expect w.complain(["shop.example/a"]) == case
+    expect w.complain(["shop.example/b"]) != case
+  })
+}
+
+test "a full case leaves the next location to a new one" with scenarios {
+  with_world(w => {
+    for i in 0..100 { expect report("shop.example/{i}").status() == 201 }
+    expect w.sam.client.get("/cases").int_at("items.size") == 1
+    expect w.sam.client.get(w.complain(["shop.example/100"])).int_at("locations.size") == 1
+  })
+}
+
+test "a report has to be about a page that's hosted here" with scenarios {
+  with_world(w => {
+    expect refusal(report("elsewhere.example/a")) == "422 not_hosted"
+    expect refusal(report("mail.shop.example/a")) == "422 not_hosted"
+    expect report("/a").text_at("field") == "url"
+    expect w.sam.client.get("/cases").int_at("items.size") == 0
+  })
+}
+
+test "a case goes to the top of its chain first, without the reporter's name" with scenarios {
+  with_world(w => {
+    case = w.complain(["shop.example/a"])
+    expect w.sam.client.get("{case}/reports").contains("cert@bank.example")
+    shown = w.rita.client.get("{case}/reports")
+    expect shown.contains("bank logins") and not shown.contains("cert@bank.example")
+
+    for other in [w.carl, w.bea] {
+      expect other.client.get("/cases").int_at("items.size") == 0
+      expect other.client.get(case).status() == 404
+      expect other.client.get("{case}/reports").status() == 404
+    }
   })
 }

@@ -1,0 +1,51 @@
+// The routes by which parties and staff follow a case.
+import json { Json }
+import server/http { Request, Response, SignedIn }
+import server/verbs { Verbs }
+import ./access
+import ./case_view { CaseView }
+import ./paging { Wanted }
+import ./state { database }
+
+pub fn add_routes(edit router: http.Router<Text>) {
+  router.read("GET /cases", list)
+  router.read("GET /cases/:id", show)
+  router.read("GET /cases/:id/reports", list_reports)
+}
+
+fn list(caller: SignedIn<Text>, request: Request, wanted: Wanted) -> Response {
+  viewer = access.viewer_for(caller)
+  database.read(request, state => {
+    paging.respond(
+      if viewer.is_staff {
+        state.cases.all()
+          .page(wanted.from, wanted.limit, (id, case) => case_view.of(viewer, id, case))
+      } else {
+        rows = state.cases.all_with_key(it => it.reached, viewer.id)
+        rows.page(wanted.from, wanted.limit, (id, case) => case_view.of(viewer, id, case))
+      }
+    )
+  })
+}
+
+fn show(caller: SignedIn<Text>, request: Request, id: Str) -> CaseView {
+  viewer = access.viewer_for(caller)
+  database.read(request, state => case_view.of(viewer, id, access.case(state, viewer, id)))
+}
+
+data ReportView is Json { location: Int, at: Moment, url: Text, description: Text, reporter: Text? }
+
+fn list_reports(caller: SignedIn<Text>, request: Request, id: Str, wanted: Wanted) -> Response {
+  viewer = access.viewer_for(caller)
+  database.read(request, state => {
+    _ = access.case(state, viewer, id)
+    rows = state.reports.all_with_key(it => it.case_id, id)
+    paging.respond(rows.page(wanted.from, wanted.limit, (_, report) => ReportView {
+      location: report.location_id,
+      at: report.at,
+      url: report.url,
+      description: report.description,
+      reporter: access.reporter(viewer, report),
+    }))
+  })
+}

@@ -1,0 +1,61 @@
+// Reports, and how they're grouped into cases.
+import error
+import server/saved_state { Tx }
+import server/store
+import ./address { Address }
+import ./cases { Category, Location }
+import ./place { Place }
+import ./state { State }
+import ./tree { Line }
+
+pub data Report {
+  case_id: Text,
+  location_id: Int,
+  at: Moment,
+  url: Text,  // as it was sent, with its query
+  description: Text,
+  reporter: Text?,
+}
+
+pub data ReportIndexes { case_id: store.Index<Text> }
+
+pub ReportIndexes is store.Indexes<Text, Report> {
+  fn add_keys(edit self, _id: Text, report: Report) { @case_id.add(report.case_id) }
+}
+
+pub type Reports = store.Table<Text, Report, store.InMemory, ReportIndexes>
+
+// Returns the ids of the case and the location that a report belongs to, adding them if need be.
+pub fn group(
+  edit state: State,
+  edit tx: Tx,
+  category: Category,
+  page: Address,
+  turn_length: Duration,
+) -> (Text, Int) {
+  site = tree.find_site(state.nodes, page.domain)
+    else fail error.new(422, "that site isn't hosted here", code: "not_hosted")
+  location = Location { address: page.text(), place: Place { line: site.line, path: page.path } }
+
+  if state.cases.find(it => it.open_address, (category.name, location.address))
+      is some((id, case)) {
+    location_id = case.locations.find_last_where(each => each.address == location.address)
+    return (id, location_id else panic("the index has found it"))
+  }
+
+  account = Line.of(copy site.line[..site.line.size - 1]) else panic("a site is in an account")
+  siblings =
+    state.cases.all_with_key(it => it.first_turn, (category.name, account[account.size - 1]))
+  if siblings.reversed().limit(1).keys() is [id] {
+    var newest = state.cases.get(id) else panic("the index has found it")
+    if newest.gather(location, tx.now) is some(location_id) {
+      state.cases.put(id, newest)
+      return (id, location_id)
+    }
+  }
+
+  id = tx.new_id()
+  chain = tree.chain_of(state.nodes, account)
+  state.cases.insert(id, cases.open(category, account, chain, location, turn_length, tx.now))
+  (id, 0)
+}
