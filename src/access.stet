@@ -3,6 +3,7 @@
 import error
 import server/http { SignedIn }
 import ./cases { Case }
+import ./history { Entry }
 import ./reports { Report }
 import ./state { State, staff_role }
 import ./tree { Node }
@@ -38,4 +39,9 @@ pub fn reporter(viewer: Viewer, report: Report) -> Text? {
   claim if result is not none { viewer.is_staff }
 
   if viewer.is_staff { report.reporter } else { none }
+}
+
+// For an entry of a case that the viewer may see.
+pub fn sees_entry(viewer: Viewer, entry: Entry) -> Bool {
+  viewer.is_staff or entry.party is none or entry.party == some(viewer.id)
 }

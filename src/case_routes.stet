@@ -4,6 +4,7 @@ import server/http { Request, Response, SignedIn }
 import server/verbs { Verbs }
 import ./access
 import ./case_view { CaseView }
+import ./history { Entry, Event }
 import ./paging { Wanted }
 import ./state { database }
 
@@ -11,6 +12,7 @@ pub fn add_routes(edit router: http.Router<Text>) {
   router.read("GET /cases", list)
   router.read("GET /cases/:id", show)
   router.read("GET /cases/:id/reports", list_reports)
+  router.read("GET /cases/:id/history", list_history)
 }
 
 fn list(caller: SignedIn<Text>, request: Request, wanted: Wanted) -> Response {
@@ -46,6 +48,21 @@ fn list_reports(caller: SignedIn<Text>, request: Request, id: Str, wanted: Wante
       url: report.url,
       description: report.description,
       reporter: access.reporter(viewer, report),
+    }))
+  })
+}
+
+data EntryView is Json { at: Moment, event: Event, by: Text?, party: Text? }
+
+fn list_history(caller: SignedIn<Text>, request: Request, id: Str, wanted: Wanted) -> Response {
+  viewer = access.viewer_for(caller)
+  database.read(request, state => {
+    _ = access.case(state, viewer, id)
+    paging.respond(state.history.all().under(id).page(wanted.from, wanted.limit, (_, recorded) => {
+      if not access.sees_entry(viewer, recorded.entry) { return none }
+      Entry { event, party } = recorded.entry
+      by = if viewer.is_staff { recorded.by } else { none }
+      EntryView { at: recorded.at, event, by, party }
     }))
   })
 }

@@ -1,7 +1,7 @@
 // What a case looks like to someone who may see it.
 import json { Json }
 import ./access { Viewer }
-import ./cases { Case, Category }
+import ./cases { Case, Category, Status }
 
 pub data LocationView { id: Int, address: Text }
 
@@ -9,15 +9,17 @@ pub data CaseView {
   id: Text,
   category: Category,
   opened: Moment,
+  status: Status,
   deadline: Moment?,
-  chain: List<Text>?,  // for staff alone
+  is_your_turn: Bool,
+  chain: List<Text>?,  // This and `turn_of` are for staff alone.
+  turn_of: Text?,
   locations: List<LocationView>,
 }
 
 pub CaseView is Json
 
 pub fn of(viewer: Viewer, id: Str, case: Case) -> CaseView {
-  :escalating(turn) = case.stage
   var locations = List<LocationView>()
   for location_id, location in case.locations {
     locations.push(LocationView { id: location_id, address: location.address })
@@ -27,8 +29,11 @@ pub fn of(viewer: Viewer, id: Str, case: Case) -> CaseView {
     id,
     category: case.category,
     opened: case.opened,
-    deadline: turn.deadline,
+    status: cases.status_of(case.stage),
+    deadline: if case.stage is :escalating(turn) { turn.deadline } else { none },
+    is_your_turn: case.party_on_turn() == some(viewer.id),
     chain: if viewer.is_staff { case.chain } else { none },
+    turn_of: if viewer.is_staff { case.party_on_turn() } else { none },
     locations,
   }
 }

@@ -127,3 +127,18 @@ pub fn World.complain(self, addresses: [Str], category: Str = "phishing") -> Tex
   id = listed.text_at("items.{listed.int_at("items.size") - 1}.id")
   "/cases/{id}"
 }
+
+pub fn World.status(self, case: Str) -> Text { @sam.client.get(case).text_at("status") }
+
+pub fn Person.is_on_turn(self, case: Str) -> Bool {
+  shown = @client.get(case)
+  shown.status() == 200 and shown.json_at("is_your_turn") == "true"
+}
+
+pub fn Person.pass(self, case: Str) -> Reply { @client.post("{case}/pass", "") }
+
+// The events in a case's history that this person can see.
+pub fn Person.events(self, case: Str) -> List<Text> {
+  listed = @client.get("{case}/history")
+  List.filled_by(listed.int_at("items.size"), i => listed.text_at("items.{i}.event"))
+}

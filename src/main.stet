@@ -13,12 +13,14 @@ import ./member_routes
 import ./report_routes { Policy }
 import ./state { admin_role, database, staff_role }
 import ./tree_routes
+import ./turn_routes
 
 fn add_routes(edit router: http.Router<Text>) {
   member_routes.add_routes(edit router)
   tree_routes.add_routes(edit router)
   report_routes.add_routes(edit router)
   case_routes.add_routes(edit router)
+  turn_routes.add_routes(edit router)
   router.health("/healthz", () => true)
 }
 

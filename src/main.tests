@@ -1,6 +1,6 @@
 // These tests run the real server on a simulated network, disk and clock.
 import json
-import server/scenarios { anonymous, wait }
+import server/scenarios { anonymous, kill, start, wait }
 import ./helpers {
   World, hire, log_in, new_world, refusal, report, server_settings, set_staff, sign_up,
 }
@@ -124,5 +124,59 @@ test "a case goes to the top of its chain first, without the reporter's name" wi
       expect other.client.get(case).status() == 404
       expect other.client.get("{case}/reports").status() == 404
     }
+  })
+}
+
+// ## Turns
+
+test "each party has a full turn, from the top down" with scenarios {
+  with_world(w => {
+    case = w.complain(["shop.example/a"])
+    wait(48h + 59m)
+    expect w.rita.is_on_turn(case) and w.carl.client.get(case).status() == 404
+    wait(2m)
+    expect w.carl.is_on_turn(case) and not w.rita.is_on_turn(case)
+    wait(47h + 58m)
+    expect w.status(case) == "escalating"
+    wait(2m)
+    expect w.status(case) == "proposed"
+    expect w.sam.events(case) == ["turn_ran_out", "turn_ran_out"]
+    expect w.carl.events(case) == ["turn_ran_out"]
+  })
+}
+
+test "a party may pass on their own turn, unless they're the last" with scenarios {
+  with_world(w => {
+    case = w.complain(["shop.example/a"])
+    expect refusal(w.sam.pass(case)) == "409 not_your_turn"
+    expect w.carl.pass(case).status() == 404
+    expect w.rita.pass(case).status() == 200
+    expect refusal(w.rita.pass(case)) == "409 not_your_turn"
+    expect refusal(w.carl.pass(case)) == "409 end_of_chain"
+
+    // Rita has had no turn for a page that's reported now.
+    expect w.complain(["shop.example/b"]) != case
+  })
+}
+
+test "a party who holds several levels has one turn" with scenarios {
+  with_world(w => {
+    body = json.object().put("name", "dedicated").put("holder", w.rita.id).finish()
+    server = w.sam.client.post("/servers", body).text_at("id")
+    account = w.sam.add_account(w.sam.add_account(server, w.bea, true), w.rita, true)
+    _ = w.sam.add_site(account, "own.example", :paths)
+    case = w.complain(["own.example"])
+    expect w.sam.client.get(case).json_at("chain") == json.encode([w.rita.id, w.bea.id])
+  })
+}
+
+test "an outage doesn't use up the next party's turn" with scenarios {
+  with_world(w => {
+    case = w.complain(["shop.example/a"])
+    kill()
+    wait(200h)
+    start([])
+    wait(47h)
+    expect w.carl.is_on_turn(case)
   })
 }

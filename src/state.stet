@@ -2,6 +2,7 @@
 import server/saved_state { Tx }
 import server/store
 import ./cases { Cases }
+import ./history { History }
 import ./reports { Reports }
 import ./tree { Nodes }
 
@@ -12,6 +13,7 @@ pub type State {
   pub nodes: Nodes = store.Table(),
   pub cases: Cases = store.Table(),
   pub reports: Reports = store.Table(),
+  pub history: History = store.Table(),
 }
 
 pub State is store.Tables
@@ -23,9 +25,12 @@ pub State is saved_state.Stored {
 
   fn rules(before: State, after: State, edit tx: Tx) {
     // A new table won't compile until it's listed here.
-    State { nodes, cases: _, reports: _ } = after
+    State { nodes, cases: _, reports: _, history } = after
 
     only_staff = nodes.all_changes(before.nodes, (_, _, _) => tx.role >= staff_role)
     tx.guard_rule("only staff change the hosting tree", only_staff)
+
+    history_is_fixed = history.all_old_rows(before.history, _ => false)
+    tx.guard_rule("a case's history is never rewritten", history_is_fixed)
   }
 }
