@@ -1,7 +1,7 @@
 // Who may see what. A route that's for staff alone says so by its first parameter, and every other
 // test of the caller is here.
 import error
-import server/http { SignedIn }
+import server/http { SignedIn, Staff }
 import ./cases { Case }
 import ./history { Entry }
 import ./reports { Report }
@@ -13,6 +13,8 @@ pub check Viewer { pub id: Text, pub is_staff: Bool }
 pub fn viewer_for(caller: SignedIn<Text>) -> Viewer {
   Viewer { id: caller.id, is_staff: caller.role >= staff_role }
 }
+
+pub fn staff_viewer(caller: Staff<Text>) -> Viewer { Viewer { id: caller.id, is_staff: true } }
 
 // A party sees what they hold and all that's below it. Any other node gets 404, as if it didn't
 // exist.

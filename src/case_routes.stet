@@ -52,7 +52,14 @@ fn list_reports(caller: SignedIn<Text>, request: Request, id: Str, wanted: Wante
   })
 }
 
-data EntryView is Json { at: Moment, event: Event, by: Text?, party: Text? }
+data EntryView is Json {
+  at: Moment,
+  event: Event,
+  by: Text?,
+  party: Text?,
+  locations: List<Int>,
+  text: Text?,
+}
 
 fn list_history(caller: SignedIn<Text>, request: Request, id: Str, wanted: Wanted) -> Response {
   viewer = access.viewer_for(caller)
@@ -60,9 +67,9 @@ fn list_history(caller: SignedIn<Text>, request: Request, id: Str, wanted: Wante
     _ = access.case(state, viewer, id)
     paging.respond(state.history.all().under(id).page(wanted.from, wanted.limit, (_, recorded) => {
       if not access.sees_entry(viewer, recorded.entry) { return none }
-      Entry { event, party } = recorded.entry
+      Entry { event, party, locations, text } = recorded.entry
       by = if viewer.is_staff { recorded.by } else { none }
-      EntryView { at: recorded.at, event, by, party }
+      EntryView { at: recorded.at, event, by, party, locations, text }
     }))
   })
 }

@@ -2,8 +2,9 @@
 import json { Json }
 import ./access { Viewer }
 import ./cases { Case, Category, Status }
+import ./finding { Finding }
 
-pub data LocationView { id: Int, address: Text }
+pub data LocationView { id: Int, address: Text, finding: Finding }
 
 pub data CaseView {
   id: Text,
@@ -22,14 +23,18 @@ pub CaseView is Json
 pub fn of(viewer: Viewer, id: Str, case: Case) -> CaseView {
   var locations = List<LocationView>()
   for location_id, location in case.locations {
-    locations.push(LocationView { id: location_id, address: location.address })
+    locations.push(LocationView {
+      id: location_id,
+      address: location.address,
+      finding: location.finding,
+    })
   }
 
   CaseView {
     id,
     category: case.category,
     opened: case.opened,
-    status: cases.status_of(case.stage),
+    status: case.status(),
     deadline: if case.stage is :escalating(turn) { turn.deadline } else { none },
     is_your_turn: case.party_on_turn() == some(viewer.id),
     chain: if viewer.is_staff { case.chain } else { none },

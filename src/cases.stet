@@ -1,6 +1,7 @@
 // A case is one kind of abuse in one account. Only this module can change one.
 import error
 import server/store
+import ./finding { Answer, Finding, Ruling }
 import ./place { Place }
 import ./tree { Line }
 
@@ -10,20 +11,15 @@ pub const max_locations = 100
 
 pub type Category = phishing | malware | spam | copyright | defamation | illegal_content | other
 
-pub data Location { address: Text, place: Place }
+pub data Location { address: Text, place: Place, finding: Finding = :reported }
 
 pub data Turn { began: Moment, deadline: Moment }
 
 pub data PastTurn { began: Moment, ended: Moment, was_passed_on: Bool }
 
-pub type Stage = escalating(Turn) | proposed
+pub type Stage = escalating(Turn) | proposed | closed
 
-pub type Status = escalating | proposed
-
-pub table status_of(stage: Stage) -> Status {
-  :escalating(_) => :escalating
-  :proposed      => :proposed
-}
+pub type Status = escalating | awaiting_ruling | proposed | closed
 
 pub type Case {
   pub readonly category: Category,
@@ -36,18 +32,31 @@ pub type Case {
   pub readonly locations: List<Location>,  // A location's id is its position here.
 }
   // Each party has a turn before anything is proposed.
-  claim if @stage is :escalating(_) {
-    @past_turns.size < @chain.size
-  } else {
-    @past_turns.size == @chain.size
+  claim match @stage {
+    :escalating(_) => @past_turns.size < @chain.size
+    :proposed => @past_turns.size == @chain.size
+    :closed => true
   }
   // A turn is only cut short by its own party.
   claim if @stage is :escalating(turn) { turn.began + @turn_length <= turn.deadline }
   claim every turn in @past_turns {
     turn.was_passed_on or turn.began + @turn_length <= turn.ended
   }
+  // No answer is left unheard.
+  claim @stage is :escalating(_) | :closed
+    or every location in @locations { location.finding is :upheld | :dismissed | :fixed }
 
 pub Case is store.Row
+
+pub fn Case.status(self) -> Status {
+  match @stage {
+    :escalating(_) => if @awaits_ruling() { :awaiting_ruling } else { :escalating }
+    :proposed => :proposed
+    :closed => :closed
+  }
+}
+
+fn Case.awaits_ruling(self) -> Bool { @locations.any(location => location.finding.awaits_ruling) }
 
 pub fn open(
   category: Category,
@@ -95,13 +104,19 @@ fn Case.turn_of(self, party: Str, now: Moment) -> Turn {
 fn Case.end_turn(edit self, ended: PastTurn) {
   proved require @stage is :escalating(_)
   proved require ended.was_passed_on or ended.began + @turn_length <= ended.ended
+  proved require not @awaits_ruling()
 
   @past_turns.push(ended)
-  @stage = if @past_turns.size < @chain.size {
-    :escalating(Turn { began: ended.ended, deadline: ended.ended + @turn_length })
-  } else {
-    :proposed
+  if @past_turns.size < @chain.size {
+    @stage = :escalating(Turn { began: ended.ended, deadline: ended.ended + @turn_length })
+    return
   }
+
+  for edit location in @locations {
+    if location.finding is :reported { location.finding = :upheld }
+  }
+
+  @stage = :proposed
 }
 
 pub fn Case.pass_on(edit self, party: Str, now: Moment) {
@@ -114,21 +129,64 @@ pub fn Case.pass_on(edit self, party: Str, now: Moment) {
     fail error.conflict("there's nobody below you", code: "end_of_chain")
   }
 
+  if @awaits_ruling() {
+    fail error.conflict("your answer awaits a ruling", code: "awaiting_ruling")
+  }
+
   @end_turn(PastTurn { began: turn.began, ended: now, was_passed_on: true })
 }
 
-// When the turn will run out.
+// When the turn will run out. It doesn't while staff owe a ruling. But no answer is taken after the
+// deadline, so a party can hold a case up only until staff have ruled once more.
 pub fn Case.due(self) -> Moment? {
-  if @stage is :escalating(turn) { turn.deadline } else { none }
+  if @stage is :escalating(turn) and not @awaits_ruling() { turn.deadline } else { none }
 }
 
 // Ends the turn if it's due, and returns whether it was.
 pub fn Case.run_out(edit self, now: Moment) -> Bool {
   :escalating(turn) = @stage else return false
-  if now < turn.deadline { return false }
+  if now < turn.deadline or @awaits_ruling() { return false }
 
   @end_turn(PastTurn { began: turn.began, ended: now, was_passed_on: false })
   true
+}
+
+// Gives these locations a new finding, or fails and changes none of them.
+fn set_findings(
+  edit locations: List<Location>,
+  ids: [Int],
+  new: Finding,
+  may: fn(Finding) -> Bool,
+) {
+  for id in ids {
+    location =
+      error.check_field("locations", locations.get(id), "has an id that isn't in this case")
+    if not may(location.finding) {
+      fail error.conflict("a location's finding doesn't allow that", code: "wrong_finding")
+    }
+  }
+
+  for id in ids { locations[id].finding = new }
+}
+
+pub fn Case.answer(edit self, party: Str, answer: Answer, location_ids: [Int], now: Moment) {
+  _ = @turn_of(party, now)
+  set_findings(edit @locations, location_ids, answer.finding, finding => finding.takes_answer())
+}
+
+// The case closes when it has no open location left.
+pub fn Case.rule(edit self, ruling: Ruling, location_ids: [Int]) {
+  if @stage is :closed {
+    fail error.conflict("the case is closed", code: "wrong_status")
+  }
+
+  set_findings(
+    edit @locations,
+    location_ids,
+    ruling.finding,
+    finding => finding.takes_ruling(ruling),
+  )
+  if not @locations.any(location => location.finding.is_open) { @stage = :closed }
 }
 
 pub data CaseIndexes {
@@ -141,8 +199,12 @@ pub data CaseIndexes {
 pub CaseIndexes is store.Indexes<Text, Case> {
   fn add_keys(edit self, _id: Text, case: Case) {
     for party in case.reached() { @reached.add(party) }
+    if case.stage is :closed { return }
+
     for location in case.locations {
-      @open_address.add_unique((case.category.name, location.address))
+      if location.finding.is_open {
+        @open_address.add_unique((case.category.name, location.address))
+      }
     }
 
     if case.past_turns.is_empty() {

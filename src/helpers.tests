@@ -142,3 +142,17 @@ pub fn Person.events(self, case: Str) -> List<Text> {
   listed = @client.get("{case}/history")
   List.filled_by(listed.int_at("items.size"), i => listed.text_at("items.{i}.event"))
 }
+
+pub fn Person.answer(self, case: Str, answer: Str, locations: List<Int>) -> Reply {
+  body = json.object().put("answer", answer).put("locations", locations)
+  @client.post("{case}/answers", body.put("text", "This is my answer.").finish())
+}
+
+pub fn Person.rule(self, case: Str, ruling: Str, locations: List<Int>) -> Reply {
+  body = json.object().put("ruling", ruling).put("locations", locations)
+  @client.post("{case}/rulings", body.put("text", "I have looked at it.").finish())
+}
+
+pub fn findings(shown: Reply) -> List<Text> {
+  List.filled_by(shown.int_at("locations.size"), i => shown.text_at("locations.{i}.finding"))
+}

@@ -2,7 +2,7 @@
 import json
 import server/scenarios { anonymous, kill, start, wait }
 import ./helpers {
-  World, hire, log_in, new_world, refusal, report, server_settings, set_staff, sign_up,
+  World, findings, hire, log_in, new_world, refusal, report, server_settings, set_staff, sign_up,
 }
 
 fn with_server(scene: fn()) { scenarios.run(main, settings: server_settings, scene) }
@@ -178,5 +178,75 @@ test "an outage doesn't use up the next party's turn" with scenarios {
     start([])
     wait(47h)
     expect w.carl.is_on_turn(case)
+  })
+}
+
+// ## Answers and rulings
+
+test "a fix that staff confirm closes the case, and a relapse opens another" with scenarios {
+  with_world(w => {
+    case = w.complain(["shop.example/a"])
+    expect w.rita.answer(case, "fix", [0]).text_at("status") == "awaiting_ruling"
+    expect w.rita.rule(case, "confirm_fix", [0]).status() == 403
+    expect w.sam.rule(case, "confirm_fix", [0]).text_at("status") == "closed"
+    expect refusal(w.sam.rule(case, "dismiss", [0])) == "409 wrong_status"
+    expect w.complain(["shop.example/a"]) != case
+
+    wait(100h)
+    expect w.status(case) == "closed" and w.carl.client.get(case).status() == 404
+  })
+}
+
+test "a turn waits for the ruling on its answer, and the next party may answer again"
+    with scenarios {
+  with_world(w => {
+    case = w.complain(["shop.example/a", "shop.example/b"])
+    expect w.rita.answer(case, "contest", [0]).status() == 200
+    expect refusal(w.rita.pass(case)) == "409 awaiting_ruling"
+    wait(200h)
+    expect w.status(case) == "awaiting_ruling"
+    expect refusal(w.rita.answer(case, "contest", [1])) == "409 not_your_turn"
+
+    expect findings(w.sam.rule(case, "uphold", [0])) == ["upheld", "reported"]
+    wait(47h)
+    expect findings(w.carl.answer(case, "fix", [0])) == ["fix_claimed", "reported"]
+    expect w.carl.events(case) == ["upheld", "fix_claimed"]
+  })
+}
+
+test "what nobody answers is upheld when the turns are over" with scenarios {
+  with_world(w => {
+    case = w.complain(["shop.example/a", "shop.example/b", "shop.example/c"])
+    expect refusal(w.sam.rule(case, "uphold", [0])) == "409 wrong_finding"
+    expect w.sam.rule(case, "dismiss", [1]).status() == 200
+    wait(100h)
+    expect findings(w.sam.client.get(case)) == ["upheld", "dismissed", "upheld"]
+
+    // It's too late for an answer, but not for a fix.
+    expect refusal(w.carl.answer(case, "fix", [0, 2])) == "409 not_your_turn"
+    expect w.carl.client.post("{case}/remarks", `{"text":"Fixed now."}`).status() == 204
+    expect w.sam.client.get("{case}/history").contains("Fixed now.")
+    expect not w.rita.client.get("{case}/history").contains("Fixed now.")
+    expect w.sam.rule(case, "confirm_fix", [0, 2]).text_at("status") == "closed"
+  })
+}
+
+test "an answer is taken whole or not at all" with scenarios {
+  with_world(w => {
+    case = w.complain(["shop.example/a", "shop.example/b"])
+    expect w.sam.rule(case, "dismiss", [1]).status() == 200
+    expect refusal(w.rita.answer(case, "fix", [0, 1])) == "409 wrong_finding"
+    expect w.rita.answer(case, "fix", each([], [0, 2], [-1])).text_at("field") == "locations"
+    expect findings(w.sam.client.get(case)) == ["reported", "dismissed"]
+  })
+}
+
+test "a page that comes back while its case is gathering is a new location" with scenarios {
+  with_world(w => {
+    case = w.complain(["shop.example/a", "shop.example/b"])
+    expect w.sam.rule(case, "confirm_fix", [0]).status() == 200
+    expect w.complain(["shop.example/a", "shop.example/a"]) == case
+    expect findings(w.sam.client.get(case)) == ["fixed", "reported", "reported"]
+    expect w.sam.client.get("{case}/reports").int_at("items.3.location") == 2
   })
 }

@@ -1,15 +1,21 @@
 // The turns, as a case goes down its chain.
-import server/http { Request, Response, SignedIn }
+import json { Json }
+import server/http { Request, Response, SignedIn, Staff }
 import server/jobs
 import server/saved_state { Tx }
 import server/verbs { Verbs }
 import ./access
 import ./case_view
-import ./history { Entry }
+import ./fields { LocationIds, Statement }
+import ./finding { Answer, Ruling }
+import ./history { Entry, Event }
 import ./state { State, database }
 
 pub fn add_routes(edit router: http.Router<Text>) {
   router.write("POST /cases/:id/pass", pass_on)
+  router.write("POST /cases/:id/answers", add_answer)
+  router.write("POST /cases/:id/remarks", add_remark)
+  router.write("POST /cases/:id/rulings", add_ruling)
   router.background(() => jobs.when_due(database, s => s.cases.times(it => it.turn_ends), run_out))
 }
 
@@ -20,6 +26,63 @@ fn pass_on(caller: SignedIn<Text>, request: Request, id: Str) -> Response {
     case.pass_on(tx.user_id, tx.now)
     state.cases.put(id, case)
     history.record(edit state.history, edit tx, id, Entry { event: :passed_on, party: tx.user_id })
+    http.json_of(200, case_view.of(viewer, id, case))
+  })
+}
+
+data NewAnswer is Json { answer: Answer, locations: LocationIds, text: Statement }
+
+table answer_event(answer: Answer) -> Event {
+  :fix     => :fix_claimed
+  :contest => :contested
+}
+
+fn add_answer(caller: SignedIn<Text>, request: Request, id: Str, new: NewAnswer) -> Response {
+  NewAnswer { answer, locations, text } = new
+  viewer = access.viewer_for(caller)
+  database.write(request, caller, (state, tx) => {
+    var case = access.case(state, viewer, id)
+    case.answer(tx.user_id, answer, locations, tx.now)
+    history.check_quota(state.history, id, tx.user_id)
+    tx.allow_when_full()  // A flood of reports mustn't cost anyone their turn.
+    state.cases.put(id, case)
+    entry = Entry { event: answer_event(answer), party: tx.user_id, locations, text }
+    history.record(edit state.history, edit tx, id, entry)
+    http.json_of(200, case_view.of(viewer, id, case))
+  })
+}
+
+data NewRemark is Json { text: Statement }
+
+// A party can tell staff something at any time, such as that they've fixed the problem after their
+// turn. It holds nothing up.
+fn add_remark(caller: SignedIn<Text>, request: Request, id: Str, new: NewRemark) -> Response {
+  database.write(request, caller, (state, tx) => {
+    _ = access.case(state, access.viewer_for(caller), id)
+    history.check_quota(state.history, id, tx.user_id)
+    entry = Entry { event: :remarked, party: tx.user_id, text: new.text }
+    history.record(edit state.history, edit tx, id, entry)
+    http.empty(204)
+  })
+}
+
+data NewRuling is Json { ruling: Ruling, locations: LocationIds, text: Statement }
+
+table ruling_event(ruling: Ruling) -> Event {
+  :uphold      => :upheld
+  :dismiss     => :dismissed
+  :confirm_fix => :fix_confirmed
+}
+
+fn add_ruling(caller: Staff<Text>, request: Request, id: Str, new: NewRuling) -> Response {
+  NewRuling { ruling, locations, text } = new
+  viewer = access.staff_viewer(caller)
+  database.write(request, caller, (state, tx) => {
+    var case = access.case(state, viewer, id)
+    case.rule(ruling, locations)
+    state.cases.put(id, case)
+    entry = Entry { event: ruling_event(ruling), locations, text }
+    history.record(edit state.history, edit tx, id, entry)
     http.json_of(200, case_view.of(viewer, id, case))
   })
 }
