@@ -5,3 +5,23 @@ import ./tree { Line }
 pub data Place { line: Line, path: List<Text> = [] }
 
 pub fn Place.node_id(self) -> Text { @line[@line.size - 1] }
+
+// Whether a block here takes `other` offline. A block on /shop covers /shop/cart, but not
+// /shopping.
+pub fn Place.covers(self, other: Place) -> Bool {
+  if @path.is_empty() { return @affects(other.line) }
+  other.line == @line and other.path.starts_with(@path)
+}
+
+// Whether a block here takes some or all of that node offline.
+pub fn Place.affects(self, node: Line) -> Bool {
+  claim result == node.starts_with(@line)
+
+  // Lines on one server begin alike, so the last id rules most of them out sooner.
+  last = @line.size - 1
+  last < node.size and node[last] == @line[last] and node.starts_with(@line)
+}
+
+pub proof fn covering_is_transitive(outer: Place, middle: Place, inner: Place) {
+  claim if outer.covers(middle) and middle.covers(inner) { outer.covers(inner) }
+}

@@ -93,3 +93,15 @@ pub fn line_under(nodes: Nodes, parent_id: Str, kind: Kind, id: Str) -> Line {
   line.push(id)
   Line.of(line) else fail error.conflict("the accounts are nested too deeply", code: "too_deep")
 }
+
+// The sites on a server, with their ids.
+pub fn sites_on(nodes: Nodes, server: Str) -> List<(Text, Node)> {
+  claim every (id, site) in result { nodes.row(id) == some(site) and site.kind is :site }
+  claim every id: Text {
+    if nodes.row(id) is some(node) and node.kind is :site and node.line[0] == server {
+      result.has((id, node))
+    }
+  }
+
+  nodes.all_with_key(it => it.sites_on, server).to_list()
+}

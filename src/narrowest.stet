@@ -1,0 +1,108 @@
+// Choosing the blocks for a set of locations.
+//
+// The blocks that cover one location are nested, so one of them is the narrowest. Any choice has to
+// include that block or one around it. So taking the narrowest for each location takes nothing
+// offline that another choice would spare, and there's nothing to search for.
+import ./place { Place }
+import ./tree { Nodes }
+
+// Whether the company can put a block there.
+pub spec fn is_available(nodes: Nodes, block: Place) -> Bool {
+  nodes.row(block.node_id()) is some(node)
+    and if block.path.is_empty() { node.can_block } else { node.can_block_paths }
+}
+
+pub spec fn cover_all(blocks: [Place], locations: [Place]) -> Bool {
+  every location in locations {
+    any block in blocks { block.covers(location) }
+  }
+}
+
+// Whether this is another way to block the locations.
+pub spec fn is_choice(nodes: Nodes, blocks: [Place], locations: [Place]) -> Bool {
+  cover_all(blocks, locations) and every block in blocks { is_available(nodes, block) }
+}
+
+pub fn block_for(nodes: Nodes, location: Place) -> Place {
+  claim is_available(nodes, result) and result.covers(location)
+  claim every other: Place {
+    if is_available(nodes, other) and other.covers(location) { other.covers(result) }
+  }
+
+  if not location.path.is_empty() and tree.node_at(nodes, location.node_id()).can_block_paths {
+    return location
+  }
+
+  depth = location.line.find_last_where(id => tree.node_at(nodes, id).can_block)
+    else panic("a server can always be blocked")
+  Place { line: copy location.line[..depth + 1] }
+}
+
+// Leaves out each block that another one covers.
+fn outermost(blocks: [Place]) -> List<Place> {
+  claim cover_all(result, blocks)
+  claim every block in result { blocks.has(block) }
+
+  var kept = List<Place>()
+  for done, block in blocks {
+    invariant cover_all(kept, blocks[..done])
+    invariant every each in kept { blocks.has(each) }
+
+    if kept.any(each => each.covers(block)) { continue }
+
+    kept.retain(each => not block.covers(each))
+    kept.push(block)
+  }
+
+  kept
+}
+
+pub fn blocks_for(nodes: Nodes, locations: [Place]) -> List<Place> {
+  claim is_choice(nodes, result, locations)
+
+  // Every other choice blocks all that this one does.
+  claim every other: List<Place> {
+    if is_choice(nodes, other, locations) { cover_all(other, result) }
+  }
+
+  outermost(locations.map(location => block_for(nodes, location)))
+}
+
+// Whether the blocks affect this node, and it's a site with none of the locations.
+pub spec fn is_unrelated_site(nodes: Nodes, id: Str, blocks: [Place], locations: [Place]) -> Bool {
+  nodes.row(id) is some(node)
+    and node.kind is :site
+    and (any block in blocks { node.line.starts_with(block.line) })
+    and (every location in locations { location.node_id() != id })
+}
+
+// Returns the ids of the unrelated sites that these blocks on one server would affect.
+pub fn unrelated_sites(
+  nodes: Nodes,
+  server: Str,
+  blocks: [Place],
+  locations: [Place],
+) -> List<Text> {
+  require every block in blocks { block.line[0] == server }
+  claim every id: Text {
+    result.has(id) == is_unrelated_site(nodes, id, blocks, locations)
+  }
+
+  related = Set.of(locations.map(location => location.node_id()))
+  sites = tree.sites_on(nodes, server)
+  sites.filter_map(((id, site)) => {
+    if not related.has(id) and blocks.any(block => block.affects(site.line)) { id } else { none }
+  })
+}
+
+pub proof fn no_choice_spares_a_site(
+  nodes: Nodes,
+  locations: [Place],
+  other: List<Place>,
+  id: Str,
+) {
+  require is_choice(nodes, other, locations)
+  claim if is_unrelated_site(nodes, id, blocks_for(nodes, locations), locations) {
+    is_unrelated_site(nodes, id, other, locations)
+  }
+}
