@@ -189,6 +189,18 @@ pub fn Case.rule(edit self, ruling: Ruling, location_ids: [Int]) {
   if not @locations.any(location => location.finding.is_open) { @stage = :closed }
 }
 
+pub fn Case.upheld(self) -> List<Place> {
+  claim every location in @locations {
+    if location.finding is :upheld { result.has(location.place) }
+  }
+
+  claim every at in result {
+    any location in @locations { location.finding is :upheld and location.place == at }
+  }
+
+  @locations.filter(location => location.finding is :upheld).map(location => location.place)
+}
+
 pub data CaseIndexes {
   reached: store.Index<Text>,
   open_address: store.Index<(Text, Text)>,  // by category and address

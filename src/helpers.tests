@@ -1,6 +1,6 @@
 // Steps that the scenes share.
 import json
-import server/scenarios { Reply, TestClient, anonymous, as_user }
+import server/scenarios { Reply, TestClient, anonymous, as_user, wait }
 
 pub const server_settings: List<Text> = ["ADMIN_NAME=admin", "ADMIN_PASSWORD=admin password"]
 
@@ -155,4 +155,25 @@ pub fn Person.rule(self, case: Str, ruling: Str, locations: List<Int>) -> Reply 
 
 pub fn findings(shown: Reply) -> List<Text> {
   List.filled_by(shown.int_at("locations.size"), i => shown.text_at("locations.{i}.finding"))
+}
+
+// Reports these addresses, and lets every turn run out.
+pub fn World.escalate(self, addresses: [Str], category: Str = "phishing") -> Text {
+  case = @complain(addresses, category)
+  wait(98h)
+  case
+}
+
+pub fn World.proposal(self, case: Str) -> Reply { @sam.client.get("{case}/proposal") }
+
+// Describes each place in a reply's list, as in "shop.example/a", "shop.example" or "account".
+pub fn places(reply: Reply, list: Str, field: Str = "") -> List<Text> {
+  List.filled_by(reply.int_at("{list}.size"), i => {
+    at = "{list}.{i}{field}"
+    match reply.text_at("{at}.level") {
+      "path" => reply.text_at("{at}.name") + reply.text_at("{at}.path")
+      "site" => reply.text_at("{at}.name")
+      else => reply.text_at("{at}.level")
+    }
+  })
 }

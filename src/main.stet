@@ -8,6 +8,7 @@ import server/config
 import server/http
 import server/members
 import server/saved_state
+import ./approval_routes
 import ./case_routes
 import ./member_routes
 import ./report_routes { Policy }
@@ -21,6 +22,7 @@ fn add_routes(edit router: http.Router<Text>) {
   report_routes.add_routes(edit router)
   case_routes.add_routes(edit router)
   turn_routes.add_routes(edit router)
+  approval_routes.add_routes(edit router)
   router.health("/healthz", () => true)
 }
 

@@ -2,7 +2,8 @@
 import json
 import server/scenarios { anonymous, kill, start, wait }
 import ./helpers {
-  World, findings, hire, log_in, new_world, refusal, report, server_settings, set_staff, sign_up,
+  World, findings, places, hire, log_in, new_world, refusal, report, server_settings, set_staff,
+  sign_up,
 }
 
 fn with_server(scene: fn()) { scenarios.run(main, settings: server_settings, scene) }
@@ -248,5 +249,41 @@ test "a page that comes back while its case is gathering is a new location" with
     expect w.complain(["shop.example/a", "shop.example/a"]) == case
     expect findings(w.sam.client.get(case)) == ["fixed", "reported", "reported"]
     expect w.sam.client.get("{case}/reports").int_at("items.3.location") == 2
+  })
+}
+
+// ## Proposals
+
+test "the proposal takes a path where it can, and compares the wider blocks" with scenarios {
+  with_world(w => {
+    proposal = w.proposal(w.escalate(["shop.example/a/b", "blog.example/c"]))
+    expect places(proposal, "blocks") == ["shop.example/a/b", "blog.example"]
+    expect proposal.int_at("unrelated_sites.size") == 0 and proposal.int_at("approvers_needed") == 1
+    expect places(proposal, "candidates", ".block")
+      == ["shop.example/a/b", "shop.example", "blog.example", "account", "server"]
+    expect proposal.int_at("candidates.3.unrelated_sites") == 2
+    expect proposal.int_at("candidates.3.locations_covered") == 2
+  })
+}
+
+test "a proposal widens to the nearest available block, and narrows with its case" with scenarios {
+  with_world(w => {
+    case = w.escalate(["shop.example/a", "wiki.example/b"])
+    wide = w.proposal(case)
+    expect wide.int_at("blocks.size") == 1 and wide.text_at("blocks.0.node") == w.ritas_account
+    expect wide.json_at("unrelated_sites") == `["blog.example","bakery.example"]`
+    expect wide.int_at("approvers_needed") == 2
+
+    expect w.sam.rule(case, "dismiss", [1]).status() == 200
+    expect places(w.proposal(case), "blocks") == ["shop.example/a"]
+  })
+}
+
+test "a proposal is for staff, and only once time has run out" with scenarios {
+  with_world(w => {
+    case = w.complain(["shop.example/a"])
+    expect refusal(w.proposal(case)) == "409 wrong_status"
+    wait(98h)
+    expect w.rita.client.get("{case}/proposal").status() == 403
   })
 }

@@ -1,0 +1,95 @@
+// What the service proposes for a case whose time has run out. It's worked out afresh each time,
+// since the tree and the case's locations can change while it waits for approval.
+import codec
+import error
+import json { Json }
+import sha256
+import ./cases { Case }
+import ./narrowest { cover_all, is_choice, is_unrelated_site }
+import ./place { Place }
+import ./tree { Nodes }
+
+pub type Proposal {
+  pub readonly upheld: List<Place>,
+  pub readonly blocks: List<Place>,
+  pub readonly unrelated_sites: List<Text>,  // their ids
+}
+  claim cover_all(@blocks, @upheld)
+
+pub fn for_case(nodes: Nodes, case: Case) -> Proposal {
+  claim succeeds == (case.stage is :proposed)
+  claim if succeeds {
+    result.upheld == case.upheld() and is_choice(nodes, result.blocks, result.upheld)
+  }
+
+  claim if succeeds {
+    every id: Text {
+      result.unrelated_sites.has(id) == is_unrelated_site(nodes, id, result.blocks, result.upheld)
+    }
+  }
+
+  // Any other choice affects each of these unrelated sites too.
+  claim if succeeds {
+    every other: List<Place> {
+      if is_choice(nodes, other, result.upheld) {
+        every id in result.unrelated_sites { is_unrelated_site(nodes, id, other, result.upheld) }
+      }
+    }
+  }
+
+  if case.stage is not :proposed {
+    fail error.conflict("the case has no proposal now", code: "wrong_status")
+  }
+
+  upheld = case.upheld()
+  blocks = narrowest.blocks_for(nodes, upheld)
+  unrelated_sites = narrowest.unrelated_sites(nodes, case.account[0], blocks, upheld)
+  Proposal { upheld, blocks, unrelated_sites }
+}
+
+pub fn Proposal.approvers_needed(self) -> Int {
+  if @unrelated_sites.is_empty() { 1 } else { 2 }
+}
+
+data Terms is Json { upheld: List<Place>, blocks: List<Place>, unrelated_sites: List<Text> }
+
+// An approval names this, so that it can't count for blocks or sites that the approver didn't see.
+pub fn Proposal.fingerprint(self) -> Text {
+  terms = Terms { upheld: @upheld, blocks: @blocks, unrelated_sites: @unrelated_sites }
+  codec.hex(sha256.sha256(json.encode(terms)))
+}
+
+// One available block, for staff to compare with the others.
+pub data Candidate { block: Place, locations_covered: Int, unrelated_sites: Int }
+
+// Each block that's available for an upheld location, with those that affect the fewest unrelated
+// sites first. A path's parent folders are left out, since they're never narrower than it is.
+pub fn Proposal.candidates(self, nodes: Nodes) -> List<Candidate> {
+  var blocks = Set<Place>()
+  for location in @upheld {
+    blocks.add(narrowest.block_for(nodes, location))
+    for depth, id in reverse location.line {
+      if tree.node_at(nodes, id).can_block {
+        blocks.add(Place { line: copy location.line[..depth + 1] })
+      }
+    }
+  }
+
+  related = Set.of(@upheld.map(location => location.node_id()))
+  var unrelated_under = Map<Text, Int>()
+  for server in Set.of(@upheld.map(location => location.line[0])) {
+    for (id, site) in tree.sites_on(nodes, server) {
+      if related.has(id) { continue }
+      for above in site.line[..site.line.size - 1] { unrelated_under.increment(above) }
+    }
+  }
+
+  var candidates = blocks.map(block => Candidate {
+    block,
+    locations_covered: @upheld.count(location => block.covers(location)),
+    unrelated_sites: unrelated_under.get(block.node_id()) else 0,
+  })
+
+  candidates.sort_by(candidate => candidate.unrelated_sites)
+  candidates
+}
