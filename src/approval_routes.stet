@@ -1,15 +1,29 @@
-// The routes by which staff weigh a proposal.
+// The routes by which staff weigh a proposal and approve it.
+import error
 import json { Json }
-import server/http { Request, Staff }
+import server/http { Request, Response, Staff }
+import server/members { Members }
 import server/verbs { Verbs }
 import ./access
+import ./blocks
+import ./case_view
+import ./cases { Case }
+import ./fields { Statement }
+import ./history { Entry }
 import ./place_view { PlaceView }
-import ./proposal
+import ./proposal { Proposal }
 import ./state { database }
 import ./tree
 
 pub fn add_routes(edit router: http.Router<Text>) {
   router.read("GET /cases/:id/proposal", show_proposal)
+  router.write("POST /cases/:id/approvals", approve)
+}
+
+// An approval lapses if the proposal changes, and doesn't count while its giver isn't staff.
+fn standing_approver(people: Members, case: Case, proposed: Proposal) -> Text? {
+  first = try case.first_approver(proposed)
+  if access.is_staff(people, first) { first } else { none }
 }
 
 data CandidateView { block: PlaceView, locations_covered: Int, unrelated_sites: Int }
@@ -19,23 +33,51 @@ data ProposalView is Json {
   blocks: List<PlaceView>,
   unrelated_sites: List<Text>,
   approvers_needed: Int,
+  approved_by: Text?,
   candidates: List<CandidateView>,
 }
 
 fn show_proposal(caller: Staff<Text>, request: Request, id: Str) -> ProposalView {
   viewer = access.staff_viewer(caller)
+  people = database.members()
   database.read(request, state => {
-    proposed = proposal.for_case(state.nodes, access.case(state, viewer, id))
+    case = access.case(state, viewer, id)
+    proposed = proposal.for_case(state.nodes, case)
     ProposalView {
       fingerprint: proposed.fingerprint(),
       blocks: proposed.blocks.map(block => place_view.of(state.nodes, block)),
       unrelated_sites: proposed.unrelated_sites.map(site => tree.node_at(state.nodes, site).name),
       approvers_needed: proposed.approvers_needed(),
+      approved_by: standing_approver(people, case, proposed),
       candidates: proposed.candidates(state.nodes).map(candidate => CandidateView {
         block: place_view.of(state.nodes, candidate.block),
         locations_covered: candidate.locations_covered,
         unrelated_sites: candidate.unrelated_sites,
       }),
     }
+  })
+}
+
+data NewApproval is Json { fingerprint: Text, text: Statement }
+
+fn approve(caller: Staff<Text>, request: Request, id: Str, new: NewApproval) -> Response {
+  viewer = access.staff_viewer(caller)
+  database.write(request, caller, (state, tx) => {
+    var case = access.case(state, viewer, id)
+    proposed = proposal.for_case(state.nodes, case)
+    if new.fingerprint != proposed.fingerprint() {
+      fail error.conflict("the proposal has changed, so read it again", code: "stale_proposal")
+    }
+
+    case.approve(proposed, tx.user_id, standing_approver(tx.members, case, proposed))
+    state.cases.put(id, case)
+    blocks.impose(edit state.blocks, case.blocks(), id, tx.now)
+    history.record(edit state.history, edit tx, id, Entry {
+      event: if case.stage is :blocked(_) { :blocked } else { :first_approval },
+      blocks: proposed.blocks.map(block => place_view.of(state.nodes, block).in_words()),
+      text: new.text,
+    })
+
+    http.json_of(200, case_view.of(state, viewer, id, case))
   })
 }

@@ -21,10 +21,10 @@ fn list(caller: SignedIn<Text>, request: Request, wanted: Wanted) -> Response {
     paging.respond(
       if viewer.is_staff {
         state.cases.all()
-          .page(wanted.from, wanted.limit, (id, case) => case_view.of(viewer, id, case))
+          .page(wanted.from, wanted.limit, (id, case) => case_view.of(state, viewer, id, case))
       } else {
         rows = state.cases.all_with_key(it => it.reached, viewer.id)
-        rows.page(wanted.from, wanted.limit, (id, case) => case_view.of(viewer, id, case))
+        rows.page(wanted.from, wanted.limit, (id, case) => case_view.of(state, viewer, id, case))
       }
     )
   })
@@ -32,7 +32,7 @@ fn list(caller: SignedIn<Text>, request: Request, wanted: Wanted) -> Response {
 
 fn show(caller: SignedIn<Text>, request: Request, id: Str) -> CaseView {
   viewer = access.viewer_for(caller)
-  database.read(request, state => case_view.of(viewer, id, access.case(state, viewer, id)))
+  database.read(request, state => case_view.of(state, viewer, id, access.case(state, viewer, id)))
 }
 
 data ReportView is Json { location: Int, at: Moment, url: Text, description: Text, reporter: Text? }
@@ -58,6 +58,7 @@ data EntryView is Json {
   by: Text?,
   party: Text?,
   locations: List<Int>,
+  blocks: List<Text>,
   text: Text?,
 }
 
@@ -67,9 +68,9 @@ fn list_history(caller: SignedIn<Text>, request: Request, id: Str, wanted: Wante
     _ = access.case(state, viewer, id)
     paging.respond(state.history.all().under(id).page(wanted.from, wanted.limit, (_, recorded) => {
       if not access.sees_entry(viewer, recorded.entry) { return none }
-      Entry { event, party, locations, text } = recorded.entry
+      Entry { event, party, locations, blocks, text } = recorded.entry
       by = if viewer.is_staff { recorded.by } else { none }
-      EntryView { at: recorded.at, event, by, party, locations, text }
+      EntryView { at: recorded.at, event, by, party, locations, blocks, text }
     }))
   })
 }

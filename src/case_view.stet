@@ -3,6 +3,8 @@ import json { Json }
 import ./access { Viewer }
 import ./cases { Case, Category, Status }
 import ./finding { Finding }
+import ./place_view { PlaceView }
+import ./state { State }
 
 pub data LocationView { id: Int, address: Text, finding: Finding }
 
@@ -16,11 +18,12 @@ pub data CaseView {
   chain: List<Text>?,  // This and `turn_of` are for staff alone.
   turn_of: Text?,
   locations: List<LocationView>,
+  blocks: List<PlaceView>,
 }
 
 pub CaseView is Json
 
-pub fn of(viewer: Viewer, id: Str, case: Case) -> CaseView {
+pub fn of(state: State, viewer: Viewer, id: Str, case: Case) -> CaseView {
   var locations = List<LocationView>()
   for location_id, location in case.locations {
     locations.push(LocationView {
@@ -40,5 +43,6 @@ pub fn of(viewer: Viewer, id: Str, case: Case) -> CaseView {
     chain: if viewer.is_staff { case.chain } else { none },
     turn_of: if viewer.is_staff { case.party_on_turn() } else { none },
     locations,
+    blocks: case.blocks().map(block => place_view.of(state.nodes, block)),
   }
 }

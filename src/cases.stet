@@ -3,6 +3,7 @@ import error
 import server/store
 import ./finding { Answer, Finding, Ruling }
 import ./place { Place }
+import ./proposal { Proposal }
 import ./tree { Line }
 
 // How long a new case goes on taking locations. The first turn is longer by this much.
@@ -17,9 +18,19 @@ pub data Turn { began: Moment, deadline: Moment }
 
 pub data PastTurn { began: Moment, ended: Moment, was_passed_on: Bool }
 
-pub type Stage = escalating(Turn) | proposed | closed
+pub data Approval { by: Text, fingerprint: Text }
 
-pub type Status = escalating | awaiting_ruling | proposed | closed
+pub data Suspension {
+  blocks: List<Place>,
+  unrelated_sites: Int,
+  approver: Text,
+  second_approver: Text?,
+} where unrelated_sites == 0 or (second_approver is some(second) and second != approver)
+
+// `proposed` holds the first of two approvals.
+pub type Stage = escalating(Turn) | proposed(Approval?) | blocked(Suspension) | closed
+
+pub type Status = escalating | awaiting_ruling | proposed | blocked | closed
 
 pub type Case {
   pub readonly category: Category,
@@ -34,7 +45,7 @@ pub type Case {
   // Each party has a turn before anything is proposed.
   claim match @stage {
     :escalating(_) => @past_turns.size < @chain.size
-    :proposed => @past_turns.size == @chain.size
+    :proposed(_) | :blocked(_) => @past_turns.size == @chain.size
     :closed => true
   }
   // A turn is only cut short by its own party.
@@ -45,13 +56,22 @@ pub type Case {
   // No answer is left unheard.
   claim @stage is :escalating(_) | :closed
     or every location in @locations { location.finding is :upheld | :dismissed | :fixed }
+  // allow(slow-guard): a case has at most max_locations locations, and no more blocks than that.
+  claim if @stage is :blocked(suspension) {
+    every location in @locations {
+      if location.finding is :upheld {
+        any block in suspension.blocks { block.covers(location.place) }
+      }
+    }
+  }
 
 pub Case is store.Row
 
 pub fn Case.status(self) -> Status {
   match @stage {
     :escalating(_) => if @awaits_ruling() { :awaiting_ruling } else { :escalating }
-    :proposed => :proposed
+    :proposed(_) => :proposed
+    :blocked(_) => :blocked
     :closed => :closed
   }
 }
@@ -116,7 +136,7 @@ fn Case.end_turn(edit self, ended: PastTurn) {
     if location.finding is :reported { location.finding = :upheld }
   }
 
-  @stage = :proposed
+  @stage = :proposed(none)
 }
 
 pub fn Case.pass_on(edit self, party: Str, now: Moment) {
@@ -176,8 +196,8 @@ pub fn Case.answer(edit self, party: Str, answer: Answer, location_ids: [Int], n
 
 // The case closes when it has no open location left.
 pub fn Case.rule(edit self, ruling: Ruling, location_ids: [Int]) {
-  if @stage is :closed {
-    fail error.conflict("the case is closed", code: "wrong_status")
+  if @stage is :blocked(_) | :closed {
+    fail error.conflict("the case has been decided", code: "wrong_status")
   }
 
   set_findings(
@@ -199,6 +219,47 @@ pub fn Case.upheld(self) -> List<Place> {
   }
 
   @locations.filter(location => location.finding is :upheld).map(location => location.place)
+}
+
+// Who has given the first of two approvals to this proposal.
+pub fn Case.first_approver(self, proposed: Proposal) -> Text? {
+  :proposed(some(first)) = @stage else return none
+  if first.fingerprint == proposed.fingerprint() { first.by } else { none }
+}
+
+// `first` is whoever approved this same proposal earlier, if their approval still counts.
+pub fn Case.approve(edit self, proposed: Proposal, approver: Str, first: Text?) {
+  proved require @stage is :proposed(_) and proposed.upheld == @upheld()
+  claim fails == (not proposed.unrelated_sites.is_empty() and first == some(approver))
+  claim (@stage is :blocked(_))
+    == (proposed.unrelated_sites.is_empty() or (first is some(other) and other != approver))
+  claim if @stage is :blocked(suspension) { suspension.blocks == proposed.blocks }
+
+  unrelated_sites = proposed.unrelated_sites.size
+  suspension = if unrelated_sites == 0 {
+    Suspension { blocks: proposed.blocks, unrelated_sites, approver, second_approver: none }
+  } else if first is some(other) {
+    if other == approver {
+      fail error.conflict("someone else has to give the second approval", code: "same_approver")
+    }
+
+    Suspension {
+      blocks: proposed.blocks,
+      unrelated_sites,
+      approver: other,
+      second_approver: approver,
+    }
+  } else {
+    @stage = :proposed(Approval { by: approver, fingerprint: proposed.fingerprint() })
+    return
+  }
+
+  @stage = :blocked(suspension)
+}
+
+// The blocks that this case requires.
+pub fn Case.blocks(self) -> [Place] {
+  if @stage is :blocked(suspension) { suspension.blocks } else { [] }
 }
 
 pub data CaseIndexes {

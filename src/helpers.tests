@@ -177,3 +177,22 @@ pub fn places(reply: Reply, list: Str, field: Str = "") -> List<Text> {
     }
   })
 }
+
+pub fn Person.approve_as_read(self, case: Str, proposal: Reply) -> Reply {
+  body = json.object().put("fingerprint", proposal.text_at("fingerprint"))
+  @client.post("{case}/approvals", body.put("text", "It's still online.").finish())
+}
+
+pub fn Person.approve(self, case: Str) -> Reply {
+  @approve_as_read(case, @client.get("{case}/proposal"))
+}
+
+// Takes a complaint all the way to a block.
+pub fn World.block(self, addresses: [Str], category: Str = "phishing") -> Text {
+  case = @escalate(addresses, category)
+  if @sam.approve(case).text_at("status") != "blocked" {
+    expect @sue.approve(case).text_at("status") == "blocked"
+  }
+
+  case
+}

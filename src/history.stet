@@ -12,11 +12,14 @@ pub type Event =
   | upheld
   | dismissed
   | fix_confirmed
+  | first_approval
+  | blocked
 
 pub data Entry {
   event: Event,
   party: Text? = none,  // An entry that's about one party is hidden from the others.
   locations: List<Int> = [],
+  blocks: List<Text> = [],  // in words, since their nodes may be removed later
   text: Text? = none,
 }
 

@@ -287,3 +287,59 @@ test "a proposal is for staff, and only once time has run out" with scenarios {
     expect w.rita.client.get("{case}/proposal").status() == 403
   })
 }
+
+// ## Approvals
+
+test "one approver blocks what affects no unrelated site" with scenarios {
+  with_world(w => {
+    case = w.escalate(["shop.example/a", "blog.example/b"])
+    proposal = w.proposal(case)
+    expect w.rita.approve_as_read(case, proposal).status() == 403
+    expect w.sam.approve(case).text_at("status") == "blocked"
+    expect places(w.carl.client.get(case), "blocks") == ["shop.example/a", "blog.example"]
+    expect w.carl.client.get("{case}/history").contains("path shop.example/a")
+    expect refusal(w.sue.approve_as_read(case, proposal)) == "409 wrong_status"
+    expect refusal(w.sam.rule(case, "dismiss", [0])) == "409 wrong_status"
+  })
+}
+
+test "an unrelated site takes a second approver" with scenarios {
+  with_world(w => {
+    case = w.escalate(["wiki.example/a"])
+    expect w.sam.approve(case).text_at("status") == "proposed"
+    expect w.proposal(case).text_at("approved_by") == w.sam.id
+    expect refusal(log_in("sam").approve(case)) == "409 same_approver"
+    expect w.sue.approve(case).text_at("status") == "blocked"
+  })
+}
+
+test "an approval doesn't cover a site that was added after the proposal was read" with scenarios {
+  with_world(w => {
+    case = w.escalate(["wiki.example/a"])
+    seen = w.proposal(case)
+    expect w.sam.approve_as_read(case, seen).status() == 200
+    _ = w.sam.add_site(w.beas_account, "cafe.example", :paths)
+    expect refusal(w.sue.approve_as_read(case, seen)) == "409 stale_proposal"
+    expect w.sue.approve(case).text_at("status") == "proposed"
+    expect w.sam.approve(case).text_at("status") == "blocked"
+
+    expect refusal(w.sam.post_site(w.beas_account, "bar.example", :paths)) == "409 under_block"
+  })
+}
+
+test "an approval doesn't outlast its giver's place on the staff" with scenarios {
+  with_world(w => {
+    case = w.escalate(["wiki.example/a"])
+    expect w.sue.approve(case).status() == 200
+    expect set_staff(log_in("admin"), w.sue, false).status() == 204
+    expect w.sam.approve(case).text_at("status") == "proposed"
+  })
+}
+
+test "a site that another case has blocked is still unrelated" with scenarios {
+  with_world(w => {
+    _ = w.block(["bakery.example/a"])
+    case = w.escalate(["wiki.example/a", "shop.example/a", "blog.example/a"])
+    expect w.proposal(case).json_at("unrelated_sites") == `["bakery.example"]`
+  })
+}

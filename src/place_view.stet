@@ -22,3 +22,6 @@ pub fn of(nodes: Nodes, at: Place) -> PlaceView {
   if at.path.is_empty() { return whole }
   PlaceView { ..whole, level: :path, path: address.path_text(at.path) }
 }
+
+// As in "path example.de/shop" or "server web-1".
+pub fn PlaceView.in_words(self) -> Text { "{@level.name} {@name}{@path else ""}" }

@@ -17,7 +17,7 @@ pub type Proposal {
   claim cover_all(@blocks, @upheld)
 
 pub fn for_case(nodes: Nodes, case: Case) -> Proposal {
-  claim succeeds == (case.stage is :proposed)
+  claim succeeds == (case.stage is :proposed(_))
   claim if succeeds {
     result.upheld == case.upheld() and is_choice(nodes, result.blocks, result.upheld)
   }
@@ -37,7 +37,7 @@ pub fn for_case(nodes: Nodes, case: Case) -> Proposal {
     }
   }
 
-  if case.stage is not :proposed {
+  if case.stage is not :proposed(_) {
     fail error.conflict("the case has no proposal now", code: "wrong_status")
   }
 

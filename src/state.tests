@@ -1,6 +1,9 @@
 // These tests break each rule in `State.rules` on purpose. The routes never do, so nothing else
 // would notice if a rule were weakened or removed.
+import ./cases { Location }
 import ./history { Entry }
+import ./place { Place }
+import ./proposal
 import ./tree { Node }
 
 // Returns the rule that refuses this edit, if one does.
@@ -28,4 +31,49 @@ test "a case's history is never rewritten" {
   expect broken_rule(before, state => {
     _ = state.history.update(key, row => { row.by = "sue" })
   }) == rule
+}
+
+fn site(name: Str) -> Node {
+  Node { kind: :site, name, line: ["server", "account", name], can_block: false }
+}
+
+// An account that can be blocked, with one site that can't.
+fn one_site() -> State {
+  var state = State {}
+  state.nodes.put("server", Node { kind: :server, name: "web-1", line: ["server"] })
+  account = Node { kind: :account, name: "carl", line: ["server", "account"], holder: "carl" }
+  state.nodes.put("account", account)
+  state.nodes.put("bad.example", site("bad.example"))
+  state
+}
+
+// A case about that site, which one member of staff has approved.
+fn approved_case(state: State, page: Str) -> Case {
+  at = Place { line: site("bad.example").line, path: [page] }
+  location = Location { address: page, place: at }
+  var case = cases.open(:spam, ["server", "account"], ["carl"], location, 1h, Moment.epoch())
+  expect case.run_out(Moment.epoch() + 2h)
+  case.approve(proposal.for_case(state.nodes, case), "sam", none)
+  case
+}
+
+fn add_blocked(edit state: State, id: Str, case: Case) {
+  state.cases.put(id, case)
+  blocks.impose(edit state.blocks, case.blocks(), id, Moment.epoch())
+}
+
+test "blocking an unrelated site takes two approvers" {
+  var before = one_site()
+  case = approved_case(before, "a")
+  expect broken_rule(before, state => add_blocked(edit state, "a", case)) is none
+  before.nodes.put("good.example", site("good.example"))
+  expect broken_rule(before, state => add_blocked(edit state, "a", case))
+    == "blocking an unrelated site takes two approvers"
+}
+
+test "no site is added under a block" {
+  var before = one_site()
+  add_blocked(edit before, "a", approved_case(before, "a"))
+  expect broken_rule(before, state => state.nodes.put("good.example", site("good.example")))
+    == "no site is added under a block"
 }

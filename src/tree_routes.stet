@@ -6,6 +6,7 @@ import server/saved_state { Tx }
 import server/verbs { Verbs }
 import ./access
 import ./address
+import ./blocks
 import ./paging { Wanted }
 import ./state { State, database }
 import ./tree { Kind, Name, Node }
@@ -48,6 +49,11 @@ fn add(edit state: State, tx: Tx, id: Str, node: Node) -> Response {
   check_holder(tx, node.holder)
   if state.nodes.has_conflict(id, node) {
     fail error.conflict("another site has that domain", code: "domain_taken")
+  }
+
+  // It would be blocked without anyone having approved that.
+  if node.kind is :site and not blocks.over(state.blocks, node.line).is_empty() {
+    fail error.conflict("that account is under a block", code: "under_block")
   }
 
   state.nodes.insert(id, node)

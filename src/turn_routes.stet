@@ -26,7 +26,7 @@ fn pass_on(caller: SignedIn<Text>, request: Request, id: Str) -> Response {
     case.pass_on(tx.user_id, tx.now)
     state.cases.put(id, case)
     history.record(edit state.history, edit tx, id, Entry { event: :passed_on, party: tx.user_id })
-    http.json_of(200, case_view.of(viewer, id, case))
+    http.json_of(200, case_view.of(state, viewer, id, case))
   })
 }
 
@@ -48,7 +48,7 @@ fn add_answer(caller: SignedIn<Text>, request: Request, id: Str, new: NewAnswer)
     state.cases.put(id, case)
     entry = Entry { event: answer_event(answer), party: tx.user_id, locations, text }
     history.record(edit state.history, edit tx, id, entry)
-    http.json_of(200, case_view.of(viewer, id, case))
+    http.json_of(200, case_view.of(state, viewer, id, case))
   })
 }
 
@@ -83,7 +83,7 @@ fn add_ruling(caller: Staff<Text>, request: Request, id: Str, new: NewRuling) ->
     state.cases.put(id, case)
     entry = Entry { event: ruling_event(ruling), locations, text }
     history.record(edit state.history, edit tx, id, entry)
-    http.json_of(200, case_view.of(viewer, id, case))
+    http.json_of(200, case_view.of(state, viewer, id, case))
   })
 }
 
