@@ -5,7 +5,6 @@ import server/http { Request, Response, Staff }
 import server/members { Members }
 import server/verbs { Verbs }
 import ./access
-import ./blocks
 import ./case_view
 import ./cases { Case }
 import ./fields { Statement }
@@ -70,8 +69,7 @@ fn approve(caller: Staff<Text>, request: Request, id: Str, new: NewApproval) -> 
     }
 
     case.approve(proposed, tx.user_id, standing_approver(tx.members, case, proposed))
-    state.cases.put(id, case)
-    blocks.impose(edit state.blocks, case.blocks(), id, tx.now)
+    state.update_case(id, case, tx.now)
     history.record(edit state.history, edit tx, id, Entry {
       event: if case.stage is :blocked(_) { :blocked } else { :first_approval },
       blocks: proposed.blocks.map(block => place_view.of(state.nodes, block).in_words()),

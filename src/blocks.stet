@@ -8,6 +8,14 @@ pub data Block {
   place: Place,
   since: Moment,
   required_by: List<Text> = [],  // cases' ids
+  released_by: List<Text> = [],  // cases that once required it, whose history gets its restoration
+}
+
+// A released block stays in place until staff record that they've lifted it.
+pub type Status = required | released
+
+pub fn Block.status(self) -> Status {
+  if @required_by.is_empty() { :released } else { :required }
 }
 
 pub type Blocks = store.Table<(Text, Text), Block>  // by node and path
@@ -24,7 +32,28 @@ pub fn impose(edit blocks: Blocks, places: [Place], case_id: Str, now: Moment) {
   }
 }
 
+pub fn release(edit blocks: Blocks, places: [Place], case_id: Str) {
+  for at in places {
+    var block = blocks.get(key_of(at)) else panic("a block is kept while a case requires it")
+    block.required_by.retain(id => id != case_id)
+    block.released_by.push_unique(case_id)
+    blocks.put(key_of(at), block)
+  }
+}
+
 // The blocks that take the whole of this node offline.
 pub fn over(blocks: Blocks, node: Line) -> List<Block> {
   node.filter_map(id => blocks.get((id, address.path_text([]))))
+}
+
+// The blocks that take this place offline.
+pub fn covering(blocks: Blocks, at: Place) -> List<Block> {
+  var found = over(blocks, at.line)
+  for depth in 1..=at.path.size {
+    if blocks.get((at.node_id(), address.path_text(at.path[..depth]))) is some(block) {
+      found.push(block)
+    }
+  }
+
+  found
 }

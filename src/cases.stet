@@ -257,6 +257,14 @@ pub fn Case.approve(edit self, proposed: Proposal, approver: Str, first: Text?) 
   @stage = :blocked(suspension)
 }
 
+pub fn Case.close(edit self) {
+  if @stage is :closed {
+    fail error.conflict("the case is closed", code: "wrong_status")
+  }
+
+  @stage = :closed
+}
+
 // The blocks that this case requires.
 pub fn Case.blocks(self) -> [Place] {
   if @stage is :blocked(suspension) { suspension.blocks } else { [] }

@@ -196,3 +196,16 @@ pub fn World.block(self, addresses: [Str], category: Str = "phishing") -> Text {
 
   case
 }
+
+pub fn Person.close(self, case: Str) -> Reply {
+  @client.post("{case}/close", `{"text":"It's over."}`)
+}
+
+pub fn Person.restore(self, node: Str, path: Str = "/") -> Reply {
+  body = json.object().put("node", node).put("path", path).put("text", "It's back online.")
+  @client.post("/restorations", body.finish())
+}
+
+pub fn World.blocks(self, status: Str) -> List<Text> {
+  places(@sam.client.get("/blocks?status={status}"), "items", ".block")
+}

@@ -14,6 +14,8 @@ pub type Event =
   | fix_confirmed
   | first_approval
   | blocked
+  | closed
+  | restored
 
 pub data Entry {
   event: Event,

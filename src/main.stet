@@ -9,6 +9,7 @@ import server/http
 import server/members
 import server/saved_state
 import ./approval_routes
+import ./block_routes
 import ./case_routes
 import ./member_routes
 import ./report_routes { Policy }
@@ -23,6 +24,7 @@ fn add_routes(edit router: http.Router<Text>) {
   case_routes.add_routes(edit router)
   turn_routes.add_routes(edit router)
   approval_routes.add_routes(edit router)
+  block_routes.add_routes(edit router)
   router.health("/healthz", () => true)
 }
 

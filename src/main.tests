@@ -343,3 +343,65 @@ test "a site that another case has blocked is still unrelated" with scenarios {
     expect w.proposal(case).json_at("unrelated_sites") == `["bakery.example"]`
   })
 }
+
+// ## Closing and restoring
+
+test "a block that two cases require outlasts the first to close" with scenarios {
+  with_world(w => {
+    cases = [w.block(["blog.example/a"]), w.block(["blog.example/b"], "spam")]
+    first = each(0, 1)
+    expect w.carl.close(cases[first]).status() == 403
+    expect w.sam.close(cases[first]).text_at("status") == "closed"
+    expect refusal(w.sam.close(cases[first])) == "409 wrong_status"
+    expect w.blocks("required") == ["blog.example"] and w.blocks("released") == []
+    expect refusal(w.sam.restore(w.blog)) == "409 still_required"
+
+    expect w.sam.close(cases[1 - first]).status() == 200
+    expect w.blocks("required") == [] and w.blocks("released") == ["blog.example"]
+    expect w.sam.restore(w.blog).int_at("still_covered_by.size") == 0
+    expect w.sam.restore(w.blog).status() == 404
+    for case in cases {
+      expect w.carl.events(case).last_items(2) == ["closed", "restored"]
+    }
+  })
+}
+
+test "lifting a wide block leaves a narrow one inside it" with scenarios {
+  with_world(w => {
+    wide = w.block(["wiki.example/a"])
+    _ = w.block(["shop.example/a"])
+    expect w.sam.close(wide).status() == 200
+    expect w.sam.restore(w.ritas_account).status() == 200
+    expect w.blocks("required") == ["shop.example/a"]
+  })
+}
+
+test "lifting a narrow block says what still covers it" with scenarios {
+  with_world(w => {
+    narrow = w.block(["shop.example/a/b"])
+    _ = w.block(["shop.example/a"])
+    _ = w.block(["wiki.example/a"])
+    expect w.sam.close(narrow).status() == 200
+    restored = w.sam.restore(w.shop, "/a/b")
+    expect places(restored, "still_covered_by", ".block") == ["account", "shop.example/a"]
+  })
+}
+
+test "a released block can be required again before it's lifted" with scenarios {
+  with_world(w => {
+    expect w.sam.close(w.block(["blog.example/a"])).status() == 200
+    _ = w.block(["blog.example/a"])
+    expect refusal(w.sam.restore(w.blog)) == "409 still_required"
+  })
+}
+
+test "someone outside the chain sees the block over their account, but not its case"
+    with scenarios {
+  with_world(w => {
+    case = w.block(["wiki.example/a"])
+    over = w.bea.client.get("/nodes/{w.bakery}/blocks")
+    expect "/cases/{over.text_at("items.0.required_by.0")}" == case
+    expect not over.contains("wiki.example") and w.bea.client.get(case).status() == 404
+    expect w.bea.client.get("/blocks").status() == 403
+  })
+}

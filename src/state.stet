@@ -4,6 +4,7 @@ import server/store
 import ./blocks { Blocks }
 import ./cases { Case, Cases }
 import ./history { History }
+import ./place { Place }
 import ./reports { Reports }
 import ./tree { Nodes }
 
@@ -21,6 +22,18 @@ pub type State {
 pub State is store.Tables
 
 pub const database = saved_state.Database<State>.new()
+
+// Saves a case that may have come to require blocks, or ceased to.
+pub fn State.update_case(edit self, id: Str, case: Case, now: Moment) {
+  earlier = @cases.get(id) else panic("cases are never removed")
+  if case.stage is :blocked(_) {
+    blocks.impose(edit @blocks, case.blocks(), id, now)
+  } else {
+    blocks.release(edit @blocks, earlier.blocks(), id)
+  }
+
+  @cases.put(id, case)
+}
 
 pub State is saved_state.Stored {
   keeps_members = true
@@ -42,6 +55,28 @@ pub State is saved_state.Stored {
 
     tx.guard_rule("blocking an unrelated site takes two approvers", two_approvers)
 
+    // It takes two rules to keep a case's blocks in place, since either table could be edited.
+    none_lifted_early = after.blocks.all_changes(before.blocks, (_, old_block, new_block) => {
+      block = old_block else return true
+      block.required_by.all(id => {
+        (new_block is some(kept) and kept.required_by.has(id))
+          or not (cases.get(id) is some(case) and case.stage is :blocked(_))
+      })
+    })
+
+    kept_blocks = tx.keeps_rule("a block stays while a case requires it", none_lifted_early)
+    proved require kept_blocks
+
+    blocks_follow_cases = cases.all_changes(before.cases, (id, old_case, new_case) => {
+      case = new_case else return false
+      case.blocks().all(at => after.is_required_by(at, id))
+        and (old_case?.blocks() else []).all(
+          at => case.blocks().has(at) or not after.is_required_by(at, id)
+        )
+    })
+
+    tx.guard_rule("a case holds just the blocks that it requires", blocks_follow_cases)
+
     none_added_under_block = nodes.all_changes(before.nodes, (_, old_node, new_node) => {
       node = new_node else return true
       old_node is not none
@@ -54,6 +89,10 @@ pub State is saved_state.Stored {
     history_is_fixed = history.all_old_rows(before.history, _ => false)
     tx.guard_rule("a case's history is never rewritten", history_is_fixed)
   }
+}
+
+fn State.is_required_by(self, at: Place, case_id: Str) -> Bool {
+  @blocks.get(blocks.key_of(at)) is some(block) and block.required_by.has(case_id)
 }
 
 // This walks down the tree, and doesn't share the proposal's way of finding unrelated sites.

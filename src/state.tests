@@ -77,3 +77,33 @@ test "no site is added under a block" {
   expect broken_rule(before, state => state.nodes.put("good.example", site("good.example")))
     == "no site is added under a block"
 }
+
+test "a block stays while a case requires it" {
+  var before = one_site()
+  for id in ["a", "b"] { add_blocked(edit before, id, approved_case(before, id)) }
+  var closed = approved_case(before, "a")
+  closed.close()
+  expect broken_rule(before, state => state.update_case("a", closed, Moment.epoch())) is none
+
+  rule = "a block stays while a case requires it"
+  expect rule == broken_rule(before, state => {
+    state.update_case("a", closed, Moment.epoch())
+    state.blocks.remove(("account", "/"))
+  })
+
+  expect rule == broken_rule(
+    before,
+    state => blocks.release(edit state.blocks, approved_case(before, "b").blocks(), "b"),
+  )
+}
+
+test "a case holds just the blocks that it requires" {
+  var before = one_site(), case = approved_case(before, "a")
+  rule = "a case holds just the blocks that it requires"
+  expect broken_rule(before, state => state.cases.put("a", case)) == rule
+
+  add_blocked(edit before, "a", case)
+  case.close()
+  expect broken_rule(before, state => state.cases.put("a", case)) == rule
+  expect broken_rule(before, state => state.cases.remove("a")) == rule
+}
