@@ -41,6 +41,27 @@ pub fn case(state: State, viewer: Viewer, id: Str) -> Case {
   found
 }
 
+// The chain may appeal, and so may anyone else whose account is under one of the case's blocks.
+pub fn permit_appeal(state: State, viewer: Viewer, case_id: Str) {
+  found = error.found(state.cases.get(case_id))
+  if not found.reached().has(viewer.id) and not is_bystander(state, viewer, found) {
+    fail error.not_found()
+  }
+
+  if found.stage is not :blocked(_) {
+    fail error.conflict("the case has no block to appeal against", code: "wrong_status")
+  }
+}
+
+fn is_bystander(state: State, viewer: Viewer, of: Case) -> Bool {
+  for row in state.nodes.all_with_key(it => it.holder, viewer.id) {
+    held = row.value().line
+    if of.blocks().any(block => block.affects(held)) { return true }
+  }
+
+  false
+}
+
 // Whoever is complained about could take it out on the reporter.
 pub fn reporter(viewer: Viewer, report: Report) -> Text? {
   claim if result is not none { viewer.is_staff }

@@ -265,6 +265,23 @@ pub fn Case.close(edit self) {
   @stage = :closed
 }
 
+// Goes back to the proposal, with no approvals. The turns aren't repeated.
+pub fn Case.reopen(edit self) {
+  if @stage is :escalating(_) | :closed {
+    fail error.conflict("the case has no block to reconsider", code: "wrong_status")
+  }
+
+  @stage = :proposed(none)
+}
+
+// Dismisses the whole complaint, even if the case has closed since the appeal was made.
+pub fn Case.overturn(edit self) {
+  @stage = :closed
+  for edit location in @locations {
+    if location.finding.is_open { location.finding = :dismissed }
+  }
+}
+
 // The blocks that this case requires.
 pub fn Case.blocks(self) -> [Place] {
   if @stage is :blocked(suspension) { suspension.blocks } else { [] }

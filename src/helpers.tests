@@ -209,3 +209,12 @@ pub fn Person.restore(self, node: Str, path: Str = "/") -> Reply {
 pub fn World.blocks(self, status: Str) -> List<Text> {
   places(@sam.client.get("/blocks?status={status}"), "items", ".block")
 }
+
+pub fn Person.appeal(self, case: Str) -> Reply {
+  @client.post("{case}/appeals", `{"text":"This block is wrong."}`)
+}
+
+pub fn Person.decide(self, appeal: Reply, outcome: Str) -> Reply {
+  body = json.object().put("outcome", outcome).put("text", "These are my reasons.")
+  @client.post("/appeals/{appeal.text_at("id")}/decision", body.finish())
+}

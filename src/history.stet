@@ -14,6 +14,10 @@ pub type Event =
   | fix_confirmed
   | first_approval
   | blocked
+  | appealed
+  | appeal_decided
+  | reopened
+  | overturned
   | closed
   | restored
 

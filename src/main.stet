@@ -8,6 +8,7 @@ import server/config
 import server/http
 import server/members
 import server/saved_state
+import ./appeal_routes
 import ./approval_routes
 import ./block_routes
 import ./case_routes
@@ -25,6 +26,7 @@ fn add_routes(edit router: http.Router<Text>) {
   turn_routes.add_routes(edit router)
   approval_routes.add_routes(edit router)
   block_routes.add_routes(edit router)
+  appeal_routes.add_routes(edit router)
   router.health("/healthz", () => true)
 }
 

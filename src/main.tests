@@ -405,3 +405,68 @@ test "someone outside the chain sees the block over their account, but not its c
     expect w.bea.client.get("/blocks").status() == 403
   })
 }
+
+// ## Appeals
+
+test "a denied appeal leaves the block, and its party may appeal again" with scenarios {
+  with_world(w => {
+    case = w.block(["blog.example/a"])
+    appeal = w.carl.appeal(case)
+    expect refusal(w.carl.appeal(case)) == "409 appeal_open"
+    expect w.sam.client.get("/appeals?open=true").int_at("items.size") == 1
+    expect w.rita.client.get("/appeals").int_at("items.size") == 0
+    expect w.carl.decide(appeal, "overturned").status() == 403
+
+    expect w.sue.decide(appeal, "denied").status() == 200
+    expect refusal(w.sam.decide(appeal, "overturned")) == "409 appeal_decided"
+    expect w.blocks("required") == ["blog.example"]
+    expect w.sam.client.get("/appeals?open=true").int_at("items.size") == 0
+    expect w.carl.client.get("/appeals").text_at("items.0.reason") == "These are my reasons."
+    expect w.carl.appeal(case).status() == 201
+  })
+}
+
+test "an overturned case releases only its own hold on a block" with scenarios {
+  with_world(w => {
+    case = w.block(["blog.example/a", "shop.example/a"])
+    _ = w.block(["blog.example/b"])
+    expect w.sue.decide(w.carl.appeal(case), "overturned").status() == 200
+    expect w.status(case) == "closed"
+    expect findings(w.carl.client.get(case)) == ["dismissed", "dismissed"]
+    expect w.blocks("required") == ["blog.example"] and w.blocks("released") == ["shop.example/a"]
+    expect w.rita.events(case).last_items(2) == ["blocked", "overturned"]
+  })
+}
+
+test "an innocent neighbor's appeal can lead to a narrower block" with scenarios {
+  with_world(w => {
+    case = w.block(["wiki.example/a", "shop.example/a"])
+    expect w.sue.decide(w.bea.appeal(case), "reopened").status() == 200
+    expect w.status(case) == "proposed" and not w.proposal(case).contains("approved_by")
+
+    expect w.sam.rule(case, "confirm_fix", [0]).status() == 200
+    expect w.sam.approve(case).text_at("status") == "blocked"
+    expect w.blocks("required") == ["shop.example/a"] and w.blocks("released") == ["account"]
+  })
+}
+
+test "only those whom a block affects can appeal against it" with scenarios {
+  with_world(w => {
+    case = w.escalate(["blog.example/a"])
+    expect refusal(w.carl.appeal(case)) == "409 wrong_status"
+    expect w.sam.approve(case).status() == 200
+    expect w.bea.appeal(case).status() == 404
+    expect w.rita.appeal(case).status() == 201
+  })
+}
+
+test "an appeal is still heard after its case has closed" with scenarios {
+  with_world(w => {
+    case = w.block(["blog.example/a"])
+    appeal = w.carl.appeal(case)
+    expect w.sam.close(case).status() == 200 and w.sam.restore(w.blog).status() == 200
+    expect refusal(w.sue.decide(appeal, "reopened")) == "409 wrong_status"
+    expect w.sue.decide(appeal, "overturned").status() == 200
+    expect findings(w.carl.client.get(case)) == ["dismissed"]
+  })
+}

@@ -1,6 +1,7 @@
 // The stored data, and the rules that every change to it has to follow.
 import server/saved_state { Tx }
 import server/store
+import ./appeals { Appeals }
 import ./blocks { Blocks }
 import ./cases { Case, Cases }
 import ./history { History }
@@ -16,6 +17,7 @@ pub type State {
   pub cases: Cases = store.Table(),
   pub reports: Reports = store.Table(),
   pub blocks: Blocks = store.Table(),
+  pub appeals: Appeals = store.Table(),
   pub history: History = store.Table(),
 }
 
@@ -40,7 +42,7 @@ pub State is saved_state.Stored {
 
   fn rules(before: State, after: State, edit tx: Tx) {
     // A new table won't compile until it's listed here.
-    State { nodes, cases, blocks: _, reports: _, history } = after
+    State { nodes, cases, blocks: _, reports: _, appeals, history } = after
 
     only_staff = nodes.all_changes(before.nodes, (_, _, _) => tx.role >= staff_role)
     tx.guard_rule("only staff change the hosting tree", only_staff)
@@ -85,6 +87,9 @@ pub State is saved_state.Stored {
     })
 
     tx.guard_rule("no site is added under a block", none_added_under_block)
+
+    decided_once = appeals.all_old_rows(before.appeals, appeal => appeal.decision is none)
+    tx.guard_rule("an appeal is decided once", decided_once)
 
     history_is_fixed = history.all_old_rows(before.history, _ => false)
     tx.guard_rule("a case's history is never rewritten", history_is_fixed)

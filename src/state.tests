@@ -1,5 +1,6 @@
 // These tests break each rule in `State.rules` on purpose. The routes never do, so nothing else
 // would notice if a rule were weakened or removed.
+import ./appeals { Appeal, Decision }
 import ./cases { Location }
 import ./history { Entry }
 import ./place { Place }
@@ -106,4 +107,18 @@ test "a case holds just the blocks that it requires" {
   case.close()
   expect broken_rule(before, state => state.cases.put("a", case)) == rule
   expect broken_rule(before, state => state.cases.remove("a")) == rule
+}
+
+test "an appeal is decided once" {
+  open = Appeal { case_id: "a", party: "carl", at: Moment.epoch(), text: "It's mine." }
+  denied = Appeal {
+    ..open,
+    decision: Decision { outcome: :denied, at: Moment.epoch(), text: "No." },
+  }
+
+  var before = State {}
+  before.appeals.put("a", open)
+  expect broken_rule(before, state => state.appeals.put("a", denied)) is none
+  before.appeals.put("a", denied)
+  expect broken_rule(before, state => state.appeals.put("a", open)) == "an appeal is decided once"
 }
