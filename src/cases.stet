@@ -291,6 +291,7 @@ pub data CaseIndexes {
   reached: store.Index<Text>,
   open_address: store.Index<(Text, Text)>,  // by category and address
   first_turn: store.Index<(Text, Text)>,    // by category and account
+  open_at: store.Index<Text>,               // by each node that an open case depends on
   turn_ends: store.Due,
 }
 
@@ -300,10 +301,12 @@ pub CaseIndexes is store.Indexes<Text, Case> {
     if case.stage is :closed { return }
 
     for location in case.locations {
-      if location.finding.is_open {
-        @open_address.add_unique((case.category.name, location.address))
-      }
+      if not location.finding.is_open { continue }
+      @open_address.add_unique((case.category.name, location.address))
+      @open_at.add(location.place.node_id())
     }
+
+    for id in case.account { @open_at.add(id) }
 
     if case.past_turns.is_empty() {
       @first_turn.add((case.category.name, case.account[case.account.size - 1]))

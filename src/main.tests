@@ -470,3 +470,62 @@ test "an appeal is still heard after its case has closed" with scenarios {
     expect findings(w.carl.client.get(case)) == ["dismissed"]
   })
 }
+
+// ## Changes to the tree
+
+test "a proposal follows the blocks that are available" with scenarios {
+  with_world(w => {
+    case = w.escalate(["wiki.example/a"])
+    account = "/nodes/{w.carls_account}"
+    expect w.carl.client.patch(account, `{"can_block":true}`).status() == 403
+    expect w.sam.client.patch(account, `{"can_block":true}`).text_at("holder") == w.carl.id
+    expect w.proposal(case).json_at("unrelated_sites") == `["shop.example","blog.example"]`
+
+    expect w.sam.client.patch("/nodes/{w.ritas_account}", `{"can_block":false}`).status() == 200
+    expect w.sam.client.patch(account, `{"can_block":false}`).status() == 200
+    expect places(w.proposal(case), "blocks") == ["server"]
+  })
+}
+
+test "a node's terms have to suit its kind" with scenarios {
+  with_world(w => {
+    for (node, terms) in [
+      (w.server, `{"can_block":false}`),
+      (w.ritas_account, `{"can_block_paths":true}`),
+      (w.carls_account, `{"holder":null}`),
+      (w.shop, `{"can_block":false}`),
+    ] {
+      expect w.sam.client.patch("/nodes/{node}", terms).status() == 400
+    }
+
+    holder = json.object().put("holder", w.bea.id).finish()
+    expect w.sam.client.patch("/nodes/{w.shop}", holder).status() == 400
+  })
+}
+
+test "an account changes hands only while no case is open in it" with scenarios {
+  with_world(w => {
+    case = w.complain(["shop.example/a"])
+    holder = json.object().put("holder", w.bea.id).finish()
+    expect refusal(w.sam.client.patch("/nodes/{w.ritas_account}", holder)) == "409 open_case"
+    expect w.sam.close(case).status() == 200
+    expect w.sam.client.patch("/nodes/{w.ritas_account}", holder).status() == 200
+    expect w.bea.is_on_turn(w.complain(["shop.example/a"]))
+  })
+}
+
+test "a site can't be removed to get away from a case or a block" with scenarios {
+  with_world(w => {
+    case = w.block(["shop.example/a", "shop.example/b"])
+    shop = "/nodes/{w.shop}"
+    expect refusal(w.sam.client.delete("/nodes/{w.beas_account}")) == "409 not_empty"
+    expect refusal(w.sam.client.delete(shop)) == "409 open_case"
+    expect w.sam.close(case).status() == 200
+    expect refusal(w.sam.client.delete(shop)) == "409 under_block"
+
+    for path in ["/a", "/b"] { expect w.sam.restore(w.shop, path).status() == 200 }
+    expect w.sam.client.delete(shop).status() == 204
+    expect refusal(report("shop.example/a")) == "422 not_hosted"
+    expect w.status(case) == "closed" and w.sam.events(case).last() == "restored"
+  })
+}

@@ -47,6 +47,16 @@ pub State is saved_state.Stored {
     only_staff = nodes.all_changes(before.nodes, (_, _, _) => tx.role >= staff_role)
     tx.guard_rule("only staff change the hosting tree", only_staff)
 
+    // Cases and blocks keep nodes' lines, and look those nodes up later.
+    tree_stays_whole = nodes.all_changes(before.nodes, (id, old_node, new_node) => {
+      if new_node is some(node) { return old_node is none or old_node?.line == node.line }
+      nodes.count_by(it => it.parent, id) == 0
+        and cases.count_by(it => it.open_at, id) == 0
+        and after.blocks.count_under(id) == 0
+    })
+
+    tx.guard_rule("a node never moves, and stays while it's in use", tree_stays_whole)
+
     two_approvers = cases.all_changes(before.cases, (_, old_case, new_case) => {
       case = new_case else return true
       :blocked(suspension) = case.stage else return true

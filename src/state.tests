@@ -122,3 +122,15 @@ test "an appeal is decided once" {
   before.appeals.put("a", denied)
   expect broken_rule(before, state => state.appeals.put("a", open)) == "an appeal is decided once"
 }
+
+test "a node never moves, and stays while it's in use" {
+  var before = one_site()
+  rule = "a node never moves, and stays while it's in use"
+  moved = Node { ..site("bad.example"), line: ["server", "other", "bad.example"] }
+  expect broken_rule(before, state => state.nodes.put("bad.example", moved)) == rule
+  expect broken_rule(before, state => state.nodes.remove("account")) == rule
+  expect broken_rule(before, state => state.nodes.remove("bad.example")) is none
+
+  add_blocked(edit before, "a", approved_case(before, "a"))
+  expect broken_rule(before, state => state.nodes.remove("bad.example")) == rule
+}

@@ -18,6 +18,8 @@ pub fn add_routes(edit router: http.Router<Text>) {
   router.read("GET /nodes", list_top)
   router.read("GET /nodes/:id", show)
   router.read("GET /nodes/:id/children", list_children)
+  router.write("PATCH /nodes/:id", change)
+  router.write("DELETE /nodes/:id", remove)
 }
 
 data NodeView is Json {
@@ -41,7 +43,14 @@ fn check_holder(tx: Tx, holder: Text?) {
   }
 }
 
-fn check_abilities(can_block: Bool, can_block_paths: Bool) {
+fn check_terms(kind: Kind, holder: Text?, can_block: Bool, can_block_paths: Bool) {
+  match kind {
+    :server => error.check(can_block, "a server can always be blocked")
+    :account => error.check(holder is not none, "an account needs a holder")
+    :site => error.check(holder is none, "a site is held by way of its account")
+  }
+
+  error.check(kind is :site or not can_block_paths, "only a site has paths")
   error.check(can_block or not can_block_paths, "can_block_paths needs can_block")
 }
 
@@ -85,11 +94,55 @@ data NewSite is Json { parent: Text, domain: Text, can_block: Bool, can_block_pa
 fn add_site(caller: Staff<Text>, request: Request, new: NewSite) -> Response {
   NewSite { parent, domain, can_block, can_block_paths } = new
   name = error.check_field("domain", address.parse_domain(domain), "isn't a domain name in ASCII")
-  check_abilities(can_block, can_block_paths)
+  check_terms(:site, none, can_block, can_block_paths)
   database.write(request, caller, (state, tx) => {
     id = tx.new_id()
     line = tree.line_under(state.nodes, parent, :site, id)
     add(edit state, tx, id, Node { kind: :site, name, line, can_block, can_block_paths })
+  })
+}
+
+// An open case keeps the chain that it began with, so that chain mustn't go out of date.
+fn check_no_open_case(state: State, id: Str) {
+  if state.cases.count_by(it => it.open_at, id) > 0 {
+    fail error.conflict("an open case depends on it", code: "open_case")
+  }
+}
+
+data Terms is Json { holder: Text?, can_block: Bool, can_block_paths: Bool }
+
+fn change(caller: Staff<Text>, request: Request, id: Str, patch: http.Patch<Terms>) -> Response {
+  database.write(request, caller, (state, tx) => {
+    node = error.found(state.nodes.get(id))
+    Terms { holder, can_block, can_block_paths } = patch.applied_to(Terms {
+      holder: node.holder,
+      can_block: node.can_block,
+      can_block_paths: node.can_block_paths,
+    })
+
+    check_holder(tx, holder)
+    check_terms(node.kind, holder, can_block, can_block_paths)
+    if holder != node.holder { check_no_open_case(state, id) }
+    changed = Node { ..node, holder, can_block, can_block_paths }
+    state.nodes.put(id, changed)
+    http.json_of(200, view(id, changed))
+  })
+}
+
+fn remove(caller: Staff<Text>, request: Request, id: Str) -> Response {
+  database.write(request, caller, (state, _) => {
+    _ = error.found(state.nodes.get(id))
+    if state.nodes.count_by(it => it.parent, id) > 0 {
+      fail error.conflict("it isn't empty", code: "not_empty")
+    }
+
+    check_no_open_case(state, id)
+    if state.blocks.count_under(id) > 0 {
+      fail error.conflict("a block on it hasn't been lifted", code: "under_block")
+    }
+
+    state.nodes.remove(id)
+    http.empty(204)
   })
 }
 
