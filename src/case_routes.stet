@@ -4,8 +4,9 @@ import server/http { Request, Response, SignedIn }
 import server/verbs { Verbs }
 import ./access
 import ./case_view { CaseView }
+import ./cases { Status }
 import ./history { Entry, Event }
-import ./paging { Wanted }
+import ./paging { PageSize, Wanted }
 import ./state { database }
 
 pub fn add_routes(edit router: http.Router<Text>) {
@@ -15,16 +16,24 @@ pub fn add_routes(edit router: http.Router<Text>) {
   router.read("GET /cases/:id/history", list_history)
 }
 
-fn list(caller: SignedIn<Text>, request: Request, wanted: Wanted) -> Response {
+data CasesWanted is http.Query { status: Status?, from: Text = "", limit: PageSize = 50 }
+
+// Staff get every case, and a party gets those that have reached them.
+fn list(caller: SignedIn<Text>, request: Request, wanted: CasesWanted) -> Response {
+  CasesWanted { status, from, limit } = wanted
   viewer = access.viewer_for(caller)
   database.read(request, state => {
     paging.respond(
-      if viewer.is_staff {
-        state.cases.all()
-          .page(wanted.from, wanted.limit, (id, case) => case_view.of(state, viewer, id, case))
+      if not viewer.is_staff {
+        state.cases.all_with_key(it => it.reached, viewer.id).page(from, limit, (id, case) => {
+          if status is some(only) and case.status() != only { return none }
+          case_view.of(state, viewer, id, case)
+        })
+      } else if status is some(only) {
+        rows = state.cases.all_with_key(it => it.status, only.name)
+        rows.page(from, limit, (id, case) => case_view.of(state, viewer, id, case))
       } else {
-        rows = state.cases.all_with_key(it => it.reached, viewer.id)
-        rows.page(wanted.from, wanted.limit, (id, case) => case_view.of(state, viewer, id, case))
+        state.cases.all().page(from, limit, (id, case) => case_view.of(state, viewer, id, case))
       }
     )
   })

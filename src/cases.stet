@@ -289,6 +289,7 @@ pub fn Case.blocks(self) -> [Place] {
 
 pub data CaseIndexes {
   reached: store.Index<Text>,
+  status: store.Index<Text>,
   open_address: store.Index<(Text, Text)>,  // by category and address
   first_turn: store.Index<(Text, Text)>,    // by category and account
   open_at: store.Index<Text>,               // by each node that an open case depends on
@@ -297,6 +298,7 @@ pub data CaseIndexes {
 
 pub CaseIndexes is store.Indexes<Text, Case> {
   fn add_keys(edit self, _id: Text, case: Case) {
+    @status.add(case.status().name)
     for party in case.reached() { @reached.add(party) }
     if case.stage is :closed { return }
 

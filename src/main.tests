@@ -529,3 +529,37 @@ test "a site can't be removed to get away from a case or a block" with scenarios
     expect w.status(case) == "closed" and w.sam.events(case).last() == "restored"
   })
 }
+
+// ## Following a case
+
+test "a reporter can follow what becomes of their report" with scenarios {
+  with_world(w => {
+    receipts = ["a", "b", "c"].map(page => "/reports/{report("shop.example/{page}").text_at("id")}")
+    case = w.escalate([])
+    expect w.sam.rule(case, "dismiss", [0]).status() == 200
+    expect w.sam.rule(case, "confirm_fix", [1]).status() == 200
+    expect receipts.map(path => anonymous().get(path).text_at("outcome"))
+      == ["dismissed", "fixed", "in_progress"]
+
+    expect w.sam.approve(case).status() == 200
+    expect anonymous().get(receipts[2]).text_at("outcome") == "blocked"
+    expect report("shop.example/c").text_at("outcome") == "blocked"
+    expect w.sam.close(case).status() == 200
+    expect anonymous().get(receipts[2]).text_at("outcome") == "closed"
+    expect anonymous().get("/reports/unknown").status() == 404
+  })
+}
+
+test "cases can be listed by their status" with scenarios {
+  with_world(w => {
+    proposed = w.escalate(["shop.example/a"])
+    answered = w.complain(["blog.example/a"])
+    expect w.rita.answer(answered, "contest", [0]).status() == 200
+    for person in [w.sam, w.rita] {
+      for (status, case) in [("proposed", proposed), ("awaiting_ruling", answered)] {
+        listed = person.client.get("/cases?status={status}")
+        expect listed.int_at("items.size") == 1 and "/cases/{listed.text_at("items.0.id")}" == case
+      }
+    }
+  })
+}

@@ -9,12 +9,15 @@ import server/verbs { Verbs }
 import ./address
 import ./cases { Category }
 import ./fields { Contact, Statement, UrlText }
-import ./reports { Report }
+import ./reports { Outcome, Report }
 import ./state { database }
 
 pub data Policy { turn_length: Duration }
 
-pub fn add_routes(edit router: http.Router<Text>) { router.write("POST /reports", add) }
+pub fn add_routes(edit router: http.Router<Text>) {
+  router.write("POST /reports", add)
+  router.read("GET /reports/:id", show)
+}
 
 type Reporting {}
 Reporting is http.Limit { rate = rate.Rate { name: "reports", n: 600, per: 1h } }
@@ -26,7 +29,8 @@ data NewReport is Json {
   reporter: Contact?,
 }
 
-data Receipt is Json { id: Text }
+// The id can't be guessed, and only the reporter is told it.
+data Receipt is Json { id: Text, outcome: Outcome }
 
 fn add(_: Anyone<Reporting>, request: Request, new: NewReport) -> Response {
   NewReport { url, category, description, reporter } = new
@@ -36,15 +40,15 @@ fn add(_: Anyone<Reporting>, request: Request, new: NewReport) -> Response {
   database.write(request, rules.no_caller(), (state, tx) => {
     (case_id, location_id) = reports.group(edit state, edit tx, category, page, turn_length)
     id = tx.new_id()
-    state.reports.insert(id, Report {
-      case_id,
-      location_id,
-      at: tx.now,
-      url,
-      description,
-      reporter,
-    })
+    report = Report { case_id, location_id, at: tx.now, url, description, reporter }
+    state.reports.insert(id, report)
 
-    Created(Receipt { id }).respond()
+    Created(Receipt { id, outcome: reports.outcome(state, report) }).respond()
+  })
+}
+
+fn show(_: Anyone, request: Request, id: Str) -> Receipt {
+  database.read(request, state => {
+    Receipt { id, outcome: reports.outcome(state, error.found(state.reports.get(id))) }
   })
 }

@@ -3,7 +3,8 @@ import error
 import server/saved_state { Tx }
 import server/store
 import ./address { Address }
-import ./cases { Category, Location }
+import ./cases { Category, Location, Status }
+import ./finding { Finding }
 import ./place { Place }
 import ./state { State }
 import ./tree { Line }
@@ -58,4 +59,20 @@ pub fn group(
   chain = tree.chain_of(state.nodes, account)
   state.cases.insert(id, cases.open(category, account, chain, location, turn_length, tx.now))
   (id, 0)
+}
+
+// All that a reporter is told.
+pub type Outcome = in_progress | dismissed | fixed | blocked | closed
+
+table outcome_of(finding: Finding, status: Status) -> Outcome {
+  :dismissed | _        => :dismissed
+  :fixed     | _        => :fixed
+  _          | :blocked => :blocked
+  _          | :closed  => :closed
+  _          | :escalating or :awaiting_ruling or :proposed => :in_progress
+}
+
+pub fn outcome(state: State, report: Report) -> Outcome {
+  case = state.cases.get(report.case_id) else panic("cases are never removed")
+  outcome_of(case.locations[report.location_id].finding, case.status())
 }
