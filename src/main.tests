@@ -1,6 +1,7 @@
 // These tests run the real server on a simulated network, disk and clock.
 import json
-import server/scenarios { anonymous, kill, start, wait }
+import tasks
+import server/scenarios { anonymous, kill, power_loss, start, wait }
 import ./helpers {
   World, findings, places, hire, log_in, new_world, refusal, report, server_settings, set_staff,
   sign_up,
@@ -562,4 +563,174 @@ test "cases can be listed by their status" with scenarios {
       }
     }
   })
+}
+
+// ## Races and failures
+
+// With `only: []` there are no faults, and just the order of the server's tasks changes.
+test "one person can't give both approvals by sending them at once" with scenarios {
+  with_world(w => {
+    case = w.escalate(["wiki.example/a"])
+    seen = w.proposal(case)
+    statuses =
+      simulate(only: [], () => tasks.map_index(2, _ => w.sam.approve_as_read(case, seen).status()))
+    expect statuses.sorted() == [200, 409] and w.status(case) == "proposed"
+  })
+}
+
+test "a site that's added during the last approval isn't blocked unseen" with scenarios {
+  with_world(w => {
+    case = w.escalate(["wiki.example/a"])
+    seen = w.proposal(case)
+    expect w.sam.approve_as_read(case, seen).status() == 200
+    statuses = simulate(only: [], () => tasks.map_index(2, i => {
+      if i == 0 { return w.sue.approve_as_read(case, seen).status() }
+      w.sam.post_site(w.beas_account, "cafe.example", :paths).status()
+    }))
+
+    expect statuses == [200, 409] or statuses == [409, 201]
+  })
+}
+
+test "a block survives its restoration racing with another case's approval" with scenarios {
+  with_world(w => {
+    expect w.sam.close(w.block(["blog.example/a"])).status() == 200
+    case = w.escalate(["blog.example/b"])
+    seen = w.proposal(case)
+    _ = simulate(only: [], () => tasks.map_index(2, i => {
+      if i == 0 { w.sue.approve_as_read(case, seen) } else { w.sam.restore(w.blog) }
+    }))
+
+    expect w.blocks("required") == ["blog.example"]
+  })
+}
+
+test "reports that arrive at once share one case" with scenarios {
+  with_world(w => {
+    _ = simulate(only: [], () => tasks.map_index(4, i => report("shop.example/{i % 2}")))
+    listed = w.sam.client.get("/cases")
+    expect listed.int_at("items.size") == 1 and listed.int_at("items.0.locations.size") == 2
+  })
+}
+
+// This runs many times, each with a different crash, power loss or disk fault.
+test "whatever fails, a case, its blocks and its history agree" with scenarios {
+  set_time_limit(120s)
+  with_world(w => {
+    closing = w.block(["blog.example/a"])
+    approving = w.escalate(["blog.example/b", "shop.example/b"])
+    seen = w.proposal(approving)
+    replies = simulate(() => tasks.map_index(2, i => {
+      if i == 0 { w.sue.approve_as_read(approving, seen) } else { w.sam.close(closing) }
+    }))
+
+    (is_approved, is_closed) = (w.status(approving) == "blocked", w.status(closing) == "closed")
+    if replies[0].end is :status(200) { expect is_approved }
+    if replies[1].end is :status(200) { expect is_closed }
+    expect w.blocks("required").has("shop.example/b") == is_approved
+    expect w.blocks("required").has("blog.example") == (is_approved or not is_closed)
+    expect w.sam.events(approving).has("blocked") == is_approved
+    expect w.sam.events(closing).has("closed") == is_closed
+  })
+}
+
+// ## A plain model of approvals, blocks and appeals
+
+// Each page with the block that the tree in helpers.tests allows for it.
+table Page | address: Str       | block: Str       | hits_others: Bool {
+  shop     | "shop.example/a"   | "shop.example/a" | false
+  blog_a   | "blog.example/a"   | "blog.example"   | false
+  blog_b   | "blog.example/b"   | "blog.example"   | false
+  wiki     | "wiki.example/a"   | "account"        | true
+  bakery   | "bakery.example/a" | "account"        | true
+}
+
+type Approver = sam | sue
+type Action = approve(Page, Approver) | close(Page) | reopen(Page) | restore(Page) | lose_power
+type Actions = List<Action> where it.size <= 24
+
+data ModelCase { path: Text, status: Text = "proposed", first: Approver? = none }
+
+fn with_short_turns(scene: fn()) {
+  scenarios.run(main, settings: server_settings + ["TURN_LENGTH=1m"], scene)
+}
+
+test "the server agrees with a plain model" (actions: Actions) with scenarios {
+  set_time_limit(120s)
+  with_short_turns(() => {
+    w = new_world()
+    var model = List<ModelCase>(), in_place = Set<Text>()
+    for page in Page.all {
+      model.push(ModelCase { path: w.complain([page.address]) })
+      wait(63m)
+    }
+
+    for action in actions {
+      match action {
+        :approve(page, who) => {
+          edit case = model[Int(page)]
+          is_taken = case.status == "proposed" and case.first != who
+          person = if who is :sam { w.sam } else { w.sue }
+          if case.status == "proposed" {
+            expect person.approve(case.path).status() == if is_taken { 200 } else { 409 }
+          } else {
+            expect w.proposal(case.path).status() == 409
+          }
+
+          if is_taken and page.hits_others and case.first is none {
+            case.first = who
+          } else if is_taken {
+            case.status = "blocked"
+            in_place.add(page.block)
+          }
+        }
+        :close(page) => {
+          edit case = model[Int(page)]
+          expect w.sam.close(case.path).status() == if case.status == "closed" { 409 } else { 200 }
+          case.status = "closed"
+        }
+        :reopen(page) => {
+          edit case = model[Int(page)]
+          appeal = w.rita.appeal(case.path)
+          expect appeal.status() == if case.status == "blocked" { 201 } else { 409 }
+          if case.status == "blocked" {
+            expect w.sue.decide(appeal, "reopened").status() == 200
+            case = ModelCase { path: case.path }
+          }
+        }
+        :restore(page) => {
+          reply = match page {
+            :shop => w.sam.restore(w.shop, "/a")
+            :blog_a | :blog_b => w.sam.restore(w.blog)
+            :wiki | :bakery => w.sam.restore(w.ritas_account)
+          }
+
+          if required_by(model).has(page.block) {
+            expect reply.status() == 409
+          } else {
+            expect reply.status() == if in_place.has(page.block) { 200 } else { 404 }
+            in_place.retain(block => block != page.block)
+          }
+        }
+        :lose_power => {
+          power_loss()
+          start([])
+        }
+      }
+
+      expect Set.of(w.blocks("required")) == required_by(model)
+      expect Set.of(w.blocks("released")) == in_place.difference(required_by(model))
+    }
+
+    for case in model { expect w.status(case.path) == case.status }
+  })
+}
+
+fn required_by(model: [ModelCase]) -> Set<Text> {
+  var required = Set<Text>()
+  for page in Page.all {
+    if model[Int(page)].status == "blocked" { required.add(page.block) }
+  }
+
+  required
 }
