@@ -5,11 +5,11 @@ import server/scenarios { Reply, TestClient, anonymous, as_user, wait }
 pub const server_settings: List<Text> = ["ADMIN_NAME=admin", "ADMIN_PASSWORD=admin password"]
 
 // A member who is signed in.
-pub data Person { id: Text, client: TestClient }
+pub data Person { id: Text, name: Text, client: TestClient }
 
 fn enter(path: Str, name: Str) -> Person {
   reply = anonymous().post(path, "name={name}&password={name}+password", :form)
-  Person { id: reply.text_at("id"), client: as_user(name).with_login(reply) }
+  Person { id: reply.text_at("id"), name, client: as_user(name).with_login(reply) }
 }
 
 pub fn sign_up(name: Str) -> Person { enter("/join", name) }
@@ -37,13 +37,13 @@ pub fn Person.add_server(self, name: Str) -> Text {
   created(@client.post("/servers", json.object().put("name", name).finish()))
 }
 
-pub fn Person.post_account(self, parent: Str, holder: Str, can_block: Bool) -> Reply {
-  body = json.object().put("parent", parent).put("name", "account of {holder}")
-  @client.post("/accounts", body.put("holder", holder).put("can_block", can_block).finish())
+pub fn Person.post_account(self, parent: Str, holder: Person, can_block: Bool) -> Reply {
+  body = json.object().put("parent", parent).put("name", "account of {holder.name}")
+  @client.post("/accounts", body.put("holder", holder.id).put("can_block", can_block).finish())
 }
 
 pub fn Person.add_account(self, parent: Str, holder: Person, can_block: Bool) -> Text {
-  created(@post_account(parent, holder.id, can_block))
+  created(@post_account(parent, holder, can_block))
 }
 
 pub fn Person.post_site(self, parent: Str, domain: Str, reach: Reach) -> Reply {
@@ -120,12 +120,16 @@ pub fn report(address: Str, category: Str = "phishing") -> Reply {
   anonymous().post("/reports", body.finish())
 }
 
-// Reports these addresses, and returns the path of the newest case.
-pub fn World.complain(self, addresses: [Str], category: Str = "phishing") -> Text {
+// Reports these addresses, and returns the path of the newest case that this person sees.
+pub fn Person.complain(self, addresses: [Str], category: Str = "phishing") -> Text {
   for address in addresses { expect report(address, category).status() == 201 }
-  listed = @sam.client.get("/cases")
+  listed = @client.get("/cases")
   id = listed.text_at("items.{listed.int_at("items.size") - 1}.id")
   "/cases/{id}"
+}
+
+pub fn World.complain(self, addresses: [Str], category: Str = "phishing") -> Text {
+  @sam.complain(addresses, category)
 }
 
 pub fn World.status(self, case: Str) -> Text { @sam.client.get(case).text_at("status") }

@@ -1,10 +1,12 @@
 // These tests run the real server on a simulated network, disk and clock.
 import json
 import tasks
+import server/access_test { Customer }
+import server/request_search
 import server/scenarios { anonymous, kill, power_loss, start, wait }
 import ./helpers {
-  World, findings, places, hire, log_in, new_world, refusal, report, server_settings, set_staff,
-  sign_up,
+  Person, World, findings, places, hire, log_in, new_world, refusal, report, server_settings,
+  set_staff, sign_up,
 }
 
 fn with_server(scene: fn()) { scenarios.run(main, settings: server_settings, scene) }
@@ -45,16 +47,17 @@ test "a new password replaces the old one" with scenarios {
 test "a node has to fit the tree" with scenarios {
   with_world(w => {
     expect refusal(w.sam.post_site(w.server, "a.example", :paths)) == "400 wrong_parent"
-    expect refusal(w.sam.post_account(w.shop, w.bea.id, true)) == "400 wrong_parent"
+    expect refusal(w.sam.post_account(w.shop, w.bea, true)) == "400 wrong_parent"
     expect refusal(w.sam.post_site(w.beas_account, "WWW.Shop.example", :paths))
       == "409 domain_taken"
     expect w.sam.post_site(w.beas_account, "a b.example", :paths).text_at("field") == "domain"
-    expect w.sam.post_account("nowhere", w.bea.id, true).text_at("field") == "parent"
-    expect w.sam.post_account(w.server, "nobody", true).text_at("field") == "holder"
+    expect w.sam.post_account("nowhere", w.bea, true).text_at("field") == "parent"
+    expect w.sam.post_account(w.server, Person { ..w.bea, id: "nobody" }, true).text_at("field")
+      == "holder"
 
     var parent = w.server
     for _ in 1..32 { parent = w.sam.add_account(parent, w.rita, true) }
-    expect refusal(w.sam.post_account(parent, w.rita.id, true)) == "409 too_deep"
+    expect refusal(w.sam.post_account(parent, w.rita, true)) == "409 too_deep"
   })
 }
 
@@ -733,4 +736,89 @@ fn required_by(model: [ModelCase]) -> Set<Text> {
   }
 
   required
+}
+
+// ## Every route
+
+fn with_staff(scene: fn()) {
+  with_short_turns(() => {
+    _ = (hire("sam"), hire("sue"))
+    scene()
+  })
+}
+
+// A reseller and their customer on a server of their own, with a case at each stage. The next two
+// tests find the routes by themselves.
+fn set_up_customer(name: Str) -> Customer {
+  (sam, sue) = (log_in("sam"), log_in("sue"))
+  change = json.object().put("password", "{name} password").put("new_password", "{name} password")
+  expect sign_up(name).client.post("/password", change.finish()).status() == 200
+  (reseller, tenant) = (log_in(name), sign_up("{name}-tenant"))
+  top = sam.add_account(sam.add_server(name), reseller, true)
+  account = sam.add_account(top, tenant, true)
+  _ = sam.add_site(account, "{name}.example", :nothing)
+  _ = sam.add_site(account, "shop.{name}.example", :paths)
+  idle = sam.add_site(account, "idle.{name}.example", :whole_site)
+  expect sam.client.patch("/nodes/{idle}", `{"can_block":false}`).status() == 200
+  expect sam.client.patch("/nodes/{top}", json.object().put("holder", reseller.id).finish())
+      .status()
+    == 200
+  expect sam.client.delete("/nodes/{sam.add_site(top, "gone.{name}.example", :paths)}").status()
+    == 204
+  own = sam.add_account(top, reseller, true)
+  _ = sam.add_site(own, "own.{name}.example", :nothing)
+
+  closed = sam.complain(["shop.{name}.example/a", "{name}.example/a"], "spam")
+  blocked = sam.complain(["own.{name}.example/a"], "malware")
+  proposed = sam.complain(["{name}.example/b"], "other")
+  wait(63m)
+  expect sam.rule(closed, "dismiss", [1]).status() == 200
+  for case in [closed, blocked, proposed] { expect sue.approve(case).status() == 200 }
+  expect sam.close(closed).status() == 200
+  expect sam.decide(reseller.appeal(blocked), "denied").status() == 200
+  expect reseller.appeal(blocked).status() == 201
+  for list in ["children", "blocks"] {
+    expect reseller.client.get("/nodes/{own}/{list}").contains(name)
+  }
+
+  expect reseller.pass(sam.complain(["{name}.example/passed"], "defamation")).status() == 200
+  answered = sam.complain(["{name}.example/answered"], "copyright")
+  expect reseller.answer(answered, "contest", [0]).status() == 200
+  _ = sam.complain(["{name}.example/new"])
+  Customer {
+    people: [reseller.client, tenant.client],
+    staff: [sam.client, sue.client, log_in("admin").client],
+    staff_only: [
+      "/servers",
+      "/accounts",
+      "/sites",
+      "PATCH DELETE /nodes/:id",
+      "/members/*",
+      "/cases/:id/rulings",
+      "/cases/:id/proposal",
+      "/cases/:id/approvals",
+      "/cases/:id/close",
+      "/blocks",
+      "/restorations",
+      "/appeals/:id/decision",
+    ],
+  }
+}
+
+test "each route keeps chains apart" with scenarios {
+  set_time_limit(5m)
+
+  // A reporter has no account, so their receipt works for whoever has it.
+  access_test.run(with_staff, set_up_customer, [:shared_input("GET /reports/:id", "id")])
+}
+
+// Staff go among the people here, since it's the people who send the requests.
+fn set_up_with_staff(name: Str) -> Customer {
+  customer = set_up_customer(name)
+  Customer { people: customer.staff + customer.people }
+}
+
+test "no sequence of requests breaks a rule" (seed: request_search.Seed) with scenarios {
+  set_time_limit(5m)
+  request_search.run(with_staff, seed, set_up_with_staff)
 }
