@@ -738,6 +738,116 @@ fn required_by(model: [ModelCase]) -> Set<Text> {
   required
 }
 
+// ## A plain model of the turns
+
+type Party = rita | carl
+
+type Step =
+  | fix(Party, Bool)
+  | contest(Party, Bool)
+  | pass(Party)
+  | uphold(Bool)
+  | dismiss(Bool)
+  | wait_20h
+
+type Steps = List<Step> where it.size <= 24
+
+// A case with two locations. Rita's turn is 0, Carl's is 1, and 2 means that both are over.
+data ModelTurns {
+  found: List<Text> = ["reported", "reported"],
+  turn: Int = 0,
+  hours_left: Int = 49,
+}
+
+fn ModelTurns.is_owed_ruling(self, at: Int) -> Bool { @found[at] is "contested" | "fix_claimed" }
+fn ModelTurns.is_held_up(self) -> Bool { @is_owed_ruling(0) or @is_owed_ruling(1) }
+fn ModelTurns.is_closed(self) -> Bool { @found == ["dismissed", "dismissed"] }
+
+fn ModelTurns.is_turn_of(self, party: Party) -> Bool {
+  not @is_closed() and @turn == Int(party) and @hours_left > 0
+}
+
+fn ModelTurns.answer(edit self, party: Party, at: Int, finding: Str) -> Bool {
+  if not (@is_turn_of(party) and @found[at] is "reported" | "upheld") { return false }
+  @found[at] = finding
+  true
+}
+
+// Returns whether the step is allowed.
+fn ModelTurns.apply(edit self, step: Step) -> Bool {
+  match step {
+    :fix(party, at) => return @answer(party, Int(at), "fix_claimed")
+    :contest(party, at) => return @answer(party, Int(at), "contested")
+    :pass(party) => {
+      if party is :carl or not @is_turn_of(party) or @is_held_up() { return false }
+      @hours_left = 0
+    }
+    :uphold(at) => {
+      if not @is_owed_ruling(Int(at)) { return false }
+      @found[Int(at)] = "upheld"
+    }
+    :dismiss(at) => {
+      if @found[Int(at)] == "dismissed" { return false }
+      @found[Int(at)] = "dismissed"
+    }
+    :wait_20h => {}
+  }
+
+  @end_turn_if_due()
+  if step is :wait_20h {
+    for _ in 0..20 {
+      @hours_left -= 1
+      @end_turn_if_due()
+    }
+  }
+
+  true
+}
+
+fn ModelTurns.end_turn_if_due(edit self) {
+  if @hours_left > 0 or @turn == 2 or @is_held_up() or @is_closed() { return }
+  @turn += 1
+  @hours_left = 48
+  if @turn == 2 {
+    @found = @found.map(found => if found == "reported" { "upheld" } else { found })
+  }
+}
+
+fn ModelTurns.status(self) -> Str {
+  if @is_closed() { return "closed" }
+  if @is_held_up() { return "awaiting_ruling" }
+  if @turn == 2 { "proposed" } else { "escalating" }
+}
+
+test "the turns agree with a plain model" (steps: Steps) with scenarios {
+  set_time_limit(120s)
+  with_world(w => {
+    case = w.complain(["shop.example/a", "blog.example/b"])
+    parties = [w.rita, w.carl]
+    var model = ModelTurns {}
+    for step in steps {
+      is_taken = match step {
+        :fix(party, at) => parties[Int(party)].answer(case, "fix", [Int(at)]).status() == 200
+        :contest(party, at) =>
+          parties[Int(party)].answer(case, "contest", [Int(at)]).status() == 200
+        :pass(party) => parties[Int(party)].pass(case).status() == 200
+        :uphold(at) => w.sam.rule(case, "uphold", [Int(at)]).status() == 200
+        :dismiss(at) => w.sam.rule(case, "dismiss", [Int(at)]).status() == 200
+        :wait_20h => {
+          wait(20h)
+          true
+        }
+      }
+
+      expect is_taken == model.apply(step)
+      wait(1m)  // for the job that ends a turn
+      shown = w.sam.client.get(case)
+      expect shown.text_at("status") == model.status() and findings(shown) == model.found
+      expect w.carl.client.get(case).status() == if model.turn == 0 { 404 } else { 200 }
+    }
+  })
+}
+
 // ## Every route
 
 fn with_staff(scene: fn()) {
