@@ -1,0 +1,171 @@
+// Takes the largest case that the limits allow through the built server: the deepest chain, a full
+// server, and the most locations, each with the longest URL and description.
+import client
+import exec
+import json { Json }
+import settings
+import tasks
+import web
+
+const depth = 30  // accounts, between the server and a site
+const sites = 50_000
+const locations = 100
+
+data Member is Json { id: Text, token: Text }
+data Made is Json { id: Text }
+data Item is Json {}
+data Case is Json { id: Text, status: Text, locations: List<Item>, blocks: List<Item> }
+data Listed<T> { items: List<T> }
+Listed<T: Json> is Json
+data Proposal is Json { fingerprint: Text, blocks: List<Item>, unrelated_sites: List<Text> }
+data Restored is Json { still_covered_by: List<Item> }
+
+fn start() -> exec.Child {
+  program = settings.program("PROGRAM") else panic("PROGRAM isn't set")
+  options = exec.Start {
+    output: :pipe,
+    overrides: exec.any_environment(),
+    settings: [
+      exec.EnvVar { name: "ADMIN_NAME", value: "admin" },
+      exec.EnvVar { name: "ADMIN_PASSWORD", value: "admin password" },
+      exec.EnvVar { name: "TURN_LENGTH", value: "1s" },
+    ],
+  }
+
+  :started(server) = exec.start(program, options) else panic("the server didn't start")
+  if Exec.stream(server, :output)?.next() is none { panic("the server didn't start") }
+  server
+}
+
+fn guest() -> web.Client {
+  web.Client { site: web.site(settings.url("URL") else panic("URL isn't set")) }
+}
+
+fn enter(path: Url, name: Str) -> (Text, web.Client) {
+  var api = guest()
+  login = json.object().put("name", name).put("password", "{name} password")
+  member = api.post_json<Member>(path, login.finish())
+  api.auth = web.bearer_from_secret(member.token, settings.url("URL") else panic("URL isn't set"))
+  (member.id, api)
+}
+
+fn check(holds: Bool, what: Literal) {
+  if not holds { panic("{what}") }
+}
+
+fn timed<T: Owned, E>(what: Str, step: fn() -> T fails E) -> T fails E {
+  began = Clock.monotonic()
+  answer = step()
+  Console.print("{what}: {(Clock.monotonic() - began).ms()} ms")
+  answer
+}
+
+// Returns the ids of the server and of the first site. Only that site's paths, and the server, can
+// be blocked.
+fn fill_server(admin: web.Client, holders: [Text]) -> (Text, Text) {
+  server = admin.post_json<Made>("/servers", `{"name":"full"}`).id
+  var parent = server
+  for level in 0..depth {
+    account = json.object()
+      .put("parent", parent)
+      .put("name", "level {level}")
+      .put("holder", holders[level * holders.size / depth])
+      .put("can_block", false)
+    parent = admin.post_json<Made>("/accounts", account.finish()).id
+  }
+
+  ids = tasks.map_index(sites, max_tasks: 64, i => {
+    site = json.object()
+      .put("parent", parent)
+      .put("domain", "s{i}.example")
+      .put("can_block", i == 0)
+      .put("can_block_paths", i == 0)
+    admin.post_json<Made>("/sites", site.finish()).id
+  })
+
+  (server, ids[0])
+}
+
+fn report(category: Str, url: Str) {
+  body =
+    json.object().put("url", url).put("category", category).put("description", "x".repeat(8_000))
+  _ = guest().post_json<Made>("/reports", body.finish())
+}
+
+// A path of a thousand segments.
+fn long_path(i: Int) -> Text { "{"/a".repeat(1_010)}/{i}" }
+
+fn approve(api: web.Client, id: Str, proposal: Proposal) -> Case {
+  body = json.object().put("fingerprint", proposal.fingerprint).put("text", "Approved.").finish()
+  timed("approval", () => api.post_json<Case>("/cases/{id}/approvals", body))
+}
+
+fn run() {
+  var server = start()
+  (_, admin) = enter("/login", "admin")
+  (sue_id, sue) = enter("/join", "sue")
+  (rita_id, rita) = enter("/join", "rita")
+  (carl_id, carl) = enter("/join", "carl")
+  _ = admin.request("/members/{sue_id}/role", web.Request {
+    method: "PUT",
+    body: :json(`{"is_staff":true}`),
+  })
+
+  (server_id, site_id) = timed("sites", () => fill_server(admin, [rita_id, carl_id]))
+
+  timed(
+    "reports",
+    () => for i in 0..locations {
+      report("phishing", "https://s0.example{long_path(i)}")
+      report("malware", "https://s{i + 1}.example{long_path(i)}")
+    },
+  )
+
+  [narrow, wide] = timed("list", () => rita.get_json<Listed<Case>>("/cases").items)
+    else panic("there should be two cases")
+  check(
+    narrow.locations.size == locations and wide.locations.size == locations,
+    "locations are missing",
+  )
+  for case in [narrow, wide] { _ = rita.post_json<Case>("/cases/{case.id}/pass", "\{}") }
+  for _ in 0..300 {
+    if admin.get_json<Listed<Case>>("/cases?status=proposed").items.size == 2 { break }
+    _ = tasks.sleep(200ms)
+  }
+
+  paths = timed("proposal", () => admin.get_json<Proposal>("/cases/{narrow.id}/proposal"))
+  check(approve(admin, narrow.id, paths).blocks.size == locations, "each path should be blocked")
+
+  whole = timed("proposal", () => admin.get_json<Proposal>("/cases/{wide.id}/proposal"))
+  check(whole.unrelated_sites.size == sites - locations, "the other sites should be unrelated")
+  check(approve(admin, wide.id, whole).status == "proposed", "one approver was enough")
+  check(approve(sue, wide.id, whole).status == "blocked", "two approvers weren't enough")
+
+  // It's all really on the disk.
+  _ = exec.stop(server, :kill, 0s)
+  server = timed("restart", () => start())
+  check(
+    timed("blocks", () => admin.get_json<Listed<Item>>("/blocks?limit=200")).items.size
+      == locations + 1,
+    "blocks are lost",
+  )
+
+  appeal = carl.post_json<Made>("/cases/{narrow.id}/appeals", `{"text":"It's clean."}`)
+  decision = `{"outcome":"overturned","text":"So it is."}`
+  _ = timed("decision", () => sue.post_json<Made>("/appeals/{appeal.id}/decision", decision))
+  path =
+    json.object().put("node", site_id).put("path", long_path(0)).put("text", "Lifted.").finish()
+  restored = timed("restoration", () => admin.post_json<Restored>("/restorations", path))
+  check(restored.still_covered_by.size == 1, "the server's block should remain")
+
+  _ = timed("closing", () => admin.post_json<Case>("/cases/{wide.id}/close", `{"text":"Fixed."}`))
+  _ = admin.post_json<Restored>(
+    "/restorations",
+    json.object().put("node", server_id).put("text", "Lifted.").finish(),
+  )
+  check(exec.stop(server, :term, 10s) is :exited(0), "the server didn't stop cleanly")
+}
+
+fn main() {
+  with Http = client.new_pool() { run() }
+}
