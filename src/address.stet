@@ -19,8 +19,11 @@ pub fn parse_domain(text: Str) -> Domain? {
   Domain.of(name)
 }
 
-// A page on a site. The home page's path is empty.
-pub data Address { domain: Domain, path: List<Text> }
+// Each segment with a slash after it, as in "shop/login/", so that one path is inside another just
+// when it starts with it. The home page's is empty.
+pub type PagePath = Text where it.is_empty() or it.ends_with("/")
+
+pub data Address { domain: Domain, path: PagePath }
 
 // What RFC 3986 allows in a path's segment without an escape.
 const unescaped =
@@ -35,17 +38,18 @@ pub fn parse(text: Str) -> Address? {
   if scheme != "http" and scheme != "https" { return none }
 
   domain = try parse_domain(try parts.normalized_host())
-  var path = List<Text>()
+  var path = ""
   for segment in url.remove_dot_segments(parts.path).split('/') {
     if segment.is_empty() { continue }
     decoded = try segment.bytes.percent_decode()
-    path.push(decoded.percent_encode(keep: unescaped))
+    path.add("{decoded.percent_encode(keep: unescaped)}/")
   }
 
   Address { domain, path }
 }
 
-pub fn path_text(path: [Text]) -> Text { "/{path.join("/")}" }
+// As in "/shop/login".
+pub fn path_text(path: Str) -> Text { "/{path.trim_suffix("/")}" }
 
 // As in "example.de/shop/login".
 pub fn Address.text(self) -> Text { "{@domain}{path_text(@path)}" }

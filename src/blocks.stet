@@ -43,16 +43,15 @@ pub fn release(edit blocks: Blocks, places: [Place], case_id: Str) {
 
 // The blocks that take the whole of this node offline.
 pub fn over(blocks: Blocks, node: Line) -> List<Block> {
-  node.filter_map(id => blocks.get((id, address.path_text([]))))
+  node.filter_map(id => blocks.get((id, address.path_text(""))))
 }
 
 // The blocks that take this place offline.
 pub fn covering(blocks: Blocks, at: Place) -> List<Block> {
   var found = over(blocks, at.line)
-  for depth in 1..=at.path.size {
-    if blocks.get((at.node_id(), address.path_text(at.path[..depth]))) is some(block) {
-      found.push(block)
-    }
+  for row in blocks.all().under(at.node_id()) {
+    block = row.value()
+    if not block.place.path.is_empty() and block.place.covers(at) { found.push(block) }
   }
 
   found

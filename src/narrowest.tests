@@ -17,7 +17,10 @@ const lines: List<Text> = [
 ]
 
 fn place_at(line: Str, path: Str = "") -> Place {
-  Place { line: line.words().map(word => copy word), path: path.words().map(word => copy word) }
+  Place {
+    line: line.words().map(word => copy word),
+    path: path.words().map(word => "{word}/").join(""),
+  }
 }
 
 // `available` has the ids of the nodes that can be blocked, and "ID/" if a site's paths can be.

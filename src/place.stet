@@ -1,8 +1,9 @@
 // A place in the hosting tree, which a complaint can be about or a block can be put on.
+import ./address { PagePath }
 import ./tree { Line }
 
 // A server, an account, a site, or a path on a site. A site's home page is the site itself.
-pub data Place { line: Line, path: List<Text> = [] }
+pub data Place { line: Line, path: PagePath = "" }
 
 pub fn Place.node_id(self) -> Text { @line[@line.size - 1] }
 

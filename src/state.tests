@@ -50,7 +50,7 @@ fn one_site() -> State {
 
 // A case about that site, which one member of staff has approved.
 fn approved_case(state: State, page: Str) -> Case {
-  at = Place { line: site("bad.example").line, path: [page] }
+  at = Place { line: site("bad.example").line, path: "{page}/" }
   location = Location { address: page, place: at }
   var case = cases.open(:spam, ["server", "account"], ["carl"], location, 1h, Moment.epoch())
   expect case.run_out(Moment.epoch() + 2h)
