@@ -6,7 +6,7 @@ import ./finding { Finding }
 import ./place_view { PlaceView }
 import ./state { State }
 
-pub data LocationView { id: Int, address: Text, finding: Finding }
+pub data LocationView { id: Int, address: Text, site: Text, finding: Finding }
 
 pub data CaseView {
   id: Text,
@@ -29,6 +29,7 @@ pub fn of(state: State, viewer: Viewer, id: Str, case: Case) -> CaseView {
     locations.push(LocationView {
       id: location_id,
       address: location.address,
+      site: location.place.node_id(),
       finding: location.finding,
     })
   }

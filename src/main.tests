@@ -33,6 +33,15 @@ test "only an admin appoints and dismisses staff" with scenarios {
   })
 }
 
+test "staff can list the members" with scenarios {
+  with_server(() => {
+    (sam, ann) = (hire("sam"), sign_up("ann"))
+    next = sam.client.get("/members?limit=2").text_at("next")
+    expect sam.client.get("/members?from={next}").text_at("items.0.id") == ann.id
+    expect ann.client.get("/members").status() == 403
+  })
+}
+
 test "a new password replaces the old one" with scenarios {
   with_server(() => {
     change = `{"password":"ann password","new_password":"another secret"}`
@@ -81,7 +90,7 @@ test "reports about one account and one kind of abuse share a case" with scenari
   with_world(w => {
     case = w.complain(["shop.example/a", "www.shop.example/a/?id=1", "blog.example/b"])
     shown = w.sam.client.get(case)
-    expect shown.int_at("locations.size") == 2
+    expect shown.int_at("locations.size") == 2 and shown.text_at("locations.1.site") == w.blog
     expect shown.json_at("chain") == json.encode([w.rita.id, w.carl.id])
     expect w.sam.client.get("{case}/reports").int_at("items.size") == 3
 

@@ -5,11 +5,14 @@ import json { Json }
 import server/account
 import server/http { Anyone, NoLimit, Request, Response, SignedIn, Staff }
 import server/members
+import server/store
 import server/verbs { Verbs }
+import ./paging { Wanted }
 import ./state { admin_role, database, staff_role }
 
 pub fn add_routes(edit router: http.Router<Text>) {
   router.write("POST /logout", log_out)
+  router.read("GET /members", list)
   router.write("PUT /members/:id/role", set_role)
 
   // These hash a password, so they get a longer time limit.
@@ -44,6 +47,19 @@ fn change_password(caller: SignedIn<Text>, request: Request, change: PasswordCha
     database,
     (_, member) => member.to_response(),
   )
+}
+
+data MemberView is Json { id: Text, name: Text, is_staff: Bool }
+
+fn list(_: Staff<Text>, wanted: Wanted) -> Response {
+  page = database.members().list(wanted.from, wanted.limit)
+  items = page.items.map(member => MemberView {
+    id: member.id,
+    name: member.name,
+    is_staff: member.role >= staff_role,
+  })
+
+  paging.respond(store.Page { items, next: page.next })
 }
 
 data Appointment is Json { is_staff: Bool }
