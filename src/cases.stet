@@ -95,6 +95,10 @@ pub fn open(
 // Returns the new location's id, or none if it needs a case of its own. It's taken only while every
 // party still has a full turn to deal with it.
 pub fn Case.gather(edit self, location: Location, now: Moment) -> Int? {
+  claim if result is not none {
+    @past_turns.is_empty() and @stage is :escalating(turn) and now + @turn_length <= turn.deadline
+  }
+
   :escalating(turn) = @stage else return none
   if not @past_turns.is_empty() { return none }
   if now + @turn_length > turn.deadline or @locations.size >= max_locations { return none }
@@ -164,6 +168,11 @@ pub fn Case.due(self) -> Moment? {
 
 // Ends the turn if it's due, and returns whether it was.
 pub fn Case.run_out(edit self, now: Moment) -> Bool {
+  claim result
+    == ((old @stage) is :escalating(turn)
+      and now >= turn.deadline
+      and every location in old @locations { location.finding is not :contested | :fix_claimed })
+
   :escalating(turn) = @stage else return false
   if now < turn.deadline or @awaits_ruling() { return false }
 

@@ -265,6 +265,27 @@ test "a page that comes back while its case is gathering is a new location" with
   })
 }
 
+test "a party's entries in a case have a quota, which doesn't touch the others'" with scenarios {
+  with_world(w => {
+    case = w.complain(["shop.example/a"])
+    expect w.rita.pass(case).status() == 200
+    remark = `{"text":"Hello."}`
+    for _ in 1..1_000 {
+      expect w.rita.client.post("{case}/remarks", remark).status() == 204
+    }
+
+    expect refusal(w.rita.client.post("{case}/remarks", remark)) == "409 too_many_entries"
+    expect w.carl.answer(case, "fix", [0]).status() == 200
+  })
+}
+
+test "one address can send 600 reports an hour" with scenarios {
+  with_world(_ => {
+    for _ in 0..600 { expect report("shop.example/a").status() == 201 }
+    expect report("shop.example/a").status() == 429
+  })
+}
+
 // ## Proposals
 
 test "the proposal takes a path where it can, and compares the wider blocks" with scenarios {
@@ -873,6 +894,8 @@ fn set_up_customer(name: Str) -> Customer {
   change = json.object().put("password", "{name} password").put("new_password", "{name} password")
   expect sign_up(name).client.post("/password", change.finish()).status() == 200
   (reseller, tenant) = (log_in(name), sign_up("{name}-tenant"))
+  admin = log_in("admin")
+  expect set_staff(admin, sign_up("{name}-visitor"), false).status() == 204
   top = sam.add_account(sam.add_server(name), reseller, true)
   account = sam.add_account(top, tenant, true)
   _ = sam.add_site(account, "{name}.example", :nothing)
@@ -906,7 +929,7 @@ fn set_up_customer(name: Str) -> Customer {
   _ = sam.complain(["{name}.example/new"])
   Customer {
     people: [reseller.client, tenant.client],
-    staff: [sam.client, sue.client, log_in("admin").client],
+    staff: [sam.client, sue.client, admin.client],
     staff_only: [
       "/servers",
       "/accounts",

@@ -83,6 +83,13 @@ fn fill_server(admin: web.Client, holders: [Text]) -> (Text, Text) {
     admin.post_json<Made>("/sites", site.finish()).id
   })
 
+  extra = json.object()
+    .put("parent", parent)
+    .put("domain", "extra.example")
+    .put("can_block", true)
+    .put("can_block_paths", true)
+  refused = admin.send("/sites", web.Request { method: "POST", body: :json(extra.finish()) })
+  check(refused.status() == some(409), "a full server took another site")
   (server, ids[0])
 }
 
