@@ -17,6 +17,8 @@
   for every category. There's no emergency block that skips the turns.
 - **Who applies a block, and who tells the parties?** The spec names no other system, so the service
   calls none and sends no mail. It keeps the list of blocks, and parties ask it for their cases.
+- **How long may reporters' details be kept?** The spec sets no retention period, so they're kept for
+  good. A German company will probably need one.
 
 ## Rules that must always hold
 
@@ -26,5 +28,55 @@
 4. Closing one case never lifts a block that another still requires.
 5. Nobody is blocked until every party in the chain has had a full turn or passed it on, and staff
    have ruled on every answer.
-6. A party sees a case only once it has reached them, and is never told who reported it.
+6. A party sees a case only once it has reached them, and is never shown the reporter's contact.
 7. A case's history is never rewritten.
+
+## Other rules
+
+Reports
+- A location is a domain and a path. The scheme, port, query, a leading "www." and extra slashes
+  are ignored, and a path's case matters. Whoever applies a path block has to match it that way.
+- Any other subdomain is a site of its own. A domain with umlauts has to be in its xn-- form.
+- A report about a location that's open in a case of the same category joins that case, at any
+  stage. A location that was dismissed or fixed can be reported afresh.
+- A new location joins its account's newest case only in that case's first hour, and before it has
+  been passed on. The first turn is an hour longer to make up for that.
+- Parties see a report's URL and description, so a reporter who wants to stay unknown has to keep
+  their name out of those.
+
+Turns
+- The chain is the holders of the server and the accounts above the site. Someone who holds several
+  levels has one turn, at the highest. The last party can't pass.
+- A case keeps the chain and the turn length that it opened with.
+- A turn doesn't end, and can't be passed on, while an answer awaits a ruling. If the ruling comes
+  after the deadline, the case moves on at once. Later parties may answer for the same location.
+- A party who fixes the problem outside their turn says so in a remark, which holds nothing up.
+  Staff can confirm a fix or dismiss a location until the case is blocked. Both are final, and a
+  case with no location left closes.
+- Each turn starts when the last one really ended. Downtime during a turn isn't made up for.
+- In a case's history, a party sees their own entries and those about the whole case, which include
+  the text of rulings and approvals. They aren't shown who the other parties or the staff are.
+
+Blocks
+- A block on a path covers all that's below it. For a home page, that's the whole site.
+- A first approval lapses if the blocks, the upheld locations or the unrelated sites change, and
+  doesn't count while its giver isn't staff.
+- Staff can close a case at any stage. A released block counts as in place until its restoration is
+  recorded, and another case may come to require it meanwhile.
+- The chain may appeal against a block, and so may any holder of an account under it, each with one
+  open appeal at a time. Any member of staff may decide it, even one who approved the block.
+- `reopened` sends a case back to its proposal, without new turns. `overturned` dismisses its
+  locations and closes it. Both release its blocks. Other appeals stay open until they're decided.
+
+The tree and members
+- A node's holder can't change while a case is open at or below it. A former holder still sees the
+  cases that reached them.
+- Each party has one login. There's no password reset: they join again, and staff change the holder.
+- Nothing stops a member of staff from also being a holder.
+
+Limits
+- A case has up to 100 locations, and further ones open another. A server has up to 50,000 sites,
+  and the tree is up to 32 levels deep.
+- A URL has up to 2,048 bytes, a text 8,000 and a reporter's contact 500. One address can send 600
+  reports an hour, and a party can add to a case's history until 1,000 entries are about them.
+- Nothing in a case is ever deleted, including the reporter's contact.
