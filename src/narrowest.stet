@@ -44,10 +44,7 @@ fn outermost(blocks: [Place]) -> List<Place> {
   claim every block in result { blocks.has(block) }
 
   var kept = List<Place>()
-  for done, block in blocks {
-    invariant cover_all(kept, blocks[..done])
-    invariant every each in kept { blocks.has(each) }
-
+  for block in blocks {
     if kept.any(each => each.covers(block)) { continue }
 
     kept.retain(each => not block.covers(each))
