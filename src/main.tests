@@ -887,8 +887,8 @@ fn with_staff(scene: fn()) {
   })
 }
 
-// A reseller and their customer on a server of their own, with a case at each stage. The next two
-// tests find the routes by themselves.
+// A reseller and their customer on a server of their own, with a case at each stage. The next test
+// finds the routes by itself.
 fn set_up_customer(name: Str) -> Customer {
   (sam, sue) = (log_in("sam"), log_in("sue"))
   change = json.object().put("password", "{name} password").put("new_password", "{name} password")
@@ -954,13 +954,53 @@ test "each route keeps chains apart" with scenarios {
   access_test.run(with_staff, set_up_customer, [:shared_input("GET /reports/:id", "id")])
 }
 
-// Staff go among the people here, since it's the people who send the requests.
-fn set_up_with_staff(name: Str) -> Customer {
-  customer = set_up_customer(name)
-  Customer { people: customer.staff + customer.people }
+// ## A search for requests that break a rule
+
+// The oldest of this person's cases that has this status. The search replays the set-up's steps
+// with new ids, and takes each id from the same place in the same reply. So a case has to be found
+// by what it's ready for, and not by how many came before it.
+fn Person.oldest(self, status: Str) -> Text {
+  "/cases/{@client.get("/cases?status={status}&limit=1").text_at("items.0.id")}"
+}
+
+// Takes cases through every stage, and leaves something for each route to do. It runs on every
+// server that the search starts, so it's kept short. Staff go among the people here, since it's the
+// people who send the requests.
+fn set_up_search(name: Str) -> Customer {
+  (admin, clerk) = (log_in("admin"), sign_up("{name}-clerk"))
+  expect set_staff(admin, clerk, true).status() == 204
+  change = json.object().put("password", "{name} password").put("new_password", "{name} password")
+  expect sign_up(name).client.post("/password", change.finish()).status() == 200
+  (reseller, tenant) = (log_in(name), sign_up("{name}-tenant"))
+  account =
+    clerk.add_account(clerk.add_account(clerk.add_server(name), reseller, true), tenant, true)
+  _ = clerk.add_site(account, "{name}.example", :nothing)
+  shop = clerk.add_site(account, "shop.{name}.example", :paths)
+  idle = clerk.add_site(account, "idle.{name}.example", :whole_site)
+  expect clerk.client.patch("/nodes/{idle}", `{"can_block":false}`).status() == 200
+
+  for page in ["a", "b"] {
+    expect report("shop.{name}.example/{page}", "spam").status() == 201
+  }
+
+  for category in ["malware", "other"] { expect report("{name}.example", category).status() == 201 }
+  narrow = reseller.oldest("escalating")
+  expect reseller.answer(narrow, "contest", [0]).status() == 200
+  expect clerk.rule(narrow, "uphold", [0]).status() == 200
+  expect reseller.pass(narrow).status() == 200
+  for _ in 0..2 { wait(50h, jumps: 1) }
+
+  expect clerk.approve(narrow).status() == 200 and clerk.close(narrow).status() == 200
+  expect clerk.restore(shop, "/a").status() == 200
+  wide = reseller.oldest("proposed")
+  for approver in [clerk, admin] { expect approver.approve(wide).status() == 200 }
+  expect clerk.decide(tenant.appeal(wide), "denied").status() == 200
+  expect reseller.appeal(wide).status() == 201
+  expect report("shop.{name}.example/c").status() == 201
+  Customer { people: [admin.client, clerk.client, reseller.client, tenant.client] }
 }
 
 test "no sequence of requests breaks a rule" (seed: request_search.Seed) with scenarios {
   set_time_limit(5m)
-  request_search.run(with_staff, seed, set_up_with_staff)
+  request_search.run(with_server, seed, set_up_search)
 }
