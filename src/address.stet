@@ -48,8 +48,17 @@ pub fn parse(text: Str) -> Address? {
   Address { domain, path }
 }
 
-// As in "/shop/login".
-pub fn path_text(path: Str) -> Text { "/{path.trim_suffix("/")}" }
+// A page's path as a URL has it, with the last slash moved to the front.
+pub spec fn path_in_url(path: [u8]) -> [u8] {
+  if path.is_empty() { ['/'] } else { ['/'] + path[..path.size - 1] }
+}
+
+// As in "/shop/login". This is the path that staff are told to block.
+pub fn path_text(path: Str) -> Text {
+  claim if path.is_empty() or path.ends_with("/") { result.bytes == path_in_url(path) }
+
+  "/{path.trim_suffix("/")}"
+}
 
 // As in "example.de/shop/login".
 pub fn Address.text(self) -> Text { "{@domain}{path_text(@path)}" }
