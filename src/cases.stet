@@ -307,6 +307,17 @@ pub data CaseIndexes {
 
 pub CaseIndexes is store.Indexes<Text, Case> {
   fn add_keys(edit self, _id: Text, case: Case) {
+    // A report only finds an open case of its own category.
+    claim every key: (Text, Text) {
+      if @open_address.has(key) and not (old @open_address).has(key) {
+        case.stage is not :closed and key.0 == case.category.name
+      }
+    }
+
+    claim every key: (Text, Text) {
+      if @first_turn.has(key) and not (old @first_turn).has(key) { key.0 == case.category.name }
+    }
+
     @status.add(case.status().name)
     for party in case.reached() { @reached.add(party) }
     if case.stage is :closed { return }

@@ -34,10 +34,10 @@ data Receipt is Json { id: Text, outcome: Outcome }
 
 fn add(_: Anyone<Reporting>, request: Request, new: NewReport) -> Response {
   NewReport { url, category, description, reporter } = new
-  page =
-    error.check_field("url", address.parse(url), "isn't an http or https URL with an ASCII host")
   turn_length = settings.Given<Policy>.get().turn_length
   database.write(request, rules.no_caller(), (state, tx) => {
+    page =
+      error.check_field("url", address.parse(url), "isn't an http or https URL with an ASCII host")
     (case_id, location_id) = reports.group(edit state, edit tx, category, page, turn_length)
     id = tx.new_id()
     report = Report { case_id, location_id, at: tx.now, url, description, reporter }

@@ -34,13 +34,29 @@ pub fn group(
   page: Address,
   turn_length: Duration,
 ) -> (Text, Int) {
+  claim succeeds == (tree.find_site(old state.nodes, page.domain) is not none)
+  claim if succeeds {
+    tree.find_site(state.nodes, page.domain) is some(site)
+      and state.cases.row(result.0) is some(case)
+      and case.category == category
+      and case.stage is not :closed
+      and case.locations.get(result.1) is some(location)
+      and location.finding.is_open
+      and location.address == page.text()
+      and location.place.line == site.line
+      and location.place.path == page.path
+  }
+
   site = tree.find_site(state.nodes, page.domain)
     else fail error.new(422, "that site isn't hosted here", code: "not_hosted")
   location = Location { address: page.text(), place: Place { line: site.line, path: page.path } }
 
   if state.cases.find(it => it.open_address, (category.name, location.address))
       is some((id, case)) {
-    location_id = case.locations.find_last_where(each => each.address == location.address)
+    location_id = case.locations.find_where(each => {
+      each.finding.is_open and each.address == location.address and each.place == location.place
+    })
+
     return (id, location_id else panic("the index has found it"))
   }
 

@@ -6,8 +6,9 @@ import ./blocks { Blocks }
 import ./cases { Case, Cases }
 import ./history { History }
 import ./place { Place }
-import ./reports { Reports }
+import ./reports { Report, Reports }
 import ./tree { Nodes }
+import ./address
 
 pub const staff_role = 1
 pub const admin_role = 2
@@ -42,7 +43,7 @@ pub State is saved_state.Stored {
 
   fn rules(before: State, after: State, edit tx: Tx) {
     // A new table won't compile until it's listed here.
-    State { nodes, cases, blocks: _, reports: _, appeals, history } = after
+    State { nodes, cases, blocks: _, reports, appeals, history } = after
 
     only_staff = nodes.all_changes(before.nodes, (_, _, _) => tx.role >= staff_role)
     tx.guard_rule("only staff change the hosting tree", only_staff)
@@ -56,6 +57,22 @@ pub State is saved_state.Stored {
     })
 
     tx.guard_rule("a node never moves, and stays while it's in use", tree_stays_whole)
+
+    filed_by_url = reports.all_changes(before.reports, (_, old_report, new_report) => {
+      report = new_report else return true
+      old_report is not none or after.has_reported_page(report)
+    })
+
+    kept_filing = tx.keeps_rule("a report is filed under the page that it names", filed_by_url)
+    proved require kept_filing
+
+    cases_stay = cases.all_changes(before.cases, (_, old_case, new_case) => {
+      earlier = old_case else return true
+      new_case is some(case) and is_about_the_same(earlier, case)
+    })
+
+    kept_cases = tx.keeps_rule("a case keeps its chain and its locations", cases_stay)
+    proved require kept_cases
 
     two_approvers = cases.all_changes(before.cases, (_, old_case, new_case) => {
       case = new_case else return true
@@ -103,7 +120,52 @@ pub State is saved_state.Stored {
 
     history_is_fixed = history.all_old_rows(before.history, _ => false)
     tx.guard_rule("a case's history is never rewritten", history_is_fixed)
+
+    // These are proved for every route and job, and never run.
+    if not tx.skips_proof {
+      proved require adds_only_reported_locations(before, after)
+    }
   }
+}
+
+// Whether the report's location is open, and is its URL's path on the site that has its URL's host.
+fn State.has_reported_page(self, report: Report) -> Bool {
+  page = address.parse(report.url) else return false
+  site = tree.find_site(@nodes, page.domain) else return false
+  case = @cases.get(report.case_id) else return false
+  location = case.locations.get(report.location_id) else return false
+  location.finding.is_open
+    and location.address == page.text()
+    and location.place.line == site.line
+    and location.place.path == page.path
+}
+
+spec fn adds_only_reported_locations(before: State, after: State) -> Bool {
+  every case_id: Text {
+    if after.cases.row(case_id) is some(case) {
+      every location_id in (before.cases.row(case_id)?.locations.size else 0)..case.locations.size {
+        any id: Text {
+          before.reports.row(id) is none
+            and after.reports.row(id) is some(report)
+            and report.case_id == case_id
+            and report.location_id == location_id
+        }
+      }
+    }
+  }
+}
+
+// A case may gain locations, and their findings may change.
+fn is_about_the_same(earlier: Case, later: Case) -> Bool {
+  later.category == earlier.category
+    and later.account == earlier.account
+    and later.chain == earlier.chain
+    and later.turn_length == earlier.turn_length
+    and later.locations.size >= earlier.locations.size
+    and every id, location in earlier.locations {
+      later.locations[id].place == location.place
+        and later.locations[id].address == location.address
+    }
 }
 
 fn State.is_required_by(self, at: Place, case_id: Str) -> Bool {

@@ -48,11 +48,19 @@ fn one_site() -> State {
   state
 }
 
-// A case about that site, which one member of staff has approved.
-fn approved_case(state: State, page: Str) -> Case {
+fn location_at(page: Str) -> Location {
   at = Place { line: site("bad.example").line, path: "{page}/" }
-  location = Location { address: page, place: at }
-  var case = cases.open(:spam, ["server", "account"], ["carl"], location, 1h, Moment.epoch())
+  Location { address: "bad.example/{page}", place: at }
+}
+
+// A case about a page of that site.
+fn new_case(page: Str, chain: List<Text> = ["carl"]) -> Case {
+  cases.open(:spam, ["server", "account"], chain, location_at(page), 1h, Moment.epoch())
+}
+
+// The same, once one member of staff has approved it.
+fn approved_case(state: State, page: Str) -> Case {
+  var case = new_case(page)
   expect case.run_out(Moment.epoch() + 2h)
   case.approve(proposal.for_case(state.nodes, case), "sam", none)
   case
@@ -61,6 +69,49 @@ fn approved_case(state: State, page: Str) -> Case {
 fn add_blocked(edit state: State, id: Str, case: Case) {
   state.cases.put(id, case)
   blocks.impose(edit state.blocks, case.blocks(), id, Moment.epoch())
+}
+
+fn report_of(url: Str, location_id: Int = 0) -> Report {
+  Report {
+    case_id: "a",
+    location_id,
+    at: Moment.epoch(),
+    url,
+    description: "Spam.",
+    reporter: none,
+  }
+}
+
+test "a report is filed under the page that it names" {
+  var before = one_site()
+  before.nodes.put("good.example", site("good.example"))
+  before.cases.put("a", new_case("a"))
+  expect broken_rule(before, state => state.reports.put("r", report_of("http://bad.example/a?b")))
+    is none
+
+  misfiled = each(
+    report_of("http://bad.example/"),
+    report_of("http://bad.example/a/b"),
+    report_of("http://good.example/a"),
+    report_of("http://bad.example/a", location_id: 1),
+  )
+
+  expect broken_rule(before, state => state.reports.put("r", misfiled))
+    == "a report is filed under the page that it names"
+}
+
+test "a case keeps its chain and its locations" {
+  var before = one_site(), grown = new_case("a")
+  before.cases.put("a", grown)
+  expect grown.gather(location_at("b"), Moment.epoch()) == 1
+  expect broken_rule(before, state => state.cases.put("a", grown)) is none
+
+  rule = "a case keeps its chain and its locations"
+  expect broken_rule(before, state => state.cases.put("a", new_case("b"))) == rule
+  expect broken_rule(before, state => state.cases.put("a", new_case("a", ["carl", "eve"]))) == rule
+  expect broken_rule(before, state => state.cases.remove("a")) == rule
+  before.cases.put("a", grown)
+  expect broken_rule(before, state => state.cases.put("a", new_case("a"))) == rule
 }
 
 test "blocking an unrelated site takes two approvers" {
@@ -106,7 +157,8 @@ test "a case holds just the blocks that it requires" {
   add_blocked(edit before, "a", case)
   case.close()
   expect broken_rule(before, state => state.cases.put("a", case)) == rule
-  expect broken_rule(before, state => state.cases.remove("a")) == rule
+  expect broken_rule(before, state => state.cases.remove("a"))
+    == "a case keeps its chain and its locations"
 }
 
 test "an appeal is decided once" {

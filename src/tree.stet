@@ -55,6 +55,16 @@ pub fn node_at(nodes: Nodes, id: Str) -> Node {
 }
 
 pub fn find_site(nodes: Nodes, domain: Domain) -> Node? {
+  claim if result is some(site) {
+    site.kind is :site and site.name == domain and any id: Text { nodes.row(id) == some(site) }
+  }
+
+  claim every id: Text {
+    if nodes.row(id) is some(node) and node.kind is :site and node.name == domain {
+      result is not none
+    }
+  }
+
   (_, site) = try nodes.find(it => it.domain, domain)
   site
 }
