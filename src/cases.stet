@@ -14,6 +14,13 @@ pub type Category = phishing | malware | spam | copyright | defamation | illegal
 
 pub data Location { address: Text, place: Place, finding: Finding = :reported }
 
+// Whether its site is directly in this account, and so has the same parties above it.
+fn Location.is_in(self, account: Line) -> Bool {
+  claim result == (@place.line[..@place.line.size - 1] == account)
+
+  @place.line.size == account.size + 1 and @place.line.starts_with(account)
+}
+
 pub data Turn { began: Moment, deadline: Moment }
 
 pub data PastTurn { began: Moment, ended: Moment, was_passed_on: Bool }
@@ -42,6 +49,7 @@ pub type Case {
   pub readonly stage: Stage,
   pub readonly locations: List<Location>,  // A location's id is its position here.
 }
+  claim every location in @locations { location.is_in(@account) }
   // Each party has a turn before anything is proposed.
   claim match @stage {
     :escalating(_) => @past_turns.size < @chain.size
@@ -87,6 +95,7 @@ pub fn open(
   now: Moment,
 ) -> Case {
   require chain.size > 0
+  proved require location.is_in(account)
 
   stage: Stage = :escalating(Turn { began: now, deadline: now + gathering_time + turn_length })
   Case { category, account, chain, turn_length, opened: now, stage, locations: [location] }
@@ -100,7 +109,7 @@ pub fn Case.gather(edit self, location: Location, now: Moment) -> Int? {
   }
 
   :escalating(turn) = @stage else return none
-  if not @past_turns.is_empty() { return none }
+  if not @past_turns.is_empty() or not location.is_in(@account) { return none }
   if now + @turn_length > turn.deadline or @locations.size >= max_locations { return none }
 
   @locations.push(location)
@@ -316,6 +325,10 @@ pub CaseIndexes is store.Indexes<Text, Case> {
 
     claim every key: (Text, Text) {
       if @first_turn.has(key) and not (old @first_turn).has(key) { key.0 == case.category.name }
+    }
+
+    claim if case.stage is not :closed {
+      every id in case.account { @open_at.has(id) }
     }
 
     @status.add(case.status().name)

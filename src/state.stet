@@ -56,7 +56,17 @@ pub State is saved_state.Stored {
         and after.blocks.count_under(id) == 0
     })
 
-    tx.guard_rule("a node never moves, and stays while it's in use", tree_stays_whole)
+    kept_tree = tx.keeps_rule("a node never moves, and stays while it's in use", tree_stays_whole)
+    proved require kept_tree
+
+    holders_stay = nodes.all_changes(before.nodes, (id, old_node, new_node) => {
+      old_node?.holder == new_node?.holder
+        or old_node is none
+        or cases.count_by(it => it.open_at, id) == 0
+    })
+
+    kept_holders = tx.keeps_rule("a node keeps its holder while a case is open", holders_stay)
+    proved require kept_holders
 
     filed_by_url = reports.all_changes(before.reports, (_, old_report, new_report) => {
       report = new_report else return true
@@ -124,6 +134,8 @@ pub State is saved_state.Stored {
     // These are proved for every route and job, and never run.
     if not tx.skips_proof {
       proved require adds_only_reported_locations(before, after)
+      proved require if tree.is_whole(before.nodes) { tree.is_whole(nodes) }
+      proved require if before.chains_are_whole() { after.chains_are_whole() }
     }
   }
 }
@@ -138,6 +150,19 @@ fn State.has_reported_page(self, report: Report) -> Bool {
     and location.address == page.text()
     and location.place.line == site.line
     and location.place.path == page.path
+}
+
+// An open case's chain is the present holders of the nodes above each of its sites.
+spec fn State.chains_are_whole(self) -> Bool {
+  every id: Text {
+    if @cases.row(id) is some(case) and case.stage is not :closed {
+      tree.are_the_holders(@nodes, case.chain, case.account)
+    }
+  }
+}
+
+pub proof fn a_new_server_starts_well() {
+  claim tree.is_whole(State {}.nodes) and State {}.chains_are_whole()
 }
 
 spec fn adds_only_reported_locations(before: State, after: State) -> Bool {

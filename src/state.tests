@@ -186,3 +186,12 @@ test "a node never moves, and stays while it's in use" {
   add_blocked(edit before, "a", approved_case(before, "a"))
   expect broken_rule(before, state => state.nodes.remove("bad.example")) == rule
 }
+
+test "a node keeps its holder while a case is open" {
+  var before = one_site()
+  sold = Node { ..tree.node_at(before.nodes, "server"), holder: "rita" }
+  expect broken_rule(before, state => state.nodes.put("server", sold)) is none
+  before.cases.put("a", new_case("a"))
+  expect broken_rule(before, state => state.nodes.put("server", sold))
+    == "a node keeps its holder while a case is open"
+}

@@ -49,6 +49,22 @@ pub NodeIndexes is store.Indexes<Text, Node> {
 
 pub type Nodes = store.Table<Text, Node, store.InMemory, NodeIndexes>
 
+// Each node's line is its parent's and then its own id, so a line skips no level.
+pub spec fn is_whole(nodes: Nodes) -> Bool {
+  every id: Text {
+    if nodes.row(id) is some(node) {
+      node.line.last() == some(id)
+        and if node.parent() is some(parent_id) {
+          nodes.row(parent_id) is some(parent)
+            and parent.kind is not :site
+            and parent.line == node.line[..node.line.size - 1]
+        } else {
+          node.kind is :server
+        }
+    }
+  }
+}
+
 // For an id that came from a line.
 pub fn node_at(nodes: Nodes, id: Str) -> Node {
   nodes.get(id) else panic("a node is kept while anything is below it")
@@ -69,9 +85,35 @@ pub fn find_site(nodes: Nodes, domain: Domain) -> Node? {
   site
 }
 
+pub spec fn holds(nodes: Nodes, party: Str, id: Str) -> Bool {
+  nodes.row(id) is some(node) and node.holder is some(holder) and holder == party
+}
+
+// Whether these parties are the holders of the nodes on this line, with none left out.
+pub spec fn are_the_holders(nodes: Nodes, parties: [Text], line: [Text]) -> Bool {
+  (every id in line {
+    nodes.row(id) is some(node) and if node.holder is some(holder) { parties.has(holder) }
+  })
+    and every party in parties {
+      any id in line { holds(nodes, party, id) }
+    }
+}
+
 // The parties who answer for a node, from the top down. One who holds several levels is listed
 // once.
 pub fn chain_of(nodes: Nodes, line: Line) -> List<Text> {
+  claim are_the_holders(nodes, result, line)
+
+  // Whoever comes after a party holds nothing at or above that party's highest node.
+  claim every later in 0..result.size {
+    every earlier in 0..later {
+      any depth in 0..line.size {
+        holds(nodes, result[earlier], line[depth])
+          and every above in 0..=depth { not holds(nodes, result[later], line[above]) }
+      }
+    }
+  }
+
   var chain = List<Text>()
   for id in line {
     if node_at(nodes, id).holder is some(holder) { chain.push_unique(holder) }
