@@ -208,6 +208,19 @@ fn set_findings(
 }
 
 pub fn Case.answer(edit self, party: Str, answer: Answer, location_ids: [Int], now: Moment) {
+  // A turn is only worth having if every answer that's given in it is taken, and awaits a ruling.
+  claim succeeds
+    == ((old @stage) is :escalating(turn)
+      and now < turn.deadline
+      and @chain[@past_turns.size] == party
+      and every id in location_ids {
+        (old @locations).get(id) is some(location) and location.finding is :reported | :upheld
+      })
+
+  claim if succeeds {
+    every id in location_ids { @locations[id].finding is :contested | :fix_claimed }
+  }
+
   _ = @turn_of(party, now)
   set_findings(edit @locations, location_ids, answer.finding, finding => finding.takes_answer())
 }

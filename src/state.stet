@@ -4,6 +4,7 @@ import server/store
 import ./appeals { Appeals }
 import ./blocks { Blocks }
 import ./cases { Case, Cases }
+import ./finding { Finding }
 import ./history { History }
 import ./place { Place }
 import ./reports { Report, Reports }
@@ -83,6 +84,34 @@ pub State is saved_state.Stored {
 
     kept_cases = tx.keeps_rule("a case keeps its chain and its locations", cases_stay)
     proved require kept_cases
+
+    full_turns = cases.all_changes(before.cases, (_, old_case, new_case) => {
+      case = new_case else return true
+      earlier = old_case else return case.past_turns.is_empty() and turn_begins(case, tx.now)
+      keeps_full_turns(earlier, case, tx.user_id, tx.now)
+    })
+
+    kept_turns = tx.keeps_rule("each party has a full turn, unless they pass it on", full_turns)
+    proved require kept_turns
+
+    answers_stand = cases.all_changes(before.cases, (_, old_case, new_case) => {
+      earlier = old_case else return true
+      case = new_case else return true
+      tx.role >= staff_role
+        or keeps_findings(earlier, case, finding => finding is :contested | :fix_claimed)
+    })
+
+    kept_answers = tx.keeps_rule("only staff rule on an answer", answers_stand)
+    proved require kept_answers
+
+    cleared_for_good = cases.all_changes(before.cases, (_, old_case, new_case) => {
+      earlier = old_case else return true
+      new_case is some(case)
+        and keeps_findings(earlier, case, finding => finding is :dismissed | :fixed)
+    })
+
+    kept_cleared = tx.keeps_rule("a dismissal or a confirmed fix is final", cleared_for_good)
+    proved require kept_cleared
 
     two_approvers = cases.all_changes(before.cases, (_, old_case, new_case) => {
       case = new_case else return true
@@ -191,6 +220,36 @@ fn is_about_the_same(earlier: Case, later: Case) -> Bool {
       later.locations[id].place == location.place
         and later.locations[id].address == location.address
     }
+}
+
+fn turn_begins(case: Case, now: Moment) -> Bool {
+  case.stage is :escalating(turn) and turn.began == now
+}
+
+// Case's own claims take on trust the time and the party that its methods are given. This holds
+// them to the change's.
+fn keeps_full_turns(earlier: Case, later: Case, by: Str, now: Moment) -> Bool {
+  gains_location = later.locations.size > earlier.locations.size
+  :escalating(turn) = earlier.stage
+    else return later.past_turns == earlier.past_turns
+      and not gains_location
+      and (earlier.stage is not :closed or later.stage is :closed)
+
+  done = earlier.past_turns.size
+  if gains_location and (done > 0 or now + earlier.turn_length > turn.deadline) { return false }
+  if later.past_turns == earlier.past_turns {
+    return later.stage == earlier.stage or later.stage is :closed
+  }
+
+  later.past_turns.size == done + 1
+    and (now >= turn.began + earlier.turn_length or by == earlier.chain[done])
+    and (later.stage is not :escalating(_) or turn_begins(later, now))
+}
+
+fn keeps_findings(earlier: Case, later: Case, is_kept: fn(Finding) -> Bool) -> Bool {
+  every id, location in earlier.locations {
+    not is_kept(location.finding) or later.locations.get(id)?.finding == location.finding
+  }
 }
 
 fn State.is_required_by(self, at: Place, case_id: Str) -> Bool {

@@ -8,8 +8,14 @@ import ./proposal
 import ./tree { Node }
 
 // Returns the rule that refuses this edit, if one does.
-fn broken_rule(before: State, make_edit: fn(edit State), role: Int = staff_role) -> Text? {
-  var after = copy before, tx = saved_state.fake_tx("sam", Moment.epoch(), role)
+fn broken_rule(
+  before: State,
+  make_edit: fn(edit State),
+  role: Int = staff_role,
+  by: Str = "sam",
+  now: Moment = Moment.epoch(),
+) -> Text? {
+  var after = copy before, tx = saved_state.fake_tx(by, now, role)
   make_edit(edit after)
   saved_state.run_rules(before, after, edit tx)
   broken = try tx.broken_rule
@@ -58,10 +64,15 @@ fn new_case(page: Str, chain: List<Text> = ["carl"]) -> Case {
   cases.open(:spam, ["server", "account"], chain, location_at(page), 1h, Moment.epoch())
 }
 
-// The same, once one member of staff has approved it.
-fn approved_case(state: State, page: Str) -> Case {
+fn proposed_case(page: Str) -> Case {
   var case = new_case(page)
   expect case.run_out(Moment.epoch() + 2h)
+  case
+}
+
+// The same, once one member of staff has approved it.
+fn approved_case(state: State, page: Str) -> Case {
+  var case = proposed_case(page)
   case.approve(proposal.for_case(state.nodes, case), "sam", none)
   case
 }
@@ -114,8 +125,50 @@ test "a case keeps its chain and its locations" {
   expect broken_rule(before, state => state.cases.put("a", new_case("a"))) == rule
 }
 
+test "each party has a full turn, unless they pass it on" {
+  rule = "each party has a full turn, unless they pass it on"
+  start = Moment.epoch()
+  opened = new_case("a", ["rita", "carl"])
+  var before = one_site()
+  expect broken_rule(before, state => state.cases.put("a", opened), now: start + 1m) == rule
+
+  before.cases.put("a", opened)
+  var passed = copy opened, ran_out = copy opened, grown = copy opened
+  passed.pass_on("rita", start)
+  expect broken_rule(before, state => state.cases.put("a", passed), by: "rita") is none
+  expect broken_rule(before, state => state.cases.put("a", passed), by: "carl") == rule
+
+  // The next turn can't be backdated, either.
+  expect ran_out.run_out(start + 2h)
+  expect broken_rule(before, state => state.cases.put("a", ran_out), now: start + 2h) is none
+  now = start + each(59m, 3h)
+  expect broken_rule(before, state => state.cases.put("a", ran_out), now: now) == rule
+
+  expect grown.gather(location_at("b"), start) == 1
+  expect broken_rule(before, state => state.cases.put("a", grown), now: start + 61m) == rule
+}
+
+test "only staff rule on an answer, and a dismissal is final" {
+  var before = one_site(), case = new_case("a")
+  case.answer("carl", :contest, [0], Moment.epoch())
+  before.cases.put("a", case)
+  var upheld = copy case
+  upheld.rule(:uphold, [0])
+  expect broken_rule(before, state => state.cases.put("a", upheld)) is none
+  expect broken_rule(before, state => state.cases.put("a", upheld), role: 0)
+    == "only staff rule on an answer"
+
+  expect case.gather(location_at("b"), Moment.epoch()) == 1
+  var dismissed = copy case
+  dismissed.rule(:dismiss, [0])
+  before.cases.put("a", dismissed)
+  expect broken_rule(before, state => state.cases.put("a", case))
+    == "a dismissal or a confirmed fix is final"
+}
+
 test "blocking an unrelated site takes two approvers" {
   var before = one_site()
+  before.cases.put("a", proposed_case("a"))
   case = approved_case(before, "a")
   expect broken_rule(before, state => add_blocked(edit state, "a", case)) is none
   before.nodes.put("good.example", site("good.example"))
@@ -151,6 +204,7 @@ test "a block stays while a case requires it" {
 
 test "a case holds just the blocks that it requires" {
   var before = one_site(), case = approved_case(before, "a")
+  before.cases.put("a", proposed_case("a"))
   rule = "a case holds just the blocks that it requires"
   expect broken_rule(before, state => state.cases.put("a", case)) == rule
 
