@@ -2,24 +2,20 @@
 // test of the caller is here.
 import error
 import server/http { SignedIn, Staff }
-import server/members { Members }
 import ./cases { Case }
 import ./history { Entry }
 import ./reports { Report }
-import ./state { State, staff_role }
+import ./state { State }
 import ./tree { Node }
+import ./staff
 
 pub check Viewer { pub id: Text, pub is_staff: Bool }
 
 pub fn viewer_for(caller: SignedIn<Text>) -> Viewer {
-  Viewer { id: caller.id, is_staff: caller.role >= staff_role }
+  Viewer { id: caller.id, is_staff: caller.role >= staff.staff_role }
 }
 
 pub fn staff_viewer(caller: Staff<Text>) -> Viewer { Viewer { id: caller.id, is_staff: true } }
-
-pub fn is_staff(people: Members, id: Str) -> Bool {
-  people.get(id) is some(member) and member.role >= staff_role and not member.disabled
-}
 
 // A party sees what they hold and all that's below it. Any other node gets 404, as if it didn't
 // exist.

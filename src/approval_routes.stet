@@ -1,28 +1,20 @@
 // The routes by which staff weigh a proposal and approve it.
-import error
 import json { Json }
 import server/http { Request, Response, Staff }
-import server/members { Members }
 import server/verbs { Verbs }
 import ./access
 import ./case_view
-import ./cases { Case }
+import ./cases { Approval }
 import ./fields { Statement }
 import ./history { Entry }
 import ./place_view { PlaceView }
-import ./proposal { Proposal }
+import ./proposal
 import ./state { database }
 import ./tree
 
 pub fn add_routes(edit router: http.Router<Text>) {
   router.read("GET /cases/:id/proposal", show_proposal)
   router.write("POST /cases/:id/approvals", approve)
-}
-
-// An approval lapses if the proposal changes, and doesn't count while its giver isn't staff.
-fn standing_approver(people: Members, case: Case, proposed: Proposal) -> Text? {
-  first = try case.first_approver(proposed)
-  if access.is_staff(people, first) { first } else { none }
 }
 
 data CandidateView { block: PlaceView, locations_covered: Int, unrelated_sites: Int }
@@ -47,7 +39,7 @@ fn show_proposal(caller: Staff<Text>, request: Request, id: Str) -> ProposalView
       blocks: proposed.blocks.map(block => place_view.of(state.nodes, block)),
       unrelated_sites: proposed.unrelated_sites.map(site => tree.node_at(state.nodes, site).name),
       approvers_needed: proposed.approvers_needed(),
-      approved_by: standing_approver(people, case, proposed),
+      approved_by: case.first_approver(proposed, people),
       candidates: proposed.candidates(state.nodes).map(candidate => CandidateView {
         block: place_view.of(state.nodes, candidate.block),
         locations_covered: candidate.locations_covered,
@@ -64,11 +56,7 @@ fn approve(caller: Staff<Text>, request: Request, id: Str, new: NewApproval) -> 
   database.write(request, caller, (state, tx) => {
     var case = access.case(state, viewer, id)
     proposed = proposal.for_case(state.nodes, case)
-    if new.fingerprint != proposed.fingerprint() {
-      fail error.conflict("the proposal has changed, so read it again", code: "stale_proposal")
-    }
-
-    case.approve(proposed, tx.user_id, standing_approver(tx.members, case, proposed))
+    case.approve(proposed, Approval { by: tx.user_id, fingerprint: new.fingerprint }, tx.members)
     state.update_case(id, case, tx.now)
     history.record(edit state.history, edit tx, id, Entry {
       event: if case.stage is :blocked(_) { :blocked } else { :first_approval },

@@ -1,9 +1,11 @@
 // A case is one kind of abuse in one account. Only this module can change one.
 import error
+import server/members { Members }
 import server/store
 import ./finding { Answer, Finding, Ruling }
 import ./place { Place }
 import ./proposal { Proposal }
+import ./staff { is_staff }
 import ./tree { Line }
 
 // How long a new case goes on taking locations. The first turn is longer by this much.
@@ -252,24 +254,57 @@ pub fn Case.upheld(self) -> List<Place> {
   @locations.filter(location => location.finding is :upheld).map(location => location.place)
 }
 
-// Who has given the first of two approvals to this proposal.
-pub fn Case.first_approver(self, proposed: Proposal) -> Text? {
-  :proposed(some(first)) = @stage else return none
-  if first.fingerprint == proposed.fingerprint() { first.by } else { none }
+// Whether the case holds this person's approval of this very proposal, and they're still staff.
+spec fn Case.has_approval(self, by: Str, proposed: Proposal, people: Members) -> Bool {
+  @stage is :proposed(some(first))
+    and first.by == by
+    and first.fingerprint == proposed.fingerprint()
+    and is_staff(people, by)
 }
 
-// `first` is whoever approved this same proposal earlier, if their approval still counts.
-pub fn Case.approve(edit self, proposed: Proposal, approver: Str, first: Text?) {
-  proved require @stage is :proposed(_) and proposed.upheld == @upheld()
-  claim fails == (not proposed.unrelated_sites.is_empty() and first == some(approver))
-  claim (@stage is :blocked(_))
-    == (proposed.unrelated_sites.is_empty() or (first is some(other) and other != approver))
-  claim if @stage is :blocked(suspension) { suspension.blocks == proposed.blocks }
+// Who has given the first of two approvals. It doesn't count for another proposal, or while its
+// giver isn't staff.
+pub fn Case.first_approver(self, proposed: Proposal, people: Members) -> Text? {
+  claim every by: Text { (result == some(by)) == @has_approval(by, proposed, people) }
 
+  :proposed(some(first)) = @stage else return none
+  if first.fingerprint != proposed.fingerprint() or not is_staff(people, first.by) { return none }
+  first.by
+}
+
+// The approval's fingerprint is that of the proposal which its giver read.
+pub fn Case.approve(edit self, proposed: Proposal, approval: Approval, people: Members) {
+  proved require @stage is :proposed(_) and proposed.upheld == @upheld()
+  spec takes_two = not proposed.unrelated_sites.is_empty()
+  claim fails
+    == (approval.fingerprint != proposed.fingerprint()
+      or (takes_two and (old self).has_approval(approval.by, proposed, people)))
+  claim if succeeds {
+    if @stage is :blocked(suspension) {
+      suspension.blocks == proposed.blocks
+        and if takes_two {
+          (old self).has_approval(suspension.approver, proposed, people)
+            and suspension.second_approver == some(approval.by)
+            and suspension.approver != approval.by
+        } else {
+          suspension.approver == approval.by and suspension.second_approver is none
+        }
+    } else {
+      takes_two
+        and (old self).first_approver(proposed, people) is none
+        and @stage == :proposed(approval)
+    }
+  }
+
+  if approval.fingerprint != proposed.fingerprint() {
+    fail error.conflict("the proposal has changed, so read it again", code: "stale_proposal")
+  }
+
+  approver = approval.by
   unrelated_sites = proposed.unrelated_sites.size
   suspension = if unrelated_sites == 0 {
     Suspension { blocks: proposed.blocks, unrelated_sites, approver, second_approver: none }
-  } else if first is some(other) {
+  } else if @first_approver(proposed, people) is some(other) {
     if other == approver {
       fail error.conflict("someone else has to give the second approval", code: "same_approver")
     }
@@ -281,7 +316,7 @@ pub fn Case.approve(edit self, proposed: Proposal, approver: Str, first: Text?) 
       second_approver: approver,
     }
   } else {
-    @stage = :proposed(Approval { by: approver, fingerprint: proposed.fingerprint() })
+    @stage = :proposed(approval)
     return
   }
 

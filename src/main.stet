@@ -14,9 +14,10 @@ import ./block_routes
 import ./case_routes
 import ./member_routes
 import ./report_routes { Policy }
-import ./state { admin_role, database, staff_role }
+import ./state { database }
 import ./tree_routes
 import ./turn_routes
+import ./staff
 
 fn add_routes(edit router: http.Router<Text>) {
   member_routes.add_routes(edit router)
@@ -48,12 +49,12 @@ fn main() {
   host = settings.host("HOST") else "127.0.0.1"
   port = settings.port("PORT") else 8080
   policy = read_policy()
-  http_config = http.Config { max_body: 65_536, staff_role }
+  http_config = http.Config { max_body: 65_536, staff_role: staff.staff_role }
 
   // Check the settings first, since opening the data may upgrade it, and that can't be undone.
   http_config.validate(host)
   with saved_state.Store = database.open(), settings.Given = settings.give(policy) {
-    members.add_admin_from_env("ADMIN_NAME", "ADMIN_PASSWORD", database, role: admin_role)
+    members.add_admin_from_env("ADMIN_NAME", "ADMIN_PASSWORD", database, role: staff.admin_role)
     cores.each(config.core_count(port), _ => {
       http.serve(
         host,

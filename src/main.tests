@@ -361,6 +361,18 @@ test "an approval doesn't cover a site that was added after the proposal was rea
   })
 }
 
+test "an approval doesn't count for other locations, even under the same block" with scenarios {
+  with_world(w => {
+    case = w.escalate(["wiki.example/a", "wiki.example/b"])
+    seen = w.proposal(case)
+    expect w.sam.approve_as_read(case, seen).status() == 200
+    expect w.sam.rule(case, "dismiss", [1]).status() == 200
+    expect w.proposal(case).json_at("blocks") == seen.json_at("blocks")
+    expect refusal(w.sue.approve_as_read(case, seen)) == "409 stale_proposal"
+    expect w.sue.approve(case).text_at("status") == "proposed"
+  })
+}
+
 test "an approval doesn't outlast its giver's place on the staff" with scenarios {
   with_world(w => {
     case = w.escalate(["wiki.example/a"])

@@ -8,7 +8,8 @@ import server/members
 import server/store
 import server/verbs { Verbs }
 import ./paging { Wanted }
-import ./state { admin_role, database, staff_role }
+import ./state { database }
+import ./staff
 
 pub fn add_routes(edit router: http.Router<Text>) {
   router.write("POST /logout", log_out)
@@ -56,7 +57,7 @@ fn list(_: Staff<Text>, wanted: Wanted) -> Response {
   items = page.items.map(member => MemberView {
     id: member.id,
     name: member.name,
-    is_staff: member.role >= staff_role,
+    is_staff: member.role >= staff.staff_role,
   })
 
   paging.respond(store.Page { items, next: page.next })
@@ -66,8 +67,8 @@ data Appointment is Json { is_staff: Bool }
 
 // Only an admin appoints staff, or any approver could make up a second one.
 fn set_role(caller: Staff<Text>, request: Request, id: Str, appointment: Appointment) -> Response {
-  if caller.role < admin_role { fail error.forbidden("only an admin appoints staff") }
-  role = if appointment.is_staff { staff_role } else { 0 }
+  if caller.role < staff.admin_role { fail error.forbidden("only an admin appoints staff") }
+  role = if appointment.is_staff { staff.staff_role } else { 0 }
   database.write(request, caller, (_, tx) => {
     members.set_role(edit tx, id, role, members.as_staff(caller), database)
     http.empty(204)

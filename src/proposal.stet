@@ -53,10 +53,23 @@ pub fn Proposal.approvers_needed(self) -> Int {
 
 data Terms is Json { upheld: List<Place>, blocks: List<Place>, unrelated_sites: List<Text> }
 
+fn Proposal.terms(self) -> Terms {
+  Terms { upheld: @upheld, blocks: @blocks, unrelated_sites: @unrelated_sites }
+}
+
 // An approval names this, so that it can't count for blocks or sites that the approver didn't see.
-pub fn Proposal.fingerprint(self) -> Text {
-  terms = Terms { upheld: @upheld, blocks: @blocks, unrelated_sites: @unrelated_sites }
-  codec.hex(sha256.sha256(json.encode(terms)))
+pub fn Proposal.fingerprint(self) -> Text { codec.hex(sha256.sha256(json.encode(@terms()))) }
+
+// Two proposals could only share a fingerprint by a collision in SHA-256.
+pub proof fn a_fingerprint_names_one_proposal(one: Proposal, other: Proposal) {
+  spec (one_text, other_text) = (json.encode(one.terms()), json.encode(other.terms()))
+  claim if one.fingerprint() == other.fingerprint() {
+    sha256.sha256(one_text) == sha256.sha256(other_text)
+  }
+
+  claim if one_text == other_text {
+    json.try_decode<Terms>(one_text) == one.terms() and one == other
+  }
 }
 
 // One available block, for staff to compare with the others.

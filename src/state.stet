@@ -3,16 +3,15 @@ import server/saved_state { Tx }
 import server/store
 import ./appeals { Appeals }
 import ./blocks { Blocks }
-import ./cases { Case, Cases }
+import ./cases { Case, Cases, Stage }
 import ./finding { Finding }
 import ./history { History }
 import ./place { Place }
+import ./proposal
 import ./reports { Report, Reports }
 import ./tree { Nodes }
 import ./address
-
-pub const staff_role = 1
-pub const admin_role = 2
+import ./staff { is_staff, staff_role }
 
 pub type State {
   pub nodes: Nodes = store.Table(),
@@ -113,6 +112,16 @@ pub State is saved_state.Stored {
     kept_cleared = tx.keeps_rule("a dismissal or a confirmed fix is final", cleared_for_good)
     proved require kept_cleared
 
+    approvals_are_real = cases.all_changes(before.cases, (_, old_case, new_case) => {
+      earlier = old_case else return true
+      case = new_case else return true
+      case.stage == earlier.stage or names_its_approvers(earlier.stage, case.stage, tx)
+    })
+
+    kept_approvals =
+      tx.keeps_rule("each approver is a member of staff who gave that approval", approvals_are_real)
+    proved require kept_approvals
+
     two_approvers = cases.all_changes(before.cases, (_, old_case, new_case) => {
       case = new_case else return true
       :blocked(suspension) = case.stage else return true
@@ -163,6 +172,7 @@ pub State is saved_state.Stored {
     // These are proved for every route and job, and never run.
     if not tx.skips_proof {
       proved require adds_only_reported_locations(before, after)
+      proved require blocks_what_was_approved(before, after)
       proved require if tree.is_whole(before.nodes) { tree.is_whole(nodes) }
       proved require if before.chains_are_whole() { after.chains_are_whole() }
     }
@@ -192,6 +202,24 @@ spec fn State.chains_are_whole(self) -> Bool {
 
 pub proof fn a_new_server_starts_well() {
   claim tree.is_whole(State {}.nodes) and State {}.chains_are_whole()
+}
+
+// A case is only ever blocked as its proposal says, for the tree as it is then. If that affects an
+// unrelated site, the first approval was of that proposal, and there's a second.
+spec fn blocks_what_was_approved(before: State, after: State) -> Bool {
+  every id: Text {
+    if before.cases.row(id) is some(earlier)
+        and earlier.stage is :proposed(first)
+        and after.cases.row(id) is some(case)
+        and case.stage is :blocked(suspension) {
+      proposal.for_case(after.nodes, earlier) returns proposed
+        and suspension.blocks == proposed.blocks
+        and case.locations == earlier.locations
+        and (proposed.unrelated_sites.is_empty()
+          or (suspension.second_approver is not none
+            and first?.fingerprint == some(proposed.fingerprint())))
+    }
+  }
 }
 
 spec fn adds_only_reported_locations(before: State, after: State) -> Bool {
@@ -244,6 +272,25 @@ fn keeps_full_turns(earlier: Case, later: Case, by: Str, now: Moment) -> Bool {
   later.past_turns.size == done + 1
     and (now >= turn.began + earlier.turn_length or by == earlier.chain[done])
     and (later.stage is not :escalating(_) or turn_begins(later, now))
+}
+
+// A change can only add its own caller's approval, and the first of two has to be on record.
+fn names_its_approvers(earlier: Stage, later: Stage, tx: Tx) -> Bool {
+  is_by_staff = tx.role >= staff_role
+  match later {
+    :proposed(some(first)) => is_by_staff and first.by == tx.user_id
+    :blocked(suspension) => {
+      :proposed(on_record) = earlier else return false
+      second =
+        suspension.second_approver else return is_by_staff and suspension.approver == tx.user_id
+      is_by_staff
+        and second == tx.user_id
+        and second != suspension.approver
+        and on_record?.by == some(suspension.approver)
+        and is_staff(tx.members, suspension.approver)
+    }
+    :escalating(_) | :proposed(none) | :closed => true
+  }
 }
 
 fn keeps_findings(earlier: Case, later: Case, is_kept: fn(Finding) -> Bool) -> Bool {

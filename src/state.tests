@@ -1,11 +1,13 @@
 // These tests break each rule in `State.rules` on purpose. The routes never do, so nothing else
 // would notice if a rule were weakened or removed.
+import server/members { Members }
 import ./appeals { Appeal, Decision }
-import ./cases { Location }
+import ./cases { Approval, Location }
 import ./history { Entry }
 import ./place { Place }
-import ./proposal
 import ./tree { Node }
+
+fn no_members() -> Members { copy saved_state.fake_tx("sam", Moment.epoch()).members }
 
 // Returns the rule that refuses this edit, if one does.
 fn broken_rule(
@@ -14,8 +16,10 @@ fn broken_rule(
   role: Int = staff_role,
   by: Str = "sam",
   now: Moment = Moment.epoch(),
+  people: Members? = none,
 ) -> Text? {
   var after = copy before, tx = saved_state.fake_tx(by, now, role)
+  if people is some(known) { tx.members = copy known }
   make_edit(edit after)
   saved_state.run_rules(before, after, edit tx)
   broken = try tx.broken_rule
@@ -73,8 +77,13 @@ fn proposed_case(page: Str) -> Case {
 // The same, once one member of staff has approved it.
 fn approved_case(state: State, page: Str) -> Case {
   var case = proposed_case(page)
-  case.approve(proposal.for_case(state.nodes, case), "sam", none)
+  approve(edit case, state, "sam", no_members())
   case
+}
+
+fn approve(edit case: Case, state: State, by: Str, people: Members) {
+  proposed = proposal.for_case(state.nodes, case)
+  case.approve(proposed, Approval { by, fingerprint: proposed.fingerprint() }, people)
 }
 
 fn add_blocked(edit state: State, id: Str, case: Case) {
@@ -174,6 +183,45 @@ test "blocking an unrelated site takes two approvers" {
   before.nodes.put("good.example", site("good.example"))
   expect broken_rule(before, state => add_blocked(edit state, "a", case))
     == "blocking an unrelated site takes two approvers"
+}
+
+// Returns the members, and the id of the only one, who is staff.
+fn one_of_staff() -> (Members, Text) {
+  var tx = saved_state.fake_tx("admin", Moment.epoch())
+  id = members.add_account(edit tx, "sue", members.no_password(), database).id
+  members.set_role(edit tx, id, staff_role, members.allowed_by_app(), database)
+  (copy tx.members, id)
+}
+
+fn broken_by_blocking(before: State, case: Case, by: Str, role: Int, people: Members) -> Text? {
+  broken_rule(before, state => add_blocked(edit state, "a", case), role, by, people: copy people)
+}
+
+test "each approver is a member of staff who gave that approval" {
+  rule = "each approver is a member of staff who gave that approval"
+  (people, sue) = one_of_staff()
+  var before = one_site(), first = proposed_case("a")
+  before.cases.put("a", first)
+  alone = approved_case(before, "a")
+  expect broken_by_blocking(before, alone, "eve", staff_role, people) == rule
+  expect broken_by_blocking(before, alone, "sam", 0, people) == rule
+
+  before.nodes.put("good.example", site("good.example"))
+  approve(edit first, before, sue, people)
+  expect broken_rule(before, state => state.cases.put("a", first), by: sue) is none
+  expect broken_rule(before, state => state.cases.put("a", first), by: "sam") == rule
+  expect broken_rule(before, state => state.cases.put("a", first), role: 0, by: sue) == rule
+
+  // Sue's approval isn't on record yet.
+  var both = copy first
+  approve(edit both, before, "sam", people)
+  expect broken_by_blocking(before, both, "sam", staff_role, people) == rule
+
+  before.cases.put("a", first)
+  expect broken_by_blocking(before, both, "sam", staff_role, people) is none
+  expect broken_by_blocking(before, both, sue, staff_role, people) == rule
+  expect broken_by_blocking(before, both, "sam", 0, people) == rule
+  expect broken_by_blocking(before, both, "sam", staff_role, no_members()) == rule
 }
 
 test "no site is added under a block" {
