@@ -3,9 +3,10 @@
 import error
 import json { Json }
 import server/http { Request, Response, SignedIn, Staff }
+import server/store
 import server/verbs { Verbs }
 import ./access
-import ./blocks { Block, Status }
+import ./blocks { Block, BlockKey, Status }
 import ./case_view
 import ./fields { Statement }
 import ./history { Entry }
@@ -23,6 +24,9 @@ pub fn add_routes(edit router: http.Router<Text>) {
 data BlockView is Json { block: PlaceView, status: Status, since: Moment, required_by: List<Text> }
 
 fn view(state: State, block: Block) -> BlockView {
+  claim (result.block.node, result.block.path else "/") == blocks.key_of(block.place)
+  claim (result.status is :required) == (block.required_by.size > 0)
+
   BlockView {
     block: place_view.of(state.nodes, block.place),
     status: block.status(),
@@ -33,13 +37,37 @@ fn view(state: State, block: Block) -> BlockView {
 
 data BlocksWanted is http.Query { status: Status?, from: Text = "", limit: PageSize = 50 }
 
-fn list(_: Staff<Text>, request: Request, wanted: BlocksWanted) -> Response {
-  database.read(request, state => {
-    paging.respond(state.blocks.all().page(wanted.from, wanted.limit, (_, block) => {
-      if wanted.status is some(status) and block.status() != status { return none }
-      view(state, block)
-    }))
+// Whether any case requires the block that's shown.
+spec fn is_required(state: State, shown: PlaceView) -> Bool {
+  any id: Text { state.requires(id, (shown.node, shown.path else "/")) }
+}
+
+// Staff are never told to lift a block that a case requires, or to enforce one that none does.
+fn page_of_blocks(state: State, wanted: BlocksWanted) -> store.Page<BlockView> {
+  claim if state.blocks_match_cases() {
+    every item in result.items {
+      (item.status is :required) == is_required(state, item.block)
+        and (wanted.status is none or wanted.status == some(item.status))
+    }
+  }
+
+  page = state.blocks.all().page<Block>(wanted.from, wanted.limit, (_, block) => {
+    if wanted.status is some(status) and block.status() != status { none } else { block }
   })
+
+  prove every block in page.items {
+    any key: BlockKey { state.blocks.row(key) == some(block) }
+  }
+
+  prove every block in page.items {
+    wanted.status is none or wanted.status == some(block.status())
+  }
+
+  store.Page { items: page.items.map(block => view(state, block)), next: page.next }
+}
+
+fn list(_: Staff<Text>, request: Request, wanted: BlocksWanted) -> Response {
+  database.read(request, state => paging.respond(page_of_blocks(state, wanted)))
 }
 
 data BlockList is Json { items: List<BlockView> }

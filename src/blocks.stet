@@ -18,14 +18,48 @@ pub fn Block.status(self) -> Status {
   if @required_by.is_empty() { :released } else { :required }
 }
 
-pub type Blocks = store.Table<(Text, Text), Block>  // by node and path
+pub type BlockKey = (Text, Text)  // a node's id and a path
+pub type Blocks = store.Table<BlockKey, Block>
 
-pub fn key_of(at: Place) -> (Text, Text) { (at.node_id(), address.path_text(at.path)) }
+pub fn key_of(at: Place) -> BlockKey { (at.node_id(), address.path_text(at.path)) }
+
+pub spec fn is_among(key: BlockKey, places: [Place]) -> Bool {
+  any at in places { key_of(at) == key }
+}
+
+// Whether there's a block with this key, and it says that this case requires it.
+pub spec fn lists(blocks: Blocks, key: BlockKey, case_id: Str) -> Bool {
+  blocks.row(key) is some(block) and block.required_by.has(case_id)
+}
+
+pub spec fn are_keyed_by_place(blocks: Blocks) -> Bool {
+  every key: BlockKey {
+    if blocks.row(key) is some(block) { key_of(block.place) == key }
+  }
+}
 
 // A case requires each of its blocks even if a wider one is in place, since that may be lifted
 // first.
 pub fn impose(edit blocks: Blocks, places: [Place], case_id: Str, now: Moment) {
-  for at in places {
+  claim every key: BlockKey {
+    every id: Text {
+      lists(blocks, key, id)
+        == (lists(old blocks, key, id) or (id == case_id and is_among(key, places)))
+    }
+  }
+
+  claim if are_keyed_by_place(old blocks) { are_keyed_by_place(blocks) }
+
+  for done, at in places {
+    invariant every key: BlockKey {
+      every id: Text {
+        lists(blocks, key, id)
+          == (lists(old blocks, key, id) or (id == case_id and is_among(key, places[..done])))
+      }
+    }
+
+    invariant if are_keyed_by_place(old blocks) { are_keyed_by_place(blocks) }
+
     var block = blocks.get(key_of(at)) else Block { place: at, since: now }
     block.required_by.push_unique(case_id)
     blocks.put(key_of(at), block)
@@ -33,7 +67,25 @@ pub fn impose(edit blocks: Blocks, places: [Place], case_id: Str, now: Moment) {
 }
 
 pub fn release(edit blocks: Blocks, places: [Place], case_id: Str) {
-  for at in places {
+  claim every key: BlockKey {
+    every id: Text {
+      lists(blocks, key, id)
+        == (lists(old blocks, key, id) and not (id == case_id and is_among(key, places)))
+    }
+  }
+
+  claim if are_keyed_by_place(old blocks) { are_keyed_by_place(blocks) }
+
+  for done, at in places {
+    invariant every key: BlockKey {
+      every id: Text {
+        lists(blocks, key, id)
+          == (lists(old blocks, key, id) and not (id == case_id and is_among(key, places[..done])))
+      }
+    }
+
+    invariant if are_keyed_by_place(old blocks) { are_keyed_by_place(blocks) }
+
     var block = blocks.get(key_of(at)) else panic("a block is kept while a case requires it")
     block.required_by.retain(id => id != case_id)
     block.released_by.push_unique(case_id)

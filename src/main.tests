@@ -441,6 +441,32 @@ test "a released block can be required again before it's lifted" with scenarios 
   })
 }
 
+test "paging through the blocks of one status misses none" with scenarios {
+  with_world(w => {
+    expect w.sam.close(w.block(["shop.example/b", "shop.example/d"])).status() == 200
+    _ = w.block(["shop.example/a", "shop.example/c", "shop.example/d", "shop.example/e"])
+    for (status, paths) in [("required", "/a /c /d /e"), ("released", "/b")] {
+      var listed = List<Text>(), from = ""
+      loop {
+        page = w.sam.client.get("/blocks?status={status}&limit=1&from={from}")
+        listed.push(page.text_at("items.0.block.path"))
+        if page.json_at("next") == "null" { break }
+        from = page.text_at("next")
+      }
+
+      expect listed.join(" ") == paths
+    }
+  })
+}
+
+test "the longest path can be blocked and restored, and a longer one isn't found" with scenarios {
+  with_world(w => {
+    expect w.sam.close(w.block(["shop.example/{"\"".repeat(2_027)}"])).status() == 200
+    expect w.sam.restore(w.shop, "/{"a".repeat(60_000)}").status() == 404
+    expect w.sam.restore(w.shop, "/{"%22".repeat(2_027)}").status() == 200
+  })
+}
+
 test "someone outside the chain sees the block over their account, but not its case"
     with scenarios {
   with_world(w => {

@@ -2,7 +2,7 @@
 import server/saved_state { Tx }
 import server/store
 import ./appeals { Appeals }
-import ./blocks { Blocks }
+import ./blocks { BlockKey, Blocks }
 import ./cases { Case, Cases, Stage }
 import ./finding { Finding }
 import ./history { History }
@@ -28,6 +28,11 @@ pub const database = saved_state.Database<State>.new()
 
 // Saves a case that may have come to require blocks, or ceased to.
 pub fn State.update_case(edit self, id: Str, case: Case, now: Moment) {
+  // A case's blocks are released before it gets others.
+  proved require case.stage is not :blocked(_) or @cases.row(id)?.stage is not some(:blocked(_))
+  claim @cases.row(id) == some(case)
+  claim if (old self).blocks_match_cases() { @blocks_match_cases() }
+
   earlier = @cases.get(id) else panic("cases are never removed")
   if case.stage is :blocked(_) {
     blocks.impose(edit @blocks, case.blocks(), id, now)
@@ -152,7 +157,9 @@ pub State is saved_state.Stored {
         )
     })
 
-    tx.guard_rule("a case holds just the blocks that it requires", blocks_follow_cases)
+    kept_following =
+      tx.keeps_rule("a case holds just the blocks that it requires", blocks_follow_cases)
+    proved require kept_following
 
     none_added_under_block = nodes.all_changes(before.nodes, (_, old_node, new_node) => {
       node = new_node else return true
@@ -173,6 +180,7 @@ pub State is saved_state.Stored {
     if not tx.skips_proof {
       proved require adds_only_reported_locations(before, after)
       proved require blocks_what_was_approved(before, after)
+      proved require if before.blocks_match_cases() { after.blocks_match_cases() }
       proved require if tree.is_whole(before.nodes) { tree.is_whole(nodes) }
       proved require if before.chains_are_whole() { after.chains_are_whole() }
     }
@@ -200,8 +208,24 @@ spec fn State.chains_are_whole(self) -> Bool {
   }
 }
 
+// Whether this case is blocked, and one of its blocks has this node and path.
+pub spec fn State.requires(self, case_id: Str, key: BlockKey) -> Bool {
+  @cases.row(case_id) is some(case)
+    and case.stage is :blocked(suspension)
+    and blocks.is_among(key, suspension.blocks)
+}
+
+// Each block that a case requires is in place, and lists just the cases that require it.
+pub spec fn State.blocks_match_cases(self) -> Bool {
+  blocks.are_keyed_by_place(@blocks) and every key: BlockKey {
+    every id: Text { blocks.lists(@blocks, key, id) == @requires(id, key) }
+  }
+}
+
 pub proof fn a_new_server_starts_well() {
-  claim tree.is_whole(State {}.nodes) and State {}.chains_are_whole()
+  claim tree.is_whole(State {}.nodes)
+    and State {}.chains_are_whole()
+    and State {}.blocks_match_cases()
 }
 
 // A case is only ever blocked as its proposal says, for the tree as it is then. If that affects an
