@@ -95,6 +95,12 @@ pub fn release(edit blocks: Blocks, places: [Place], case_id: Str) {
 
 // The blocks that take the whole of this node offline.
 pub fn over(blocks: Blocks, node: Line) -> List<Block> {
+  claim every at: Place {
+    if at.path.is_empty() and node.starts_with(at.line) and blocks.row(key_of(at)) is some(block) {
+      result.has(block)
+    }
+  }
+
   node.filter_map(id => blocks.get((id, address.path_text(""))))
 }
 

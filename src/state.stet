@@ -51,7 +51,8 @@ pub State is saved_state.Stored {
     State { nodes, cases, blocks: _, reports, appeals, history } = after
 
     only_staff = nodes.all_changes(before.nodes, (_, _, _) => tx.role >= staff_role)
-    tx.guard_rule("only staff change the hosting tree", only_staff)
+    kept_staff = tx.keeps_rule("only staff change the hosting tree", only_staff)
+    proved require kept_staff
 
     // Cases and blocks keep nodes' lines, and look those nodes up later.
     tree_stays_whole = nodes.all_changes(before.nodes, (id, old_node, new_node) => {
@@ -168,19 +169,26 @@ pub State is saved_state.Stored {
         or blocks.over(after.blocks, node.line).is_empty()
     })
 
-    tx.guard_rule("no site is added under a block", none_added_under_block)
+    kept_additions = tx.keeps_rule("no site is added under a block", none_added_under_block)
+    proved require kept_additions
 
     decided_once = appeals.all_old_rows(before.appeals, appeal => appeal.decision is none)
-    tx.guard_rule("an appeal is decided once", decided_once)
+    kept_decisions = tx.keeps_rule("an appeal is decided once", decided_once)
+    proved require kept_decisions
 
     history_is_fixed = history.all_old_rows(before.history, _ => false)
-    tx.guard_rule("a case's history is never rewritten", history_is_fixed)
+    kept_history = tx.keeps_rule("a case's history is never rewritten", history_is_fixed)
+    proved require kept_history
 
     // These are proved for every route and job, and never run.
     if not tx.skips_proof {
       proved require adds_only_reported_locations(before, after)
       proved require blocks_what_was_approved(before, after)
       proved require if before.blocks_match_cases() { after.blocks_match_cases() }
+      proved require if before.blocks_match_cases() and before.spares_unrelated_sites() {
+        after.spares_unrelated_sites()
+      }
+
       proved require if tree.is_whole(before.nodes) { tree.is_whole(nodes) }
       proved require if before.chains_are_whole() { after.chains_are_whole() }
     }
@@ -222,10 +230,33 @@ pub spec fn State.blocks_match_cases(self) -> Bool {
   }
 }
 
+// While a case is blocked on one approval, each site under its blocks has an upheld location, even
+// one that was added later. A block on a path never reaches another site.
+spec fn State.spares_unrelated_sites(self) -> Bool {
+  every case_id: Text {
+    if @cases.row(case_id) is some(case)
+        and case.stage is :blocked(suspension)
+        and suspension.second_approver is none {
+      every site_id: Text {
+        if @nodes.row(site_id) is some(site)
+            and site.kind is :site
+            and any block in suspension.blocks {
+              block.path.is_empty() and site.line.starts_with(block.line)
+            } {
+          any location in case.locations {
+            location.finding is :upheld and location.place.node_id() == site_id
+          }
+        }
+      }
+    }
+  }
+}
+
 pub proof fn a_new_server_starts_well() {
   claim tree.is_whole(State {}.nodes)
     and State {}.chains_are_whole()
     and State {}.blocks_match_cases()
+    and State {}.spares_unrelated_sites()
 }
 
 // A case is only ever blocked as its proposal says, for the tree as it is then. If that affects an
