@@ -1,0 +1,93 @@
+// What's proved of the stored data, and would be too slow to test at each change. The end of
+// `State.rules` holds every route and job to these.
+part of state
+
+// ## Of every state
+
+// An open case's chain is the present holders of the nodes above each of its sites.
+spec fn State.chains_are_whole(self) -> Bool {
+  every id: Text {
+    if @cases.row(id) is some(case) and case.stage is not :closed {
+      tree.are_the_holders(@nodes, case.chain, case.account)
+    }
+  }
+}
+
+// Whether this case is blocked, and one of its blocks has this node and path.
+pub spec fn State.requires(self, case_id: Str, key: BlockKey) -> Bool {
+  @cases.row(case_id) is some(case)
+    and case.stage is :blocked(suspension)
+    and blocks.is_among(key, suspension.blocks)
+}
+
+// Each block that a case requires is in place, and lists just the cases that require it.
+pub spec fn State.blocks_match_cases(self) -> Bool {
+  blocks.are_keyed_by_place(@blocks) and every key: BlockKey {
+    every id: Text { blocks.lists(@blocks, key, id) == @requires(id, key) }
+  }
+}
+
+// While a case is blocked on one approval, each site under its blocks has an upheld location, even
+// one that was added later. A block on a path never reaches another site.
+spec fn State.spares_unrelated_sites(self) -> Bool {
+  every case_id: Text {
+    if @cases.row(case_id) is some(case)
+        and case.stage is :blocked(suspension)
+        and suspension.second_approver is none {
+      every site_id: Text {
+        if @nodes.row(site_id) is some(site)
+            and site.kind is :site
+            and any block in suspension.blocks {
+              block.path.is_empty() and site.line.starts_with(block.line)
+            } {
+          any location in case.locations {
+            location.finding is :upheld and location.place.node_id() == site_id
+          }
+        }
+      }
+    }
+  }
+}
+
+pub proof fn a_new_server_starts_well() {
+  claim tree.is_whole(State {}.nodes)
+    and State {}.chains_are_whole()
+    and State {}.blocks_match_cases()
+    and State {}.spares_unrelated_sites()
+}
+
+// ## Of every change
+
+// A case is only ever blocked as its proposal says, for the tree as it is then. If that affects an
+// unrelated site, the first approval was of that proposal, and there's a second.
+spec fn blocks_what_was_approved(before: State, after: State) -> Bool {
+  every id: Text {
+    if before.cases.row(id) is some(earlier)
+        and earlier.stage is :proposed(first)
+        and after.cases.row(id) is some(case)
+        and case.stage is :blocked(suspension) {
+      proposal.for_case(after.nodes, earlier) returns proposed
+        and suspension.blocks == proposed.blocks
+        and case.locations == earlier.locations
+        and (proposed.unrelated_sites.is_empty()
+          or (suspension.second_approver is not none
+            and first?.fingerprint == some(proposed.fingerprint())))
+    }
+  }
+}
+
+// Nobody's page is in a case unless someone reported it.
+spec fn adds_only_reported_locations(before: State, after: State) -> Bool {
+  every case_id: Text {
+    if after.cases.row(case_id) is some(case) {
+      every location_id in (before.cases.row(case_id)?.locations.size else 0)..case.locations.size {
+        any id: Text {
+          before.reports.row(id) is none
+            and after.reports.row(id) is some(report)
+            and report.case_id == case_id
+            and report.location_id == location_id
+        }
+      }
+    }
+  }
+}

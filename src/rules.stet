@@ -1,0 +1,244 @@
+// The rules that every change to the stored data has to follow.
+part of state
+
+pub State is saved_state.Stored {
+  keeps_members = true
+
+  fn rules(before: State, after: State, edit tx: Tx) {
+    // A new table won't compile until it's listed here.
+    State { nodes, cases, blocks: _, reports, appeals, history } = after
+
+    only_staff = nodes.all_changes(before.nodes, (_, _, _) => tx.role >= staff_role)
+    kept_staff = tx.keeps_rule("only staff change the hosting tree", only_staff)
+    proved require kept_staff
+
+    // Cases and blocks keep nodes' lines, and look those nodes up later.
+    tree_stays_whole = nodes.all_changes(before.nodes, (id, old_node, new_node) => {
+      if new_node is some(node) { return old_node is none or old_node?.line == node.line }
+      nodes.count_by(it => it.parent, id) == 0
+        and cases.count_by(it => it.open_at, id) == 0
+        and after.blocks.count_under(id) == 0
+    })
+
+    kept_tree = tx.keeps_rule("a node never moves, and stays while it's in use", tree_stays_whole)
+    proved require kept_tree
+
+    holders_stay = nodes.all_changes(before.nodes, (id, old_node, new_node) => {
+      old_node?.holder == new_node?.holder
+        or old_node is none
+        or cases.count_by(it => it.open_at, id) == 0
+    })
+
+    kept_holders = tx.keeps_rule("a node keeps its holder while a case is open", holders_stay)
+    proved require kept_holders
+
+    filed_by_url = reports.all_changes(before.reports, (_, old_report, new_report) => {
+      report = new_report else return true
+      old_report is not none or after.has_reported_page(report)
+    })
+
+    kept_filing = tx.keeps_rule("a report is filed under the page that it names", filed_by_url)
+    proved require kept_filing
+
+    cases_stay = cases.all_changes(before.cases, (_, old_case, new_case) => {
+      earlier = old_case else return true
+      new_case is some(case) and is_about_the_same(earlier, case)
+    })
+
+    kept_cases = tx.keeps_rule("a case keeps its chain and its locations", cases_stay)
+    proved require kept_cases
+
+    full_turns = cases.all_changes(before.cases, (_, old_case, new_case) => {
+      case = new_case else return true
+      earlier = old_case else return case.past_turns.is_empty() and turn_begins(case, tx.now)
+      keeps_full_turns(earlier, case, tx.user_id, tx.now)
+    })
+
+    kept_turns = tx.keeps_rule("each party has a full turn, unless they pass it on", full_turns)
+    proved require kept_turns
+
+    answers_stand = cases.all_changes(before.cases, (_, old_case, new_case) => {
+      earlier = old_case else return true
+      case = new_case else return true
+      tx.role >= staff_role
+        or keeps_findings(earlier, case, finding => finding is :contested | :fix_claimed)
+    })
+
+    kept_answers = tx.keeps_rule("only staff rule on an answer", answers_stand)
+    proved require kept_answers
+
+    cleared_for_good = cases.all_changes(before.cases, (_, old_case, new_case) => {
+      earlier = old_case else return true
+      new_case is some(case)
+        and keeps_findings(earlier, case, finding => finding is :dismissed | :fixed)
+    })
+
+    kept_cleared = tx.keeps_rule("a dismissal or a confirmed fix is final", cleared_for_good)
+    proved require kept_cleared
+
+    approvals_are_real = cases.all_changes(before.cases, (_, old_case, new_case) => {
+      earlier = old_case else return true
+      case = new_case else return true
+      case.stage == earlier.stage or names_its_approvers(earlier.stage, case.stage, tx)
+    })
+
+    kept_approvals =
+      tx.keeps_rule("each approver is a member of staff who gave that approval", approvals_are_real)
+    proved require kept_approvals
+
+    two_approvers = cases.all_changes(before.cases, (_, old_case, new_case) => {
+      case = new_case else return true
+      :blocked(suspension) = case.stage else return true
+      old_case?.stage == case.stage
+        or suspension.second_approver is not none
+        or suspension.blocks.all(block => has_only_upheld_sites(nodes, block.node_id(), case))
+    })
+
+    tx.guard_rule("blocking an unrelated site takes two approvers", two_approvers)
+
+    // It takes two rules to keep a case's blocks in place, since either table could be edited.
+    none_lifted_early = after.blocks.all_changes(before.blocks, (_, old_block, new_block) => {
+      block = old_block else return true
+      block.required_by.all(id => {
+        (new_block is some(kept) and kept.required_by.has(id))
+          or not (cases.get(id) is some(case) and case.stage is :blocked(_))
+      })
+    })
+
+    kept_blocks = tx.keeps_rule("a block stays while a case requires it", none_lifted_early)
+    proved require kept_blocks
+
+    blocks_follow_cases = cases.all_changes(before.cases, (id, old_case, new_case) => {
+      case = new_case else return false
+      case.blocks().all(at => after.is_required_by(at, id))
+        and (old_case?.blocks() else []).all(
+          at => case.blocks().has(at) or not after.is_required_by(at, id)
+        )
+    })
+
+    kept_following =
+      tx.keeps_rule("a case holds just the blocks that it requires", blocks_follow_cases)
+    proved require kept_following
+
+    none_added_under_block = nodes.all_changes(before.nodes, (_, old_node, new_node) => {
+      node = new_node else return true
+      old_node is not none
+        or node.kind is not :site
+        or blocks.over(after.blocks, node.line).is_empty()
+    })
+
+    kept_additions = tx.keeps_rule("no site is added under a block", none_added_under_block)
+    proved require kept_additions
+
+    decided_once = appeals.all_old_rows(before.appeals, appeal => appeal.decision is none)
+    kept_decisions = tx.keeps_rule("an appeal is decided once", decided_once)
+    proved require kept_decisions
+
+    history_is_fixed = history.all_old_rows(before.history, _ => false)
+    kept_history = tx.keeps_rule("a case's history is never rewritten", history_is_fixed)
+    proved require kept_history
+
+    // These are proved for every route and job, and never run.
+    if not tx.skips_proof {
+      proved require adds_only_reported_locations(before, after)
+      proved require blocks_what_was_approved(before, after)
+      proved require if before.blocks_match_cases() { after.blocks_match_cases() }
+      proved require if before.blocks_match_cases() and before.spares_unrelated_sites() {
+        after.spares_unrelated_sites()
+      }
+
+      proved require if tree.is_whole(before.nodes) { tree.is_whole(nodes) }
+      proved require if before.chains_are_whole() { after.chains_are_whole() }
+    }
+  }
+}
+
+// Whether the report's location is open, and is its URL's path on the site that has its URL's host.
+fn State.has_reported_page(self, report: Report) -> Bool {
+  page = address.parse(report.url) else return false
+  site = tree.find_site(@nodes, page.domain) else return false
+  case = @cases.get(report.case_id) else return false
+  location = case.locations.get(report.location_id) else return false
+  location.finding.is_open
+    and location.address == page.text()
+    and location.place.line == site.line
+    and location.place.path == page.path
+}
+
+// A case may gain locations, and their findings may change.
+fn is_about_the_same(earlier: Case, later: Case) -> Bool {
+  later.category == earlier.category
+    and later.account == earlier.account
+    and later.chain == earlier.chain
+    and later.turn_length == earlier.turn_length
+    and later.locations.size >= earlier.locations.size
+    and every id, location in earlier.locations {
+      later.locations[id].place == location.place
+        and later.locations[id].address == location.address
+    }
+}
+
+fn turn_begins(case: Case, now: Moment) -> Bool {
+  case.stage is :escalating(turn) and turn.began == now
+}
+
+// Case's own claims take on trust the time and the party that its methods are given. This holds
+// them to the change's.
+fn keeps_full_turns(earlier: Case, later: Case, by: Str, now: Moment) -> Bool {
+  gains_location = later.locations.size > earlier.locations.size
+  :escalating(turn) = earlier.stage
+    else return later.past_turns == earlier.past_turns
+      and not gains_location
+      and (earlier.stage is not :closed or later.stage is :closed)
+
+  done = earlier.past_turns.size
+  if gains_location and (done > 0 or now + earlier.turn_length > turn.deadline) { return false }
+  if later.past_turns == earlier.past_turns {
+    return later.stage == earlier.stage or later.stage is :closed
+  }
+
+  later.past_turns.size == done + 1
+    and (now >= turn.began + earlier.turn_length or by == earlier.chain[done])
+    and (later.stage is not :escalating(_) or turn_begins(later, now))
+}
+
+// A change can only add its own caller's approval, and the first of two has to be on record.
+fn names_its_approvers(earlier: Stage, later: Stage, tx: Tx) -> Bool {
+  is_by_staff = tx.role >= staff_role
+  match later {
+    :proposed(some(first)) => is_by_staff and first.by == tx.user_id
+    :blocked(suspension) => {
+      :proposed(on_record) = earlier else return false
+      second =
+        suspension.second_approver else return is_by_staff and suspension.approver == tx.user_id
+      is_by_staff
+        and second == tx.user_id
+        and second != suspension.approver
+        and on_record?.by == some(suspension.approver)
+        and is_staff(tx.members, suspension.approver)
+    }
+    :escalating(_) | :proposed(none) | :closed => true
+  }
+}
+
+fn keeps_findings(earlier: Case, later: Case, is_kept: fn(Finding) -> Bool) -> Bool {
+  every id, location in earlier.locations {
+    not is_kept(location.finding) or later.locations.get(id)?.finding == location.finding
+  }
+}
+
+fn State.is_required_by(self, at: Place, case_id: Str) -> Bool {
+  @blocks.get(blocks.key_of(at)) is some(block) and block.required_by.has(case_id)
+}
+
+// This walks down the tree, and doesn't share the proposal's way of finding unrelated sites.
+fn has_only_upheld_sites(nodes: Nodes, top: Str, case: Case) -> Bool {
+  upheld = Set.of(case.upheld().map(location => location.node_id()))
+  var waiting: List<Text> = [top]
+  while waiting.pop() is some(id) {
+    if tree.node_at(nodes, id).kind is :site and not upheld.has(id) { return false }
+    waiting.append(nodes.all_with_key(it => it.parent, id).keys())
+  }
+
+  true
+}
