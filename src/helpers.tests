@@ -111,13 +111,19 @@ pub fn new_world() -> World {
   }
 }
 
-pub fn report(address: Str, category: Str = "phishing") -> Reply {
-  body = json.object()
+const contact = "cert@bank.example"
+
+pub fn report_body(address: Str, category: Str = "phishing", reporter: Str? = contact) -> Text {
+  json.object()
     .put("url", "https://{address}")
     .put("category", category)
     .put("description", "It asks for bank logins.")
-    .put("reporter", "cert@bank.example")
-  anonymous().post("/reports", body.finish())
+    .put("reporter", reporter)
+    .finish()
+}
+
+pub fn report(address: Str, category: Str = "phishing", reporter: Str? = contact) -> Reply {
+  anonymous().post("/reports", report_body(address, category, reporter))
 }
 
 // Reports these addresses, and returns the path of the newest case that this person sees.

@@ -4,9 +4,10 @@ import tasks
 import server/access_test { Customer }
 import server/request_search
 import server/scenarios { anonymous, kill, power_loss, start, wait }
+import server/two_worlds
 import ./helpers {
-  Person, World, findings, places, hire, log_in, new_world, refusal, report, server_settings,
-  set_staff, sign_up,
+  Person, World, findings, places, hire, log_in, new_world, refusal, report, report_body,
+  server_settings, set_staff, sign_up,
 }
 
 fn with_server(scene: fn()) { scenarios.run(main, settings: server_settings, scene) }
@@ -633,6 +634,100 @@ test "cases can be listed by their status" with scenarios {
         expect listed.int_at("items.size") == 1 and "/cases/{listed.text_at("items.0.id")}" == case
       }
     }
+  })
+}
+
+// ## What parties can't find out
+
+// two_worlds plays a scene in two worlds that differ in one secret, and then has the outsiders try
+// every route in both. These add the queries that show a cursor or filter a list.
+const short_pages: List<Text> = [
+  "/cases?limit=1", "/cases?status=escalating", "/cases?status=closed",
+  "/cases/:id/reports?limit=1", "/cases/:id/history?limit=1",
+]
+
+// The writes for which two_worlds can't find arguments by itself. It compares their replies.
+fn World.try_everything(self, party: Person, case: Str) {
+  _ = (party.answer(case, "contest", [0]), party.pass(case), party.appeal(case))
+  _ = party.client.delete("/nodes/{@shop}")
+  _ = party.client.post("/password", `{"password":"a wrong guess","new_password":"another secret"}`)
+}
+
+test "no reply to a party depends on the reporter's contact" with scenarios {
+  set_time_limit(5m)
+  other: Text? = each(none, some("x".repeat(500)))
+  two_worlds.run(with_server, worlds => {
+    w = new_world()
+    _ = worlds.secretly_either(
+      owner: w.sam.client,
+      outsiders: [w.rita.client, w.carl.client, w.bea.client, anonymous()],
+      () => report("wiki.example/a"),
+      () => report("wiki.example/a", reporter: other),
+    )
+
+    case = w.complain(["wiki.example/a"])
+    for party in [w.rita, w.carl, w.bea] { w.try_everything(party, case) }
+    expect w.sam.rule(case, "uphold", [0]).status() == 200
+    expect w.rita.pass(case).status() == 200
+    expect w.block([]) == case and w.bea.appeal(case).status() == 201
+    worlds.also_get(short_pages)
+  })
+}
+
+// The outsiders try every id that the scene has recorded. A receipt works for whoever has it, so
+// this keeps it from them, as a reporter would.
+fn World.complain_privately(self, addresses: [Str]) -> Text {
+  for address in addresses {
+    request = anonymous().new_request("POST", "/reports", report_body(address))
+    expect scenarios.send_unlogged(request).status() == 201
+  }
+
+  @complain([])
+}
+
+test "no reply to a party depends on a case that hasn't reached them" with scenarios {
+  set_time_limit(5m)
+  is_closed = each(false, true)
+  two_worlds.run(with_server, worlds => {
+    w = new_world()
+    expect w.rita.pass(w.complain(["shop.example/a"])).status() == 200
+    outsiders = [w.carl.client, w.bea.client, anonymous()]
+    hidden = worlds.secretly(owner: w.rita.client, outsiders: outsiders, () => {
+      case = w.complain_privately(["shop.example/b", "blog.example/b"])
+      expect w.rita.answer(case, "fix", [0]).status() == 200
+      w.sam.rule(case, "confirm_fix", if is_closed { [0, 1] } else { [0] })
+    })
+
+    for party in [w.carl, w.bea] { w.try_everything(party, "/cases/{hidden.text_at("id")}") }
+    expect w.rita.pass(w.complain(["shop.example/c"], "spam")).status() == 200
+    worlds.also_get(short_pages)
+  })
+}
+
+test "no reply to a neighbor depends on a case whose blocks spare them" with scenarios {
+  set_time_limit(5m)
+
+  // Whoever reports a page that's blocked is told so, as they could see by visiting it.
+  two_worlds.run(with_server, except: ["POST /reports"], worlds => {
+    w = new_world()
+    hidden = worlds.secretly(owner: w.carl.client, outsiders: [w.bea.client], () => {
+      case = w.complain_privately(["shop.example/a", "blog.example/a"])
+      expect w.block([]) == case and w.carl.appeal(case).status() == 201
+      w.carl.client.get(case)
+    })
+
+    w.try_everything(w.bea, "/cases/{hidden.text_at("id")}")
+    worlds.also_get(short_pages)
+  })
+}
+
+test "a reporter's contact isn't logged, even if their report is refused" with scenarios {
+  with_world(w => {
+    since = scenarios.checkpoint()
+    _ = w.block(["shop.example/a"])
+    expect report("elsewhere.example/a").status() == 422 and report("/a").status() == 400
+    expect report("shop.example/a", reporter: "cert@bank.example".repeat(30)).status() == 400
+    expect since.places_reached("cert@bank.example") == [] and since.was_logged("/reports")
   })
 }
 
