@@ -1,10 +1,9 @@
 // Who may see what. A route that's for staff alone says so by its first parameter, and every other
-// test of the caller is here.
+// test of the caller is here, except that reports.stet guards the reporter's contact.
 import error
 import server/http { SignedIn, Staff }
 import ./cases { Case }
 import ./history { Entry }
-import ./reports { Report }
 import ./state { State }
 import ./tree { Node }
 import ./staff
@@ -12,6 +11,8 @@ import ./staff
 pub check Viewer { pub id: Text, pub is_staff: Bool }
 
 pub fn viewer_for(caller: SignedIn<Text>) -> Viewer {
+  claim result.id == caller.id and result.is_staff == (caller.role > 0)
+
   Viewer { id: caller.id, is_staff: caller.role >= staff.staff_role }
 }
 
@@ -56,13 +57,6 @@ fn is_bystander(state: State, viewer: Viewer, of: Case) -> Bool {
   }
 
   false
-}
-
-// Whoever is complained about could take it out on the reporter.
-pub fn reporter(viewer: Viewer, report: Report) -> Text? {
-  claim if result is not none { viewer.is_staff }
-
-  if viewer.is_staff { report.reporter } else { none }
 }
 
 // For an entry of a case that the viewer may see.

@@ -44,20 +44,12 @@ fn show(caller: SignedIn<Text>, request: Request, id: Str) -> CaseView {
   database.read(request, state => case_view.of(state, viewer, id, access.case(state, viewer, id)))
 }
 
-data ReportView is Json { location: Int, at: Moment, url: Text, description: Text, reporter: Text? }
-
 fn list_reports(caller: SignedIn<Text>, request: Request, id: Str, wanted: Wanted) -> Response {
   viewer = access.viewer_for(caller)
   database.read(request, state => {
     _ = access.case(state, viewer, id)
     rows = state.reports.all_with_key(it => it.case_id, id)
-    paging.respond(rows.page(wanted.from, wanted.limit, (_, report) => ReportView {
-      location: report.location_id,
-      at: report.at,
-      url: report.url,
-      description: report.description,
-      reporter: access.reporter(viewer, report),
-    }))
+    paging.respond(rows.page(wanted.from, wanted.limit, (_, report) => report.view(viewer)))
   })
 }
 

@@ -9,7 +9,8 @@ import server/verbs { Verbs }
 import ./address
 import ./cases { Category }
 import ./fields { Contact, Statement, UrlText }
-import ./reports { Outcome, Report }
+import ./grouping { Outcome }
+import ./reports { Report }
 import ./state { database }
 
 pub data Policy { turn_length: Duration }
@@ -38,17 +39,17 @@ fn add(_: Anyone<Reporting>, request: Request, new: NewReport) -> Response {
   database.write(request, rules.no_caller(), (state, tx) => {
     page =
       error.check_field("url", address.parse(url), "isn't an http or https URL with an ASCII host")
-    (case_id, location_id) = reports.group(edit state, edit tx, category, page, turn_length)
+    (case_id, location_id) = grouping.group(edit state, edit tx, category, page, turn_length)
     id = tx.new_id()
-    report = Report { case_id, location_id, at: tx.now, url, description, reporter }
+    report = Report(case_id, location_id, tx.now, url, description, reporter)
     state.reports.insert(id, report)
 
-    Created(Receipt { id, outcome: reports.outcome(state, report) }).respond()
+    Created(Receipt { id, outcome: grouping.outcome(state, report) }).respond()
   })
 }
 
 fn show(_: Anyone, request: Request, id: Str) -> Receipt {
   database.read(request, state => {
-    Receipt { id, outcome: reports.outcome(state, error.found(state.reports.get(id))) }
+    Receipt { id, outcome: grouping.outcome(state, error.found(state.reports.get(id))) }
   })
 }

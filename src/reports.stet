@@ -1,21 +1,48 @@
-// Reports, and how they're grouped into cases.
-import error
-import server/saved_state { Tx }
+// Reports. Only this module can read a reporter's contact, so keep it small.
+import json { Json }
 import server/store
-import ./address { Address }
-import ./cases { Category, Location, Status }
-import ./finding { Finding }
-import ./place { Place }
-import ./state { State }
-import ./tree { Line }
+import ./access { Viewer }
 
-pub data Report {
-  case_id: Text,
+pub type Report {
+  pub readonly case_id: Text,
+  pub readonly location_id: Int,
+  pub readonly at: Moment,
+  pub readonly url: Text,  // as it was sent, with its query
+  pub readonly description: Text,
+  reporter: Text?,
+}
+
+pub Report is store.Row
+
+pub fn Report.new(
+  case_id: Str,
   location_id: Int,
   at: Moment,
-  url: Text,  // as it was sent, with its query
-  description: Text,
+  url: Str,
+  description: Str,
   reporter: Text?,
+) -> Report {
+  Report { case_id, location_id, at, url, description, reporter }
+}
+
+pub data ReportView { location: Int, at: Moment, url: Text, description: Text, reporter: Text? }
+pub ReportView is Json
+
+// Whoever is complained about could take it out on the reporter.
+pub fn Report.view(self, viewer: Viewer) -> ReportView {
+  claim result.reporter == if viewer.is_staff { @reporter } else { none }
+
+  reporter = if viewer.is_staff { @reporter } else { none }
+  ReportView { location: @location_id, at: @at, url: @url, description: @description, reporter }
+}
+
+// Nothing that a party is shown of a report depends on its contact, or on whether it has one.
+pub proof fn the_contact_is_hidden(report: Report, other: Text?, viewer: Viewer) {
+  require not viewer.is_staff
+
+  spec with_other =
+    Report(report.case_id, report.location_id, report.at, report.url, report.description, other)
+  claim with_other.view(viewer) == report.view(viewer)
 }
 
 pub data ReportIndexes { case_id: store.Index<Text> }
@@ -25,70 +52,3 @@ pub ReportIndexes is store.Indexes<Text, Report> {
 }
 
 pub type Reports = store.Table<Text, Report, store.InMemory, ReportIndexes>
-
-// Returns the ids of the case and the location that a report belongs to, adding them if need be.
-pub fn group(
-  edit state: State,
-  edit tx: Tx,
-  category: Category,
-  page: Address,
-  turn_length: Duration,
-) -> (Text, Int) {
-  claim succeeds == (tree.find_site(old state.nodes, page.domain) is not none)
-  claim if succeeds {
-    tree.find_site(state.nodes, page.domain) is some(site)
-      and state.cases.row(result.0) is some(case)
-      and case.category == category
-      and case.stage is not :closed
-      and case.locations.get(result.1) is some(location)
-      and location.finding.is_open
-      and location.address == page.text()
-      and location.place.line == site.line
-      and location.place.path == page.path
-  }
-
-  site = tree.find_site(state.nodes, page.domain)
-    else fail error.new(422, "that site isn't hosted here", code: "not_hosted")
-  location = Location { address: page.text(), place: Place { line: site.line, path: page.path } }
-
-  if state.cases.find(it => it.open_address, (category.name, location.address))
-      is some((id, case)) {
-    location_id = case.locations.find_where(each => {
-      each.finding.is_open and each.address == location.address and each.place == location.place
-    })
-
-    return (id, location_id else panic("the index has found it"))
-  }
-
-  account = Line.of(copy site.line[..site.line.size - 1]) else panic("a site is in an account")
-  siblings =
-    state.cases.all_with_key(it => it.first_turn, (category.name, account[account.size - 1]))
-  if siblings.reversed().limit(1).keys() is [id] {
-    var newest = state.cases.get(id) else panic("the index has found it")
-    if newest.gather(location, tx.now) is some(location_id) {
-      state.cases.put(id, newest)
-      return (id, location_id)
-    }
-  }
-
-  id = tx.new_id()
-  chain = tree.chain_of(state.nodes, account)
-  state.cases.insert(id, cases.open(category, account, chain, location, turn_length, tx.now))
-  (id, 0)
-}
-
-// All that a reporter is told.
-pub type Outcome = in_progress | dismissed | fixed | blocked | closed
-
-table outcome_of(finding: Finding, status: Status) -> Outcome {
-  :dismissed | _        => :dismissed
-  :fixed     | _        => :fixed
-  _          | :blocked => :blocked
-  _          | :closed  => :closed
-  _          | :escalating or :awaiting_ruling or :proposed => :in_progress
-}
-
-pub fn outcome(state: State, report: Report) -> Outcome {
-  case = state.cases.get(report.case_id) else panic("cases are never removed")
-  outcome_of(case.locations[report.location_id].finding, case.status())
-}

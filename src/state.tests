@@ -92,14 +92,7 @@ fn add_blocked(edit state: State, id: Str, case: Case) {
 }
 
 fn report_of(url: Str, location_id: Int = 0) -> Report {
-  Report {
-    case_id: "a",
-    location_id,
-    at: Moment.epoch(),
-    url,
-    description: "Spam.",
-    reporter: none,
-  }
+  Report("a", location_id, Moment.epoch(), url, "Spam.", none)
 }
 
 test "a report is filed under the page that it names" {
