@@ -5,7 +5,7 @@ import server/http { SignedIn, Staff }
 import ./cases { Case }
 import ./history { Entry }
 import ./state { State }
-import ./tree { Node }
+import ./tree { Node, Nodes }
 import ./staff
 
 pub check Viewer { pub id: Text, pub is_staff: Bool }
@@ -29,19 +29,33 @@ pub fn node(state: State, viewer: Viewer, id: Str) -> Node {
   found
 }
 
-// A party sees a case once their turn has come.
-pub fn case(state: State, viewer: Viewer, id: Str) -> Case {
-  claim if succeeds { viewer.is_staff or result.reached().has(viewer.id) }
+// Whether the viewer is staff, or their turn has come. This doesn't call `Case.reached`, or a
+// mistake there would change the rule along with the code.
+pub spec fn may_see(viewer: Viewer, case: Case) -> Bool {
+  viewer.is_staff
+    or any turn, party in case.chain { party == viewer.id and turn <= case.past_turns.size }
+}
 
-  found = error.found(state.cases.get(id))
-  if not (viewer.is_staff or found.reached().has(viewer.id)) { fail error.not_found() }
+pub fn sees_case(viewer: Viewer, case: Case) -> Bool {
+  claim result == may_see(viewer, case)
+
+  viewer.is_staff or case.reached().has(viewer.id)
+}
+
+// Any case that the viewer may not see gets 404, as if it didn't exist.
+pub fn case(state: State, viewer: Viewer, id: Str) -> Case {
+  claim succeeds == (state.cases.row(id) is some(stored) and may_see(viewer, stored))
+  claim if succeeds { state.cases.row(id) == some(result) }
+
+  found = state.cases.get(id) else fail error.not_found()
+  if not sees_case(viewer, found) { fail error.not_found() }
   found
 }
 
 // The chain may appeal, and so may anyone else whose account is under one of the case's blocks.
 pub fn permit_appeal(state: State, viewer: Viewer, case_id: Str) {
-  found = error.found(state.cases.get(case_id))
-  if not found.reached().has(viewer.id) and not is_bystander(state, viewer, found) {
+  found = state.cases.get(case_id) else fail error.not_found()
+  if not found.reached().has(viewer.id) and not is_bystander(state.nodes, viewer, found) {
     fail error.not_found()
   }
 
@@ -50,8 +64,19 @@ pub fn permit_appeal(state: State, viewer: Viewer, case_id: Str) {
   }
 }
 
-fn is_bystander(state: State, viewer: Viewer, of: Case) -> Bool {
-  for row in state.nodes.all_with_key(it => it.holder, viewer.id) {
+// Whether one of the case's blocks is over something that the viewer holds.
+pub spec fn is_blocked_by(nodes: Nodes, viewer: Viewer, case: Case) -> Bool {
+  case.stage is :blocked(suspension) and any id: Text {
+    nodes.row(id) is some(held)
+      and held.holder == some(viewer.id)
+      and any block in suspension.blocks { held.line.starts_with(block.line) }
+  }
+}
+
+fn is_bystander(nodes: Nodes, viewer: Viewer, of: Case) -> Bool {
+  claim result == is_blocked_by(nodes, viewer, of)
+
+  for row in nodes.all_with_key(it => it.holder, viewer.id) {
     held = row.value().line
     if of.blocks().any(block => block.affects(held)) { return true }
   }

@@ -1,13 +1,15 @@
 // The routes by which parties and staff follow a case.
 import json { Json }
 import server/http { Request, Response, SignedIn }
+import server/store { Page }
 import server/verbs { Verbs }
-import ./access
+import ./access { Viewer }
 import ./case_view { CaseView }
 import ./cases { Status }
-import ./history { Entry, Event }
+import ./history { Entry, Event, History, Recorded }
 import ./paging { PageSize, Wanted }
-import ./state { database }
+import ./reports { ReportView, Reports }
+import ./state { State, database }
 
 pub fn add_routes(edit router: http.Router<Text>) {
   router.read("GET /cases", list)
@@ -27,6 +29,7 @@ fn list(caller: SignedIn<Text>, request: Request, wanted: CasesWanted) -> Respon
       if not viewer.is_staff {
         state.cases.all_with_key(it => it.reached, viewer.id).page(from, limit, (id, case) => {
           if status is some(only) and case.status() != only { return none }
+          if not access.sees_case(viewer, case) { panic("the index has found it") }
           case_view.of(state, viewer, id, case)
         })
       } else if status is some(only) {
@@ -40,20 +43,40 @@ fn list(caller: SignedIn<Text>, request: Request, wanted: CasesWanted) -> Respon
 }
 
 fn show(caller: SignedIn<Text>, request: Request, id: Str) -> CaseView {
-  viewer = access.viewer_for(caller)
-  database.read(request, state => case_view.of(state, viewer, id, access.case(state, viewer, id)))
+  database.read(request, state => shown_case(state, access.viewer_for(caller), id))
+}
+
+pub fn shown_case(state: State, viewer: Viewer, id: Str) -> CaseView {
+  case_view.of(state, viewer, id, access.case(state, viewer, id))
 }
 
 fn list_reports(caller: SignedIn<Text>, request: Request, id: Str, wanted: Wanted) -> Response {
   viewer = access.viewer_for(caller)
-  database.read(request, state => {
-    _ = access.case(state, viewer, id)
-    rows = state.reports.all_with_key(it => it.case_id, id)
-    paging.respond(rows.page(wanted.from, wanted.limit, (_, report) => report.view(viewer)))
-  })
+  database.read(request, state => paging.respond(shown_reports(state, viewer, id, wanted)))
 }
 
-data EntryView is Json {
+pub fn shown_reports(state: State, viewer: Viewer, id: Str, wanted: Wanted) -> Page<ReportView> {
+  _ = access.case(state, viewer, id)
+  page_of_reports(state.reports, viewer, id, wanted)
+}
+
+fn page_of_reports(
+  reports: Reports,
+  viewer: Viewer,
+  case_id: Str,
+  wanted: Wanted,
+) -> Page<ReportView> {
+  claim every item in result.items {
+    any id: Text {
+      reports.row(id) is some(report) and report.case_id == case_id and item == report.view(viewer)
+    }
+  }
+
+  rows = reports.all_with_key(it => it.case_id, case_id)
+  rows.page(wanted.from, wanted.limit, (_, report) => report.view(viewer))
+}
+
+pub data EntryView {
   at: Moment,
   event: Event,
   by: Text?,
@@ -63,15 +86,44 @@ data EntryView is Json {
   text: Text?,
 }
 
+pub EntryView is Json
+
 fn list_history(caller: SignedIn<Text>, request: Request, id: Str, wanted: Wanted) -> Response {
   viewer = access.viewer_for(caller)
-  database.read(request, state => {
-    _ = access.case(state, viewer, id)
-    paging.respond(state.history.all().under(id).page(wanted.from, wanted.limit, (_, recorded) => {
-      if not access.sees_entry(viewer, recorded.entry) { return none }
-      Entry { event, party, locations, blocks, text } = recorded.entry
-      by = if viewer.is_staff { recorded.by } else { none }
-      EntryView { at: recorded.at, event, by, party, locations, blocks, text }
-    }))
-  })
+  database.read(request, state => paging.respond(shown_history(state, viewer, id, wanted)))
+}
+
+pub fn shown_history(state: State, viewer: Viewer, id: Str, wanted: Wanted) -> Page<EntryView> {
+  _ = access.case(state, viewer, id)
+  page_of_history(state.history, viewer, id, wanted)
+}
+
+fn entry_view(viewer: Viewer, recorded: Recorded) -> EntryView? {
+  // A party isn't told who acted, or shown an entry that's about another party.
+  claim if result is some(shown) and not viewer.is_staff {
+    shown.by is none and (recorded.entry.party is none or recorded.entry.party == some(viewer.id))
+  }
+
+  if not access.sees_entry(viewer, recorded.entry) { return none }
+  Entry { event, party, locations, blocks, text } = recorded.entry
+  by = if viewer.is_staff { recorded.by } else { none }
+  EntryView { at: recorded.at, event, by, party, locations, blocks, text }
+}
+
+fn page_of_history(
+  history: History,
+  viewer: Viewer,
+  case_id: Str,
+  wanted: Wanted,
+) -> Page<EntryView> {
+  claim every item in result.items {
+    any key: (Text, Text) {
+      key.0 == case_id
+        and history.row(key) is some(recorded)
+        and entry_view(viewer, recorded) == some(item)
+    }
+  }
+
+  rows = history.all().under(case_id)
+  rows.page(wanted.from, wanted.limit, (_, recorded) => entry_view(viewer, recorded))
 }

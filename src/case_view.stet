@@ -24,6 +24,9 @@ pub data CaseView {
 pub CaseView is Json
 
 pub fn of(state: State, viewer: Viewer, id: Str, case: Case) -> CaseView {
+  proved require access.may_see(viewer, case)
+  claim if not viewer.is_staff { result.chain is none and result.turn_of is none }
+
   var locations = List<LocationView>()
   for location_id, location in case.locations {
     locations.push(LocationView {

@@ -364,6 +364,11 @@ pub data CaseIndexes {
 
 pub CaseIndexes is store.Indexes<Text, Case> {
   fn add_keys(edit self, _id: Text, case: Case) {
+    // Parties are told of a case only by their list, so it has to be on it when their turn comes.
+    claim every turn, party in case.chain {
+      if turn <= case.past_turns.size { @reached.has(party) }
+    }
+
     // A report only finds an open case of its own category.
     claim every key: (Text, Text) {
       if @open_address.has(key) and not (old @open_address).has(key) {

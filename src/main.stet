@@ -13,6 +13,7 @@ import ./approval_routes
 import ./block_routes
 import ./case_routes
 import ./member_routes
+import ./privacy
 import ./report_routes { Policy }
 import ./state { database }
 import ./tree_routes
