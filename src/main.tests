@@ -1106,11 +1106,13 @@ fn set_up_search(name: Str) -> Customer {
   expect sign_up(name).client.post("/password", change.finish()).status() == 200
   (reseller, tenant) = (log_in(name), sign_up("{name}-tenant"))
   account =
-    clerk.add_account(clerk.add_account(clerk.add_server(name), reseller, true), tenant, true)
+    clerk.add_account(clerk.add_account(clerk.add_server(name), reseller, true), clerk, true)
   _ = clerk.add_site(account, "{name}.example", :nothing)
   shop = clerk.add_site(account, "shop.{name}.example", :paths)
   idle = clerk.add_site(account, "idle.{name}.example", :whole_site)
   expect clerk.client.patch("/nodes/{idle}", `{"can_block":false}`).status() == 200
+  holder = json.object().put("holder", tenant.id).finish()
+  expect clerk.client.patch("/nodes/{account}", holder).status() == 200
 
   for page in ["a", "b"] {
     expect report("shop.{name}.example/{page}", "spam").status() == 201
