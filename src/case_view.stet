@@ -27,6 +27,18 @@ pub fn of(state: State, viewer: Viewer, id: Str, case: Case) -> CaseView {
   proved require access.may_see(viewer, case)
   claim if not viewer.is_staff { result.chain is none and result.turn_of is none }
 
+  // A party who goes by what they're shown doesn't miss their turn.
+  claim if case.stage is :escalating(turn) {
+    result.deadline == some(turn.deadline)
+      and result.is_your_turn == (case.chain[case.past_turns.size] == viewer.id)
+  }
+
+  claim result.locations.size == case.locations.size and every i, shown in result.locations {
+    shown.id == i
+      and shown.address == case.locations[i].address
+      and shown.finding == case.locations[i].finding
+  }
+
   var locations = List<LocationView>()
   for location_id, location in case.locations {
     locations.push(LocationView {

@@ -298,6 +298,10 @@ test "the proposal takes a path where it can, and compares the wider blocks" wit
       == ["shop.example/a/b", "shop.example", "blog.example", "account", "server"]
     expect proposal.int_at("candidates.3.unrelated_sites") == 2
     expect proposal.int_at("candidates.3.locations_covered") == 2
+    expect List.filled_by(5, i => proposal.int_at("candidates.{i}.locations_covered"))
+      == [1, 1, 1, 2, 2]
+    expect List.filled_by(5, i => proposal.int_at("candidates.{i}.unrelated_sites"))
+      == [0, 0, 0, 2, 2]
   })
 }
 
@@ -437,8 +441,10 @@ test "lifting a narrow block says what still covers it" with scenarios {
 test "a released block can be required again before it's lifted" with scenarios {
   with_world(w => {
     expect w.sam.close(w.block(["blog.example/a"])).status() == 200
+    since = w.sam.client.get("/blocks").text_at("items.0.since")
     _ = w.block(["blog.example/a"])
     expect refusal(w.sam.restore(w.blog)) == "409 still_required"
+    expect w.sam.client.get("/blocks").text_at("items.0.since") == since
   })
 }
 
@@ -620,6 +626,73 @@ test "a reporter can follow what becomes of their report" with scenarios {
     expect w.sam.close(case).status() == 200
     expect anonymous().get(receipts[2]).text_at("outcome") == "closed"
     expect anonymous().get("/reports/unknown").status() == 404
+  })
+}
+
+// Each entry of a case's history on a line, with people's names in place of their ids.
+fn World.history(self, viewer: Person, case: Str) -> Text {
+  var lines = List<Text>()
+  listed = json.parse(viewer.client.get("{case}/history").body)
+  for entry in listed.at("items").items() {
+    var line = entry.at("event").text()
+    for field in ["by", "party"] {
+      id = entry.at(field).opt_text() else continue
+      person = [@sam, @sue, @rita, @carl, @bea].first_where(each => each.id == id)
+      line.add(" {field} {person?.name else id}")
+    }
+
+    for field in ["locations", "blocks", "text"] {
+      value = entry.at(field).json()
+      if value != "[]" and value != "null" { line.add(" {value}") }
+    }
+
+    lines.push(line)
+  }
+
+  lines.join("\n")
+}
+
+test "a case's history says who did what, and each party sees their part" with scenarios {
+  with_world(w => {
+    case = w.complain(["wiki.example/a", "wiki.example/b"])
+    expect w.rita.answer(case, "contest", [0]).status() == 200
+    expect w.sam.rule(case, "uphold", [0]).status() == 200
+    expect w.rita.pass(case).status() == 200
+    expect w.carl.answer(case, "fix", [1]).status() == 200
+    expect w.sue.rule(case, "confirm_fix", [1]).status() == 200
+    expect w.block([]) == case
+    for party in [w.rita, w.carl] {
+      expect party.client.get("/cases").text_at("items.0.status") == "blocked"
+    }
+
+    expect w.sue.decide(w.bea.appeal(case), "overturned").status() == 200
+    expect findings(w.carl.client.get(case)) == ["dismissed", "fixed"]
+    expect w.sam.restore(w.ritas_account).status() == 200
+
+    expect w.history(w.sam, case) == """
+      contested by rita party rita [0] "This is my answer."
+      upheld by sam [0] "I have looked at it."
+      passed_on by rita party rita
+      fix_claimed by carl party carl [1] "This is my answer."
+      fix_confirmed by sue [1] "I have looked at it."
+      turn_ran_out party carl
+      first_approval by sam ["account account of rita"] "It's still online."
+      blocked by sue ["account account of rita"] "It's still online."
+      appealed by bea party bea "This block is wrong."
+      appeal_decided by sue party bea "These are my reasons."
+      overturned by sue
+      restored by sam ["account account of rita"] "It's back online."
+      """
+    expect w.history(w.carl, case) == """
+      upheld [0] "I have looked at it."
+      fix_claimed party carl [1] "This is my answer."
+      fix_confirmed [1] "I have looked at it."
+      turn_ran_out party carl
+      first_approval ["account account of rita"] "It's still online."
+      blocked ["account account of rita"] "It's still online."
+      overturned
+      restored ["account account of rita"] "It's back online."
+      """
   })
 }
 
@@ -1007,6 +1080,10 @@ test "the turns agree with a plain model" (steps: Steps) with scenarios {
       shown = w.sam.client.get(case)
       expect shown.text_at("status") == model.status() and findings(shown) == model.found
       expect w.carl.client.get(case).status() == if model.turn == 0 { 404 } else { 200 }
+      for party in Party.all {
+        listed = parties[Int(party)].client.get("/cases")
+        expect listed.int_at("items.size") == if model.turn < Int(party) { 0 } else { 1 }
+      }
     }
   })
 }
