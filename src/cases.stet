@@ -380,15 +380,22 @@ pub CaseIndexes is store.Indexes<Text, Case> {
       if @first_turn.has(key) and not (old @first_turn).has(key) { key.0 == case.category.name }
     }
 
+    // A node that's listed here can't be removed, or change hands.
     claim if case.stage is not :closed {
-      every id in case.account { @open_at.has(id) }
+      (every id in case.account { @open_at.has(id) }) and every location in case.locations {
+        location.finding is :dismissed | :fixed or @open_at.has(location.place.node_id())
+      }
     }
 
     @status.add(case.status().name)
     for party in case.reached() { @reached.add(party) }
     if case.stage is :closed { return }
 
-    for location in case.locations {
+    for done, location in case.locations {
+      invariant every earlier in case.locations[..done] {
+        earlier.finding is :dismissed | :fixed or @open_at.has(earlier.place.node_id())
+      }
+
       if not location.finding.is_open { continue }
       @open_address.add_unique((case.category.name, location.address))
       @open_at.add(location.place.node_id())
