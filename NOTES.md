@@ -43,6 +43,8 @@ Reports
   been passed on. The first turn is an hour longer to make up for that.
 - Parties see a report's URL and description, so a reporter who wants to stay unknown has to keep
   their name out of those.
+- A receipt shows its report's outcome to whoever has it, and the case's parties can read it out of
+  a page's cursor. Anyone who reports a page that's blocked for that category is told so.
 
 Turns
 - The chain is the holders of the server and the accounts above the site. Someone who holds several
@@ -60,9 +62,11 @@ Turns
 Blocks
 - A block on a path covers all that's below it. For a home page, that's the whole site.
 - A first approval lapses if the blocks, the upheld locations or the unrelated sites change, and
-  doesn't count while its giver isn't staff.
+  doesn't count while its giver isn't staff. It counts again if those go back to what they were.
 - Staff can close a case at any stage. A released block counts as in place until its restoration is
   recorded, and another case may come to require it meanwhile.
+- A holder sees the blocks over their nodes, with the ids of the cases that require them, even if
+  they aren't in those cases' chains. They can't open such a case.
 - The chain may appeal against a block, and so may any holder of an account under it, each with one
   open appeal at a time. Any member of staff may decide it, even one who approved the block.
 - `reopened` sends a case back to its proposal, without new turns. `overturned` dismisses its

@@ -78,32 +78,84 @@ A list has `items`, and takes `?limit=` and `?from=`, which is the `next` of the
 
 ## What's proved
 
-- A proposal's blocks are all available, and cover every upheld location. A blocked case's blocks
-  cover them too.
+The numbers are those of the rules in NOTES.md. What's said of the stored data holds for every route
+and job, including any that's added later.
+
+**The blocks (1 and 2)**
+- A proposal's blocks are all available, and cover every upheld location. A case is only ever
+  blocked with the blocks of its proposal at that moment.
+- A block on a node covers all that's at or below it. One on a path covers that page of that site,
+  and the pages whose URLs go on from it with a slash.
 - A proposal lists exactly the unrelated sites that it affects, and every other choice of available
   blocks that covers those locations affects each of them as well.
-- A proposal that lists an unrelated site becomes a block only with two different approvers.
-- No route or job takes a case off a block, or removes a block that lists it, while that case is
-  still blocked.
-- Nothing is proposed or blocked until each party in the case's chain has had a turn, and no answer
-  awaits a ruling. A case moves past a party only after their full time, or when they pass it on.
+- A report is filed under its URL's path, on the site that has its URL's host. No location is added
+  without such a report, or moved later. Reading the URL is only tested.
+
+**Approvals (3)**
+- A proposal that affects an unrelated site becomes a block only when two different members of staff
+  have each approved it in a request of their own, and the first is still staff.
+- Both approvals have that proposal's fingerprint, which another proposal could only share by a
+  collision in SHA-256. That staff are shown the proposal that goes with a fingerprint, and that the
+  route passes on the one that they sent, is only tested.
+- While a case is blocked on one approval, its blocks cover no unrelated site, even a newer one.
+
+**Closing (4)**
+- Each block that a blocked case requires is in place, and lists just the cases that require it.
+- `GET /blocks` shows a block as `released` just when no case requires it, and `?status=` lets no
+  other through. That its pages miss none is only tested, and so is that a released block stays
+  listed until it's restored.
+
+**Turns (5)**
+- An open case's chain is every present holder of the server and the accounts above each of its
+  locations, and nobody else.
+- Nothing is proposed or blocked until each of them has had a turn, and no answer awaits a ruling.
+- A case moves past a party only after its full turn length, by the server's clock, or when that
+  party passes it on. A location joins only while the first party has that long left. That a case
+  takes its turn length from `TURN_LENGTH` is only tested.
+- A case accepts any answer that's given in time by the party whose turn it is, about locations that
+  are reported or upheld. A party's quota can still refuse it. Only staff settle an answer, and a
+  dismissal or a confirmed fix is final.
+
+**What parties see (6)**
+- Only src/reports.stet can read a reporter's contact, and what it shows a party of a report doesn't
+  depend on that. That `POST /reports` puts the contact nowhere else is only tested.
+- A case is only shown to staff, or to a party whom it has reached. They're shown the turn's real
+  deadline, and the locations' real findings.
+- A party who asks for a case, its reports or its history gets the same reply or refusal whether or
+  not a case that hasn't reached them exists. So does the check that an answer, a pass, a remark or
+  an appeal begins with, except for an appeal by someone who is under that case's block.
+- A page of reports or history has only that case's rows. In a history, a party gets no entry that's
+  about another party, and isn't told who made an entry.
+- These proofs don't cover cursors, timing, the other routes, or a new route that reads the tables
+  for itself. They trust each handler to pass on its real caller.
+
+**History and the rest (7)**
+- No entry in a history is changed or removed, and an appeal is decided once.
+- Only staff change the tree. A node never moves, or goes while it's in use, and no site is added
+  under a block.
+
+The proofs take the server library's word for sign-in, roles, the clock and the store. Those about a
+reply end at the function that makes it, and that its route sends it is only tested. Those about
+every state, in src/invariants.stet, start from an empty server, and aren't checked against data
+that an earlier build saved.
 
 ## What's checked on every change
 
-A change that breaks one of these is refused, whichever route made it:
+The named rules in src/rules.stet also run on every change, and one that breaks them is refused.
+These two are only checked, and not proved:
 
-- A block that affects an unrelated site has two approvers, by a second count of the sites.
-- A blocked case is listed on each of its blocks, and comes off them when it's no longer blocked.
-- No site is added under a block. Only staff change the tree, and a node never moves or goes while
-  it's in use.
-- An appeal is decided once, and history is never rewritten.
+- A second count of the sites, made another way, has to agree that one approver is enough.
+- A report that's matched to an open case by its address has to find that very page in the case.
 
 ## What's only tested
 
-- Reading a URL, grouping reports and finding a site's chain. The proofs also take as given what it
-  means for a block to cover a page.
-- That both approvers are staff and saw the same proposal.
-- Who may see or do what, and that parties aren't shown the reporter.
-- That turns end on time, the effect of answers, rulings and appeals, and the counts in `candidates`.
+- Reading a URL, which reports share a case, and that a case's chain is stored from the top down.
+- That no route's reply to a party depends on a contact, or on a case that hasn't reached them.
+  Each route is tried in two worlds that differ only in that. NOTES.md has the exceptions: receipts,
+  reports of a blocked page, and the blocks over a party's own nodes.
+- Who may use each route and see each node or appeal, and that a party's list has all their cases.
+- That turns end on time, the effect of rulings and appeals, what a history records, and the counts
+  in `candidates`.
+- That requests are accepted, and get no 500. A search sends generated requests to every route.
 - Races, crashes and disk faults, in a simulation. test/largest.stet takes the largest case that
   the limits allow through the built server.

@@ -378,6 +378,17 @@ test "an approval doesn't count for other locations, even under the same block" 
   })
 }
 
+test "an approval counts again once the proposal is what it was" with scenarios {
+  with_world(w => {
+    case = w.escalate(["wiki.example/a"])
+    expect w.sam.approve(case).status() == 200
+    cafe = w.sam.add_site(w.beas_account, "cafe.example", :paths)
+    expect not w.proposal(case).contains("approved_by")
+    expect w.sam.client.delete("/nodes/{cafe}").status() == 204
+    expect w.sue.approve(case).text_at("status") == "blocked"
+  })
+}
+
 test "an approval doesn't outlast its giver's place on the staff" with scenarios {
   with_world(w => {
     case = w.escalate(["wiki.example/a"])

@@ -30,7 +30,8 @@ data NewReport is Json {
   reporter: Contact?,
 }
 
-// The id can't be guessed, and only the reporter is told it.
+// The id can't be guessed. But it's in the cursor of a page of its case's reports, so it mustn't
+// unlock anything that the case's parties may not see or do.
 data Receipt is Json { id: Text, outcome: Outcome }
 
 fn add(_: Anyone<Reporting>, request: Request, new: NewReport) -> Response {
