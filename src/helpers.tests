@@ -158,6 +158,10 @@ pub fn Person.answer(self, case: Str, answer: Str, locations: List<Int>) -> Repl
   @client.post("{case}/answers", body.put("text", "This is my answer.").finish())
 }
 
+pub fn Person.remark(self, case: Str) -> Reply {
+  @client.post("{case}/remarks", `{"text":"Hello."}`)
+}
+
 pub fn Person.rule(self, case: Str, ruling: Str, locations: List<Int>) -> Reply {
   body = json.object().put("ruling", ruling).put("locations", locations)
   @client.post("{case}/rulings", body.put("text", "I have looked at it.").finish())

@@ -287,6 +287,21 @@ test "one address can send 600 reports an hour" with scenarios {
   })
 }
 
+test "a party can make 600 remarks an hour, however many cases they have" with scenarios {
+  with_world(w => {
+    cases = [w.complain(["shop.example/a"]), w.complain(["shop.example/a"], "spam")]
+    for i in 0..600 { expect w.rita.remark(cases[i % 2]).status() == 204 }
+    expect w.rita.remark(w.complain(["shop.example/a"], "other")).status() == 429
+
+    // That costs them nothing else, and costs the others nothing.
+    expect w.rita.answer(cases[0], "contest", [0]).status() == 200
+    expect w.rita.pass(cases[1]).status() == 200
+    expect w.carl.remark(cases[1]).status() == 204
+    wait(61m)
+    expect w.rita.remark(cases[0]).status() == 204
+  })
+}
+
 // ## Proposals
 
 test "the proposal takes a path where it can, and compares the wider blocks" with scenarios {
