@@ -830,6 +830,51 @@ test "a reporter's contact isn't logged, even if their report is refused" with s
   })
 }
 
+// ## What one party can store
+
+// Each of a party's writes in a case. They all add an entry to its history.
+type Writing = answer(Int) | pass | remark | appeal
+
+fn Person.is_heard(self, case: Str, writing: Writing) -> Bool {
+  reply = match writing {
+    :answer(location) => @answer(case, "contest", [location])
+    :pass => @pass(case)
+    :remark => @remark(case)
+    :appeal => @appeal(case)
+  }
+
+  expect reply.status() < 500
+  reply.status() < 300
+}
+
+// Anyone can open a case, so each may be worth only a few more entries to its parties.
+test "without staff, a party can't store much faster than a stranger can report" with scenarios {
+  with_world(w => {
+    pages: List<Str> = ["shop.example/a", "blog.example/a"]
+    cases = [
+      w.block(pages, "spam"),
+      w.escalate(pages, "malware"),
+      w.complain(pages, "copyright"),
+      w.complain(pages, "defamation"),
+      w.complain(pages, "other"),
+    ]
+
+    expect w.sam.close(cases[2]).status() == 200 and w.rita.pass(cases[3]).status() == 200
+    writings: List<Writing> = [:answer(0), :answer(1), :pass, :remark, :appeal]
+    party = each(w.rita, w.carl)
+
+    // The party goes on with every write in every case, until none is taken.
+    var going = cases.flat_map(case => writings.map(writing => (case, writing))), stored = 0
+    while not going.is_empty() {
+      going.retain(((case, writing)) => party.is_heard(case, writing))
+      stored += going.size
+      expect stored <= 600 + cases.size * writings.size
+    }
+
+    expect stored >= 600
+  })
+}
+
 // ## Races and failures
 
 // With `only: []` there are no faults, and just the order of the server's tasks changes.
