@@ -270,12 +270,12 @@ test "a party's entries in a case have a quota, which doesn't touch the others'"
   with_world(w => {
     case = w.complain(["shop.example/a"])
     expect w.rita.pass(case).status() == 200
-    remark = `{"text":"Hello."}`
-    for _ in 1..1_000 {
-      expect w.rita.client.post("{case}/remarks", remark).status() == 204
+    for i in 1..1_000 {
+      if i == 600 { wait(61m) }
+      expect w.rita.remark(case).status() == 204
     }
 
-    expect refusal(w.rita.client.post("{case}/remarks", remark)) == "409 too_many_entries"
+    expect refusal(w.rita.remark(case)) == "409 too_many_entries"
     expect w.carl.answer(case, "fix", [0]).status() == 200
   })
 }

@@ -2,6 +2,7 @@
 import json { Json }
 import server/http { Request, Response, SignedIn, Staff }
 import server/jobs
+import server/rate
 import server/saved_state { Tx }
 import server/verbs { Verbs }
 import ./access
@@ -54,9 +55,13 @@ fn add_answer(caller: SignedIn<Text>, request: Request, id: Str, new: NewAnswer)
 
 data NewRemark is Json { text: Statement }
 
+// Anyone can open more cases, so a quota in each case doesn't keep a party from filling the store.
+const remarks = rate.Rate { name: "remarks", n: 600, per: 1h }
+
 // A party can tell staff something at any time, such as that they've fixed the problem after their
 // turn. It holds nothing up.
 fn add_remark(caller: SignedIn<Text>, request: Request, id: Str, new: NewRemark) -> Response {
+  rate.enforce(remarks, caller.id)
   database.write(request, caller, (state, tx) => {
     _ = access.case(state, access.viewer_for(caller), id)
     history.check_quota(state.history, id, tx.user_id)
