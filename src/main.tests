@@ -280,6 +280,22 @@ test "a party's entries in a case have a quota, which doesn't touch the others'"
   })
 }
 
+test "a party who has used up their remarks can still answer and appeal" with scenarios {
+  with_world(w => {
+    case = w.complain(["shop.example/a"])
+    for i in 0..1_000 {
+      if i == 600 { wait(61m) }
+      expect w.rita.remark(case).status() == 204
+    }
+
+    expect w.rita.answer(case, "contest", [0]).status() == 200
+    expect w.sam.rule(case, "uphold", [0]).status() == 200
+    expect w.block([]) == case
+    expect w.rita.appeal(case).status() == 201
+    expect refusal(w.rita.remark(case)) == "409 too_many_entries"
+  })
+}
+
 test "one address can send 600 reports an hour" with scenarios {
   with_world(_ => {
     for _ in 0..600 { expect report("shop.example/a").status() == 201 }
