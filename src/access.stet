@@ -53,7 +53,15 @@ pub fn case(state: State, viewer: Viewer, id: Str) -> Case {
 }
 
 // The chain may appeal, and so may anyone else whose account is under one of the case's blocks.
+pub spec fn may_appeal(state: State, viewer: Viewer, case_id: Str) -> Bool {
+  state.cases.row(case_id) is some(stored)
+    and stored.stage is :blocked(_)
+    and (stored.chain.has(viewer.id) or is_blocked_by(state.nodes, viewer, stored))
+}
+
 pub fn permit_appeal(state: State, viewer: Viewer, case_id: Str) {
+  claim succeeds == may_appeal(state, viewer, case_id)
+
   found = state.cases.get(case_id) else fail error.not_found()
   if not found.reached().has(viewer.id) and not is_bystander(state.nodes, viewer, found) {
     fail error.not_found()

@@ -4,7 +4,7 @@ import json { Json }
 import server/http { Created, Reply, Request, Response, SignedIn, Staff }
 import server/saved_state { Tx }
 import server/verbs { Verbs }
-import ./access
+import ./access { Viewer }
 import ./appeals { Appeal, Decision, Outcome }
 import ./fields { Statement }
 import ./history { Entry, Event }
@@ -43,21 +43,36 @@ fn view(id: Str, appeal: Appeal) -> AppealView {
 data NewAppeal is Json { text: Statement }
 
 fn add(caller: SignedIn<Text>, request: Request, id: Str, new: NewAppeal) -> Response {
-  database.write(request, caller, (state, tx) => {
-    access.permit_appeal(state, access.viewer_for(caller), id)
-    history.check_quota(state.history, id, tx.user_id)
-    appeal_id = tx.new_id()
-    appeal = Appeal { case_id: id, party: tx.user_id, at: tx.now, text: new.text }
-    if state.appeals.has_conflict(appeal_id, appeal) {
-      fail error.conflict("your last appeal hasn't been decided", code: "appeal_open")
-    }
+  viewer = access.viewer_for(caller)
+  database.write(request, caller, (state, tx) => take_appeal(edit state, edit tx, viewer, id, new))
+}
 
-    tx.allow_when_full()  // A flood of reports mustn't cost anyone their hearing.
-    state.appeals.insert(appeal_id, appeal)
-    entry = Entry { event: :appealed, party: tx.user_id, text: new.text }
-    history.record(edit state.history, edit tx, id, entry)
-    Created(view(appeal_id, appeal)).respond()
-  })
+// This is the route's whole change, so that the claim covers every way that it could refuse.
+fn take_appeal(
+  edit state: State,
+  edit tx: Tx,
+  viewer: Viewer,
+  id: Str,
+  new: NewAppeal,
+) -> Response {
+  claim if access.may_appeal(old state, viewer, id)
+      and not appeals.has_open((old state).appeals, id, old tx.user_id) {
+    succeeds and result.status == 201 and appeals.has_open(state.appeals, id, old tx.user_id)
+  }
+
+  access.permit_appeal(state, viewer, id)
+  history.check_quota(state.history, id, tx.user_id)
+  if state.appeals.count_by(it => it.open, (id, tx.user_id)) > 0 {
+    fail error.conflict("your last appeal hasn't been decided", code: "appeal_open")
+  }
+
+  tx.allow_when_full()  // A flood of reports mustn't cost anyone their hearing.
+  appeal_id = tx.new_id()
+  appeal = Appeal { case_id: id, party: tx.user_id, at: tx.now, text: new.text }
+  state.appeals.insert(appeal_id, appeal)
+  entry = Entry { event: :appealed, party: tx.user_id, text: new.text }
+  history.record(edit state.history, edit tx, id, entry)
+  Created(view(appeal_id, appeal)).respond()
 }
 
 data AppealsWanted is http.Query { open: Bool = false, from: Text = "", limit: PageSize = 50 }

@@ -20,3 +20,12 @@ pub AppealIndexes is store.Indexes<Text, Appeal> {
 }
 
 pub type Appeals = store.Table<Text, Appeal, store.InMemory, AppealIndexes>
+
+pub spec fn has_open(appeals: Appeals, case_id: Str, party: Str) -> Bool {
+  any id: Text {
+    appeals.row(id) is some(appeal)
+      and appeal.case_id == case_id
+      and appeal.party == party
+      and appeal.decision is none
+  }
+}

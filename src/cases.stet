@@ -209,16 +209,19 @@ fn set_findings(
   for id in ids { locations[id].finding = new }
 }
 
+// Whether it's this party's turn, there's time left, and each location is reported or upheld.
+pub spec fn Case.is_open_to_answer(self, party: Str, location_ids: [Int], now: Moment) -> Bool {
+  @stage is :escalating(turn)
+    and now < turn.deadline
+    and @chain[@past_turns.size] == party
+    and every id in location_ids {
+      @locations.get(id) is some(location) and location.finding is :reported | :upheld
+    }
+}
+
 pub fn Case.answer(edit self, party: Str, answer: Answer, location_ids: [Int], now: Moment) {
   // A turn is only worth having if every answer that's given in it is taken, and awaits a ruling.
-  claim succeeds
-    == ((old @stage) is :escalating(turn)
-      and now < turn.deadline
-      and @chain[@past_turns.size] == party
-      and every id in location_ids {
-        (old @locations).get(id) is some(location) and location.finding is :reported | :upheld
-      })
-
+  claim succeeds == (old self).is_open_to_answer(party, location_ids, now)
   claim if succeeds {
     every id in location_ids { @locations[id].finding is :contested | :fix_claimed }
   }

@@ -5,7 +5,7 @@ import server/jobs
 import server/rate
 import server/saved_state { Tx }
 import server/verbs { Verbs }
-import ./access
+import ./access { Viewer }
 import ./case_view
 import ./fields { LocationIds, Statement }
 import ./finding { Answer, Ruling }
@@ -39,18 +39,38 @@ table answer_event(answer: Answer) -> Event {
 }
 
 fn add_answer(caller: SignedIn<Text>, request: Request, id: Str, new: NewAnswer) -> Response {
-  NewAnswer { answer, locations, text } = new
   viewer = access.viewer_for(caller)
-  database.write(request, caller, (state, tx) => {
-    var case = access.case(state, viewer, id)
-    case.answer(tx.user_id, answer, locations, tx.now)
-    history.check_quota(state.history, id, tx.user_id)
-    tx.allow_when_full()  // A flood of reports mustn't cost anyone their turn.
-    state.cases.put(id, case)
-    entry = Entry { event: answer_event(answer), party: tx.user_id, locations, text }
-    history.record(edit state.history, edit tx, id, entry)
-    http.json_of(200, case_view.of(state, viewer, id, case))
-  })
+  database.write(request, caller, (state, tx) => take_answer(edit state, edit tx, viewer, id, new))
+}
+
+// This is the route's whole change, so that the claim covers every way that it could refuse.
+fn take_answer(
+  edit state: State,
+  edit tx: Tx,
+  viewer: Viewer,
+  id: Str,
+  new: NewAnswer,
+) -> Response {
+  claim if (old state).cases.row(id) is some(case)
+      and access.may_see(viewer, case)
+      and case.is_open_to_answer(old tx.user_id, new.locations, old tx.now) {
+    succeeds
+      and result.status == 200
+      and state.cases.row(id) is some(answered)
+      and every location in new.locations {
+        answered.locations[location].finding is :contested | :fix_claimed
+      }
+  }
+
+  NewAnswer { answer, locations, text } = new
+  var case = access.case(state, viewer, id)
+  case.answer(tx.user_id, answer, locations, tx.now)
+  history.check_quota(state.history, id, tx.user_id)
+  tx.allow_when_full()  // A flood of reports mustn't cost anyone their turn.
+  state.cases.put(id, case)
+  entry = Entry { event: answer_event(answer), party: tx.user_id, locations, text }
+  history.record(edit state.history, edit tx, id, entry)
+  http.json_of(200, case_view.of(state, viewer, id, case))
 }
 
 data NewRemark is Json { text: Statement }
