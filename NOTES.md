@@ -82,6 +82,7 @@ Limits
 - A case has up to 100 locations, and further ones open another. A server has up to 50,000 sites,
   and the tree is up to 32 levels deep.
 - A URL has up to 2,048 bytes, a text 8,000 and a reporter's contact 500. One address can send 600
-  reports an hour, and a party can add to a case's history until 1,000 entries are about them.
-- A member can send 600 remarks an hour, over all their cases.
+  reports an hour.
+- A member can send 600 remarks an hour over all their cases, and none in a case where 1,000 entries
+  are about them. Neither limit stops an answer, a pass or an appeal.
 - Nothing in a case is ever deleted, including the reporter's contact.

@@ -112,9 +112,9 @@ and job, including any that's added later.
 - A case moves past a party only after its full turn length, by the server's clock, or when that
   party passes it on. A location joins only while the first party has that long left. That a case
   takes its turn length from `TURN_LENGTH` is only tested.
-- A case accepts any answer that's given in time by the party whose turn it is, about locations that
-  are reported or upheld. A party's quota can still refuse it. Only staff settle an answer, and a
-  dismissal or a confirmed fix is final.
+- The service accepts any answer that's given in time by the party whose turn it is, about locations
+  that are reported or upheld. Only staff settle an answer, and a dismissal or a confirmed fix is
+  final.
 
 **What parties see (6)**
 - Only src/reports.stet can read a reporter's contact, and what it shows a party of a report doesn't
@@ -130,7 +130,9 @@ and job, including any that's added later.
   for itself. They trust each handler to pass on its real caller.
 
 **History and the rest (7)**
-- No entry in a history is changed or removed, and an appeal is decided once.
+- No entry in a history is changed or removed.
+- While a case is blocked, the service accepts an appeal from anyone in its chain or under its
+  blocks who has none open in it. An appeal is decided once.
 - Only staff change the tree. A node never moves, or goes while it's in use, and no site is added
   under a block.
 

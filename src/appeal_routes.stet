@@ -61,7 +61,6 @@ fn take_appeal(
   }
 
   access.permit_appeal(state, viewer, id)
-  history.check_quota(state.history, id, tx.user_id)
   if state.appeals.count_by(it => it.open, (id, tx.user_id)) > 0 {
     fail error.conflict("your last appeal hasn't been decided", code: "appeal_open")
   }

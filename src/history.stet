@@ -45,7 +45,8 @@ pub type History = store.Table<(Text, Text), Recorded, store.InMemory, HistoryIn
 
 pub const max_entries_per_party = 1_000
 
-// Call this before recording anything that a party can repeat.
+// Call this before recording anything that a party can repeat at will. An answer or an appeal can't
+// be repeated until staff have dealt with it, and must never be refused for this.
 pub fn check_quota(history: History, case_id: Str, party: Str) {
   if history.count_by(it => it.party, (case_id, party)) >= max_entries_per_party {
     fail error.conflict("you've written too much in this case", code: "too_many_entries")

@@ -65,7 +65,6 @@ fn take_answer(
   NewAnswer { answer, locations, text } = new
   var case = access.case(state, viewer, id)
   case.answer(tx.user_id, answer, locations, tx.now)
-  history.check_quota(state.history, id, tx.user_id)
   tx.allow_when_full()  // A flood of reports mustn't cost anyone their turn.
   state.cases.put(id, case)
   entry = Entry { event: answer_event(answer), party: tx.user_id, locations, text }
