@@ -17,8 +17,24 @@
   for every category. There's no emergency block that skips the turns.
 - **Who applies a block, and who tells the parties?** The spec names no other system, so the service
   calls none and sends no mail. It keeps the list of blocks, and parties ask it for their cases.
-- **How long may reporters' details be kept?** The spec sets no retention period, so they're kept for
-  good. A German company will probably need one.
+- **How long may reporters' details be kept?** The spec sets no retention period, so they're kept
+  for good. A German company will probably need one. So does the store: one address can add about
+  500 MB of reports a day, and once it's full, reports, passes and remarks get 507.
+- **Must the second approver be another person?** Here, it's another login. The admin can appoint a
+  login of their own. And one member of staff can remove the unrelated sites from the tree and then
+  approve alone, which no history records. The alternative is two people for those steps too.
+- **May staff act in a case that they're a party to?** Here, yes. They see the reporter's contact,
+  despite rule 6, and can dismiss or overturn the case. The alternative is to treat them only as a
+  party there.
+- **What if a party loses their login, or it's stolen?** There's no reset, and a holder can't change
+  while a case is open at or below their node, even a blocked one. So they miss their turns until
+  staff close all those cases, which releases the blocks. The alternative is a reset by the admin.
+- **Does a turn run while the service is down?** Here, yes, so a long outage can take a party's
+  whole turn. The alternative is to add the downtime, or to let staff extend a turn.
+- **How long is an approval good for?** Here, for as long as the proposal is the same. A first
+  approval never expires, and counts again if its giver is reappointed. One that's sent after an
+  appeal has reopened the case is taken, even if its giver read the proposal before the appeal. The
+  alternative is to have them approve afresh.
 
 ## Rules that must always hold
 
@@ -44,7 +60,8 @@ Reports
 - Parties see a report's URL and description, so a reporter who wants to stay unknown has to keep
   their name out of those.
 - A receipt shows its report's outcome to whoever has it, and the case's parties can read it out of
-  a page's cursor. Anyone who reports a page that's blocked for that category is told so.
+  a page's cursor. Anyone who reports an upheld location of a blocked case, in its category, is told
+  that it's blocked. Any other page under the same block goes through a case of its own.
 
 Turns
 - The chain is the holders of the server and the accounts above the site. Someone who holds several
@@ -55,14 +72,17 @@ Turns
 - A party who fixes the problem outside their turn says so in a remark, which holds nothing up.
   Staff can confirm a fix or dismiss a location until the case is blocked. Both are final, and a
   case with no location left closes.
-- Each turn starts when the last one really ended. Downtime during a turn isn't made up for.
+- Each turn starts when the last one really ended.
 - In a case's history, a party sees their own entries and those about the whole case, which include
-  the text of rulings and approvals. They aren't shown who the other parties or the staff are.
+  the text of rulings and approvals. They aren't shown who made an entry, but a block shows the name
+  of its account or server, even one above their own.
 
 Blocks
-- A block on a path covers all that's below it. For a home page, that's the whole site.
+- A block on a path covers all that's below it. For a home page, that's the whole site. A site's
+  paths can only be made available if the whole site is.
 - A first approval lapses if the blocks, the upheld locations or the unrelated sites change, and
-  doesn't count while its giver isn't staff. It counts again if those go back to what they were.
+  doesn't count while its giver isn't staff. It counts again if those go back to what they were,
+  unless another approval has taken its place.
 - Staff can close a case at any stage. A released block counts as in place until its restoration is
   recorded, and another case may come to require it meanwhile.
 - A holder sees the blocks over their nodes, with the ids of the cases that require them, even if
@@ -75,8 +95,7 @@ Blocks
 The tree and members
 - A node's holder can't change while a case is open at or below it. A former holder still sees the
   cases that reached them.
-- Each party has one login. There's no password reset: they join again, and staff change the holder.
-- Nothing stops a member of staff from also being a holder.
+- Each party has one login. If they lose it, they join again, and staff change the holder.
 
 Limits
 - A case has up to 100 locations, and further ones open another. A server has up to 50,000 sites,
