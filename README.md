@@ -108,10 +108,10 @@ and job, including any that's added later.
 **Turns (5)**
 - An open case's chain is every present holder of the server and the accounts above each of its
   locations, and nobody else.
-- Nothing is proposed or blocked until each of them has had a turn, and no answer awaits a ruling.
-- A case moves past a party only after its full turn length, by the server's clock, or when that
-  party passes it on. A location joins only while the first party has that long left. That a case
-  takes its turn length from `TURN_LENGTH` is only tested.
+- Nothing is proposed or blocked until each of them has had a turn and every answer has its ruling.
+- A case moves past a party only after its full turn length, or when that party passes it on. Time
+  that the server was down counts too. A location joins only while the first party has that long
+  left. That a case takes its turn length from `TURN_LENGTH` is only tested.
 - The service accepts any answer that's given in time by the party whose turn it is, about locations
   that are reported or upheld. Only staff settle an answer, and a dismissal or a confirmed fix is
   final.
@@ -125,7 +125,8 @@ and job, including any that's added later.
   not a case that hasn't reached them exists. So does the check that an answer, a pass, a remark or
   an appeal begins with, except for an appeal by someone who is under that case's block.
 - A page of reports or history has only that case's rows. In a history, a party gets no entry that's
-  about another party, and isn't told who made an entry.
+  marked as another party's, and isn't told who made an entry. That each answer, remark and appeal
+  is marked with its party is only tested.
 - These proofs don't cover cursors, timing, the other routes, or a new route that reads the tables
   for itself. They trust each handler to pass on its real caller.
 
@@ -136,10 +137,15 @@ and job, including any that's added later.
 - Only staff change the tree. A node never moves, or goes while it's in use, and no site is added
   under a block.
 
-The proofs take the server library's word for sign-in, roles, the clock and the store. Those about a
-reply end at the function that makes it, and that its route sends it is only tested. Those about
-every state, in src/invariants.stet, start from an empty server, and aren't checked against data
-that an earlier build saved.
+**Where all the proofs stop**
+- They know logins, and not people. One person with two staff logins counts as two approvers, and a
+  party who is also staff sees all that staff see.
+- They know only the sites that are in the tree, which one member of staff can change alone.
+- They take the server library's word for sign-in, roles, the clock and the store, which can still
+  refuse a request, as when the disk fails.
+- Those about a reply end at the function that makes it. That its route sends it is only tested.
+- Those about every state, in src/invariants.stet, start from an empty server, and aren't checked
+  against data that an earlier build saved.
 
 ## What's checked on every change
 
@@ -159,5 +165,6 @@ These two are only checked, and not proved:
 - That turns end on time, the effect of rulings and appeals, what a history records, and the counts
   in `candidates`.
 - That requests are accepted, and get no 500. A search sends generated requests to every route.
+- That a party can't store much faster than a stranger can report.
 - Races, crashes and disk faults, in a simulation. test/largest.stet takes the largest case that
   the limits allow through the built server.
