@@ -2,39 +2,7 @@
 
 ## Open questions about the spec
 
-- **What makes a location "upheld"?** Here, staff uphold it against a party's answer, or nobody
-  answers before the last turn runs out. So a report that nobody contests reaches a proposal
-  unchecked, and the approver is the first person who has to look at it. Staff can dismiss a
-  location at any time before they approve.
-- **Which sites are "unrelated"?** Here, every site with no upheld location in *this* case. That
-  includes the same customer's other sites, and sites that another case has already blocked, since
-  that case may close first. This reading asks for a second approver most often.
-- **Which blocks are "available"?** Here, staff say for each account and site whether the company
-  can block it, and for each site whether it can block single paths. A server can always be blocked.
-- **When does a case "require" a block?** Here, from its approval until the case is closed or an
-  appeal succeeds. A proposal that isn't approved yet requires nothing.
-- **How long is a turn?** The spec gives no time. It's 48 hours unless the operator sets another,
-  for every category. There's no emergency block that skips the turns.
-- **Who applies a block, and who tells the parties?** The spec names no other system, so the service
-  calls none and sends no mail. It keeps the list of blocks, and parties ask it for their cases.
-- **How long may reporters' details be kept?** The spec sets no retention period, so they're kept
-  for good. A German company will probably need one. So does the store: one address can add about
-  500 MB of reports a day, and once it's full, reports, passes and remarks get 507.
-- **Must the second approver be another person?** Here, it's another login. The admin can appoint a
-  login of their own. And one member of staff can remove the unrelated sites from the tree and then
-  approve alone, which no history records. The alternative is two people for those steps too.
-- **May staff act in a case that they're a party to?** Here, yes. They see the reporter's contact,
-  despite rule 6, and can dismiss or overturn the case. The alternative is to treat them only as a
-  party there.
-- **What if a party loses their login, or it's stolen?** There's no reset, and a holder can't change
-  while a case is open at or below their node, even a blocked one. So they miss their turns until
-  staff close all those cases, which releases the blocks. The alternative is a reset by the admin.
-- **Does a turn run while the service is down?** Here, yes, so a long outage can take a party's
-  whole turn. The alternative is to add the downtime, or to let staff extend a turn.
-- **How long is an approval good for?** Here, for as long as the proposal is the same. A first
-  approval never expires, and counts again if its giver is reappointed. One that's sent after an
-  appeal has reopened the case is taken, even if its giver read the proposal before the appeal. The
-  alternative is to have them approve afresh.
+None.
 
 ## Rules that must always hold
 
@@ -46,8 +14,22 @@
    have ruled on every answer.
 6. A party sees a case only once it has reached them, and is never shown the reporter's contact.
 7. A case's history is never rewritten.
+8. Nobody in a case's chain is shown its reporters' contacts, rules on it, approves or closes it, or
+   decides its appeals. Nobody decides an appeal that they made.
+9. Removing sites after a case has opened never lets one person approve a block that would have
+   needed two.
+10. Resetting a login changes no case's turns, findings or blocks.
 
 ## Other rules
+
+The spec's words
+- A location is "upheld" when staff uphold it against a party's answer, or nobody answers before the
+  last turn runs out. So the approver may be the first person who has to look at a report.
+- An "unrelated" site is any with no upheld location in *this* case. That includes the same
+  customer's other sites, and sites that another case has already blocked.
+- Staff say which blocks are "available": whether the company can block each account and site, and
+  a site's single paths. A server can always be blocked.
+- A case "requires" a block from its approval until the case is closed or an appeal succeeds.
 
 Reports
 - A location is a domain and a path. The scheme, port, query, a leading "www." and extra slashes
@@ -64,6 +46,9 @@ Reports
   that it's blocked. Any other page under the same block goes through a case of its own.
 
 Turns
+- A turn has the same length for every category, and runs while the service is down. There's no
+  emergency block that skips the turns.
+- The service sends no mail and calls no other system, so parties ask it for their cases.
 - The chain is the holders of the server and the accounts above the site. Someone who holds several
   levels has one turn, at the highest. The last party can't pass.
 - A case keeps the chain and the turn length that it opened with.
@@ -80,22 +65,45 @@ Turns
 Blocks
 - A block on a path covers all that's below it. For a home page, that's the whole site. A site's
   paths can only be made available if the whole site is.
-- A first approval lapses if the blocks, the upheld locations or the unrelated sites change, and
-  doesn't count while its giver isn't staff. It counts again if those go back to what they were,
-  unless another approval has taken its place.
+- A proposal's `removed_sites` are the domains, in alphabetical order and each once, of the sites
+  that were removed after the case opened and had been under an account or server that it would
+  block. That holds even if their accounts went too, or a domain was added again. If there are any,
+  two approvers are needed. The blocks, `unrelated_sites` and `candidates` go by today's tree.
+- Removing a site changes nothing in a case while that's blocked. If an appeal reopens the case, its
+  proposal lists that site too.
+- A first approval lapses if the blocks, the upheld locations, the unrelated sites or the removed
+  sites change, and doesn't count while its giver isn't staff. It counts again if those go back to
+  what they were, unless another approval has taken its place.
+- A first approval never expires. An approval that's sent after an appeal has reopened the case is
+  taken, even if its giver read the proposal before the appeal.
 - Staff can close a case at any stage. A released block counts as in place until its restoration is
   recorded, and another case may come to require it meanwhile.
 - A holder sees the blocks over their nodes, with the ids of the cases that require them, even if
   they aren't in those cases' chains. They can't open such a case.
 - The chain may appeal against a block, and so may any holder of an account under it, each with one
-  open appeal at a time. Any member of staff may decide it, even one who approved the block.
+  open appeal at a time. Any member of staff may decide it whom rule 8 allows, even one who approved
+  the block.
 - `reopened` sends a case back to its proposal, without new turns. `overturned` dismisses its
   locations and closes it. Both release its blocks. Other appeals stay open until they're decided.
+
+Staff in their own cases
+- In a case whose chain they're in, a member of staff, even the admin, is only a party. They see the
+  case, its reports, history and appeals as a party would, in lists too.
+- Reading its proposal, ruling, approving, closing or deciding one of its appeals gets 403
+  `own_case`, or 404 if the case hasn't reached them. Deciding an appeal that they made gets 403
+  `own_case` in any case.
+- A first approval by someone in the chain doesn't count. A block that they've approved stays.
+- They keep their powers over the tree, the list of blocks and restorations, even where those betray
+  that a case exists.
 
 The tree and members
 - A node's holder can't change while a case is open at or below it. A former holder still sees the
   cases that reached them.
-- Each party has one login. If they lose it, they join again, and staff change the holder.
+- Each party has one login. If it's lost or stolen, the admin alone can set a new password, which
+  ends all of that member's sessions. An unknown member gets 404, a member of staff 409 `is_staff`,
+  and a password that joining would refuse 400.
+- Each case that isn't closed and has that member in its chain then gets a `login_reset` entry with
+  the admin's reason, even if it hasn't reached them. The other parties don't see it.
 
 Limits
 - A case has up to 100 locations, and further ones open another. A server has up to 50,000 sites,
@@ -104,4 +112,5 @@ Limits
   reports an hour.
 - A member can send 600 remarks an hour over all their cases, and none in a case where 1,000 entries
   are about them. Neither limit stops an answer, a pass or an appeal.
-- Nothing in a case is ever deleted, including the reporter's contact.
+- Nothing in a case is ever deleted, including the reporter's contact. One address can add about
+  500 MB of reports a day, and once the store is full, reports, passes and remarks get 507.
