@@ -592,6 +592,90 @@ test "an appeal is still heard after its case has closed" with scenarios {
   })
 }
 
+// ## Staff in their own cases
+
+// The ticket's tree. Carl's account and site can't be blocked, and everything else can.
+data Hosting {
+  sam: Person,
+  tess: Person,
+  rita: Person,
+  carl: Person,
+  ritas_account: Text,
+  noras_account: Text,
+  bakery: Text,
+  old_site: Text,
+  sams_site: Text,
+}
+
+fn new_hosting() -> Hosting {
+  (sam, tess, rita, carl) = (hire("sam"), hire("tess"), sign_up("rita"), sign_up("carl"))
+  ritas_account = tess.add_account(tess.add_server("web-1"), rita, true)
+  _ = tess.add_site(tess.add_account(ritas_account, carl, false), "shop.example", :nothing)
+  noras_account = tess.add_account(ritas_account, sign_up("nora"), true)
+  Hosting {
+    sam,
+    tess,
+    rita,
+    carl,
+    ritas_account,
+    noras_account,
+    bakery: tess.add_site(noras_account, "bakery.example", :paths),
+    old_site: tess.add_site(noras_account, "old.example", :paths),
+    sams_site: tess.add_site(tess.add_account(ritas_account, sam, true), "sam.example", :paths),
+  }
+}
+
+fn Hosting.hear_sams_case(self) {
+  Hosting { sam, tess, rita, .. } = self
+  expect report("sam.example/x", reporter: "tip@example.org").status() == 201
+  case = tess.complain([])
+  for list in ["/cases", "/cases?status=escalating"] {
+    expect sam.client.get(list).int_at("items.size") == 0
+  }
+
+  for part in ["", "/reports", "/history"] { expect sam.client.get(case + part).status() == 404 }
+  expect sam.rule(case, "dismiss", [0]).status() == 404
+  expect tess.client.get("{case}/reports").text_at("items.0.reporter") == "tip@example.org"
+
+  expect rita.pass(case).status() == 200
+  expect sam.complain([]) == case and sam.is_on_turn(case)
+  reports = sam.client.get("{case}/reports")
+  expect reports.int_at("items.size") == 1 and not reports.contains("tip@example.org")
+  expect sam.events(case) == [] and tess.events(case) == ["passed_on"]
+  expect refusal(sam.rule(case, "dismiss", [0])) == "403 own_case"
+  expect refusal(sam.close(case)) == "403 own_case"
+  expect sam.answer(case, "contest", [0]).status() == 200
+  expect findings(tess.rule(case, "uphold", [0])) == ["upheld"]
+
+  wait(49h)
+  expect refusal(sam.client.get("{case}/proposal")) == "403 own_case"
+  expect refusal(sam.approve_as_read(case, tess.client.get("{case}/proposal"))) == "403 own_case"
+  expect places(tess.approve(case), "blocks") == ["sam.example/x"]
+  appeals = [rita.appeal(case), sam.appeal(case)]
+  listed = sam.client.get("/appeals")
+  expect listed.int_at("items.size") == 1 and listed.text_at("items.0.party") == sam.id
+  for appeal in appeals {
+    expect refusal(sam.decide(appeal, "overturned")) == "403 own_case"
+    expect tess.decide(appeal, "denied").status() == 200
+  }
+
+  expect tess.close(case).status() == 200
+  expect sam.restore(@sams_site, "/x").status() == 200
+}
+
+test "a member of staff is only a party in their own case" with scenarios {
+  with_server(() => new_hosting().hear_sams_case())
+}
+
+test "a member of staff who appeals as a neighbor doesn't decide that appeal" with scenarios {
+  with_world(w => {
+    expect set_staff(log_in("admin"), w.bea, true).status() == 204
+    case = w.block(["wiki.example/a"])
+    expect refusal(w.bea.decide(w.bea.appeal(case), each("denied", "overturned"))) == "403 own_case"
+    expect w.bea.decide(w.carl.appeal(case), "denied").status() == 200
+  })
+}
+
 // ## Changes to the tree
 
 test "a proposal follows the blocks that are available" with scenarios {
