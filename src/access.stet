@@ -29,10 +29,15 @@ pub fn node(state: State, viewer: Viewer, id: Str) -> Node {
   found
 }
 
-// Whether the viewer is staff, or their turn has come. This doesn't call `Case.reached`, or a
-// mistake there would change the rule along with the code.
+// Staff who are in a case's chain are only a party there.
+pub spec fn may_judge(viewer: Viewer, case: Case) -> Bool {
+  viewer.is_staff and every party in case.chain { party != viewer.id }
+}
+
+// Whether the viewer may judge the case, or their turn has come. This doesn't call `Case.reached`,
+// or a mistake there would change the rule along with the code.
 pub spec fn may_see(viewer: Viewer, case: Case) -> Bool {
-  viewer.is_staff
+  may_judge(viewer, case)
     or any turn, party in case.chain { party == viewer.id and turn <= case.past_turns.size }
 }
 

@@ -56,6 +56,11 @@ fn list_reports(caller: SignedIn<Text>, request: Request, id: Str, wanted: Wante
 }
 
 pub fn shown_reports(state: State, viewer: Viewer, id: Str, wanted: Wanted) -> Page<ReportView> {
+  // Nobody in a case's chain is shown a reporter's contact, whatever else they are.
+  claim if succeeds and state.cases.row(id) is some(case) and case.chain.has(viewer.id) {
+    every item in result.items { item.reporter is none }
+  }
+
   _ = access.case(state, viewer, id)
   page_of_reports(state.reports, viewer, id, wanted)
 }
@@ -94,6 +99,12 @@ fn list_history(caller: SignedIn<Text>, request: Request, id: Str, wanted: Wante
 }
 
 pub fn shown_history(state: State, viewer: Viewer, id: Str, wanted: Wanted) -> Page<EntryView> {
+  claim if succeeds and state.cases.row(id) is some(case) and case.chain.has(viewer.id) {
+    every item in result.items {
+      item.by is none and (item.party is none or item.party == some(viewer.id))
+    }
+  }
+
   _ = access.case(state, viewer, id)
   page_of_history(state.history, viewer, id, wanted)
 }

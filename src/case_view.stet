@@ -25,7 +25,7 @@ pub CaseView is Json
 
 pub fn of(state: State, viewer: Viewer, id: Str, case: Case) -> CaseView {
   proved require access.may_see(viewer, case)
-  claim if not viewer.is_staff { result.chain is none and result.turn_of is none }
+  claim if not access.may_judge(viewer, case) { result.chain is none and result.turn_of is none }
 
   // A party who goes by what they're shown doesn't miss their turn.
   claim if case.stage is :escalating(turn) {

@@ -5,6 +5,7 @@ import server/access_test { Customer }
 import server/request_search
 import server/scenarios { anonymous, kill, power_loss, start, wait }
 import server/two_worlds
+import ./cases { Status }
 import ./helpers {
   Person, World, findings, places, hire, log_in, new_world, refusal, report, report_body,
   server_settings, set_staff, sign_up,
@@ -673,6 +674,73 @@ test "a member of staff who appeals as a neighbor doesn't decide that appeal" wi
     case = w.block(["wiki.example/a"])
     expect refusal(w.bea.decide(w.bea.appeal(case), each("denied", "overturned"))) == "403 own_case"
     expect w.bea.decide(w.carl.appeal(case), "denied").status() == 200
+  })
+}
+
+// The stages that a case about wiki.example goes through, in order.
+type Progress = reported | answered | passed_on | proposed | approved_once | appealed | closed
+
+// Opens a case in Carl's account, and takes it that far.
+fn World.case_at(self, progress: Progress) -> Text {
+  case = @complain(["wiki.example/a"])
+  for step in Progress.all[..Int(progress) + 1] {
+    match step {
+      :reported => {}
+      :answered => expect @rita.answer(case, "contest", [0]).status() == 200
+      :passed_on =>
+        expect @sam.rule(case, "uphold", [0]).status() == 200 and @rita.pass(case).status() == 200
+      :proposed => wait(49h)
+      :approved_once => expect @sam.approve(case).status() == 200
+      :appealed => {
+        expect @sue.approve(case).text_at("status") == "blocked"
+        for party in [@rita, @carl, @bea] { expect party.appeal(case).status() == 201 }
+      }
+      :closed => expect @sam.close(case).status() == 200
+    }
+  }
+
+  case
+}
+
+// All that this person can read of the only case.
+fn Person.reading_of(self, case: Str) -> List<Text> {
+  paths = ["", "/reports", "/history"].map(part => case + part)
+    + ["/cases", "/cases?limit=1", "/appeals", "/appeals?limit=1", "/appeals?open=true"]
+    + Status.all.map(status => "/cases?status={status.name}")
+  paths.map(path => {
+    reply = @client.get(path)
+    "{path} {reply.status()} {reply.body}"
+  })
+}
+
+test "at every stage, a party who joins the staff can see and do no more in their case"
+    with scenarios {
+  set_time_limit(120s)
+  with_world(w => {
+    case = w.case_at(each(Progress.all))
+    on_record = w.sam.reading_of(case)
+    for party in [w.rita, w.carl] {
+      as_party = party.reading_of(case)
+      expect set_staff(log_in("admin"), party, true).status() == 204
+      expect party.reading_of(case) == as_party
+
+      refused = if party.client.get(case).status() == 200 {
+        "403 own_case"
+      } else {
+        "404 not_found"
+      }
+
+      for reply in [
+        party.client.get("{case}/proposal"),
+        party.rule(case, "dismiss", [0]),
+        party.client.post("{case}/approvals", `{"fingerprint":"","text":"Go on."}`),
+        party.close(case),
+      ] {
+        expect refusal(reply) == refused
+      }
+    }
+
+    expect w.sam.reading_of(case) == on_record
   })
 }
 

@@ -79,12 +79,24 @@ pub State is saved_state.Stored {
     approvals_are_real = cases.all_changes(before.cases, (_, old_case, new_case) => {
       earlier = old_case else return true
       case = new_case else return true
-      case.stage == earlier.stage or names_its_approvers(earlier.stage, case.stage, tx)
+      case.stage == earlier.stage or names_its_approvers(earlier, case.stage, tx)
     })
 
     kept_approvals =
       tx.keeps_rule("each approver is a member of staff who gave that approval", approvals_are_real)
     proved require kept_approvals
+
+    only_as_party = cases.all_changes(before.cases, (_, old_case, new_case) => {
+      earlier = old_case else return true
+      case = new_case else return true
+      tx.user_id.is_empty()  // A report, or a turn that runs out, is nobody's act.
+        or not earlier.chain.has(tx.user_id)
+        or is_answer_or_pass(earlier, case)
+    })
+
+    kept_parties =
+      tx.keeps_rule("whoever is in a case's chain only answers or passes", only_as_party)
+    proved require kept_parties
 
     two_approvers = cases.all_changes(before.cases, (_, old_case, new_case) => {
       case = new_case else return true
@@ -133,6 +145,18 @@ pub State is saved_state.Stored {
     decided_once = appeals.all_old_rows(before.appeals, appeal => appeal.decision is none)
     kept_decisions = tx.keeps_rule("an appeal is decided once", decided_once)
     proved require kept_decisions
+
+    heard_by_another = appeals.all_changes(before.appeals, (_, _, new_appeal) => {
+      appeal = new_appeal else return true
+      appeal.decision is none
+        or (appeal.party != tx.user_id
+          and cases.get(appeal.case_id) is some(case)
+          and not case.chain.has(tx.user_id))
+    })
+
+    kept_hearings =
+      tx.keeps_rule("nobody decides their own appeal, or one in their own case", heard_by_another)
+    proved require kept_hearings
 
     history_is_fixed = history.all_old_rows(before.history, _ => false)
     kept_history = tx.keeps_rule("a case's history is never rewritten", history_is_fixed)
@@ -202,13 +226,14 @@ fn keeps_full_turns(earlier: Case, later: Case, by: Str, now: Moment) -> Bool {
     and (later.stage is not :escalating(_) or turn_begins(later, now))
 }
 
-// A change can only add its own caller's approval, and the first of two has to be on record.
-fn names_its_approvers(earlier: Stage, later: Stage, tx: Tx) -> Bool {
+// A change can only add its own caller's approval. The first of two has to be on record, and from
+// outside the chain.
+fn names_its_approvers(earlier: Case, later: Stage, tx: Tx) -> Bool {
   is_by_staff = tx.role >= staff_role
   match later {
     :proposed(some(first)) => is_by_staff and first.by == tx.user_id
     :blocked(suspension) => {
-      :proposed(on_record) = earlier else return false
+      :proposed(on_record) = earlier.stage else return false
       second =
         suspension.second_approver else return is_by_staff and suspension.approver == tx.user_id
       is_by_staff
@@ -216,8 +241,17 @@ fn names_its_approvers(earlier: Stage, later: Stage, tx: Tx) -> Bool {
         and second != suspension.approver
         and on_record?.by == some(suspension.approver)
         and is_staff(tx.members, suspension.approver)
+        and not earlier.chain.has(suspension.approver)
     }
     :escalating(_) | :proposed(none) | :closed => true
+  }
+}
+
+// Whether the case is still going down its chain, and each new finding is a party's answer.
+fn is_answer_or_pass(earlier: Case, later: Case) -> Bool {
+  later.stage is :escalating(_) and every id, location in later.locations {
+    location.finding is :contested | :fix_claimed
+      or earlier.locations.get(id)?.finding == location.finding
   }
 }
 

@@ -217,6 +217,40 @@ test "each approver is a member of staff who gave that approval" {
   expect broken_by_blocking(before, both, "sam", staff_role, no_members()) == rule
 }
 
+test "whoever is in a case's chain only answers or passes" {
+  rule = "whoever is in a case's chain only answers or passes"
+  var before = one_site(), answered = new_case("a")
+  before.cases.put("a", answered)
+  answered.answer("carl", :contest, [0], Moment.epoch())
+  expect broken_rule(before, state => state.cases.put("a", answered), by: "carl") is none
+
+  before.cases.put("a", answered)
+  var upheld = copy answered, closed = copy answered
+  upheld.rule(:uphold, [0])
+  closed.close()
+  for judged in [upheld, closed] {
+    expect broken_rule(before, state => state.cases.put("a", judged), by: "sam") is none
+    expect broken_rule(before, state => state.cases.put("a", judged), by: "carl") == rule
+  }
+
+  var approved = proposed_case("a")
+  before.cases.put("a", approved)
+  approve(edit approved, before, "carl", no_members())
+  expect broken_by_blocking(before, approved, "carl", staff_role, no_members()) == rule
+}
+
+// No route records such an approval, but an earlier build may have.
+test "a first approval from someone in the chain doesn't count" {
+  (people, sue) = one_of_staff()
+  var before = one_site(), case = new_case("a", [sue])
+  before.nodes.put("good.example", site("good.example"))
+  expect case.run_out(Moment.epoch() + 2h)
+  approve(edit case, before, sue, people)
+  expect case.first_approver(proposal.for_case(before.nodes, case), people) is none
+  approve(edit case, before, "sam", people)
+  expect case.stage is :proposed(some(first)) and first.by == "sam"
+}
+
 test "no site is added under a block" {
   var before = one_site()
   add_blocked(edit before, "a", approved_case(before, "a"))
@@ -265,9 +299,25 @@ test "an appeal is decided once" {
 
   var before = State {}
   before.appeals.put("a", open)
+  before.cases.put("a", proposed_case("a"))
   expect broken_rule(before, state => state.appeals.put("a", denied)) is none
   before.appeals.put("a", denied)
   expect broken_rule(before, state => state.appeals.put("a", open)) == "an appeal is decided once"
+}
+
+test "nobody decides their own appeal, or one in their own case" {
+  open = Appeal { case_id: "a", party: "bea", at: Moment.epoch(), text: "It's mine." }
+  denied = Appeal {
+    ..open,
+    decision: Decision { outcome: :denied, at: Moment.epoch(), text: "No." },
+  }
+
+  var before = one_site()
+  before.cases.put("a", proposed_case("a"))
+  before.appeals.put("a", open)
+  expect broken_rule(before, state => state.appeals.put("a", denied), by: "sam") is none
+  expect broken_rule(before, state => state.appeals.put("a", denied), by: each("bea", "carl"))
+    == "nobody decides their own appeal, or one in their own case"
 }
 
 test "a node never moves, and stays while it's in use" {
