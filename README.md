@@ -11,6 +11,9 @@ narrowest suspension when nobody fixes the problem.
 4. Whoever is blocked can appeal. Closing a case releases its blocks, and staff record the
    restoration of each one that no other case requires.
 
+In a case whose chain they're in, a member of staff is only a party, and "staff" below doesn't
+include them.
+
 The service keeps the list of blocks, and doesn't apply them. NOTES.md has the open questions and
 the finer rules.
 
@@ -116,6 +119,15 @@ and job, including any that's added later.
   that are reported or upheld. Only staff settle an answer, and a dismissal or a confirmed fix is
   final.
 
+**Staff in their own cases (8)**
+- The only change that someone in a case's chain can make to it is an answer or a pass. So they
+  can't rule on it, approve it or close it, and a first approval of theirs never leads to a block.
+- No appeal is decided by whoever made it, or by someone in its case's chain.
+- Someone in the chain who asks for the case, its reports or its history gets the same reply or
+  refusal whether or not they're staff, and it has no contact in it. So does the check that reading
+  the proposal, a ruling, an approval or a close begins with. The lists of cases and appeals, and
+  the code `own_case`, are only tested.
+
 **What parties see (6)**
 - Only src/reports.stet can read a reporter's contact, and what it shows a party of a report doesn't
   depend on that. That `POST /reports` puts the contact nowhere else is only tested.
@@ -139,7 +151,7 @@ and job, including any that's added later.
 
 **Where all the proofs stop**
 - They know logins, and not people. One person with two staff logins counts as two approvers, and a
-  party who is also staff sees all that staff see.
+  party with a second login on the staff can judge their own case.
 - They know only the sites that are in the tree, which one member of staff can change alone.
 - They take the server library's word for sign-in, roles, the clock and the store, which can still
   refuse a request, as when the disk fails.
@@ -161,6 +173,7 @@ These two are only checked, and not proved:
 - That no route's reply to a party depends on a contact, or on a case that hasn't reached them.
   Each route is tried in two worlds that differ only in that. NOTES.md has the exceptions: receipts,
   reports of a blocked page, and the blocks over a party's own nodes.
+- That a party who joins the staff sees no more of their case in a list, at any stage.
 - Who may use each route and see each node or appeal, and that a party's list has all their cases.
 - That turns end on time, the effect of rulings and appeals, what a history records, and the counts
   in `candidates`.

@@ -2,6 +2,8 @@
 // test of the caller is here, except that reports.stet guards the reporter's contact.
 import error
 import server/http { SignedIn, Staff }
+import server/saved_state { Tx }
+import ./appeals { Appeal }
 import ./cases { Case }
 import ./history { Entry }
 import ./state { State }
@@ -17,6 +19,12 @@ pub fn viewer_for(caller: SignedIn<Text>) -> Viewer {
 }
 
 pub fn staff_viewer(caller: Staff<Text>) -> Viewer { Viewer { id: caller.id, is_staff: true } }
+
+// Whoever a change is made for. The rules go by this, and a proof doesn't know that it's the
+// caller.
+pub fn viewer_of(tx: Tx) -> Viewer {
+  Viewer { id: tx.user_id, is_staff: tx.role >= staff.staff_role }
+}
 
 // A party sees what they hold and all that's below it. Any other node gets 404, as if it didn't
 // exist.
@@ -34,6 +42,16 @@ pub spec fn may_judge(viewer: Viewer, case: Case) -> Bool {
   viewer.is_staff and every party in case.chain { party != viewer.id }
 }
 
+// A viewer as they stand in one case. Whatever shows a part of a case takes this, so that it can't
+// go by their role alone.
+pub check Standing { pub id: Text, pub is_judge: Bool }
+
+pub fn standing(viewer: Viewer, case: Case) -> Standing {
+  claim result.id == viewer.id and result.is_judge == may_judge(viewer, case)
+
+  Standing { id: viewer.id, is_judge: viewer.is_staff and not case.chain.has(viewer.id) }
+}
+
 // Whether the viewer may judge the case, or their turn has come. This doesn't call `Case.reached`,
 // or a mistake there would change the rule along with the code.
 pub spec fn may_see(viewer: Viewer, case: Case) -> Bool {
@@ -44,7 +62,7 @@ pub spec fn may_see(viewer: Viewer, case: Case) -> Bool {
 pub fn sees_case(viewer: Viewer, case: Case) -> Bool {
   claim result == may_see(viewer, case)
 
-  viewer.is_staff or case.reached().has(viewer.id)
+  standing(viewer, case).is_judge or case.reached().has(viewer.id)
 }
 
 // Any case that the viewer may not see gets 404, as if it didn't exist.
@@ -55,6 +73,35 @@ pub fn case(state: State, viewer: Viewer, id: Str) -> Case {
   found = state.cases.get(id) else fail error.not_found()
   if not sees_case(viewer, found) { fail error.not_found() }
   found
+}
+
+// For reading a case's proposal, ruling on it, approving it or closing it.
+pub fn case_to_judge(state: State, viewer: Viewer, id: Str) -> Case {
+  claim succeeds == (state.cases.row(id) is some(stored) and may_judge(viewer, stored))
+  claim if succeeds { state.cases.row(id) == some(result) }
+
+  found = case(state, viewer, id)
+  if not standing(viewer, found).is_judge {
+    fail error.forbidden("you're a party to this case", code: "own_case")
+  }
+
+  found
+}
+
+pub fn permit_decision(state: State, viewer: Viewer, appeal: Appeal) {
+  _ = case_to_judge(state, viewer, appeal.case_id)
+  if appeal.party == viewer.id {
+    fail error.forbidden("it's your own appeal", code: "own_case")
+  }
+}
+
+pub fn sees_appeal(state: State, viewer: Viewer, appeal: Appeal) -> Bool {
+  claim result
+    == (appeal.party == viewer.id
+      or (state.cases.row(appeal.case_id) is some(stored) and may_judge(viewer, stored)))
+
+  appeal.party == viewer.id
+    or state.cases.read(appeal.case_id, of => standing(viewer, of).is_judge) == some(true)
 }
 
 // The chain may appeal, and so may anyone else whose account is under one of the case's blocks.
@@ -98,6 +145,6 @@ fn is_bystander(nodes: Nodes, viewer: Viewer, of: Case) -> Bool {
 }
 
 // For an entry of a case that the viewer may see.
-pub fn sees_entry(viewer: Viewer, entry: Entry) -> Bool {
-  viewer.is_staff or entry.party is none or entry.party == some(viewer.id)
+pub fn sees_entry(viewer: Standing, entry: Entry) -> Bool {
+  viewer.is_judge or entry.party is none or entry.party == some(viewer.id)
 }

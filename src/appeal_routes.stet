@@ -76,13 +76,16 @@ fn take_appeal(
 
 data AppealsWanted is http.Query { open: Bool = false, from: Text = "", limit: PageSize = 50 }
 
-// Staff get everyone's appeals, and a party gets their own.
+// A party gets their own appeals. Staff also get those in the cases whose chain they aren't in.
 fn list(caller: SignedIn<Text>, request: Request, wanted: AppealsWanted) -> Response {
   viewer = access.viewer_for(caller)
   database.read(request, state => {
     paging.respond(
       if viewer.is_staff {
-        state.appeals.all().page(wanted.from, wanted.limit, (id, appeal) => wanted.pick(id, appeal))
+        state.appeals.all().page(wanted.from, wanted.limit, (id, appeal) => {
+          shown = try wanted.pick(id, appeal)
+          if access.sees_appeal(state, viewer, appeal) { shown } else { none }
+        })
       } else {
         rows = state.appeals.all_with_key(it => it.party, viewer.id)
         rows.page(wanted.from, wanted.limit, (id, appeal) => wanted.pick(id, appeal))
@@ -101,6 +104,7 @@ fn decide(caller: Staff<Text>, request: Request, id: Str, new: NewDecision) -> R
   NewDecision { outcome, text } = new
   database.write(request, caller, (state, tx) => {
     var appeal = error.found(state.appeals.get(id))
+    access.permit_decision(state, access.viewer_of(tx), appeal)
     if appeal.decision is not none {
       fail error.conflict("the appeal has been decided", code: "appeal_decided")
     }

@@ -32,7 +32,7 @@ fn show_proposal(caller: Staff<Text>, request: Request, id: Str) -> ProposalView
   viewer = access.staff_viewer(caller)
   people = database.members()
   database.read(request, state => {
-    case = access.case(state, viewer, id)
+    case = access.case_to_judge(state, viewer, id)
     proposed = proposal.for_case(state.nodes, case)
     ProposalView {
       fingerprint: proposed.fingerprint(),
@@ -52,9 +52,9 @@ fn show_proposal(caller: Staff<Text>, request: Request, id: Str) -> ProposalView
 data NewApproval is Json { fingerprint: Text, text: Statement }
 
 fn approve(caller: Staff<Text>, request: Request, id: Str, new: NewApproval) -> Response {
-  viewer = access.staff_viewer(caller)
   database.write(request, caller, (state, tx) => {
-    var case = access.case(state, viewer, id)
+    viewer = access.viewer_of(tx)
+    var case = access.case_to_judge(state, viewer, id)
     proposed = proposal.for_case(state.nodes, case)
     case.approve(proposed, Approval { by: tx.user_id, fingerprint: new.fingerprint }, tx.members)
     state.update_case(id, case, tx.now)

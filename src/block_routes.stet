@@ -83,9 +83,9 @@ fn list_over_node(caller: SignedIn<Text>, request: Request, id: Str) -> BlockLis
 data Closing is Json { text: Statement }
 
 fn close(caller: Staff<Text>, request: Request, id: Str, closing: Closing) -> Response {
-  viewer = access.staff_viewer(caller)
   database.write(request, caller, (state, tx) => {
-    var case = access.case(state, viewer, id)
+    viewer = access.viewer_of(tx)
+    var case = access.case_to_judge(state, viewer, id)
     case.close()
     state.update_case(id, case, tx.now)
     history.record(edit state.history, edit tx, id, Entry { event: :closed, text: closing.text })

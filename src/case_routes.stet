@@ -3,9 +3,9 @@ import json { Json }
 import server/http { Request, Response, SignedIn }
 import server/store { Page }
 import server/verbs { Verbs }
-import ./access { Viewer }
+import ./access { Standing, Viewer }
 import ./case_view { CaseView }
-import ./cases { Status }
+import ./cases { Case, Status }
 import ./history { Entry, Event, History, Recorded }
 import ./paging { PageSize, Wanted }
 import ./reports { ReportView, Reports }
@@ -20,7 +20,7 @@ pub fn add_routes(edit router: http.Router<Text>) {
 
 data CasesWanted is http.Query { status: Status?, from: Text = "", limit: PageSize = 50 }
 
-// Staff get every case, and a party gets those that have reached them.
+// A party gets the cases that have reached them. Staff also get those whose chain they aren't in.
 fn list(caller: SignedIn<Text>, request: Request, wanted: CasesWanted) -> Response {
   CasesWanted { status, from, limit } = wanted
   viewer = access.viewer_for(caller)
@@ -34,12 +34,16 @@ fn list(caller: SignedIn<Text>, request: Request, wanted: CasesWanted) -> Respon
         })
       } else if status is some(only) {
         rows = state.cases.all_with_key(it => it.status, only.name)
-        rows.page(from, limit, (id, case) => case_view.of(state, viewer, id, case))
+        rows.page(from, limit, (id, case) => listed(state, viewer, id, case))
       } else {
-        state.cases.all().page(from, limit, (id, case) => case_view.of(state, viewer, id, case))
+        state.cases.all().page(from, limit, (id, case) => listed(state, viewer, id, case))
       }
     )
   })
+}
+
+fn listed(state: State, viewer: Viewer, id: Str, case: Case) -> CaseView? {
+  if access.sees_case(viewer, case) { case_view.of(state, viewer, id, case) } else { none }
 }
 
 fn show(caller: SignedIn<Text>, request: Request, id: Str) -> CaseView {
@@ -61,13 +65,13 @@ pub fn shown_reports(state: State, viewer: Viewer, id: Str, wanted: Wanted) -> P
     every item in result.items { item.reporter is none }
   }
 
-  _ = access.case(state, viewer, id)
-  page_of_reports(state.reports, viewer, id, wanted)
+  standing = access.standing(viewer, access.case(state, viewer, id))
+  page_of_reports(state.reports, standing, id, wanted)
 }
 
 fn page_of_reports(
   reports: Reports,
-  viewer: Viewer,
+  viewer: Standing,
   case_id: Str,
   wanted: Wanted,
 ) -> Page<ReportView> {
@@ -105,25 +109,25 @@ pub fn shown_history(state: State, viewer: Viewer, id: Str, wanted: Wanted) -> P
     }
   }
 
-  _ = access.case(state, viewer, id)
-  page_of_history(state.history, viewer, id, wanted)
+  standing = access.standing(viewer, access.case(state, viewer, id))
+  page_of_history(state.history, standing, id, wanted)
 }
 
-fn entry_view(viewer: Viewer, recorded: Recorded) -> EntryView? {
+fn entry_view(viewer: Standing, recorded: Recorded) -> EntryView? {
   // A party isn't told who acted, or shown an entry that's about another party.
-  claim if result is some(shown) and not viewer.is_staff {
+  claim if result is some(shown) and not viewer.is_judge {
     shown.by is none and (recorded.entry.party is none or recorded.entry.party == some(viewer.id))
   }
 
   if not access.sees_entry(viewer, recorded.entry) { return none }
   Entry { event, party, locations, blocks, text } = recorded.entry
-  by = if viewer.is_staff { recorded.by } else { none }
+  by = if viewer.is_judge { recorded.by } else { none }
   EntryView { at: recorded.at, event, by, party, locations, blocks, text }
 }
 
 fn page_of_history(
   history: History,
-  viewer: Viewer,
+  viewer: Standing,
   case_id: Str,
   wanted: Wanted,
 ) -> Page<EntryView> {

@@ -1,6 +1,6 @@
 // What a case looks like to someone who may see it.
 import json { Json }
-import ./access { Viewer }
+import ./access { Standing, Viewer }
 import ./cases { Case, Category, Status }
 import ./finding { Finding }
 import ./place_view { PlaceView }
@@ -15,7 +15,7 @@ pub data CaseView {
   status: Status,
   deadline: Moment?,
   is_your_turn: Bool,
-  chain: List<Text>?,  // This and `turn_of` are for staff alone.
+  chain: List<Text>?,  // This and `turn_of` are for staff outside the chain.
   turn_of: Text?,
   locations: List<LocationView>,
   blocks: List<PlaceView>,
@@ -39,6 +39,10 @@ pub fn of(state: State, viewer: Viewer, id: Str, case: Case) -> CaseView {
       and shown.finding == case.locations[i].finding
   }
 
+  shown_to(state, access.standing(viewer, case), id, case)
+}
+
+fn shown_to(state: State, viewer: Standing, id: Str, case: Case) -> CaseView {
   var locations = List<LocationView>()
   for location_id, location in case.locations {
     locations.push(LocationView {
@@ -56,8 +60,8 @@ pub fn of(state: State, viewer: Viewer, id: Str, case: Case) -> CaseView {
     status: case.status(),
     deadline: if case.stage is :escalating(turn) { turn.deadline } else { none },
     is_your_turn: case.party_on_turn() == some(viewer.id),
-    chain: if viewer.is_staff { case.chain } else { none },
-    turn_of: if viewer.is_staff { case.party_on_turn() } else { none },
+    chain: if viewer.is_judge { case.chain } else { none },
+    turn_of: if viewer.is_judge { case.party_on_turn() } else { none },
     locations,
     blocks: case.blocks().map(block => place_view.of(state.nodes, block)),
   }

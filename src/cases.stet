@@ -257,21 +257,23 @@ pub fn Case.upheld(self) -> List<Place> {
   @locations.filter(location => location.finding is :upheld).map(location => location.place)
 }
 
-// Whether the case holds this person's approval of this very proposal, and they're still staff.
+// Whether the case holds this person's approval of this very proposal, and they may judge the case.
 spec fn Case.has_approval(self, by: Str, proposed: Proposal, people: Members) -> Bool {
   @stage is :proposed(some(first))
     and first.by == by
     and first.fingerprint == proposed.fingerprint()
     and is_staff(people, by)
+    and not @chain.has(by)
 }
 
-// Who has given the first of two approvals. It doesn't count for another proposal, or while its
-// giver isn't staff.
+// Who has given the first of two approvals. It doesn't count for another proposal, while its
+// giver isn't staff, or if they're in the chain, as one that an earlier build saved may be.
 pub fn Case.first_approver(self, proposed: Proposal, people: Members) -> Text? {
   claim every by: Text { (result == some(by)) == @has_approval(by, proposed, people) }
 
   :proposed(some(first)) = @stage else return none
   if first.fingerprint != proposed.fingerprint() or not is_staff(people, first.by) { return none }
+  if @chain.has(first.by) { return none }
   first.by
 }
 

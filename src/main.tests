@@ -677,6 +677,33 @@ test "a member of staff who appeals as a neighbor doesn't decide that appeal" wi
   })
 }
 
+test "a member of staff's list shows each case as they stand in it" with scenarios {
+  with_world(w => {
+    expect set_staff(log_in("admin"), w.carl, true).status() == 204
+    _ = w.complain(["shop.example/a"], "spam")
+    cases = [w.complain(["bakery.example/a"]), w.complain(["shop.example/a"])]
+    expect w.rita.pass(cases[1]).status() == 200
+    _ = w.complain(["shop.example/a"], "other")
+
+    list = "/cases?limit=1{each("", "&status=escalating")}"
+    first = w.carl.client.get(list)
+    second = w.carl.client.get("{list}&from={first.text_at("next")}")
+    expect [first, second].map(page => "/cases/{page.text_at("items.0.id")}") == cases
+    expect first.contains("turn_of") and not second.contains("turn_of")
+    expect second.json_at("next") == "null"
+  })
+}
+
+test "even the admin is only a party in their own case" with scenarios {
+  with_world(w => {
+    admin = log_in("admin")
+    _ = w.sam.add_site(w.sam.add_account(w.server, admin, true), "admin.example", :paths)
+    case = w.complain(["admin.example/a"])
+    expect not admin.client.get("{case}/reports").contains("cert@bank.example")
+    expect refusal(admin.close(case)) == "403 own_case"
+  })
+}
+
 // The stages that a case about wiki.example goes through, in order.
 type Progress = reported | answered | passed_on | proposed | approved_once | appealed | closed
 
@@ -937,6 +964,25 @@ test "no reply to a party depends on the reporter's contact" with scenarios {
     expect w.sam.rule(case, "uphold", [0]).status() == 200
     expect w.rita.pass(case).status() == 200
     expect w.block([]) == case and w.bea.appeal(case).status() == 201
+    worlds.also_get(short_pages)
+  })
+}
+
+test "no reply to a member of staff depends on a contact in their own case" with scenarios {
+  set_time_limit(5m)
+  two_worlds.run(with_server, worlds => {
+    w = new_world()
+    expect set_staff(log_in("admin"), w.carl, true).status() == 204
+    _ = worlds.secretly_either(
+      owner: w.sam.client,
+      outsiders: [w.carl.client],
+      () => report("wiki.example/a"),
+      () => report("wiki.example/a", reporter: none),
+    )
+
+    case = w.block([])
+    w.try_everything(w.carl, case)
+    _ = w.carl.rule(case, "dismiss", [0])
     worlds.also_get(short_pages)
   })
 }

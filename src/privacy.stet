@@ -1,5 +1,5 @@
-// Proves that a party who asks for a case can't tell whether one that hasn't reached them exists.
-// Nothing calls this code.
+// Proves that a party who asks for a case can't tell whether one that hasn't reached them exists,
+// and gains nothing by being staff. Nothing calls this code.
 import error
 import server/store { Page }
 import ./access { Viewer }
@@ -11,8 +11,8 @@ import ./reports { ReportView }
 import ./state { State }
 
 // What a party's request does with a case's id. `act` is the first step of an answer, a pass and a
-// remark. Add a case for each new route.
-pub type Asking = show | reports(Wanted) | history(Wanted) | act | appeal
+// remark, and `judge` is that of what only staff do. Add a case for each new route.
+pub type Asking = show | reports(Wanted) | history(Wanted) | act | judge | appeal
 
 type Outcome =
   | shown(CaseView)
@@ -28,6 +28,7 @@ fn reply_to(state: State, viewer: Viewer, id: Str, asking: Asking) -> Outcome {
     :reports(wanted) => :reports(case_routes.shown_reports(state, viewer, id, wanted))
     :history(wanted) => :history(case_routes.shown_history(state, viewer, id, wanted))
     :act => :may_act(access.case(state, viewer, id))
+    :judge => :may_act(access.case_to_judge(state, viewer, id))
     :appeal => {
       access.permit_appeal(state, viewer, id)
       :may_appeal
@@ -61,4 +62,21 @@ pub fn hidden_case_changes_no_reply(
       or (asking is :appeal and access.is_blocked_by(state.nodes, viewer, hidden))
       or identical(before, after)
   )
+}
+
+// Someone in a case's chain gets the same reply or refusal whether or not they're staff.
+pub fn role_changes_no_reply(
+  state: State,
+  viewer: Viewer,
+  in_other_role: Viewer,
+  id: Str,
+  asking: Asking,
+) -> ProofOnly<Bool> fails nothing {
+  claim result
+
+  case = state.cases.get(id) else return proof_only(true)
+  if in_other_role.id != viewer.id or not case.chain.has(viewer.id) { return proof_only(true) }
+  one = outcome_of(state, viewer, id, asking)
+  other = outcome_of(state, in_other_role, id, asking)
+  proof_only(identical(one, other))
 }

@@ -1,7 +1,7 @@
 // Reports. Only this module can read a reporter's contact, so keep it small.
 import json { Json }
 import server/store
-import ./access { Viewer }
+import ./access { Standing }
 
 pub type Report {
   pub readonly case_id: Text,
@@ -29,16 +29,16 @@ pub data ReportView { location: Int, at: Moment, url: Text, description: Text, r
 pub ReportView is Json
 
 // Whoever is complained about could take it out on the reporter.
-pub fn Report.view(self, viewer: Viewer) -> ReportView {
-  claim result.reporter == if viewer.is_staff { @reporter } else { none }
+pub fn Report.view(self, viewer: Standing) -> ReportView {
+  claim result.reporter == if viewer.is_judge { @reporter } else { none }
 
-  reporter = if viewer.is_staff { @reporter } else { none }
+  reporter = if viewer.is_judge { @reporter } else { none }
   ReportView { location: @location_id, at: @at, url: @url, description: @description, reporter }
 }
 
 // Nothing that a party is shown of a report depends on its contact, or on whether it has one.
-pub proof fn the_contact_is_hidden(report: Report, other: Text?, viewer: Viewer) {
-  require not viewer.is_staff
+pub proof fn the_contact_is_hidden(report: Report, other: Text?, viewer: Standing) {
+  require not viewer.is_judge
 
   spec with_other =
     Report(report.case_id, report.location_id, report.at, report.url, report.description, other)

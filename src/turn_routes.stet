@@ -100,9 +100,9 @@ table ruling_event(ruling: Ruling) -> Event {
 
 fn add_ruling(caller: Staff<Text>, request: Request, id: Str, new: NewRuling) -> Response {
   NewRuling { ruling, locations, text } = new
-  viewer = access.staff_viewer(caller)
   database.write(request, caller, (state, tx) => {
-    var case = access.case(state, viewer, id)
+    viewer = access.viewer_of(tx)
+    var case = access.case_to_judge(state, viewer, id)
     case.rule(ruling, locations)
     state.cases.put(id, case)
     entry = Entry { event: ruling_event(ruling), locations, text }
