@@ -59,6 +59,8 @@ pub fn Person.add_site(self, parent: Str, domain: Str, reach: Reach) -> Text {
   created(@post_site(parent, domain, reach))
 }
 
+pub fn Person.remove(self, node: Str) -> Reply { @client.delete("/nodes/{node}") }
+
 pub fn refusal(reply: Reply) -> Text { "{reply.status()} {reply.text_at("error")}" }
 
 // Sam and Sue are staff. This is the tree, with a star where a block is available:

@@ -771,6 +771,41 @@ test "at every stage, a party who joins the staff can see and do no more in thei
   })
 }
 
+// ## Removed sites
+
+// Returns the case, which ends up blocked.
+fn Hosting.block_after_removals(self) -> Text {
+  Hosting { sam, tess, .. } = self
+  expect tess.remove(@old_site).status() == 204
+  case = tess.complain(["shop.example/login"])
+  wait(98h)
+  first = sam.client.get("{case}/proposal")
+  expect first.int_at("blocks.size") == 1 and first.text_at("blocks.0.node") == @ritas_account
+  expect first.json_at("unrelated_sites") == `["bakery.example","sam.example"]`
+  expect first.int_at("approvers_needed") == 2
+  expect sam.approve(case).text_at("status") == "proposed"
+
+  for node in [@bakery, @noras_account, @sams_site] { expect sam.remove(node).status() == 204 }
+  second = sam.client.get("{case}/proposal")
+  expect second.int_at("approvers_needed") == 2 and not second.contains("approved_by")
+  expect second.json_at("blocks") == first.json_at("blocks")
+  expect second.json_at("unrelated_sites") == "[]" and first.json_at("removed_sites") == "[]"
+  expect second.json_at("removed_sites") == `["bakery.example","sam.example"]`
+  expect second.text_at("fingerprint") != first.text_at("fingerprint")
+  expect sam.approve(case).text_at("status") == "proposed"
+  expect refusal(sam.approve(case)) == "409 same_approver"
+  expect tess.approve(case).text_at("status") == "blocked"
+
+  appeal = sam.appeal(case)
+  expect appeal.status() == 201 and refusal(sam.decide(appeal, "overturned")) == "403 own_case"
+  expect tess.decide(appeal, "denied").status() == 200
+  case
+}
+
+test "removing the unrelated sites doesn't get round the second approver" with scenarios {
+  with_server(() => _ = new_hosting().block_after_removals())
+}
+
 // ## Changes to the tree
 
 test "a proposal follows the blocks that are available" with scenarios {
