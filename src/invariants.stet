@@ -69,9 +69,24 @@ spec fn blocks_what_was_approved(before: State, after: State) -> Bool {
       proposal.for_case(after.nodes, earlier) returns proposed
         and suspension.blocks == proposed.blocks
         and case.locations == earlier.locations
-        and (proposed.unrelated_sites.is_empty()
+        and (proposed.approvers_needed() == 1
           or (suspension.second_approver is not none
             and first?.fingerprint == some(proposed.fingerprint())))
+    }
+  }
+}
+
+// Whatever blocks a case may come to propose, no change to the tree spares them a second approver.
+spec fn keeps_second_approvers(before: State, after: State) -> Bool {
+  every id: Text {
+    if before.cases.row(id) is not none {
+      every blocks: List<Place> {
+        every upheld: List<Place> {
+          if proposal.takes_two(before.nodes, blocks, upheld) {
+            proposal.takes_two(after.nodes, blocks, upheld)
+          }
+        }
+      }
     }
   }
 }

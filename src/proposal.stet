@@ -16,6 +16,11 @@ pub type Proposal {
 }
   claim cover_all(@blocks, @upheld)
 
+// Whether these blocks, for these locations, would need a second approver.
+pub spec fn takes_two(nodes: Nodes, blocks: [Place], upheld: [Place]) -> Bool {
+  any id: Text { is_unrelated_site(nodes, id, blocks, upheld) }
+}
+
 pub fn for_case(nodes: Nodes, case: Case) -> Proposal {
   claim succeeds == (case.stage is :proposed(_))
   claim if succeeds {
@@ -26,6 +31,10 @@ pub fn for_case(nodes: Nodes, case: Case) -> Proposal {
     every id: Text {
       result.unrelated_sites.has(id) == is_unrelated_site(nodes, id, result.blocks, result.upheld)
     }
+  }
+
+  claim if succeeds {
+    result.approvers_needed() == if takes_two(nodes, result.blocks, result.upheld) { 2 } else { 1 }
   }
 
   // Any other choice affects each of these unrelated sites too.

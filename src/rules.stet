@@ -166,6 +166,7 @@ pub State is saved_state.Stored {
     if not tx.skips_proof {
       proved require adds_only_reported_locations(before, after)
       proved require blocks_what_was_approved(before, after)
+      proved require keeps_second_approvers(before, after)
       proved require if before.blocks_match_cases() { after.blocks_match_cases() }
       proved require if before.blocks_match_cases() and before.spares_unrelated_sites() {
         after.spares_unrelated_sites()
