@@ -7,7 +7,8 @@ narrowest suspension when nobody fixes the problem.
 2. Each party, from the top reseller down to the customer, has a turn to fix the problem, contest
    it or pass it on. Staff rule on each answer.
 3. When the turns have run out, the service proposes blocks on paths, sites, accounts or a server.
-   One member of staff approves them, or two if any unrelated site would be affected.
+   One member of staff approves them, or two if any unrelated site would be affected, or a site has
+   been removed from under those blocks since the case opened.
 4. Whoever is blocked can appeal. Closing a case releases its blocks, and staff record the
    restoration of each one that no other case requires.
 
@@ -70,7 +71,7 @@ A list has `items`, and takes `?limit=` and `?from=`, which is the `next` of the
 | | `PATCH /nodes/:id` | `holder?`, `can_block?`, `can_block_paths?` |
 | | `DELETE /nodes/:id` | |
 | | `POST /cases/:id/rulings` | `ruling` (`uphold`, `dismiss` or `confirm_fix`), `locations`, `text` |
-| | `GET /cases/:id/proposal` | Its `blocks`, `unrelated_sites` and `fingerprint`, and the `candidates` to compare it with |
+| | `GET /cases/:id/proposal` | Its `blocks`, `unrelated_sites`, `removed_sites`, `approvers_needed` and `fingerprint`, and the `candidates` to compare it with |
 | | `POST /cases/:id/approvals` | `fingerprint`, `text` |
 | | `POST /appeals/:id/decision` | `outcome` (`denied`, `reopened` or `overturned`), `text` |
 | | `POST /cases/:id/close` | `text` |
@@ -94,9 +95,13 @@ and job, including any that's added later.
 - A report is filed under its URL's path, on the site that has its URL's host. No location is added
   without such a report, or moved later. Reading the URL is only tested.
 
-**Approvals (3)**
-- A proposal that affects an unrelated site becomes a block only when two different members of staff
-  have each approved it in a request of their own, and the first is still staff.
+**Approvals (3 and 9)**
+- A proposal that lists an unrelated or a removed site becomes a block only when two different
+  members of staff have each approved it in a request of their own, and the first is still staff.
+- Once a case has opened, blocks that would need two approvers for its locations go on needing two,
+  whatever is removed from the tree.
+- `removed_sites` is in alphabetical order, and has each domain once. That it leaves out the sites
+  that were removed before the case opened is only tested.
 - Both approvals have that proposal's fingerprint, which another proposal could only share by a
   collision in SHA-256. That staff are shown the proposal that goes with a fingerprint, and that the
   route passes on the one that they sent, is only tested.
@@ -152,7 +157,10 @@ and job, including any that's added later.
 **Where all the proofs stop**
 - They know logins, and not people. One person with two staff logins counts as two approvers, and a
   party with a second login on the staff can judge their own case.
-- They know only the sites that are in the tree, which one member of staff can change alone.
+- They know only the sites that are in the tree, or were removed after the case opened. One member
+  of staff can change the tree alone, and **a site that was removed before a case opened doesn't
+  count** in it, even if it's still hosted. Nor does one that was removed by a build from before
+  `removed_sites`, since those kept no record.
 - They take the server library's word for sign-in, roles, the clock and the store, which can still
   refuse a request, as when the disk fails.
 - Those about a reply end at the function that makes it. That its route sends it is only tested.
@@ -164,7 +172,7 @@ and job, including any that's added later.
 The named rules in src/rules.stet also run on every change, and one that breaks them is refused.
 These two are only checked, and not proved:
 
-- A second count of the sites, made another way, has to agree that one approver is enough.
+- A second count of the sites in the tree, made another way, has to agree that one approver is enough.
 - A report that's matched to an open case by its address has to find that very page in the case.
 
 ## What's only tested

@@ -23,6 +23,7 @@ data ProposalView is Json {
   fingerprint: Text,
   blocks: List<PlaceView>,
   unrelated_sites: List<Text>,
+  removed_sites: List<Text>,
   approvers_needed: Int,
   approved_by: Text?,
   candidates: List<CandidateView>,
@@ -33,11 +34,12 @@ fn show_proposal(caller: Staff<Text>, request: Request, id: Str) -> ProposalView
   people = database.members()
   database.read(request, state => {
     case = access.case_to_judge(state, viewer, id)
-    proposed = proposal.for_case(state.nodes, case)
+    proposed = proposal.for_case(state.nodes, state.removals, case)
     ProposalView {
       fingerprint: proposed.fingerprint(),
       blocks: proposed.blocks.map(block => place_view.of(state.nodes, block)),
       unrelated_sites: proposed.unrelated_sites.map(site => tree.node_at(state.nodes, site).name),
+      removed_sites: proposed.removed_sites,
       approvers_needed: proposed.approvers_needed(),
       approved_by: case.first_approver(proposed, people),
       candidates: proposed.candidates(state.nodes).map(candidate => CandidateView {
@@ -55,7 +57,7 @@ fn approve(caller: Staff<Text>, request: Request, id: Str, new: NewApproval) -> 
   database.write(request, caller, (state, tx) => {
     viewer = access.viewer_of(tx)
     var case = access.case_to_judge(state, viewer, id)
-    proposed = proposal.for_case(state.nodes, case)
+    proposed = proposal.for_case(state.nodes, state.removals, case)
     case.approve(proposed, Approval { by: tx.user_id, fingerprint: new.fingerprint }, tx.members)
     state.update_case(id, case, tx.now)
     history.record(edit state.history, edit tx, id, Entry {

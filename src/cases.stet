@@ -47,6 +47,7 @@ pub type Case {
   pub readonly chain: List<Text>,  // the parties, from the top down
   pub readonly turn_length: Duration,
   pub readonly opened: Moment,
+  pub readonly removals_before: Size = 0,        // how many sites had been removed when it opened
   pub readonly past_turns: List<PastTurn> = [],  // in the order of the chain
   pub readonly stage: Stage,
   pub readonly locations: List<Location>,  // A location's id is its position here.
@@ -95,12 +96,22 @@ pub fn open(
   location: Location,
   turn_length: Duration,
   now: Moment,
+  removals_before: Size,
 ) -> Case {
   require chain.size > 0
   proved require location.is_in(account)
 
   stage: Stage = :escalating(Turn { began: now, deadline: now + gathering_time + turn_length })
-  Case { category, account, chain, turn_length, opened: now, stage, locations: [location] }
+  Case {
+    category,
+    account,
+    chain,
+    turn_length,
+    opened: now,
+    removals_before,
+    stage,
+    locations: [location],
+  }
 }
 
 // Returns the new location's id, or none if it needs a case of its own. It's taken only while every
@@ -280,7 +291,7 @@ pub fn Case.first_approver(self, proposed: Proposal, people: Members) -> Text? {
 // The approval's fingerprint is that of the proposal which its giver read.
 pub fn Case.approve(edit self, proposed: Proposal, approval: Approval, people: Members) {
   proved require @stage is :proposed(_) and proposed.upheld == @upheld()
-  spec takes_two = not proposed.unrelated_sites.is_empty()
+  spec takes_two = not (proposed.unrelated_sites.is_empty() and proposed.removed_sites.is_empty())
   claim fails
     == (approval.fingerprint != proposed.fingerprint()
       or (takes_two and (old self).has_approval(approval.by, proposed, people)))
@@ -307,7 +318,7 @@ pub fn Case.approve(edit self, proposed: Proposal, approval: Approval, people: M
 
   approver = approval.by
   unrelated_sites = proposed.unrelated_sites.size
-  suspension = if unrelated_sites == 0 {
+  suspension = if proposed.approvers_needed() == 1 {
     Suspension { blocks: proposed.blocks, unrelated_sites, approver, second_approver: none }
   } else if @first_approver(proposed, people) is some(other) {
     if other == approver {

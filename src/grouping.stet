@@ -56,7 +56,8 @@ pub fn group(
 
   id = tx.new_id()
   chain = tree.chain_of(state.nodes, account)
-  state.cases.insert(id, cases.open(category, account, chain, location, turn_length, tx.now))
+  case = cases.open(category, account, chain, location, turn_length, tx.now, state.removals.size())
+  state.cases.insert(id, case)
   (id, 0)
 }
 

@@ -49,24 +49,32 @@ spec fn State.spares_unrelated_sites(self) -> Bool {
   }
 }
 
+// Each case counts the next site to be removed.
+spec fn State.counts_next_removal(self) -> Bool {
+  every id: Text {
+    if @cases.row(id) is some(case) { case.removals_before <= @removals.count_in(:all) }
+  }
+}
+
 pub proof fn a_new_server_starts_well() {
   claim tree.is_whole(State {}.nodes)
     and State {}.chains_are_whole()
     and State {}.blocks_match_cases()
     and State {}.spares_unrelated_sites()
+    and State {}.counts_next_removal()
 }
 
 // ## Of every change
 
-// A case is only ever blocked as its proposal says, for the tree as it is then. If that affects an
-// unrelated site, the first approval was of that proposal, and there's a second.
+// A case is only ever blocked as its proposal says, for the tree as it is then. If that needs two
+// approvers, the first approval was of that proposal, and there's a second.
 spec fn blocks_what_was_approved(before: State, after: State) -> Bool {
   every id: Text {
     if before.cases.row(id) is some(earlier)
         and earlier.stage is :proposed(first)
         and after.cases.row(id) is some(case)
         and case.stage is :blocked(suspension) {
-      proposal.for_case(after.nodes, earlier) returns proposed
+      proposal.for_case(after.nodes, after.removals, earlier) returns proposed
         and suspension.blocks == proposed.blocks
         and case.locations == earlier.locations
         and (proposed.approvers_needed() == 1
@@ -79,11 +87,11 @@ spec fn blocks_what_was_approved(before: State, after: State) -> Bool {
 // Whatever blocks a case may come to propose, no change to the tree spares them a second approver.
 spec fn keeps_second_approvers(before: State, after: State) -> Bool {
   every id: Text {
-    if before.cases.row(id) is not none {
+    if before.cases.row(id) is some(earlier) and after.cases.row(id) is some(case) {
       every blocks: List<Place> {
         every upheld: List<Place> {
-          if proposal.takes_two(before.nodes, blocks, upheld) {
-            proposal.takes_two(after.nodes, blocks, upheld)
+          if proposal.takes_two(before.nodes, before.removals, earlier, blocks, upheld) {
+            proposal.takes_two(after.nodes, after.removals, case, blocks, upheld)
           }
         }
       }

@@ -414,9 +414,10 @@ test "an approval counts again once the proposal is what it was" with scenarios 
   with_world(w => {
     case = w.escalate(["wiki.example/a"])
     expect w.sam.approve(case).status() == 200
-    cafe = w.sam.add_site(w.beas_account, "cafe.example", :paths)
+    account = "/nodes/{w.carls_account}"
+    expect w.sam.client.patch(account, `{"can_block":true}`).status() == 200
     expect not w.proposal(case).contains("approved_by")
-    expect w.sam.client.delete("/nodes/{cafe}").status() == 204
+    expect w.sam.client.patch(account, `{"can_block":false}`).status() == 200
     expect w.sue.approve(case).text_at("status") == "blocked"
   })
 }
@@ -806,6 +807,102 @@ test "removing the unrelated sites doesn't get round the second approver" with s
   with_server(() => _ = new_hosting().block_after_removals())
 }
 
+test "a first approval lapses if a site is added and then removed" with scenarios {
+  with_world(w => {
+    case = w.escalate(["wiki.example/a"])
+    seen = w.proposal(case)
+    expect w.sam.approve_as_read(case, seen).status() == 200
+    expect w.sam.remove(w.sam.add_site(w.beas_account, "cafe.example", :paths)).status() == 204
+    expect w.proposal(case).json_at("unrelated_sites") == seen.json_at("unrelated_sites")
+    expect refusal(w.sue.approve_as_read(case, seen)) == "409 stale_proposal"
+    expect w.sue.approve(case).text_at("status") == "proposed"
+  })
+}
+
+test "a removed site counts only under the blocks, which still go by today's tree" with scenarios {
+  with_world(w => {
+    elsewhere = w.sam.add_account(w.sam.add_server("web-2"), w.rita, true)
+    far = w.sam.add_site(elsewhere, "far.example", :paths)
+    case = w.complain(["wiki.example/a", "shop.example/a"])
+    for site in [far, w.blog, w.bakery] { expect w.sam.remove(site).status() == 204 }
+    wait(98h)
+    wide = w.proposal(case)
+    expect wide.json_at("removed_sites") == `["bakery.example","blog.example"]`
+    expect wide.int_at("candidates.{wide.int_at("candidates.size") - 1}.unrelated_sites") == 0
+
+    expect w.sam.client.patch("/nodes/{w.carls_account}", `{"can_block":true}`).status() == 200
+    expect w.proposal(case).json_at("removed_sites") == `["blog.example"]`
+    expect w.sam.rule(case, "dismiss", [0]).status() == 200
+    expect w.proposal(case).json_at("removed_sites") == "[]"
+    expect w.sam.approve(case).text_at("status") == "blocked"
+  })
+}
+
+test "a site that's removed while its case is blocked counts once that's reopened" with scenarios {
+  with_world(w => {
+    case = w.block(["wiki.example/a"])
+    on_record = w.sam.reading_of(case)
+    for site in [w.shop, w.blog, w.bakery] { expect w.sam.remove(site).status() == 204 }
+    expect w.sam.reading_of(case) == on_record and w.blocks("required") == ["account"]
+
+    expect w.sue.decide(w.carl.appeal(case), "reopened").status() == 200
+    expect w.proposal(case).int_at("removed_sites.size") == 3
+    expect w.sam.approve(case).text_at("status") == "proposed"
+  })
+}
+
+// The domains that come and go, in alphabetical order.
+table Neighbor | domain: Str {
+  a            | "a-z.example"
+  b            | "a.example"
+  c            | "cafe.example"
+}
+
+// `move` removes the site if it's there, and otherwise adds it, in or outside Rita's account.
+type TreeStep = move(Neighbor, Bool) | restart
+type TreeSteps = List<TreeStep> where it.size <= 8
+
+test "removed sites agree with a plain model" (early: TreeSteps, late: TreeSteps) with scenarios {
+  set_time_limit(120s)
+  with_short_turns(() => {
+    w = new_world()
+    for site in [w.shop, w.blog, w.bakery] { expect w.sam.remove(site).status() == 204 }
+    outside = w.sam.add_account(w.server, w.bea, true)
+    var hosted = Map<Neighbor, (Text, Bool)>(), removed = Set<Neighbor>(), case = ""
+    for neighbor in Neighbor.all {
+      hosted[neighbor] = (w.sam.add_site(w.beas_account, neighbor.domain, :paths), true)
+    }
+
+    for is_open, steps in [early, late] {
+      if is_open == 1 { case = w.complain(["wiki.example/a"]) }
+      for step in steps {
+        :move(neighbor, goes_inside) = step else {
+          power_loss()
+          start([])
+          continue
+        }
+
+        if hosted.swap_remove(neighbor) is some((site, was_inside)) {
+          expect w.sam.remove(site).status() == 204
+          if is_open == 1 and was_inside { removed.add(neighbor) }
+        } else {
+          account = if goes_inside { w.beas_account } else { outside }
+          hosted[neighbor] = (w.sam.add_site(account, neighbor.domain, :paths), goes_inside)
+        }
+      }
+    }
+
+    wait(63m)
+    shown = w.proposal(case)
+    domains = Neighbor.all.filter(neighbor => removed.has(neighbor)).map(gone => gone.domain)
+    expect shown.json_at("removed_sites") == json.encode(domains)
+    still_inside = hosted.count((_, site) => site.1)
+    expect shown.int_at("unrelated_sites.size") == still_inside
+    expect w.sam.approve(case).text_at("status")
+      == if still_inside + removed.size == 0 { "blocked" } else { "proposed" }
+  })
+}
+
 // ## Changes to the tree
 
 test "a proposal follows the blocks that are available" with scenarios {
@@ -1148,6 +1245,17 @@ test "a site that's added during the last approval isn't blocked unseen" with sc
     }))
 
     expect statuses == [200, 409] or statuses == [409, 201]
+  })
+}
+
+test "a site that's removed during a lone approval doesn't let it through" with scenarios {
+  with_world(w => {
+    case = w.escalate(["wiki.example/a", "shop.example/a", "blog.example/a"])
+    _ = simulate(only: [], () => tasks.map_index(2, i => {
+      if i == 0 { w.sam.approve(case) } else { w.sam.remove(w.bakery) }
+    }))
+
+    expect w.status(case) == "proposed" and w.proposal(case).int_at("approvers_needed") == 2
   })
 }
 

@@ -7,21 +7,30 @@ import sha256
 import ./cases { Case }
 import ./narrowest { cover_all, is_choice, is_unrelated_site }
 import ./place { Place }
+import ./removals { Removals, was_under }
 import ./tree { Nodes }
 
 pub type Proposal {
   pub readonly upheld: List<Place>,
   pub readonly blocks: List<Place>,
   pub readonly unrelated_sites: List<Text>,  // their ids
+  pub readonly removed_sites: List<Text>,    // their domains
 }
   claim cover_all(@blocks, @upheld)
 
-// Whether these blocks, for these locations, would need a second approver.
-pub spec fn takes_two(nodes: Nodes, blocks: [Place], upheld: [Place]) -> Bool {
-  any id: Text { is_unrelated_site(nodes, id, blocks, upheld) }
+// Whether these blocks, for these locations, would need a second approver in this case.
+pub spec fn takes_two(
+  nodes: Nodes,
+  removed: Removals,
+  case: Case,
+  blocks: [Place],
+  upheld: [Place],
+) -> Bool {
+  (any id: Text { is_unrelated_site(nodes, id, blocks, upheld) })
+    or any domain: Text { was_under(removed, case.removals_before, blocks, domain) }
 }
 
-pub fn for_case(nodes: Nodes, case: Case) -> Proposal {
+pub fn for_case(nodes: Nodes, removed: Removals, case: Case) -> Proposal {
   claim succeeds == (case.stage is :proposed(_))
   claim if succeeds {
     result.upheld == case.upheld() and is_choice(nodes, result.blocks, result.upheld)
@@ -34,7 +43,15 @@ pub fn for_case(nodes: Nodes, case: Case) -> Proposal {
   }
 
   claim if succeeds {
-    result.approvers_needed() == if takes_two(nodes, result.blocks, result.upheld) { 2 } else { 1 }
+    every domain: Text {
+      result.removed_sites.has(domain)
+        == was_under(removed, case.removals_before, result.blocks, domain)
+    }
+  }
+
+  claim if succeeds {
+    result.approvers_needed()
+      == if takes_two(nodes, removed, case, result.blocks, result.upheld) { 2 } else { 1 }
   }
 
   // Any other choice affects each of these unrelated sites too.
@@ -53,17 +70,25 @@ pub fn for_case(nodes: Nodes, case: Case) -> Proposal {
   upheld = case.upheld()
   blocks = narrowest.blocks_for(nodes, upheld)
   unrelated_sites = narrowest.unrelated_sites(nodes, case.account[0], blocks, upheld)
-  Proposal { upheld, blocks, unrelated_sites }
+  removed_sites = removals.domains_under(removed, case.removals_before, case.account[0], blocks)
+  Proposal { upheld, blocks, unrelated_sites, removed_sites }
 }
 
 pub fn Proposal.approvers_needed(self) -> Int {
-  if @unrelated_sites.is_empty() { 1 } else { 2 }
+  if @unrelated_sites.is_empty() and @removed_sites.is_empty() { 1 } else { 2 }
 }
 
-data Terms is Json { upheld: List<Place>, blocks: List<Place>, unrelated_sites: List<Text> }
+data Terms is Json {
+  upheld: List<Place>,
+  blocks: List<Place>,
+  unrelated_sites: List<Text>,
+  // This is left out if it's empty, so that the first approvals that earlier builds saved count.
+  removed_sites: List<Text>?,
+}
 
 fn Proposal.terms(self) -> Terms {
-  Terms { upheld: @upheld, blocks: @blocks, unrelated_sites: @unrelated_sites }
+  removed_sites = if @removed_sites.is_empty() { none } else { @removed_sites }
+  Terms { upheld: @upheld, blocks: @blocks, unrelated_sites: @unrelated_sites, removed_sites }
 }
 
 // An approval names this, so that it can't count for blocks or sites that the approver didn't see.

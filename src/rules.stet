@@ -6,7 +6,7 @@ pub State is saved_state.Stored {
 
   fn rules(before: State, after: State, edit tx: Tx) {
     // A new table won't compile until it's listed here.
-    State { nodes, cases, blocks: _, reports, appeals, history } = after
+    State { nodes, removals: _, cases, blocks: _, reports, appeals, history } = after
 
     only_staff = nodes.all_changes(before.nodes, (_, _, _) => tx.role >= staff_role)
     kept_staff = tx.keeps_rule("only staff change the hosting tree", only_staff)
@@ -166,7 +166,8 @@ pub State is saved_state.Stored {
     if not tx.skips_proof {
       proved require adds_only_reported_locations(before, after)
       proved require blocks_what_was_approved(before, after)
-      proved require keeps_second_approvers(before, after)
+      proved require if before.counts_next_removal() { after.counts_next_removal() }
+      proved require if before.counts_next_removal() { keeps_second_approvers(before, after) }
       proved require if before.blocks_match_cases() { after.blocks_match_cases() }
       proved require if before.blocks_match_cases() and before.spares_unrelated_sites() {
         after.spares_unrelated_sites()

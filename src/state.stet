@@ -11,12 +11,14 @@ import ./finding { Finding }
 import ./history { History }
 import ./place { Place }
 import ./proposal
+import ./removals { Removals }
 import ./reports { Report, Reports }
 import ./staff { is_staff, staff_role }
 import ./tree { Nodes }
 
 pub type State {
   pub nodes: Nodes = store.Table(),
+  pub removals: Removals = store.Table(),
   pub cases: Cases = store.Table(),
   pub reports: Reports = store.Table(),
   pub blocks: Blocks = store.Table(),

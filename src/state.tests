@@ -65,7 +65,7 @@ fn location_at(page: Str) -> Location {
 
 // A case about a page of that site.
 fn new_case(page: Str, chain: List<Text> = ["carl"]) -> Case {
-  cases.open(:spam, ["server", "account"], chain, location_at(page), 1h, Moment.epoch())
+  cases.open(:spam, ["server", "account"], chain, location_at(page), 1h, Moment.epoch(), 0)
 }
 
 fn proposed_case(page: Str) -> Case {
@@ -82,7 +82,7 @@ fn approved_case(state: State, page: Str) -> Case {
 }
 
 fn approve(edit case: Case, state: State, by: Str, people: Members) {
-  proposed = proposal.for_case(state.nodes, case)
+  proposed = proposal.for_case(state.nodes, state.removals, case)
   case.approve(proposed, Approval { by, fingerprint: proposed.fingerprint() }, people)
 }
 
@@ -178,6 +178,14 @@ test "blocking an unrelated site takes two approvers" {
     == "blocking an unrelated site takes two approvers"
 }
 
+// First approvals are saved by their fingerprints, so a new one would make them all lapse.
+test "a proposal with no removed sites has the fingerprint that earlier builds gave it" {
+  var state = one_site()
+  state.nodes.put("good.example", site("good.example"))
+  expect proposal.for_case(state.nodes, state.removals, proposed_case("a")).fingerprint()
+    == "f01d1f43c97aaea80b7e2972c0c66f9d0fac396a0098237ce7ebe277cf8e91bf"
+}
+
 // Returns the members, and the id of the only one, who is staff.
 fn one_of_staff() -> (Members, Text) {
   var tx = saved_state.fake_tx("admin", Moment.epoch())
@@ -246,7 +254,7 @@ test "a first approval from someone in the chain doesn't count" {
   before.nodes.put("good.example", site("good.example"))
   expect case.run_out(Moment.epoch() + 2h)
   approve(edit case, before, sue, people)
-  expect case.first_approver(proposal.for_case(before.nodes, case), people) is none
+  expect case.first_approver(proposal.for_case(before.nodes, before.removals, case), people) is none
   approve(edit case, before, "sam", people)
   expect case.stage is :proposed(some(first)) and first.by == "sam"
 }

@@ -8,6 +8,7 @@ import ./access
 import ./address
 import ./blocks
 import ./paging { Wanted }
+import ./removals { Removal }
 import ./state { State, database }
 import ./tree { Kind, Name, Node }
 
@@ -131,7 +132,7 @@ fn change(caller: Staff<Text>, request: Request, id: Str, patch: http.Patch<Term
 
 fn remove(caller: Staff<Text>, request: Request, id: Str) -> Response {
   database.write(request, caller, (state, _) => {
-    _ = error.found(state.nodes.get(id))
+    node = error.found(state.nodes.get(id))
     if state.nodes.count_by(it => it.parent, id) > 0 {
       fail error.conflict("it isn't empty", code: "not_empty")
     }
@@ -142,6 +143,10 @@ fn remove(caller: Staff<Text>, request: Request, id: Str) -> Response {
     }
 
     state.nodes.remove(id)
+    if node.kind is :site {
+      removals.record(edit state.removals, Removal { domain: node.name, line: node.line })
+    }
+
     http.empty(204)
   })
 }
