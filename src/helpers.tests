@@ -19,6 +19,22 @@ pub fn set_staff(by: Person, member: Person, is_staff: Bool) -> Reply {
   by.client.put("/members/{member.id}/role", json.object().put("is_staff", is_staff).finish())
 }
 
+pub const new_password = "a new password"
+
+pub fn Person.reset(self, member: Str, password: Str = new_password) -> Reply {
+  body = json.object().put("new_password", password).put("text", "Checked by phone.")
+  @client.post("/members/{member}/password", body.finish())
+}
+
+pub fn try_log_in(name: Str, password: Str) -> Reply {
+  anonymous().post("/login", json.object().put("name", name).put("password", password).finish())
+}
+
+// The same person, in a session that began with the password that `reset` gave them.
+pub fn Person.after_reset(self) -> Person {
+  Person { ..self, client: as_user(@name).with_login(try_log_in(@name, new_password)) }
+}
+
 pub fn hire(name: Str) -> Person {
   person = sign_up(name)
   expect set_staff(log_in("admin"), person, true).status() == 204

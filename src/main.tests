@@ -8,7 +8,7 @@ import server/two_worlds
 import ./cases { Status }
 import ./helpers {
   Person, World, findings, places, hire, log_in, new_world, refusal, report, report_body,
-  server_settings, set_staff, sign_up,
+  server_settings, set_staff, sign_up, try_log_in,
 }
 
 fn with_server(scene: fn()) { scenarios.run(main, settings: server_settings, scene) }
@@ -900,6 +900,44 @@ test "removed sites agree with a plain model" (early: TreeSteps, late: TreeSteps
     expect shown.int_at("unrelated_sites.size") == still_inside
     expect w.sam.approve(case).text_at("status")
       == if still_inside + removed.size == 0 { "blocked" } else { "proposed" }
+  })
+}
+
+// ## Lost logins
+
+// Carl's case is blocked.
+fn Hosting.reset_carls_login(self, case: Str) {
+  Hosting { sam, tess, rita, carl, .. } = self
+  (admin, events) = (log_in("admin"), tess.events(case))
+  expect tess.reset(carl.id).status() == 403
+  expect refusal(admin.reset(sam.id)) == "409 is_staff"
+  expect admin.reset("nobody").status() == 404
+  expect admin.reset(carl.id, "short").status() == 400
+  expect carl.client.get(case).status() == 200 and tess.events(case) == events
+
+  expect admin.reset(carl.id).status() == 204
+  kill()
+  start([])
+  expect carl.client.get(case).status() == 401
+  expect try_log_in("carl", "carl password").status() == 401
+  returned = carl.after_reset()
+  expect returned.appeal(case).status() == 201
+  expect tess.client.get(case).text_at("status") == "blocked"
+  expect tess.events(case) == events + ["login_reset", "appealed"]
+  expect returned.events(case).count(event => event == "login_reset") == 1
+  for person in [returned, tess] {
+    expect person.client.get("{case}/history").contains("Checked by phone.")
+  }
+
+  hidden = rita.client.get("{case}/history")
+  expect not hidden.contains("login_reset") and not hidden.contains("Checked by phone.")
+}
+
+test "a customer whose login is reset can appeal, and the block stays" with scenarios {
+  with_server(() => {
+    hosting = new_hosting()
+    hosting.hear_sams_case()
+    hosting.reset_carls_login(hosting.block_after_removals())
   })
 }
 
