@@ -941,6 +941,44 @@ test "a customer whose login is reset can appeal, and the block stays" with scen
   })
 }
 
+test "at every stage, a reset gives a party their place back, and changes nothing else"
+    with scenarios {
+  set_time_limit(120s)
+  with_world(w => {
+    progress = each(Progress.all)
+    case = w.case_at(progress)
+    admin = log_in("admin")
+    var parties = [w.rita, w.carl, w.bea], events = w.sam.events(case)
+    unchanged = [case, "{case}/proposal", "/blocks", "/appeals"]
+    shown = unchanged.map(path => w.sam.client.get(path).body)
+    for at in 0..parties.size {
+      seen = parties.map(party => party.reading_of(case))
+      other_session = log_in(parties[at].name)
+      expect admin.reset(parties[at].id).status() == 204
+      for lost in [parties[at], other_session] { expect lost.client.get(case).status() == 401 }
+      parties[at] = parties[at].after_reset()
+
+      // Bea is only a neighbor.
+      is_recorded = at < 2 and progress is not :closed
+      if is_recorded { events.push("login_reset") }
+      expect w.sam.events(case) == events
+      expect unchanged.map(path => w.sam.client.get(path).body) == shown
+      for i, party in parties {
+        is_told = i == at and is_recorded and party.client.get(case).status() == 200
+        for part, reading in party.reading_of(case) {
+          expect (reading != seen[i][part]) == (is_told and reading.contains("/history"))
+        }
+      }
+    }
+
+    if progress is :reported { expect parties[0].pass(case).status() == 200 }
+    if progress is :reported | :passed_on {
+      expect parties[1].answer(case, "contest", [0]).status() == 200
+      expect parties[1].events(case).last_items(2) == ["login_reset", "contested"]
+    }
+  })
+}
+
 // ## Changes to the tree
 
 test "a proposal follows the blocks that are available" with scenarios {
