@@ -79,6 +79,7 @@ A list has `items`, and takes `?limit=` and `?from=`, which is the `next` of the
 | | `POST /restorations` | `node`, `path?`, `text` |
 | | `GET /members` | |
 | The admin | `PUT /members/:id/role` | `is_staff` |
+| | `POST /members/:id/password` | `new_password`, `text` (the reason). It replaces a lost or stolen login, of a member who isn't staff |
 
 ## What's proved
 
@@ -154,9 +155,15 @@ and job, including any that's added later.
 - Only staff change the tree. A node never moves, or goes while it's in use, and no site is added
   under a block.
 
+**Resetting a login (10)**
+- A reset changes no case, block or appeal, and only adds to histories. That it adds to those of just
+  the member's open cases is only tested.
+
 **Where all the proofs stop**
 - They know logins, and not people. One person with two staff logins counts as two approvers, and a
   party with a second login on the staff can judge their own case.
+- **The admin is trusted not to act through another login.** They can appoint a second one of their
+  own, or reset a member's password and sign in as that member.
 - They know only the sites that are in the tree, or were removed after the case opened. One member
   of staff can change the tree alone, and **a site that was removed before a case opened doesn't
   count** in it, even if it's still hosted. Nor does one that was removed by a build from before
@@ -182,6 +189,7 @@ These two are only checked, and not proved:
   Each route is tried in two worlds that differ only in that. NOTES.md has the exceptions: receipts,
   reports of a blocked page, and the blocks over a party's own nodes.
 - That a party who joins the staff sees no more of their case in a list, at any stage.
+- That a reset ends the old password and sessions, and refuses the passwords that joining does.
 - Who may use each route and see each node or appeal, and that a party's list has all their cases.
 - That turns end on time, the effect of rulings and appeals, what a history records, and the counts
   in `candidates`.

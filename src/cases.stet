@@ -375,6 +375,7 @@ pub data CaseIndexes {
   open_address: store.Index<(Text, Text)>,  // by category and address
   first_turn: store.Index<(Text, Text)>,    // by category and account
   open_at: store.Index<Text>,               // by each node that an open case depends on
+  open_for: store.Index<Text>,              // by each party of an open case, reached or not
   turn_ends: store.Due,
 }
 
@@ -418,6 +419,7 @@ pub CaseIndexes is store.Indexes<Text, Case> {
     }
 
     for id in case.account { @open_at.add(id) }
+    for party in case.chain { @open_for.add(party) }
 
     if case.past_turns.is_empty() {
       @first_turn.add((case.category.name, case.account[case.account.size - 1]))

@@ -19,16 +19,19 @@ pub fn set_staff(by: Person, member: Person, is_staff: Bool) -> Reply {
   by.client.put("/members/{member.id}/role", json.object().put("is_staff", is_staff).finish())
 }
 
-pub const new_password = "a new password"
+pub const new_password = "sent by the admin"
 
 pub fn Person.reset(self, member: Str, password: Str = new_password) -> Reply {
   body = json.object().put("new_password", password).put("text", "Checked by phone.")
   @client.post("/members/{member}/password", body.finish())
 }
 
-pub fn try_log_in(name: Str, password: Str) -> Reply {
-  anonymous().post("/login", json.object().put("name", name).put("password", password).finish())
+fn try_password(path: Str, name: Str, password: Str) -> Reply {
+  anonymous().post(path, json.object().put("name", name).put("password", password).finish())
 }
+
+pub fn try_join(name: Str, password: Str) -> Reply { try_password("/join", name, password) }
+pub fn try_log_in(name: Str, password: Str) -> Reply { try_password("/login", name, password) }
 
 // The same person, in a session that began with the password that `reset` gave them.
 pub fn Person.after_reset(self) -> Person {

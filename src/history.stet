@@ -20,6 +20,7 @@ pub type Event =
   | overturned
   | closed
   | restored
+  | login_reset
 
 pub data Entry {
   event: Event,

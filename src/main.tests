@@ -8,7 +8,7 @@ import server/two_worlds
 import ./cases { Status }
 import ./helpers {
   Person, World, findings, places, hire, log_in, new_world, refusal, report, report_body,
-  server_settings, set_staff, sign_up, try_log_in,
+  server_settings, set_staff, sign_up, try_join, try_log_in,
 }
 
 fn with_server(scene: fn()) { scenarios.run(main, settings: server_settings, scene) }
@@ -979,6 +979,41 @@ test "at every stage, a reset gives a party their place back, and changes nothin
   })
 }
 
+test "a reset refuses just the passwords that joining does" with scenarios {
+  name = "jürgen-weiß"
+  like_the_name = [name, "JÜRGEN-WEISS", " {name} ", "ju\u{308}rgen-weiß", "jurgen-weiß"]
+  others = ["", "1234567", "ILoveYou", "ä".repeat(7), "ä".repeat(2_048), "x".repeat(4_097)]
+  password = each(like_the_name[..] + others)
+  with_server(() => {
+    joined = try_join(name, password)
+    is_refused = joined.status() == 400
+    member = if is_refused { try_join(name, "a good password") } else { joined }
+    reply = log_in("admin").reset(member.text_at("id"), password)
+    if is_refused {
+      expect refusal(reply) == refusal(joined)
+    } else {
+      expect reply.status() == 204 and try_log_in(name, password).status() == 200
+    }
+  })
+}
+
+test "a reset is recorded in each of the member's open cases, and its password isn't logged"
+    with scenarios {
+  with_world(w => {
+    cases = [
+      w.block(["blog.example/a"]),
+      w.complain(["shop.example/a"]),
+      w.complain(["bakery.example/a"]),
+    ]
+    (admin, since) = (log_in("admin"), scenarios.checkpoint())
+    expect w.rita.reset(w.carl.id).status() == 403
+      and refusal(admin.reset(admin.id)) == "409 is_staff"
+    expect admin.reset(w.carl.id).status() == 204
+    expect cases.map(case => w.sam.events(case).count(event => event == "login_reset")) == [1, 1, 0]
+    expect since.places_reached(helpers.new_password) == []
+  })
+}
+
 // ## Changes to the tree
 
 test "a proposal follows the blocks that are available" with scenarios {
@@ -1348,6 +1383,32 @@ test "a block survives its restoration racing with another case's approval" with
   })
 }
 
+test "a login with the old password doesn't outlast a reset that it races with" with scenarios {
+  with_server(() => {
+    (admin, carl) = (log_in("admin"), sign_up("carl"))
+    replies = simulate(only: [], () => tasks.map_index(2, i => {
+      if i == 0 { admin.reset(carl.id) } else { try_log_in("carl", "carl password") }
+    }))
+
+    expect replies[0].status() == 204
+    if replies[1].status() == 200 {
+      expect anonymous().with_login(replies[1]).get("/cases").status() == 401
+    }
+  })
+}
+
+test "whatever fails, a login is reset just if its case says so" with scenarios {
+  set_time_limit(120s)
+  with_world(w => {
+    (admin, case) = (log_in("admin"), w.complain(["shop.example/a"]))
+    reply = simulate(() => admin.reset(w.carl.id))
+    is_reset = w.sam.events(case) == ["login_reset"]
+    if reply.end is :status(204) { expect is_reset }
+    expect w.carl.client.get("/cases").status() == if is_reset { 401 } else { 200 }
+    expect try_log_in("carl", "carl password").status() == if is_reset { 401 } else { 200 }
+  })
+}
+
 test "reports that arrive at once share one case" with scenarios {
   with_world(w => {
     _ = simulate(only: [], () => tasks.map_index(4, i => report("shop.example/{i % 2}")))
@@ -1609,7 +1670,9 @@ fn set_up_customer(name: Str) -> Customer {
   expect sign_up(name).client.post("/password", change.finish()).status() == 200
   (reseller, tenant) = (log_in(name), sign_up("{name}-tenant"))
   admin = log_in("admin")
-  expect set_staff(admin, sign_up("{name}-visitor"), false).status() == 204
+  visitor = sign_up("{name}-visitor")
+  expect set_staff(admin, visitor, false).status() == 204
+  expect admin.reset(visitor.id).status() == 204
   top = sam.add_account(sam.add_server(name), reseller, true)
   account = sam.add_account(top, tenant, true)
   _ = sam.add_site(account, "{name}.example", :nothing)
@@ -1686,6 +1749,7 @@ fn set_up_search(name: Str) -> Customer {
   change = json.object().put("password", "{name} password").put("new_password", "{name} password")
   expect sign_up(name).client.post("/password", change.finish()).status() == 200
   (reseller, tenant) = (log_in(name), sign_up("{name}-tenant"))
+  expect admin.reset(sign_up("{name}-visitor").id).status() == 204
   account =
     clerk.add_account(clerk.add_account(clerk.add_server(name), reseller, true), clerk, true)
   _ = clerk.add_site(account, "{name}.example", :nothing)

@@ -1,14 +1,18 @@
-// Signing up, logging in and appointing staff. A new member can do nothing until they're given a
-// part to play. Nobody is ever removed, since cases name those who acted in them.
+// Signing up, logging in, resetting a login and appointing staff. A new member can do nothing until
+// they're given a part to play. Nobody is ever removed, since cases name those who acted in them.
 import error
 import json { Json }
+import unicode
 import server/account
 import server/http { Anyone, NoLimit, Request, Response, SignedIn, Staff }
-import server/members
+import server/members { Member, Members, PasswordHash, Permission }
+import server/saved_state { Tx }
 import server/store
 import server/verbs { Verbs }
+import ./fields { Statement }
+import ./history { Entry }
 import ./paging { Wanted }
-import ./state { database }
+import ./state { State, database }
 import ./staff
 
 pub fn add_routes(edit router: http.Router<Text>) {
@@ -21,6 +25,7 @@ pub fn add_routes(edit router: http.Router<Text>) {
     group.write("POST /join", join)
     group.write("POST /login", log_in)
     group.write("POST /password", change_password)
+    group.write("POST /members/:id/password", reset_login)
   })
 }
 
@@ -48,6 +53,54 @@ fn change_password(caller: SignedIn<Text>, request: Request, change: PasswordCha
     database,
     (_, member) => member.to_response(),
   )
+}
+
+data Reset is Json { new_password: Text, text: Statement }
+
+fn reset_login(caller: Staff<Text>, request: Request, id: Str, reset: Reset) -> Response {
+  if caller.role < staff.admin_role { fail error.forbidden("only an admin resets a login") }
+  password = hash_for(member_to_reset(database.members(), id), reset.new_password)
+  database.write(request, caller, (state, tx) => {
+    take_reset(edit state, edit tx, members.as_staff(caller), id, password, reset.text)
+  })
+}
+
+// This is the route's whole change, so that the claim covers all that it does.
+fn take_reset(
+  edit state: State,
+  edit tx: Tx,
+  permission: Permission,
+  id: Str,
+  password: PasswordHash,
+  reason: Str,
+) -> Response {
+  claim identical(state, State { ..old state, history: state.history })
+
+  _ = member_to_reset(tx.members, id)  // They may have been appointed during the hashing.
+  members.set_password(edit tx, id, password, permission, database)
+  for case_id in state.cases.all_with_key(it => it.open_for, id).keys() {
+    entry = Entry { event: :login_reset, party: id, text: reason }
+    history.record(edit state.history, edit tx, case_id, entry)
+  }
+
+  http.empty(204)
+}
+
+// With a second login on the staff, the admin could give both approvals.
+fn member_to_reset(people: Members, id: Str) -> Member {
+  member = error.found(people.get(id))
+  if staff.is_staff(people, id) {
+    fail error.conflict("that member is staff", code: "is_staff")
+  }
+
+  member
+}
+
+// `hash_password` refuses all that joining does, except for the member's name.
+fn hash_for(member: Member, password: Str) -> PasswordHash {
+  is_name = unicode.name_key(password) == unicode.name_key(member.name)
+  error.check(not is_name, "the password can't be the member's name", code: "bad_password")
+  members.hash_password(password, database)
 }
 
 data MemberView is Json { id: Text, name: Text, is_staff: Bool }
