@@ -1,5 +1,6 @@
 // Takes the largest case that the limits allow through the built server: the deepest chain, a full
-// server, and the most locations, each with the longest URL and description.
+// server, and the most locations, each with the longest URL and description. Then it removes every
+// site that it can.
 import client
 import exec
 import json { Json }
@@ -17,7 +18,14 @@ data Item is Json {}
 data Case is Json { id: Text, status: Text, locations: List<Item>, blocks: List<Item> }
 data Listed<T> { items: List<T> }
 Listed<T: Json> is Json
-data Proposal is Json { fingerprint: Text, blocks: List<Item>, unrelated_sites: List<Text> }
+
+data Proposal is Json {
+  fingerprint: Text,
+  blocks: List<Item>,
+  unrelated_sites: List<Text>,
+  removed_sites: List<Text>,
+}
+
 data Restored is Json { still_covered_by: List<Item> }
 
 fn start() -> exec.Child {
@@ -60,9 +68,9 @@ fn timed<T: Owned, E>(what: Str, step: fn() -> T fails E) -> T fails E {
   answer
 }
 
-// Returns the ids of the server and of the first site. Only that site's paths, and the server, can
+// Returns the ids of the server and of its sites. Only the first site's paths, and the server, can
 // be blocked.
-fn fill_server(admin: web.Client, holders: [Text]) -> (Text, Text) {
+fn fill_server(admin: web.Client, holders: [Text]) -> (Text, List<Text>) {
   server = admin.post_json<Made>("/servers", `{"name":"full"}`).id
   var parent = server
   for level in 0..depth {
@@ -90,7 +98,7 @@ fn fill_server(admin: web.Client, holders: [Text]) -> (Text, Text) {
     .put("can_block_paths", true)
   refused = admin.send("/sites", web.Request { method: "POST", body: :json(extra.finish()) })
   check(refused.status() == some(409), "a full server took another site")
-  (server, ids[0])
+  (server, ids)
 }
 
 fn report(category: Str, url: Str) {
@@ -118,7 +126,7 @@ fn run() {
     body: :json(`{"is_staff":true}`),
   })
 
-  (server_id, site_id) = timed("sites", () => fill_server(admin, [rita_id, carl_id]))
+  (server_id, site_ids) = timed("sites", () => fill_server(admin, [rita_id, carl_id]))
 
   timed(
     "reports",
@@ -161,9 +169,25 @@ fn run() {
   decision = `{"outcome":"overturned","text":"So it is."}`
   _ = timed("decision", () => sue.post_json<Made>("/appeals/{appeal.id}/decision", decision))
   path =
-    json.object().put("node", site_id).put("path", long_path(0)).put("text", "Lifted.").finish()
+    json.object().put("node", site_ids[0]).put("path", long_path(0)).put("text", "Lifted.").finish()
   restored = timed("restoration", () => admin.post_json<Restored>("/restorations", path))
   check(restored.still_covered_by.size == 1, "the server's block should remain")
+
+  gone = site_ids[locations + 1..]
+  _ = timed("removals", () => tasks.map_index(gone.size, max_tasks: 64, i => {
+    _ = admin.request("/nodes/{gone[i]}", web.Request { method: "DELETE" })
+  }))
+
+  again = carl.post_json<Made>("/cases/{wide.id}/appeals", `{"text":"Look again."}`)
+  _ = sue.post_json<Made>("/appeals/{again.id}/decision", `{"outcome":"reopened","text":"Yes."}`)
+  emptied = timed("proposal", () => admin.get_json<Proposal>("/cases/{wide.id}/proposal"))
+  check(emptied.removed_sites.size == gone.size, "removed sites are missing")
+  check(approve(admin, wide.id, emptied).status == "proposed", "one approver was enough")
+  check(approve(sue, wide.id, emptied).status == "blocked", "two approvers weren't enough")
+
+  reset = json.object().put("new_password", "y".repeat(4_096)).put("text", "x".repeat(8_000))
+  request = web.Request { method: "POST", body: :json(reset.finish()) }
+  _ = timed("reset", () => admin.request("/members/{carl_id}/password", request))
 
   _ = timed("closing", () => admin.post_json<Case>("/cases/{wide.id}/close", `{"text":"Fixed."}`))
   _ = admin.post_json<Restored>(
