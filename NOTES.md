@@ -112,5 +112,7 @@ Limits
   reports an hour.
 - A member can send 600 remarks an hour over all their cases, and none in a case where 1,000 entries
   are about them. Neither limit stops an answer, a pass or an appeal.
+- A reset is saved in one change, which can write 64 MiB. So for a member with over about 8,000 open
+  cases, the longest reason gets 413 and changes nothing. A short one works for 100,000.
 - Nothing in a case is ever deleted, including the reporter's contact. One address can add about
   500 MB of reports a day, and once the store is full, reports, passes and remarks get 507.

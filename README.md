@@ -15,8 +15,7 @@ narrowest suspension when nobody fixes the problem.
 In a case whose chain they're in, a member of staff is only a party, and "staff" below doesn't
 include them.
 
-The service keeps the list of blocks, and doesn't apply them. NOTES.md has the open questions and
-the finer rules.
+The service keeps the list of blocks, and doesn't apply them. NOTES.md has the finer rules.
 
 ## Running it
 
