@@ -95,6 +95,7 @@ Staff in their own cases
 - A first approval by someone in the chain doesn't count. A block that they've approved stays.
 - They keep their powers over the tree, the list of blocks and restorations, even where those betray
   that a case exists.
+- If all the staff are in a case's chain, it waits until the admin appoints someone who isn't.
 
 The tree and members
 - A node's holder can't change while a case is open at or below it. A former holder still sees the
@@ -103,7 +104,8 @@ The tree and members
   ends all of that member's sessions. An unknown member gets 404, a member of staff 409 `is_staff`,
   and a password that joining would refuse 400.
 - Each case that isn't closed and has that member in its chain then gets a `login_reset` entry with
-  the admin's reason, even if it hasn't reached them. The other parties don't see it.
+  the admin's reason, even if it hasn't reached them. The other parties don't see it. If
+  there's no such case, the reason isn't kept.
 
 Limits
 - A case has up to 100 locations, and further ones open another. A server has up to 50,000 sites,

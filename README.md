@@ -12,8 +12,8 @@ narrowest suspension when nobody fixes the problem.
 4. Whoever is blocked can appeal. Closing a case releases its blocks, and staff record the
    restoration of each one that no other case requires.
 
-In a case whose chain they're in, a member of staff is only a party, and "staff" below doesn't
-include them.
+In a case whose chain they're in, a member of staff is only a party. So what this page says that
+staff see or do in a case is for those outside its chain.
 
 The service keeps the list of blocks, and doesn't apply them. NOTES.md has the finer rules.
 
@@ -125,8 +125,8 @@ and job, including any that's added later.
   final.
 
 **Staff in their own cases (8)**
-- The only change that someone in a case's chain can make to it is an answer or a pass. So they
-  can't rule on it, approve it or close it, and a first approval of theirs never leads to a block.
+- Nobody in a case's chain rules on it, approves it or closes it, and a first approval of theirs
+  never leads to a block. As staff, they can still change the tree that its proposal goes by.
 - No appeal is decided by whoever made it, or by someone in its case's chain.
 - Someone in the chain who asks for the case, its reports or its history gets the same reply or
   refusal whether or not they're staff, and it has no contact in it. So does the check that reading
@@ -155,8 +155,8 @@ and job, including any that's added later.
   under a block.
 
 **Resetting a login (10)**
-- A reset changes no case, block or appeal, and only adds to histories. That it adds to those of just
-  the member's open cases is only tested.
+- A reset changes no case, block or appeal, and only adds to histories. That it adds to those of
+  just the member's open cases is only tested.
 
 **Where all the proofs stop**
 - They know logins, and not people. One person with two staff logins counts as two approvers, and a
@@ -178,7 +178,8 @@ and job, including any that's added later.
 The named rules in src/rules.stet also run on every change, and one that breaks them is refused.
 These two are only checked, and not proved:
 
-- A second count of the sites in the tree, made another way, has to agree that one approver is enough.
+- A second count of the sites in the tree, made another way, has to agree that one approver is
+  enough.
 - A report that's matched to an open case by its address has to find that very page in the case.
 
 ## What's only tested
@@ -186,7 +187,8 @@ These two are only checked, and not proved:
 - Reading a URL, which reports share a case, and that a case's chain is stored from the top down.
 - That no route's reply to a party depends on a contact, or on a case that hasn't reached them.
   Each route is tried in two worlds that differ only in that. NOTES.md has the exceptions: receipts,
-  reports of a blocked page, and the blocks over a party's own nodes.
+  reports of a blocked page, the blocks over a party's own nodes, and what staff can tell from the
+  tree and the blocks.
 - That a party who joins the staff sees no more of their case in a list, at any stage.
 - That a reset ends the old password and sessions, and refuses the passwords that joining does.
 - Who may use each route and see each node or appeal, and that a party's list has all their cases.

@@ -50,6 +50,12 @@ pub fn for_case(nodes: Nodes, removed: Removals, case: Case) -> Proposal {
   }
 
   claim if succeeds {
+    every i in 1..result.removed_sites.size {
+      result.removed_sites[i - 1] < result.removed_sites[i]
+    }
+  }
+
+  claim if succeeds {
     result.approvers_needed()
       == if takes_two(nodes, removed, case, result.blocks, result.upheld) { 2 } else { 1 }
   }

@@ -10,6 +10,7 @@ pub data Removal { domain: Text, line: Line }
 pub type Removals = store.Table<(Text, Int), Removal>
 
 pub fn record(edit removals: Removals, removal: Removal) {
+  // Every case that has opened so far counts it.
   claim every first in 0..=(old removals).count_in(:all) {
     every blocks: List<Place> {
       if any block in blocks { removal.line.starts_with(block.line) } {
