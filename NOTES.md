@@ -2,23 +2,29 @@
 
 ## Open questions about the spec
 
-None.
+- Should lifting an emergency also withdraw a first approval that's waiting, as for its renewal? The
+  ticket says that the usual rules of approval apply, and by those it doesn't. So after a lift, one
+  more approver can bring that emergency into force.
 
 ## Rules that must always hold
 
 1. A proposed block covers every upheld location.
 2. No other available blocks would cover those locations and affect fewer unrelated sites.
 3. No unrelated site is blocked unless two different members of staff approved that very block.
-4. Closing one case never lifts a block that another still requires.
+4. Closing one case, or ending or replacing its emergency, never lifts a block that another still
+   requires.
 5. Nobody is blocked until every party in the chain has had a full turn or passed it on, and staff
-   have ruled on every answer.
+   have ruled on every answer. An emergency is the one exception.
 6. A party sees a case only once it has reached them, and is never shown the reporter's contact.
 7. A case's history is never rewritten.
-8. Nobody in a case's chain is shown its reporters' contacts, rules on it, approves or closes it, or
-   decides its appeals. Nobody decides an appeal that they made.
+8. Nobody in a case's chain is shown its reporters' contacts, rules on it, approves or closes it,
+   approves or lifts its emergency, or decides its appeals. Nobody decides an appeal that they made.
 9. Removing sites after a case has opened never lets one person approve a block that would have
    needed two.
 10. Resetting a login changes no case's turns, findings or blocks.
+11. An emergency never costs a party their turn or their appeal, and ends when its time is up.
+12. An emergency's blocks cover its locations with the fewest unrelated sites that the tree allows.
+    No unrelated site is ever under them unless two members of staff approved that.
 
 ## Other rules
 
@@ -29,7 +35,8 @@ The spec's words
   customer's other sites, and sites that another case has already blocked.
 - Staff say which blocks are "available": whether the company can block each account and site, and
   a site's single paths. A server can always be blocked.
-- A case "requires" a block from its approval until the case is closed or an appeal succeeds.
+- A case "requires" a block from its approval until the case is closed or an appeal succeeds. It
+  also requires the blocks of its emergency, until they're released.
 
 Reports
 - A location is a domain and a path. The scheme, port, query, a leading "www." and extra slashes
@@ -42,12 +49,12 @@ Reports
 - Parties see a report's URL and description, so a reporter who wants to stay unknown has to keep
   their name out of those.
 - A receipt shows its report's outcome to whoever has it, and the case's parties can read it out of
-  a page's cursor. Anyone who reports an upheld location of a blocked case, in its category, is told
-  that it's blocked. Any other page under the same block goes through a case of its own.
+  a page's cursor. Anyone who reports an upheld location of a blocked case, or one of an emergency's
+  locations, in its category, is told that it's blocked. Any other page under the same block is a
+  location of its own, and goes through the turns.
 
 Turns
-- A turn has the same length for every category, and runs while the service is down. There's no
-  emergency block that skips the turns.
+- A turn has the same length for every category, and runs while the service is down.
 - The service sends no mail and calls no other system, so parties ask it for their cases.
 - The chain is the holders of the server and the accounts above the site. Someone who holds several
   levels has one turn, at the highest. The last party can't pass.
@@ -86,12 +93,41 @@ Blocks
 - `reopened` sends a case back to its proposal, without new turns. `overturned` dismisses its
   locations and closes it. Both release its blocks. Other appeals stay open until they're decided.
 
+Emergencies
+- Staff can approve one in a `phishing`, `malware` or `illegal_content` case that's `escalating` or
+  `awaiting_ruling`, for any of its open locations. Their order and repeats don't matter.
+- The refusals come in this order: 409 `wrong_category`, 409 `wrong_status`, 400 for no location or
+  an unknown one, and 409 `wrong_finding`.
+- Its proposal is worked out as if just those locations were upheld, so a site whose locations
+  weren't chosen is unrelated. Its fingerprint and approvals never count for the ordinary proposal,
+  or the other way round.
+- A case holds one first approval of an emergency, under the rules for any first approval. It's
+  gone once any emergency comes into force, or an appeal is decided as `reopened`.
+- The case's status, findings, turns and deadlines go on as they would without it.
+- Once one has come into force, the case has reached its whole chain for good. Each party may remark
+  at once, and answers in their turn. A first approval alone shows the case to nobody new.
+- While it stands, the chain and the holders under its blocks may appeal. An appeal is against the
+  case, so it's decided on whatever stands by then, and counts as its party's one open appeal.
+- `reopened` ends the emergency, and any remaining turns go on. In a case that's still in its turns
+  and has no emergency, it gets 409 `wrong_status`.
+- It ends at `until`, which is `EMERGENCY_LENGTH` after it came into force, and downtime counts. It
+  also ends when it's lifted, or the case closes or becomes `blocked`, but not when the turns run
+  out. Ending it releases its blocks.
+- A case has one at a time, and another replaces it. When that or the ordinary blocks take over, a
+  block that's in both stays required, and keeps its `since`.
+- When a ruling clears the last of a site's emergency locations under one of its blocks, that block
+  is released, even if it covers other sites. Their locations then leave the emergency, which ends
+  when it has no block left.
+- `emergency_approval`, `emergency_blocked` and `emergency_released` are entries about the whole
+  case. The last names just the blocks that the case has stopped requiring, and comes after the
+  entry for whatever caused that.
+
 Staff in their own cases
 - In a case whose chain they're in, a member of staff, even the admin, is only a party. They see the
   case, its reports, history and appeals as a party would, in lists too.
-- Reading its proposal, ruling, approving, closing or deciding one of its appeals gets 403
-  `own_case`, or 404 if the case hasn't reached them. Deciding an appeal that they made gets 403
-  `own_case` in any case.
+- Reading its proposal, ruling, approving, closing, using an emergency's routes or deciding one of
+  its appeals gets 403 `own_case`, or 404 if the case hasn't reached them. Deciding an appeal that
+  they made gets 403 `own_case` in any case.
 - A first approval by someone in the chain doesn't count. A block that they've approved stays.
 - They keep their powers over the tree, the list of blocks and restorations, even where those betray
   that a case exists.
