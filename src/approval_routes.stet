@@ -7,26 +7,14 @@ import ./case_view
 import ./cases { Approval }
 import ./fields { Statement }
 import ./history { Entry }
-import ./place_view { PlaceView }
+import ./place_view
 import ./proposal
+import ./proposal_view { ProposalView }
 import ./state { database }
-import ./tree
 
 pub fn add_routes(edit router: http.Router<Text>) {
   router.read("GET /cases/:id/proposal", show_proposal)
   router.write("POST /cases/:id/approvals", approve)
-}
-
-data CandidateView { block: PlaceView, locations_covered: Int, unrelated_sites: Int }
-
-data ProposalView is Json {
-  fingerprint: Text,
-  blocks: List<PlaceView>,
-  unrelated_sites: List<Text>,
-  removed_sites: List<Text>,
-  approvers_needed: Int,
-  approved_by: Text?,
-  candidates: List<CandidateView>,
 }
 
 fn show_proposal(caller: Staff<Text>, request: Request, id: Str) -> ProposalView {
@@ -35,19 +23,7 @@ fn show_proposal(caller: Staff<Text>, request: Request, id: Str) -> ProposalView
   database.read(request, state => {
     case = access.case_to_judge(state, viewer, id)
     proposed = proposal.for_case(state.nodes, state.removals, case)
-    ProposalView {
-      fingerprint: proposed.fingerprint(),
-      blocks: proposed.blocks.map(block => place_view.of(state.nodes, block)),
-      unrelated_sites: proposed.unrelated_sites.map(site => tree.node_at(state.nodes, site).name),
-      removed_sites: proposed.removed_sites,
-      approvers_needed: proposed.approvers_needed(),
-      approved_by: case.first_approver(proposed, people),
-      candidates: proposed.candidates(state.nodes).map(candidate => CandidateView {
-        block: place_view.of(state.nodes, candidate.block),
-        locations_covered: candidate.locations_covered,
-        unrelated_sites: candidate.unrelated_sites,
-      }),
-    }
+    proposal_view.of(state.nodes, proposed, case.first_approver(proposed, people))
   })
 }
 

@@ -1,4 +1,6 @@
 // A case is one kind of abuse in one account. Only this module can change one.
+part emergencies
+
 import error
 import server/members { Members }
 import server/store
@@ -202,6 +204,11 @@ pub fn Case.run_out(edit self, now: Moment) -> Bool {
   true
 }
 
+// For an id that came from a request.
+fn location_at(locations: [Location], id: Int) -> Location {
+  error.check_field("locations", locations.get(id), "has an id that isn't in this case")
+}
+
 // Gives these locations a new finding, or fails and changes none of them.
 fn set_findings(
   edit locations: List<Location>,
@@ -210,9 +217,7 @@ fn set_findings(
   may: fn(Finding) -> Bool,
 ) {
   for id in ids {
-    location =
-      error.check_field("locations", locations.get(id), "has an id that isn't in this case")
-    if not may(location.finding) {
+    if not may(location_at(locations, id).finding) {
       fail error.conflict("a location's finding doesn't allow that", code: "wrong_finding")
     }
   }
@@ -291,6 +296,7 @@ pub fn Case.first_approver(self, proposed: Proposal, people: Members) -> Text? {
 // The approval's fingerprint is that of the proposal which its giver read.
 pub fn Case.approve(edit self, proposed: Proposal, approval: Approval, people: Members) {
   proved require @stage is :proposed(_) and proposed.upheld == @upheld()
+  proved require proposed.emergency_locations is none
   spec takes_two = not (proposed.unrelated_sites.is_empty() and proposed.removed_sites.is_empty())
   claim fails
     == (approval.fingerprint != proposed.fingerprint()

@@ -253,3 +253,7 @@ pub fn Person.decide(self, appeal: Reply, outcome: Str) -> Reply {
   body = json.object().put("outcome", outcome).put("text", "These are my reasons.")
   @client.post("/appeals/{appeal.text_at("id")}/decision", body.finish())
 }
+
+pub fn Person.read_emergency(self, case: Str, locations: List<Int>) -> Reply {
+  @client.get("{case}/emergency?locations={locations.map(id => "{id}").join(",")}")
+}

@@ -12,6 +12,7 @@ import ./appeal_routes
 import ./approval_routes
 import ./block_routes
 import ./case_routes
+import ./emergency_routes
 import ./member_routes
 import ./privacy
 import ./report_routes { Policy }
@@ -27,6 +28,7 @@ fn add_routes(edit router: http.Router<Text>) {
   case_routes.add_routes(edit router)
   turn_routes.add_routes(edit router)
   approval_routes.add_routes(edit router)
+  emergency_routes.add_routes(edit router)
   block_routes.add_routes(edit router)
   appeal_routes.add_routes(edit router)
   router.health("/healthz", () => true)

@@ -5,7 +5,7 @@ import server/access_test { Customer }
 import server/request_search
 import server/scenarios { anonymous, kill, power_loss, start, wait }
 import server/two_worlds
-import ./cases { Status }
+import ./cases { Category, Status }
 import ./helpers {
   Person, World, findings, places, hire, log_in, new_world, refusal, report, report_body,
   server_settings, set_staff, sign_up, try_join, try_log_in,
@@ -760,6 +760,7 @@ test "at every stage, a party who joins the staff can see and do no more in thei
 
       for reply in [
         party.client.get("{case}/proposal"),
+        party.read_emergency(case, [0]),
         party.rule(case, "dismiss", [0]),
         party.client.post("{case}/approvals", `{"fingerprint":"","text":"Go on."}`),
         party.close(case),
@@ -1011,6 +1012,70 @@ test "a reset is recorded in each of the member's open cases, and its password i
     expect admin.reset(w.carl.id).status() == 204
     expect cases.map(case => w.sam.events(case).count(event => event == "login_reset")) == [1, 1, 0]
     expect since.places_reached(helpers.new_password) == []
+  })
+}
+
+// ## Emergencies
+
+test "an emergency's proposal is for just the chosen locations, in any order" with scenarios {
+  with_world(w => {
+    case = w.complain(["shop.example/a", "blog.example/b", "wiki.example/c"])
+    narrow = w.sam.read_emergency(case, [0, 1])
+    expect places(narrow, "blocks") == ["shop.example/a", "blog.example"]
+    expect narrow.int_at("approvers_needed") == 1
+    expect w.sam.read_emergency(case, [1, 0, 1]).body == narrow.body
+
+    // The blog has an open location, but that wasn't chosen.
+    wide = w.sam.read_emergency(case, [2, 0])
+    expect places(wide, "blocks") == ["account"] and wide.int_at("approvers_needed") == 2
+    expect wide.json_at("unrelated_sites") == `["blog.example","bakery.example"]`
+  })
+}
+
+test "an emergency's proposal differs from the ordinary one only in its fingerprint"
+    with scenarios {
+  with_world(w => {
+    case = w.complain(["shop.example/a", "wiki.example/b"])
+    expect w.sam.remove(w.bakery).status() == 204
+    early = w.sam.read_emergency(case, [0, 1])
+    wait(98h)
+    late = w.proposal(case)
+    expect early.body.replace(early.text_at("fingerprint"), late.text_at("fingerprint"))
+      == late.body
+    expect refusal(w.sam.approve_as_read(case, early)) == "409 stale_proposal"
+  })
+}
+
+test "an emergency is only for urgent abuse, during the turns" with scenarios {
+  with_world(w => {
+    cases = Category.all.map(category => w.complain(["shop.example/a"], category.name))
+    expect w.rita.answer(cases[0], "contest", [0]).text_at("status") == "awaiting_ruling"
+    for i, category in Category.all {
+      if category.name is "phishing" | "malware" | "illegal_content" {
+        expect w.sam.read_emergency(cases[i], [0]).status() == 200
+      } else {
+        expect refusal(w.sam.client.get("{cases[i]}/emergency")) == "409 wrong_category"
+      }
+    }
+
+    wait(98h)
+    expect w.sam.close(cases[0]).status() == 200 and w.status(cases[1]) == "proposed"
+    for case in cases[..2] {
+      expect refusal(w.sam.read_emergency(case, [7])) == "409 wrong_status"
+    }
+  })
+}
+
+test "an emergency is only for a case's open locations" with scenarios {
+  with_world(w => {
+    case = w.complain(["shop.example/a", "shop.example/b"])
+    expect w.sam.rule(case, each("dismiss", "confirm_fix"), [0]).status() == 200
+    expect refusal(w.sam.read_emergency(case, [1, 0])) == "409 wrong_finding"
+    expect w.sam.client.get("{case}/emergency").status() == 400
+    for ids in ["", "2", "-1", "0,2", "1,", "one", "9".repeat(30), "1&locations=2"] {
+      reply = w.sam.client.get("{case}/emergency?locations={ids}")
+      expect reply.status() == 400 and reply.text_at("field") == "locations"
+    }
   })
 }
 
@@ -1716,6 +1781,7 @@ fn set_up_customer(name: Str) -> Customer {
       "/cases/:id/rulings",
       "/cases/:id/proposal",
       "/cases/:id/approvals",
+      "/cases/:id/emergency/*",
       "/cases/:id/close",
       "/blocks",
       "/restorations",

@@ -1,5 +1,5 @@
-// What the service proposes for a case whose time has run out. It's worked out afresh each time,
-// since the tree and the case's locations can change while it waits for approval.
+// What the service proposes for a case whose time has run out, or for an emergency. It's worked out
+// afresh each time, since the tree and the case's locations can change while it waits for approval.
 import codec
 import error
 import json { Json }
@@ -13,8 +13,9 @@ import ./tree { Nodes }
 pub type Proposal {
   pub readonly upheld: List<Place>,
   pub readonly blocks: List<Place>,
-  pub readonly unrelated_sites: List<Text>,  // their ids
-  pub readonly removed_sites: List<Text>,    // their domains
+  pub readonly unrelated_sites: List<Text>,      // their ids
+  pub readonly removed_sites: List<Text>,        // their domains
+  pub readonly emergency_locations: List<Int>?,  // the ids of `upheld`, if it's for an emergency
 }
   claim cover_all(@blocks, @upheld)
 
@@ -33,51 +34,58 @@ pub spec fn takes_two(
 pub fn for_case(nodes: Nodes, removed: Removals, case: Case) -> Proposal {
   claim succeeds == (case.stage is :proposed(_))
   claim if succeeds {
-    result.upheld == case.upheld() and is_choice(nodes, result.blocks, result.upheld)
-  }
-
-  claim if succeeds {
-    every id: Text {
-      result.unrelated_sites.has(id) == is_unrelated_site(nodes, id, result.blocks, result.upheld)
-    }
-  }
-
-  claim if succeeds {
-    every domain: Text {
-      result.removed_sites.has(domain)
-        == was_under(removed, case.removals_before, result.blocks, domain)
-    }
-  }
-
-  claim if succeeds {
-    every i in 1..result.removed_sites.size {
-      result.removed_sites[i - 1] < result.removed_sites[i]
-    }
-  }
-
-  claim if succeeds {
-    result.approvers_needed()
-      == if takes_two(nodes, removed, case, result.blocks, result.upheld) { 2 } else { 1 }
-  }
-
-  // Any other choice affects each of these unrelated sites too.
-  claim if succeeds {
-    every other: List<Place> {
-      if is_choice(nodes, other, result.upheld) {
-        every id in result.unrelated_sites { is_unrelated_site(nodes, id, other, result.upheld) }
-      }
-    }
+    result == work_out(nodes, removed, case, case.upheld(), none)
   }
 
   if case.stage is not :proposed(_) {
     fail error.conflict("the case has no proposal now", code: "wrong_status")
   }
 
-  upheld = case.upheld()
+  work_out(nodes, removed, case, case.upheld(), none)
+}
+
+// The proposal as it would be if just the locations with these ids were upheld.
+pub fn for_emergency(nodes: Nodes, removed: Removals, case: Case, ids: [Int]) -> Proposal {
+  chosen = case.choose_for_emergency(ids)
+  work_out(nodes, removed, case, chosen.map(id => case.locations[id].place), chosen)
+}
+
+fn work_out(
+  nodes: Nodes,
+  removed: Removals,
+  case: Case,
+  upheld: List<Place>,
+  emergency_locations: List<Int>?,
+) -> Proposal {
+  claim result.upheld == upheld and result.emergency_locations == emergency_locations
+  claim is_choice(nodes, result.blocks, upheld)
+  claim every id: Text {
+    result.unrelated_sites.has(id) == is_unrelated_site(nodes, id, result.blocks, upheld)
+  }
+
+  claim every domain: Text {
+    result.removed_sites.has(domain)
+      == was_under(removed, case.removals_before, result.blocks, domain)
+  }
+
+  claim every i in 1..result.removed_sites.size {
+    result.removed_sites[i - 1] < result.removed_sites[i]
+  }
+
+  claim result.approvers_needed()
+    == if takes_two(nodes, removed, case, result.blocks, upheld) { 2 } else { 1 }
+
+  // Any other choice affects each of these unrelated sites too.
+  claim every other: List<Place> {
+    if is_choice(nodes, other, upheld) {
+      every id in result.unrelated_sites { is_unrelated_site(nodes, id, other, upheld) }
+    }
+  }
+
   blocks = narrowest.blocks_for(nodes, upheld)
   unrelated_sites = narrowest.unrelated_sites(nodes, case.account[0], blocks, upheld)
   removed_sites = removals.domains_under(removed, case.removals_before, case.account[0], blocks)
-  Proposal { upheld, blocks, unrelated_sites, removed_sites }
+  Proposal { upheld, blocks, unrelated_sites, removed_sites, emergency_locations }
 }
 
 pub fn Proposal.approvers_needed(self) -> Int {
@@ -90,11 +98,18 @@ data Terms is Json {
   unrelated_sites: List<Text>,
   // This is left out if it's empty, so that the first approvals that earlier builds saved count.
   removed_sites: List<Text>?,
+  emergency_locations: List<Int>?,
 }
 
 fn Proposal.terms(self) -> Terms {
   removed_sites = if @removed_sites.is_empty() { none } else { @removed_sites }
-  Terms { upheld: @upheld, blocks: @blocks, unrelated_sites: @unrelated_sites, removed_sites }
+  Terms {
+    upheld: @upheld,
+    blocks: @blocks,
+    unrelated_sites: @unrelated_sites,
+    removed_sites,
+    emergency_locations: @emergency_locations,
+  }
 }
 
 // An approval names this, so that it can't count for blocks or sites that the approver didn't see.
