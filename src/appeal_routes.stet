@@ -132,6 +132,6 @@ fn carry_out(edit state: State, edit tx: Tx, case_id: Str, outcome: Outcome) {
     }
   }
 
-  state.update_case(case_id, case, tx.now)
   history.record(edit state.history, edit tx, case_id, Entry { event })
+  state.update_case(edit tx, case_id, case)
 }

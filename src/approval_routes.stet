@@ -35,13 +35,13 @@ fn approve(caller: Staff<Text>, request: Request, id: Str, new: NewApproval) -> 
     var case = access.case_to_judge(state, viewer, id)
     proposed = proposal.for_case(state.nodes, state.removals, case)
     case.approve(proposed, Approval { by: tx.user_id, fingerprint: new.fingerprint }, tx.members)
-    state.update_case(id, case, tx.now)
     history.record(edit state.history, edit tx, id, Entry {
       event: if case.stage is :blocked(_) { :blocked } else { :first_approval },
-      blocks: proposed.blocks.map(block => place_view.of(state.nodes, block).in_words()),
+      blocks: place_view.all_in_words(state.nodes, proposed.blocks),
       text: new.text,
     })
 
+    state.update_case(edit tx, id, case)
     http.json_of(200, case_view.of(state, viewer, id, case))
   })
 }

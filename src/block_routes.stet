@@ -87,8 +87,8 @@ fn close(caller: Staff<Text>, request: Request, id: Str, closing: Closing) -> Re
     viewer = access.viewer_of(tx)
     var case = access.case_to_judge(state, viewer, id)
     case.close()
-    state.update_case(id, case, tx.now)
     history.record(edit state.history, edit tx, id, Entry { event: :closed, text: closing.text })
+    state.update_case(edit tx, id, case)
     http.json_of(200, case_view.of(state, viewer, id, case))
   })
 }

@@ -27,6 +27,16 @@ pub spec fn is_among(key: BlockKey, places: [Place]) -> Bool {
   any at in places { key_of(at) == key }
 }
 
+// Those of `places` that aren't the same block as any of `others`.
+pub fn without(places: [Place], others: [Place]) -> List<Place> {
+  claim every key: BlockKey {
+    is_among(key, result) == (is_among(key, places) and not is_among(key, others))
+  }
+
+  keys = Set.of(others.map(at => key_of(at)))
+  places.filter(at => not keys.has(key_of(at)))
+}
+
 // Whether there's a block with this key, and it says that this case requires it.
 pub spec fn lists(blocks: Blocks, key: BlockKey, case_id: Str) -> Bool {
   blocks.row(key) is some(block) and block.required_by.has(case_id)

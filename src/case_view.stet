@@ -8,6 +8,8 @@ import ./state { State }
 
 pub data LocationView { id: Int, address: Text, site: Text, finding: Finding }
 
+pub data EmergencyView { until: Moment, locations: List<Int> }
+
 pub data CaseView {
   id: Text,
   category: Category,
@@ -19,6 +21,7 @@ pub data CaseView {
   turn_of: Text?,
   locations: List<LocationView>,
   blocks: List<PlaceView>,
+  emergency: EmergencyView?,
 }
 
 pub CaseView is Json
@@ -64,5 +67,6 @@ fn shown_to(state: State, viewer: Standing, id: Str, case: Case) -> CaseView {
     turn_of: if viewer.is_judge { case.party_on_turn() } else { none },
     locations,
     blocks: case.blocks().map(block => place_view.of(state.nodes, block)),
+    emergency: case.emergency.map(it => EmergencyView { until: it.until, locations: it.locations }),
   }
 }

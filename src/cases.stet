@@ -53,6 +53,8 @@ pub type Case {
   pub readonly past_turns: List<PastTurn> = [],  // in the order of the chain
   pub readonly stage: Stage,
   pub readonly locations: List<Location>,  // A location's id is its position here.
+  pub readonly emergency: Emergency? = none,
+  pub readonly emergency_approval: Approval? = none,  // the first of two, for the next emergency
 }
   claim every location in @locations { location.is_in(@account) }
   // Each party has a turn before anything is proposed.
@@ -258,7 +260,7 @@ pub fn Case.rule(edit self, ruling: Ruling, location_ids: [Int]) {
     ruling.finding,
     finding => finding.takes_ruling(ruling),
   )
-  if not @locations.any(location => location.finding.is_open) { @stage = :closed }
+  if not @locations.any(location => location.finding.is_open) { @close() }
 }
 
 pub fn Case.upheld(self) -> List<Place> {
@@ -273,9 +275,15 @@ pub fn Case.upheld(self) -> List<Place> {
   @locations.filter(location => location.finding is :upheld).map(location => location.place)
 }
 
+// The first of two approvals for the ordinary proposal.
+pub fn Case.first_approval(self) -> Approval? {
+  if @stage is :proposed(first) { first } else { none }
+}
+
 // Whether the case holds this person's approval of this very proposal, and they may judge the case.
 spec fn Case.has_approval(self, by: Str, proposed: Proposal, people: Members) -> Bool {
-  @stage is :proposed(some(first))
+  (if proposed.emergency_locations is none { @first_approval() } else { @emergency_approval })
+      is some(first)
     and first.by == by
     and first.fingerprint == proposed.fingerprint()
     and is_staff(people, by)
@@ -287,7 +295,12 @@ spec fn Case.has_approval(self, by: Str, proposed: Proposal, people: Members) ->
 pub fn Case.first_approver(self, proposed: Proposal, people: Members) -> Text? {
   claim every by: Text { (result == some(by)) == @has_approval(by, proposed, people) }
 
-  :proposed(some(first)) = @stage else return none
+  first = try if proposed.emergency_locations is none {
+    @first_approval()
+  } else {
+    @emergency_approval
+  }
+
   if first.fingerprint != proposed.fingerprint() or not is_staff(people, first.by) { return none }
   if @chain.has(first.by) { return none }
   first.by
@@ -318,31 +331,37 @@ pub fn Case.approve(edit self, proposed: Proposal, approval: Approval, people: M
     }
   }
 
-  if approval.fingerprint != proposed.fingerprint() {
-    fail error.conflict("the proposal has changed, so read it again", code: "stale_proposal")
-  }
-
-  approver = approval.by
-  unrelated_sites = proposed.unrelated_sites.size
-  suspension = if proposed.approvers_needed() == 1 {
-    Suspension { blocks: proposed.blocks, unrelated_sites, approver, second_approver: none }
-  } else if @first_approver(proposed, people) is some(other) {
-    if other == approver {
-      fail error.conflict("someone else has to give the second approval", code: "same_approver")
-    }
-
-    Suspension {
-      blocks: proposed.blocks,
-      unrelated_sites,
-      approver: other,
-      second_approver: approver,
-    }
-  } else {
+  suspension = @suspension_after(proposed, approval, people) else {
     @stage = :proposed(approval)
     return
   }
 
   @stage = :blocked(suspension)
+  @emergency = none
+}
+
+// Returns none if this approval is only the first of two.
+fn Case.suspension_after(
+  self,
+  proposed: Proposal,
+  approval: Approval,
+  people: Members,
+) -> Suspension? {
+  if approval.fingerprint != proposed.fingerprint() {
+    fail error.conflict("the proposal has changed, so read it again", code: "stale_proposal")
+  }
+
+  (blocks, unrelated_sites) = (proposed.blocks, proposed.unrelated_sites.size)
+  if proposed.approvers_needed() == 1 {
+    return Suspension { blocks, unrelated_sites, approver: approval.by, second_approver: none }
+  }
+
+  approver = try @first_approver(proposed, people)
+  if approver == approval.by {
+    fail error.conflict("someone else has to give the second approval", code: "same_approver")
+  }
+
+  Suspension { blocks, unrelated_sites, approver, second_approver: approval.by }
 }
 
 pub fn Case.close(edit self) {
@@ -351,6 +370,7 @@ pub fn Case.close(edit self) {
   }
 
   @stage = :closed
+  @emergency = none
 }
 
 // Goes back to the proposal, with no approvals. The turns aren't repeated.
@@ -365,6 +385,7 @@ pub fn Case.reopen(edit self) {
 // Dismisses the whole complaint, even if the case has closed since the appeal was made.
 pub fn Case.overturn(edit self) {
   @stage = :closed
+  @emergency = none
   for edit location in @locations {
     if location.finding.is_open { location.finding = :dismissed }
   }
@@ -372,6 +393,7 @@ pub fn Case.overturn(edit self) {
 
 // The blocks that this case requires.
 pub fn Case.blocks(self) -> [Place] {
+  if @emergency is some(emergency) { return emergency.suspension.blocks }
   if @stage is :blocked(suspension) { suspension.blocks } else { [] }
 }
 

@@ -1,6 +1,12 @@
 // An emergency blocks some of a case's locations at once, while its parties still have their turns.
 part of cases
 
+pub data Emergency {
+  locations: List<Int>,  // the chosen ids that are still open and under its blocks, lowest first
+  suspension: Suspension,
+  until: Moment,
+}
+
 fn Category.is_urgent(self) -> Bool { self is :phishing | :malware | :illegal_content }
 
 // Returns these ids, lowest first and each once, if an emergency may be approved for them.
@@ -22,4 +28,23 @@ pub fn Case.choose_for_emergency(self, ids: [Int]) -> List<Int> {
   }
 
   chosen
+}
+
+// Returns whether the emergency has come into force. It then replaces any other.
+pub fn Case.approve_emergency(
+  edit self,
+  proposed: Proposal,
+  approval: Approval,
+  people: Members,
+  until: Moment,
+) -> Bool {
+  locations = proposed.emergency_locations else panic("the proposal is for an emergency")
+  suspension = @suspension_after(proposed, approval, people) else {
+    @emergency_approval = approval
+    return false
+  }
+
+  @emergency = Emergency { locations, suspension, until }
+  @emergency_approval = none
+  true
 }

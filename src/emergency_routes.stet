@@ -1,14 +1,23 @@
 // The routes by which staff block live abuse without waiting for the turns.
 import error
-import server/http { Request, Staff }
+import json { Json }
+import settings
+import server/http { Request, Response, Staff }
 import server/verbs { Verbs }
 import ./access
+import ./case_view
+import ./cases { Approval }
+import ./fields { Statement }
+import ./history { Entry }
+import ./place_view
+import ./policy { Policy }
 import ./proposal
 import ./proposal_view { ProposalView }
 import ./state { database }
 
 pub fn add_routes(edit router: http.Router<Text>) {
   router.read("GET /cases/:id/emergency", show_proposal)
+  router.write("POST /cases/:id/emergency", approve)
 }
 
 data Choice is http.Query { locations: Text = "" }  // as in "0,2"
@@ -28,5 +37,27 @@ fn show_proposal(caller: Staff<Text>, request: Request, id: Str, choice: Choice)
     case = access.case_to_judge(state, viewer, id)
     proposed = proposal.for_emergency(state.nodes, state.removals, case, ids)
     proposal_view.of(state.nodes, proposed, case.first_approver(proposed, people))
+  })
+}
+
+data NewApproval is Json { locations: List<Int>, fingerprint: Text, text: Statement }
+
+fn approve(caller: Staff<Text>, request: Request, id: Str, new: NewApproval) -> Response {
+  length = settings.Given<Policy>.get().emergency_length
+  database.write(request, caller, (state, tx) => {
+    viewer = access.viewer_of(tx)
+    var case = access.case_to_judge(state, viewer, id)
+    proposed = proposal.for_emergency(state.nodes, state.removals, case, new.locations)
+    approval = Approval { by: tx.user_id, fingerprint: new.fingerprint }
+    is_in_force = case.approve_emergency(proposed, approval, tx.members, tx.now + length)
+    history.record(edit state.history, edit tx, id, Entry {
+      event: if is_in_force { :emergency_blocked } else { :emergency_approval },
+      locations: proposed.emergency_locations else panic("the proposal is for an emergency"),
+      blocks: place_view.all_in_words(state.nodes, proposed.blocks),
+      text: new.text,
+    })
+
+    state.update_case(edit tx, id, case)
+    http.json_of(200, case_view.of(state, viewer, id, case))
   })
 }

@@ -74,5 +74,9 @@ table outcome_of(finding: Finding, status: Status) -> Outcome {
 
 pub fn outcome(state: State, report: Report) -> Outcome {
   case = state.cases.get(report.case_id) else panic("cases are never removed")
+  if case.emergency is some(emergency) and emergency.locations.has(report.location_id) {
+    return :blocked
+  }
+
   outcome_of(case.locations[report.location_id].finding, case.status())
 }

@@ -257,3 +257,26 @@ pub fn Person.decide(self, appeal: Reply, outcome: Str) -> Reply {
 pub fn Person.read_emergency(self, case: Str, locations: List<Int>) -> Reply {
   @client.get("{case}/emergency?locations={locations.map(id => "{id}").join(",")}")
 }
+
+pub fn Person.approve_emergency_as_read(
+  self,
+  case: Str,
+  locations: List<Int>,
+  proposal: Reply,
+) -> Reply {
+  body =
+    json.object().put("locations", locations).put("fingerprint", proposal.text_at("fingerprint"))
+  @client.post("{case}/emergency", body.put("text", "It can't wait.").finish())
+}
+
+pub fn Person.approve_emergency(self, case: Str, locations: List<Int>) -> Reply {
+  @approve_emergency_as_read(case, locations, @read_emergency(case, locations))
+}
+
+// Brings an emergency into force, with as many approvals as that takes.
+pub fn World.block_at_once(self, case: Str, locations: List<Int>) {
+  seen = @sam.read_emergency(case, locations)
+  for approver in [@sam, @sue][..seen.int_at("approvers_needed")] {
+    expect approver.approve_emergency_as_read(case, locations, seen).status() == 200
+  }
+}

@@ -21,6 +21,9 @@ pub type Event =
   | closed
   | restored
   | login_reset
+  | emergency_approval
+  | emergency_blocked
+  | emergency_released
 
 pub data Entry {
   event: Event,

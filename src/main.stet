@@ -14,8 +14,9 @@ import ./block_routes
 import ./case_routes
 import ./emergency_routes
 import ./member_routes
+import ./policy { read_policy }
 import ./privacy
-import ./report_routes { Policy }
+import ./report_routes
 import ./state { database }
 import ./tree_routes
 import ./turn_routes
@@ -36,15 +37,6 @@ fn add_routes(edit router: http.Router<Text>) {
 
 fn sign_in(request: http.SignInRequest) -> auth.SignIn<Text> {
   members.identify_caller(request, database.members())
-}
-
-fn read_policy() -> Policy {
-  turn_length = settings.duration("TURN_LENGTH") else 48h
-  if not (1s <= turn_length <= 8_760h) {
-    fail settings.invalid("TURN_LENGTH", "it has to be from a second to a year")
-  }
-
-  Policy { turn_length }
 }
 
 fn main() {

@@ -761,6 +761,7 @@ test "at every stage, a party who joins the staff can see and do no more in thei
       for reply in [
         party.client.get("{case}/proposal"),
         party.read_emergency(case, [0]),
+        party.client.post("{case}/emergency", `{"locations":[0],"fingerprint":"","text":"Now."}`),
         party.rule(case, "dismiss", [0]),
         party.client.post("{case}/approvals", `{"fingerprint":"","text":"Go on."}`),
         party.close(case),
@@ -1079,6 +1080,86 @@ test "an emergency is only for a case's open locations" with scenarios {
   })
 }
 
+test "an emergency blocks its locations at once, and leaves the turn as it was" with scenarios {
+  with_world(w => {
+    receipts = ["a", "a/b"].map(page => "/reports/{report("shop.example/{page}").text_at("id")}")
+    case = w.complain(["blog.example/c"])
+    before = w.sam.client.get(case)
+    after = w.sam.approve_emergency(case, [2] + List.filled(200, 0))
+    for field in ["status", "deadline", "turn_of", "locations"] {
+      expect after.json_at(field) == before.json_at(field)
+    }
+
+    expect after.json_at("emergency.locations") == "[0,2]" and not before.contains("emergency")
+    expect places(after, "blocks") == ["shop.example/a", "blog.example"]
+    expect w.blocks("required") == ["shop.example/a", "blog.example"]
+    expect receipts.map(path => anonymous().get(path).text_at("outcome"))
+      == ["blocked", "in_progress"]
+
+    expect w.sam.close(case).status() == 200 and w.blocks("required") == []
+    expect w.history(w.sam, case) == """
+      emergency_blocked by sam [0,2] ["path shop.example/a","site blog.example"] "It can't wait."
+      closed by sam "It's over."
+      emergency_released by sam ["path shop.example/a","site blog.example"]
+      """
+  })
+}
+
+test "an emergency over an unrelated site takes two fresh approvals of the same proposal"
+    with scenarios {
+  with_world(w => {
+    case = w.complain(["wiki.example/a", "wiki.example/b"])
+    seen = w.sam.read_emergency(case, [0])
+    expect refusal(w.sam.approve_emergency_as_read(case, [1], seen)) == "409 stale_proposal"
+    expect w.sam.approve_emergency(case, [0]).status() == 200
+    expect w.sue.read_emergency(case, [0]).text_at("approved_by") == w.sam.id
+    expect refusal(w.sam.approve_emergency(case, [0])) == "409 same_approver"
+
+    // Sue's is for other locations, and then she leaves the staff.
+    expect w.sue.approve_emergency(case, [0, 1]).status() == 200
+    expect set_staff(log_in("admin"), w.sue, false).status() == 204
+    expect w.sam.approve_emergency(case, [0, 1]).status() == 200 and w.blocks("required") == []
+
+    expect log_in("admin").approve_emergency(case, [1, 0]).status() == 200
+    expect w.blocks("required") == ["account"]
+    expect not w.sam.read_emergency(case, [0, 1]).contains("approved_by")
+    expect w.sam.events(case) == List<Text>.filled(3, "emergency_approval") + ["emergency_blocked"]
+  })
+}
+
+test "an emergency's first approval doesn't count for the ordinary proposal" with scenarios {
+  with_world(w => {
+    case = w.complain(["wiki.example/a"])
+    w.block_at_once(case, [0])
+    expect w.sam.approve_emergency(case, [0]).status() == 200
+    wait(98h)
+    expect refusal(w.sue.approve_emergency_as_read(case, [0], w.proposal(case)))
+      == "409 wrong_status"
+    expect w.sue.approve(case).text_at("status") == "proposed"
+    expect w.blocks("required") == ["account"]
+  })
+}
+
+test "whatever takes over from an emergency releases only the blocks that it doesn't share"
+    with scenarios {
+  with_world(w => {
+    case = w.complain(["shop.example/a/b", "blog.example/c", "shop.example/a"])
+    w.block_at_once(case, [0, 1])
+    blog = w.sam.client.get("/nodes/{w.blog}/blocks").body
+    if each(false, true) {
+      wait(1h)
+      w.block_at_once(case, [1, 2])
+    } else {
+      expect w.block([]) == case and not w.sam.client.get(case).contains("emergency")
+    }
+
+    expect w.blocks("required") == ["shop.example/a", "blog.example"]
+    expect w.blocks("released") == ["shop.example/a/b"]
+    expect w.sam.client.get("/nodes/{w.blog}/blocks").body == blog
+    expect w.history(w.sam, case).ends_with(`emergency_released by sam ["path shop.example/a/b"]`)
+  })
+}
+
 // ## Changes to the tree
 
 test "a proposal follows the blocks that are available" with scenarios {
@@ -1251,6 +1332,7 @@ const short_pages: List<Text> = [
 // The writes for which two_worlds can't find arguments by itself. It compares their replies.
 fn World.try_everything(self, party: Person, case: Str) {
   _ = (party.answer(case, "contest", [0]), party.pass(case), party.appeal(case))
+  _ = party.client.post("{case}/emergency", `{"locations":[0],"fingerprint":"","text":"Now."}`)
   _ = party.client.delete("/nodes/{@shop}")
   _ = party.client.post("/password", `{"password":"a wrong guess","new_password":"another secret"}`)
 }
@@ -1842,7 +1924,9 @@ fn set_up_search(name: Str) -> Customer {
   for approver in [clerk, admin] { expect approver.approve(wide).status() == 200 }
   expect clerk.decide(tenant.appeal(wide), "denied").status() == 200
   expect reseller.appeal(wide).status() == 201
-  expect report("shop.{name}.example/c").status() == 201
+  for page in ["c", "d"] { expect report("shop.{name}.example/{page}").status() == 201 }
+  urgent = reseller.oldest("escalating")
+  expect clerk.approve_emergency(urgent, [0, 1]).status() == 200
   Customer { people: [admin.client, clerk.client, reseller.client, tenant.client] }
 }
 

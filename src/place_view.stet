@@ -25,3 +25,7 @@ pub fn of(nodes: Nodes, at: Place) -> PlaceView {
 
 // As in "path example.de/shop" or "server web-1".
 pub fn PlaceView.in_words(self) -> Text { "{@level.name} {@name}{@path else ""}" }
+
+pub fn all_in_words(nodes: Nodes, places: [Place]) -> List<Text> {
+  places.map(at => of(nodes, at).in_words())
+}

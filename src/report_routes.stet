@@ -10,10 +10,9 @@ import ./address
 import ./cases { Category }
 import ./fields { Contact, Statement, UrlText }
 import ./grouping { Outcome }
+import ./policy { Policy }
 import ./reports { Report }
 import ./state { database }
-
-pub data Policy { turn_length: Duration }
 
 pub fn add_routes(edit router: http.Router<Text>) {
   router.write("POST /reports", add)

@@ -109,11 +109,11 @@ pub State is saved_state.Stored {
     tx.guard_rule("blocking an unrelated site takes two approvers", two_approvers)
 
     // It takes two rules to keep a case's blocks in place, since either table could be edited.
-    none_lifted_early = after.blocks.all_changes(before.blocks, (_, old_block, new_block) => {
+    none_lifted_early = after.blocks.all_changes(before.blocks, (key, old_block, new_block) => {
       block = old_block else return true
       block.required_by.all(id => {
         (new_block is some(kept) and kept.required_by.has(id))
-          or not (cases.get(id) is some(case) and case.stage is :blocked(_))
+          or not (cases.get(id) is some(case) and case.blocks().any(at => blocks.key_of(at) == key))
       })
     })
 
@@ -122,10 +122,10 @@ pub State is saved_state.Stored {
 
     blocks_follow_cases = cases.all_changes(before.cases, (id, old_case, new_case) => {
       case = new_case else return false
+      earlier = old_case?.blocks() else []
+      if earlier == case.blocks() { return true }
       case.blocks().all(at => after.is_required_by(at, id))
-        and (old_case?.blocks() else []).all(
-          at => case.blocks().has(at) or not after.is_required_by(at, id)
-        )
+        and blocks.without(earlier, case.blocks()).all(at => not after.is_required_by(at, id))
     })
 
     kept_following =

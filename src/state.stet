@@ -8,8 +8,9 @@ import ./appeals { Appeals }
 import ./blocks { BlockKey, Blocks }
 import ./cases { Case, Cases, Stage }
 import ./finding { Finding }
-import ./history { History }
+import ./history { Entry, History }
 import ./place { Place }
+import ./place_view
 import ./proposal
 import ./removals { Removals }
 import ./reports { Report, Reports }
@@ -30,19 +31,20 @@ pub State is store.Tables
 
 pub const database = saved_state.Database<State>.new()
 
-// Saves a case that may have come to require blocks, or ceased to.
-pub fn State.update_case(edit self, id: Str, case: Case, now: Moment) {
-  // A case's blocks are released before it gets others.
-  proved require case.stage is not :blocked(_) or @cases.row(id)?.stage is not some(:blocked(_))
+// Saves a case that may have come to require blocks, or ceased to. Record what changed it first,
+// since this adds the entry for any of its emergency's blocks that are released.
+pub fn State.update_case(edit self, edit tx: Tx, id: Str, case: Case) {
   claim @cases.row(id) == some(case)
   claim if (old self).blocks_match_cases() { @blocks_match_cases() }
 
   earlier = @cases.get(id) else panic("cases are never removed")
-  if case.stage is :blocked(_) {
-    blocks.impose(edit @blocks, case.blocks(), id, now)
-  } else {
-    blocks.release(edit @blocks, earlier.blocks(), id)
-  }
-
+  released = blocks.without(earlier.blocks(), case.blocks())
+  blocks.release(edit @blocks, released, id)
+  blocks.impose(edit @blocks, case.blocks(), id, tx.now)
   @cases.put(id, case)
+
+  if earlier.emergency is not none and not released.is_empty() {
+    entry = Entry { event: :emergency_released, blocks: place_view.all_in_words(@nodes, released) }
+    history.record(edit @history, edit tx, id, entry)
+  }
 }

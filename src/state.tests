@@ -91,6 +91,11 @@ fn add_blocked(edit state: State, id: Str, case: Case) {
   blocks.impose(edit state.blocks, case.blocks(), id, Moment.epoch())
 }
 
+fn save(edit state: State, id: Str, case: Case) {
+  var tx = saved_state.fake_tx("sam", Moment.epoch())
+  state.update_case(edit tx, id, case)
+}
+
 fn report_of(url: Str, location_id: Int = 0) -> Report {
   Report("a", location_id, Moment.epoch(), url, "Spam.", none)
 }
@@ -271,11 +276,11 @@ test "a block stays while a case requires it" {
   for id in ["a", "b"] { add_blocked(edit before, id, approved_case(before, id)) }
   var closed = approved_case(before, "a")
   closed.close()
-  expect broken_rule(before, state => state.update_case("a", closed, Moment.epoch())) is none
+  expect broken_rule(before, state => save(edit state, "a", closed)) is none
 
   rule = "a block stays while a case requires it"
   expect rule == broken_rule(before, state => {
-    state.update_case("a", closed, Moment.epoch())
+    save(edit state, "a", closed)
     state.blocks.remove(("account", "/"))
   })
 

@@ -104,9 +104,9 @@ fn add_ruling(caller: Staff<Text>, request: Request, id: Str, new: NewRuling) ->
     viewer = access.viewer_of(tx)
     var case = access.case_to_judge(state, viewer, id)
     case.rule(ruling, locations)
-    state.cases.put(id, case)
     entry = Entry { event: ruling_event(ruling), locations, text }
     history.record(edit state.history, edit tx, id, entry)
+    state.update_case(edit tx, id, case)
     http.json_of(200, case_view.of(state, viewer, id, case))
   })
 }
