@@ -405,6 +405,7 @@ pub data CaseIndexes {
   open_at: store.Index<Text>,               // by each node that an open case depends on
   open_for: store.Index<Text>,              // by each party of an open case, reached or not
   turn_ends: store.Due,
+  emergency_ends: store.Due<EmergencyEnd>,
 }
 
 pub CaseIndexes is store.Indexes<Text, Case> {
@@ -454,6 +455,7 @@ pub CaseIndexes is store.Indexes<Text, Case> {
     }
 
     @turn_ends.add(case.due())
+    @emergency_ends.add(case.emergency?.until)
   }
 }
 

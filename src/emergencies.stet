@@ -48,3 +48,22 @@ pub fn Case.approve_emergency(
   @emergency_approval = none
   true
 }
+
+pub fn Case.lift_emergency(edit self) {
+  if @emergency is none {
+    fail error.conflict("the case has no emergency", code: "no_emergency")
+  }
+
+  @emergency = none
+}
+
+// Ends the emergency if its time is up, and returns whether it was.
+pub fn Case.expire_emergency(edit self, now: Moment) -> Bool {
+  until = @emergency?.until else return false
+  if now < until { return false }
+
+  @emergency = none
+  true
+}
+
+pub data EmergencyEnd {}  // tells the index of `until` from that of the turns' deadlines

@@ -3,6 +3,9 @@ import error
 import json { Json }
 import settings
 import server/http { Request, Response, Staff }
+import server/jobs
+import server/rules
+import server/saved_state { Tx }
 import server/verbs { Verbs }
 import ./access
 import ./case_view
@@ -13,11 +16,15 @@ import ./place_view
 import ./policy { Policy }
 import ./proposal
 import ./proposal_view { ProposalView }
-import ./state { database }
+import ./state { State, database }
 
 pub fn add_routes(edit router: http.Router<Text>) {
   router.read("GET /cases/:id/emergency", show_proposal)
   router.write("POST /cases/:id/emergency", approve)
+  router.write("POST /cases/:id/emergency/lift", lift)
+  router.background(
+    () => jobs.when_due(database, s => s.cases.times(it => it.emergency_ends), expire)
+  )
 }
 
 data Choice is http.Query { locations: Text = "" }  // as in "0,2"
@@ -60,4 +67,37 @@ fn approve(caller: Staff<Text>, request: Request, id: Str, new: NewApproval) -> 
     state.update_case(edit tx, id, case)
     http.json_of(200, case_view.of(state, viewer, id, case))
   })
+}
+
+data Lifting is Json { text: Statement }
+
+fn lift(caller: Staff<Text>, request: Request, id: Str, lifting: Lifting) -> Response {
+  database.write(request, caller, (state, tx) => {
+    viewer = access.viewer_of(tx)
+    var case = access.case_to_judge(state, viewer, id)
+    case.lift_emergency()
+    state.update_case(edit tx, id, case, lifting.text)
+    http.json_of(200, case_view.of(state, viewer, id, case))
+  })
+}
+
+fn expire(edit state: State, edit tx: Tx, id: Str) {
+  var case = state.cases.get(id) else panic("a case that's due is there")
+  if not case.expire_emergency(tx.now) { return }  // The clock was set back, so it's tried again.
+
+  tx.allow_when_full()  // A flood of reports mustn't keep anyone blocked.
+  state.update_case(edit tx, id, case)
+}
+
+// For `main`. The job only starts along with the routes, so after an outage the first replies would
+// still show these emergencies.
+pub fn expire_overdue() {
+  now = Clock.now()
+  overdue = database.state().cases.all_by(it => it.emergency_ends.index).through(now).keys()
+  for id in overdue {
+    database.change(rules.no_caller(), (state, tx) => expire(edit state, edit tx, id)) catch e {
+      // The server is still of use with a full disk, and the job goes on trying.
+      return Log.line("couldn't end an emergency that's overdue: {e}")
+    }
+  }
 }

@@ -280,3 +280,7 @@ pub fn World.block_at_once(self, case: Str, locations: List<Int>) {
     expect approver.approve_emergency_as_read(case, locations, seen).status() == 200
   }
 }
+
+pub fn Person.lift(self, case: Str) -> Reply {
+  @client.post("{case}/emergency/lift", `{"text":"It was a mistake."}`)
+}

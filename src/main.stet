@@ -50,6 +50,7 @@ fn main() {
   http_config.validate(host)
   with saved_state.Store = database.open(), settings.Given = settings.give(policy) {
     members.add_admin_from_env("ADMIN_NAME", "ADMIN_PASSWORD", database, role: staff.admin_role)
+    emergency_routes.expire_overdue()
     cores.each(config.core_count(port), _ => {
       http.serve(
         host,

@@ -761,6 +761,7 @@ test "at every stage, a party who joins the staff can see and do no more in thei
       for reply in [
         party.client.get("{case}/proposal"),
         party.read_emergency(case, [0]),
+        party.lift(case),
         party.client.post("{case}/emergency", `{"locations":[0],"fingerprint":"","text":"Now."}`),
         party.rule(case, "dismiss", [0]),
         party.client.post("{case}/approvals", `{"fingerprint":"","text":"Go on."}`),
@@ -1160,6 +1161,65 @@ test "whatever takes over from an emergency releases only the blocks that it doe
   })
 }
 
+test "an emergency outlasts the turns, and ends when its time is up" with scenarios {
+  with_world(w => {
+    case = w.complain(["blog.example/a"])
+    w.block_at_once(case, [0])
+    wait(167h + 59m)
+    expect w.status(case) == "proposed" and w.blocks("required") == ["blog.example"]
+    wait(1m + 1s)
+    expect w.blocks("released") == ["blog.example"] and w.status(case) == "proposed"
+    expect w.history(w.sam, case).ends_with(`emergency_released ["site blog.example"]`)
+    expect w.sam.restore(w.blog).status() == 200
+  })
+}
+
+test "an emergency keeps the length that it began with, even while a ruling is owed"
+    with scenarios {
+  with_world(w => {
+    start(["EMERGENCY_LENGTH=2h"])
+    case = w.complain(["blog.example/a"])
+    expect w.rita.answer(case, "contest", [0]).status() == 200
+    w.block_at_once(case, [0])
+    start(["EMERGENCY_LENGTH=1h"])
+    wait(119m)
+    expect w.blocks("required") == ["blog.example"]
+    wait(2m)
+    expect w.blocks("required") == [] and w.status(case) == "awaiting_ruling"
+  })
+}
+
+test "emergencies that ran out during an outage are over by the first request" with scenarios {
+  with_world(w => {
+    for i in 0..20 {
+      case = w.complain(["shop.example/{i}"])
+      w.block_at_once(case, [0])
+      expect w.rita.pass(case).status() == 200
+    }
+
+    kill()
+    wait(169h)
+    start([])
+    expect w.blocks("required") == []
+  })
+}
+
+test "lifting an emergency releases only its own hold on a block" with scenarios {
+  with_world(w => {
+    _ = w.block(["blog.example/a"], "spam")
+    case = w.complain(["blog.example/b", "shop.example/b"])
+    expect refusal(w.sam.lift(case)) == "409 no_emergency"
+    w.block_at_once(case, [0, 1])
+    expect w.rita.lift(case).status() == 403
+    lifted = w.sue.lift(case)
+    expect lifted.text_at("status") == "escalating" and not lifted.contains("emergency")
+    expect w.blocks("required") == ["blog.example"] and w.blocks("released") == ["shop.example/b"]
+    expect w.history(w.sam, case).ends_with(
+      `emergency_released by sue ["site blog.example","path shop.example/b"] "It was a mistake."`
+    )
+  })
+}
+
 // ## Changes to the tree
 
 test "a proposal follows the blocks that are available" with scenarios {
@@ -1331,7 +1391,7 @@ const short_pages: List<Text> = [
 
 // The writes for which two_worlds can't find arguments by itself. It compares their replies.
 fn World.try_everything(self, party: Person, case: Str) {
-  _ = (party.answer(case, "contest", [0]), party.pass(case), party.appeal(case))
+  _ = (party.answer(case, "contest", [0]), party.pass(case), party.appeal(case), party.lift(case))
   _ = party.client.post("{case}/emergency", `{"locations":[0],"fingerprint":"","text":"Now."}`)
   _ = party.client.delete("/nodes/{@shop}")
   _ = party.client.post("/password", `{"password":"a wrong guess","new_password":"another secret"}`)
@@ -1926,6 +1986,7 @@ fn set_up_search(name: Str) -> Customer {
   expect reseller.appeal(wide).status() == 201
   for page in ["c", "d"] { expect report("shop.{name}.example/{page}").status() == 201 }
   urgent = reseller.oldest("escalating")
+  expect clerk.approve_emergency(urgent, [0]).status() == 200 and clerk.lift(urgent).status() == 200
   expect clerk.approve_emergency(urgent, [0, 1]).status() == 200
   Customer { people: [admin.client, clerk.client, reseller.client, tenant.client] }
 }

@@ -32,8 +32,8 @@ pub State is store.Tables
 pub const database = saved_state.Database<State>.new()
 
 // Saves a case that may have come to require blocks, or ceased to. Record what changed it first,
-// since this adds the entry for any of its emergency's blocks that are released.
-pub fn State.update_case(edit self, edit tx: Tx, id: Str, case: Case) {
+// since this adds the entry for any of its emergency's blocks that are released, with `text`.
+pub fn State.update_case(edit self, edit tx: Tx, id: Str, case: Case, text: Text? = none) {
   claim @cases.row(id) == some(case)
   claim if (old self).blocks_match_cases() { @blocks_match_cases() }
 
@@ -44,7 +44,12 @@ pub fn State.update_case(edit self, edit tx: Tx, id: Str, case: Case) {
   @cases.put(id, case)
 
   if earlier.emergency is not none and not released.is_empty() {
-    entry = Entry { event: :emergency_released, blocks: place_view.all_in_words(@nodes, released) }
+    entry = Entry {
+      event: :emergency_released,
+      blocks: place_view.all_in_words(@nodes, released),
+      text,
+    }
+
     history.record(edit @history, edit tx, id, entry)
   }
 }
