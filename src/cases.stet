@@ -260,6 +260,7 @@ pub fn Case.rule(edit self, ruling: Ruling, location_ids: [Int]) {
     ruling.finding,
     finding => finding.takes_ruling(ruling),
   )
+  @emergency = @emergency?.after_ruling(@locations)
   if not @locations.any(location => location.finding.is_open) { @close() }
 }
 

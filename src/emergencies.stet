@@ -49,6 +49,28 @@ pub fn Case.approve_emergency(
   true
 }
 
+// Whether one of these locations is on this site, and under this block.
+fn has_site_under(locations: [Location], ids: [Int], site: Line, block: Place) -> Bool {
+  ids.any(id => block.covers(locations[id].place) and locations[id].place.line == site)
+}
+
+// What's left once a ruling may have cleared some of its locations. A block goes when any one site
+// under it has none left, since nobody approved blocking that site as an unrelated one.
+fn Emergency.after_ruling(self, locations: [Location]) -> Emergency? {
+  open = @locations.filter(id => locations[id].finding.is_open)
+  blocks = @suspension.blocks.filter(block => @locations.all(id => {
+    at = locations[id].place
+    not block.covers(at) or has_site_under(locations, open, at.line, block)
+  }))
+
+  if blocks.is_empty() { return none }
+  Emergency {
+    locations: open.filter(id => blocks.any(block => block.covers(locations[id].place))),
+    suspension: Suspension { ..@suspension, blocks },
+    until: @until,
+  }
+}
+
 pub fn Case.lift_emergency(edit self) {
   if @emergency is none {
     fail error.conflict("the case has no emergency", code: "no_emergency")

@@ -1220,6 +1220,40 @@ test "lifting an emergency releases only its own hold on a block" with scenarios
   })
 }
 
+test "a ruling releases the emergency's blocks that have no location left" with scenarios {
+  with_world(w => {
+    case = w.complain(["blog.example/a", "blog.example/b", "shop.example/a", "blog.example/c"])
+    w.block_at_once(case, [0, 1, 2])
+    if each(false, true) { wait(98h) }
+    ruling = each("dismiss", "confirm_fix")
+    expect w.sam.rule(case, ruling, [0]).json_at("emergency.locations") == "[1,2]"
+    expect w.blocks("released") == [] and not w.sam.events(case).has("emergency_released")
+
+    // The blog still has an open location, but that wasn't chosen.
+    expect w.sam.rule(case, ruling, [1]).json_at("emergency.locations") == "[2]"
+    expect w.blocks("required") == ["shop.example/a"]
+    expect w.history(w.sam, case).ends_with(`emergency_released by sam ["site blog.example"]`)
+
+    expect not w.sam.rule(case, ruling, [2]).contains("emergency")
+    expect w.blocks("required") == [] and w.status(case) != "closed"
+  })
+}
+
+test "a site that's cleared isn't left under an emergency's block" with scenarios {
+  with_world(w => {
+    expect w.sam.client.patch("/nodes/{w.carls_account}", `{"can_block":true}`).status() == 200
+    receipt = "/reports/{report("wiki.example/a").text_at("id")}"
+    case = w.complain(["shop.example/a", "blog.example/a"])
+    expect places(w.sam.approve_emergency(case, [0, 1, 2]), "blocks") == ["account"]
+    expect w.rita.answer(case, "fix", [1, 2]).json_at("emergency.locations") == "[0,1,2]"
+    expect w.sam.rule(case, "uphold", [2]).json_at("emergency.locations") == "[0,1,2]"
+
+    expect not w.sam.rule(case, "confirm_fix", [1]).contains("emergency")
+    expect w.blocks("required") == []
+    expect anonymous().get(receipt).text_at("outcome") == "in_progress"
+  })
+}
+
 // ## Changes to the tree
 
 test "a proposal follows the blocks that are available" with scenarios {
