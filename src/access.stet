@@ -52,11 +52,12 @@ pub fn standing(viewer: Viewer, case: Case) -> Standing {
   Standing { id: viewer.id, is_judge: viewer.is_staff and not case.chain.has(viewer.id) }
 }
 
-// Whether the viewer may judge the case, or their turn has come. This doesn't call `Case.reached`,
-// or a mistake there would change the rule along with the code.
+// Whether the viewer may judge the case, or it has reached them by their turn or an emergency. This
+// doesn't call `Case.reached`, or a mistake there would change the rule along with the code.
 pub spec fn may_see(viewer: Viewer, case: Case) -> Bool {
-  may_judge(viewer, case)
-    or any turn, party in case.chain { party == viewer.id and turn <= case.past_turns.size }
+  may_judge(viewer, case) or any turn, party in case.chain {
+    party == viewer.id and (turn <= case.past_turns.size or case.has_had_emergency)
+  }
 }
 
 pub fn sees_case(viewer: Viewer, case: Case) -> Bool {
@@ -107,7 +108,7 @@ pub fn sees_appeal(state: State, viewer: Viewer, appeal: Appeal) -> Bool {
 // The chain may appeal, and so may anyone else whose account is under one of the case's blocks.
 pub spec fn may_appeal(state: State, viewer: Viewer, case_id: Str) -> Bool {
   state.cases.row(case_id) is some(stored)
-    and stored.stage is :blocked(_)
+    and (stored.stage is :blocked(_) or stored.emergency is not none)
     and (stored.chain.has(viewer.id) or is_blocked_by(state.nodes, viewer, stored))
 }
 
@@ -119,17 +120,17 @@ pub fn permit_appeal(state: State, viewer: Viewer, case_id: Str) {
     fail error.not_found()
   }
 
-  if found.stage is not :blocked(_) {
+  if found.stage is not :blocked(_) and found.emergency is none {
     fail error.conflict("the case has no block to appeal against", code: "wrong_status")
   }
 }
 
 // Whether one of the case's blocks is over something that the viewer holds.
 pub spec fn is_blocked_by(nodes: Nodes, viewer: Viewer, case: Case) -> Bool {
-  case.stage is :blocked(suspension) and any id: Text {
+  any id: Text {
     nodes.row(id) is some(held)
       and held.holder == some(viewer.id)
-      and any block in suspension.blocks { held.line.starts_with(block.line) }
+      and case.has_block(block => held.line.starts_with(block.line))
   }
 }
 

@@ -2,7 +2,8 @@
 // on.
 import server/store
 
-// `reopened` sends the case back for a new approval, as when a narrower block will do.
+// `reopened` sends the case back for a new approval, as when a narrower block will do. It also ends
+// an emergency.
 // `overturned` dismisses the whole complaint. Both release the case's blocks.
 pub type Outcome = denied | reopened | overturned
 

@@ -55,6 +55,7 @@ pub type Case {
   pub readonly locations: List<Location>,  // A location's id is its position here.
   pub readonly emergency: Emergency? = none,
   pub readonly emergency_approval: Approval? = none,  // the first of two, for the next emergency
+  pub readonly has_had_emergency: Bool = false,
 }
   claim every location in @locations { location.is_in(@account) }
   // Each party has a turn before anything is proposed.
@@ -133,8 +134,10 @@ pub fn Case.gather(edit self, location: Location, now: Moment) -> Int? {
   @locations.size - 1
 }
 
-// The parties whose turn has come or gone.
-pub fn Case.reached(self) -> [Text] { @chain.first_items(@past_turns.size + 1) }
+// The parties whose turn has come or gone, or all of them once an emergency has come into force.
+pub fn Case.reached(self) -> [Text] {
+  if @has_had_emergency { @chain } else { @chain.first_items(@past_turns.size + 1) }
+}
 
 pub fn Case.party_on_turn(self) -> Text? {
   if @stage is :escalating(_) { @chain[@past_turns.size] } else { none }
@@ -374,13 +377,15 @@ pub fn Case.close(edit self) {
   @emergency = none
 }
 
-// Goes back to the proposal, with no approvals. The turns aren't repeated.
+// Goes on with no blocks and no approvals. Any remaining turns go on, and none is repeated.
 pub fn Case.reopen(edit self) {
-  if @stage is :escalating(_) | :closed {
+  if @stage is :escalating(_) | :closed and @emergency is none {
     fail error.conflict("the case has no block to reconsider", code: "wrong_status")
   }
 
-  @stage = :proposed(none)
+  @emergency = none
+  @emergency_approval = none
+  if @stage is :proposed(_) | :blocked(_) { @stage = :proposed(none) }
 }
 
 // Dismisses the whole complaint, even if the case has closed since the appeal was made.
@@ -390,6 +395,12 @@ pub fn Case.overturn(edit self) {
   for edit location in @locations {
     if location.finding.is_open { location.finding = :dismissed }
   }
+}
+
+// Whether the case is blocked or has an emergency, and one of those blocks passes this test.
+pub spec fn Case.has_block(self, test: fn(Place) -> Bool) -> Bool {
+  (@stage is :blocked(suspension) and any block in suspension.blocks { test(block) })
+    or (@emergency is some(emergency) and any block in emergency.suspension.blocks { test(block) })
 }
 
 // The blocks that this case requires.
@@ -411,9 +422,9 @@ pub data CaseIndexes {
 
 pub CaseIndexes is store.Indexes<Text, Case> {
   fn add_keys(edit self, _id: Text, case: Case) {
-    // Parties are told of a case only by their list, so it has to be on it when their turn comes.
+    // Parties are told of a case only by their list, so it has to be on it when it reaches them.
     claim every turn, party in case.chain {
-      if turn <= case.past_turns.size { @reached.has(party) }
+      if turn <= case.past_turns.size or case.has_had_emergency { @reached.has(party) }
     }
 
     // A report only finds an open case of its own category.

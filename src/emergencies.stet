@@ -46,6 +46,7 @@ pub fn Case.approve_emergency(
 
   @emergency = Emergency { locations, suspension, until }
   @emergency_approval = none
+  @has_had_emergency = true
   true
 }
 

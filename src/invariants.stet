@@ -13,11 +13,9 @@ spec fn State.chains_are_whole(self) -> Bool {
   }
 }
 
-// Whether this case is blocked, and one of its blocks has this node and path.
+// Whether one of this case's blocks, or of its emergency's, has this node and path.
 pub spec fn State.requires(self, case_id: Str, key: BlockKey) -> Bool {
-  @cases.row(case_id) is some(case)
-    and case.stage is :blocked(suspension)
-    and blocks.is_among(key, suspension.blocks)
+  @cases.row(case_id) is some(case) and case.has_block(block => blocks.key_of(block) == key)
 }
 
 // Each block that a case requires is in place, and lists just the cases that require it.

@@ -1254,6 +1254,63 @@ test "a site that's cleared isn't left under an emergency's block" with scenario
   })
 }
 
+test "an emergency reaches the whole chain for good, and each party still has their turn"
+    with scenarios {
+  with_world(w => {
+    case = w.complain(["wiki.example/a"])
+    expect w.sam.approve_emergency(case, [0]).status() == 200
+    expect w.carl.client.get(case).status() == 404 and w.carl.appeal(case).status() == 404
+    expect refusal(w.rita.appeal(case)) == "409 wrong_status"
+
+    expect w.sue.approve_emergency(case, [0]).status() == 200
+    if each(false, true) { expect w.sam.lift(case).status() == 200 }
+    expect w.carl.complain([]) == case and w.bea.client.get(case).status() == 404
+    expect w.carl.events(case).first_items(2) == ["emergency_approval", "emergency_blocked"]
+    expect w.carl.remark(case).status() == 204 and w.rita.is_on_turn(case)
+    expect refusal(w.carl.answer(case, "fix", [0])) == "409 not_your_turn"
+    expect refusal(w.carl.pass(case)) == "409 not_your_turn"
+    expect w.rita.pass(case).status() == 200 and w.carl.answer(case, "fix", [0]).status() == 200
+  })
+}
+
+test "the chain and the neighbors can appeal while an emergency stands" with scenarios {
+  with_world(w => {
+    case = w.complain(["wiki.example/a", "shop.example/a"])
+    w.block_at_once(case, [1])
+    expect w.bea.appeal(case).status() == 404
+    w.block_at_once(case, [0])
+    appeals = [w.rita, w.carl, w.bea].map(party => party.appeal(case))
+    expect w.sue.decide(appeals[0], "denied").status() == 200
+    expect w.blocks("required") == ["account"]
+
+    // What's still open when the emergency ends is heard all the same.
+    expect w.sam.lift(case).status() == 200
+    expect refusal(w.rita.appeal(case)) == "409 wrong_status"
+    expect refusal(w.sue.decide(appeals[1], "reopened")) == "409 wrong_status"
+    w.block_at_once(case, [1])
+    expect w.sue.decide(appeals[2], "overturned").status() == 200
+    expect findings(w.carl.client.get(case)) == ["dismissed", "dismissed"]
+    expect w.status(case) == "closed" and w.blocks("required") == []
+    expect w.carl.events(case).last_items(2) == ["overturned", "emergency_released"]
+  })
+}
+
+test "reopening ends an emergency and its renewal, and changes nothing else" with scenarios {
+  with_world(w => {
+    case = w.complain(["wiki.example/a"])
+    w.block_at_once(case, [0])
+    expect w.sam.approve_emergency(case, [0]).status() == 200
+    wait(each(1h, 50h, 98h))
+    status = w.status(case)
+    on_turn = [w.rita, w.carl].map(party => party.is_on_turn(case))
+    expect w.sue.decide(w.bea.appeal(case), "reopened").status() == 200
+    expect w.blocks("released") == ["account"] and w.status(case) == status
+    expect [w.rita, w.carl].map(party => party.is_on_turn(case)) == on_turn
+    expect not w.sam.read_emergency(case, [0]).contains("approved_by")
+    expect w.carl.events(case).last_items(2) == ["reopened", "emergency_released"]
+  })
+}
+
 // ## Changes to the tree
 
 test "a proposal follows the blocks that are available" with scenarios {
@@ -1503,13 +1560,15 @@ test "no reply to a party depends on a case that hasn't reached them" with scena
 
 test "no reply to a neighbor depends on a case whose blocks spare them" with scenarios {
   set_time_limit(5m)
+  is_emergency = each(false, true)
 
   // Whoever reports a page that's blocked is told so, as they could see by visiting it.
   two_worlds.run(with_server, except: ["POST /reports"], worlds => {
     w = new_world()
     hidden = worlds.secretly(owner: w.carl.client, outsiders: [w.bea.client], () => {
       case = w.complain_privately(["shop.example/a", "blog.example/a"])
-      expect w.block([]) == case and w.carl.appeal(case).status() == 201
+      if is_emergency { w.block_at_once(case, [0, 1]) } else { expect w.block([]) == case }
+      expect w.carl.appeal(case).status() == 201
       w.carl.client.get(case)
     })
 
@@ -1555,8 +1614,10 @@ test "without staff, a party can't store much faster than a stranger can report"
       w.complain(pages, "copyright"),
       w.complain(pages, "defamation"),
       w.complain(pages, "other"),
+      w.complain(pages, "phishing"),
     ]
 
+    w.block_at_once(cases[5], [0])
     expect w.sam.close(cases[2]).status() == 200 and w.rita.pass(cases[3]).status() == 200
     writings: List<Writing> = [:answer(0), :answer(1), :pass, :remark, :appeal]
     party = each(w.rita, w.carl)
@@ -1944,6 +2005,8 @@ fn set_up_customer(name: Str) -> Customer {
   expect reseller.pass(sam.complain(["{name}.example/passed"], "defamation")).status() == 200
   answered = sam.complain(["{name}.example/answered"], "copyright")
   expect reseller.answer(answered, "contest", [0]).status() == 200
+  urgent = sam.complain(["shop.{name}.example/urgent"], "illegal_content")
+  expect sam.approve_emergency(urgent, [0]).status() == 200
   _ = sam.complain(["{name}.example/new"])
   Customer {
     people: [reseller.client, tenant.client],
