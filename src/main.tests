@@ -1971,6 +1971,65 @@ test "whatever fails, a case, its blocks and its history agree" with scenarios {
   })
 }
 
+test "one person can't give both approvals of an emergency at once" with scenarios {
+  with_world(w => {
+    case = w.complain(["wiki.example/a"])
+    seen = w.sam.read_emergency(case, [0])
+    statuses = simulate(only: [], () => tasks.map_index(2, _ => {
+      w.sam.approve_emergency_as_read(case, [0], seen).status()
+    }))
+
+    expect statuses.sorted() == [200, 409] and w.blocks("required") == []
+  })
+}
+
+test "a site that's cleared during an emergency's approval isn't left blocked" with scenarios {
+  with_world(w => {
+    case = w.complain(["blog.example/a", "shop.example/a"])
+    seen = w.sam.read_emergency(case, [0, 1])
+    statuses = simulate(only: [], () => tasks.map_index(2, i => {
+      if i == 0 {
+        return w.sam.approve_emergency_as_read(case, [0, 1], seen).status()
+      }
+
+      w.sue.rule(case, "dismiss", [0]).status()
+    }))
+
+    expect statuses == [200, 200] or statuses == [409, 200]
+    expect w.blocks("required") == if statuses[0] == 200 { ["shop.example/a"] } else { [] }
+  })
+}
+
+test "whatever fails, emergencies agree with their blocks and history, and end on time"
+    with scenarios {
+  set_time_limit(120s)
+  with_world(w => {
+    lifting = w.complain(["blog.example/a"])
+    approving = w.complain(["blog.example/b", "shop.example/b"], "malware")
+    w.block_at_once(lifting, [0])
+    seen = w.sam.read_emergency(approving, [0, 1])
+    replies = simulate(() => tasks.map_index(2, i => {
+      if i == 0 {
+        w.sue.approve_emergency_as_read(approving, [0, 1], seen)
+      } else {
+        w.sam.lift(lifting)
+      }
+    }))
+
+    is_approved = w.sam.client.get(approving).contains("emergency")
+    is_lifted = not w.sam.client.get(lifting).contains("emergency")
+    if replies[0].end is :status(200) { expect is_approved }
+    if replies[1].end is :status(200) { expect is_lifted }
+    expect w.blocks("required").has("shop.example/b") == is_approved
+    expect w.blocks("required").has("blog.example") == (is_approved or not is_lifted)
+    expect w.sam.events(approving).has("emergency_blocked") == is_approved
+    expect w.sam.events(lifting).has("emergency_released") == is_lifted
+
+    wait(169h, jumps: 1)
+    expect w.blocks("required") == []
+  })
+}
+
 // ## A plain model of approvals, blocks and appeals
 
 // Each page with the block that the tree in helpers.tests allows for it.
@@ -2186,6 +2245,164 @@ test "the turns agree with a plain model" (steps: Steps) with scenarios {
   })
 }
 
+// ## A plain model of emergencies
+
+// The locations of two cases, each with the block that it needs if Carl's account can be blocked.
+table Spot | site: Str | path: Str | block: Str {
+  shop_a   | "shop"    | "a"       | "shop.example/a"
+  blog_a   | "blog"    | "a"       | "blog.example"
+  blog_b   | "blog"    | "b"       | "blog.example"
+  wiki_a   | "wiki"    | "a"       | "account"
+}
+
+type Spots = List<Spot> where 1 <= it.size <= 4
+
+// `both` is Sam's approval and then Sue's.
+type Move = approve(Spots, Approver) | both(Spots) | dismiss(Spot) | lift | reopen | block | close
+type Happening = phishing(Move) | malware(Move) | wait_35h | lose_power
+type Happenings = List<Happening> where it.size <= 24
+
+data ModelEmergency {
+  open: Set<Spot> = Set.of(Spot.all),
+  chosen: Set<Spot> = Set(),  // the emergency's locations
+  blocks: Set<Text> = Set(),
+  first: (Set<Spot>, Approver)? = none,
+  until: Int = 0,  // in hours from the start
+  has_reached_carl: Bool = false,
+  status: Text = "escalating",
+  releases: Int = 0,
+}
+
+fn blocks_of(spots: Set<Spot>) -> Set<Text> {
+  Set.of(if spots.has(:wiki_a) { ["account"] } else { spots.map(spot => copy spot.block) })
+}
+
+fn sites_of(spots: Set<Spot>) -> Set<Text> { Set.of(spots.map(spot => copy spot.site)) }
+
+fn ModelEmergency.require_only(edit self, blocks: Set<Text>, chosen: Set<Spot>) {
+  if not @chosen.is_empty() and not blocks.has_all(@blocks) { @releases += 1 }
+  (@blocks, @chosen) = (blocks, chosen)
+}
+
+// Returns whether the approval is taken.
+fn ModelEmergency.approve(edit self, spots: Set<Spot>, by: Approver, hour: Int) -> Bool {
+  if @status != "escalating" or not @open.has_all(spots) { return false }
+  if spots.has(:wiki_a) and sites_of(spots).size < 3 {
+    if @first == some((spots, by)) { return false }
+    if @first?.0 != some(spots) {
+      @first = (spots, by)
+      return true
+    }
+  }
+
+  @require_only(blocks_of(spots), spots)
+  (@first, @until, @has_reached_carl) = (none, hour + 80, true)
+  true
+}
+
+fn ModelEmergency.dismiss(edit self, spot: Spot) -> Bool {
+  if @status is "blocked" | "closed" or not @open.has(spot) { return false }
+  @open.retain(other => other != spot)
+  if @open.is_empty() { @status = "closed" }
+  left = @chosen.intersection(@open)
+  is_site_cleared = sites_of(left) != sites_of(@chosen)
+  kept = if is_site_cleared and @blocks.has("account") { Set<Spot>() } else { left }
+  @require_only(blocks_of(kept), kept)
+  true
+}
+
+fn ModelEmergency.pass_time(edit self, hour: Int) {
+  if @status == "escalating" and hour > 49 { @has_reached_carl = true }
+  if @status == "escalating" and hour > 97 { @status = "proposed" }
+  if not @chosen.is_empty() and hour >= @until { @require_only(Set(), Set()) }
+}
+
+fn World.make_move(self, case: Str, move: Move, edit model: ModelEmergency, hour: Int) {
+  match move {
+    :approve(spots, by) => {
+      person = if by is :sam { @sam } else { @sue }
+      ids = spots.map(spot => Int(spot))
+      seen = person.read_emergency(case, ids)
+      reply = if seen.status() == 200 {
+        person.approve_emergency_as_read(case, ids, seen)
+      } else {
+        seen
+      }
+
+      expect reply.status() == if model.approve(Set.of(spots), by, hour) { 200 } else { 409 }
+    }
+    :both(spots) => for by in Approver.all {
+      @make_move(case, :approve(spots, by), edit model, hour)
+    }
+    :dismiss(spot) => expect @sam.rule(case, "dismiss", [Int(spot)]).status()
+      == if model.dismiss(spot) { 200 } else { 409 }
+    :lift => {
+      expect @sam.lift(case).status() == if model.chosen.is_empty() { 409 } else { 200 }
+      if model.status != "blocked" { model.require_only(Set(), Set()) }
+    }
+    :reopen => {
+      appeal = @rita.appeal(case)
+      expect appeal.status() == if model.blocks.is_empty() { 409 } else { 201 }
+      if model.blocks.is_empty() { return }
+      expect @sue.decide(appeal, "reopened").status() == 200
+      model.require_only(Set(), Set())
+      model.first = none
+      if model.status == "blocked" { model.status = "proposed" }
+    }
+    :block => if model.status == "proposed" {
+      if @sam.approve(case).text_at("status") != "blocked" { _ = @sue.approve(case) }
+      model.require_only(blocks_of(model.open), Set())
+      model.status = "blocked"
+    }
+    :close => {
+      expect @sam.close(case).status() == if model.status == "closed" { 409 } else { 200 }
+      model.require_only(Set(), Set())
+      model.status = "closed"
+    }
+  }
+}
+
+test "emergencies agree with a plain model" (first: Spots, happenings: Happenings) with scenarios {
+  set_time_limit(120s)
+  scenarios.run(main, settings: server_settings + ["EMERGENCY_LENGTH=80h"], () => {
+    w = new_world()
+    expect w.sam.client.patch("/nodes/{w.carls_account}", `{"can_block":true}`).status() == 200
+    pages = Spot.all.map(spot => "{spot.site}.example/{spot.path}")
+    cases =
+      ["phishing", "malware"].map(category => w.complain(pages.map(page => page[..]), category))
+    var models = [ModelEmergency {}, ModelEmergency {}], hour = 0
+    w.make_move(cases[0], :both(first), edit models[0], hour)
+    for happening in happenings {
+      match happening {
+        :phishing(move) => w.make_move(cases[0], move, edit models[0], hour)
+        :malware(move) => w.make_move(cases[1], move, edit models[1], hour)
+        :wait_35h => {
+          wait(35h)
+          hour += 35
+          for edit model in models { model.pass_time(hour) }
+        }
+        :lose_power => {
+          power_loss()
+          start([])
+        }
+      }
+
+      expect Set.of(w.blocks("required")) == models[0].blocks.union(models[1].blocks)
+      for i, model in models {
+        shown = w.sam.client.get(cases[i])
+        ids = if shown.contains("emergency") { shown.json_at("emergency.locations") } else { "[]" }
+        expect ids == json.encode(model.chosen.map(spot => Int(spot)).sorted())
+        expect shown.text_at("status") == model.status
+        expect Set.of(places(shown, "blocks")) == model.blocks
+        expect w.carl.client.get(cases[i]).status()
+          == if model.has_reached_carl { 200 } else { 404 }
+        expect w.sam.events(cases[i]).count(event => event == "emergency_released")
+          == model.releases
+      }
+    }
+  })
+}
+
 // ## Every route
 
 fn with_staff(scene: fn()) {
@@ -2296,11 +2513,13 @@ fn set_up_search(name: Str) -> Customer {
   expect clerk.client.patch("/nodes/{account}", holder).status() == 200
 
   for page in ["a", "b"] {
-    expect report("shop.{name}.example/{page}", "spam").status() == 201
+    expect report("shop.{name}.example/{page}", "illegal_content").status() == 201
   }
 
   for category in ["malware", "other"] { expect report("{name}.example", category).status() == 201 }
   narrow = reseller.oldest("escalating")
+  expect clerk.approve_emergency(narrow, [0]).status() == 200 and clerk.lift(narrow).status() == 200
+  expect clerk.approve_emergency(narrow, [0, 1]).status() == 200
   expect reseller.answer(narrow, "contest", [0]).status() == 200
   expect clerk.rule(narrow, "uphold", [0]).status() == 200
   expect reseller.pass(narrow).status() == 200
@@ -2313,9 +2532,7 @@ fn set_up_search(name: Str) -> Customer {
   expect clerk.decide(tenant.appeal(wide), "denied").status() == 200
   expect reseller.appeal(wide).status() == 201
   for page in ["c", "d"] { expect report("shop.{name}.example/{page}").status() == 201 }
-  urgent = reseller.oldest("escalating")
-  expect clerk.approve_emergency(urgent, [0]).status() == 200 and clerk.lift(urgent).status() == 200
-  expect clerk.approve_emergency(urgent, [0, 1]).status() == 200
+  expect clerk.approve_emergency(reseller.oldest("escalating"), [0, 1]).status() == 200
   Customer { people: [admin.client, clerk.client, reseller.client, tenant.client] }
 }
 
