@@ -267,6 +267,10 @@ pub fn Case.rule(edit self, ruling: Ruling, location_ids: [Int]) {
   if not @locations.any(location => location.finding.is_open) { @close() }
 }
 
+pub fn Case.places(self, location_ids: [Int]) -> List<Place> {
+  location_ids.map(id => @locations[id].place)
+}
+
 pub fn Case.upheld(self) -> List<Place> {
   claim every location in @locations {
     if location.finding is :upheld { result.has(location.place) }

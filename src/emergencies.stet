@@ -7,6 +7,15 @@ pub data Emergency {
   until: Moment,
 }
 
+// Whether this is the earlier emergency, or a part of it that ends at the same time.
+pub fn Emergency.is_left_of(self, earlier: Emergency?) -> Bool {
+  whole = earlier else return false
+  @until == whole.until
+    and @suspension == Suspension { ..whole.suspension, blocks: @suspension.blocks }
+    and @suspension.blocks.all(block => whole.suspension.blocks.has(block))
+    and @locations.all(id => whole.locations.has(id))
+}
+
 fn Category.is_urgent(self) -> Bool { self is :phishing | :malware | :illegal_content }
 
 // Returns these ids, lowest first and each once, if an emergency may be approved for them.

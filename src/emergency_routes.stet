@@ -42,7 +42,8 @@ fn show_proposal(caller: Staff<Text>, request: Request, id: Str, choice: Choice)
   people = database.members()
   database.read(request, state => {
     case = access.case_to_judge(state, viewer, id)
-    proposed = proposal.for_emergency(state.nodes, state.removals, case, ids)
+    chosen = case.choose_for_emergency(ids)
+    proposed = proposal.for_emergency(state.nodes, state.removals, case, chosen)
     proposal_view.of(state.nodes, proposed, case.first_approver(proposed, people))
   })
 }
@@ -54,12 +55,13 @@ fn approve(caller: Staff<Text>, request: Request, id: Str, new: NewApproval) -> 
   database.write(request, caller, (state, tx) => {
     viewer = access.viewer_of(tx)
     var case = access.case_to_judge(state, viewer, id)
-    proposed = proposal.for_emergency(state.nodes, state.removals, case, new.locations)
+    chosen = case.choose_for_emergency(new.locations)
+    proposed = proposal.for_emergency(state.nodes, state.removals, case, chosen)
     approval = Approval { by: tx.user_id, fingerprint: new.fingerprint }
     is_in_force = case.approve_emergency(proposed, approval, tx.members, tx.now + length)
     history.record(edit state.history, edit tx, id, Entry {
       event: if is_in_force { :emergency_blocked } else { :emergency_approval },
-      locations: proposed.emergency_locations else panic("the proposal is for an emergency"),
+      locations: chosen,
       blocks: place_view.all_in_words(state.nodes, proposed.blocks),
       text: new.text,
     })

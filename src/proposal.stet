@@ -44,10 +44,9 @@ pub fn for_case(nodes: Nodes, removed: Removals, case: Case) -> Proposal {
   work_out(nodes, removed, case, case.upheld(), none)
 }
 
-// The proposal as it would be if just the locations with these ids were upheld.
-pub fn for_emergency(nodes: Nodes, removed: Removals, case: Case, ids: [Int]) -> Proposal {
-  chosen = case.choose_for_emergency(ids)
-  work_out(nodes, removed, case, chosen.map(id => case.locations[id].place), chosen)
+// The proposal as it would be if just the locations from `Case.choose_for_emergency` were upheld.
+pub fn for_emergency(nodes: Nodes, removed: Removals, case: Case, chosen: List<Int>) -> Proposal {
+  work_out(nodes, removed, case, case.places(chosen), chosen)
 }
 
 fn work_out(

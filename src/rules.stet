@@ -86,6 +86,26 @@ pub State is saved_state.Stored {
       tx.keeps_rule("each approver is a member of staff who gave that approval", approvals_are_real)
     proved require kept_approvals
 
+    emergencies_are_approved = cases.all_changes(before.cases, (_, old_case, new_case) => {
+      case = new_case else return true
+      earlier = old_case else return case.emergency is none and case.emergency_approval is none
+      names_emergency_approvers(earlier, case, tx)
+    })
+
+    kept_emergencies =
+      tx.keeps_rule("an emergency only grows or goes on by new approvals", emergencies_are_approved)
+    proved require kept_emergencies
+
+    reached_for_good = cases.all_changes(before.cases, (_, old_case, new_case) => {
+      case = new_case else return true
+      case.has_had_emergency
+        == (old_case?.has_had_emergency == some(true) or case.emergency is not none)
+    })
+
+    kept_reach =
+      tx.keeps_rule("only an emergency reaches a whole chain early, and for good", reached_for_good)
+    proved require kept_reach
+
     only_as_party = cases.all_changes(before.cases, (_, old_case, new_case) => {
       earlier = old_case else return true
       case = new_case else return true
@@ -100,10 +120,13 @@ pub State is saved_state.Stored {
 
     two_approvers = cases.all_changes(before.cases, (_, old_case, new_case) => {
       case = new_case else return true
+      if case.emergency is some(emergency) {
+        return old_case?.emergency == case.emergency
+          or has_enough_approvers(nodes, emergency.suspension, case.places(emergency.locations))
+      }
+
       :blocked(suspension) = case.stage else return true
-      old_case?.stage == case.stage
-        or suspension.second_approver is not none
-        or suspension.blocks.all(block => has_only_upheld_sites(nodes, block.node_id(), case))
+      old_case?.stage == case.stage or has_enough_approvers(nodes, suspension, case.upheld())
     })
 
     tx.guard_rule("blocking an unrelated site takes two approvers", two_approvers)
@@ -228,29 +251,45 @@ fn keeps_full_turns(earlier: Case, later: Case, by: Str, now: Moment) -> Bool {
     and (later.stage is not :escalating(_) or turn_begins(later, now))
 }
 
-// A change can only add its own caller's approval. The first of two has to be on record, and from
-// outside the chain.
+// A change can only add its own caller's approval.
 fn names_its_approvers(earlier: Case, later: Stage, tx: Tx) -> Bool {
-  is_by_staff = tx.role >= staff_role
   match later {
-    :proposed(some(first)) => is_by_staff and first.by == tx.user_id
-    :blocked(suspension) => {
-      :proposed(on_record) = earlier.stage else return false
-      second =
-        suspension.second_approver else return is_by_staff and suspension.approver == tx.user_id
-      is_by_staff
-        and second == tx.user_id
-        and second != suspension.approver
-        and on_record?.by == some(suspension.approver)
-        and is_staff(tx.members, suspension.approver)
-        and not earlier.chain.has(suspension.approver)
-    }
+    :proposed(some(first)) => is_by_caller(first.by, tx)
+    :blocked(suspension) =>
+      earlier.stage is :proposed(first) and is_completed_by_caller(suspension, first, earlier, tx)
     :escalating(_) | :proposed(none) | :closed => true
   }
 }
 
+// The same for an emergency, which uses up its first approval.
+fn names_emergency_approvers(earlier: Case, later: Case, tx: Tx) -> Bool {
+  if later.emergency_approval is some(first)
+      and later.emergency_approval != earlier.emergency_approval {
+    if not is_by_caller(first.by, tx) { return false }
+  }
+
+  emergency = later.emergency else return true
+  emergency.is_left_of(earlier.emergency)
+    or (later.emergency_approval is none
+      and is_completed_by_caller(emergency.suspension, earlier.emergency_approval, earlier, tx))
+}
+
+fn is_by_caller(approver: Str, tx: Tx) -> Bool { tx.role >= staff_role and approver == tx.user_id }
+
+// The first of two approvals has to be on record, and from outside the chain.
+fn is_completed_by_caller(suspension: Suspension, first: Approval?, case: Case, tx: Tx) -> Bool {
+  second = suspension.second_approver else return is_by_caller(suspension.approver, tx)
+  is_by_caller(second, tx)
+    and second != suspension.approver
+    and first?.by == some(suspension.approver)
+    and is_staff(tx.members, suspension.approver)
+    and not case.chain.has(suspension.approver)
+}
+
 // Whether the case is still going down its chain, and each new finding is a party's answer.
 fn is_answer_or_pass(earlier: Case, later: Case) -> Bool {
+  if later.emergency != earlier.emergency { return false }
+  if later.emergency_approval != earlier.emergency_approval { return false }
   later.stage is :escalating(_) and every id, location in later.locations {
     location.finding is :contested | :fix_claimed
       or earlier.locations.get(id)?.finding == location.finding
@@ -268,11 +307,12 @@ fn State.is_required_by(self, at: Place, case_id: Str) -> Bool {
 }
 
 // This walks down the tree, and doesn't share the proposal's way of finding unrelated sites.
-fn has_only_upheld_sites(nodes: Nodes, top: Str, case: Case) -> Bool {
-  upheld = Set.of(case.upheld().map(location => location.node_id()))
-  var waiting: List<Text> = [top]
+fn has_enough_approvers(nodes: Nodes, suspension: Suspension, locations: [Place]) -> Bool {
+  if suspension.second_approver is not none { return true }
+  related = Set.of(locations.map(location => location.node_id()))
+  var waiting = suspension.blocks.map(block => block.node_id())
   while waiting.pop() is some(id) {
-    if tree.node_at(nodes, id).kind is :site and not upheld.has(id) { return false }
+    if tree.node_at(nodes, id).kind is :site and not related.has(id) { return false }
     waiting.append(nodes.all_with_key(it => it.parent, id).keys())
   }
 

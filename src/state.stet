@@ -6,7 +6,7 @@ import server/store
 import ./address
 import ./appeals { Appeals }
 import ./blocks { BlockKey, Blocks }
-import ./cases { Case, Cases, Stage }
+import ./cases { Approval, Case, Cases, Stage, Suspension }
 import ./finding { Finding }
 import ./history { Entry, History }
 import ./place { Place }

@@ -65,7 +65,7 @@ fn location_at(page: Str) -> Location {
 
 // A case about a page of that site.
 fn new_case(page: Str, chain: List<Text> = ["carl"]) -> Case {
-  cases.open(:spam, ["server", "account"], chain, location_at(page), 1h, Moment.epoch(), 0)
+  cases.open(:malware, ["server", "account"], chain, location_at(page), 1h, Moment.epoch(), 0)
 }
 
 fn proposed_case(page: Str) -> Case {
@@ -228,6 +228,69 @@ test "each approver is a member of staff who gave that approval" {
   expect broken_by_blocking(before, both, sue, staff_role, people) == rule
   expect broken_by_blocking(before, both, "sam", 0, people) == rule
   expect broken_by_blocking(before, both, "sam", staff_role, no_members()) == rule
+}
+
+// The case once this person has approved an emergency for its first location.
+fn with_emergency(
+  case: Case,
+  state: State,
+  by: Str,
+  people: Members,
+  length: Duration = 1h,
+) -> Case {
+  var approved = copy case
+  proposed = proposal.for_emergency(state.nodes, state.removals, case, [0])
+  approval = Approval { by, fingerprint: proposed.fingerprint() }
+  _ = approved.approve_emergency(proposed, approval, people, Moment.epoch() + length)
+  approved
+}
+
+test "an emergency only grows or goes on by new approvals" {
+  rule = "an emergency only grows or goes on by new approvals"
+  (people, sue) = one_of_staff()
+  var before = one_site()
+  alone = with_emergency(new_case("a"), before, "sam", people)
+  expect broken_by_blocking(before, alone, "sam", staff_role, people) == rule
+  before.cases.put("a", new_case("a"))
+  expect broken_by_blocking(before, alone, "sam", staff_role, people) is none
+  expect broken_by_blocking(before, alone, "eve", staff_role, people) == rule
+  expect broken_by_blocking(before, alone, "sam", 0, people) == rule
+
+  before.nodes.put("good.example", site("good.example"))
+  expect broken_by_blocking(before, alone, "sam", staff_role, people)
+    == "blocking an unrelated site takes two approvers"
+  first = with_emergency(new_case("a"), before, sue, people)
+  expect broken_by_blocking(before, first, "sam", staff_role, people) == rule
+  both = with_emergency(first, before, "sam", people)
+  expect broken_by_blocking(before, both, "sam", staff_role, people) == rule
+  before.cases.put("a", first)
+  expect broken_by_blocking(before, both, "sam", staff_role, people) is none
+
+  // Sue's approval has been used up.
+  add_blocked(edit before, "a", both)
+  longer = with_emergency(first, before, "sam", people, 2h)
+  expect broken_by_blocking(before, longer, "sam", staff_role, people) == rule
+}
+
+test "an emergency's blocks and reach stay, and a party can't end it" {
+  var before = one_site(), case = with_emergency(new_case("a"), before, "sam", no_members())
+  add_blocked(edit before, "a", case)
+  expect broken_rule(before, state => state.blocks.remove(("account", "/")))
+    == "a block stays while a case requires it"
+  expect broken_rule(before, state => save(edit state, "a", new_case("a")))
+    == "only an emergency reaches a whole chain early, and for good"
+
+  case.lift_emergency()
+  expect broken_rule(before, state => save(edit state, "a", case)) is none
+  expect broken_rule(before, state => state.cases.put("a", case))
+    == "a case holds just the blocks that it requires"
+  expect broken_rule(before, state => save(edit state, "a", case), by: "carl")
+    == "whoever is in a case's chain only answers or passes"
+
+  var untouched = one_site()
+  untouched.cases.put("a", new_case("a"))
+  expect broken_rule(untouched, state => state.cases.put("a", case))
+    == "only an emergency reaches a whole chain early, and for good"
 }
 
 test "whoever is in a case's chain only answers or passes" {
