@@ -1,6 +1,6 @@
 // Takes the largest case that the limits allow through the built server: the deepest chain, a full
-// server, and the most locations, each with the longest URL and description. Then it removes every
-// site that it can.
+// server, and the most locations, each with the longest URL and description. Each has an emergency
+// first. Then it removes every site that it can.
 import client
 import exec
 import json { Json }
@@ -28,7 +28,7 @@ data Proposal is Json {
 
 data Restored is Json { still_covered_by: List<Item> }
 
-fn start() -> exec.Child {
+fn start(emergency_length: Setting = "1h") -> exec.Child {
   program = settings.program("PROGRAM") else panic("PROGRAM isn't set")
   options = exec.Start {
     output: :pipe,
@@ -37,6 +37,7 @@ fn start() -> exec.Child {
       exec.EnvVar { name: "ADMIN_NAME", value: "admin" },
       exec.EnvVar { name: "ADMIN_PASSWORD", value: "admin password" },
       exec.EnvVar { name: "TURN_LENGTH", value: "1s" },
+      exec.EnvVar { name: "EMERGENCY_LENGTH", value: emergency_length },
     ],
   }
 
@@ -115,6 +116,34 @@ fn approve(api: web.Client, id: Str, proposal: Proposal) -> Case {
   timed("approval", () => api.post_json<Case>("/cases/{id}/approvals", body))
 }
 
+// Has each of these people approve an emergency for the locations from `first` up to `end`.
+fn block_at_once(approvers: [web.Client], id: Str, first: Int, end: Int) -> Proposal {
+  ids = List.filled_by(end - first, i => first + i)
+  asked = ids.map(i => "{i}").join(",")
+  proposal = timed("emergency's proposal", () => {
+    approvers[0].get_json<Proposal>("/cases/{id}/emergency?locations={asked}")
+  })
+
+  body = json.object()
+    .put("locations", ids)
+    .put("fingerprint", proposal.fingerprint)
+    .put("text", "x".repeat(8_000))
+    .finish()
+  for i, api in approvers {
+    case = timed("emergency's approval", () => api.post_json<Case>("/cases/{id}/emergency", body))
+    if i == approvers.size - 1 {
+      check(case.blocks.size == proposal.blocks.size, "the emergency isn't in force")
+    }
+  }
+
+  proposal
+}
+
+fn lift(api: web.Client, id: Str) {
+  case = timed("lift", () => api.post_json<Case>("/cases/{id}/emergency/lift", `{"text":"Over."}`))
+  check(case.blocks.is_empty(), "the emergency wasn't lifted")
+}
+
 fn run() {
   var server = start()
   (_, admin) = enter("/login", "admin")
@@ -142,6 +171,14 @@ fn run() {
     narrow.locations.size == locations and wide.locations.size == locations,
     "locations are missing",
   )
+  check(
+    block_at_once([copy admin], narrow.id, 0, locations).blocks.size == locations,
+    "paths are missing",
+  )
+  lift(admin, narrow.id)
+  for count in [locations, locations - 1] { _ = block_at_once([copy admin], narrow.id, 0, count) }
+  _ = block_at_once([copy admin, copy sue], wide.id, 0, locations)
+
   for case in [narrow, wide] { _ = rita.post_json<Case>("/cases/{case.id}/pass", "\{}") }
   for _ in 0..300 {
     if admin.get_json<Listed<Case>>("/cases?status=proposed").items.size == 2 { break }
@@ -165,6 +202,26 @@ fn run() {
     "blocks are lost",
   )
 
+  // An emergency is narrowed by a ruling, and another runs out during an outage.
+  report("illegal_content", "https://s1.example")
+  for i in 1..locations {
+    report("illegal_content", "https://s0.example{long_path(i)}")
+  }
+
+  [urgent] = admin.get_json<Listed<Case>>("/cases?status=escalating").items
+    else panic("there should be one new case")
+  _ = block_at_once([copy admin], urgent.id, 1, locations)
+  ruling = json.object().put("ruling", "dismiss").put("locations", [1]).put("text", "No.").finish()
+  narrowed = timed("ruling", () => admin.post_json<Case>("/cases/{urgent.id}/rulings", ruling))
+  check(narrowed.blocks.size == locations - 2, "one block should have been released")
+  _ = exec.stop(server, :kill, 0s)
+  server = start(emergency_length: "1s")
+  _ = block_at_once([copy admin], urgent.id, 2, locations)
+  _ = exec.stop(server, :kill, 0s)
+  _ = tasks.sleep(1s)
+  server = timed("restart", () => start())
+  check(admin.get_json<Case>("/cases/{urgent.id}").blocks.is_empty(), "it should have run out")
+
   appeal = carl.post_json<Made>("/cases/{narrow.id}/appeals", `{"text":"It's clean."}`)
   decision = `{"outcome":"overturned","text":"So it is."}`
   _ = timed("decision", () => sue.post_json<Made>("/appeals/{appeal.id}/decision", decision))
@@ -177,6 +234,10 @@ fn run() {
   _ = timed("removals", () => tasks.map_index(gone.size, max_tasks: 64, i => {
     _ = admin.request("/nodes/{gone[i]}", web.Request { method: "DELETE" })
   }))
+
+  widest = block_at_once([copy admin, copy sue], urgent.id, 0, 1)
+  check(widest.removed_sites.size == gone.size, "the emergency's removed sites are missing")
+  lift(admin, urgent.id)
 
   again = carl.post_json<Made>("/cases/{wide.id}/appeals", `{"text":"Look again."}`)
   _ = sue.post_json<Made>("/appeals/{again.id}/decision", `{"outcome":"reopened","text":"Yes."}`)
