@@ -63,6 +63,16 @@ fn page_of_blocks(state: State, wanted: BlocksWanted) -> store.Page<BlockView> {
     wanted.status is none or wanted.status == some(block.status())
   }
 
+  prove if state.blocks_match_cases() {
+    every block in page.items {
+      state.blocks.row(blocks.key_of(block.place)) == some(block)
+        and if block.required_by.first() is some(id) {
+          blocks.lists(state.blocks, blocks.key_of(block.place), id)
+            and state.requires(id, blocks.key_of(block.place))
+        }
+    }
+  }
+
   store.Page { items: page.items.map(block => view(state, block)), next: page.next }
 }
 

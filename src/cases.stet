@@ -80,6 +80,16 @@ pub type Case {
       }
     }
   }
+  // allow(slow-guard): the same goes for an emergency.
+  claim if @emergency is some(emergency) {
+    @stage is :escalating(_) | :proposed(_)
+      and @has_had_emergency
+      and every id in emergency.locations {
+        @locations.get(id) is some(location)
+          and location.finding.is_open
+          and any block in emergency.suspension.blocks { block.covers(location.place) }
+      }
+  }
 
 pub Case is store.Row
 
@@ -125,6 +135,8 @@ pub fn Case.gather(edit self, location: Location, now: Moment) -> Int? {
   claim if result is not none {
     @past_turns.is_empty() and @stage is :escalating(turn) and now + @turn_length <= turn.deadline
   }
+
+  claim every site: Line { @catches(site) == (old self).catches(site) }
 
   :escalating(turn) = @stage else return none
   if not @past_turns.is_empty() or not location.is_in(@account) { return none }
@@ -230,6 +242,14 @@ fn set_findings(
   for id in ids { locations[id].finding = new }
 }
 
+// Whether each open location was open before, and in the same place.
+spec fn opens_nothing(earlier: [Location], later: [Location]) -> Bool {
+  later.size == earlier.size and every id, location in later {
+    location.place == earlier[id].place
+      and (earlier[id].finding.is_open or not location.finding.is_open)
+  }
+}
+
 // Whether it's this party's turn, there's time left, and each location is reported or upheld.
 pub spec fn Case.is_open_to_answer(self, party: Str, location_ids: [Int], now: Moment) -> Bool {
   @stage is :escalating(turn)
@@ -247,12 +267,19 @@ pub fn Case.answer(edit self, party: Str, answer: Answer, location_ids: [Int], n
     every id in location_ids { @locations[id].finding is :contested | :fix_claimed }
   }
 
+  claim opens_nothing(old @locations, @locations)
+
   _ = @turn_of(party, now)
   set_findings(edit @locations, location_ids, answer.finding, finding => finding.takes_answer())
 }
 
 // The case closes when it has no open location left.
 pub fn Case.rule(edit self, ruling: Ruling, location_ids: [Int]) {
+  claim opens_nothing(old @locations, @locations)
+  claim every site: Line {
+    if @catches(site) { (old self).catches(site) }
+  }
+
   if @stage is :blocked(_) | :closed {
     fail error.conflict("the case has been decided", code: "wrong_status")
   }
@@ -268,6 +295,13 @@ pub fn Case.rule(edit self, ruling: Ruling, location_ids: [Int]) {
 }
 
 pub fn Case.places(self, location_ids: [Int]) -> List<Place> {
+  require every id in location_ids { 0 <= id < @locations.size }
+  claim result.size == location_ids.size
+  claim every i, id in location_ids { result[i] == @locations[id].place }
+  claim every at in result {
+    any id in location_ids { @locations[id].place == at }
+  }
+
   location_ids.map(id => @locations[id].place)
 }
 
@@ -441,6 +475,9 @@ pub CaseIndexes is store.Indexes<Text, Case> {
     claim every key: (Text, Text) {
       if @first_turn.has(key) and not (old @first_turn).has(key) { key.0 == case.category.name }
     }
+
+    // The job that ends an emergency goes by this.
+    claim if case.emergency is some(emergency) { @emergency_ends.index.has(emergency.until) }
 
     // A node that's listed here can't be removed, or change hands.
     claim if case.stage is not :closed {

@@ -16,10 +16,36 @@ pub fn Emergency.is_left_of(self, earlier: Emergency?) -> Bool {
     and @locations.all(id => whole.locations.has(id))
 }
 
+// Whether this site is under a block of the emergency, and has none of its locations. A block on a
+// path never reaches another site.
+pub spec fn Case.catches(self, site: Line) -> Bool {
+  @emergency is some(emergency)
+    and (any block in emergency.suspension.blocks {
+      block.path.is_empty() and site.starts_with(block.line)
+    })
+    and every id in emergency.locations { @locations[id].place.line != site }
+}
+
 fn Category.is_urgent(self) -> Bool { self is :phishing | :malware | :illegal_content }
+
+pub spec fn Case.allows_emergency(self, ids: [Int]) -> Bool {
+  @category is :phishing | :malware | :illegal_content
+    and @stage is :escalating(_)
+    and ids.size > 0
+    and every id in ids {
+      @locations.get(id) is some(location) and location.finding is not :dismissed | :fixed
+    }
+}
 
 // Returns these ids, lowest first and each once, if an emergency may be approved for them.
 pub fn Case.choose_for_emergency(self, ids: [Int]) -> List<Int> {
+  claim succeeds == @allows_emergency(ids)
+  claim if succeeds {
+    @allows_emergency(result)
+      and (every id: Int { result.has(id) == ids.has(id) })
+      and every i in 1..result.size { result[i - 1] < result[i] }
+  }
+
   if not @category.is_urgent() {
     fail error.conflict("that kind of abuse has to wait for the turns", code: "wrong_category")
   }
@@ -31,8 +57,9 @@ pub fn Case.choose_for_emergency(self, ids: [Int]) -> List<Int> {
   var chosen = ids.sorted()
   chosen.dedup()
   _ = error.check_field("locations", chosen.first(), "can't be empty")
-  findings = chosen.map(id => location_at(@locations, id).finding)
-  if not findings.all(finding => finding.is_open) {
+  prove every id: Int { chosen.has(id) == ids.has(id) }
+  for id in chosen { _ = location_at(@locations, id) }
+  if not chosen.all(id => @locations[id].finding.is_open) {
     fail error.conflict("a location has been dismissed or fixed", code: "wrong_finding")
   }
 
@@ -47,6 +74,18 @@ pub fn Case.approve_emergency(
   people: Members,
   until: Moment,
 ) -> Bool {
+  proved require proposed.emergency_locations is some(ids)
+    and @allows_emergency(ids)
+    and proposed.upheld == @places(ids)
+  claim if succeeds and result {
+    @emergency is some(emergency)
+      and emergency.until == until
+      and some(emergency.locations) == proposed.emergency_locations
+      and emergency.suspension.blocks == proposed.blocks
+  }
+
+  claim if succeeds { approval.fingerprint == proposed.fingerprint() }
+
   locations = proposed.emergency_locations else panic("the proposal is for an emergency")
   suspension = @suspension_after(proposed, approval, people) else {
     @emergency_approval = approval
@@ -67,6 +106,22 @@ fn has_site_under(locations: [Location], ids: [Int], site: Line, block: Place) -
 // What's left once a ruling may have cleared some of its locations. A block goes when any one site
 // under it has none left, since nobody approved blocking that site as an unrelated one.
 fn Emergency.after_ruling(self, locations: [Location]) -> Emergency? {
+  require every id in @locations { 0 <= id < locations.size }
+  claim if result is some(left) {
+    left.is_left_of(self) and every id in left.locations {
+      locations[id].finding.is_open
+        and any block in left.suspension.blocks { block.covers(locations[id].place) }
+    }
+  }
+
+  claim if result is some(left) {
+    every id in @locations {
+      if any block in left.suspension.blocks { block.covers(locations[id].place) } {
+        any other in left.locations { locations[other].place.line == locations[id].place.line }
+      }
+    }
+  }
+
   open = @locations.filter(id => locations[id].finding.is_open)
   blocks = @suspension.blocks.filter(block => @locations.all(id => {
     at = locations[id].place

@@ -84,6 +84,11 @@ fn lift(caller: Staff<Text>, request: Request, id: Str, lifting: Lifting) -> Res
 }
 
 fn expire(edit state: State, edit tx: Tx, id: Str) {
+  claim if (old state).cases.row(id)?.emergency is some(emergency) {
+    state.cases.row(id)?.emergency
+      == if old tx.now < emergency.until { some(emergency) } else { none }
+  }
+
   var case = state.cases.get(id) else panic("a case that's due is there")
   if not case.expire_emergency(tx.now) { return }  // The clock was set back, so it's tried again.
 

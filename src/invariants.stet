@@ -47,6 +47,19 @@ spec fn State.spares_unrelated_sites(self) -> Bool {
   }
 }
 
+// Each open location of an open case is on a site that's still where it was reported.
+spec fn State.open_locations_are_hosted(self) -> Bool {
+  every id: Text {
+    if @cases.row(id) is some(case) and case.stage is not :closed {
+      every location in case.locations {
+        if location.finding.is_open {
+          @nodes.row(location.place.node_id()) is some(site) and site.line == location.place.line
+        }
+      }
+    }
+  }
+}
+
 // Each case counts the next site to be removed.
 spec fn State.counts_next_removal(self) -> Bool {
   every id: Text {
@@ -59,6 +72,7 @@ pub proof fn a_new_server_starts_well() {
     and State {}.chains_are_whole()
     and State {}.blocks_match_cases()
     and State {}.spares_unrelated_sites()
+    and State {}.open_locations_are_hosted()
     and State {}.counts_next_removal()
 }
 
@@ -78,6 +92,52 @@ spec fn blocks_what_was_approved(before: State, after: State) -> Bool {
         and (proposed.approvers_needed() == 1
           or (suspension.second_approver is not none
             and first?.fingerprint == some(proposed.fingerprint())))
+    }
+  }
+}
+
+// Whether this change brought the case's emergency into force, just as its proposal says for the
+// tree as it is then, and left the turns alone. If that needs two approvers, the first approval was
+// of that proposal, and there's a second.
+spec fn approves_emergency(before: State, after: State, id: Str) -> Bool {
+  earlier = before.cases.row(id) else return false
+  case = after.cases.row(id) else return false
+  emergency = case.emergency else return false
+  if not earlier.allows_emergency(emergency.locations) { return false }
+
+  proposed = proposal.for_emergency(after.nodes, after.removals, earlier, emergency.locations)
+  emergency.suspension.blocks == proposed.blocks
+    and case.stage == earlier.stage
+    and case.past_turns == earlier.past_turns
+    and case.locations == earlier.locations
+    and (proposed.approvers_needed() == 1
+      or (emergency.suspension.second_approver is not none
+        and earlier.emergency_approval?.fingerprint == some(proposed.fingerprint())))
+}
+
+// Nothing else starts an emergency, adds to it or moves its end.
+spec fn emergencies_are_as_approved(before: State, after: State) -> Bool {
+  every id: Text {
+    if after.cases.row(id)?.emergency is some(emergency) {
+      emergency.is_left_of(before.cases.row(id)?.emergency) or approves_emergency(before, after, id)
+    }
+  }
+}
+
+// No ruling, new site or lone approval puts an unrelated site under an emergency's blocks.
+spec fn only_two_catch_a_site(before: State, after: State) -> Bool {
+  every case_id: Text {
+    every site_id: Text {
+      if after.cases.row(case_id) is some(case)
+          and after.nodes.row(site_id) is some(site)
+          and site.kind is :site
+          and case.catches(site.line) {
+        (before.nodes.row(site_id) is not none
+            and before.cases.row(case_id) is some(earlier)
+            and earlier.catches(site.line))
+          or (approves_emergency(before, after, case_id)
+            and case.emergency?.suspension.second_approver is not none)
+      }
     }
   }
 }

@@ -136,7 +136,7 @@ pub State is saved_state.Stored {
       block = old_block else return true
       block.required_by.all(id => {
         (new_block is some(kept) and kept.required_by.has(id))
-          or not (cases.get(id) is some(case) and case.blocks().any(at => blocks.key_of(at) == key))
+          or not (cases.get(id) is some(case) and needs_block(case, key))
       })
     })
 
@@ -148,7 +148,9 @@ pub State is saved_state.Stored {
       earlier = old_case?.blocks() else []
       if earlier == case.blocks() { return true }
       case.blocks().all(at => after.is_required_by(at, id))
-        and blocks.without(earlier, case.blocks()).all(at => not after.is_required_by(at, id))
+        and earlier.all(
+          at => not after.is_required_by(at, id) or needs_block(case, blocks.key_of(at))
+        )
     })
 
     kept_following =
@@ -189,11 +191,20 @@ pub State is saved_state.Stored {
     if not tx.skips_proof {
       proved require adds_only_reported_locations(before, after)
       proved require blocks_what_was_approved(before, after)
+      proved require emergencies_are_as_approved(before, after)
       proved require if before.counts_next_removal() { after.counts_next_removal() }
       proved require if before.counts_next_removal() { keeps_second_approvers(before, after) }
       proved require if before.blocks_match_cases() { after.blocks_match_cases() }
       proved require if before.blocks_match_cases() and before.spares_unrelated_sites() {
         after.spares_unrelated_sites()
+      }
+
+      proved require if before.blocks_match_cases() and before.open_locations_are_hosted() {
+        only_two_catch_a_site(before, after)
+      }
+
+      proved require if tree.is_whole(before.nodes) and before.open_locations_are_hosted() {
+        after.open_locations_are_hosted()
       }
 
       proved require if tree.is_whole(before.nodes) { tree.is_whole(nodes) }
@@ -302,7 +313,15 @@ fn keeps_findings(earlier: Case, later: Case, is_kept: fn(Finding) -> Bool) -> B
   }
 }
 
+fn needs_block(case: Case, key: BlockKey) -> Bool {
+  claim result == blocks.is_among(key, case.blocks())
+
+  case.blocks().any(at => blocks.key_of(at) == key)
+}
+
 fn State.is_required_by(self, at: Place, case_id: Str) -> Bool {
+  claim result == blocks.lists(@blocks, blocks.key_of(at), case_id)
+
   @blocks.get(blocks.key_of(at)) is some(block) and block.required_by.has(case_id)
 }
 

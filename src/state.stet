@@ -35,6 +35,18 @@ pub const database = saved_state.Database<State>.new()
 // since this adds the entry for any of its emergency's blocks that are released, with `text`.
 pub fn State.update_case(edit self, edit tx: Tx, id: Str, case: Case, text: Text? = none) {
   claim @cases.row(id) == some(case)
+  claim if (old @cases).row(id) is some(earlier) {
+    every key: BlockKey {
+      every other: Text {
+        blocks.lists(@blocks, key, other)
+          == ((other == id and blocks.is_among(key, case.blocks()))
+            or (blocks.lists(old @blocks, key, other)
+              and not (other == id and blocks.is_among(key, earlier.blocks()))))
+      }
+    }
+  }
+
+  claim every at in case.blocks() { blocks.lists(@blocks, blocks.key_of(at), id) }
   claim if (old self).blocks_match_cases() { @blocks_match_cases() }
 
   earlier = @cases.get(id) else panic("cases are never removed")
