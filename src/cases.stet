@@ -239,14 +239,13 @@ fn set_findings(
     }
   }
 
-  for id in ids { locations[id].finding = new }
-}
+  for id in ids {
+    invariant locations.size == (old locations).size and every i, location in locations {
+      location.place == (old locations)[i].place
+        and (location.finding == (old locations)[i].finding or may((old locations)[i].finding))
+    }
 
-// Whether each open location was open before, and in the same place.
-spec fn opens_nothing(earlier: [Location], later: [Location]) -> Bool {
-  later.size == earlier.size and every id, location in later {
-    location.place == earlier[id].place
-      and (earlier[id].finding.is_open or not location.finding.is_open)
+    locations[id].finding = new
   }
 }
 
@@ -267,15 +266,12 @@ pub fn Case.answer(edit self, party: Str, answer: Answer, location_ids: [Int], n
     every id in location_ids { @locations[id].finding is :contested | :fix_claimed }
   }
 
-  claim opens_nothing(old @locations, @locations)
-
   _ = @turn_of(party, now)
   set_findings(edit @locations, location_ids, answer.finding, finding => finding.takes_answer())
 }
 
 // The case closes when it has no open location left.
 pub fn Case.rule(edit self, ruling: Ruling, location_ids: [Int]) {
-  claim opens_nothing(old @locations, @locations)
   claim every site: Line {
     if @catches(site) { (old self).catches(site) }
   }
