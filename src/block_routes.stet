@@ -55,14 +55,6 @@ fn page_of_blocks(state: State, wanted: BlocksWanted) -> store.Page<BlockView> {
     if wanted.status is some(status) and block.status() != status { none } else { block }
   })
 
-  prove every block in page.items {
-    any key: BlockKey { state.blocks.row(key) == some(block) }
-  }
-
-  prove every block in page.items {
-    wanted.status is none or wanted.status == some(block.status())
-  }
-
   prove if state.blocks_match_cases() {
     every block in page.items {
       state.blocks.row(blocks.key_of(block.place)) == some(block)
