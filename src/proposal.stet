@@ -46,6 +46,8 @@ pub fn for_case(nodes: Nodes, removed: Removals, case: Case) -> Proposal {
 
 // The proposal as it would be if just the locations from `Case.choose_for_emergency` were upheld.
 pub fn for_emergency(nodes: Nodes, removed: Removals, case: Case, chosen: List<Int>) -> Proposal {
+  claim result == work_out(nodes, removed, case, case.places(chosen), chosen)
+
   work_out(nodes, removed, case, case.places(chosen), chosen)
 }
 
