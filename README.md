@@ -12,6 +12,10 @@ narrowest suspension when nobody fixes the problem.
 4. Whoever is blocked can appeal. Closing a case releases its blocks, and staff record the
    restoration of each one that no other case requires.
 
+Live phishing, malware or illegal content needn't wait for the turns. Staff can approve an
+*emergency*, which blocks the locations that they choose at once, under the same rules of approval.
+The parties still get their turns, and can appeal. It ends after a week, unless it's renewed.
+
 In a case whose chain they're in, a member of staff is only a party. So what this page says that
 staff see or do in a case is for those outside its chain.
 
@@ -23,7 +27,8 @@ The service keeps the list of blocks, and doesn't apply them. NOTES.md has the f
     ADMIN_NAME=admin ADMIN_PASSWORD='a long password' tmp/main
 
 It listens on `HOST` (127.0.0.1) and `PORT` (8080), and keeps its data in the folder `DATA` (data).
-`TURN_LENGTH` (48h) is how long each party has. Set `HOSTS` to the names that it's deployed under.
+`TURN_LENGTH` (48h) is how long each party has, and `EMERGENCY_LENGTH` (168h) is how long an
+emergency lasts. Set `HOSTS` to the names that it's deployed under.
 
 With the server running, this hosts a site, reports it, and has its owner contest the report:
 
@@ -72,6 +77,9 @@ A list has `items`, and takes `?limit=` and `?from=`, which is the `next` of the
 | | `POST /cases/:id/rulings` | `ruling` (`uphold`, `dismiss` or `confirm_fix`), `locations`, `text` |
 | | `GET /cases/:id/proposal` | Its `blocks`, `unrelated_sites`, `removed_sites`, `approvers_needed` and `fingerprint`, and the `candidates` to compare it with |
 | | `POST /cases/:id/approvals` | `fingerprint`, `text` |
+| | `GET /cases/:id/emergency` | With `?locations=0,2`, the proposal as if just those were upheld |
+| | `POST /cases/:id/emergency` | `locations`, `fingerprint`, `text`. Once it's in force, the case shows its `blocks`, and an `emergency` with `until` and `locations`. Another one replaces it |
+| | `POST /cases/:id/emergency/lift` | `text` |
 | | `POST /appeals/:id/decision` | `outcome` (`denied`, `reopened` or `overturned`), `text` |
 | | `POST /cases/:id/close` | `text` |
 | | `GET /blocks` | `?status=required` is what to enforce, and `?status=released` is what to lift |
@@ -108,7 +116,8 @@ and job, including any that's added later.
 - While a case is blocked on one approval, its blocks cover no unrelated site, even a newer one.
 
 **Closing (4)**
-- Each block that a blocked case requires is in place, and lists just the cases that require it.
+- Each block that a case requires, whether it's blocked or has an emergency, is in place, and lists
+  just the cases that require it. So ending or replacing one case's blocks lifts no other case's.
 - `GET /blocks` shows a block as `released` just when no case requires it, and `?status=` lets no
   other through. That its pages miss none is only tested, and so is that a released block stays
   listed until it's restored.
@@ -116,7 +125,8 @@ and job, including any that's added later.
 **Turns (5)**
 - An open case's chain is every present holder of the server and the accounts above each of its
   locations, and nobody else.
-- Nothing is proposed or blocked until each of them has had a turn and every answer has its ruling.
+- No case is `proposed` or `blocked` until each of them has had a turn and every answer has its
+  ruling. Only an emergency blocks anything sooner.
 - A case moves past a party only after its full turn length, or when that party passes it on. Time
   that the server was down counts too. A location joins only while the first party has that long
   left. That a case takes its turn length from `TURN_LENGTH` is only tested.
@@ -124,20 +134,38 @@ and job, including any that's added later.
   that are reported or upheld. Only staff settle an answer, and a dismissal or a confirmed fix is
   final.
 
+**Emergencies (11 and 12)**
+- One comes into force only in a phishing, malware or illegal-content case that's in its turns, and
+  only for open locations. It gets just the blocks of its proposal at that moment, and all that's
+  said above of a proposal holds for that, with the chosen locations as the upheld ones.
+- If that proposal lists an unrelated or a removed site, two different members of staff have each
+  approved its fingerprint, and the first is still staff. That first approval is then used up. An
+  emergency's fingerprint could only match an ordinary one by a collision in SHA-256.
+- While it stands, each of its locations is open and under its blocks. No ruling, new site or lone
+  approval puts an unrelated site under them. That a ruling releases no more than it has to, and
+  leaves the narrowest blocks for the other locations, is only tested.
+- Its coming into force changes no turn, deadline or finding, and what's said above of turns holds
+  while it stands. It never stands in a case that's `blocked` or `closed`.
+- Only new approvals add to it or move its `until`. That time is always on the list of the job that
+  ends emergencies, whose step ends it just if the time has come. That the job runs on time, even
+  after downtime, and that `until` comes from `EMERGENCY_LENGTH`, is only tested.
+
 **Staff in their own cases (8)**
-- Nobody in a case's chain rules on it, approves it or closes it, and a first approval of theirs
-  never leads to a block. As staff, they can still change the tree that its proposal goes by.
+- Nobody in a case's chain rules on it, approves it, closes it, or approves or lifts its emergency,
+  and a first approval of theirs never leads to a block. As staff, they can still change the tree
+  that its proposal goes by.
 - No appeal is decided by whoever made it, or by someone in its case's chain.
 - Someone in the chain who asks for the case, its reports or its history gets the same reply or
   refusal whether or not they're staff, and it has no contact in it. So does the check that reading
-  the proposal, a ruling, an approval or a close begins with. The lists of cases and appeals, and
-  the code `own_case`, are only tested.
+  a proposal, a ruling, an approval, a lift or a close begins with. The lists of cases and appeals,
+  and the code `own_case`, are only tested.
 
 **What parties see (6)**
 - Only src/reports.stet can read a reporter's contact, and what it shows a party of a report doesn't
   depend on that. That `POST /reports` puts the contact nowhere else is only tested.
 - A case is only shown to staff, or to a party whom it has reached. They're shown the turn's real
-  deadline, and the locations' real findings.
+  deadline, and the locations' real findings. It reaches a party before their turn only when an
+  emergency comes into force, and then reaches the whole chain for good.
 - A party who asks for a case, its reports or its history gets the same reply or refusal whether or
   not a case that hasn't reached them exists. So does the check that an answer, a pass, a remark or
   an appeal begins with, except for an appeal by someone who is under that case's block.
@@ -149,8 +177,8 @@ and job, including any that's added later.
 
 **History and the rest (7)**
 - No entry in a history is changed or removed.
-- While a case is blocked, the service accepts an appeal from anyone in its chain or under its
-  blocks who has none open in it. An appeal is decided once.
+- While a case is blocked or has an emergency, the service accepts an appeal from anyone in its
+  chain or under its blocks who has none open in it. An appeal is decided once.
 - Only staff change the tree. A node never moves, or goes while it's in use, and no site is added
   under a block.
 
@@ -194,6 +222,8 @@ These two are only checked, and not proved:
 - Who may use each route and see each node or appeal, and that a party's list has all their cases.
 - That turns end on time, the effect of rulings and appeals, what a history records, and the counts
   in `candidates`.
+- What a case and a receipt show of an emergency, and that a block keeps its `since` when another
+  emergency or the ordinary blocks take over. Emergencies are also compared with a plain model.
 - That requests are accepted, and get no 500. A search sends generated requests to every route.
 - That a party can't store much faster than a stranger can report.
 - Races, crashes and disk faults, in a simulation. test/largest.stet takes the largest case that
