@@ -46,7 +46,18 @@ pub fn for_case(nodes: Nodes, removed: Removals, case: Case) -> Proposal {
 
 // The proposal as it would be if just the locations from `Case.choose_for_emergency` were upheld.
 pub fn for_emergency(nodes: Nodes, removed: Removals, case: Case, chosen: List<Int>) -> Proposal {
-  claim result == work_out(nodes, removed, case, case.places(chosen), chosen)
+  claim result.emergency_locations == some(chosen) and result.upheld == case.places(chosen)
+
+  // One approver is enough only if each site under the blocks has a chosen location.
+  claim if result.approvers_needed() == 1 {
+    every site_id: Text {
+      if nodes.row(site_id) is some(site)
+          and site.kind is :site
+          and any block in result.blocks { site.line.starts_with(block.line) } {
+        any id in chosen { case.locations[id].place.node_id() == site_id }
+      }
+    }
+  }
 
   work_out(nodes, removed, case, case.places(chosen), chosen)
 }
