@@ -2365,7 +2365,7 @@ fn World.make_move(self, case: Str, move: Move, edit model: ModelEmergency, hour
 test "emergencies agree with a plain model" (first: Spots, happenings: Happenings) with scenarios {
   set_time_limit(120s)
   scenarios.run(main, settings: server_settings + ["EMERGENCY_LENGTH=80h"], () => {
-    w = new_world()
+    var w = new_world()
     expect w.sam.client.patch("/nodes/{w.carls_account}", `{"can_block":true}`).status() == 200
     pages = Spot.all.map(spot => "{spot.site}.example/{spot.path}")
     cases =
@@ -2380,6 +2380,10 @@ test "emergencies agree with a plain model" (first: Spots, happenings: Happening
           wait(35h)
           hour += 35
           for edit model in models { model.pass_time(hour) }
+
+          // A session lasts 30 days, and these waits can add up to more.
+          (sam, sue, rita, carl) = (log_in("sam"), log_in("sue"), log_in("rita"), log_in("carl"))
+          w = World { ..w, sam, sue, rita, carl }
         }
         :lose_power => {
           power_loss()
