@@ -113,6 +113,8 @@ Emergencies
 - It ends at `until`, which is `EMERGENCY_LENGTH` after it came into force, and downtime counts. It
   also ends when it's lifted, or the case closes or becomes `blocked`, but not when the turns run
   out. Ending it releases its blocks.
+- `EMERGENCY_LENGTH` can't be zero, and changing it moves no `until`. Emergencies that ran out while
+  the service was down end before it takes a request.
 - A case has one at a time, and another replaces it. When that or the ordinary blocks take over, a
   block that's in both stays required, and keeps its `since`.
 - When a ruling clears the last of a site's emergency locations under one of its blocks, that block
