@@ -2,9 +2,11 @@
 
 ## Open questions about the spec
 
-- Should lifting an emergency also withdraw a first approval that's waiting, as for its renewal? The
-  ticket says that the usual rules of approval apply, and by those it doesn't. So after a lift, one
-  more approver can bring that emergency into force.
+- How should the holder of an *old receipt*, from before reports could be read back, see their
+  contact? Those builds let a case's parties read its receipts out of a page's cursor, so by rules 6
+  and 8 an old receipt shows everything but `reporter`. Staff still see it.
+- Should an old receipt erase its contact? It does, since its reporter has no other way. So a party
+  who took one out of a cursor before the upgrade can erase that contact too, though not read it.
 
 ## Rules that must always hold
 
@@ -25,6 +27,8 @@
 11. An emergency never costs a party their turn or their appeal, and ends when its time is up.
 12. An emergency's blocks cover its locations with the fewest unrelated sites that the tree allows.
     No unrelated site is ever under them unless two members of staff approved that.
+13. Once a contact is erased, no reply has it again, even after a restart.
+14. Erasing a contact changes no other report, and no case's turns, findings, blocks or history.
 
 ## Other rules
 
@@ -48,10 +52,15 @@ Reports
   been passed on. The first turn is an hour longer to make up for that.
 - Parties see a report's URL and description, so a reporter who wants to stay unknown has to keep
   their name out of those.
-- A receipt shows its report's outcome to whoever has it, and the case's parties can read it out of
-  a page's cursor. Anyone who reports an upheld location of a blocked case, or one of an emergency's
-  locations, in its category, is told that it's blocked. Any other page under the same block is a
-  location of its own, and goes through the turns.
+- Whoever has a receipt sees its report as it was sent, with its outcome, and can erase its contact.
+  So only the reporter is given it: not the parties, not staff, and not in a page's cursor.
+- Erasing works at any stage, and gives 204 even if there's no contact. The report then looks to
+  everyone as if it had been sent without one. Its URL and description stay, even if they repeat the
+  contact, and so does the same contact in another report.
+- Erasing has no rate limit, and works when the store is full.
+- Anyone who reports an upheld location of a blocked case, or one of an emergency's locations, in
+  its category, is told that it's blocked. Any other page under the same block is a location of its
+  own, and goes through the turns.
 
 Turns
 - A turn has the same length for every category, and runs while the service is down.
@@ -102,7 +111,8 @@ Emergencies
   weren't chosen is unrelated. Its fingerprint and approvals never count for the ordinary proposal,
   or the other way round.
 - A case holds one first approval of an emergency, under the rules for any first approval. It's
-  gone once any emergency comes into force, or an appeal is decided as `reopened`.
+  gone once any emergency comes into force or is lifted, or an appeal is decided as `reopened`. A
+  lift that's refused withdraws nothing, and no lift touches an approval of the ordinary proposal.
 - The case's status, findings, turns and deadlines go on as they would without it.
 - Once one has come into force, the case has reached its whole chain for good. Each party may remark
   at once, and answers in their turn. A first approval alone shows the case to nobody new.
@@ -154,5 +164,5 @@ Limits
   are about them. Neither limit stops an answer, a pass or an appeal.
 - A reset is saved in one change, which can write 64 MiB. So for a member with over about 8,000 open
   cases, the longest reason gets 413 and changes nothing. A short one works for 100,000.
-- Nothing in a case is ever deleted, including the reporter's contact. One address can add about
-  500 MB of reports a day, and once the store is full, reports, passes and remarks get 507.
+- Nothing in a case is ever deleted, except a contact that its reporter erases. One address can add
+  about 500 MB of reports a day, and once the store is full, reports, passes and remarks get 507.
