@@ -136,12 +136,21 @@ fn Emergency.after_ruling(self, locations: [Location]) -> Emergency? {
   }
 }
 
+// Whoever lifts a block has decided against it, so no earlier approval may help to bring it back.
 pub fn Case.lift_emergency(edit self) {
+  claim succeeds == (old @emergency is not none)
+  claim if succeeds {
+    self == Case { ..old self, emergency: none, emergency_approval: none }
+  } else {
+    self == old self
+  }
+
   if @emergency is none {
     fail error.conflict("the case has no emergency", code: "no_emergency")
   }
 
   @emergency = none
+  @emergency_approval = none
 }
 
 // Ends the emergency if its time is up, and returns whether it was.

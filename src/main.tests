@@ -1221,6 +1221,34 @@ test "lifting an emergency releases only its own hold on a block" with scenarios
   })
 }
 
+test "a lift withdraws an emergency's first approval, unless it's refused" with scenarios {
+  with_world(w => {
+    case = w.complain(["wiki.example/a", "blog.example/a"])
+    expect w.sam.approve_emergency(case, [0]).status() == 200
+    expect refusal(w.sue.lift(case)) == "409 no_emergency"
+    expect w.sam.read_emergency(case, [0]).text_at("approved_by") == w.sam.id
+
+    // The approval that's waiting may be for a renewal, or for other locations.
+    expect w.sue.approve_emergency(case, [0]).contains("emergency")
+    next: List<Int> = each([0], [0, 1])
+    expect w.sam.approve_emergency(case, next).status() == 200
+    expect w.sue.lift(case).status() == 200
+    expect not w.sam.read_emergency(case, next).contains("approved_by")
+    expect w.sue.approve_emergency(case, next).status() == 200 and w.blocks("required") == []
+  })
+}
+
+test "a lift leaves the ordinary proposal's first approval" with scenarios {
+  with_world(w => {
+    case = w.complain(["wiki.example/a"])
+    w.block_at_once(case, [0])
+    wait(98h)
+    expect w.sam.approve(case).text_at("status") == "proposed"
+    expect w.sue.lift(case).status() == 200
+    expect w.sue.approve(case).text_at("status") == "blocked"
+  })
+}
+
 test "a ruling releases the emergency's blocks that have no location left" with scenarios {
   with_world(w => {
     case = w.complain(["blog.example/a", "blog.example/b", "shop.example/a", "blog.example/c"])
@@ -2338,6 +2366,7 @@ fn World.make_move(self, case: Str, move: Move, edit model: ModelEmergency, hour
       == if model.dismiss(spot) { 200 } else { 409 }
     :lift => {
       expect @sam.lift(case).status() == if model.chosen.is_empty() { 409 } else { 200 }
+      if not model.chosen.is_empty() { model.first = none }
       if model.status != "blocked" { model.require_only(Set(), Set()) }
     }
     :reopen => {
