@@ -69,6 +69,19 @@ pub fn shown_reports(state: State, viewer: Viewer, id: Str, wanted: Wanted) -> P
   page_of_reports(state.reports, standing, id, wanted)
 }
 
+// A report's key is its receipt, and the store's own cursor would give that away. So a cursor here
+// is just the start of a key: the digits of `tx.new_id()` that put it in order, and aren't secret.
+const cursor_size = 14
+
+// The key that a cursor stands for. A longer one is never looked up, or the pages that came back
+// would let a party guess the rest of a receipt a digit at a time.
+fn key_at(reports: Reports, case_id: Str, cursor: Str) -> Text? {
+  claim if cursor.size != 14 { result is none }
+
+  if cursor.size != cursor_size { return none }
+  reports.all_with_key(it => it.case_id, case_id).with_prefix(cursor).limit(1).keys().first()
+}
+
 fn page_of_reports(
   reports: Reports,
   viewer: Standing,
@@ -81,8 +94,17 @@ fn page_of_reports(
     }
   }
 
-  rows = reports.all_with_key(it => it.case_id, case_id)
-  rows.page(wanted.from, wanted.limit, (_, report) => report.view(viewer))
+  claim if result.next is some(cursor) { cursor.size <= 14 }
+
+  last_seen = key_at(reports, case_id, wanted.from)
+  rows = reports.all_with_key(it => it.case_id, case_id).after(last_seen)
+  var page = rows.page("", wanted.limit, (_, report) => report.view(viewer))
+  if page.next is none { return page }
+
+  shown = reports.all_with_key(it => it.case_id, case_id).after(last_seen).limit(page.items.size)
+  last = shown.keys().last() else panic("a page has room for one item")
+  page.next = last.first_bytes(cursor_size)
+  page
 }
 
 pub data EntryView {

@@ -144,6 +144,53 @@ test "a case goes to the top of its chain first, without the reporter's name" wi
   })
 }
 
+// ## Receipts
+
+// The descriptions on each page of a case's reports, and the cursors between those pages.
+fn Person.page_through(self, case: Str, limit: Int) -> (List<Text>, List<Text>) {
+  var descriptions = List<Text>(), cursors = List<Text>()
+  loop {
+    page =
+      json.parse(@client.get("{case}/reports?limit={limit}&from={cursors.last() else ""}").body)
+    for item in page.at("items").items() { descriptions.push(item.at("description").text()) }
+    cursors.push(page.at("next").opt_text() else return (descriptions, cursors))
+  }
+}
+
+// Returns the receipt of a report about shop.example/a.
+fn report_saying(description: Str) -> Text {
+  body = json.object().put("url", "https://shop.example/a").put("category", "phishing")
+  anonymous().post("/reports", body.put("description", description).finish()).text_at("id")
+}
+
+test "paging through a case's reports shows each once, even if they came at the same moment"
+    with scenarios {
+  with_world(w => {
+    sent = tasks.map_index(12, i => (report_saying("{i}"), "{i}"))
+    limit = each(1, 5, 12)
+    (descriptions, cursors) = w.rita.page_through(w.complain([]), limit)
+    expect descriptions == sent.sorted().map(each => copy each.1) and cursors.size == 11 / limit
+  })
+}
+
+test "a cursor neither holds a receipt nor helps to guess one" with scenarios {
+  with_world(w => {
+    receipts = ["a", "b", "c"].map(description => report_saying(description))
+    case = w.complain([])
+    reader = if each(false, true) { w.sam } else { w.rita }
+    (_, cursors) = reader.page_through(case, 1)
+    expect cursors == receipts[..2].map(receipt => copy receipt[..14])
+    for cursor in cursors { expect anonymous().get("/reports/{cursor}").status() == 404 }
+
+    // A right guess gets the first page, like any other text that isn't one of this list's cursors.
+    first_page = reader.client.get("{case}/reports").body
+    elsewhere = report("bakery.example/a").text_at("id")
+    for from in [receipts[1][..15], receipts[1][..], receipts[1][..13], elsewhere[..14], "nope"] {
+      expect reader.client.get("{case}/reports?from={from}").body == first_page
+    }
+  })
+}
+
 // ## Turns
 
 test "each party has a full turn, from the top down" with scenarios {

@@ -29,8 +29,7 @@ data NewReport is Json {
   reporter: Contact?,
 }
 
-// The id can't be guessed. But it's in the cursor of a page of its case's reports, so it mustn't
-// unlock anything that the case's parties may not see or do.
+// The id is the report's key. It can't be guessed, and no other route may give it out.
 data Receipt is Json { id: Text, outcome: Outcome }
 
 fn add(_: Anyone<Reporting>, request: Request, new: NewReport) -> Response {
