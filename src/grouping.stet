@@ -2,7 +2,7 @@
 import error
 import server/saved_state { Tx }
 import ./address { Address }
-import ./cases { Category, Location, Status }
+import ./cases { Case, Category, Location, Status }
 import ./finding { Finding }
 import ./place { Place }
 import ./reports { Report }
@@ -61,7 +61,7 @@ pub fn group(
   (id, 0)
 }
 
-// All that a reporter is told.
+// All that a reporter is told of the case.
 pub type Outcome = in_progress | dismissed | fixed | blocked | closed
 
 table outcome_of(finding: Finding, status: Status) -> Outcome {
@@ -72,8 +72,7 @@ table outcome_of(finding: Finding, status: Status) -> Outcome {
   _          | :escalating or :awaiting_ruling or :proposed => :in_progress
 }
 
-pub fn outcome(state: State, report: Report) -> Outcome {
-  case = state.cases.get(report.case_id) else panic("cases are never removed")
+pub fn outcome(case: Case, report: Report) -> Outcome {
   if case.emergency is some(emergency) and emergency.locations.has(report.location_id) {
     return :blocked
   }

@@ -4,7 +4,7 @@ import tasks
 import time
 import server/access_test { Customer }
 import server/request_search
-import server/scenarios { anonymous, kill, power_loss, start, wait }
+import server/scenarios { Reply, anonymous, kill, power_loss, start, wait }
 import server/two_worlds
 import ./cases { Category, Status }
 import ./helpers {
@@ -145,6 +145,34 @@ test "a case goes to the top of its chain first, without the reporter's name" wi
 }
 
 // ## Receipts
+
+test "a receipt shows its own report as it was sent, and isn't logged" with scenarios {
+  with_world(w => {
+    since = scenarios.checkpoint()
+    case = w.complain(["shop.example/a"], "illegal_content")
+    wait(2h)
+    (address, description) = ("HTTP://www.Shop.example:80//a/?q=%c3%a4#top", " Zwei\n\"Größen\" ")
+    reporter: Text? = each(none, some(" Jörg <j@example.org> "))
+    sent = json.object()
+      .put("category", "illegal_content")
+      .put("url", address)
+      .put("description", description)
+      .put("reporter", reporter)
+    id = anonymous().post("/reports", sent.finish()).text_at("id")
+
+    var expected = json.object()
+      .put("id", id)
+      .put("outcome", "in_progress")
+      .put("at", w.sam.client.get("{case}/reports").text_at("items.1.at"))
+      .put("category", "illegal_content")
+      .put("url", address)
+      .put("description", description)
+    if reporter is some(contact) { expected = expected.put("reporter", contact) }
+    expect anonymous().get("/reports/{id}").body == expected.finish()
+    wait(1m)  // Lines are logged in batches.
+    expect since.places_reached(id) == [] and since.was_logged("POST /reports")
+  })
+}
 
 // The descriptions on each page of a case's reports, and the cursors between those pages.
 fn Person.page_through(self, case: Str, limit: Int) -> (List<Text>, List<Text>) {
@@ -1794,6 +1822,14 @@ fn World.try_everything(self, party: Person, case: Str) {
   _ = party.client.post("/password", `{"password":"a wrong guess","new_password":"another secret"}`)
 }
 
+// The outsiders try every id that the scene has recorded. A receipt works for whoever has it, so
+// this keeps it from them, as a reporter would.
+fn report_privately(body: Str) -> Reply {
+  reply = scenarios.send_unlogged(anonymous().new_request("POST", "/reports", body))
+  expect reply.status() == 201
+  reply
+}
+
 test "no reply to a party depends on the reporter's contact" with scenarios {
   set_time_limit(5m)
   other: Text? = each(none, some("x".repeat(500)))
@@ -1802,8 +1838,8 @@ test "no reply to a party depends on the reporter's contact" with scenarios {
     _ = worlds.secretly_either(
       owner: w.sam.client,
       outsiders: [w.rita.client, w.carl.client, w.bea.client, anonymous()],
-      () => report("wiki.example/a"),
-      () => report("wiki.example/a", reporter: other),
+      () => report_privately(report_body("wiki.example/a")),
+      () => report_privately(report_body("wiki.example/a", reporter: other)),
     )
 
     case = w.complain(["wiki.example/a"])
@@ -1823,8 +1859,8 @@ test "no reply to a member of staff depends on a contact in their own case" with
     _ = worlds.secretly_either(
       owner: w.sam.client,
       outsiders: [w.carl.client],
-      () => report("wiki.example/a"),
-      () => report("wiki.example/a", reporter: none),
+      () => report_privately(report_body("wiki.example/a")),
+      () => report_privately(report_body("wiki.example/a", reporter: none)),
     )
 
     case = w.block([])
@@ -1834,14 +1870,8 @@ test "no reply to a member of staff depends on a contact in their own case" with
   })
 }
 
-// The outsiders try every id that the scene has recorded. A receipt works for whoever has it, so
-// this keeps it from them, as a reporter would.
 fn World.complain_privately(self, addresses: [Str]) -> Text {
-  for address in addresses {
-    request = anonymous().new_request("POST", "/reports", report_body(address))
-    expect scenarios.send_unlogged(request).status() == 201
-  }
-
+  for address in addresses { _ = report_privately(report_body(address)) }
   @complain([])
 }
 

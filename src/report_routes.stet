@@ -43,12 +43,33 @@ fn add(_: Anyone<Reporting>, request: Request, new: NewReport) -> Response {
     report = Report(case_id, location_id, tx.now, url, description, reporter)
     state.reports.insert(id, report)
 
-    Created(Receipt { id, outcome: grouping.outcome(state, report) }).respond()
+    case = state.cases.get(case_id) else panic("the report has just joined it")
+    Created(Receipt { id, outcome: grouping.outcome(case, report) }).respond()
   })
 }
 
-fn show(_: Anyone, request: Request, id: Str) -> Receipt {
+data OwnReport is Json {
+  id: Text,
+  outcome: Outcome,
+  at: Moment,
+  category: Category,
+  url: Text,
+  description: Text,
+  reporter: Text?,
+}
+
+fn show(_: Anyone, request: Request, id: Str) -> OwnReport {
   database.read(request, state => {
-    Receipt { id, outcome: grouping.outcome(state, error.found(state.reports.get(id))) }
+    report = error.found(state.reports.get(id))
+    case = state.cases.get(report.case_id) else panic("cases are never removed")
+    OwnReport {
+      id,
+      outcome: grouping.outcome(case, report),
+      at: report.at,
+      category: case.category,
+      url: report.url,
+      description: report.description,
+      reporter: report.contact_on_receipt(),
+    }
   })
 }

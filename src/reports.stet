@@ -10,6 +10,8 @@ pub type Report {
   pub readonly url: Text,  // as it was sent, with its query
   pub readonly description: Text,
   reporter: Text?,
+  // Earlier builds showed receipts to the parties, in cursors. Their reports have the default.
+  pub readonly has_secret_receipt: Bool = false,
 }
 
 pub Report is store.Row
@@ -22,7 +24,12 @@ pub fn Report.new(
   description: Str,
   reporter: Text?,
 ) -> Report {
-  Report { case_id, location_id, at, url, description, reporter }
+  Report { case_id, location_id, at, url, description, reporter, has_secret_receipt: true }
+}
+
+// What whoever has the receipt is shown of the contact. package.stet says who may call this.
+pub fn Report.contact_on_receipt(self) -> Text? {
+  if @has_secret_receipt { @reporter } else { none }
 }
 
 pub data ReportView { location: Int, at: Moment, url: Text, description: Text, reporter: Text? }
@@ -43,6 +50,14 @@ pub proof fn the_contact_is_hidden(report: Report, other: Text?, viewer: Standin
   spec with_other =
     Report(report.case_id, report.location_id, report.at, report.url, report.description, other)
   claim with_other.view(viewer) == report.view(viewer)
+}
+
+// A new report's receipt shows the contact that was sent. One that a party may hold shows none.
+pub proof fn only_a_secret_receipt_has_the_contact(report: Report, sent: Text?) {
+  spec new =
+    Report(report.case_id, report.location_id, report.at, report.url, report.description, sent)
+  claim new.contact_on_receipt() == sent
+  claim report.has_secret_receipt or report.contact_on_receipt() is none
 }
 
 pub data ReportIndexes { case_id: store.Index<Text> }
