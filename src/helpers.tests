@@ -147,6 +147,9 @@ pub fn report(address: Str, category: Str = "phishing", reporter: Str? = contact
   anonymous().post("/reports", report_body(address, category, reporter))
 }
 
+pub fn read_receipt(id: Str) -> Reply { anonymous().get("/reports/{id}") }
+pub fn erase_contact(id: Str) -> Reply { anonymous().delete("/reports/{id}/reporter") }
+
 // Reports these addresses, and returns the path of the newest case that this person sees.
 pub fn Person.complain(self, addresses: [Str], category: Str = "phishing") -> Text {
   for address in addresses { expect report(address, category).status() == 201 }

@@ -8,8 +8,8 @@ import server/scenarios { Reply, anonymous, kill, power_loss, start, wait }
 import server/two_worlds
 import ./cases { Category, Status }
 import ./helpers {
-  Person, World, findings, places, hire, log_in, new_world, refusal, report, report_body,
-  server_settings, set_staff, sign_up, try_join, try_log_in,
+  Person, World, erase_contact, read_receipt, findings, places, hire, log_in, new_world, refusal,
+  report, report_body, server_settings, set_staff, sign_up, try_join, try_log_in,
 }
 
 fn with_server(scene: fn()) { scenarios.run(main, settings: server_settings, scene) }
@@ -168,7 +168,7 @@ test "a receipt shows its own report as it was sent, and isn't logged" with scen
       .put("url", address)
       .put("description", description)
     if reporter is some(contact) { expected = expected.put("reporter", contact) }
-    expect anonymous().get("/reports/{id}").body == expected.finish()
+    expect read_receipt(id).body == expected.finish()
     wait(1m)  // Lines are logged in batches.
     expect since.places_reached(id) == [] and since.was_logged("POST /reports")
   })
@@ -208,7 +208,9 @@ test "a cursor neither holds a receipt nor helps to guess one" with scenarios {
     reader = if each(false, true) { w.sam } else { w.rita }
     (_, cursors) = reader.page_through(case, 1)
     expect cursors == receipts[..2].map(receipt => copy receipt[..14])
-    for cursor in cursors { expect anonymous().get("/reports/{cursor}").status() == 404 }
+    for cursor in cursors {
+      expect read_receipt(cursor).status() == 404 and erase_contact(cursor).status() == 404
+    }
 
     // A right guess gets the first page, like any other text that isn't one of this list's cursors.
     first_page = reader.client.get("{case}/reports").body
@@ -1704,6 +1706,66 @@ test "a site can't be removed to get away from a case or a block" with scenarios
   })
 }
 
+// ## Erasing a contact
+
+const erased_contact = `,"reporter":"tip@example.org"`
+
+// Returns the receipt of a report that has that contact.
+fn tip_off(address: Str) -> Text { report(address, reporter: "tip@example.org").text_at("id") }
+
+test "at every stage, erasing a contact changes nothing else that anyone sees" with scenarios {
+  with_world(w => {
+    id = tip_off("wiki.example/a")
+    case = w.case_at(each(Progress.all))
+    readers = [w.sam, w.rita, w.carl]
+    before = readers.flat_map(reader => reader.reading_of(case)) + [read_receipt(id).body]
+    expect before.count(shown => shown.contains(erased_contact)) == 2
+    expect before.any(shown => shown.contains("cert@bank.example"))
+    for _ in 0..2 {
+      expect erase_contact(id).status() == 204
+      power_loss()
+      start([])
+      expect readers.flat_map(reader => reader.reading_of(case)) + [read_receipt(id).body]
+        == before.map(shown => shown.replace(erased_contact, ""))
+    }
+  })
+}
+
+test "erasing doesn't share the limit on reports" with scenarios {
+  with_world(_ => {
+    ids = List.filled_by(600, _ => tip_off("shop.example/a"))
+    for id in ids { expect erase_contact(id).status() == 204 }
+    expect erase_contact(ids[0]).status() == 204 and report("shop.example/a").status() == 429
+  })
+}
+
+test "an erasure that can't be saved says so, and can be sent again" with scenarios {
+  with_world(_ => {
+    id = tip_off("shop.example/a")
+    scenarios.set_disk_fault(:full)
+    expect erase_contact(id).status() == 507 and read_receipt(id).contains("reporter")
+    scenarios.set_disk_fault(:ok)
+    wait(1m)
+    expect erase_contact(id).status() == 204 and not read_receipt(id).contains("reporter")
+  })
+}
+
+test "an erased contact leaves the data folder within a day" with scenarios {
+  with_world(_ => {
+    id = tip_off("shop.example/a")
+    wait(each(1s, 7h, 30h))
+    expect scenarios.count_files_containing("tip@example.org") > 0
+    expect erase_contact(id).status() == 204
+    restarts_often = each(false, true)
+    for _ in 0..12 {
+      if restarts_often { start([]) }
+      wait(2h)
+    }
+
+    expect scenarios.count_files_containing("tip@example.org") == 0
+  })
+}
+
 // ## Following a case
 
 test "a reporter can follow what becomes of their report" with scenarios {
@@ -1819,6 +1881,7 @@ fn World.try_everything(self, party: Person, case: Str) {
   _ = (party.answer(case, "contest", [0]), party.pass(case), party.appeal(case), party.lift(case))
   _ = party.client.post("{case}/emergency", `{"locations":[0],"fingerprint":"","text":"Now."}`)
   _ = party.client.delete("/nodes/{@shop}")
+  _ = party.client.delete("/reports/{case.trim_prefix("/cases/")}/reporter")
   _ = party.client.post("/password", `{"password":"a wrong guess","new_password":"another secret"}`)
 }
 
@@ -2591,7 +2654,10 @@ test "each route keeps chains apart" with scenarios {
   set_time_limit(5m)
 
   // A reporter has no account, so their receipt works for whoever has it.
-  access_test.run(with_staff, set_up_customer, [:shared_input("GET /reports/:id", "id")])
+  access_test.run(with_staff, set_up_customer, [
+    :shared_input("GET /reports/:id", "id"),
+    :shared_input("DELETE /reports/:id/reporter", "id"),
+  ])
 }
 
 // ## A search for requests that break a rule

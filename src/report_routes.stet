@@ -11,12 +11,13 @@ import ./cases { Category }
 import ./fields { Contact, Statement, UrlText }
 import ./grouping { Outcome }
 import ./policy { Policy }
-import ./reports { Report }
+import ./reports { Report, Reports }
 import ./state { database }
 
 pub fn add_routes(edit router: http.Router<Text>) {
   router.write("POST /reports", add)
   router.read("GET /reports/:id", show)
+  router.write("DELETE /reports/:id/reporter", erase_contact)
 }
 
 type Reporting {}
@@ -72,4 +73,19 @@ fn show(_: Anyone, request: Request, id: Str) -> OwnReport {
       reporter: report.contact_on_receipt(),
     }
   })
+}
+
+// This needs no limit, since it only ever saves once for each report, and adds nothing.
+fn erase_contact(_: Anyone<http.NoLimit>, request: Request, id: Str) -> Response {
+  database.write(request, rules.no_caller().ignore_idempotency_key(), (state, tx) => {
+    tx.allow_when_full()  // A flood of reports mustn't stop anyone from taking their contact back.
+    erase(edit state.reports, id)
+    http.empty(204)
+  })
+}
+
+fn erase(edit reports: Reports, id: Str) {
+  report = error.found(reports.get(id))
+  erased = report.without_contact()
+  if erased != report { reports.put(id, erased) }
 }

@@ -32,6 +32,8 @@ pub fn Report.contact_on_receipt(self) -> Text? {
   if @has_secret_receipt { @reporter } else { none }
 }
 
+pub fn Report.without_contact(self) -> Report { Report { ..self, reporter: none } }
+
 pub data ReportView { location: Int, at: Moment, url: Text, description: Text, reporter: Text? }
 pub ReportView is Json
 

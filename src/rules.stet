@@ -40,6 +40,14 @@ pub State is saved_state.Stored {
     kept_filing = tx.keeps_rule("a report is filed under the page that it names", filed_by_url)
     proved require kept_filing
 
+    reports_stay = reports.all_changes(before.reports, (_, old_report, new_report) => {
+      earlier = old_report else return true
+      new_report is some(report) and (report == earlier or report == earlier.without_contact())
+    })
+
+    kept_reports = tx.keeps_rule("a report only ever loses its contact", reports_stay)
+    proved require kept_reports
+
     cases_stay = cases.all_changes(before.cases, (_, old_case, new_case) => {
       earlier = old_case else return true
       new_case is some(case) and is_about_the_same(earlier, case)

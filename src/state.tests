@@ -96,8 +96,8 @@ fn save(edit state: State, id: Str, case: Case) {
   state.update_case(edit tx, id, case)
 }
 
-fn report_of(url: Str, location_id: Int = 0) -> Report {
-  Report("a", location_id, Moment.epoch(), url, "Spam.", none)
+fn report_of(url: Str, location_id: Int = 0, reporter: Text? = none) -> Report {
+  Report("a", location_id, Moment.epoch(), url, "Spam.", reporter)
 }
 
 test "a report is filed under the page that it names" {
@@ -116,6 +116,19 @@ test "a report is filed under the page that it names" {
 
   expect broken_rule(before, state => state.reports.put("r", misfiled))
     == "a report is filed under the page that it names"
+}
+
+test "a report only ever loses its contact" {
+  rule = "a report only ever loses its contact"
+  url = "http://bad.example/a"
+  (signed, erased) = (report_of(url, reporter: "tip@example.org"), report_of(url))
+  var before = State {}
+  before.reports.put("r", signed)
+  expect broken_rule(before, state => state.reports.put("r", erased)) is none
+  expect broken_rule(before, state => state.reports.put("r", report_of("{url}?b"))) == rule
+  expect broken_rule(before, state => state.reports.remove("r")) == rule
+  before.reports.put("r", erased)
+  expect broken_rule(before, state => state.reports.put("r", signed)) == rule
 }
 
 test "a case keeps its chain and its locations" {
