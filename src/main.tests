@@ -1634,16 +1634,136 @@ fn SecondServer.block_after_removal(self) {
   expect tess.close(case).status() == 200 and @account_is("released")
 }
 
+fn Hosting.run_through_emergencies(self) {
+  @hear_sams_case()
+  @reset_carls_login(@block_after_removals())
+  server = @add_second_server()
+  server.hand_over_cafe_pages(server.block_cafe_pages())
+  server.renew_and_run_out(server.block_emils_account())
+  server.block_after_removal()
+}
+
 test "emergencies are approved, narrowed, lifted, renewed and run out, after the earlier cases"
     with scenarios {
+  with_server(() => new_hosting().run_through_emergencies())
+}
+
+// ## The erasure ticket's cases
+
+// A third server has no holder. A star marks where a block is available:
+//
+//     rita's account*
+//       olaf's account*
+//         bakery.example
+//         mill.example
+data ThirdServer { admin: Person, tess: Person, rita: Person, olafs_account: Text }
+
+fn add_third_server() -> ThirdServer {
+  (admin, tess, rita) = (log_in("admin"), log_in("tess"), log_in("rita"))
+  ritas_account = tess.add_account(tess.add_server("web-3"), rita, true)
+  olafs_account = tess.add_account(ritas_account, sign_up("olaf"), true)
+  for domain in ["bakery.example", "mill.example"] {
+    _ = tess.add_site(olafs_account, domain, :nothing)
+  }
+
+  ThirdServer { admin, tess, rita, olafs_account }
+}
+
+// The contact of each report in a case, as this person sees them.
+fn Person.contacts(self, case: Str) -> List<Text?> {
+  listing = json.parse(@client.get("{case}/reports").body)
+  listing.at("items").items().map(item => item.at("reporter").opt_text())
+}
+
+fn ThirdServer.account_is(self, status: Str) -> Bool {
+  @tess.client.get("/blocks?status={status}").contains(@olafs_account)
+}
+
+// Cases 1 and 2. Returns the case and its receipts.
+fn ThirdServer.report_three_times(self) -> (Text, List<Text>) {
+  address = "https://www.Bakery.example/login?x=1"
+  body = json.object()
+    .put("url", address)
+    .put("category", "phishing")
+    .put("description", "A fake bank login.")
+    .put("reporter", "cert@bank.example")
+  reply = anonymous().post("/reports", body.finish())
+  first = reply.text_at("id")
+  expect reply.body == json.object().put("id", first).put("outcome", "in_progress").finish()
+  (case, shown) = (@tess.complain([]), read_receipt(first))
+  expect ["id", "outcome", "category", "url", "description", "reporter"].map(
+    at => shown.text_at(at)
+  ) == [first, "in_progress", "phishing", address, "A fake bank login.", "cert@bank.example"]
+  expect shown.text_at("at") == @tess.client.get("{case}/reports").text_at("items.0.at")
+
+  second = report("bakery.example/login").text_at("id")
+  third = report("bakery.example/login", reporter: none).text_at("id")
+  expect read_receipt(second).text_at("url") == "https://bakery.example/login"
+  expect read_receipt(second).text_at("reporter") == "cert@bank.example"
+  expect not read_receipt(third).contains("reporter")
+  expect @tess.contacts(case) == ["cert@bank.example", "cert@bank.example", none]
+  (case, [first, second, third])
+}
+
+// Cases 3 and 4.
+fn ThirdServer.erase_first_contact(self, case: Str, receipts: [Text]) {
+  tess = @tess
+  (receipt, reports) = (read_receipt(receipts[0]).body, tess.client.get("{case}/reports").body)
+  deadline = tess.client.get(case).text_at("deadline")
+  expect erase_contact(receipts[0]).status() == 204
+  contact = `,"reporter":"cert@bank.example"`
+  expect read_receipt(receipts[0]).body == receipt.replace(contact, "")
+  expect tess.client.get("{case}/reports").body.replace(contact, "") == reports.replace(contact, "")
+  expect tess.contacts(case) == [none, "cert@bank.example", none]
+  expect @rita.is_on_turn(case) and tess.client.get(case).text_at("deadline") == deadline
+  expect tess.events(case) == []
+
+  expect erase_contact(receipts[0]).status() == 204 and erase_contact(receipts[2]).status() == 204
+  expect erase_contact("nope").status() == 404
+  start([])
+  expect not read_receipt(receipts[0]).contains("reporter")
+  expect read_receipt(receipts[1]).text_at("reporter") == "cert@bank.example"
+}
+
+// Cases 5 and 6.
+fn ThirdServer.block_and_lift(self, case: Str, receipts: [Text]) {
+  ThirdServer { admin, tess, .. } = self
+  seen = tess.read_emergency(case, [0])
+  expect seen.int_at("blocks.size") == 1 and seen.text_at("blocks.0.node") == @olafs_account
+  expect seen.json_at("unrelated_sites") == `["mill.example"]`
+  expect tess.approve_emergency(case, [0]).status() == 200
+  expect refusal(tess.lift(case)) == "409 no_emergency"
+  expect tess.read_emergency(case, [0]).text_at("approved_by") == tess.id
+  expect admin.approve_emergency(case, [0]).status() == 200 and @account_is("required")
+  expect receipts.all(id => read_receipt(id).text_at("outcome") == "blocked")
+
+  expect tess.approve_emergency(case, [0]).status() == 200 and tess.lift(case).status() == 200
+  expect not tess.read_emergency(case, [0]).contains("approved_by")
+  expect admin.approve_emergency(case, [0]).status() == 200
+  expect tess.events(case).last() == "emergency_approval"
+  expect not tess.client.get(case).contains("emergency") and @account_is("released")
+  expect tess.approve_emergency(case, [0]).status() == 200 and @account_is("required")
+}
+
+// Case 7.
+fn ThirdServer.erase_after_closing(self, case: Str, receipt: Str) {
+  expect @tess.close(case).status() == 200
+  (shown, history) = (read_receipt(receipt), @tess.client.get("{case}/history").body)
+  expect shown.text_at("outcome") == "closed" and shown.text_at("reporter") == "cert@bank.example"
+  expect erase_contact(receipt).status() == 204
+  expect @tess.contacts(case) == [none, none, none]
+  expect @tess.client.get("{case}/history").body == history
+}
+
+test "reporters see their reports and erase their contacts, after the earlier cases"
+    with scenarios {
   with_server(() => {
-    hosting = new_hosting()
-    hosting.hear_sams_case()
-    hosting.reset_carls_login(hosting.block_after_removals())
-    server = hosting.add_second_server()
-    server.hand_over_cafe_pages(server.block_cafe_pages())
-    server.renew_and_run_out(server.block_emils_account())
-    server.block_after_removal()
+    new_hosting().run_through_emergencies()
+    server = add_third_server()
+    (case, receipts) = server.report_three_times()
+    server.erase_first_contact(case, receipts)
+    server.block_and_lift(case, receipts)
+    server.erase_after_closing(case, receipts[1])
   })
 }
 
