@@ -1870,16 +1870,17 @@ test "an erasure that can't be saved says so, and can be sent again" with scenar
   })
 }
 
-test "an erased contact leaves the data folder within a day" with scenarios {
+test "an erased contact leaves the data folder within a day, or at the next start" with scenarios {
   with_world(_ => {
     id = tip_off("shop.example/a")
     wait(each(1s, 7h, 30h))
     expect scenarios.count_files_containing("tip@example.org") > 0
     expect erase_contact(id).status() == 204
-    restarts_often = each(false, true)
-    for _ in 0..12 {
-      if restarts_often { start([]) }
-      wait(2h)
+    if each(false, true) {
+      wait(24h)
+    } else {
+      kill()
+      start([])
     }
 
     expect scenarios.count_files_containing("tip@example.org") == 0
@@ -2315,6 +2316,54 @@ test "whatever fails, emergencies agree with their blocks and history, and end o
 
     wait(169h, jumps: 1)
     expect w.blocks("required") == []
+  })
+}
+
+test "an approval from before a lift never helps one that races with it" with scenarios {
+  with_world(w => {
+    case = w.complain(["wiki.example/a"])
+    w.block_at_once(case, [0])
+    seen = w.sam.read_emergency(case, [0])
+    expect w.sam.approve_emergency_as_read(case, [0], seen).status() == 200
+    statuses = simulate(only: [], () => tasks.map_index(2, i => {
+      if i == 0 { return w.sam.lift(case).status() }
+      w.sue.approve_emergency_as_read(case, [0], seen).status()
+    }))
+
+    expect statuses == [200, 200] and w.blocks("required") == []
+  })
+}
+
+test "erasures that race with each other and with a report each take just their own contact"
+    with scenarios {
+  with_world(w => {
+    ids = List.filled_by(3, _ => tip_off("shop.example/a"))
+    statuses = simulate(only: [], () => tasks.map_index(4, i => {
+      if i == 3 { return report("shop.example/a").status() }
+      status = erase_contact(ids[i % 2]).status()
+      expect not read_receipt(ids[i % 2]).contains("reporter")
+      status
+    }))
+
+    expect statuses == [204, 204, 204, 201]
+    expect w.sam.contacts(w.complain([])) == [none, none, "tip@example.org", "cert@bank.example"]
+  })
+}
+
+test "whatever fails, a contact that's said to be erased stays erased" with scenarios {
+  set_time_limit(120s)
+  with_world(w => {
+    id = tip_off("shop.example/a")
+    case = w.complain(["shop.example/a"])
+
+    // The second may find nothing left to erase, while the first is still being saved.
+    replies = simulate(() => tasks.map_index(2, _ => erase_contact(id)))
+    power_loss()
+    start([])
+    is_erased = not read_receipt(id).contains("reporter")
+    if replies.any(reply => reply.end is :status(204)) { expect is_erased }
+    left: Text? = if is_erased { none } else { "tip@example.org" }
+    expect w.sam.contacts(case) == [left, "cert@bank.example"]
   })
 }
 

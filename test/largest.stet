@@ -1,6 +1,6 @@
 // Takes the largest case that the limits allow through the built server: the deepest chain, a full
 // server, and the most locations, each with the longest URL and description. Each has an emergency
-// first. Then it removes every site that it can.
+// first. Then it erases a contact, and removes every site that it can.
 import client
 import exec
 import json { Json }
@@ -26,6 +26,8 @@ data Proposal is Json {
   removed_sites: List<Text>,
 }
 
+data Report is Json { url: Text, description: Text, reporter: Text? }
+data ReportPage is Json { items: List<Report>, next: Text? }
 data Restored is Json { still_covered_by: List<Item> }
 
 fn start(emergency_length: Setting = "1h") -> exec.Child {
@@ -102,10 +104,37 @@ fn fill_server(admin: web.Client, holders: [Text]) -> (Text, List<Text>) {
   (server, ids)
 }
 
-fn report(category: Str, url: Str) {
-  body =
-    json.object().put("url", url).put("category", category).put("description", "x".repeat(8_000))
-  _ = guest().post_json<Made>("/reports", body.finish())
+// Returns the receipt.
+fn report(category: Str, url: Str) -> Text {
+  body = json.object()
+    .put("url", url)
+    .put("category", category)
+    .put("description", "x".repeat(8_000))
+    .put("reporter", "c".repeat(500))
+  guest().post_json<Made>("/reports", body.finish()).id
+}
+
+// Adds a report to the case that has the first site's paths, and erases its contact.
+fn erase_contact(admin: web.Client, case_id: Str) {
+  url = "https://s0.example{long_path(0)}?".pad_end(2_048, 'q')
+  id = report("phishing", url)
+  sent = timed("receipt", () => guest().get_json<Report>("/reports/{id}"))
+  check(sent.url == url and sent.reporter?.size == 500, "the receipt is wrong")
+  erasure = web.Request { method: "DELETE" }
+  _ = timed("erasure", () => guest().request("/reports/{id}/reporter", erasure))
+
+  var seen = List<Report>(), from = ""
+  loop {
+    page = timed("reports' page", () => {
+      admin.get_json<ReportPage>("/cases/{case_id}/reports?from={from}")
+    })
+
+    seen.append(page.items)
+    from = page.next else break
+  }
+
+  check(seen.count(each => each.reporter is not none) == locations, "other contacts are lost")
+  check(seen.last() == Report { ..sent, reporter: none }, "the contact is still there")
 }
 
 // A path of a thousand segments.
@@ -160,8 +189,8 @@ fn run() {
   timed(
     "reports",
     () => for i in 0..locations {
-      report("phishing", "https://s0.example{long_path(i)}")
-      report("malware", "https://s{i + 1}.example{long_path(i)}")
+      _ = report("phishing", "https://s0.example{long_path(i)}")
+      _ = report("malware", "https://s{i + 1}.example{long_path(i)}")
     },
   )
 
@@ -202,10 +231,12 @@ fn run() {
     "blocks are lost",
   )
 
+  erase_contact(admin, narrow.id)
+
   // An emergency is narrowed by a ruling, and another runs out during an outage.
-  report("illegal_content", "https://s1.example")
+  _ = report("illegal_content", "https://s1.example")
   for i in 1..locations {
-    report("illegal_content", "https://s0.example{long_path(i)}")
+    _ = report("illegal_content", "https://s0.example{long_path(i)}")
   }
 
   [urgent] = admin.get_json<Listed<Case>>("/cases?status=escalating").items
