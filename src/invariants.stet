@@ -172,3 +172,14 @@ spec fn adds_only_reported_locations(before: State, after: State) -> Bool {
     }
   }
 }
+
+// A change that erases a contact leaves every other report, and every case, block and history.
+spec fn erases_nothing_else(before: State, after: State) -> Bool {
+  every id: Text {
+    if before.reports.row(id) is not none and after.reports.row(id) != before.reports.row(id) {
+      identical(after, State { ..before, reports: after.reports }) and every other: Text {
+        other == id or after.reports.row(other) == before.reports.row(other)
+      }
+    }
+  }
+}

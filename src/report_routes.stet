@@ -85,6 +85,9 @@ fn erase_contact(_: Anyone<http.NoLimit>, request: Request, id: Str) -> Response
 }
 
 fn erase(edit reports: Reports, id: Str) {
+  claim succeeds == ((old reports).row(id) is not none)
+  claim reports.row(id) == (old reports).row(id)?.without_contact()
+
   report = error.found(reports.get(id))
   erased = report.without_contact()
   if erased != report { reports.put(id, erased) }

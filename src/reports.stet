@@ -62,6 +62,15 @@ pub proof fn only_a_secret_receipt_has_the_contact(report: Report, sent: Text?) 
   claim report.has_secret_receipt or report.contact_on_receipt() is none
 }
 
+// An erased report is just what it would be had it been sent without a contact, and shows none.
+pub proof fn erasing_leaves_no_trace(report: Report, viewer: Standing) {
+  spec erased = report.without_contact()
+  spec unsigned =
+    Report(report.case_id, report.location_id, report.at, report.url, report.description, none)
+  claim erased == Report { ..unsigned, has_secret_receipt: report.has_secret_receipt }
+  claim erased.view(viewer).reporter is none and erased.contact_on_receipt() is none
+}
+
 pub data ReportIndexes { case_id: store.Index<Text> }
 
 pub ReportIndexes is store.Indexes<Text, Report> {

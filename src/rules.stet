@@ -198,6 +198,7 @@ pub State is saved_state.Stored {
     // These are proved for every route and job, and never run.
     if not tx.skips_proof {
       proved require adds_only_reported_locations(before, after)
+      proved require erases_nothing_else(before, after)
       proved require blocks_what_was_approved(before, after)
       proved require emergencies_are_as_approved(before, after)
       proved require if before.counts_next_removal() { after.counts_next_removal() }
