@@ -207,6 +207,10 @@ test "a cursor neither holds a receipt nor helps to guess one" with scenarios {
     case = w.complain([])
     reader = if each(false, true) { w.sam } else { w.rita }
     (_, cursors) = reader.page_through(case, 1)
+    for shown in reader.reading_of(case) {
+      expect not receipts.any(receipt => shown.contains(receipt[14..]))
+    }
+
     expect cursors == receipts[..2].map(receipt => copy receipt[..14])
     for cursor in cursors {
       expect read_receipt(cursor).status() == 404 and erase_contact(cursor).status() == 404
