@@ -113,6 +113,7 @@ Emergencies
 - A case holds one first approval of an emergency, under the rules for any first approval. It's
   gone once any emergency comes into force or is lifted, or an appeal is decided as `reopened`. A
   lift that's refused withdraws nothing, and no lift touches an approval of the ordinary proposal.
+  One that an earlier build kept through a lift still counts.
 - The case's status, findings, turns and deadlines go on as they would without it.
 - Once one has come into force, the case has reached its whole chain for good. Each party may remark
   at once, and answers in their turn. A first approval alone shows the case to nobody new.

@@ -16,6 +16,9 @@ Live phishing, malware or illegal content needn't wait for the turns. Staff can 
 *emergency*, which blocks the locations that they choose at once, under the same rules of approval.
 The parties still get their turns, and can appeal. It ends after a week, unless it's renewed.
 
+A report's `id` is its *receipt*. With that and no account, the reporter can see what they sent and
+what became of it, and erase their contact. So they should keep it to themselves.
+
 In a case whose chain they're in, a member of staff is only a party. So what this page says that
 staff see or do in a case is for those outside its chain.
 
@@ -47,6 +50,15 @@ With the server running, this hosts a site, reports it, and has its owner contes
     id=$(curl -s 127.0.0.1:8080/cases -H "Authorization: Bearer $carl" | field id)
     post /cases/$id/answers $carl '{"answer":"contest","locations":[0],"text":"It is our own login."}'
 
+### Erased contacts
+
+An erased contact is gone from every reply at once. It can stay in the data folder's files for up to
+24 hours, or, if the service stops before then, until it next starts. The service doesn't erase it
+from backups, or wipe the disk blocks that its files no longer use, so encrypt the disk. Restoring a
+backup brings back the contacts that were erased since. If a report was sent with an
+`idempotency-key`, a hash of that request is kept for a day, and can then stay in the files
+likewise.
+
 ## Routes
 
 Bodies are JSON, and a field with `?` may be left out. A refusal is `{"error": CODE, "message": …}`.
@@ -55,7 +67,8 @@ A list has `items`, and takes `?limit=` and `?from=`, which is the `next` of the
 | Who | Route | Body, or what it shows |
 |-|-|-|
 | Anyone | `POST /reports` | `url`, `category`, `description`, `reporter?`. The categories are `phishing`, `malware`, `spam`, `copyright`, `defamation`, `illegal_content` and `other` |
-| | `GET /reports/:id` | The report's `outcome` |
+| | `GET /reports/:id` | The report's `id`, `outcome`, `at` and `category`, and its `url`, `description` and `reporter?` as they were sent. A receipt from before this route showed those has no `reporter` (see NOTES.md) |
+| | `DELETE /reports/:id/reporter` | No body. It erases that report's contact, and gives 204 |
 | | `POST /join`, `POST /login` | `name`, `password`. Send the reply's `token` as a bearer token |
 | | `GET /healthz` | |
 | Members | `POST /logout` | |
@@ -149,6 +162,9 @@ and job, including any that's added later.
 - Only new approvals add to it or move its `until`. That time is always on the list of the job that
   ends emergencies, whose step ends it just if the time has come. That the job runs on time, even
   after downtime, and that `until` comes from `EMERGENCY_LENGTH`, is only tested.
+- Lifting takes a case's emergency and any first approval of one, and nothing else from the case. It
+  is refused just if there's no emergency, and then changes nothing. That the route saves the
+  result is only tested.
 
 **Staff in their own cases (8)**
 - Nobody in a case's chain rules on it, approves it, closes it, or approves or lifts its emergency,
@@ -161,8 +177,11 @@ and job, including any that's added later.
   and the code `own_case`, are only tested.
 
 **What parties see (6)**
-- Only src/reports.stet can read a reporter's contact, and what it shows a party of a report doesn't
-  depend on that. That `POST /reports` puts the contact nowhere else is only tested.
+- Only src/reports.stet can read a reporter's contact. It gives that to staff, and to the module
+  with the reporters' routes. What it shows a party of a report doesn't depend on the contact. That
+  those routes put it nowhere but in the reply to its own receipt is only tested.
+- A receipt that an earlier build gave out, which a party may have, shows no contact. A cursor of a
+  case's reports is too short to hold a receipt. That it's no help in guessing one is only tested.
 - A case is only shown to staff, or to a party whom it has reached. They're shown the turn's real
   deadline, and the locations' real findings. It reaches a party before their turn only when an
   emergency comes into force, and then reaches the whole chain for good.
@@ -172,8 +191,15 @@ and job, including any that's added later.
 - A page of reports or history has only that case's rows. In a history, a party gets no entry that's
   marked as another party's, and isn't told who made an entry. That each answer, remark and appeal
   is marked with its party is only tested.
-- These proofs don't cover cursors, timing, the other routes, or a new route that reads the tables
-  for itself. They trust each handler to pass on its real caller.
+- These proofs don't cover other cursors, timing, the other routes, or a new route that reads the
+  tables for itself. They trust each handler to pass on its real caller.
+
+**Erasing a contact (13 and 14)**
+- Erasing works for any receipt that exists, and leaves the report as if it had been sent without a
+  contact. Neither its receipt nor its case's list of reports then shows one.
+- A report is never removed, or changed in any other way, so an erased contact never comes back.
+  That this outlasts a restart, and that the contact leaves the data folder, is only tested.
+- A change that erases a contact changes no other report, and no case, block, appeal or history.
 
 **History and the rest (7)**
 - No entry in a history is changed or removed.
@@ -217,6 +243,8 @@ These two are only checked, and not proved:
   Each route is tried in two worlds that differ only in that. NOTES.md has the exceptions: receipts,
   reports of a blocked page, the blocks over a party's own nodes, and what staff can tell from the
   tree and the blocks.
+- That a receipt shows its report as it was sent, and that no log, and no reply but the first, gives
+  out a receipt.
 - That a party who joins the staff sees no more of their case in a list, at any stage.
 - That a reset ends the old password and sessions, and refuses the passwords that joining does.
 - Who may use each route and see each node or appeal, and that a party's list has all their cases.
