@@ -104,23 +104,27 @@ A list has `items`, and takes `?limit=` and `?from=`, which is the `next` of the
 ## What's proved
 
 The numbers are those of the rules in NOTES.md. What's said of the stored data holds for every route
-and job, including any that's added later.
+and job, including any that's added later. The last list here says where all the proofs stop.
+
+A *location* is a reported page, and a case's *chain* is its parties, from the top reseller down. A
+site is *unrelated* if it has no upheld location in the case. An approver names the proposal that
+they read by its *fingerprint*, which is a hash of it.
 
 **The blocks (1 and 2)**
 - A proposal's blocks are all available, and cover every upheld location. A case is only ever
   blocked with the blocks of its proposal at that moment.
 - A block on a node covers all that's at or below it. One on a path covers that page of that site,
   and the pages whose URLs go on from it with a slash.
-- A proposal lists exactly the unrelated sites that it affects, and every other choice of available
-  blocks that covers those locations affects each of them as well.
+- A proposal lists exactly the unrelated sites that it affects. No other available blocks could
+  cover those locations and spare any of those sites.
 - A report is filed under its URL's path, on the site that has its URL's host. No location is added
   without such a report, or moved later. Reading the URL is only tested.
 
 **Approvals (3 and 9)**
 - A proposal that lists an unrelated or a removed site becomes a block only when two different
   members of staff have each approved it in a request of their own, and the first is still staff.
-- Once a case has opened, blocks that would need two approvers for its locations go on needing two,
-  whatever is removed from the tree.
+- If a block would need two approvers in a case, it still needs two in that case, whatever is then
+  removed from the tree.
 - `removed_sites` is in alphabetical order, and has each domain once. That it leaves out the sites
   that were removed before the case opened is only tested.
 - Both approvals have that proposal's fingerprint, which another proposal could only share by a
@@ -129,20 +133,21 @@ and job, including any that's added later.
 - While a case is blocked on one approval, its blocks cover no unrelated site, even a newer one.
 
 **Closing (4)**
-- Each block that a case requires, whether it's blocked or has an emergency, is in place, and lists
-  just the cases that require it. So ending or replacing one case's blocks lifts no other case's.
-- `GET /blocks` shows a block as `released` just when no case requires it, and `?status=` lets no
-  other through. That its pages miss none is only tested, and so is that a released block stays
-  listed until it's restored.
+- Each block that a case requires, even for an emergency, is on the list of blocks, with just the
+  cases that require it. So ending or replacing one case's blocks lifts no other case's.
+- `GET /blocks` shows a block as `released` exactly when no case requires it, and `?status=` shows
+  only blocks with that status. That its pages miss none is only tested, and so is that a released
+  block stays listed until it's restored.
 
 **Turns (5)**
 - An open case's chain is every present holder of the server and the accounts above each of its
   locations, and nobody else.
 - No case is `proposed` or `blocked` until each of them has had a turn and every answer has its
   ruling. Only an emergency blocks anything sooner.
-- A case moves past a party only after its full turn length, or when that party passes it on. Time
-  that the server was down counts too. A location joins only while the first party has that long
-  left. That a case takes its turn length from `TURN_LENGTH` is only tested.
+- A case moves past a party only after its full turn length, or when that party passes it on. That
+  goes by the clock, so an outage can use up a turn. That the length comes from `TURN_LENGTH` is
+  only tested.
+- A location joins a case only while the first party still has a full turn length left.
 - The service accepts any answer that's given in time by the party whose turn it is, about locations
   that are reported or upheld. Only staff settle an answer, and a dismissal or a confirmed fix is
   final.
@@ -154,40 +159,43 @@ and job, including any that's added later.
 - If that proposal lists an unrelated or a removed site, two different members of staff have each
   approved its fingerprint, and the first is still staff. That first approval is then used up. An
   emergency's fingerprint could only match an ordinary one by a collision in SHA-256.
-- While it stands, each of its locations is open and under its blocks. No ruling, new site or lone
-  approval puts an unrelated site under them. That a ruling releases no more than it has to, and
-  leaves the narrowest blocks for the other locations, is only tested.
+- While it stands, each location that it lists is open and under its blocks. No ruling, new site or
+  lone approval puts an unrelated site under them.
+- Its blocks are proved to be the narrowest only when it's approved. A ruling keeps or releases each
+  block whole, and which ones it keeps is otherwise only tested. So if the home page is dismissed
+  and `/login` isn't, the whole site stays blocked. And clearing one site releases a block that it
+  shares with another, even if the abuse there goes on.
 - Its coming into force changes no turn, deadline or finding, and what's said above of turns holds
   while it stands. It never stands in a case that's `blocked` or `closed`.
-- Only new approvals add to it or move its `until`. That time is always on the list of the job that
-  ends emergencies, whose step ends it just if the time has come. That the job runs on time, even
-  after downtime, and that `until` comes from `EMERGENCY_LENGTH`, is only tested.
-- Lifting takes a case's emergency and any first approval of one, and nothing else from the case. It
-  is refused just if there's no emergency, and then changes nothing. That the route saves the
-  result is only tested.
+- Only new approvals add to it or move its `until`. A job is always set for that time, and ends it
+  if it runs then or later, but never earlier. That the job runs on time, even after downtime, and
+  that `until` comes from `EMERGENCY_LENGTH`, is only tested.
+- A lift ends the emergency, withdraws any first approval of another, and changes nothing else in
+  the case. With no emergency to lift, it's refused and changes nothing.
 
 **Staff in their own cases (8)**
 - Nobody in a case's chain rules on it, approves it, closes it, or approves or lifts its emergency,
   and a first approval of theirs never leads to a block. As staff, they can still change the tree
   that its proposal goes by.
 - No appeal is decided by whoever made it, or by someone in its case's chain.
-- Someone in the chain who asks for the case, its reports or its history gets the same reply or
-  refusal whether or not they're staff, and it has no contact in it. So does the check that reading
-  a proposal, a ruling, an approval, a lift or a close begins with. The lists of cases and appeals,
-  and the code `own_case`, are only tested.
+- Someone in the chain sees the same case, reports and history whether or not they're staff, and
+  never a reporter's contact. The check that guards a case's staff routes refuses them either way.
+  The lists of cases and appeals, and the code `own_case`, are only tested.
 
 **What parties see (6)**
-- Only src/reports.stet can read a reporter's contact. It gives that to staff, and to the module
-  with the reporters' routes. What it shows a party of a report doesn't depend on the contact. That
-  those routes put it nowhere but in the reply to its own receipt is only tested.
-- A receipt that an earlier build gave out, which a party may have, shows no contact. A cursor of a
-  case's reports is too short to hold a receipt. That it's no help in guessing one is only tested.
+- What a party is shown of a report doesn't depend on its contact. Only staff and the reporters' own
+  routes can get at a contact. That those routes show it only for its own receipt is only tested.
+- The `next` of a page of reports is too short to hold a receipt. That it's no help in guessing one
+  is only tested.
+- Earlier builds let parties find receipts, so a report that's marked as from one of those shows no
+  contact on its receipt. That their reports get that mark is only tested. Such a receipt can still
+  erase the contact.
 - A case is only shown to staff, or to a party whom it has reached. They're shown the turn's real
   deadline, and the locations' real findings. It reaches a party before their turn only when an
   emergency comes into force, and then reaches the whole chain for good.
-- A party who asks for a case, its reports or its history gets the same reply or refusal whether or
-  not a case that hasn't reached them exists. So does the check that an answer, a pass, a remark or
-  an appeal begins with, except for an appeal by someone who is under that case's block.
+- A party can't tell that a case exists before it reaches them, by asking for it, its reports or its
+  history. Nor can they from the check that guards an answer, a pass, a remark or an appeal. But
+  anyone under its blocks may appeal, and so can tell.
 - A page of reports or history has only that case's rows. In a history, a party gets no entry that's
   marked as another party's, and isn't told who made an entry. That each answer, remark and appeal
   is marked with its party is only tested.
@@ -197,8 +205,9 @@ and job, including any that's added later.
 **Erasing a contact (13 and 14)**
 - Erasing works for any receipt that exists, and leaves the report as if it had been sent without a
   contact. Neither its receipt nor its case's list of reports then shows one.
-- A report is never removed, or changed in any other way, so an erased contact never comes back.
-  That this outlasts a restart, and that the contact leaves the data folder, is only tested.
+- A report is never removed, or changed in any other way, so no request or job brings an erased
+  contact back. That this outlasts a restart is only tested. So is that the contact leaves the data
+  folder, and only for a small store (see REVIEWS.md).
 - A change that erases a contact changes no other report, and no case, block, appeal or history.
 
 **History and the rest (7)**
@@ -217,15 +226,20 @@ and job, including any that's added later.
   party with a second login on the staff can judge their own case.
 - **The admin is trusted not to act through another login.** They can appoint a second one of their
   own, or reset a member's password and sign in as that member.
-- They know only the sites that are in the tree, or were removed after the case opened. One member
-  of staff can change the tree alone, and **a site that was removed before a case opened doesn't
-  count** in it, even if it's still hosted. Nor does one that was removed by a build from before
-  `removed_sites`, since those kept no record.
+- They know only the sites that are in the tree, or were removed after the case opened. **A site
+  that was removed before a case opened doesn't count** in it, even if it's still hosted. Nor does
+  one that was removed by a build from before `removed_sites`, since those kept no record.
+- **One member of staff who means to can get round the second approver,** since anyone can report.
+  They can remove the unrelated sites, and then open a new case about the same page. Or they can
+  report a page on each of those sites in the case's account, so that none is unrelated. With an
+  emergency, neither takes any waiting.
 - They take the server library's word for sign-in, roles, the clock and the store, which can still
   refuse a request, as when the disk fails.
-- Those about a reply end at the function that makes it. That its route sends it is only tested.
-- Those about every state, in src/invariants.stet, start from an empty server, and aren't checked
-  against data that an earlier build saved.
+- What's said of one request, such as a read, an answer, an appeal, a lift, an erasure or a reset,
+  is proved of the function that does the work. That its route calls that function, saves the
+  result and sends the reply is only tested.
+- What's said to hold at all times, such as that the list of blocks matches the cases, is proved
+  for a server that started empty. Data that an earlier build saved isn't checked against it.
 
 ## What's checked on every change
 
