@@ -11,8 +11,9 @@ import web
 data Member is Json { id: Text, token: Text }
 data Made is Json { id: Text }
 data Item is Json {}
-data Case is Json { id: Text, locations: List<Item> }
-data Cases is Json { items: List<Case> }
+data Location is Json { site: Text }
+data Case is Json { id: Text, locations: List<Location> }
+data Cases is Json { items: List<Case>, next: Text? }
 data Proposal is Json { fingerprint: Text }
 
 const longest_text = "x".repeat(8_000)
@@ -25,6 +26,7 @@ fn start(folder: Setting, memory: Setting) -> exec.Child {
     settings: [
       exec.EnvVar { name: "ADMIN_NAME", value: "admin" },
       exec.EnvVar { name: "ADMIN_PASSWORD", value: "admin password" },
+      exec.EnvVar { name: "TURN_LENGTH", value: "1s" },  // The first turn is an hour longer.
       exec.EnvVar { name: "DATA", value: folder },
       exec.EnvVar { name: "STET_MEMORY", value: memory },
       exec.EnvVar { name: "STET_BEHIND_PROXY", value: "http" },
@@ -93,7 +95,7 @@ fn Person.approve_emergency(self, case: Case) {
 
 // Carl has shop.example, with two cases that are in his turn and under an emergency. One has a
 // single page, and the other is as large as a case gets. Bea has bakery.example.
-data World { admin: Person, tess: Person, carl: Person, cases: List<Case> }
+data World { server: Text, tess: Person, carl: Person, cases: List<Case> }
 
 fn new_world() -> World {
   (admin, tess, carl) = (enter("/login", "admin"), enter("/join", "tess"), enter("/join", "carl"))
@@ -111,7 +113,7 @@ fn new_world() -> World {
   cases = carl.api.get_json<Cases>("/cases").items
   if cases.map(case => case.locations.size) != [1, 100] { panic("locations are missing") }
   for case in cases { tess.approve_emergency(case) }
-  World { admin, tess, carl, cases }
+  World { server, tess, carl, cases }
 }
 
 // Each request here fails the script unless it's taken.
@@ -160,9 +162,104 @@ fn hear_during_flood(folder: Setting, restarts: Bool) {
   stop(server)
 }
 
+// ## Every kind of flood
+
+const depth = 20
+const accounts = 1_000
+const sites_per_account = 49
+
+const categories: List<Text> = [
+  "phishing", "malware", "spam", "copyright", "defamation", "illegal_content", "other",
+]
+
+// Adds a long chain of resellers to Carl's server, with so many accounts and sites below it that a
+// flood needn't repeat itself, and a proposal has much to read. Returns the chain.
+fn World.add_resellers(self) -> List<Person> {
+  chain = List.filled_by(depth, i => enter("/join", "reseller{i}"))
+  var lowest = @server
+  for reseller in chain { lowest = @tess.add_account(lowest, reseller) }
+  tasks.each_index(accounts, max_tasks: 32, i => {
+    account = @tess.add_account(lowest, chain[depth - 1])
+    for j in 0..sites_per_account { _ = @tess.add_site(account, "s{i}-{j}.example") }
+  })
+
+  chain
+}
+
+fn Person.case_ids(self, status: Str) -> List<Text> {
+  var ids = List<Text>(), from = ""
+  loop {
+    page = @api.get_json<Cases>("/cases?status={status}&limit=200&from={from}")
+    ids.append(page.items.map(case => case.id))
+    from = page.next else return ids
+  }
+}
+
+// Each thing that can be sent without end. New cases come first, since they go on growing as their
+// turns run out. Any other kind that isn't stopped where they are takes the rest of the store.
+type Flood = new_cases | new_locations | long_reports | short_reports | remarks
+
+// Every party can remark in the case `shared_case`.
+fn Flood.send(self, n: Int, chain: [Person], shared_case: Str) -> Int {
+  match self {
+    :new_cases => {
+      site = "s{n / categories.size % accounts}-0.example"
+      report(n, "{site}/{n}", categories[n % categories.size], "Bad.")
+    }
+    :new_locations => report(n, "bakery.example/{n}{"ü".repeat(1_000)}", "other", "Bad.")
+    :long_reports => long_report(n)
+    :short_reports => report(n, "bakery.example/a", "spam", "Bad.")
+    :remarks => {
+      body = json.object().put("text", longest_text).finish()
+      status_of(chain[n % chain.size].api, "/cases/{shared_case}/remarks", body)
+    }
+  }
+}
+
+fn hear_after_every_flood() {
+  server = start("every-kind", "256M")
+  world = new_world()
+  tess = world.tess
+  chain = world.add_resellers()
+  _ = report(0, "s0-1.example/a", "phishing", "A fake bank.")
+  [shared_case] = chain[0].api.get_json<Cases>("/cases").items else panic("there's one case")
+  tess.approve_emergency(shared_case)
+  for i, kind in Flood.all {
+    sent = flood(i * 1_000_000, n => kind.send(n, chain, shared_case.id))
+    Console.print("{kind.name}: {sent - i * 1_000_000} sent")
+  }
+
+  // The first reseller passes each case on, and the other turns run out.
+  opened = chain[0].case_ids("escalating")
+  tasks.each_index(opened.size, max_tasks: 16, i => {
+    _ = chain[0].api.post_json<Made>("/cases/{opened[i]}/pass", "\{}")
+  })
+
+  deadline = Clock.monotonic() + 5m
+  while not chain[0].api.get_json<Cases>("/cases?status=escalating&limit=1").items.is_empty() {
+    if Clock.monotonic() > deadline { panic("the turns have stopped") }
+    _ = tasks.sleep(500ms)
+  }
+
+  for case in world.cases { tess.approve_emergency(case) }
+  world.hear_cases()
+
+  // What's left for staff to do in a case: block it, reopen it, dismiss it and restore its page.
+  id = shared_case.id
+  seen = tess.api.get_json<Proposal>("/cases/{id}/proposal")
+  _ = tess.say("/cases/{id}/approvals", json.object().put("fingerprint", seen.fingerprint))
+  appeal = chain[0].say("/cases/{id}/appeals")
+  _ = tess.say("/appeals/{appeal}/decision", json.object().put("outcome", "reopened"))
+  _ = tess.say("/cases/{id}/rulings", json.object().put("ruling", "dismiss").put("locations", [0]))
+  restoration = json.object().put("node", shared_case.locations[0].site).put("path", "/a")
+  _ = tess.api.post_json<Item>("/restorations", restoration.put("text", longest_text).finish())
+  stop(server)
+}
+
 fn main() {
   with Http = client.new_pool() {
     hear_during_flood("running", restarts: false)
     hear_during_flood("restarted", restarts: true)
+    hear_after_every_flood()
   }
 }
