@@ -87,9 +87,18 @@ pub fn unrelated_sites(
 
   related = Set.of(locations.map(location => location.node_id()))
   sites = tree.sites_on(nodes, server)
-  sites.filter_map(((id, site)) => {
-    if not related.has(id) and blocks.any(block => block.affects(site.line)) { id } else { none }
-  })
+  var found = List<Text>()
+  for done, id in sites {
+    invariant every each in found { is_unrelated_site(nodes, each, blocks, locations) }
+    invariant every each in sites[..done] {
+      if is_unrelated_site(nodes, each, blocks, locations) { found.has(each) }
+    }
+
+    site = tree.node_at(nodes, id)
+    if not related.has(id) and blocks.any(block => block.affects(site.line)) { found.push(id) }
+  }
+
+  found
 }
 
 pub proof fn no_choice_spares_a_site(

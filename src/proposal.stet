@@ -158,8 +158,9 @@ pub fn Proposal.candidates(self, nodes: Nodes) -> List<Candidate> {
   related = Set.of(@upheld.map(location => location.node_id()))
   var unrelated_under = Map<Text, Int>()
   for server in Set.of(@upheld.map(location => location.line[0])) {
-    for (id, site) in tree.sites_on(nodes, server) {
+    for id in tree.sites_on(nodes, server) {
       if related.has(id) { continue }
+      site = tree.node_at(nodes, id)
       for above in site.line[..site.line.size - 1] { unrelated_under.increment(above) }
     }
   }

@@ -146,14 +146,15 @@ pub fn line_under(nodes: Nodes, parent_id: Str, kind: Kind, id: Str) -> Line {
   Line.of(line) else fail error.conflict("the accounts are nested too deeply", code: "too_deep")
 }
 
-// The sites on a server, with their ids.
-pub fn sites_on(nodes: Nodes, server: Str) -> List<(Text, Node)> {
-  claim every (id, site) in result { nodes.row(id) == some(site) and site.kind is :site }
+// The ids of the sites on a server. A copy of their rows could take more memory than a full store
+// leaves for a request.
+pub fn sites_on(nodes: Nodes, server: Str) -> List<Text> {
+  claim every id in result { nodes.row(id) is some(site) and site.kind is :site }
   claim every id: Text {
     if nodes.row(id) is some(node) and node.kind is :site and node.line[0] == server {
-      result.has((id, node))
+      result.has(id)
     }
   }
 
-  nodes.all_with_key(it => it.sites_on, server).to_list()
+  nodes.all_with_key(it => it.sites_on, server).keys()
 }
