@@ -2,11 +2,10 @@
 
 ## Open questions about the spec
 
-- How should the holder of an *old receipt*, from before reports could be read back, see their
-  contact? Those builds let a case's parties read its receipts out of a page's cursor, so by rules 6
-  and 8 an old receipt shows everything but `reporter`. Staff still see it.
-- Should an old receipt erase its contact? It does, since its reporter has no other way. So a party
-  who took one out of a cursor before the upgrade can erase that contact too, though not read it.
+- Should joining stop when reports do? Anyone can join, 600 times an hour from one address, and the
+  ticket on floods lets only reports and remarks be refused early. So a flood of new members can
+  still use up the room that's kept for answers and staff, and so can a party who answers at length
+  in thousands of cases.
 
 ## Rules that must always hold
 
@@ -29,6 +28,8 @@
     No unrelated site is ever under them unless two members of staff approved that.
 13. Once a contact is erased, no reply has it again, even after a restart.
 14. Erasing a contact changes no other report, and no case's turns, findings, blocks or history.
+15. No flood of reports or remarks costs a party their answer or their appeal, or keeps staff from
+    ending a block.
 
 ## Other rules
 
@@ -54,6 +55,8 @@ Reports
   their name out of those.
 - Whoever has a receipt sees its report as it was sent, with its outcome, and can erase its contact.
   So only the reporter is given it: not the parties, not staff, and not in a page's cursor.
+- A receipt from before reports could be read back shows everything but `reporter`, since those
+  builds let a case's parties find its receipts. It still erases the contact, and staff still see it.
 - Erasing works at any stage, and gives 204 even if there's no contact. The report then looks to
   everyone as if it had been sent without one. Its URL and description stay, even if they repeat the
   contact, and so does the same contact in another report.
@@ -166,4 +169,6 @@ Limits
 - A reset is saved in one change, which can write 64 MiB. So for a member with over about 8,000 open
   cases, the longest reason gets 413 and changes nothing. A short one works for 100,000.
 - Nothing in a case is ever deleted, except a contact that its reporter erases. One address can add
-  about 500 MB of reports a day, and once the store is full, reports, passes and remarks get 507.
+  about 500 MB of reports a day.
+- When README.md's limit for reports and remarks is reached, a remark by staff gets 507 too. Any
+  other refusal comes first, and a repeat with an `idempotency-key` still gets its first reply.

@@ -50,6 +50,22 @@ With the server running, this hosts a site, reports it, and has its owner contes
     id=$(curl -s 127.0.0.1:8080/cases -H "Authorization: Bearer $carl" | field id)
     post /cases/$id/answers $carl '{"answer":"contest","locations":[0],"text":"It is our own login."}'
 
+### A full store
+
+All the data is kept in memory, whose limit is `STET_MEMORY`, as in `2G`, or else the machine's.
+Reports and remarks get 507 once half of that is in use, counting 600 bytes for each party of each
+open case, whose turns will add to it. Other writes work up to three quarters. So **a quarter of the
+limit is left** for answers, appeals, staff and logins. Under `512M`, that's 128 MB: about 12,000
+answers of 8,000 bytes, or 100 approvals or lifts in the largest case. New members use it too (see
+NOTES.md).
+
+The log has a line with 507 when a write is refused. Nothing deletes reports, so then:
+1. Stop the flood's addresses at your proxy or firewall.
+2. Restart the service with a higher `STET_MEMORY`, on a larger machine if need be. Do that too if
+   an earlier build let reports fill three quarters, since none of the room is then left.
+3. Keep the disk at least four times as large as the limit. The service doesn't keep room there, and
+   a full disk refuses answers as well.
+
 ### Erased contacts
 
 An erased contact is gone from every reply at once. It can stay in the data folder's files for up to
@@ -268,5 +284,7 @@ These two are only checked, and not proved:
   emergency or the ordinary blocks take over. Emergencies are also compared with a plain model.
 - That requests are accepted, and get no 500. A search sends generated requests to every route.
 - That a party can't store much faster than a stranger can report.
+- That no flood of reports or remarks shuts out parties or staff (15). test/floods.stet fills the
+  built server with each kind.
 - Races, crashes and disk faults, in a simulation. test/largest.stet takes the largest case that
   the limits allow through the built server.

@@ -1,5 +1,6 @@
 // These tests run the real server on a simulated network, disk and clock.
 import json
+import runtime
 import tasks
 import time
 import server/access_test { Customer }
@@ -2155,6 +2156,18 @@ test "without staff, a party can't store much faster than a stranger can report"
     }
 
     expect stored >= 600
+  })
+}
+
+test "a full store still gives a repeated report its receipt, and erases a contact" with scenarios {
+  with_world(_ => {
+    reporter = anonymous().with_header("idempotency-key", "first-try-at-this-report")
+    receipt = reporter.post("/reports", report_body("shop.example/a")).text_at("id")
+    runtime.simulate_memory_shortage(true)
+    expect refusal(report("shop.example/a")) == "507 memory"
+    expect refusal(report("elsewhere.example/a")) == "422 not_hosted"
+    expect reporter.post("/reports", report_body("shop.example/a")).text_at("id") == receipt
+    expect erase_contact(receipt).status() == 204
   })
 }
 

@@ -12,6 +12,7 @@ import ./fields { Contact, Statement, UrlText }
 import ./grouping { Outcome }
 import ./policy { Policy }
 import ./reports { Report, Reports }
+import ./room
 import ./state { database }
 
 pub fn add_routes(edit router: http.Router<Text>) {
@@ -36,10 +37,12 @@ data Receipt is Json { id: Text, outcome: Outcome }
 fn add(_: Anyone<Reporting>, request: Request, new: NewReport) -> Response {
   NewReport { url, category, description, reporter } = new
   turn_length = settings.Given<Policy>.get().turn_length
+  is_short_of_room = room.is_short()
   database.write(request, rules.no_caller(), (state, tx) => {
     page =
       error.check_field("url", address.parse(url), "isn't an http or https URL with an ASCII host")
     (case_id, location_id) = grouping.group(edit state, edit tx, category, page, turn_length)
+    if is_short_of_room { fail room.refusal() }
     id = tx.new_id()
     report = Report(case_id, location_id, tx.now, url, description, reporter)
     state.reports.insert(id, report)

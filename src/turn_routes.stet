@@ -10,6 +10,7 @@ import ./case_view
 import ./fields { LocationIds, Statement }
 import ./finding { Answer, Ruling }
 import ./history { Entry, Event }
+import ./room
 import ./state { State, database }
 
 pub fn add_routes(edit router: http.Router<Text>) {
@@ -81,9 +82,11 @@ const remarks = rate.Rate { name: "remarks", n: 600, per: 1h }
 // turn. It holds nothing up.
 fn add_remark(caller: SignedIn<Text>, request: Request, id: Str, new: NewRemark) -> Response {
   rate.enforce(remarks, caller.id)
+  is_short_of_room = room.is_short()
   database.write(request, caller, (state, tx) => {
     _ = access.case(state, access.viewer_for(caller), id)
     history.check_quota(state.history, id, tx.user_id)
+    if is_short_of_room { fail room.refusal() }
     entry = Entry { event: :remarked, party: tx.user_id, text: new.text }
     history.record(edit state.history, edit tx, id, entry)
     http.empty(204)
