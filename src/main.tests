@@ -5,7 +5,7 @@ import tasks
 import time
 import server/access_test { Customer }
 import server/request_search
-import server/scenarios { Reply, anonymous, kill, power_loss, start, wait }
+import server/scenarios { Reply, anonymous, as_user, kill, power_loss, start, wait }
 import server/two_worlds
 import ./cases { Category, Status }
 import ./helpers {
@@ -1097,6 +1097,36 @@ test "a reset is recorded in each of the member's open cases, and its password i
     expect admin.reset(w.carl.id).status() == 204
     expect cases.map(case => w.sam.events(case).count(event => event == "login_reset")) == [1, 1, 0]
     expect since.places_reached(helpers.new_password) == []
+  })
+}
+
+// ## A stolen admin login
+
+fn start_with_admin(name: Str) {
+  start(["ADMIN_NAME={name}", "ADMIN_PASSWORD={name} password"])
+}
+
+// The names of those whom the list of members shows as staff.
+fn Person.staff_names(self) -> List<Text> {
+  listing = json.parse(@client.get("/members?limit=200").body)
+  staff = listing.at("items").items().filter(item => item.at("is_staff").bool())
+  staff.map(item => copy item.at("name").text())
+}
+
+test "a new admin takes a stolen admin login back, and no case or block changes" with scenarios {
+  with_world(w => {
+    case = w.block(["blog.example/a"])
+    before = w.sam.reading_of(case) + w.blocks("required")
+    change = `{"password":"admin password","new_password":"the thief's own"}`
+    expect log_in("admin").client.post("/password", change).status() == 200
+    thief = try_log_in("admin", "the thief's own")
+
+    start_with_admin("second")
+    expect as_user("thief").with_login(thief).get("{case}/reports").status() == 404
+    expect log_in("second").reset(thief.text_at("id")).status() == 204
+    expect try_log_in("admin", "the thief's own").status() == 401
+    expect w.sam.staff_names() == ["sam", "sue", "second"]
+    expect w.sam.reading_of(case) + w.blocks("required") == before
   })
 }
 
