@@ -1130,6 +1130,53 @@ test "a new admin takes a stolen admin login back, and no case or block changes"
   })
 }
 
+type Login = admin | ann | bob | cleo
+type RoleStep = start_with(Login) | join(Login) | appoint(Login, Bool)
+type RoleSteps = List<RoleStep> where it.size <= 8
+
+test "the admin is whoever a start added last, and the staff are as they were appointed" (
+  steps: RoleSteps,
+) with scenarios {
+  set_time_limit(120s)
+  with_server(() => {
+    outsider = sign_up("outsider")
+    var people = Map.of_pairs([(Login.admin, log_in("admin"))])
+    var admin = Login.admin, appointed = Set<Login>()
+    for step in steps {
+      match step {
+        :start_with(login) => {
+          start_with_admin(login.name)
+          if not people.has(login) {
+            people[login] = log_in(login.name)
+            admin = login
+          }
+        }
+        :join(login) => if not people.has(login) { people[login] = sign_up(login.name) }
+        :appoint(login, is_staff) => if login != admin and people.get(login) is some(person) {
+          expect set_staff(log_in(admin.name), person, is_staff).status() == 204
+          if is_staff { appointed.add(login) } else { appointed.retain(other => other != login) }
+        }
+      }
+
+      for login, person in people {
+        is_staff = login == admin or appointed.has(login)
+        expect person.client.get("/members").status() == if is_staff { 200 } else { 403 }
+        expect set_staff(person, outsider, false).status() == if login == admin { 204 } else { 403 }
+      }
+    }
+  })
+}
+
+test "whatever fails at a start, there's just one admin" with scenarios {
+  set_time_limit(120s)
+  with_server(() => {
+    first = log_in("admin")
+    simulate(() => start_with_admin("second"))
+    is_added = try_log_in("second", "second password").status() == 200
+    expect first.client.get("/members").status() == if is_added { 403 } else { 200 }
+  })
+}
+
 // ## Emergencies
 
 test "an emergency's proposal is for just the chosen locations, in any order" with scenarios {
