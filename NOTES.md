@@ -158,6 +158,7 @@ The tree and members
 - Each case that isn't closed and has that member in its chain then gets a `login_reset` entry with
   the admin's reason, even if it hasn't reached them. The other parties don't see it. If
   there's no such case, the reason isn't kept.
+- An admin whom a start has replaced keeps their password and sessions, as an ordinary member.
 
 Limits
 - A case has up to 100 locations, and further ones open another. A server has up to 50,000 sites,

@@ -50,6 +50,18 @@ With the server running, this hosts a site, reports it, and has its owner contes
     id=$(curl -s 127.0.0.1:8080/cases -H "Authorization: Bearer $carl" | field id)
     post /cases/$id/answers $carl '{"answer":"contest","locations":[0],"text":"It is our own login."}'
 
+### A lost or stolen admin login
+
+1. Restart the service with an `ADMIN_NAME` that no member has, and a new `ADMIN_PASSWORD`. That
+   adds a new admin, and makes every earlier admin an ordinary member before any request is served.
+2. Log in as the new admin. If you can't, the start added nobody and changed no role, as when the
+   name is taken. The log says why, so start again with another name.
+3. Find the former admin in `GET /members`, and reset their password with
+   `POST /members/:id/password`. That ends the thief's sessions.
+4. Other staff stay staff, and no case or block changes. So look through that list for anyone whom
+   the thief appointed or whose password they may have reset, and dismiss and reset those too. Then
+   look at what was done in the cases' histories.
+
 ### A full store
 
 All the data is kept in memory, whose limit is `STET_MEMORY`, as in `2G`, or else the machine's.
@@ -276,6 +288,7 @@ These two are only checked, and not proved:
 - That a receipt shows its report as it was sent, and that no log, and no reply but the first, gives
   out a receipt.
 - That a party who joins the staff sees no more of their case in a list, at any stage.
+- That a start which adds an admin demotes the earlier ones, and that no other start changes a role.
 - That a reset ends the old password and sessions, and refuses the passwords that joining does.
 - Who may use each route and see each node or appeal, and that a party's list has all their cases.
 - That turns end on time, the effect of rulings and appeals, what a history records, and the counts

@@ -1121,7 +1121,9 @@ test "a new admin takes a stolen admin login back, and no case or block changes"
     expect log_in("admin").client.post("/password", change).status() == 200
     thief = try_log_in("admin", "the thief's own")
 
+    runtime.simulate_memory_shortage(each(false, true))
     start_with_admin("second")
+    runtime.simulate_memory_shortage(false)
     expect as_user("thief").with_login(thief).get("{case}/reports").status() == 404
     expect log_in("second").reset(thief.text_at("id")).status() == 204
     expect try_log_in("admin", "the thief's own").status() == 401

@@ -6,7 +6,7 @@ import unicode
 import server/account
 import server/http { Anyone, NoLimit, Request, Response, SignedIn, Staff }
 import server/members { Member, Members, PasswordHash, Permission }
-import server/saved_state { Tx }
+import server/saved_state { Draft, Tx }
 import server/store
 import server/verbs { Verbs }
 import ./fields { Statement }
@@ -126,4 +126,23 @@ fn set_role(caller: Staff<Text>, request: Request, id: Str, appointment: Appoint
     members.set_role(edit tx, id, role, members.as_staff(caller), database)
     http.empty(204)
   })
+}
+
+// For `main`. A new admin takes the place of every earlier one, which is how a stolen admin login
+// is taken back. No admin outranks another, so this needs the app's own permission.
+pub fn add_admin() {
+  members.add_admin_from_env_with(
+    "ADMIN_NAME",
+    "ADMIN_PASSWORD",
+    database,
+    role: staff.admin_role,
+    (Draft { tx, .. }, admin) => {
+      tx.allow_when_full()  // Whoever stole the login could have filled the store with it.
+      for member in tx.members.list().items {
+        if member.role >= staff.admin_role and member.id != admin.id {
+          members.set_role(edit tx, member.id, 0, members.allowed_by_app(), database)
+        }
+      }
+    },
+  )
 }
