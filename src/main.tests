@@ -1290,6 +1290,18 @@ test "an emergency over an unrelated site takes two fresh approvals of the same 
   })
 }
 
+test "a second approval that's sent twice doesn't count towards a renewal" with scenarios {
+  with_world(w => {
+    case = w.complain(["wiki.example/a"])
+    seen = w.sam.read_emergency(case, [0])
+    expect w.sam.approve_emergency_as_read(case, [0], seen).status() == 200
+    until = w.sue.approve_emergency_as_read(case, [0], seen).text_at("emergency.until")
+    expect refusal(w.sue.approve_emergency_as_read(case, [0], seen)) == "409 stale_proposal"
+    wait(1h)
+    expect w.sam.approve_emergency(case, [0]).text_at("emergency.until") == until
+  })
+}
+
 test "an emergency's first approval doesn't count for the ordinary proposal" with scenarios {
   with_world(w => {
     case = w.complain(["wiki.example/a"])
