@@ -2380,6 +2380,24 @@ test "one person can't give both approvals of an emergency at once" with scenari
   })
 }
 
+test "of the copies of an emergency's last approval that arrive at once, just one is taken"
+    with scenarios {
+  with_world(w => {
+    needs_two = each(false, true)
+    case = w.complain([if needs_two { "wiki.example/a" } else { "blog.example/a" }])
+    seen = w.sam.read_emergency(case, [0])
+    if needs_two {
+      expect w.sue.approve_emergency_as_read(case, [0], seen).status() == 200
+    }
+
+    statuses = simulate(only: [], () => tasks.map_index(3, _ => {
+      w.sam.approve_emergency_as_read(case, [0], seen).status()
+    }))
+
+    expect statuses.sorted() == [200, 409, 409] and w.sam.events(case).last() == "emergency_blocked"
+  })
+}
+
 test "a site that's cleared during an emergency's approval isn't left blocked" with scenarios {
   with_world(w => {
     case = w.complain(["blog.example/a", "shop.example/a"])
@@ -2702,12 +2720,25 @@ table Spot | site: Str | path: Str | block: Str {
 
 type Spots = List<Spot> where 1 <= it.size <= 4
 
-// `both` is Sam's approval and then Sue's.
-type Move = approve(Spots, Approver) | both(Spots) | dismiss(Spot) | lift | reopen | block | close
+// `both` is Sam's approval and then Sue's. `resend` approves the oldest reading that isn't stale.
+type Move =
+  | approve(Spots, Approver)
+  | both(Spots)
+  | resend(Approver)
+  | dismiss(Spot)
+  | lift
+  | reopen
+  | block
+  | close
+
 type Happening = phishing(Move) | malware(Move) | wait_35h | lose_power
 type Happenings = List<Happening> where it.size <= 24
 
+data Reading { spots: Spots, seen: Reply }
+
 data ModelEmergency {
+  fresh: List<Reading> = [],
+  stale: List<Reading> = [],  // those from before an emergency came into force
   open: Set<Spot> = Set.of(Spot.all),
   chosen: Set<Spot> = Set(),  // the emergency's locations
   blocks: Set<Text> = Set(),
@@ -2742,6 +2773,7 @@ fn ModelEmergency.approve(edit self, spots: Set<Spot>, by: Approver, hour: Int) 
 
   @require_only(blocks_of(spots), spots)
   (@first, @until, @has_reached_carl) = (none, hour + 80, true)
+  @stale.append(replace(edit @fresh, []))
   true
 }
 
@@ -2769,6 +2801,7 @@ fn World.make_move(self, case: Str, move: Move, edit model: ModelEmergency, hour
       ids = spots.map(spot => Int(spot))
       seen = person.read_emergency(case, ids)
       reply = if seen.status() == 200 {
+        model.fresh.push(Reading { spots, seen })
         person.approve_emergency_as_read(case, ids, seen)
       } else {
         seen
@@ -2778,6 +2811,11 @@ fn World.make_move(self, case: Str, move: Move, edit model: ModelEmergency, hour
     }
     :both(spots) => for by in Approver.all {
       @make_move(case, :approve(spots, by), edit model, hour)
+    }
+    :resend(by) => if model.fresh.first() is some(Reading { spots, seen }) {
+      person = if by is :sam { @sam } else { @sue }
+      expect person.approve_emergency_as_read(case, spots.map(spot => Int(spot)), seen).status()
+        == if model.approve(Set.of(spots), by, hour) { 200 } else { 409 }
     }
     :dismiss(spot) => expect @sam.rule(case, "dismiss", [Int(spot)]).status()
       == if model.dismiss(spot) { 200 } else { 409 }
@@ -2805,6 +2843,22 @@ fn World.make_move(self, case: Str, move: Move, edit model: ModelEmergency, hour
       model.require_only(Set(), Set())
       model.status = "closed"
     }
+  }
+}
+
+// What's checked after these shows that they changed nothing.
+fn World.resend_stale(self, case: Str, model: ModelEmergency) {
+  for reading in model.stale {
+    ids = reading.spots.map(spot => Int(spot))
+    code = if model.status != "escalating" {
+      "wrong_status"
+    } else if not model.open.has_all(Set.of(reading.spots)) {
+      "wrong_finding"
+    } else {
+      "stale_proposal"
+    }
+
+    expect refusal(@sue.approve_emergency_as_read(case, ids, reading.seen)) == "409 {code}"
   }
 }
 
@@ -2837,6 +2891,7 @@ test "emergencies agree with a plain model" (first: Spots, happenings: Happening
         }
       }
 
+      for i, model in models { w.resend_stale(cases[i], model) }
       expect Set.of(w.blocks("required")) == models[0].blocks.union(models[1].blocks)
       for i, model in models {
         shown = w.sam.client.get(cases[i])
