@@ -30,6 +30,7 @@
 14. Erasing a contact changes no other report, and no case's turns, findings, blocks or history.
 15. No flood of reports or remarks costs a party their answer or their appeal, or keeps staff from
     ending a block.
+16. An approval of an emergency counts once, however often it's sent.
 
 ## Other rules
 
@@ -113,6 +114,11 @@ Emergencies
 - Its proposal is worked out as if just those locations were upheld, so a site whose locations
   weren't chosen is unrelated. Its fingerprint and approvals never count for the ordinary proposal,
   or the other way round.
+- Once one comes into force, every emergency fingerprint that was read earlier in that case gets 409
+  `stale_proposal` for good, unless one of the refusals above comes first. So renewing takes a fresh
+  reading. That goes for an earlier build's fingerprints too, though its first approvals still count.
+- Nothing else that happens to an emergency outdates a reading. So an approval that a lift withdrew
+  can be sent again, and is then taken as a new one.
 - A case holds one first approval of an emergency, under the rules for any first approval. It's
   gone once any emergency comes into force or is lifted, or an appeal is decided as `reopened`. A
   lift that's refused withdraws nothing, and no lift touches an approval of the ordinary proposal.

@@ -119,7 +119,7 @@ A list has `items`, and takes `?limit=` and `?from=`, which is the `next` of the
 | | `GET /cases/:id/proposal` | Its `blocks`, `unrelated_sites`, `removed_sites`, `approvers_needed` and `fingerprint`, and the `candidates` to compare it with |
 | | `POST /cases/:id/approvals` | `fingerprint`, `text` |
 | | `GET /cases/:id/emergency` | With `?locations=0,2`, the proposal as if just those were upheld |
-| | `POST /cases/:id/emergency` | `locations`, `fingerprint`, `text`. Once it's in force, the case shows its `blocks`, and an `emergency` with `until` and `locations`. Another one replaces it |
+| | `POST /cases/:id/emergency` | `locations`, `fingerprint`, `text`. Once it's in force, the case shows its `blocks`, and an `emergency` with `until` and `locations`. Another one replaces it, and takes a fresh `fingerprint` |
 | | `POST /cases/:id/emergency/lift` | `text` |
 | | `POST /appeals/:id/decision` | `outcome` (`denied`, `reopened` or `overturned`), `text` |
 | | `POST /cases/:id/close` | `text` |
@@ -180,13 +180,16 @@ they read by its *fingerprint*, which is a hash of it.
   that are reported or upheld. Only staff settle an answer, and a dismissal or a confirmed fix is
   final.
 
-**Emergencies (11 and 12)**
+**Emergencies (11, 12 and 16)**
 - One comes into force only in a phishing, malware or illegal-content case that's in its turns, and
   only for open locations. It gets just the blocks of its proposal at that moment, and all that's
   said above of a proposal holds for that, with the chosen locations as the upheld ones.
 - If that proposal lists an unrelated or a removed site, two different members of staff have each
   approved its fingerprint, and the first is still staff. That first approval is then used up. An
   emergency's fingerprint could only match an ordinary one by a collision in SHA-256.
+- The same goes for one that was read before an emergency came into force in that case, and any that
+  is read afterwards. An approval is only taken with the present one, so none is used twice. A first
+  approval that an earlier build saved counts without being read again.
 - While it stands, each location that it lists is open and under its blocks. No ruling, new site or
   lone approval puts an unrelated site under them.
 - Its blocks are proved to be the narrowest only when it's approved. A ruling keeps or releases each

@@ -56,6 +56,8 @@ pub type Case {
   pub readonly emergency: Emergency? = none,
   pub readonly emergency_approval: Approval? = none,  // the first of two, for the next emergency
   pub readonly has_had_emergency: Bool = false,
+  // How many have come into force. Earlier builds didn't count theirs.
+  pub readonly emergency_count: Size = 0,
 }
   claim every location in @locations { location.is_in(@account) }
   // Each party has a turn before anything is proposed.
@@ -323,7 +325,7 @@ spec fn Case.has_approval(self, by: Str, proposed: Proposal, people: Members) ->
   (if proposed.emergency_locations is none { @first_approval() } else { @emergency_approval })
       is some(first)
     and first.by == by
-    and first.fingerprint == proposed.fingerprint()
+    and proposed.was_approved_as(first.fingerprint)
     and is_staff(people, by)
     and not @chain.has(by)
 }
@@ -339,7 +341,10 @@ pub fn Case.first_approver(self, proposed: Proposal, people: Members) -> Text? {
     @emergency_approval
   }
 
-  if first.fingerprint != proposed.fingerprint() or not is_staff(people, first.by) { return none }
+  if not proposed.was_approved_as(first.fingerprint) or not is_staff(people, first.by) {
+    return none
+  }
+
   if @chain.has(first.by) { return none }
   first.by
 }

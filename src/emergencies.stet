@@ -66,6 +66,12 @@ pub fn Case.choose_for_emergency(self, ids: [Int]) -> List<Int> {
   chosen
 }
 
+// An emergency's fingerprint includes this, so that none can be used again once an emergency has
+// come into force.
+pub fn Case.emergency_round(self) -> Size? {
+  if @has_had_emergency { @emergency_count } else { none }
+}
+
 // Returns whether the emergency has come into force. It then replaces any other.
 pub fn Case.approve_emergency(
   edit self,
@@ -77,11 +83,13 @@ pub fn Case.approve_emergency(
   proved require proposed.emergency_locations is some(ids)
     and @allows_emergency(ids)
     and proposed.upheld == @places(ids)
+    and proposed.emergency_round == @emergency_round()
   claim if succeeds and result {
     @emergency is some(emergency)
       and emergency.until == until
       and some(emergency.locations) == proposed.emergency_locations
       and emergency.suspension.blocks == proposed.blocks
+      and @emergency_round() == some(old @emergency_count + 1)
   }
 
   claim if succeeds { approval.fingerprint == proposed.fingerprint() }
@@ -95,6 +103,7 @@ pub fn Case.approve_emergency(
   @emergency = Emergency { locations, suspension, until }
   @emergency_approval = none
   @has_had_emergency = true
+  @emergency_count += 1
   true
 }
 

@@ -112,7 +112,8 @@ spec fn approves_emergency(before: State, after: State, id: Str) -> Bool {
     and case.locations == earlier.locations
     and (proposed.approvers_needed() == 1
       or (emergency.suspension.second_approver is not none
-        and earlier.emergency_approval?.fingerprint == some(proposed.fingerprint())))
+        and earlier.emergency_approval is some(first)
+        and proposed.was_approved_as(first.fingerprint)))
 }
 
 // Nothing else starts an emergency, adds to it or moves its end.

@@ -16,8 +16,10 @@ pub type Proposal {
   pub readonly unrelated_sites: List<Text>,      // their ids
   pub readonly removed_sites: List<Text>,        // their domains
   pub readonly emergency_locations: List<Int>?,  // the ids of `upheld`, if it's for an emergency
+  pub readonly emergency_round: Size?,           // its case's, if it's for an emergency
 }
   claim cover_all(@blocks, @upheld)
+  claim @emergency_locations is not none or @emergency_round is none
 
 // Whether these blocks, for these locations, would need a second approver in this case.
 pub spec fn takes_two(
@@ -47,6 +49,7 @@ pub fn for_case(nodes: Nodes, removed: Removals, case: Case) -> Proposal {
 // The proposal as it would be if just the locations from `Case.choose_for_emergency` were upheld.
 pub fn for_emergency(nodes: Nodes, removed: Removals, case: Case, chosen: List<Int>) -> Proposal {
   claim result.emergency_locations == some(chosen) and result.upheld == case.places(chosen)
+  claim result.emergency_round == case.emergency_round()
 
   // One approver is enough only if each site under the blocks has a chosen location.
   claim if result.approvers_needed() == 1 {
@@ -70,6 +73,7 @@ fn work_out(
   emergency_locations: List<Int>?,
 ) -> Proposal {
   claim result.upheld == upheld and result.emergency_locations == emergency_locations
+  claim emergency_locations is none or result.emergency_round == case.emergency_round()
   claim is_choice(nodes, result.blocks, upheld)
   claim every id: Text {
     result.unrelated_sites.has(id) == is_unrelated_site(nodes, id, result.blocks, upheld)
@@ -97,7 +101,8 @@ fn work_out(
   blocks = narrowest.blocks_for(nodes, upheld)
   unrelated_sites = narrowest.unrelated_sites(nodes, case.account[0], blocks, upheld)
   removed_sites = removals.domains_under(removed, case.removals_before, case.account[0], blocks)
-  Proposal { upheld, blocks, unrelated_sites, removed_sites, emergency_locations }
+  emergency_round = if emergency_locations is none { none } else { case.emergency_round() }
+  Proposal { upheld, blocks, unrelated_sites, removed_sites, emergency_locations, emergency_round }
 }
 
 pub fn Proposal.approvers_needed(self) -> Int {
@@ -111,6 +116,7 @@ data Terms is Json {
   // This is left out if it's empty, so that the first approvals that earlier builds saved count.
   removed_sites: List<Text>?,
   emergency_locations: List<Int>?,
+  emergency_round: Size?,
 }
 
 fn Proposal.terms(self) -> Terms {
@@ -121,11 +127,20 @@ fn Proposal.terms(self) -> Terms {
     unrelated_sites: @unrelated_sites,
     removed_sites,
     emergency_locations: @emergency_locations,
+    emergency_round: @emergency_round,
   }
 }
 
 // An approval names this, so that it can't count for blocks or sites that the approver didn't see.
 pub fn Proposal.fingerprint(self) -> Text { codec.hex(sha256.sha256(json.encode(@terms()))) }
+
+// Whether a saved first approval with this fingerprint is of this proposal. A case is only in round
+// 0 if an earlier build had its last emergency, and those builds' fingerprints had no round.
+pub fn Proposal.was_approved_as(self, fingerprint: Str) -> Bool {
+  fingerprint == @fingerprint()
+    or (@emergency_round == some(0)
+      and fingerprint == Proposal { ..self, emergency_round: none }.fingerprint())
+}
 
 // Two proposals could only share a fingerprint by a collision in SHA-256.
 pub proof fn a_fingerprint_names_one_proposal(one: Proposal, other: Proposal) {
@@ -137,6 +152,20 @@ pub proof fn a_fingerprint_names_one_proposal(one: Proposal, other: Proposal) {
   claim if one_text == other_text {
     json.try_decode<Terms>(one_text) == one.terms() and one == other
   }
+}
+
+// A proposal that was read before an emergency came into force is never the same as one that's read
+// afterwards, whatever their trees and locations.
+pub proof fn an_emergency_outdates_earlier_readings(
+  read: Proposal,
+  earlier: Case,
+  current: Proposal,
+  later: Case,
+) {
+  require read.emergency_round == earlier.emergency_round()
+  require current.emergency_round == later.emergency_round()
+  require later.has_had_emergency and later.emergency_count > earlier.emergency_count
+  claim read != current
 }
 
 // One available block, for staff to compare with the others.

@@ -114,6 +114,19 @@ pub State is saved_state.Stored {
       tx.keeps_rule("only an emergency reaches a whole chain early, and for good", reached_for_good)
     proved require kept_reach
 
+    emergencies_are_counted = cases.all_changes(before.cases, (_, old_case, new_case) => {
+      earlier = old_case else return true
+      case = new_case else return true
+      if case.emergency is some(emergency) and not emergency.is_left_of(earlier.emergency) {
+        return case.emergency_count > earlier.emergency_count
+      }
+
+      case.emergency_count >= earlier.emergency_count
+    })
+
+    kept_count = tx.keeps_rule("each emergency begins a new round", emergencies_are_counted)
+    proved require kept_count
+
     only_as_party = cases.all_changes(before.cases, (_, old_case, new_case) => {
       earlier = old_case else return true
       case = new_case else return true

@@ -285,6 +285,17 @@ test "an emergency only grows or goes on by new approvals" {
   expect broken_by_blocking(before, longer, "sam", staff_role, people) == rule
 }
 
+test "each emergency begins a new round" {
+  var before = one_site()
+  once = with_emergency(new_case("a"), before, "sam", no_members())
+  add_blocked(edit before, "a", once)
+  twice = with_emergency(once, before, "sam", no_members(), 2h)
+  expect broken_rule(before, state => save(edit state, "a", twice)) is none
+  uncounted = with_emergency(new_case("a"), before, "sam", no_members(), 2h)
+  expect broken_rule(before, state => save(edit state, "a", uncounted))
+    == "each emergency begins a new round"
+}
+
 test "an emergency's blocks and reach stay, and a party can't end it" {
   var before = one_site(), case = with_emergency(new_case("a"), before, "sam", no_members())
   add_blocked(edit before, "a", case)
