@@ -1441,6 +1441,21 @@ test "a ruling releases the emergency's blocks that have no location left" with 
   })
 }
 
+test "a site isn't left offline once its home page is cleared" with scenarios {
+  with_world(w => {
+    case = w.complain(["shop.example/", "shop.example/login"])
+    until = w.sam.approve_emergency(case, [0, 1]).text_at("emergency.until")
+    wait(each(1h, 98h))
+    expect w.sue.rule(case, "dismiss", [0]).text_at("emergency.until") == until
+    expect w.blocks("required") == ["shop.example/login"]
+    expect w.history(w.sam, case).ends_with("""
+      dismissed by sue [0] "I have looked at it."
+      emergency_narrowed by sue ["path shop.example/login"]
+      emergency_released by sue ["site shop.example"]
+      """)
+  })
+}
+
 test "a site that's cleared isn't left under an emergency's block" with scenarios {
   with_world(w => {
     expect w.sam.client.patch("/nodes/{w.carls_account}", `{"can_block":true}`).status() == 200
