@@ -9,8 +9,8 @@ import server/scenarios { Reply, anonymous, as_user, kill, power_loss, start, wa
 import server/two_worlds
 import ./cases { Category, Status }
 import ./helpers {
-  Person, World, erase_contact, read_receipt, findings, places, hire, log_in, new_world, refusal,
-  report, report_body, server_settings, set_staff, sign_up, try_join, try_log_in,
+  Person, Reach, World, erase_contact, read_receipt, findings, places, hire, log_in, new_world,
+  refusal, report, report_body, server_settings, set_staff, sign_up, try_join, try_log_in,
 }
 
 fn with_server(scene: fn()) { scenarios.run(main, settings: server_settings, scene) }
@@ -2919,6 +2919,94 @@ test "emergencies agree with a plain model" (first: Spots, happenings: Happening
         expect w.sam.events(cases[i]).count(event => event == "emergency_released")
           == model.releases
       }
+    }
+  })
+}
+
+// ## A plain model of rulings under an emergency
+
+table ShopPage | address: Str {
+  home         | "shop.example"
+  a            | "shop.example/a"
+  a_b          | "shop.example/a/b"
+  a_b_c        | "shop.example/a/b/c"
+  a_d          | "shop.example/a/d"
+  ab           | "shop.example/ab"
+}
+
+type ShopPages = List<ShopPage> where 1 <= it.size <= 3
+
+// Staff set what the shop's narrowest block is, and then clear these pages.
+data Clearing { reach: Reach, pages: ShopPages }
+type Clearings = List<Clearing> where 1 <= it.size <= 5
+
+fn is_within(address: Str, block: Str) -> Bool { "{address}/".starts_with("{block}/") }
+
+fn proposed_for(pages: [Text], reach: Reach) -> List<Text> {
+  match reach {
+    :paths => pages.filter(page => pages.all(other => other == page or not is_within(page, other)))
+    :whole_site => ["shop.example"]
+    :nothing => ["account"]
+  }
+}
+
+// What takes this block's place when the emergency's pages go from `before` to `after`.
+fn after_clearing(block: Str, before: [Text], after: [Text], reach: Reach) -> List<Text> {
+  left = after.filter(page => is_within(page, block))
+  if left.is_empty() { return [] }
+  if left.size == before.count(page => is_within(page, block)) { return [block] }
+  proposed = proposed_for(left, reach)
+  if proposed.all(new => is_within(new, block)) { proposed } else { [block] }
+}
+
+fn World.set_shops_reach(self, reach: Reach) {
+  terms =
+    json.object().put("can_block", reach is not :nothing).put("can_block_paths", reach is :paths)
+  expect @sam.client.patch("/nodes/{@shop}", terms.finish()).status() == 200
+}
+
+test "after each ruling, an emergency blocks no more than it has to, and nothing new" (
+  left_out: ShopPage,
+  began_with_paths: Bool,
+  elsewhere: ShopPage,
+  clearings: Clearings,
+) with scenarios {
+  set_time_limit(120s)
+  with_world(w => {
+    other_case = w.complain([elsewhere.address], "malware")
+    w.block_at_once(other_case, [0])
+
+    case = w.complain(ShopPage.all.map(page => page.address))
+    first_reach: Reach = if began_with_paths { :paths } else { :whole_site }
+    w.set_shops_reach(first_reach)
+    chosen = ShopPage.all.filter(page => page != left_out)
+    until = w.sam.approve_emergency(case, chosen.map(page => Int(page))).text_at("emergency.until")
+    var open = Set.of(ShopPage.all), pages = chosen.map(page => copy page.address)
+    var blocks = proposed_for(pages, first_reach)
+    for Clearing { reach, pages: wanted } in clearings {
+      cleared = wanted.filter(page => open.has(page))
+      if cleared.is_empty() { continue }
+      w.set_shops_reach(reach)
+      (was_required, entries) = (w.blocks("required"), w.carl.events(case).size)
+      shown = w.sue.rule(case, "dismiss", cleared.map(page => Int(page)))
+
+      // No page goes offline, and the other case keeps its block.
+      required = w.blocks("required")
+      expect required.all(block => was_required.any(earlier => is_within(block, earlier)))
+      expect required.has(elsewhere.address)
+
+      open.retain(page => not cleared.has(page))
+      left = pages.filter(address => not cleared.any(page => page.address == address))
+      next = blocks.flat_map(block => after_clearing(block, pages, left, reach))
+      expect places(shown, "blocks") == next
+      expect Set.of(required) == Set.of(next + [copy elsewhere.address])
+      if not next.is_empty() { expect shown.text_at("emergency.until") == until }
+
+      var events: List<Text> = ["dismissed"]
+      if next.any(block => not blocks.has(block)) { events.push("emergency_narrowed") }
+      if blocks.any(block => not next.has(block)) { events.push("emergency_released") }
+      expect w.carl.events(case)[entries..] == events
+      (pages, blocks) = (left, next)
     }
   })
 }
