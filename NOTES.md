@@ -31,6 +31,7 @@
 15. No flood of reports or remarks costs a party their answer or their appeal, or keeps staff from
     ending a block.
 16. An approval of an emergency counts once, however often it's sent.
+17. A ruling never blocks a page that wasn't blocked, or lifts a block that another case requires.
 
 ## Other rules
 
@@ -140,9 +141,13 @@ Emergencies
 - When a ruling clears the last of a site's emergency locations under one of its blocks, that block
   is released, even if it covers other sites. Their locations then leave the emergency, which ends
   when it has no block left.
-- `emergency_approval`, `emergency_blocked` and `emergency_released` are entries about the whole
-  case. The last names just the blocks that the case has stopped requiring, and comes after the
-  entry for whatever caused that.
+- When a ruling clears one, and others remain under the same block on a site or a path, that block
+  gives way to those that a proposal would now choose for them. It stays if those wouldn't lie within
+  it. That takes no approval, and leaves `until`, any first approval and the other blocks alone.
+- `emergency_approval`, `emergency_blocked`, `emergency_narrowed` and `emergency_released` are
+  entries about the whole case. The last names just the blocks that the case has stopped requiring,
+  and comes after the entry for whatever caused that. `emergency_narrowed` names just the new blocks,
+  and comes between that and the ruling.
 
 Staff in their own cases
 - In a case whose chain they're in, a member of staff, even the admin, is only a party. They see the

@@ -14,7 +14,8 @@ narrowest suspension when nobody fixes the problem.
 
 Live phishing, malware or illegal content needn't wait for the turns. Staff can approve an
 *emergency*, which blocks the locations that they choose at once, under the same rules of approval.
-The parties still get their turns, and can appeal. It ends after a week, unless it's renewed.
+The parties still get their turns, and can appeal. As staff clear its pages, a block on a site or a
+path narrows to those that are left. It ends after a week, unless it's renewed.
 
 A report's `id` is its *receipt*. With that and no account, the reporter can see what they sent and
 what became of it, and erase their contact. So they should keep it to themselves.
@@ -180,7 +181,7 @@ they read by its *fingerprint*, which is a hash of it.
   that are reported or upheld. Only staff settle an answer, and a dismissal or a confirmed fix is
   final.
 
-**Emergencies (11, 12 and 16)**
+**Emergencies (11, 12, 16 and 17)**
 - One comes into force only in a phishing, malware or illegal-content case that's in its turns, and
   only for open locations. It gets just the blocks of its proposal at that moment, and all that's
   said above of a proposal holds for that, with the chosen locations as the upheld ones.
@@ -192,10 +193,11 @@ they read by its *fingerprint*, which is a hash of it.
   approval that an earlier build saved counts without being read again.
 - While it stands, each location that it lists is open and under its blocks. No ruling, new site or
   lone approval puts an unrelated site under them.
-- Its blocks are proved to be the narrowest only when it's approved. A ruling keeps or releases each
-  block whole, and which ones it keeps is otherwise only tested. So if the home page is dismissed
-  and `/login` isn't, the whole site stays blocked. And clearing one site releases a block that it
-  shares with another, even if the abuse there goes on.
+- Without new approvals, as at a ruling, it never comes to block a page that it didn't.
+- When a ruling narrows a block on a site or a path, no other available blocks within it could cover
+  what's left there and spare a page. Which blocks a ruling narrows or releases is otherwise only
+  tested. Clearing one site releases a block that it shares with another, even if the abuse there
+  goes on.
 - Its coming into force changes no turn, deadline or finding, and what's said above of turns holds
   while it stands. It never stands in a case that's `blocked` or `closed`.
 - Only new approvals add to it or move its `until`. A job is always set for that time, and ends it

@@ -5,10 +5,11 @@ import error
 import server/members { Members }
 import server/store
 import ./finding { Answer, Finding, Ruling }
+import ./narrowest
 import ./place { Place }
 import ./proposal { Proposal }
 import ./staff { is_staff }
-import ./tree { Line }
+import ./tree { Line, Nodes }
 
 // How long a new case goes on taking locations. The first turn is longer by this much.
 pub const gathering_time = 1h
@@ -273,7 +274,7 @@ pub fn Case.answer(edit self, party: Str, answer: Answer, location_ids: [Int], n
 }
 
 // The case closes when it has no open location left.
-pub fn Case.rule(edit self, ruling: Ruling, location_ids: [Int]) {
+pub fn Case.rule(edit self, ruling: Ruling, location_ids: [Int], nodes: Nodes) {
   claim every site: Line {
     if @catches(site) { (old self).catches(site) }
   }
@@ -288,7 +289,7 @@ pub fn Case.rule(edit self, ruling: Ruling, location_ids: [Int]) {
     ruling.finding,
     finding => finding.takes_ruling(ruling),
   )
-  @emergency = @emergency?.after_ruling(@locations)
+  @emergency = @emergency?.after_ruling(@locations, nodes)
   if not @locations.any(location => location.finding.is_open) { @close() }
 }
 

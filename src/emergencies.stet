@@ -9,10 +9,19 @@ pub data Emergency {
 
 // Whether this is the earlier emergency, or a part of it that ends at the same time.
 pub fn Emergency.is_left_of(self, earlier: Emergency?) -> Bool {
+  // A part blocks no page that the whole didn't.
+  claim if result and earlier is some(whole) {
+    every page: Place {
+      if any block in @suspension.blocks { block.covers(page) } {
+        any block in whole.suspension.blocks { block.covers(page) }
+      }
+    }
+  }
+
   whole = earlier else return false
   @until == whole.until
     and @suspension == Suspension { ..whole.suspension, blocks: @suspension.blocks }
-    and @suspension.blocks.all(block => whole.suspension.blocks.has(block))
+    and @suspension.blocks.all(part => whole.suspension.blocks.any(block => part.is_part_of(block)))
     and @locations.all(id => whole.locations.has(id))
 }
 
@@ -113,8 +122,9 @@ fn has_site_under(locations: [Location], ids: [Int], site: Line, block: Place) -
 }
 
 // What's left once a ruling may have cleared some of its locations. A block goes when any one site
-// under it has none left, since nobody approved blocking that site as an unrelated one.
-fn Emergency.after_ruling(self, locations: [Location]) -> Emergency? {
+// under it has none left, since nobody approved blocking that site as an unrelated one. The other
+// blocks are narrowed to what's left under them.
+fn Emergency.after_ruling(self, locations: [Location], nodes: Nodes) -> Emergency? {
   require every id in @locations { 0 <= id < locations.size }
   claim if result is some(left) {
     left.is_left_of(self) and every id in left.locations {
@@ -132,17 +142,22 @@ fn Emergency.after_ruling(self, locations: [Location]) -> Emergency? {
   }
 
   open = @locations.filter(id => locations[id].finding.is_open)
-  blocks = @suspension.blocks.filter(block => @locations.all(id => {
+  kept = @suspension.blocks.filter(block => @locations.all(id => {
     at = locations[id].place
     not block.covers(at) or has_site_under(locations, open, at.line, block)
   }))
 
-  if blocks.is_empty() { return none }
-  Emergency {
-    locations: open.filter(id => blocks.any(block => block.covers(locations[id].place))),
-    suspension: Suspension { ..@suspension, blocks },
-    until: @until,
-  }
+  if kept.is_empty() { return none }
+  cleared = @locations.filter(id => not locations[id].finding.is_open)
+  staying = open.filter(id => kept.any(block => block.covers(locations[id].place)))
+  blocks = narrowest.after_clearing(
+    nodes,
+    kept,
+    cleared.map(id => locations[id].place),
+    staying.map(id => locations[id].place),
+  )
+
+  Emergency { locations: staying, suspension: Suspension { ..@suspension, blocks }, until: @until }
 }
 
 // Whoever lifts a block has decided against it, so no earlier approval may help to bring it back.

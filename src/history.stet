@@ -24,6 +24,7 @@ pub type Event =
   | emergency_approval
   | emergency_blocked
   | emergency_released
+  | emergency_narrowed
 
 pub data Entry {
   event: Event,

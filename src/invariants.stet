@@ -99,9 +99,8 @@ spec fn blocks_what_was_approved(before: State, after: State) -> Bool {
 // Whether this change brought the case's emergency into force, just as its proposal says for the
 // tree as it is then, and left the turns alone. If that needs two approvers, the first approval was
 // of that proposal, and there's a second.
-spec fn approves_emergency(before: State, after: State, id: Str) -> Bool {
-  earlier = before.cases.row(id) else return false
-  case = after.cases.row(id) else return false
+spec fn approves_emergency(after: State, old_case: Case?, case: Case) -> Bool {
+  earlier = old_case else return false
   emergency = case.emergency else return false
   if not earlier.allows_emergency(emergency.locations) { return false }
 
@@ -119,8 +118,9 @@ spec fn approves_emergency(before: State, after: State, id: Str) -> Bool {
 // Nothing else starts an emergency, adds to it or moves its end.
 spec fn emergencies_are_as_approved(before: State, after: State) -> Bool {
   every id: Text {
-    if after.cases.row(id)?.emergency is some(emergency) {
-      emergency.is_left_of(before.cases.row(id)?.emergency) or approves_emergency(before, after, id)
+    if after.cases.row(id) is some(case) and case.emergency is some(emergency) {
+      emergency.is_left_of(before.cases.row(id)?.emergency)
+        or approves_emergency(after, before.cases.row(id), case)
     }
   }
 }
@@ -136,7 +136,7 @@ spec fn only_two_catch_a_site(before: State, after: State) -> Bool {
         (before.nodes.row(site_id) is not none
             and before.cases.row(case_id) is some(earlier)
             and earlier.catches(site.line))
-          or (approves_emergency(before, after, case_id)
+          or (approves_emergency(after, before.cases.row(case_id), case)
             and case.emergency?.suspension.second_approver is not none)
       }
     }

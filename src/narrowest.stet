@@ -65,6 +65,60 @@ pub fn blocks_for(nodes: Nodes, locations: [Place]) -> List<Place> {
   outermost(locations.map(location => block_for(nodes, location)))
 }
 
+// What takes this block's place once just these locations are left under it. It stays if a proposal
+// would choose anything that isn't a part of it, so one on an account or a server always does.
+fn narrow(nodes: Nodes, block: Place, left: [Place]) -> List<Place> {
+  proved require every location in left { block.covers(location) }
+  claim cover_all(result, left)
+  claim every new in result { new.is_part_of(block) }
+
+  // On a site, it blocks no page that any other choice within the block would spare.
+  claim if every location in left { location.line == block.line } {
+    every other: List<Place> {
+      if is_choice(nodes, other, left) and every each in other { each.is_part_of(block) } {
+        is_choice(nodes, result, left) and cover_all(other, result)
+      }
+    }
+  }
+
+  proposed = blocks_for(nodes, left)
+  if proposed.all(new => new.is_part_of(block)) { proposed } else { [block] }
+}
+
+// Narrows each of the blocks that has a cleared location under it, to those that are left.
+pub fn after_clearing(
+  nodes: Nodes,
+  blocks: [Place],
+  cleared: [Place],
+  left: [Place],
+) -> List<Place> {
+  claim if cover_all(blocks, left) { cover_all(result, left) }
+  claim every new in result {
+    any block in blocks { new.is_part_of(block) }
+  }
+
+  var narrowed = List<Place>()
+  for done, block in blocks {
+    invariant every new in narrowed {
+      any each in blocks { new.is_part_of(each) }
+    }
+
+    invariant every location in left {
+      if any each in blocks[..done] { each.covers(location) } {
+        any new in narrowed { new.covers(location) }
+      }
+    }
+
+    if cleared.any(location => block.covers(location)) {
+      narrowed.append(narrow(nodes, block, left.filter(location => block.covers(location))))
+    } else {
+      narrowed.push(block)
+    }
+  }
+
+  narrowed
+}
+
 // Whether the blocks affect this node, and it's a site with none of the locations.
 pub spec fn is_unrelated_site(nodes: Nodes, id: Str, blocks: [Place], locations: [Place]) -> Bool {
   nodes.row(id) is some(node)

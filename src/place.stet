@@ -35,6 +35,9 @@ pub fn Place.covers(self, other: Place) -> Bool {
   other.line == @line and other.path.starts_with(@path)
 }
 
+// Whether this is that same block, or one on a path that lies within it on the same site.
+pub fn Place.is_part_of(self, block: Place) -> Bool { @line == block.line and block.covers(self) }
+
 // Whether a block here takes some or all of that node offline.
 pub fn Place.affects(self, node: Line) -> Bool {
   claim result == node.starts_with(@line)

@@ -173,14 +173,14 @@ test "only staff rule on an answer, and a dismissal is final" {
   case.answer("carl", :contest, [0], Moment.epoch())
   before.cases.put("a", case)
   var upheld = copy case
-  upheld.rule(:uphold, [0])
+  upheld.rule(:uphold, [0], before.nodes)
   expect broken_rule(before, state => state.cases.put("a", upheld)) is none
   expect broken_rule(before, state => state.cases.put("a", upheld), role: 0)
     == "only staff rule on an answer"
 
   expect case.gather(location_at("b"), Moment.epoch()) == 1
   var dismissed = copy case
-  dismissed.rule(:dismiss, [0])
+  dismissed.rule(:dismiss, [0], before.nodes)
   before.cases.put("a", dismissed)
   expect broken_rule(before, state => state.cases.put("a", case))
     == "a dismissal or a confirmed fix is final"
@@ -326,7 +326,7 @@ test "whoever is in a case's chain only answers or passes" {
 
   before.cases.put("a", answered)
   var upheld = copy answered, closed = copy answered
-  upheld.rule(:uphold, [0])
+  upheld.rule(:uphold, [0], before.nodes)
   closed.close()
   for judged in [upheld, closed] {
     expect broken_rule(before, state => state.cases.put("a", judged), by: "sam") is none
