@@ -1998,6 +1998,33 @@ test "an erased contact leaves the data folder within a day, or at the next star
   })
 }
 
+// Adds so much that the store doesn't rewrite its files at a start by itself.
+fn send_long_reports() {
+  body = json.object()
+    .put("url", "https://blog.example/a")
+    .put("category", "spam")
+    .put("description", "x".repeat(8_000))
+    .finish()
+  for _ in 0..3 {
+    for _ in 0..500 { expect anonymous().post("/reports", body).status() == 201 }
+    wait(1h, jumps: 1)
+  }
+}
+
+test "an erased contact has left a large store by the first reply after a start" with scenarios {
+  set_time_limit(120s)
+  with_world(_ => {
+    gone = report("shop.example/a", reporter: "gone@example.org").text_at("id")
+    kept = report("shop.example/a", reporter: "kept@example.org").text_at("id")
+    send_long_reports()
+    expect erase_contact(gone).status() == 204
+    if each(false, true) { kill() }
+    start([])
+    expect scenarios.count_files_containing("gone@example.org") == 0
+    expect read_receipt(kept).text_at("reporter") == "kept@example.org"
+  })
+}
+
 // ## Following a case
 
 test "a reporter can follow what becomes of their report" with scenarios {
