@@ -82,11 +82,14 @@ The log has a line with 507 when a write is refused. Nothing deletes reports, so
 ### Erased contacts
 
 An erased contact is gone from every reply at once. It can stay in the data folder's files for up to
-24 hours, or, if the service stops before then, until it next starts. The service doesn't erase it
-from backups, or wipe the disk blocks that its files no longer use, so encrypt the disk. Restoring a
-backup brings back the contacts that were erased since. If a report was sent with an
-`idempotency-key`, a hash of that request is kept for a day, and can then stay in the files
-likewise.
+24 hours, or, if the service stops before then, until it next starts. Each start rewrites those files
+before it answers a request, which takes a few seconds for each GB and room for a second copy. If the
+disk hasn't that room, the service starts anyway, and logs "erased contacts may still be in it".
+
+The service doesn't erase a contact from backups, or wipe the disk blocks that its files no longer
+use, so encrypt the disk. Restoring a backup brings back the contacts that were erased since. If a
+report was sent with an `idempotency-key`, a hash of that request is kept for a day, and can then
+stay in the files likewise.
 
 ## Routes
 
@@ -240,7 +243,7 @@ they read by its *fingerprint*, which is a hash of it.
   contact. Neither its receipt nor its case's list of reports then shows one.
 - A report is never removed, or changed in any other way, so no request or job brings an erased
   contact back. That this outlasts a restart is only tested. So is that the contact leaves the data
-  folder, and only for a small store (see REVIEWS.md).
+  folder.
 - A change that erases a contact changes no other report, and no case, block, appeal or history.
 
 **History and the rest (7)**

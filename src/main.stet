@@ -51,6 +51,12 @@ fn main() {
   with saved_state.Store = database.open(), settings.Given = settings.give(policy) {
     member_routes.add_admin()
     emergency_routes.expire_overdue()
+
+    // Without this, a large store would keep erased contacts in its files for a while yet.
+    database.erase_removed_data() catch e {
+      Log.line("couldn't rewrite the data folder, so erased contacts may still be in it: {e}")
+    }
+
     cores.each(config.core_count(port), _ => {
       http.serve(
         host,

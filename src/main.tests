@@ -2025,6 +2025,27 @@ test "an erased contact has left a large store by the first reply after a start"
   })
 }
 
+test "a start with no room to erase a contact from the files says so, and serves" with scenarios {
+  set_time_limit(120s)
+  with_world(_ => {
+    id = tip_off("shop.example/a")
+    if each(false, true) { send_long_reports() }
+    expect erase_contact(id).status() == 204
+    kill()
+    scenarios.set_disk_fault(:full)
+    since = scenarios.checkpoint()
+    start([])
+    expect since.was_logged("erased contacts may still be in it")
+    expect read_receipt(id).status() == 200 and not read_receipt(id).contains("reporter")
+
+    scenarios.set_disk_fault(:ok)
+    wait(1m)
+    expect report("shop.example/a").status() == 201
+    start([])
+    expect scenarios.count_files_containing("tip@example.org") == 0
+  })
+}
+
 // ## Following a case
 
 test "a reporter can follow what becomes of their report" with scenarios {
