@@ -1578,8 +1578,8 @@ fn Hosting.add_second_server(self) -> SecondServer {
 }
 
 // A field of the block that's listed at this node and path, as JSON.
-fn SecondServer.listed(self, node: Str, path: Str, field: Str) -> Text {
-  listing = json.parse(@tess.client.get("/blocks").body)
+fn Person.listed(self, node: Str, path: Str, field: Str) -> Text {
+  listing = json.parse(@client.get("/blocks").body)
   for item in listing.at("items").items() {
     at = item.at("block")
     if at.at("node").text() == node and (at.at("path").opt_text() else "/") == path {
@@ -1591,11 +1591,11 @@ fn SecondServer.listed(self, node: Str, path: Str, field: Str) -> Text {
 }
 
 fn SecondServer.page_is(self, path: Str, status: Str) -> Bool {
-  @listed(@cafe, path, "status") == json.quote(status)
+  @tess.listed(@cafe, path, "status") == json.quote(status)
 }
 
 fn SecondServer.account_is(self, status: Str) -> Bool {
-  @listed(@emils_account, "/", "status") == json.quote(status)
+  @tess.listed(@emils_account, "/", "status") == json.quote(status)
 }
 
 // The time from the case's latest entry to the end of its emergency.
@@ -1650,7 +1650,7 @@ fn SecondServer.block_cafe_pages(self) -> Text {
 // Cases 3 and 4.
 fn SecondServer.hand_over_cafe_pages(self, case: Str) {
   tess = @tess
-  since = @listed(@cafe, "/pay", "since")
+  since = @tess.listed(@cafe, "/pay", "since")
   expect tess.rule(case, "confirm_fix", [1]).json_at("emergency.locations") == "[0]"
   expect @page_is("/bank", "released") and @page_is("/pay", "required")
   entries = tess.client.get("{case}/history")
@@ -1662,7 +1662,7 @@ fn SecondServer.hand_over_cafe_pages(self, case: Str) {
 
   malware = tess.complain(["cafe.example/pay"], "malware")
   expect tess.approve_emergency(malware, [0]).status() == 200 and tess.lift(malware).status() == 200
-  expect @listed(@cafe, "/pay", "required_by") == json.encode([case.trim_prefix("/cases/")])
+  expect @tess.listed(@cafe, "/pay", "required_by") == json.encode([case.trim_prefix("/cases/")])
   expect refusal(tess.restore(@cafe, "/pay")) == "409 still_required"
   expect refusal(tess.lift(malware)) == "409 no_emergency"
 
@@ -1676,7 +1676,7 @@ fn SecondServer.hand_over_cafe_pages(self, case: Str) {
   expect blocked.text_at("status") == "blocked" and not blocked.contains("emergency")
   wait(24h)
   expect tess.events(case).count(event => event == "emergency_released") == 1
-  expect @page_is("/pay", "required") and @listed(@cafe, "/pay", "since") == since
+  expect @page_is("/pay", "required") and @tess.listed(@cafe, "/pay", "since") == since
 }
 
 // Cases 5 and 6. Returns the malware case.
@@ -1866,15 +1866,160 @@ fn ThirdServer.erase_after_closing(self, case: Str, receipt: Str) {
   expect @tess.client.get("{case}/history").body == history
 }
 
+fn run_through_erasures() {
+  new_hosting().run_through_emergencies()
+  server = add_third_server()
+  (case, receipts) = server.report_three_times()
+  server.erase_first_contact(case, receipts)
+  server.block_and_lift(case, receipts)
+  server.erase_after_closing(case, receipts[1])
+}
+
 test "reporters see their reports and erase their contacts, after the earlier cases"
     with scenarios {
+  with_server(() => run_through_erasures())
+}
+
+// ## The first five cases of the ticket on five faults
+
+// A fourth server has no holder. A star marks where a block is available:
+//
+//     rita's account*
+//       olaf's account*
+//         florist.example*    Its paths can be blocked too.
+//         dairy.example
+data FourthServer { admin: Person, tess: Person, olaf: Person, olafs_account: Text, florist: Text }
+
+fn add_fourth_server() -> FourthServer {
+  (admin, tess, olaf) = (log_in("admin"), log_in("tess"), log_in("olaf"))
+  ritas_account = tess.add_account(tess.add_server("web-4"), log_in("rita"), true)
+  olafs_account = tess.add_account(ritas_account, olaf, true)
+  florist = tess.add_site(olafs_account, "florist.example", :paths)
+  _ = tess.add_site(olafs_account, "dairy.example", :nothing)
+  FourthServer { admin, tess, olaf, olafs_account, florist }
+}
+
+// The last entries of Olaf's history, each as its event and its blocks.
+fn FourthServer.last_entries(self, case: Str, count: Size) -> List<Text> {
+  listing = json.parse(@olaf.client.get("{case}/history").body)
+  entries = listing.at("items")
+    .items()
+    .map(item => { "{item.at("event").text()} {item.at("blocks").json()}" })
+
+  copy entries.last_items(count)
+}
+
+// Case 1.
+fn FourthServer.renew_after_double_click(self) {
+  FourthServer { admin, tess, .. } = self
+  case = tess.complain(["dairy.example/x"], "malware")
+  seen = tess.read_emergency(case, [0])
+  expect seen.int_at("blocks.size") == 1 and seen.text_at("blocks.0.node") == @olafs_account
+  expect seen.json_at("unrelated_sites") == `["florist.example"]`
+  expect tess.approve_emergency_as_read(case, [0], seen).status() == 200
+  until = admin.approve_emergency_as_read(case, [0], seen).text_at("emergency.until")
+  (events, since) = (tess.events(case), tess.listed(@olafs_account, "/", "since"))
+  expect refusal(admin.approve_emergency_as_read(case, [0], seen)) == "409 stale_proposal"
+  expect tess.events(case) == events
+
+  again = tess.read_emergency(case, [0])
+  expect again.text_at("fingerprint") != seen.text_at("fingerprint")
+  expect not again.contains("approved_by")
+  expect tess.approve_emergency_as_read(case, [0], again).text_at("emergency.until") == until
+  wait(1m)
+  expect admin.approve_emergency_as_read(case, [0], again).text_at("emergency.until") > until
+  expect tess.listed(@olafs_account, "/", "since") == since
+  expect tess.close(case).status() == 200 and tess.restore(@olafs_account).status() == 200
+}
+
+// Cases 2 and 3.
+fn FourthServer.narrow_to_login(self) {
+  tess = @tess
+  pages = ["", "login", "forum", "forum/post7"]
+  receipts = pages.map(page => report("florist.example/{page}").text_at("id"))
+  case = tess.complain([])
+  seen = tess.read_emergency(case, [0, 1, 2, 3])
+  blocked = tess.approve_emergency_as_read(case, [0, 1, 2, 3], seen)
+  expect places(blocked, "blocks") == ["florist.example"]
+  expect refusal(tess.approve_emergency_as_read(case, [0, 1, 2, 3], seen)) == "409 stale_proposal"
+
+  shown = tess.rule(case, "dismiss", [0])
+  expect places(shown, "blocks") == ["florist.example/login", "florist.example/forum"]
+  expect shown.json_at("emergency.locations") == "[1,2,3]"
+  expect shown.text_at("emergency.until") == blocked.text_at("emergency.until")
+  expect tess.listed(@florist, "/", "status") == `"released"`
+  expect @last_entries(case, 3) == [
+    "dismissed []",
+    `emergency_narrowed ["path florist.example/login","path florist.example/forum"]`,
+    `emergency_released ["site florist.example"]`,
+  ]
+  expect receipts.map(id => read_receipt(id).text_at("outcome"))
+    == ["dismissed", "blocked", "blocked", "blocked"]
+
+  since = tess.listed(@florist, "/login", "since")
+  expect places(tess.rule(case, "confirm_fix", [2]), "blocks")
+    == ["florist.example/login", "florist.example/forum/post7"]
+  expect tess.listed(@florist, "/login", "since") == since
+  expect places(tess.rule(case, "dismiss", [3]), "blocks") == ["florist.example/login"]
+  expect @last_entries(case, 5) == [
+    "fix_confirmed []",
+    `emergency_narrowed ["path florist.example/forum/post7"]`,
+    `emergency_released ["path florist.example/forum"]`,
+    "dismissed []",
+    `emergency_released ["path florist.example/forum/post7"]`,
+  ]
+}
+
+// Case 4.
+fn FourthServer.keep_site_without_paths(self) {
+  tess = @tess
+  case = tess.complain(["florist.example/", "florist.example/a"], "illegal_content")
+  expect tess.approve_emergency(case, [0, 1]).status() == 200
+  expect tess.listed(@florist, "/", "status") == `"required"`
+  expect tess.client.patch("/nodes/{@florist}", `{"can_block_paths":false}`).status() == 200
+  shown = tess.rule(case, "dismiss", [0])
+  expect places(shown, "blocks") == ["florist.example"]
+  expect shown.json_at("emergency.locations") == "[1]"
+  expect @last_entries(case, 1) == ["dismissed []"]
+}
+
+// Case 5.
+fn FourthServer.replace_admin(self) {
+  FourthServer { admin, tess, olaf, .. } = self
+  required = tess.client.get("/blocks?status=required").body
+  change = `{"password":"admin password","new_password":"the thief's own"}`
+  expect admin.client.post("/password", change).status() == 200
+  thief = Person {
+    ..admin,
+    client: as_user("thief").with_login(try_log_in("admin", "the thief's own")),
+  }
+
+  start_with_admin("olaf")
+  expect set_staff(thief, tess, true).status() == 204
+  expect tess.staff_names() == ["admin", "sam", "tess"]
+
+  start_with_admin("second")
+  second = log_in("second")
+  expect thief.client.get("/members").status() == 403
+  expect second.staff_names() == ["sam", "tess", "second"]
+  expect second.reset(admin.id).status() == 204
+  expect try_log_in("admin", "the thief's own").status() == 401
+  expect tess.client.get("/blocks?status=required").body == required
+
+  start_with_admin("admin")
+  expect second.staff_names() == ["sam", "tess", "second"]
+  expect set_staff(second, olaf, false).status() == 204
+}
+
+test "a repeat is refused, blocks narrow and the admin is replaced, after the earlier cases"
+    with scenarios {
   with_server(() => {
-    new_hosting().run_through_emergencies()
-    server = add_third_server()
-    (case, receipts) = server.report_three_times()
-    server.erase_first_contact(case, receipts)
-    server.block_and_lift(case, receipts)
-    server.erase_after_closing(case, receipts[1])
+    run_through_erasures()
+    server = add_fourth_server()
+    server.renew_after_double_click()
+    server.narrow_to_login()
+    server.keep_site_without_paths()
+    server.replace_admin()
   })
 }
 

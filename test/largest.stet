@@ -233,21 +233,29 @@ fn run() {
 
   erase_contact(admin, narrow.id)
 
-  // An emergency is narrowed by a ruling, and another runs out during an outage.
+  // Rulings narrow a site's block to its paths, and release one of those. Then another emergency
+  // runs out during an outage.
   _ = report("illegal_content", "https://s1.example")
-  for i in 1..locations {
+  _ = report("illegal_content", "https://s0.example")
+  for i in 2..locations {
     _ = report("illegal_content", "https://s0.example{long_path(i)}")
   }
 
   [urgent] = admin.get_json<Listed<Case>>("/cases?status=escalating").items
     else panic("there should be one new case")
   _ = block_at_once([copy admin], urgent.id, 1, locations)
-  ruling = json.object().put("ruling", "dismiss").put("locations", [1]).put("text", "No.").finish()
-  narrowed = timed("ruling", () => admin.post_json<Case>("/cases/{urgent.id}/rulings", ruling))
-  check(narrowed.blocks.size == locations - 2, "one block should have been released")
+  for id in [1, 2] {
+    ruling =
+      json.object().put("ruling", "dismiss").put("locations", [id]).put("text", "No.").finish()
+    narrowed = timed("ruling", () => admin.post_json<Case>("/cases/{urgent.id}/rulings", ruling))
+    check(narrowed.blocks.size == locations - 1 - id, "just the open paths should be blocked")
+  }
+
+  whole_site = json.object().put("node", site_ids[0]).put("text", "Lifted.").finish()
+  _ = admin.post_json<Restored>("/restorations", whole_site)
   _ = exec.stop(server, :kill, 0s)
   server = start(emergency_length: "1s")
-  _ = block_at_once([copy admin], urgent.id, 2, locations)
+  _ = block_at_once([copy admin], urgent.id, 3, locations)
   _ = exec.stop(server, :kill, 0s)
   _ = tasks.sleep(1s)
   server = timed("restart", () => start())
