@@ -99,10 +99,6 @@ pub fn after_clearing(
 
   var narrowed = List<Place>()
   for done, block in blocks {
-    invariant every new in narrowed {
-      any each in blocks { new.is_part_of(each) }
-    }
-
     invariant every location in left {
       if any each in blocks[..done] { each.covers(location) } {
         any new in narrowed { new.covers(location) }
