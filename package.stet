@@ -7,4 +7,5 @@ limits src/main.stet
   // `including` lets an operator link a subfolder to another disk, which they name in MORE_DATA.
   may edit ($DATA or data) including $MORE_DATA
   only src/report_routes may use src/reports.Report.contact_on_receipt
+  only src/member_routes may use members.allowed_by_app
   nobody may use saved_state.Tx.skip_proof

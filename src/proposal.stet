@@ -137,6 +137,9 @@ pub fn Proposal.fingerprint(self) -> Text { codec.hex(sha256.sha256(json.encode(
 // Whether a saved first approval with this fingerprint is of this proposal. A case is only in round
 // 0 if an earlier build had its last emergency, and those builds' fingerprints had no round.
 pub fn Proposal.was_approved_as(self, fingerprint: Str) -> Bool {
+  // The rules and the code both call this, so only this claim would notice if it took too much.
+  claim if @emergency_round != some(0) { result == (fingerprint == @fingerprint()) }
+
   fingerprint == @fingerprint()
     or (@emergency_round == some(0)
       and fingerprint == Proposal { ..self, emergency_round: none }.fingerprint())
