@@ -58,7 +58,8 @@ Reports
 - Whoever has a receipt sees its report as it was sent, with its outcome, and can erase its contact.
   So only the reporter is given it: not the parties, not staff, and not in a page's cursor.
 - A receipt from before reports could be read back shows everything but `reporter`, since those
-  builds let a case's parties find its receipts. It still erases the contact, and staff still see it.
+  builds let a case's parties find its receipts. It still erases the contact, and staff still see
+  it.
 - Erasing works at any stage, and gives 204 even if there's no contact. The report then looks to
   everyone as if it had been sent without one. Its URL and description stay, even if they repeat the
   contact, and so does the same contact in another report.
@@ -117,7 +118,8 @@ Emergencies
   or the other way round.
 - Once one comes into force, every emergency fingerprint that was read earlier in that case gets 409
   `stale_proposal` for good, unless one of the refusals above comes first. So renewing takes a fresh
-  reading. That goes for an earlier build's fingerprints too, though its first approvals still count.
+  reading. That goes for an earlier build's fingerprints too, though its first approvals still
+  count.
 - Nothing else that happens to an emergency outdates a reading. So an approval that a lift withdrew
   can be sent again, and is then taken as a new one.
 - A case holds one first approval of an emergency, under the rules for any first approval. It's
@@ -142,12 +144,13 @@ Emergencies
   is released, even if it covers other sites. Their locations then leave the emergency, which ends
   when it has no block left.
 - When a ruling clears one, and others remain under the same block on a site or a path, that block
-  gives way to those that a proposal would now choose for them. It stays if those wouldn't lie within
-  it. That takes no approval, and leaves `until`, any first approval and the other blocks alone.
+  gives way to those that a proposal would now choose for them. It stays if those wouldn't lie
+  within it. That takes no approval, and leaves `until`, any first approval and the other blocks
+  alone.
 - `emergency_approval`, `emergency_blocked`, `emergency_narrowed` and `emergency_released` are
   entries about the whole case. The last names just the blocks that the case has stopped requiring,
-  and comes after the entry for whatever caused that. `emergency_narrowed` names just the new blocks,
-  and comes between that and the ruling.
+  and comes after the entry for whatever caused that. `emergency_narrowed` names just the new
+  blocks, and comes between that and the ruling.
 
 Staff in their own cases
 - In a case whose chain they're in, a member of staff, even the admin, is only a party. They see the

@@ -76,15 +76,17 @@ The log has a line with 507 when a write is refused. Nothing deletes reports, so
 1. Stop the flood's addresses at your proxy or firewall.
 2. Restart the service with a higher `STET_MEMORY`, on a larger machine if need be. Do that too if
    an earlier build let reports fill three quarters, since none of the room is then left.
-3. Keep the disk at least four times as large as the limit. The service doesn't keep room there, and
-   a full disk refuses answers as well.
+
+Give the data a disk of at least four times the limit. The service keeps no room there, and a full
+disk refuses answers as well.
 
 ### Erased contacts
 
 An erased contact is gone from every reply at once. It can stay in the data folder's files for up to
-24 hours, or, if the service stops before then, until it next starts. Each start rewrites those files
-before it answers a request, which takes a few seconds for each GB and room for a second copy. If the
-disk hasn't that room, the service starts anyway, and logs "erased contacts may still be in it".
+24 hours, or, if the service stops before then, until it next starts. Each start rewrites those
+files before it answers a request, which takes a few seconds for each GB and room for a second copy.
+If the disk hasn't that room, the service starts anyway, and logs "erased contacts may still be in
+it".
 
 The service doesn't erase a contact from backups, or wipe the disk blocks that its files no longer
 use, so encrypt the disk. Restoring a backup brings back the contacts that were erased since. If a
@@ -193,7 +195,7 @@ they read by its *fingerprint*, which is a hash of it.
   emergency's fingerprint could only match an ordinary one by a collision in SHA-256.
 - The same goes for one that was read before an emergency came into force in that case, and any that
   is read afterwards. An approval is only taken with the present one, so none is used twice. A first
-  approval that an earlier build saved counts without being read again.
+  approval of a renewal that an earlier build saved counts under the fingerprint that it had then.
 - While it stands, each location that it lists is open and under its blocks. No ruling, new site or
   lone approval puts an unrelated site under them.
 - Without new approvals, as at a ruling, it never comes to block a page that it didn't.
