@@ -1,12 +1,5 @@
 # Notes
 
-## Open questions about the spec
-
-- Should joining stop when reports do? Anyone can join, 600 times an hour from one address, and the
-  ticket on floods lets only reports and remarks be refused early. So a flood of new members can
-  still use up the room that's kept for answers and staff, and so can a party who answers at length
-  in thousands of cases.
-
 ## Rules that must always hold
 
 1. A proposed block covers every upheld location.

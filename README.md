@@ -25,6 +25,22 @@ staff see or do in a case is for those outside its chain.
 
 The service keeps the list of blocks, and doesn't apply them. NOTES.md has the finer rules.
 
+## Known limits
+
+- Parties don't see a remark by staff, so staff can't reply to them that way.
+- A member of staff who is under a block, but outside its case's chain, can lift it.
+- Deciding an appeal as `overturned` dismisses the whole case, even if the appeal came from a
+  neighbor who only wanted their own site back.
+- A page that's known only by its query counts as the page without it. So a report of `/?p=123` is
+  about the home page, and a block on that takes the whole site offline.
+- Members' names can look alike, as `carl` and `carI` do, so check before you make someone a holder
+  or appoint them to the staff.
+- Some disguised URLs, such as `https://a@b@shop.example/x`, get 400 though a browser would open
+  them. The reporter has to tidy the URL first.
+- Joining doesn't stop when reports do. Anyone can join, 600 times an hour from one address, so a
+  flood of new members can use up the room that's kept for answers and staff (see "A full store").
+  So can a party who answers at length in thousands of cases.
+
 ## Running it
 
     stet build
@@ -69,8 +85,7 @@ All the data is kept in memory, whose limit is `STET_MEMORY`, as in `2G`, or els
 Reports and remarks get 507 once half of that is in use, counting 600 bytes for each party of each
 open case, whose turns will add to it. Other writes work up to three quarters. So **a quarter of the
 limit is left** for answers, appeals, staff and logins. Under `512M`, that's 128 MB: about 12,000
-answers of 8,000 bytes, or 100 approvals or lifts in the largest case. New members use it too (see
-NOTES.md).
+answers of 8,000 bytes, or 100 approvals or lifts in the largest case. New members use it too.
 
 The log has a line with 507 when a write is refused. Nothing deletes reports, so then:
 1. Stop the flood's addresses at your proxy or firewall.
