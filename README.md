@@ -23,7 +23,8 @@ what became of it, and erase their contact. So they should keep it to themselves
 In a case whose chain they're in, a member of staff is only a party. So what this page says that
 staff see or do in a case is for those outside its chain.
 
-The service keeps the list of blocks, and doesn't apply them. NOTES.md has the finer rules.
+The service keeps the list of blocks, and doesn't apply them. It sends no mail and calls no other
+system, so parties have to ask it for their cases. NOTES.md has the finer rules.
 
 ## Known limits
 
@@ -48,7 +49,7 @@ The service keeps the list of blocks, and doesn't apply them. NOTES.md has the f
 
 It listens on `HOST` (127.0.0.1) and `PORT` (8080), and keeps its data in the folder `DATA` (data).
 `TURN_LENGTH` (48h) is how long each party has, and `EMERGENCY_LENGTH` (168h) is how long an
-emergency lasts. Set `HOSTS` to the names that it's deployed under.
+emergency lasts. Neither can be zero. Set `HOSTS` to the names that it's deployed under.
 
 With the server running, this hosts a site, reports it, and has its owner contest the report:
 
@@ -71,6 +72,7 @@ With the server running, this hosts a site, reports it, and has its owner contes
 
 1. Restart the service with an `ADMIN_NAME` that no member has, and a new `ADMIN_PASSWORD`. That
    adds a new admin, and makes every earlier admin an ordinary member before any request is served.
+   They keep their passwords and sessions for now.
 2. Log in as the new admin. If you can't, the start added nobody and changed no role, as when the
    name is taken. The log says why, so start again with another name.
 3. Find the former admin in `GET /members`, and reset their password with
@@ -87,7 +89,8 @@ open case, whose turns will add to it. Other writes work up to three quarters. S
 limit is left** for answers, appeals, staff and logins. Under `512M`, that's 128 MB: about 12,000
 answers of 8,000 bytes, or 100 approvals or lifts in the largest case. New members use it too.
 
-The log has a line with 507 when a write is refused. Nothing deletes reports, so then:
+The log has a line with 507 when a write is refused. Nothing in a case is ever deleted, except a
+contact that its reporter erases, so then:
 1. Stop the flood's addresses at your proxy or firewall.
 2. Restart the service with a higher `STET_MEMORY`, on a larger machine if need be. Do that too if
    an earlier build let reports fill three quarters, since none of the room is then left.
@@ -148,7 +151,7 @@ A list has `items`, and takes `?limit=` and `?from=`, which is the `next` of the
 | | `POST /restorations` | `node`, `path?`, `text` |
 | | `GET /members` | |
 | The admin | `PUT /members/:id/role` | `is_staff` |
-| | `POST /members/:id/password` | `new_password`, `text` (the reason). It replaces a lost or stolen login, of a member who isn't staff |
+| | `POST /members/:id/password` | `new_password`, `text` (the reason). It replaces a lost or stolen login, of a member who isn't staff, and ends their sessions |
 
 ## What's proved
 
@@ -169,7 +172,7 @@ they read by its *fingerprint*, which is a hash of it.
 - A report is filed under its URL's path, on the site that has its URL's host. No location is added
   without such a report, or moved later. Reading the URL is only tested.
 
-**Approvals (3 and 9)**
+**Approvals (3)**
 - A proposal that lists an unrelated or a removed site becomes a block only when two different
   members of staff have each approved it in a request of their own, and the first is still staff.
 - If a block would need two approvers in a case, it still needs two in that case, whatever is then
@@ -201,7 +204,7 @@ they read by its *fingerprint*, which is a hash of it.
   that are reported or upheld. Only staff settle an answer, and a dismissal or a confirmed fix is
   final.
 
-**Emergencies (11, 12, 16 and 17)**
+**Emergencies (1 to 3, 5 and 6)**
 - One comes into force only in a phishing, malware or illegal-content case that's in its turns, and
   only for open locations. It gets just the blocks of its proposal at that moment, and all that's
   said above of a proposal holds for that, with the chosen locations as the upheld ones.
@@ -235,7 +238,7 @@ they read by its *fingerprint*, which is a hash of it.
   never a reporter's contact. The check that guards a case's staff routes refuses them either way.
   The lists of cases and appeals, and the code `own_case`, are only tested.
 
-**What parties see (6)**
+**What parties see (7)**
 - What a party is shown of a report doesn't depend on its contact. Only staff and the reporters' own
   routes can get at a contact. That those routes show it only for its own receipt is only tested.
 - The `next` of a page of reports is too short to hold a receipt. That it's no help in guessing one
@@ -255,7 +258,7 @@ they read by its *fingerprint*, which is a hash of it.
 - These proofs don't cover other cursors, timing, the other routes, or a new route that reads the
   tables for itself. They trust each handler to pass on its real caller.
 
-**Erasing a contact (13 and 14)**
+**Erasing a contact (11)**
 - Erasing works for any receipt that exists, and leaves the report as if it had been sent without a
   contact. Neither its receipt nor its case's list of reports then shows one.
 - A report is never removed, or changed in any other way, so no request or job brings an erased
@@ -263,7 +266,7 @@ they read by its *fingerprint*, which is a hash of it.
   folder.
 - A change that erases a contact changes no other report, and no case, block, appeal or history.
 
-**History and the rest (7)**
+**History and the rest (9)**
 - No entry in a history is changed or removed.
 - While a case is blocked or has an emergency, the service accepts an appeal from anyone in its
   chain or under its blocks who has none open in it. An appeal is decided once.
@@ -322,7 +325,7 @@ These two are only checked, and not proved:
   emergency or the ordinary blocks take over. Emergencies are also compared with a plain model.
 - That requests are accepted, and get no 500. A search sends generated requests to every route.
 - That a party can't store much faster than a stranger can report.
-- That no flood of reports or remarks shuts out parties or staff (15). test/floods.stet fills the
+- That no flood of reports or remarks shuts out parties or staff (12). test/floods.stet fills the
   built server with each kind.
 - Races, crashes and disk faults, in a simulation. test/largest.stet takes the largest case that
   the limits allow through the built server.
