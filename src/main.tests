@@ -7,22 +7,11 @@ import server/access_test { Customer }
 import server/request_search
 import server/scenarios { Reply, anonymous, as_user, kill, power_loss, start, wait }
 import server/two_worlds
-import ./cases { Category, Status }
-import ./helpers {
-  Person, Reach, World, erase_contact, read_receipt, findings, places, hire, log_in, new_world,
-  refusal, report, report_body, server_settings, set_staff, sign_up, try_join, try_log_in,
-}
-
-fn with_server(scene: fn()) { scenarios.run(main, settings: server_settings, scene) }
-fn with_world(scene: fn(World)) { with_server(() => scene(new_world())) }
-
-test "only staff add a server" with scenarios {
-  with_server(() => {
-    body = `{"name":"web-1"}`
-    expect anonymous().post("/servers", body).status() == 401
-    expect sign_up("ann").client.post("/servers", body).status() == 403
-    expect log_in("admin").client.post("/servers", body).text_at("name") == "web-1"
-  })
+import ./cases { Category }
+import ./scenes/helpers {
+  Person, Progress, Reach, World, erase_contact, findings, hire, log_in, new_world, places,
+  read_receipt, refusal, report, report_body, set_staff, sign_up, try_join, try_log_in, with_server,
+  with_short_turns, with_world,
 }
 
 test "only an admin appoints and dismisses staff" with scenarios {
@@ -52,39 +41,6 @@ test "a new password replaces the old one" with scenarios {
     expect sign_up("ann").client.post("/password", change).status() == 200
     expect anonymous().post("/login", `{"name":"ann","password":"ann password"}`).status() == 401
     expect anonymous().post("/login", `{"name":"ann","password":"another secret"}`).status() == 200
-  })
-}
-
-// ## The hosting tree
-
-test "a node has to fit the tree" with scenarios {
-  with_world(w => {
-    expect refusal(w.sam.post_site(w.server, "a.example", :paths)) == "400 wrong_parent"
-    expect refusal(w.sam.post_account(w.shop, w.bea, true)) == "400 wrong_parent"
-    expect refusal(w.sam.post_site(w.beas_account, "WWW.Shop.example", :paths))
-      == "409 domain_taken"
-    expect w.sam.post_site(w.beas_account, "a b.example", :paths).text_at("field") == "domain"
-    expect w.sam.post_account("nowhere", w.bea, true).text_at("field") == "parent"
-    expect w.sam.post_account(w.server, Person { ..w.bea, id: "nobody" }, true).text_at("field")
-      == "holder"
-
-    var parent = w.server
-    for _ in 1..32 { parent = w.sam.add_account(parent, w.rita, true) }
-    expect refusal(w.sam.post_account(parent, w.rita, true)) == "409 too_deep"
-  })
-}
-
-test "a party sees what they hold and what's below it" with scenarios {
-  with_world(w => {
-    expect w.sam.client.get("/nodes").text_at("items.0.id") == w.server
-    expect w.carl.client.get("/nodes").text_at("items.0.id") == w.carls_account
-    expect w.rita.client.get("/nodes/{w.shop}").text_at("name") == "shop.example"
-    expect w.carl.client.get("/nodes/{w.ritas_account}").status() == 404
-    expect w.bea.client.get("/nodes/{w.carls_account}/children").status() == 404
-
-    sites = "/nodes/{w.carls_account}/children?limit=2"
-    next = w.carl.client.get(sites).text_at("next")
-    expect w.carl.client.get("{sites}&from={next}").text_at("items.0.id") == w.wiki
   })
 }
 
@@ -785,42 +741,6 @@ test "even the admin is only a party in their own case" with scenarios {
     case = w.complain(["admin.example/a"])
     expect not admin.client.get("{case}/reports").contains("cert@bank.example")
     expect refusal(admin.close(case)) == "403 own_case"
-  })
-}
-
-// The stages that a case about wiki.example goes through, in order.
-type Progress = reported | answered | passed_on | proposed | approved_once | appealed | closed
-
-// Opens a case in Carl's account, and takes it that far.
-fn World.case_at(self, progress: Progress) -> Text {
-  case = @complain(["wiki.example/a"])
-  for step in Progress.all[..Int(progress) + 1] {
-    match step {
-      :reported => {}
-      :answered => expect @rita.answer(case, "contest", [0]).status() == 200
-      :passed_on =>
-        expect @sam.rule(case, "uphold", [0]).status() == 200 and @rita.pass(case).status() == 200
-      :proposed => wait(49h)
-      :approved_once => expect @sam.approve(case).status() == 200
-      :appealed => {
-        expect @sue.approve(case).text_at("status") == "blocked"
-        for party in [@rita, @carl, @bea] { expect party.appeal(case).status() == 201 }
-      }
-      :closed => expect @sam.close(case).status() == 200
-    }
-  }
-
-  case
-}
-
-// All that this person can read of the only case.
-fn Person.reading_of(self, case: Str) -> List<Text> {
-  paths = ["", "/reports", "/history"].map(part => case + part)
-    + ["/cases", "/cases?limit=1", "/appeals", "/appeals?limit=1", "/appeals?open=true"]
-    + Status.all.map(status => "/cases?status={status.name}")
-  paths.map(path => {
-    reply = @client.get(path)
-    "{path} {reply.status()} {reply.body}"
   })
 }
 
@@ -2039,49 +1959,6 @@ test "a proposal follows the blocks that are available" with scenarios {
   })
 }
 
-test "a node's terms have to suit its kind" with scenarios {
-  with_world(w => {
-    for (node, terms) in [
-      (w.server, `{"can_block":false}`),
-      (w.ritas_account, `{"can_block_paths":true}`),
-      (w.carls_account, `{"holder":null}`),
-      (w.shop, `{"can_block":false}`),
-    ] {
-      expect w.sam.client.patch("/nodes/{node}", terms).status() == 400
-    }
-
-    holder = json.object().put("holder", w.bea.id).finish()
-    expect w.sam.client.patch("/nodes/{w.shop}", holder).status() == 400
-  })
-}
-
-test "an account changes hands only while no case is open in it" with scenarios {
-  with_world(w => {
-    case = w.complain(["shop.example/a"])
-    holder = json.object().put("holder", w.bea.id).finish()
-    expect refusal(w.sam.client.patch("/nodes/{w.ritas_account}", holder)) == "409 open_case"
-    expect w.sam.close(case).status() == 200
-    expect w.sam.client.patch("/nodes/{w.ritas_account}", holder).status() == 200
-    expect w.bea.is_on_turn(w.complain(["shop.example/a"]))
-  })
-}
-
-test "a site can't be removed to get away from a case or a block" with scenarios {
-  with_world(w => {
-    case = w.block(["shop.example/a", "shop.example/b"])
-    shop = "/nodes/{w.shop}"
-    expect refusal(w.sam.client.delete("/nodes/{w.beas_account}")) == "409 not_empty"
-    expect refusal(w.sam.client.delete(shop)) == "409 open_case"
-    expect w.sam.close(case).status() == 200
-    expect refusal(w.sam.client.delete(shop)) == "409 under_block"
-
-    for path in ["/a", "/b"] { expect w.sam.restore(w.shop, path).status() == 200 }
-    expect w.sam.client.delete(shop).status() == 204
-    expect refusal(report("shop.example/a")) == "422 not_hosted"
-    expect w.status(case) == "closed" and w.sam.events(case).last() == "restored"
-  })
-}
-
 // ## Erasing a contact
 
 const erased_contact = `,"reporter":"tip@example.org"`
@@ -2718,10 +2595,6 @@ type Actions = List<Action> where it.size <= 24
 
 data ModelCase { path: Text, status: Text = "proposed", first: Approver? = none }
 
-fn with_short_turns(scene: fn()) {
-  scenarios.run(main, settings: server_settings + ["TURN_LENGTH=1m"], scene)
-}
-
 test "the server agrees with a plain model" (actions: Actions) with scenarios {
   set_time_limit(120s)
   with_short_turns(() => {
@@ -3072,7 +2945,7 @@ fn World.resend_stale(self, case: Str, model: ModelEmergency) {
 
 test "emergencies agree with a plain model" (first: Spots, happenings: Happenings) with scenarios {
   set_time_limit(120s)
-  scenarios.run(main, settings: server_settings + ["EMERGENCY_LENGTH=80h"], () => {
+  helpers.with_settings(["EMERGENCY_LENGTH=80h"], () => {
     var w = new_world()
     expect w.sam.client.patch("/nodes/{w.carls_account}", `{"can_block":true}`).status() == 200
     pages = Spot.all.map(spot => "{spot.site}.example/{spot.path}")

@@ -1,8 +1,21 @@
-// Steps that the scenes share.
+// Steps that the scenes share. A scene runs the real server on a simulated network, disk and clock.
 import json
 import server/scenarios { Reply, TestClient, anonymous, as_user, wait }
+import ../cases { Status }
+import ../main
 
-pub const server_settings: List<Text> = ["ADMIN_NAME=admin", "ADMIN_PASSWORD=admin password"]
+// ## Starting the server
+
+pub fn with_settings(extra: List<Text>, scene: fn()) {
+  admin: List<Text> = ["ADMIN_NAME=admin", "ADMIN_PASSWORD=admin password"]
+  scenarios.run(main.main, settings: admin + extra, scene)
+}
+
+pub fn with_server(scene: fn()) { with_settings([], scene) }
+pub fn with_short_turns(scene: fn()) { with_settings(["TURN_LENGTH=1m"], scene) }
+pub fn with_world(scene: fn(World)) { with_server(() => scene(new_world())) }
+
+// ## Members
 
 // A member who is signed in.
 pub data Person { id: Text, name: Text, client: TestClient }
@@ -43,6 +56,8 @@ pub fn hire(name: Str) -> Person {
   expect set_staff(log_in("admin"), person, true).status() == 204
   person
 }
+
+// ## The hosting tree
 
 // The narrowest block that the company can put on a site.
 pub type Reach = paths | whole_site | nothing
@@ -132,6 +147,8 @@ pub fn new_world() -> World {
   }
 }
 
+// ## Reports
+
 const contact = "cert@bank.example"
 
 pub fn report_body(address: Str, category: Str = "phishing", reporter: Str? = contact) -> Text {
@@ -161,6 +178,8 @@ pub fn Person.complain(self, addresses: [Str], category: Str = "phishing") -> Te
 pub fn World.complain(self, addresses: [Str], category: Str = "phishing") -> Text {
   @sam.complain(addresses, category)
 }
+
+// ## Turns
 
 pub fn World.status(self, case: Str) -> Text { @sam.client.get(case).text_at("status") }
 
@@ -201,6 +220,8 @@ pub fn World.escalate(self, addresses: [Str], category: Str = "phishing") -> Tex
   wait(98h)
   case
 }
+
+// ## Proposals and blocks
 
 pub fn World.proposal(self, case: Str) -> Reply { @sam.client.get("{case}/proposal") }
 
@@ -248,6 +269,8 @@ pub fn World.blocks(self, status: Str) -> List<Text> {
   places(@sam.client.get("/blocks?status={status}"), "items", ".block")
 }
 
+// ## Appeals
+
 pub fn Person.appeal(self, case: Str) -> Reply {
   @client.post("{case}/appeals", `{"text":"This block is wrong."}`)
 }
@@ -256,6 +279,8 @@ pub fn Person.decide(self, appeal: Reply, outcome: Str) -> Reply {
   body = json.object().put("outcome", outcome).put("text", "These are my reasons.")
   @client.post("/appeals/{appeal.text_at("id")}/decision", body.finish())
 }
+
+// ## Emergencies
 
 pub fn Person.read_emergency(self, case: Str, locations: List<Int>) -> Reply {
   @client.get("{case}/emergency?locations={locations.map(id => "{id}").join(",")}")
@@ -286,4 +311,42 @@ pub fn World.block_at_once(self, case: Str, locations: List<Int>) {
 
 pub fn Person.lift(self, case: Str) -> Reply {
   @client.post("{case}/emergency/lift", `{"text":"It was a mistake."}`)
+}
+
+// ## A case at every stage
+
+// The stages that a case about wiki.example goes through, in order.
+pub type Progress = reported | answered | passed_on | proposed | approved_once | appealed | closed
+
+// Opens a case in Carl's account, and takes it that far.
+pub fn World.case_at(self, progress: Progress) -> Text {
+  case = @complain(["wiki.example/a"])
+  for step in Progress.all[..Int(progress) + 1] {
+    match step {
+      :reported => {}
+      :answered => expect @rita.answer(case, "contest", [0]).status() == 200
+      :passed_on =>
+        expect @sam.rule(case, "uphold", [0]).status() == 200 and @rita.pass(case).status() == 200
+      :proposed => wait(49h)
+      :approved_once => expect @sam.approve(case).status() == 200
+      :appealed => {
+        expect @sue.approve(case).text_at("status") == "blocked"
+        for party in [@rita, @carl, @bea] { expect party.appeal(case).status() == 201 }
+      }
+      :closed => expect @sam.close(case).status() == 200
+    }
+  }
+
+  case
+}
+
+// All that this person can read of the only case.
+pub fn Person.reading_of(self, case: Str) -> List<Text> {
+  paths = ["", "/reports", "/history"].map(part => case + part)
+    + ["/cases", "/cases?limit=1", "/appeals", "/appeals?limit=1", "/appeals?open=true"]
+    + Status.all.map(status => "/cases?status={status.name}")
+  paths.map(path => {
+    reply = @client.get(path)
+    "{path} {reply.status()} {reply.body}"
+  })
 }
