@@ -144,8 +144,7 @@ fn Person.page_through(self, case: Str, limit: Int) -> (List<Text>, List<Text>) 
 
 // Returns the receipt of a report about shop.example/a.
 fn report_saying(description: Str) -> Text {
-  body = json.object().put("url", "https://shop.example/a").put("category", "phishing")
-  anonymous().post("/reports", body.put("description", description).finish()).text_at("id")
+  report("shop.example/a", reporter: none, description: description).text_at("id")
 }
 
 test "paging through a case's reports shows each once, even if they came at the same moment"
@@ -366,7 +365,7 @@ test "the proposal takes a path where it can, and compares the wider blocks" wit
     expect places(proposal, "blocks") == ["shop.example/a/b", "blog.example"]
     expect proposal.int_at("unrelated_sites.size") == 0 and proposal.int_at("approvers_needed") == 1
     expect places(proposal, "candidates", ".block")
-      == ["shop.example/a/b", "shop.example", "blog.example", "account", "server"]
+      == ["shop.example/a/b", "shop.example", "blog.example", "account of rita", "server"]
     expect proposal.int_at("candidates.3.unrelated_sites") == 2
     expect proposal.int_at("candidates.3.locations_covered") == 2
     expect List.filled_by(5, i => proposal.int_at("candidates.{i}.locations_covered"))
@@ -517,7 +516,7 @@ test "lifting a narrow block says what still covers it" with scenarios {
     _ = w.block(["wiki.example/a"])
     expect w.sam.close(narrow).status() == 200
     restored = w.sam.restore(w.shop, "/a/b")
-    expect places(restored, "still_covered_by", ".block") == ["account", "shop.example/a"]
+    expect places(restored, "still_covered_by", ".block") == ["account of rita", "shop.example/a"]
   })
 }
 
@@ -608,7 +607,8 @@ test "an innocent neighbor's appeal can lead to a narrower block" with scenarios
 
     expect w.sam.rule(case, "confirm_fix", [0]).status() == 200
     expect w.sam.approve(case).text_at("status") == "blocked"
-    expect w.blocks("required") == ["shop.example/a"] and w.blocks("released") == ["account"]
+    expect w.blocks("required") == ["shop.example/a"]
+      and w.blocks("released") == ["account of rita"]
   })
 }
 
@@ -849,7 +849,7 @@ test "a site that's removed while its case is blocked counts once that's reopene
     case = w.block(["wiki.example/a"])
     on_record = w.sam.reading_of(case)
     for site in [w.shop, w.blog, w.bakery] { expect w.sam.remove(site).status() == 204 }
-    expect w.sam.reading_of(case) == on_record and w.blocks("required") == ["account"]
+    expect w.sam.reading_of(case) == on_record and w.blocks("required") == ["account of rita"]
 
     expect w.sue.decide(w.carl.appeal(case), "reopened").status() == 200
     expect w.proposal(case).int_at("removed_sites.size") == 3
@@ -1052,6 +1052,36 @@ test "a new admin takes a stolen admin login back, and no case or block changes"
   })
 }
 
+test "a start with a name that's taken changes no role, even if it's a former admin's"
+    with scenarios {
+  with_world(w => {
+    _ = w.block_urgently(["shop.example/a", "blog.example/a"])
+    (admin, required) = (log_in("admin"), w.sam.client.get("/blocks?status=required").body)
+    change = `{"password":"admin password","new_password":"the thief's own"}`
+    expect admin.client.post("/password", change).status() == 200
+    thief = Person {
+      ..admin,
+      client: as_user("thief").with_login(try_log_in("admin", "the thief's own")),
+    }
+
+    start_with_admin("carl")
+    expect set_staff(thief, w.sam, true).status() == 204
+    expect w.sam.staff_names() == ["admin", "sam", "sue"]
+
+    start_with_admin("second")
+    second = log_in("second")
+    expect thief.client.get("/members").status() == 403
+    expect second.staff_names() == ["sam", "sue", "second"]
+    expect second.reset(admin.id).status() == 204
+    expect try_log_in("admin", "the thief's own").status() == 401
+    expect w.sam.client.get("/blocks?status=required").body == required
+
+    start_with_admin("admin")
+    expect second.staff_names() == ["sam", "sue", "second"]
+    expect set_staff(second, w.carl, false).status() == 204
+  })
+}
+
 type Login = admin | ann | bob | cleo
 type RoleStep = start_with(Login) | join(Login) | appoint(Login, Bool)
 type RoleSteps = List<RoleStep> where it.size <= 8
@@ -1111,7 +1141,7 @@ test "an emergency's proposal is for just the chosen locations, in any order" wi
 
     // The blog has an open location, but that wasn't chosen.
     wide = w.sam.read_emergency(case, [2, 0])
-    expect places(wide, "blocks") == ["account"] and wide.int_at("approvers_needed") == 2
+    expect places(wide, "blocks") == ["account of rita"] and wide.int_at("approvers_needed") == 2
     expect wide.json_at("unrelated_sites") == `["blog.example","bakery.example"]`
   })
 }
@@ -1180,7 +1210,7 @@ test "an emergency blocks its locations at once, and leaves the turn as it was" 
       == ["blocked", "in_progress"]
 
     expect w.sam.close(case).status() == 200 and w.blocks("required") == []
-    expect w.history(w.sam, case) == """
+    expect w.transcript(w.sam, case) == """
       emergency_blocked by sam [0,2] ["path shop.example/a","site blog.example"] "It can't wait."
       closed by sam "It's over."
       emergency_released by sam ["path shop.example/a","site blog.example"]
@@ -1204,7 +1234,7 @@ test "an emergency over an unrelated site takes two fresh approvals of the same 
     expect w.sam.approve_emergency(case, [0, 1]).status() == 200 and w.blocks("required") == []
 
     expect log_in("admin").approve_emergency(case, [1, 0]).status() == 200
-    expect w.blocks("required") == ["account"]
+    expect w.blocks("required") == ["account of rita"]
     expect not w.sam.read_emergency(case, [0, 1]).contains("approved_by")
     expect w.sam.events(case) == List<Text>.filled(3, "emergency_approval") + ["emergency_blocked"]
   })
@@ -1222,6 +1252,30 @@ test "a second approval that's sent twice doesn't count towards a renewal" with 
   })
 }
 
+test "a renewal takes a fresh reading, and its block keeps its `since`" with scenarios {
+  with_world(w => {
+    case = w.complain(["wiki.example/a"], "malware")
+    seen = w.sam.read_emergency(case, [0])
+    expect seen.int_at("blocks.size") == 1 and seen.text_at("blocks.0.node") == w.ritas_account
+    expect seen.json_at("unrelated_sites") == `["shop.example","blog.example","bakery.example"]`
+    admin = log_in("admin")
+    expect w.sam.approve_emergency_as_read(case, [0], seen).status() == 200
+    until = admin.approve_emergency_as_read(case, [0], seen).text_at("emergency.until")
+    (events, block) = (w.sam.events(case), w.block_on("account of rita"))
+    expect refusal(admin.approve_emergency_as_read(case, [0], seen)) == "409 stale_proposal"
+    expect w.sam.events(case) == events
+
+    again = w.sam.read_emergency(case, [0])
+    expect again.text_at("fingerprint") != seen.text_at("fingerprint")
+    expect not again.contains("approved_by")
+    expect w.sam.approve_emergency_as_read(case, [0], again).text_at("emergency.until") == until
+    wait(1m)
+    expect admin.approve_emergency_as_read(case, [0], again).text_at("emergency.until") > until
+    expect w.block_on("account of rita") == block
+    expect w.sam.close(case).status() == 200 and w.sam.restore(w.ritas_account).status() == 200
+  })
+}
+
 test "an emergency's first approval doesn't count for the ordinary proposal" with scenarios {
   with_world(w => {
     case = w.complain(["wiki.example/a"])
@@ -1231,7 +1285,7 @@ test "an emergency's first approval doesn't count for the ordinary proposal" wit
     expect refusal(w.sue.approve_emergency_as_read(case, [0], w.proposal(case)))
       == "409 wrong_status"
     expect w.sue.approve(case).text_at("status") == "proposed"
-    expect w.blocks("required") == ["account"]
+    expect w.blocks("required") == ["account of rita"]
   })
 }
 
@@ -1251,7 +1305,8 @@ test "whatever takes over from an emergency releases only the blocks that it doe
     expect w.blocks("required") == ["shop.example/a", "blog.example"]
     expect w.blocks("released") == ["shop.example/a/b"]
     expect w.sam.client.get("/nodes/{w.blog}/blocks").body == blog
-    expect w.history(w.sam, case).ends_with(`emergency_released by sam ["path shop.example/a/b"]`)
+    expect w.transcript(w.sam, case)
+      .ends_with(`emergency_released by sam ["path shop.example/a/b"]`)
   })
 }
 
@@ -1263,7 +1318,7 @@ test "an emergency outlasts the turns, and ends when its time is up" with scenar
     expect w.status(case) == "proposed" and w.blocks("required") == ["blog.example"]
     wait(1m + 1s)
     expect w.blocks("released") == ["blog.example"] and w.status(case) == "proposed"
-    expect w.history(w.sam, case).ends_with(`emergency_released ["site blog.example"]`)
+    expect w.transcript(w.sam, case).ends_with(`emergency_released ["site blog.example"]`)
     expect w.sam.restore(w.blog).status() == 200
   })
 }
@@ -1308,7 +1363,7 @@ test "lifting an emergency releases only its own hold on a block" with scenarios
     lifted = w.sue.lift(case)
     expect lifted.text_at("status") == "escalating" and not lifted.contains("emergency")
     expect w.blocks("required") == ["blog.example"] and w.blocks("released") == ["shop.example/b"]
-    expect w.history(w.sam, case).ends_with(
+    expect w.transcript(w.sam, case).ends_with(
       `emergency_released by sue ["site blog.example","path shop.example/b"] "It was a mistake."`
     )
   })
@@ -1354,7 +1409,7 @@ test "a ruling releases the emergency's blocks that have no location left" with 
     // The blog still has an open location, but that wasn't chosen.
     expect w.sam.rule(case, ruling, [1]).json_at("emergency.locations") == "[2]"
     expect w.blocks("required") == ["shop.example/a"]
-    expect w.history(w.sam, case).ends_with(`emergency_released by sam ["site blog.example"]`)
+    expect w.transcript(w.sam, case).ends_with(`emergency_released by sam ["site blog.example"]`)
 
     expect not w.sam.rule(case, ruling, [2]).contains("emergency")
     expect w.blocks("required") == [] and w.status(case) != "closed"
@@ -1368,11 +1423,63 @@ test "a site isn't left offline once its home page is cleared" with scenarios {
     wait(each(1h, 98h))
     expect w.sue.rule(case, "dismiss", [0]).text_at("emergency.until") == until
     expect w.blocks("required") == ["shop.example/login"]
-    expect w.history(w.sam, case).ends_with("""
+    expect w.transcript(w.sam, case).ends_with("""
       dismissed by sue [0] "I have looked at it."
       emergency_narrowed by sue ["path shop.example/login"]
       emergency_released by sue ["site shop.example"]
       """)
+  })
+}
+
+test "a site's block narrows to its paths, and those narrow further, ruling by ruling"
+    with scenarios {
+  with_world(w => {
+    pages = ["", "login", "forum", "forum/post7"]
+    receipts = pages.map(page => report("shop.example/{page}").text_at("id"))
+    case = w.complain([])
+    seen = w.sam.read_emergency(case, [0, 1, 2, 3])
+    blocked = w.sam.approve_emergency_as_read(case, [0, 1, 2, 3], seen)
+    expect places(blocked, "blocks") == ["shop.example"]
+    expect refusal(w.sam.approve_emergency_as_read(case, [0, 1, 2, 3], seen))
+      == "409 stale_proposal"
+
+    shown = w.sam.rule(case, "dismiss", [0])
+    expect places(shown, "blocks") == ["shop.example/login", "shop.example/forum"]
+    expect shown.json_at("emergency.locations") == "[1,2,3]"
+    expect shown.text_at("emergency.until") == blocked.text_at("emergency.until")
+    expect w.block_on("shop.example").status == "released"
+    expect receipts.map(id => read_receipt(id).text_at("outcome"))
+      == ["dismissed", "blocked", "blocked", "blocked"]
+
+    login = w.block_on("shop.example/login")
+    expect places(w.sam.rule(case, "confirm_fix", [2]), "blocks")
+      == ["shop.example/login", "shop.example/forum/post7"]
+    expect w.block_on("shop.example/login") == login
+    expect places(w.sam.rule(case, "dismiss", [3]), "blocks") == ["shop.example/login"]
+    expect w.transcript(w.carl, case) == """
+      emergency_blocked [0,1,2,3] ["site shop.example"] "It can't wait."
+      dismissed [0] "I have looked at it."
+      emergency_narrowed ["path shop.example/login","path shop.example/forum"]
+      emergency_released ["site shop.example"]
+      fix_confirmed [2] "I have looked at it."
+      emergency_narrowed ["path shop.example/forum/post7"]
+      emergency_released ["path shop.example/forum"]
+      dismissed [3] "I have looked at it."
+      emergency_released ["path shop.example/forum/post7"]
+      """
+  })
+}
+
+test "a site's block stays whole if its paths can no longer be blocked" with scenarios {
+  with_world(w => {
+    expect w.sam.lift(w.block_urgently(["shop.example/"], "malware")).status() == 200
+    case = w.block_urgently(["shop.example/", "shop.example/a"], "illegal_content")
+    expect w.block_on("shop.example").status == "required"
+    expect w.sam.client.patch("/nodes/{w.shop}", `{"can_block_paths":false}`).status() == 200
+    shown = w.sam.rule(case, "dismiss", [0])
+    expect places(shown, "blocks") == ["shop.example"]
+    expect shown.json_at("emergency.locations") == "[1]"
+    expect w.transcript(w.carl, case).ends_with(`dismissed [0] "I have looked at it."`)
   })
 }
 
@@ -1381,7 +1488,7 @@ test "a site that's cleared isn't left under an emergency's block" with scenario
     expect w.sam.client.patch("/nodes/{w.carls_account}", `{"can_block":true}`).status() == 200
     receipt = "/reports/{report("wiki.example/a").text_at("id")}"
     case = w.complain(["shop.example/a", "blog.example/a"])
-    expect places(w.sam.approve_emergency(case, [0, 1, 2]), "blocks") == ["account"]
+    expect places(w.sam.approve_emergency(case, [0, 1, 2]), "blocks") == ["account of carl"]
     expect w.rita.answer(case, "fix", [1, 2]).json_at("emergency.locations") == "[0,1,2]"
     expect w.sam.rule(case, "uphold", [2]).json_at("emergency.locations") == "[0,1,2]"
 
@@ -1418,7 +1525,7 @@ test "the chain and the neighbors can appeal while an emergency stands" with sce
     w.block_at_once(case, [0])
     appeals = [w.rita, w.carl, w.bea].map(party => party.appeal(case))
     expect w.sue.decide(appeals[0], "denied").status() == 200
-    expect w.blocks("required") == ["account"]
+    expect w.blocks("required") == ["account of rita"]
 
     // What's still open when the emergency ends is heard all the same.
     expect w.sam.lift(case).status() == 200
@@ -1441,7 +1548,7 @@ test "reopening ends an emergency and its renewal, and changes nothing else" wit
     status = w.status(case)
     on_turn = [w.rita, w.carl].map(party => party.is_on_turn(case))
     expect w.sue.decide(w.bea.appeal(case), "reopened").status() == 200
-    expect w.blocks("released") == ["account"] and w.status(case) == status
+    expect w.blocks("released") == ["account of rita"] and w.status(case) == status
     expect [w.rita, w.carl].map(party => party.is_on_turn(case)) == on_turn
     expect not w.sam.read_emergency(case, [0]).contains("approved_by")
     expect w.carl.events(case).last_items(2) == ["reopened", "emergency_released"]
@@ -1800,149 +1907,6 @@ test "reporters see their reports and erase their contacts, after the earlier ca
   with_server(() => run_through_erasures())
 }
 
-// ## The first five cases of the ticket on five faults
-
-// A fourth server has no holder. A star marks where a block is available:
-//
-//     rita's account*
-//       olaf's account*
-//         florist.example*    Its paths can be blocked too.
-//         dairy.example
-data FourthServer { admin: Person, tess: Person, olaf: Person, olafs_account: Text, florist: Text }
-
-fn add_fourth_server() -> FourthServer {
-  (admin, tess, olaf) = (log_in("admin"), log_in("tess"), log_in("olaf"))
-  ritas_account = tess.add_account(tess.add_server("web-4"), log_in("rita"), true)
-  olafs_account = tess.add_account(ritas_account, olaf, true)
-  florist = tess.add_site(olafs_account, "florist.example", :paths)
-  _ = tess.add_site(olafs_account, "dairy.example", :nothing)
-  FourthServer { admin, tess, olaf, olafs_account, florist }
-}
-
-// The last entries of Olaf's history, each as its event and its blocks.
-fn FourthServer.last_entries(self, case: Str, count: Size) -> List<Text> {
-  listing = json.parse(@olaf.client.get("{case}/history").body)
-  entries = listing.at("items")
-    .items()
-    .map(item => { "{item.at("event").text()} {item.at("blocks").json()}" })
-
-  copy entries.last_items(count)
-}
-
-// Case 1.
-fn FourthServer.renew_after_double_click(self) {
-  FourthServer { admin, tess, .. } = self
-  case = tess.complain(["dairy.example/x"], "malware")
-  seen = tess.read_emergency(case, [0])
-  expect seen.int_at("blocks.size") == 1 and seen.text_at("blocks.0.node") == @olafs_account
-  expect seen.json_at("unrelated_sites") == `["florist.example"]`
-  expect tess.approve_emergency_as_read(case, [0], seen).status() == 200
-  until = admin.approve_emergency_as_read(case, [0], seen).text_at("emergency.until")
-  (events, since) = (tess.events(case), tess.listed(@olafs_account, "/", "since"))
-  expect refusal(admin.approve_emergency_as_read(case, [0], seen)) == "409 stale_proposal"
-  expect tess.events(case) == events
-
-  again = tess.read_emergency(case, [0])
-  expect again.text_at("fingerprint") != seen.text_at("fingerprint")
-  expect not again.contains("approved_by")
-  expect tess.approve_emergency_as_read(case, [0], again).text_at("emergency.until") == until
-  wait(1m)
-  expect admin.approve_emergency_as_read(case, [0], again).text_at("emergency.until") > until
-  expect tess.listed(@olafs_account, "/", "since") == since
-  expect tess.close(case).status() == 200 and tess.restore(@olafs_account).status() == 200
-}
-
-// Cases 2 and 3.
-fn FourthServer.narrow_to_login(self) {
-  tess = @tess
-  pages = ["", "login", "forum", "forum/post7"]
-  receipts = pages.map(page => report("florist.example/{page}").text_at("id"))
-  case = tess.complain([])
-  seen = tess.read_emergency(case, [0, 1, 2, 3])
-  blocked = tess.approve_emergency_as_read(case, [0, 1, 2, 3], seen)
-  expect places(blocked, "blocks") == ["florist.example"]
-  expect refusal(tess.approve_emergency_as_read(case, [0, 1, 2, 3], seen)) == "409 stale_proposal"
-
-  shown = tess.rule(case, "dismiss", [0])
-  expect places(shown, "blocks") == ["florist.example/login", "florist.example/forum"]
-  expect shown.json_at("emergency.locations") == "[1,2,3]"
-  expect shown.text_at("emergency.until") == blocked.text_at("emergency.until")
-  expect tess.listed(@florist, "/", "status") == `"released"`
-  expect @last_entries(case, 3) == [
-    "dismissed []",
-    `emergency_narrowed ["path florist.example/login","path florist.example/forum"]`,
-    `emergency_released ["site florist.example"]`,
-  ]
-  expect receipts.map(id => read_receipt(id).text_at("outcome"))
-    == ["dismissed", "blocked", "blocked", "blocked"]
-
-  since = tess.listed(@florist, "/login", "since")
-  expect places(tess.rule(case, "confirm_fix", [2]), "blocks")
-    == ["florist.example/login", "florist.example/forum/post7"]
-  expect tess.listed(@florist, "/login", "since") == since
-  expect places(tess.rule(case, "dismiss", [3]), "blocks") == ["florist.example/login"]
-  expect @last_entries(case, 5) == [
-    "fix_confirmed []",
-    `emergency_narrowed ["path florist.example/forum/post7"]`,
-    `emergency_released ["path florist.example/forum"]`,
-    "dismissed []",
-    `emergency_released ["path florist.example/forum/post7"]`,
-  ]
-}
-
-// Case 4.
-fn FourthServer.keep_site_without_paths(self) {
-  tess = @tess
-  case = tess.complain(["florist.example/", "florist.example/a"], "illegal_content")
-  expect tess.approve_emergency(case, [0, 1]).status() == 200
-  expect tess.listed(@florist, "/", "status") == `"required"`
-  expect tess.client.patch("/nodes/{@florist}", `{"can_block_paths":false}`).status() == 200
-  shown = tess.rule(case, "dismiss", [0])
-  expect places(shown, "blocks") == ["florist.example"]
-  expect shown.json_at("emergency.locations") == "[1]"
-  expect @last_entries(case, 1) == ["dismissed []"]
-}
-
-// Case 5.
-fn FourthServer.replace_admin(self) {
-  FourthServer { admin, tess, olaf, .. } = self
-  required = tess.client.get("/blocks?status=required").body
-  change = `{"password":"admin password","new_password":"the thief's own"}`
-  expect admin.client.post("/password", change).status() == 200
-  thief = Person {
-    ..admin,
-    client: as_user("thief").with_login(try_log_in("admin", "the thief's own")),
-  }
-
-  start_with_admin("olaf")
-  expect set_staff(thief, tess, true).status() == 204
-  expect tess.staff_names() == ["admin", "sam", "tess"]
-
-  start_with_admin("second")
-  second = log_in("second")
-  expect thief.client.get("/members").status() == 403
-  expect second.staff_names() == ["sam", "tess", "second"]
-  expect second.reset(admin.id).status() == 204
-  expect try_log_in("admin", "the thief's own").status() == 401
-  expect tess.client.get("/blocks?status=required").body == required
-
-  start_with_admin("admin")
-  expect second.staff_names() == ["sam", "tess", "second"]
-  expect set_staff(second, olaf, false).status() == 204
-}
-
-test "a repeat is refused, blocks narrow and the admin is replaced, after the earlier cases"
-    with scenarios {
-  with_server(() => {
-    run_through_erasures()
-    server = add_fourth_server()
-    server.renew_after_double_click()
-    server.narrow_to_login()
-    server.keep_site_without_paths()
-    server.replace_admin()
-  })
-}
-
 // ## Changes to the tree
 
 test "a proposal follows the blocks that are available" with scenarios {
@@ -2022,13 +1986,12 @@ test "an erased contact leaves the data folder within a day, or at the next star
 
 // Adds so much that the store doesn't rewrite its files at a start by itself.
 fn send_long_reports() {
-  body = json.object()
-    .put("url", "https://blog.example/a")
-    .put("category", "spam")
-    .put("description", "x".repeat(8_000))
-    .finish()
+  longest = "x".repeat(8_000)
   for _ in 0..3 {
-    for _ in 0..500 { expect anonymous().post("/reports", body).status() == 201 }
+    for _ in 0..500 {
+      expect report("blog.example/a", "spam", none, longest).status() == 201
+    }
+
     wait(1h, jumps: 1)
   }
 }
@@ -2088,29 +2051,6 @@ test "a reporter can follow what becomes of their report" with scenarios {
   })
 }
 
-// Each entry of a case's history on a line, with people's names in place of their ids.
-fn World.history(self, viewer: Person, case: Str) -> Text {
-  var lines = List<Text>()
-  listed = json.parse(viewer.client.get("{case}/history").body)
-  for entry in listed.at("items").items() {
-    var line = entry.at("event").text()
-    for field in ["by", "party"] {
-      id = entry.at(field).opt_text() else continue
-      person = [@sam, @sue, @rita, @carl, @bea].first_where(each => each.id == id)
-      line.add(" {field} {person?.name else id}")
-    }
-
-    for field in ["locations", "blocks", "text"] {
-      value = entry.at(field).json()
-      if value != "[]" and value != "null" { line.add(" {value}") }
-    }
-
-    lines.push(line)
-  }
-
-  lines.join("\n")
-}
-
 test "a case's history says who did what, and each party sees their part" with scenarios {
   with_world(w => {
     case = w.complain(["wiki.example/a", "wiki.example/b"])
@@ -2128,7 +2068,7 @@ test "a case's history says who did what, and each party sees their part" with s
     expect findings(w.carl.client.get(case)) == ["dismissed", "fixed"]
     expect w.sam.restore(w.ritas_account).status() == 200
 
-    expect w.history(w.sam, case) == """
+    expect w.transcript(w.sam, case) == """
       contested by rita party rita [0] "This is my answer."
       upheld by sam [0] "I have looked at it."
       passed_on by rita party rita
@@ -2142,7 +2082,7 @@ test "a case's history says who did what, and each party sees their part" with s
       overturned by sue
       restored by sam ["account account of rita"] "It's back online."
       """
-    expect w.history(w.carl, case) == """
+    expect w.transcript(w.carl, case) == """
       upheld [0] "I have looked at it."
       fix_claimed party carl [1] "This is my answer."
       fix_confirmed [1] "I have looked at it."
@@ -2581,12 +2521,12 @@ test "whatever fails, a contact that's said to be erased stays erased" with scen
 // ## A plain model of approvals, blocks and appeals
 
 // Each page with the block that the tree in helpers.tests allows for it.
-table Page | address: Str       | block: Str       | hits_others: Bool {
-  shop     | "shop.example/a"   | "shop.example/a" | false
-  blog_a   | "blog.example/a"   | "blog.example"   | false
-  blog_b   | "blog.example/b"   | "blog.example"   | false
-  wiki     | "wiki.example/a"   | "account"        | true
-  bakery   | "bakery.example/a" | "account"        | true
+table Page | address: Str       | block: Str        | hits_others: Bool {
+  shop     | "shop.example/a"   | "shop.example/a"  | false
+  blog_a   | "blog.example/a"   | "blog.example"    | false
+  blog_b   | "blog.example/b"   | "blog.example"    | false
+  wiki     | "wiki.example/a"   | "account of rita" | true
+  bakery   | "bakery.example/a" | "account of rita" | true
 }
 
 type Approver = sam | sue
@@ -2796,7 +2736,7 @@ table Spot | site: Str | path: Str | block: Str {
   shop_a   | "shop"    | "a"       | "shop.example/a"
   blog_a   | "blog"    | "a"       | "blog.example"
   blog_b   | "blog"    | "b"       | "blog.example"
-  wiki_a   | "wiki"    | "a"       | "account"
+  wiki_a   | "wiki"    | "a"       | "account of carl"
 }
 
 type Spots = List<Spot> where 1 <= it.size <= 4
@@ -2831,7 +2771,7 @@ data ModelEmergency {
 }
 
 fn blocks_of(spots: Set<Spot>) -> Set<Text> {
-  Set.of(if spots.has(:wiki_a) { ["account"] } else { spots.map(spot => copy spot.block) })
+  Set.of(if spots.has(:wiki_a) { ["account of carl"] } else { spots.map(spot => copy spot.block) })
 }
 
 fn sites_of(spots: Set<Spot>) -> Set<Text> { Set.of(spots.map(spot => copy spot.site)) }
@@ -2864,7 +2804,7 @@ fn ModelEmergency.dismiss(edit self, spot: Spot) -> Bool {
   if @open.is_empty() { @status = "closed" }
   left = @chosen.intersection(@open)
   is_site_cleared = sites_of(left) != sites_of(@chosen)
-  kept = if is_site_cleared and @blocks.has("account") { Set<Spot>() } else { left }
+  kept = if is_site_cleared and @blocks.has("account of carl") { Set<Spot>() } else { left }
   @require_only(blocks_of(kept), kept)
   true
 }
@@ -3012,7 +2952,7 @@ fn proposed_for(pages: [Text], reach: Reach) -> List<Text> {
   match reach {
     :paths => pages.filter(page => pages.all(other => other == page or not is_within(page, other)))
     :whole_site => ["shop.example"]
-    :nothing => ["account"]
+    :nothing => ["account of rita"]
   }
 }
 

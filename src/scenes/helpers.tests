@@ -1,5 +1,5 @@
 // Steps that the scenes share. A scene runs the real server on a simulated network, disk and clock.
-import json
+import json { Json }
 import server/scenarios { Reply, TestClient, anonymous, as_user, wait }
 import ../cases { Status }
 import ../main
@@ -150,18 +150,29 @@ pub fn new_world() -> World {
 // ## Reports
 
 const contact = "cert@bank.example"
+const usual_description = "It asks for bank logins."
 
-pub fn report_body(address: Str, category: Str = "phishing", reporter: Str? = contact) -> Text {
+pub fn report_body(
+  address: Str,
+  category: Str = "phishing",
+  reporter: Str? = contact,
+  description: Str = usual_description,
+) -> Text {
   json.object()
     .put("url", "https://{address}")
     .put("category", category)
-    .put("description", "It asks for bank logins.")
+    .put("description", description)
     .put("reporter", reporter)
     .finish()
 }
 
-pub fn report(address: Str, category: Str = "phishing", reporter: Str? = contact) -> Reply {
-  anonymous().post("/reports", report_body(address, category, reporter))
+pub fn report(
+  address: Str,
+  category: Str = "phishing",
+  reporter: Str? = contact,
+  description: Str = usual_description,
+) -> Reply {
+  anonymous().post("/reports", report_body(address, category, reporter, description))
 }
 
 pub fn read_receipt(id: Str) -> Reply { anonymous().get("/reports/{id}") }
@@ -189,12 +200,6 @@ pub fn Person.is_on_turn(self, case: Str) -> Bool {
 }
 
 pub fn Person.pass(self, case: Str) -> Reply { @client.post("{case}/pass", "") }
-
-// The events in a case's history that this person can see.
-pub fn Person.events(self, case: Str) -> List<Text> {
-  listed = @client.get("{case}/history")
-  List.filled_by(listed.int_at("items.size"), i => listed.text_at("items.{i}.event"))
-}
 
 pub fn Person.answer(self, case: Str, answer: Str, locations: List<Int>) -> Reply {
   body = json.object().put("answer", answer).put("locations", locations)
@@ -225,16 +230,18 @@ pub fn World.escalate(self, addresses: [Str], category: Str = "phishing") -> Tex
 
 pub fn World.proposal(self, case: Str) -> Reply { @sam.client.get("{case}/proposal") }
 
-// Describes each place in a reply's list, as in "shop.example/a", "shop.example" or "account".
+// Describes a place, as in "shop.example/a", "shop.example", "account of rita" or "server".
+fn place_at(reply: Reply, at: Str) -> Text {
+  match reply.text_at("{at}.level") {
+    "path" => reply.text_at("{at}.name") + reply.text_at("{at}.path")
+    "site" | "account" => reply.text_at("{at}.name")
+    else => reply.text_at("{at}.level")
+  }
+}
+
+// Describes each place in a reply's list.
 pub fn places(reply: Reply, list: Str, field: Str = "") -> List<Text> {
-  List.filled_by(reply.int_at("{list}.size"), i => {
-    at = "{list}.{i}{field}"
-    match reply.text_at("{at}.level") {
-      "path" => reply.text_at("{at}.name") + reply.text_at("{at}.path")
-      "site" => reply.text_at("{at}.name")
-      else => reply.text_at("{at}.level")
-    }
-  })
+  List.filled_by(reply.int_at("{list}.size"), i => place_at(reply, "{list}.{i}{field}"))
 }
 
 pub fn Person.approve_as_read(self, case: Str, proposal: Reply) -> Reply {
@@ -265,8 +272,27 @@ pub fn Person.restore(self, node: Str, path: Str = "/") -> Reply {
   @client.post("/restorations", body.finish())
 }
 
+pub data ListedBlock { place: Text, status: Text, since: Text, required_by: List<Text> }
+
+pub fn World.list_blocks(self, query: Str = "") -> List<ListedBlock> {
+  listed = @sam.client.get("/blocks{query}")
+  List.filled_by(listed.int_at("items.size"), i => ListedBlock {
+    place: place_at(listed, "items.{i}.block"),
+    status: listed.text_at("items.{i}.status"),
+    since: listed.text_at("items.{i}.since"),
+    required_by: json.decode<List<Text>>(listed.json_at("items.{i}.required_by")),
+  })
+}
+
+// The places whose blocks have this status.
 pub fn World.blocks(self, status: Str) -> List<Text> {
-  places(@sam.client.get("/blocks?status={status}"), "items", ".block")
+  listed = @list_blocks("?status={status}")
+  expect listed.all(block => block.status == status)
+  listed.map(block => copy block.place)
+}
+
+pub fn World.block_on(self, place: Str) -> ListedBlock {
+  @list_blocks().first_where(block => block.place == place) else panic("that block isn't listed")
 }
 
 // ## Appeals
@@ -309,8 +335,57 @@ pub fn World.block_at_once(self, case: Str, locations: List<Int>) {
   }
 }
 
+// Reports these addresses, and brings an emergency into force for them all.
+pub fn World.block_urgently(self, addresses: [Str], category: Str = "phishing") -> Text {
+  case = @complain(addresses, category)
+  @block_at_once(case, List.filled_by(addresses.size, i => i))
+  case
+}
+
 pub fn Person.lift(self, case: Str) -> Reply {
   @client.post("{case}/emergency/lift", `{"text":"It was a mistake."}`)
+}
+
+// ## Histories
+
+pub data Entry is Json {
+  at: Moment,
+  event: Text,
+  by: Text?,
+  party: Text?,
+  locations: List<Int>,
+  blocks: List<Text>,
+  text: Text?,
+}
+
+data History is Json { items: List<Entry> }
+
+// The entries of a case's history that this person can see.
+pub fn Person.history(self, case: Str) -> List<Entry> {
+  json.decode<History>(@client.get("{case}/history").body).items
+}
+
+pub fn Person.events(self, case: Str) -> List<Text> {
+  @history(case).map(entry => copy entry.event)
+}
+
+// Each of those entries on a line, with people's names in place of their ids.
+pub fn World.transcript(self, reader: Person, case: Str) -> Text {
+  lines = reader.history(case).map(entry => {
+    var line = entry.event
+    if entry.by is some(id) { line.add(" by {@name_of(id)}") }
+    if entry.party is some(id) { line.add(" party {@name_of(id)}") }
+    if not entry.locations.is_empty() { line.add(" {json.encode(entry.locations)}") }
+    if not entry.blocks.is_empty() { line.add(" {json.encode(entry.blocks)}") }
+    if entry.text is some(text) { line.add(" {json.quote(text)}") }
+    line
+  })
+
+  lines.join("\n")
+}
+
+fn World.name_of(self, id: Str) -> Text {
+  [@sam, @sue, @rita, @carl, @bea].first_where(person => person.id == id)?.name else id
 }
 
 // ## A case at every stage
