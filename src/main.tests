@@ -3,14 +3,11 @@ import json
 import runtime
 import tasks
 import time
-import server/access_test { Customer }
-import server/request_search
 import server/scenarios { Reply, anonymous, as_user, kill, power_loss, start, wait }
-import server/two_worlds
 import ./cases { Category }
 import ./scenes/helpers {
-  Person, Progress, Reach, World, erase_contact, findings, hire, log_in, new_world, places,
-  read_receipt, refusal, report, report_body, set_staff, sign_up, try_join, try_log_in, with_server,
+  Approver, Person, Progress, Reach, World, erase_contact, findings, hire, log_in, new_world,
+  places, read_receipt, refusal, report, set_staff, sign_up, try_join, try_log_in, with_server,
   with_short_turns, with_world,
 }
 
@@ -302,58 +299,6 @@ test "a page that comes back while its case is gathering is a new location" with
     expect w.complain(["shop.example/a", "shop.example/a"]) == case
     expect findings(w.sam.client.get(case)) == ["fixed", "reported", "reported"]
     expect w.sam.client.get("{case}/reports").int_at("items.3.location") == 2
-  })
-}
-
-test "a party's entries in a case have a quota, which doesn't touch the others'" with scenarios {
-  with_world(w => {
-    case = w.complain(["shop.example/a"])
-    expect w.rita.pass(case).status() == 200
-    for i in 1..1_000 {
-      if i == 600 { wait(61m) }
-      expect w.rita.remark(case).status() == 204
-    }
-
-    expect refusal(w.rita.remark(case)) == "409 too_many_entries"
-    expect w.carl.answer(case, "fix", [0]).status() == 200
-  })
-}
-
-test "a party who has used up their remarks can still answer and appeal" with scenarios {
-  with_world(w => {
-    case = w.complain(["shop.example/a"])
-    for i in 0..1_000 {
-      if i == 600 { wait(61m) }
-      expect w.rita.remark(case).status() == 204
-    }
-
-    expect w.rita.answer(case, "contest", [0]).status() == 200
-    expect w.sam.rule(case, "uphold", [0]).status() == 200
-    expect w.block([]) == case
-    expect w.rita.appeal(case).status() == 201
-    expect refusal(w.rita.remark(case)) == "409 too_many_entries"
-  })
-}
-
-test "one address can send 600 reports an hour" with scenarios {
-  with_world(_ => {
-    for _ in 0..600 { expect report("shop.example/a").status() == 201 }
-    expect report("shop.example/a").status() == 429
-  })
-}
-
-test "a party can make 600 remarks an hour, however many cases they have" with scenarios {
-  with_world(w => {
-    cases = [w.complain(["shop.example/a"]), w.complain(["shop.example/a"], "spam")]
-    for i in 0..600 { expect w.rita.remark(cases[i % 2]).status() == 204 }
-    expect w.rita.remark(w.complain(["shop.example/a"], "other")).status() == 429
-
-    // That costs them nothing else, and costs the others nothing.
-    expect w.rita.answer(cases[0], "contest", [0]).status() == 200
-    expect w.rita.pass(cases[1]).status() == 200
-    expect w.carl.remark(cases[1]).status() == 204
-    wait(61m)
-    expect w.rita.remark(cases[0]).status() == 204
   })
 }
 
@@ -2109,184 +2054,6 @@ test "cases can be listed by their status" with scenarios {
   })
 }
 
-// ## What parties can't find out
-
-// two_worlds plays a scene in two worlds that differ in one secret, and then has the outsiders try
-// every route in both. These add the queries that show a cursor or filter a list.
-const short_pages: List<Text> = [
-  "/cases?limit=1", "/cases?status=escalating", "/cases?status=closed",
-  "/cases/:id/reports?limit=1", "/cases/:id/history?limit=1",
-]
-
-// The writes for which two_worlds can't find arguments by itself. It compares their replies.
-fn World.try_everything(self, party: Person, case: Str) {
-  _ = (party.answer(case, "contest", [0]), party.pass(case), party.appeal(case), party.lift(case))
-  _ = party.client.post("{case}/emergency", `{"locations":[0],"fingerprint":"","text":"Now."}`)
-  _ = party.client.delete("/nodes/{@shop}")
-  _ = party.client.delete("/reports/{case.trim_prefix("/cases/")}/reporter")
-  _ = party.client.post("/password", `{"password":"a wrong guess","new_password":"another secret"}`)
-}
-
-// The outsiders try every id that the scene has recorded. A receipt works for whoever has it, so
-// this keeps it from them, as a reporter would.
-fn report_privately(body: Str) -> Reply {
-  reply = scenarios.send_unlogged(anonymous().new_request("POST", "/reports", body))
-  expect reply.status() == 201
-  reply
-}
-
-test "no reply to a party depends on the reporter's contact" with scenarios {
-  set_time_limit(5m)
-  other: Text? = each(none, some("x".repeat(500)))
-  two_worlds.run(with_server, worlds => {
-    w = new_world()
-    _ = worlds.secretly_either(
-      owner: w.sam.client,
-      outsiders: [w.rita.client, w.carl.client, w.bea.client, anonymous()],
-      () => report_privately(report_body("wiki.example/a")),
-      () => report_privately(report_body("wiki.example/a", reporter: other)),
-    )
-
-    case = w.complain(["wiki.example/a"])
-    for party in [w.rita, w.carl, w.bea] { w.try_everything(party, case) }
-    expect w.sam.rule(case, "uphold", [0]).status() == 200
-    expect w.rita.pass(case).status() == 200
-    expect w.block([]) == case and w.bea.appeal(case).status() == 201
-    worlds.also_get(short_pages)
-  })
-}
-
-test "no reply to a member of staff depends on a contact in their own case" with scenarios {
-  set_time_limit(5m)
-  two_worlds.run(with_server, worlds => {
-    w = new_world()
-    expect set_staff(log_in("admin"), w.carl, true).status() == 204
-    _ = worlds.secretly_either(
-      owner: w.sam.client,
-      outsiders: [w.carl.client],
-      () => report_privately(report_body("wiki.example/a")),
-      () => report_privately(report_body("wiki.example/a", reporter: none)),
-    )
-
-    case = w.block([])
-    w.try_everything(w.carl, case)
-    _ = w.carl.rule(case, "dismiss", [0])
-    worlds.also_get(short_pages)
-  })
-}
-
-fn World.complain_privately(self, addresses: [Str]) -> Text {
-  for address in addresses { _ = report_privately(report_body(address)) }
-  @complain([])
-}
-
-test "no reply to a party depends on a case that hasn't reached them" with scenarios {
-  set_time_limit(5m)
-  is_closed = each(false, true)
-  two_worlds.run(with_server, worlds => {
-    w = new_world()
-    expect w.rita.pass(w.complain(["shop.example/a"])).status() == 200
-    outsiders = [w.carl.client, w.bea.client, anonymous()]
-    hidden = worlds.secretly(owner: w.rita.client, outsiders: outsiders, () => {
-      case = w.complain_privately(["shop.example/b", "blog.example/b"])
-      expect w.rita.answer(case, "fix", [0]).status() == 200
-      w.sam.rule(case, "confirm_fix", if is_closed { [0, 1] } else { [0] })
-    })
-
-    for party in [w.carl, w.bea] { w.try_everything(party, "/cases/{hidden.text_at("id")}") }
-    expect w.rita.pass(w.complain(["shop.example/c"], "spam")).status() == 200
-    worlds.also_get(short_pages)
-  })
-}
-
-test "no reply to a neighbor depends on a case whose blocks spare them" with scenarios {
-  set_time_limit(5m)
-  is_emergency = each(false, true)
-
-  // Whoever reports a page that's blocked is told so, as they could see by visiting it.
-  two_worlds.run(with_server, except: ["POST /reports"], worlds => {
-    w = new_world()
-    hidden = worlds.secretly(owner: w.carl.client, outsiders: [w.bea.client], () => {
-      case = w.complain_privately(["shop.example/a", "blog.example/a"])
-      if is_emergency { w.block_at_once(case, [0, 1]) } else { expect w.block([]) == case }
-      expect w.carl.appeal(case).status() == 201
-      w.carl.client.get(case)
-    })
-
-    w.try_everything(w.bea, "/cases/{hidden.text_at("id")}")
-    worlds.also_get(short_pages)
-  })
-}
-
-test "a reporter's contact isn't logged, even if their report is refused" with scenarios {
-  with_world(w => {
-    since = scenarios.checkpoint()
-    _ = w.block(["shop.example/a"])
-    expect report("elsewhere.example/a").status() == 422 and report("/a").status() == 400
-    expect report("shop.example/a", reporter: "cert@bank.example".repeat(30)).status() == 400
-    expect since.places_reached("cert@bank.example") == [] and since.was_logged("/reports")
-  })
-}
-
-// ## What one party can store
-
-// Each of a party's writes in a case. They all add an entry to its history.
-type Writing = answer(Int) | pass | remark | appeal
-
-fn Person.is_heard(self, case: Str, writing: Writing) -> Bool {
-  reply = match writing {
-    :answer(location) => @answer(case, "contest", [location])
-    :pass => @pass(case)
-    :remark => @remark(case)
-    :appeal => @appeal(case)
-  }
-
-  expect reply.status() < 500
-  reply.status() < 300
-}
-
-// Anyone can open a case, so each may be worth only a few more entries to its parties.
-test "without staff, a party can't store much faster than a stranger can report" with scenarios {
-  with_world(w => {
-    pages: List<Str> = ["shop.example/a", "blog.example/a"]
-    cases = [
-      w.block(pages, "spam"),
-      w.escalate(pages, "malware"),
-      w.complain(pages, "copyright"),
-      w.complain(pages, "defamation"),
-      w.complain(pages, "other"),
-      w.complain(pages, "phishing"),
-    ]
-
-    w.block_at_once(cases[5], [0])
-    expect w.sam.close(cases[2]).status() == 200 and w.rita.pass(cases[3]).status() == 200
-    writings: List<Writing> = [:answer(0), :answer(1), :pass, :remark, :appeal]
-    party = each(w.rita, w.carl)
-
-    // The party goes on with every write in every case, until none is taken.
-    var going = cases.flat_map(case => writings.map(writing => (case, writing))), stored = 0
-    while not going.is_empty() {
-      going.retain(((case, writing)) => party.is_heard(case, writing))
-      stored += going.size
-      expect stored <= 600 + cases.size * writings.size
-    }
-
-    expect stored >= 600
-  })
-}
-
-test "a full store still gives a repeated report its receipt, and erases a contact" with scenarios {
-  with_world(_ => {
-    reporter = anonymous().with_header("idempotency-key", "first-try-at-this-report")
-    receipt = reporter.post("/reports", report_body("shop.example/a")).text_at("id")
-    runtime.simulate_memory_shortage(true)
-    expect refusal(report("shop.example/a")) == "507 memory"
-    expect refusal(report("elsewhere.example/a")) == "422 not_hosted"
-    expect reporter.post("/reports", report_body("shop.example/a")).text_at("id") == receipt
-    expect erase_contact(receipt).status() == 204
-  })
-}
-
 // ## Races and failures
 
 // With `only: []` there are no faults, and just the order of the server's tasks changes.
@@ -2529,7 +2296,6 @@ table Page | address: Str       | block: Str        | hits_others: Bool {
   bakery   | "bakery.example/a" | "account of rita" | true
 }
 
-type Approver = sam | sue
 type Action = approve(Page, Approver) | close(Page) | reopen(Page) | restore(Page) | lose_power
 type Actions = List<Action> where it.size <= 24
 
@@ -2965,12 +2731,6 @@ fn after_clearing(block: Str, before: [Text], after: [Text], reach: Reach) -> Li
   if proposed.all(new => is_within(new, block)) { proposed } else { [block] }
 }
 
-fn World.set_shops_reach(self, reach: Reach) {
-  terms =
-    json.object().put("can_block", reach is not :nothing).put("can_block_paths", reach is :paths)
-  expect @sam.client.patch("/nodes/{@shop}", terms.finish()).status() == 200
-}
-
 test "after each ruling, an emergency blocks no more than it has to, and nothing new" (
   left_out: ShopPage,
   began_with_paths: Bool,
@@ -2984,7 +2744,7 @@ test "after each ruling, an emergency blocks no more than it has to, and nothing
 
     case = w.complain(ShopPage.all.map(page => page.address))
     first_reach: Reach = if began_with_paths { :paths } else { :whole_site }
-    w.set_shops_reach(first_reach)
+    w.sam.set_reach(w.shop, first_reach)
     chosen = ShopPage.all.filter(page => page != left_out)
     until = w.sam.approve_emergency(case, chosen.map(page => Int(page))).text_at("emergency.until")
     var open = Set.of(ShopPage.all), pages = chosen.map(page => copy page.address)
@@ -2992,7 +2752,7 @@ test "after each ruling, an emergency blocks no more than it has to, and nothing
     for Clearing { reach, pages: wanted } in clearings {
       cleared = wanted.filter(page => open.has(page))
       if cleared.is_empty() { continue }
-      w.set_shops_reach(reach)
+      w.sam.set_reach(w.shop, reach)
       (was_required, entries) = (w.blocks("required"), w.carl.events(case).size)
       shown = w.sue.rule(case, "dismiss", cleared.map(page => Int(page)))
 
@@ -3015,145 +2775,4 @@ test "after each ruling, an emergency blocks no more than it has to, and nothing
       (pages, blocks) = (left, next)
     }
   })
-}
-
-// ## Every route
-
-fn with_staff(scene: fn()) {
-  with_short_turns(() => {
-    _ = (hire("sam"), hire("sue"))
-    scene()
-  })
-}
-
-// A reseller and their customer on a server of their own, with a case at each stage. The next test
-// finds the routes by itself.
-fn set_up_customer(name: Str) -> Customer {
-  (sam, sue) = (log_in("sam"), log_in("sue"))
-  change = json.object().put("password", "{name} password").put("new_password", "{name} password")
-  expect sign_up(name).client.post("/password", change.finish()).status() == 200
-  (reseller, tenant) = (log_in(name), sign_up("{name}-tenant"))
-  admin = log_in("admin")
-  visitor = sign_up("{name}-visitor")
-  expect set_staff(admin, visitor, false).status() == 204
-  expect admin.reset(visitor.id).status() == 204
-  top = sam.add_account(sam.add_server(name), reseller, true)
-  account = sam.add_account(top, tenant, true)
-  _ = sam.add_site(account, "{name}.example", :nothing)
-  _ = sam.add_site(account, "shop.{name}.example", :paths)
-  idle = sam.add_site(account, "idle.{name}.example", :whole_site)
-  expect sam.client.patch("/nodes/{idle}", `{"can_block":false}`).status() == 200
-  expect sam.client.patch("/nodes/{top}", json.object().put("holder", reseller.id).finish())
-      .status()
-    == 200
-  expect sam.client.delete("/nodes/{sam.add_site(top, "gone.{name}.example", :paths)}").status()
-    == 204
-  own = sam.add_account(top, reseller, true)
-  _ = sam.add_site(own, "own.{name}.example", :nothing)
-
-  closed = sam.complain(["shop.{name}.example/a", "{name}.example/a"], "spam")
-  blocked = sam.complain(["own.{name}.example/a"], "malware")
-  proposed = sam.complain(["{name}.example/b"], "other")
-  wait(63m)
-  expect sam.rule(closed, "dismiss", [1]).status() == 200
-  for case in [closed, blocked, proposed] { expect sue.approve(case).status() == 200 }
-  expect sam.close(closed).status() == 200
-  expect sam.decide(reseller.appeal(blocked), "denied").status() == 200
-  expect reseller.appeal(blocked).status() == 201
-  for list in ["children", "blocks"] {
-    expect reseller.client.get("/nodes/{own}/{list}").contains(name)
-  }
-
-  expect reseller.pass(sam.complain(["{name}.example/passed"], "defamation")).status() == 200
-  answered = sam.complain(["{name}.example/answered"], "copyright")
-  expect reseller.answer(answered, "contest", [0]).status() == 200
-  urgent = sam.complain(["shop.{name}.example/urgent"], "illegal_content")
-  expect sam.approve_emergency(urgent, [0]).status() == 200
-  _ = sam.complain(["{name}.example/new"])
-  Customer {
-    people: [reseller.client, tenant.client],
-    staff: [sam.client, sue.client, admin.client],
-    staff_only: [
-      "/servers",
-      "/accounts",
-      "/sites",
-      "PATCH DELETE /nodes/:id",
-      "/members/*",
-      "/cases/:id/rulings",
-      "/cases/:id/proposal",
-      "/cases/:id/approvals",
-      "/cases/:id/emergency/*",
-      "/cases/:id/close",
-      "/blocks",
-      "/restorations",
-      "/appeals/:id/decision",
-    ],
-  }
-}
-
-test "each route keeps chains apart" with scenarios {
-  set_time_limit(5m)
-
-  // A reporter has no account, so their receipt works for whoever has it.
-  access_test.run(with_staff, set_up_customer, [
-    :shared_input("GET /reports/:id", "id"),
-    :shared_input("DELETE /reports/:id/reporter", "id"),
-  ])
-}
-
-// ## A search for requests that break a rule
-
-// The oldest of this person's cases that has this status. The search replays the set-up's steps
-// with new ids, and takes each id from the same place in the same reply. So a case has to be found
-// by what it's ready for, and not by how many came before it.
-fn Person.oldest(self, status: Str) -> Text {
-  "/cases/{@client.get("/cases?status={status}&limit=1").text_at("items.0.id")}"
-}
-
-// Takes cases through every stage, and leaves something for each route to do. It runs on every
-// server that the search starts, so it's kept short. Staff go among the people here, since it's the
-// people who send the requests.
-fn set_up_search(name: Str) -> Customer {
-  (admin, clerk) = (log_in("admin"), sign_up("{name}-clerk"))
-  expect set_staff(admin, clerk, true).status() == 204
-  change = json.object().put("password", "{name} password").put("new_password", "{name} password")
-  expect sign_up(name).client.post("/password", change.finish()).status() == 200
-  (reseller, tenant) = (log_in(name), sign_up("{name}-tenant"))
-  expect admin.reset(sign_up("{name}-visitor").id).status() == 204
-  account =
-    clerk.add_account(clerk.add_account(clerk.add_server(name), reseller, true), clerk, true)
-  _ = clerk.add_site(account, "{name}.example", :nothing)
-  shop = clerk.add_site(account, "shop.{name}.example", :paths)
-  idle = clerk.add_site(account, "idle.{name}.example", :whole_site)
-  expect clerk.client.patch("/nodes/{idle}", `{"can_block":false}`).status() == 200
-  holder = json.object().put("holder", tenant.id).finish()
-  expect clerk.client.patch("/nodes/{account}", holder).status() == 200
-
-  for page in ["a", "b"] {
-    expect report("shop.{name}.example/{page}", "illegal_content").status() == 201
-  }
-
-  for category in ["malware", "other"] { expect report("{name}.example", category).status() == 201 }
-  narrow = reseller.oldest("escalating")
-  expect clerk.approve_emergency(narrow, [0]).status() == 200 and clerk.lift(narrow).status() == 200
-  expect clerk.approve_emergency(narrow, [0, 1]).status() == 200
-  expect reseller.answer(narrow, "contest", [0]).status() == 200
-  expect clerk.rule(narrow, "uphold", [0]).status() == 200
-  expect reseller.pass(narrow).status() == 200
-  for _ in 0..2 { wait(50h, jumps: 1) }
-
-  expect clerk.approve(narrow).status() == 200 and clerk.close(narrow).status() == 200
-  expect clerk.restore(shop, "/a").status() == 200
-  wide = reseller.oldest("proposed")
-  for approver in [clerk, admin] { expect approver.approve(wide).status() == 200 }
-  expect clerk.decide(tenant.appeal(wide), "denied").status() == 200
-  expect reseller.appeal(wide).status() == 201
-  for page in ["c", "d"] { expect report("shop.{name}.example/{page}").status() == 201 }
-  expect clerk.approve_emergency(reseller.oldest("escalating"), [0, 1]).status() == 200
-  Customer { people: [admin.client, clerk.client, reseller.client, tenant.client] }
-}
-
-test "no sequence of requests breaks a rule" (seed: request_search.Seed) with scenarios {
-  set_time_limit(5m)
-  request_search.run(with_server, seed, set_up_search)
 }

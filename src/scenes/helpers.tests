@@ -93,6 +93,16 @@ pub fn Person.add_site(self, parent: Str, domain: Str, reach: Reach) -> Text {
   created(@post_site(parent, domain, reach))
 }
 
+pub fn Person.set_reach(self, site: Str, reach: Reach) {
+  body =
+    json.object().put("can_block", reach is not :nothing).put("can_block_paths", reach is :paths)
+  expect @client.patch("/nodes/{site}", body.finish()).status() == 200
+}
+
+pub fn Person.set_holder(self, node: Str, holder: Person) -> Reply {
+  @client.patch("/nodes/{node}", json.object().put("holder", holder.id).finish())
+}
+
 pub fn Person.remove(self, node: Str) -> Reply { @client.delete("/nodes/{node}") }
 
 pub fn refusal(reply: Reply) -> Text { "{reply.status()} {reply.text_at("error")}" }
@@ -227,6 +237,8 @@ pub fn World.escalate(self, addresses: [Str], category: Str = "phishing") -> Tex
 }
 
 // ## Proposals and blocks
+
+pub type Approver = sam | sue  // for the models
 
 pub fn World.proposal(self, case: Str) -> Reply { @sam.client.get("{case}/proposal") }
 

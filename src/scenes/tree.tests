@@ -1,5 +1,4 @@
 // The hosting tree: what fits in it, who sees it, and what keeps it from changing.
-import json
 import server/scenarios { anonymous }
 import ./helpers { Person, log_in, refusal, report, sign_up, with_server, with_world }
 
@@ -43,29 +42,27 @@ test "a party sees what they hold and what's below it" with scenarios {
   })
 }
 
-test "a node's terms have to suit its kind" with scenarios {
+test "a node's settings have to suit its kind" with scenarios {
   with_world(w => {
-    for (node, terms) in [
+    for (node, body) in [
       (w.server, `{"can_block":false}`),
       (w.ritas_account, `{"can_block_paths":true}`),
       (w.carls_account, `{"holder":null}`),
       (w.shop, `{"can_block":false}`),
     ] {
-      expect w.sam.client.patch("/nodes/{node}", terms).status() == 400
+      expect w.sam.client.patch("/nodes/{node}", body).status() == 400
     }
 
-    holder = json.object().put("holder", w.bea.id).finish()
-    expect w.sam.client.patch("/nodes/{w.shop}", holder).status() == 400
+    expect w.sam.set_holder(w.shop, w.bea).status() == 400
   })
 }
 
 test "an account changes hands only while no case is open in it" with scenarios {
   with_world(w => {
     case = w.complain(["shop.example/a"])
-    holder = json.object().put("holder", w.bea.id).finish()
-    expect refusal(w.sam.client.patch("/nodes/{w.ritas_account}", holder)) == "409 open_case"
+    expect refusal(w.sam.set_holder(w.ritas_account, w.bea)) == "409 open_case"
     expect w.sam.close(case).status() == 200
-    expect w.sam.client.patch("/nodes/{w.ritas_account}", holder).status() == 200
+    expect w.sam.set_holder(w.ritas_account, w.bea).status() == 200
     expect w.bea.is_on_turn(w.complain(["shop.example/a"]))
   })
 }
