@@ -128,6 +128,53 @@ test "a receipt shows its own report as it was sent, and isn't logged" with scen
   })
 }
 
+test "a report's reply has just its receipt and outcome, and the receipt has the rest"
+    with scenarios {
+  with_world(w => {
+    (address, description) = ("www.Shop.example/login?x=1", "A fake bank login.")
+    reply = report(address, description: description)
+    id = reply.text_at("id")
+    expect reply.body == json.object().put("id", id).put("outcome", "in_progress").finish()
+
+    (case, shown) = (w.complain([]), read_receipt(id))
+    expect ["id", "outcome", "category", "url", "description", "reporter"].map(
+      field => shown.text_at(field)
+    ) == [id, "in_progress", "phishing", "https://{address}", description, "cert@bank.example"]
+    expect shown.text_at("at") == w.sam.client.get("{case}/reports").text_at("items.0.at")
+  })
+}
+
+// The contact of each report in a case, as this person sees them.
+fn Person.contacts(self, case: Str) -> List<Text?> {
+  listing = json.parse(@client.get("{case}/reports").body)
+  listing.at("items").items().map(item => item.at("reporter").opt_text())
+}
+
+// Reports one page twice with the same contact, and once with none. Returns the receipts.
+fn report_three_times() -> List<Text> {
+  replies = [
+    report("www.Shop.example/login?x=1"),
+    report("shop.example/login"),
+    report("shop.example/login", reporter: none),
+  ]
+
+  replies.map(reply => reply.text_at("id"))
+}
+
+test "reports about one page each have their own receipt, and share its outcome" with scenarios {
+  with_world(w => {
+    receipts = report_three_times()
+    case = w.complain([])
+    expect read_receipt(receipts[1]).text_at("url") == "https://shop.example/login"
+    expect read_receipt(receipts[1]).text_at("reporter") == "cert@bank.example"
+    expect not read_receipt(receipts[2]).contains("reporter")
+    expect w.sam.contacts(case) == ["cert@bank.example", "cert@bank.example", none]
+
+    w.block_at_once(case, [0])
+    expect receipts.all(id => read_receipt(id).text_at("outcome") == "blocked")
+  })
+}
+
 // The descriptions on each page of a case's reports, and the cursors between those pages.
 fn Person.page_through(self, case: Str, limit: Int) -> (List<Text>, List<Text>) {
   var descriptions = List<Text>(), cursors = List<Text>()
@@ -1331,6 +1378,26 @@ test "a lift withdraws an emergency's first approval, unless it's refused" with 
   })
 }
 
+test "after a lift, it takes two new approvals to bring an emergency back" with scenarios {
+  with_world(w => {
+    (admin, case) = (log_in("admin"), w.complain(["wiki.example/a"]))
+    expect w.sam.approve_emergency(case, [0]).status() == 200
+    expect refusal(w.sam.lift(case)) == "409 no_emergency"
+    expect w.sam.read_emergency(case, [0]).text_at("approved_by") == w.sam.id
+    expect admin.approve_emergency(case, [0]).status() == 200
+    expect w.blocks("required") == ["account of rita"]
+
+    expect w.sam.approve_emergency(case, [0]).status() == 200 and w.sam.lift(case).status() == 200
+    expect not w.sam.read_emergency(case, [0]).contains("approved_by")
+    expect admin.approve_emergency(case, [0]).status() == 200
+    expect w.sam.events(case).last() == "emergency_approval"
+    expect not w.sam.client.get(case).contains("emergency")
+    expect w.blocks("released") == ["account of rita"]
+    expect w.sam.approve_emergency(case, [0]).status() == 200
+    expect w.blocks("required") == ["account of rita"]
+  })
+}
+
 test "a lift leaves the ordinary proposal's first approval" with scenarios {
   with_world(w => {
     case = w.complain(["wiki.example/a"])
@@ -1731,127 +1798,6 @@ test "emergencies are approved, narrowed, lifted, renewed and run out, after the
   with_server(() => new_hosting().run_through_emergencies())
 }
 
-// ## The erasure ticket's cases
-
-// A third server has no holder. A star marks where a block is available:
-//
-//     rita's account*
-//       olaf's account*
-//         bakery.example
-//         mill.example
-data ThirdServer { admin: Person, tess: Person, rita: Person, olafs_account: Text }
-
-fn add_third_server() -> ThirdServer {
-  (admin, tess, rita) = (log_in("admin"), log_in("tess"), log_in("rita"))
-  ritas_account = tess.add_account(tess.add_server("web-3"), rita, true)
-  olafs_account = tess.add_account(ritas_account, sign_up("olaf"), true)
-  for domain in ["bakery.example", "mill.example"] {
-    _ = tess.add_site(olafs_account, domain, :nothing)
-  }
-
-  ThirdServer { admin, tess, rita, olafs_account }
-}
-
-// The contact of each report in a case, as this person sees them.
-fn Person.contacts(self, case: Str) -> List<Text?> {
-  listing = json.parse(@client.get("{case}/reports").body)
-  listing.at("items").items().map(item => item.at("reporter").opt_text())
-}
-
-fn ThirdServer.account_is(self, status: Str) -> Bool {
-  @tess.client.get("/blocks?status={status}").contains(@olafs_account)
-}
-
-// Cases 1 and 2. Returns the case and its receipts.
-fn ThirdServer.report_three_times(self) -> (Text, List<Text>) {
-  address = "https://www.Bakery.example/login?x=1"
-  body = json.object()
-    .put("url", address)
-    .put("category", "phishing")
-    .put("description", "A fake bank login.")
-    .put("reporter", "cert@bank.example")
-  reply = anonymous().post("/reports", body.finish())
-  first = reply.text_at("id")
-  expect reply.body == json.object().put("id", first).put("outcome", "in_progress").finish()
-  (case, shown) = (@tess.complain([]), read_receipt(first))
-  expect ["id", "outcome", "category", "url", "description", "reporter"].map(
-    at => shown.text_at(at)
-  ) == [first, "in_progress", "phishing", address, "A fake bank login.", "cert@bank.example"]
-  expect shown.text_at("at") == @tess.client.get("{case}/reports").text_at("items.0.at")
-
-  second = report("bakery.example/login").text_at("id")
-  third = report("bakery.example/login", reporter: none).text_at("id")
-  expect read_receipt(second).text_at("url") == "https://bakery.example/login"
-  expect read_receipt(second).text_at("reporter") == "cert@bank.example"
-  expect not read_receipt(third).contains("reporter")
-  expect @tess.contacts(case) == ["cert@bank.example", "cert@bank.example", none]
-  (case, [first, second, third])
-}
-
-// Cases 3 and 4.
-fn ThirdServer.erase_first_contact(self, case: Str, receipts: [Text]) {
-  tess = @tess
-  (receipt, reports) = (read_receipt(receipts[0]).body, tess.client.get("{case}/reports").body)
-  deadline = tess.client.get(case).text_at("deadline")
-  expect erase_contact(receipts[0]).status() == 204
-  contact = `,"reporter":"cert@bank.example"`
-  expect read_receipt(receipts[0]).body == receipt.replace(contact, "")
-  expect tess.client.get("{case}/reports").body.replace(contact, "") == reports.replace(contact, "")
-  expect tess.contacts(case) == [none, "cert@bank.example", none]
-  expect @rita.is_on_turn(case) and tess.client.get(case).text_at("deadline") == deadline
-  expect tess.events(case) == []
-
-  expect erase_contact(receipts[0]).status() == 204 and erase_contact(receipts[2]).status() == 204
-  expect erase_contact("nope").status() == 404
-  start([])
-  expect not read_receipt(receipts[0]).contains("reporter")
-  expect read_receipt(receipts[1]).text_at("reporter") == "cert@bank.example"
-}
-
-// Cases 5 and 6.
-fn ThirdServer.block_and_lift(self, case: Str, receipts: [Text]) {
-  ThirdServer { admin, tess, .. } = self
-  seen = tess.read_emergency(case, [0])
-  expect seen.int_at("blocks.size") == 1 and seen.text_at("blocks.0.node") == @olafs_account
-  expect seen.json_at("unrelated_sites") == `["mill.example"]`
-  expect tess.approve_emergency(case, [0]).status() == 200
-  expect refusal(tess.lift(case)) == "409 no_emergency"
-  expect tess.read_emergency(case, [0]).text_at("approved_by") == tess.id
-  expect admin.approve_emergency(case, [0]).status() == 200 and @account_is("required")
-  expect receipts.all(id => read_receipt(id).text_at("outcome") == "blocked")
-
-  expect tess.approve_emergency(case, [0]).status() == 200 and tess.lift(case).status() == 200
-  expect not tess.read_emergency(case, [0]).contains("approved_by")
-  expect admin.approve_emergency(case, [0]).status() == 200
-  expect tess.events(case).last() == "emergency_approval"
-  expect not tess.client.get(case).contains("emergency") and @account_is("released")
-  expect tess.approve_emergency(case, [0]).status() == 200 and @account_is("required")
-}
-
-// Case 7.
-fn ThirdServer.erase_after_closing(self, case: Str, receipt: Str) {
-  expect @tess.close(case).status() == 200
-  (shown, history) = (read_receipt(receipt), @tess.client.get("{case}/history").body)
-  expect shown.text_at("outcome") == "closed" and shown.text_at("reporter") == "cert@bank.example"
-  expect erase_contact(receipt).status() == 204
-  expect @tess.contacts(case) == [none, none, none]
-  expect @tess.client.get("{case}/history").body == history
-}
-
-fn run_through_erasures() {
-  new_hosting().run_through_emergencies()
-  server = add_third_server()
-  (case, receipts) = server.report_three_times()
-  server.erase_first_contact(case, receipts)
-  server.block_and_lift(case, receipts)
-  server.erase_after_closing(case, receipts[1])
-}
-
-test "reporters see their reports and erase their contacts, after the earlier cases"
-    with scenarios {
-  with_server(() => run_through_erasures())
-}
-
 // ## Changes to the tree
 
 test "a proposal follows the blocks that are available" with scenarios {
@@ -1890,6 +1836,44 @@ test "at every stage, erasing a contact changes nothing else that anyone sees" w
       expect readers.flat_map(reader => reader.reading_of(case)) + [read_receipt(id).body]
         == before.map(shown => shown.replace(erased_contact, ""))
     }
+  })
+}
+
+test "erasing a contact leaves the same contact in another report, and can be repeated"
+    with scenarios {
+  with_world(w => {
+    receipts = report_three_times()
+    case = w.complain([])
+    (receipt, reports) = (read_receipt(receipts[0]).body, w.sam.client.get("{case}/reports").body)
+    deadline = w.sam.client.get(case).text_at("deadline")
+    expect erase_contact(receipts[0]).status() == 204
+    contact = `,"reporter":"cert@bank.example"`
+    expect read_receipt(receipts[0]).body == receipt.replace(contact, "")
+    expect w.sam.client.get("{case}/reports").body.replace(contact, "")
+      == reports.replace(contact, "")
+    expect w.sam.contacts(case) == [none, "cert@bank.example", none]
+    expect w.rita.is_on_turn(case) and w.sam.client.get(case).text_at("deadline") == deadline
+    expect w.sam.events(case) == []
+
+    expect erase_contact(receipts[0]).status() == 204 and erase_contact(receipts[2]).status() == 204
+    expect erase_contact("nope").status() == 404
+    start([])
+    expect not read_receipt(receipts[0]).contains("reporter")
+    expect read_receipt(receipts[1]).text_at("reporter") == "cert@bank.example"
+  })
+}
+
+test "a contact outlasts its case, and can still be erased" with scenarios {
+  with_world(w => {
+    receipts = report_three_times()
+    case = w.complain([])
+    w.block_at_once(case, [0])
+    expect erase_contact(receipts[0]).status() == 204 and w.sam.close(case).status() == 200
+    (shown, history) = (read_receipt(receipts[1]), w.sam.client.get("{case}/history").body)
+    expect shown.text_at("outcome") == "closed" and shown.text_at("reporter") == "cert@bank.example"
+    expect erase_contact(receipts[1]).status() == 204
+    expect w.sam.contacts(case) == [none, none, none]
+    expect w.sam.client.get("{case}/history").body == history
   })
 }
 
