@@ -1210,6 +1210,83 @@ test "an emergency blocks its locations at once, and leaves the turn as it was" 
   })
 }
 
+// Sue is staff, and holds the server. So the chain is Sue, Rita and Carl.
+test "in a chain that has staff in it, an emergency is approved from outside and shown to all"
+    with scenarios {
+  with_world(w => {
+    World { sam, sue, rita, carl, .. } = w
+    expect sam.set_holder(w.server, sue).status() == 200
+    receipts = ["pay", "bank", "menu"].map(page => report("shop.example/{page}").text_at("id"))
+    case = w.complain([])
+    song = w.complain(["shop.example/song"], "copyright")
+    expect refusal(sam.read_emergency(song, [0])) == "409 wrong_category"
+    expect sam.read_emergency(case, [7]).status() == 400
+    expect refusal(sue.read_emergency(case, [0])) == "403 own_case"
+    seen = sam.read_emergency(case, [1, 0])
+    pages: List<Text> = ["shop.example/pay", "shop.example/bank"]
+    expect places(seen, "blocks") == pages
+    expect seen.json_at("unrelated_sites") == "[]" and seen.int_at("approvers_needed") == 1
+    expect carl.client.get(case).status() == 404
+
+    deadline = sam.client.get(case).text_at("deadline")
+    shown = sam.approve_emergency_as_read(case, [0, 1], seen)
+    expect shown.text_at("status") == "escalating" and shown.text_at("turn_of") == sue.id
+    expect shown.text_at("deadline") == deadline
+    expect findings(shown) == ["reported", "reported", "reported"]
+    expect shown.json_at("emergency.locations") == "[0,1]"
+    expect w.blocks("required").sorted() == pages.sorted()
+    expect receipts.map(id => read_receipt(id).text_at("outcome"))
+      == ["blocked", "blocked", "in_progress"]
+    for party in [rita, carl] {
+      reports = party.client.get("{case}/reports")
+      expect party.complain([]) == case and reports.int_at("items.size") == 3
+      expect not reports.contains("cert@bank.example")
+    }
+
+    expect refusal(carl.answer(case, "contest", [0])) == "409 not_your_turn"
+    appeal = carl.appeal(case)
+    expect appeal.status() == 201 and sam.decide(appeal, "denied").status() == 200
+    expect w.blocks("required").sorted() == pages.sorted()
+  })
+}
+
+test "an emergency over an account inside the case's own blocks nothing until its second approval"
+    with scenarios {
+  with_world(w => {
+    (sam, nils) = (w.sam, sign_up("nils"))
+    expect sam.client.patch("/nodes/{w.carls_account}", `{"can_block":true}`).status() == 200
+    _ = sam.add_site(sam.add_account(w.carls_account, nils, true), "nils.example", :paths)
+    case = w.complain(["wiki.example/a", "shop.example/b", "blog.example/c"], "malware")
+    seen = sam.read_emergency(case, [0, 1, 2])
+    expect places(seen, "blocks") == ["account of carl"]
+    expect seen.json_at("unrelated_sites") == `["nils.example"]`
+    expect seen.int_at("approvers_needed") == 2
+
+    expect sam.approve_emergency(case, [0, 1, 2]).status() == 200
+    expect sam.events(case) == ["emergency_approval"] and w.list_blocks() == []
+    expect w.carl.client.get(case).status() == 404
+    expect refusal(sam.approve_emergency(case, [0, 1, 2])) == "409 same_approver"
+
+    expect log_in("admin").approve_emergency(case, [0, 1, 2]).status() == 200
+    expect w.blocks("required") == ["account of carl"]
+    expect refusal(sam.post_site(w.carls_account, "new.example", :paths)) == "409 under_block"
+    expect nils.appeal(case).status() == 201 and nils.client.get(case).status() == 404
+  })
+}
+
+test "an emergency over a removed site takes two approvers" with scenarios {
+  with_world(w => {
+    case = w.complain(["wiki.example/a", "shop.example/b", "blog.example/c"])
+    expect w.sam.remove(w.bakery).status() == 204
+    seen = w.sam.read_emergency(case, [0, 1, 2])
+    expect seen.json_at("unrelated_sites") == "[]" and seen.int_at("approvers_needed") == 2
+    expect seen.json_at("removed_sites") == `["bakery.example"]`
+    expect not w.sam.approve_emergency(case, [0, 1, 2]).contains("emergency")
+    expect w.sue.approve_emergency(case, [0, 1, 2]).contains("emergency")
+    expect w.blocks("required") == ["account of rita"]
+  })
+}
+
 test "an emergency over an unrelated site takes two fresh approvals of the same proposal"
     with scenarios {
   with_world(w => {
@@ -1302,6 +1379,80 @@ test "whatever takes over from an emergency releases only the blocks that it doe
   })
 }
 
+test "a block that goes from an emergency to the ordinary proposal is never released"
+    with scenarios {
+  with_world(w => {
+    sam = w.sam
+    expect sam.set_holder(w.server, w.sue).status() == 200
+    case = w.complain(["shop.example/pay", "shop.example/bank", "shop.example/menu"])
+    w.block_at_once(case, [0, 1])
+    block = w.block_on("shop.example/pay")
+    expect sam.rule(case, "confirm_fix", [1]).json_at("emergency.locations") == "[0]"
+    expect w.blocks("released") == ["shop.example/bank"]
+    expect w.blocks("required") == ["shop.example/pay"]
+    expect sam.history(case).last()?.blocks == ["path shop.example/bank"]
+    expect sam.events(case).count(event => event == "emergency_released") == 1
+    expect refusal(sam.read_emergency(case, [1])) == "409 wrong_finding"
+    early = sam.read_emergency(case, [0])
+
+    for turn in [49h, 48h, 48h] { wait(turn + 1s) }  // One long wait would end each turn late.
+    expect w.status(case) == "proposed" and w.blocks("required") == ["shop.example/pay"]
+    expect refusal(sam.read_emergency(case, [0])) == "409 wrong_status"
+    expect sam.rule(case, "dismiss", [2]).status() == 200
+    expect places(w.proposal(case), "blocks") == ["shop.example/pay"]
+    expect refusal(sam.approve_as_read(case, early)) == "409 stale_proposal"
+    blocked = sam.approve(case)
+    expect blocked.text_at("status") == "blocked" and not blocked.contains("emergency")
+
+    wait(24h)  // This is past the emergency's `until`.
+    expect sam.events(case).count(event => event == "emergency_released") == 1
+    expect w.block_on("shop.example/pay") == block
+  })
+}
+
+// The time from the case's latest entry to the end of its emergency.
+fn World.time_given(self, case: Str) -> Duration? {
+  latest = try @sam.history(case).last()?.at
+  until = try time.parse(@sam.client.get(case).text_at("emergency.until"))
+  until - latest
+}
+
+test "a renewal gives an emergency a full week from its last approval" with scenarios {
+  with_world(w => {
+    expect w.sam.set_holder(w.server, sign_up("uwe")).status() == 200  // for a third turn
+    case = w.block_urgently(["wiki.example/a"], "malware")
+    expect w.time_given(case) == 168h
+    until = w.sam.client.get(case).text_at("emergency.until")
+    wait(100h)
+    expect w.carl.is_on_turn(case)
+    expect w.sam.approve_emergency(case, [0]).text_at("emergency.until") == until
+    expect w.sue.approve_emergency(case, [0]).status() == 200 and w.time_given(case) == 168h
+    wait(69h)
+    expect w.status(case) == "proposed" and w.blocks("required") == ["account of rita"]
+
+    kill()
+    wait(100h)
+    start([])
+    expect w.blocks("released") == ["account of rita"]
+    expect w.sam.events(case).last() == "emergency_released" and w.status(case) == "proposed"
+    expect w.sam.restore(w.ritas_account).status() == 200
+  })
+}
+
+test "an emergency outlasts a restart, and ends when its case closes" with scenarios {
+  with_world(w => {
+    (address, place) =
+      each(("shop.example/a", "shop.example/a"), ("wiki.example", "account of rita"))
+    case = w.block_urgently([address])
+    expect w.time_given(case) == 168h
+    until = w.sam.client.get(case).text_at("emergency.until")
+    start([])
+    expect w.block_on(place).status == "required"
+    expect w.sam.client.get(case).text_at("emergency.until") == until
+    expect w.sam.close(case).status() == 200 and w.block_on(place).status == "released"
+  })
+}
+
 test "an emergency outlasts the turns, and ends when its time is up" with scenarios {
   with_world(w => {
     case = w.complain(["blog.example/a"])
@@ -1358,6 +1509,17 @@ test "lifting an emergency releases only its own hold on a block" with scenarios
     expect w.transcript(w.sam, case).ends_with(
       `emergency_released by sue ["site blog.example","path shop.example/b"] "It was a mistake."`
     )
+  })
+}
+
+test "lifting an emergency leaves a block that another emergency requires" with scenarios {
+  with_world(w => {
+    phishing = w.block_urgently(["shop.example/pay"])
+    malware = w.block_urgently(["shop.example/pay"], "malware")
+    expect w.sam.lift(malware).status() == 200
+    expect w.block_on("shop.example/pay").required_by.map(id => "/cases/{id}") == [phishing]
+    expect refusal(w.sam.restore(w.shop, "/pay")) == "409 still_required"
+    expect refusal(w.sam.lift(malware)) == "409 no_emergency"
   })
 }
 
@@ -1510,6 +1672,23 @@ test "a site that's cleared isn't left under an emergency's block" with scenario
   })
 }
 
+test "a site that a ruling has cleared is unrelated in the next emergency" with scenarios {
+  with_world(w => {
+    case = w.block_urgently(["wiki.example/a", "shop.example/b", "blog.example/c"], "malware")
+    shown = w.sam.rule(case, "dismiss", [1])
+    expect w.blocks("released") == ["account of rita"] and not shown.contains("emergency")
+    expect findings(shown) == ["reported", "dismissed", "reported"]
+    expect w.carl.client.get(case).status() == 200
+
+    again = w.sam.read_emergency(case, [0, 2])
+    expect again.json_at("unrelated_sites") == `["shop.example","bakery.example"]`
+    expect not again.contains("approved_by")
+    expect not w.sam.approve_emergency(case, [0, 2]).contains("emergency")
+    expect w.sue.approve_emergency(case, [0, 2]).contains("emergency")
+    expect w.blocks("required") == ["account of rita"]
+  })
+}
+
 test "an emergency reaches the whole chain for good, and each party still has their turn"
     with scenarios {
   with_world(w => {
@@ -1551,6 +1730,23 @@ test "the chain and the neighbors can appeal while an emergency stands" with sce
   })
 }
 
+test "an appeal against one emergency can end the next, and two approvers can bring it back"
+    with scenarios {
+  with_world(w => {
+    case = w.block_urgently(["wiki.example/a", "shop.example/b"], "malware")
+    (appeal, deadline) = (w.bea.appeal(case), w.sam.client.get(case).text_at("deadline"))
+    expect not w.sam.rule(case, "dismiss", [1]).contains("emergency")
+    w.block_at_once(case, [0])
+    expect w.sam.decide(appeal, "reopened").status() == 200
+    expect w.blocks("released") == ["account of rita"] and w.status(case) == "escalating"
+    expect w.sam.client.get(case).text_at("deadline") == deadline
+
+    expect not w.sam.approve_emergency(case, [0]).contains("emergency")
+    expect w.sue.approve_emergency(case, [0]).contains("emergency")
+    expect w.blocks("required") == ["account of rita"]
+  })
+}
+
 test "reopening ends an emergency and its renewal, and changes nothing else" with scenarios {
   with_world(w => {
     case = w.complain(["wiki.example/a"])
@@ -1565,237 +1761,6 @@ test "reopening ends an emergency and its renewal, and changes nothing else" wit
     expect not w.sam.read_emergency(case, [0]).contains("approved_by")
     expect w.carl.events(case).last_items(2) == ["reopened", "emergency_released"]
   })
-}
-
-// ## The emergency ticket's cases
-
-// Sam holds a second server, and this is on it. A star marks where a block is available:
-//
-//     uwe's account*
-//       dora's account*
-//         cafe.example*       Its paths can be blocked too.
-//       emil's account*
-//         one.example
-//         two.example
-//         nils's account*
-//           nils.example*
-data SecondServer {
-  admin: Person,
-  sam: Person,
-  tess: Person,
-  uwe: Person,
-  dora: Person,
-  emil: Person,
-  nils: Person,
-  emils_account: Text,
-  cafe: Text,
-  nils_site: Text,
-}
-
-fn Hosting.add_second_server(self) -> SecondServer {
-  Hosting { sam, tess, .. } = self
-  (uwe, dora, emil, nils) = (sign_up("uwe"), sign_up("dora"), sign_up("emil"), sign_up("nils"))
-  body = json.object().put("name", "web-2").put("holder", sam.id).finish()
-  uwes_account = tess.add_account(tess.client.post("/servers", body).text_at("id"), uwe, true)
-  emils_account = tess.add_account(uwes_account, emil, true)
-  for domain in ["one.example", "two.example"] {
-    _ = tess.add_site(emils_account, domain, :nothing)
-  }
-
-  SecondServer {
-    admin: log_in("admin"),
-    sam,
-    tess,
-    uwe,
-    dora,
-    emil,
-    nils,
-    emils_account,
-    cafe: tess.add_site(tess.add_account(uwes_account, dora, true), "cafe.example", :paths),
-    nils_site: tess.add_site(tess.add_account(emils_account, nils, true), "nils.example", :paths),
-  }
-}
-
-// A field of the block that's listed at this node and path, as JSON.
-fn Person.listed(self, node: Str, path: Str, field: Str) -> Text {
-  listing = json.parse(@client.get("/blocks").body)
-  for item in listing.at("items").items() {
-    at = item.at("block")
-    if at.at("node").text() == node and (at.at("path").opt_text() else "/") == path {
-      return item.at(field).json()
-    }
-  }
-
-  "unlisted"
-}
-
-fn SecondServer.page_is(self, path: Str, status: Str) -> Bool {
-  @tess.listed(@cafe, path, "status") == json.quote(status)
-}
-
-fn SecondServer.account_is(self, status: Str) -> Bool {
-  @tess.listed(@emils_account, "/", "status") == json.quote(status)
-}
-
-// The time from the case's latest entry to the end of its emergency.
-fn SecondServer.time_given(self, case: Str) -> Duration? {
-  entries = @tess.client.get("{case}/history")
-  latest = try time.parse(entries.text_at("items.{entries.int_at("items.size") - 1}.at"))
-  until = try time.parse(@tess.client.get(case).text_at("emergency.until"))
-  until - latest
-}
-
-fn SecondServer.approve_twice(self, case: Str, locations: List<Int>) {
-  expect not @tess.approve_emergency(case, locations).contains("emergency")
-  expect @admin.approve_emergency(case, locations).contains("emergency") and @account_is("required")
-}
-
-// Cases 1 and 2. Returns the phishing case.
-fn SecondServer.block_cafe_pages(self) -> Text {
-  SecondServer { sam, tess, uwe, dora, .. } = self
-  receipts = ["pay", "bank", "menu"].map(page => report("cafe.example/{page}").text_at("id"))
-  case = tess.complain([])
-  song = tess.complain(["cafe.example/song"], "copyright")
-  expect refusal(tess.read_emergency(song, [0])) == "409 wrong_category"
-  expect tess.read_emergency(case, [7]).status() == 400
-  expect refusal(sam.read_emergency(case, [0])) == "403 own_case"
-  seen = tess.read_emergency(case, [1, 0])
-  expect places(seen, "blocks") == ["cafe.example/pay", "cafe.example/bank"]
-  expect seen.json_at("unrelated_sites") == "[]" and seen.int_at("approvers_needed") == 1
-  expect dora.client.get(case).status() == 404
-
-  deadline = tess.client.get(case).text_at("deadline")
-  shown = tess.approve_emergency_as_read(case, [0, 1], seen)
-  expect shown.text_at("status") == "escalating" and shown.text_at("turn_of") == sam.id
-  expect shown.text_at("deadline") == deadline
-  expect findings(shown) == ["reported", "reported", "reported"]
-  expect shown.json_at("emergency.locations") == "[0,1]" and @time_given(case) == 168h
-  expect @page_is("/pay", "required") and @page_is("/bank", "required")
-  expect receipts.map(id => anonymous().get("/reports/{id}").text_at("outcome"))
-    == ["blocked", "blocked", "in_progress"]
-  for party in [uwe, dora] {
-    reports = party.client.get("{case}/reports")
-    expect party.complain([]) == case and reports.int_at("items.size") == 3
-    expect not reports.contains("cert@bank.example")
-  }
-
-  expect refusal(dora.answer(case, "contest", [0])) == "409 not_your_turn"
-  appeal = dora.appeal(case)
-  expect appeal.status() == 201 and tess.decide(appeal, "denied").status() == 200
-  expect @page_is("/pay", "required") and @page_is("/bank", "required")
-  case
-}
-
-// Cases 3 and 4.
-fn SecondServer.hand_over_cafe_pages(self, case: Str) {
-  tess = @tess
-  since = @tess.listed(@cafe, "/pay", "since")
-  expect tess.rule(case, "confirm_fix", [1]).json_at("emergency.locations") == "[0]"
-  expect @page_is("/bank", "released") and @page_is("/pay", "required")
-  entries = tess.client.get("{case}/history")
-  expect entries.json_at("items.{entries.int_at("items.size") - 1}.blocks")
-    == `["path cafe.example/bank"]`
-  expect tess.events(case).count(event => event == "emergency_released") == 1
-  expect refusal(tess.read_emergency(case, [1])) == "409 wrong_finding"
-  kept = tess.read_emergency(case, [0])
-
-  malware = tess.complain(["cafe.example/pay"], "malware")
-  expect tess.approve_emergency(malware, [0]).status() == 200 and tess.lift(malware).status() == 200
-  expect @tess.listed(@cafe, "/pay", "required_by") == json.encode([case.trim_prefix("/cases/")])
-  expect refusal(tess.restore(@cafe, "/pay")) == "409 still_required"
-  expect refusal(tess.lift(malware)) == "409 no_emergency"
-
-  for turn in [49h, 48h, 48h] { wait(turn + 1s) }  // One long wait would end each turn late.
-  expect tess.client.get(case).text_at("status") == "proposed" and @page_is("/pay", "required")
-  expect refusal(tess.read_emergency(case, [0])) == "409 wrong_status"
-  expect tess.rule(case, "dismiss", [2]).status() == 200
-  expect places(tess.client.get("{case}/proposal"), "blocks") == ["cafe.example/pay"]
-  expect refusal(tess.approve_as_read(case, kept)) == "409 stale_proposal"
-  blocked = tess.approve(case)
-  expect blocked.text_at("status") == "blocked" and not blocked.contains("emergency")
-  wait(24h)
-  expect tess.events(case).count(event => event == "emergency_released") == 1
-  expect @page_is("/pay", "required") and @tess.listed(@cafe, "/pay", "since") == since
-}
-
-// Cases 5 and 6. Returns the malware case.
-fn SecondServer.block_emils_account(self) -> Text {
-  SecondServer { admin, tess, emil, nils, .. } = self
-  case = tess.complain(["one.example/a", "two.example/b"], "malware")
-  (seen, in_place) = (tess.read_emergency(case, [0, 1]), tess.client.get("/blocks").body)
-  expect seen.int_at("blocks.size") == 1 and seen.text_at("blocks.0.node") == @emils_account
-  expect seen.json_at("unrelated_sites") == `["nils.example"]`
-    and seen.int_at("approvers_needed") == 2
-  expect tess.approve_emergency(case, [0, 1]).status() == 200
-  expect tess.events(case) == ["emergency_approval"] and tess.client.get("/blocks").body == in_place
-  expect emil.client.get(case).status() == 404
-  expect refusal(tess.approve_emergency(case, [0, 1])) == "409 same_approver"
-  deadline = admin.approve_emergency(case, [0, 1]).text_at("deadline")
-  expect @account_is("required")
-  expect refusal(tess.post_site(@emils_account, "three.example", :paths)) == "409 under_block"
-  appeal = nils.appeal(case)
-  expect appeal.status() == 201 and nils.client.get(case).status() == 404
-
-  shown = tess.rule(case, "dismiss", [1])
-  expect @account_is("released") and not shown.contains("emergency")
-  expect findings(shown) == ["reported", "dismissed"] and emil.client.get(case).status() == 200
-  again = tess.read_emergency(case, [0])
-  expect again.json_at("unrelated_sites") == `["two.example","nils.example"]`
-  expect not again.contains("approved_by")
-  @approve_twice(case, [0])
-  expect tess.decide(appeal, "reopened").status() == 200 and @account_is("released")
-  reopened = tess.client.get(case)
-  expect reopened.text_at("status") == "escalating" and reopened.text_at("deadline") == deadline
-  case
-}
-
-// Case 7.
-fn SecondServer.renew_and_run_out(self, case: Str) {
-  SecondServer { admin, tess, emil, .. } = self
-  @approve_twice(case, [0])
-  until = tess.client.get(case).text_at("emergency.until")
-  wait(100h)
-  expect emil.is_on_turn(case)
-  expect tess.approve_emergency(case, [0]).text_at("emergency.until") == until
-  expect admin.approve_emergency(case, [0]).status() == 200 and @time_given(case) == 168h
-  wait(69h)
-  expect tess.client.get(case).text_at("status") == "proposed" and @account_is("required")
-
-  kill()
-  wait(100h)
-  start([])
-  expect @account_is("released") and tess.events(case).last() == "emergency_released"
-  expect tess.client.get(case).text_at("status") == "proposed"
-  expect tess.restore(@emils_account).status() == 200
-}
-
-// Case 8.
-fn SecondServer.block_after_removal(self) {
-  tess = @tess
-  case = tess.complain(["one.example/c", "two.example/d"])
-  expect tess.remove(@nils_site).status() == 204
-  seen = tess.read_emergency(case, [0, 1])
-  expect seen.json_at("unrelated_sites") == "[]" and seen.int_at("approvers_needed") == 2
-  expect seen.json_at("removed_sites") == `["nils.example"]`
-  @approve_twice(case, [0, 1])
-  until = tess.client.get(case).text_at("emergency.until")
-  start([])
-  expect @account_is("required") and tess.client.get(case).text_at("emergency.until") == until
-  expect tess.close(case).status() == 200 and @account_is("released")
-}
-
-fn Hosting.run_through_emergencies(self) {
-  @hear_sams_case()
-  @reset_carls_login(@block_after_removals())
-  server = @add_second_server()
-  server.hand_over_cafe_pages(server.block_cafe_pages())
-  server.renew_and_run_out(server.block_emils_account())
-  server.block_after_removal()
-}
-
-test "emergencies are approved, narrowed, lifted, renewed and run out, after the earlier cases"
-    with scenarios {
-  with_server(() => new_hosting().run_through_emergencies())
 }
 
 // ## Changes to the tree
