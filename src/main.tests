@@ -627,77 +627,45 @@ test "an appeal is still heard after its case has closed" with scenarios {
 
 // ## Staff in their own cases
 
-// The ticket's tree. Carl's account and site can't be blocked, and everything else can.
-data Hosting {
-  sam: Person,
-  tess: Person,
-  rita: Person,
-  carl: Person,
-  ritas_account: Text,
-  noras_account: Text,
-  bakery: Text,
-  old_site: Text,
-  sams_site: Text,
-}
-
-fn new_hosting() -> Hosting {
-  (sam, tess, rita, carl) = (hire("sam"), hire("tess"), sign_up("rita"), sign_up("carl"))
-  ritas_account = tess.add_account(tess.add_server("web-1"), rita, true)
-  _ = tess.add_site(tess.add_account(ritas_account, carl, false), "shop.example", :nothing)
-  noras_account = tess.add_account(ritas_account, sign_up("nora"), true)
-  Hosting {
-    sam,
-    tess,
-    rita,
-    carl,
-    ritas_account,
-    noras_account,
-    bakery: tess.add_site(noras_account, "bakery.example", :paths),
-    old_site: tess.add_site(noras_account, "old.example", :paths),
-    sams_site: tess.add_site(tess.add_account(ritas_account, sam, true), "sam.example", :paths),
-  }
-}
-
-fn Hosting.hear_sams_case(self) {
-  Hosting { sam, tess, rita, .. } = self
-  expect report("sam.example/x", reporter: "tip@example.org").status() == 201
-  case = tess.complain([])
-  for list in ["/cases", "/cases?status=escalating"] {
-    expect sam.client.get(list).int_at("items.size") == 0
-  }
-
-  for part in ["", "/reports", "/history"] { expect sam.client.get(case + part).status() == 404 }
-  expect sam.rule(case, "dismiss", [0]).status() == 404
-  expect tess.client.get("{case}/reports").text_at("items.0.reporter") == "tip@example.org"
-
-  expect rita.pass(case).status() == 200
-  expect sam.complain([]) == case and sam.is_on_turn(case)
-  reports = sam.client.get("{case}/reports")
-  expect reports.int_at("items.size") == 1 and not reports.contains("tip@example.org")
-  expect sam.events(case) == [] and tess.events(case) == ["passed_on"]
-  expect refusal(sam.rule(case, "dismiss", [0])) == "403 own_case"
-  expect refusal(sam.close(case)) == "403 own_case"
-  expect sam.answer(case, "contest", [0]).status() == 200
-  expect findings(tess.rule(case, "uphold", [0])) == ["upheld"]
-
-  wait(49h)
-  expect refusal(sam.client.get("{case}/proposal")) == "403 own_case"
-  expect refusal(sam.approve_as_read(case, tess.client.get("{case}/proposal"))) == "403 own_case"
-  expect places(tess.approve(case), "blocks") == ["sam.example/x"]
-  appeals = [rita.appeal(case), sam.appeal(case)]
-  listed = sam.client.get("/appeals")
-  expect listed.int_at("items.size") == 1 and listed.text_at("items.0.party") == sam.id
-  for appeal in appeals {
-    expect refusal(sam.decide(appeal, "overturned")) == "403 own_case"
-    expect tess.decide(appeal, "denied").status() == 200
-  }
-
-  expect tess.close(case).status() == 200
-  expect sam.restore(@sams_site, "/x").status() == 200
-}
-
 test "a member of staff is only a party in their own case" with scenarios {
-  with_server(() => new_hosting().hear_sams_case())
+  with_world(w => {
+    World { sam, sue, rita, .. } = w
+    sams_site = sue.add_site(sue.add_account(w.ritas_account, sam, true), "sam.example", :paths)
+    expect report("sam.example/x", reporter: "tipw.example.org").status() == 201
+    case = sue.complain([])
+    for list in ["/cases", "/cases?status=escalating"] {
+      expect sam.client.get(list).int_at("items.size") == 0
+    }
+
+    for part in ["", "/reports", "/history"] { expect sam.client.get(case + part).status() == 404 }
+    expect sam.rule(case, "dismiss", [0]).status() == 404
+    expect sue.client.get("{case}/reports").text_at("items.0.reporter") == "tipw.example.org"
+
+    expect rita.pass(case).status() == 200
+    expect sam.complain([]) == case and sam.is_on_turn(case)
+    reports = sam.client.get("{case}/reports")
+    expect reports.int_at("items.size") == 1 and not reports.contains("tipw.example.org")
+    expect sam.events(case) == [] and sue.events(case) == ["passed_on"]
+    expect refusal(sam.rule(case, "dismiss", [0])) == "403 own_case"
+    expect refusal(sam.close(case)) == "403 own_case"
+    expect sam.answer(case, "contest", [0]).status() == 200
+    expect findings(sue.rule(case, "uphold", [0])) == ["upheld"]
+
+    wait(49h)
+    expect refusal(sam.client.get("{case}/proposal")) == "403 own_case"
+    expect refusal(sam.approve_as_read(case, sue.client.get("{case}/proposal"))) == "403 own_case"
+    expect places(sue.approve(case), "blocks") == ["sam.example/x"]
+    appeals = [rita.appeal(case), sam.appeal(case)]
+    listed = sam.client.get("/appeals")
+    expect listed.int_at("items.size") == 1 and listed.text_at("items.0.party") == sam.id
+    for appeal in appeals {
+      expect refusal(sam.decide(appeal, "overturned")) == "403 own_case"
+      expect sue.decide(appeal, "denied").status() == 200
+    }
+
+    expect sue.close(case).status() == 200
+    expect sam.restore(sams_site, "/x").status() == 200
+  })
 }
 
 test "a member of staff who appeals as a neighbor doesn't decide that appeal" with scenarios {
@@ -772,37 +740,35 @@ test "at every stage, a party who joins the staff can see and do no more in thei
 
 // ## Removed sites
 
-// Returns the case, which ends up blocked.
-fn Hosting.block_after_removals(self) -> Text {
-  Hosting { sam, tess, .. } = self
-  expect tess.remove(@old_site).status() == 204
-  case = tess.complain(["shop.example/login"])
-  wait(98h)
-  first = sam.client.get("{case}/proposal")
-  expect first.int_at("blocks.size") == 1 and first.text_at("blocks.0.node") == @ritas_account
-  expect first.json_at("unrelated_sites") == `["bakery.example","sam.example"]`
-  expect first.int_at("approvers_needed") == 2
-  expect sam.approve(case).text_at("status") == "proposed"
-
-  for node in [@bakery, @noras_account, @sams_site] { expect sam.remove(node).status() == 204 }
-  second = sam.client.get("{case}/proposal")
-  expect second.int_at("approvers_needed") == 2 and not second.contains("approved_by")
-  expect second.json_at("blocks") == first.json_at("blocks")
-  expect second.json_at("unrelated_sites") == "[]" and first.json_at("removed_sites") == "[]"
-  expect second.json_at("removed_sites") == `["bakery.example","sam.example"]`
-  expect second.text_at("fingerprint") != first.text_at("fingerprint")
-  expect sam.approve(case).text_at("status") == "proposed"
-  expect refusal(sam.approve(case)) == "409 same_approver"
-  expect tess.approve(case).text_at("status") == "blocked"
-
-  appeal = sam.appeal(case)
-  expect appeal.status() == 201 and refusal(sam.decide(appeal, "overturned")) == "403 own_case"
-  expect tess.decide(appeal, "denied").status() == 200
-  case
-}
-
 test "removing the unrelated sites doesn't get round the second approver" with scenarios {
-  with_server(() => _ = new_hosting().block_after_removals())
+  with_world(w => {
+    World { sam, sue, .. } = w
+    sams_site = sue.add_site(sue.add_account(w.ritas_account, sam, true), "sam.example", :paths)
+    for site in [w.shop, w.blog] { expect sue.remove(site).status() == 204 }  // These never count.
+    case = sue.complain(["wiki.example/login"])
+    wait(98h)
+    first = sam.client.get("{case}/proposal")
+    expect first.int_at("blocks.size") == 1 and first.text_at("blocks.0.node") == w.ritas_account
+    expect first.json_at("unrelated_sites") == `["bakery.example","sam.example"]`
+    expect first.int_at("approvers_needed") == 2
+    expect sam.approve(case).text_at("status") == "proposed"
+
+    for node in [w.bakery, w.beas_account, sams_site] { expect sam.remove(node).status() == 204 }
+    second = sam.client.get("{case}/proposal")
+    expect second.int_at("approvers_needed") == 2 and not second.contains("approved_by")
+    expect second.json_at("blocks") == first.json_at("blocks")
+    expect second.json_at("unrelated_sites") == "[]" and first.json_at("removed_sites") == "[]"
+    expect second.json_at("removed_sites") == `["bakery.example","sam.example"]`
+    expect second.text_at("fingerprint") != first.text_at("fingerprint")
+    expect sam.approve(case).text_at("status") == "proposed"
+    expect refusal(sam.approve(case)) == "409 same_approver"
+    expect sue.approve(case).text_at("status") == "blocked"
+
+    // Sam's account is under the block, though it's now empty.
+    appeal = sam.appeal(case)
+    expect appeal.status() == 201 and refusal(sam.decide(appeal, "overturned")) == "403 own_case"
+    expect sue.decide(appeal, "denied").status() == 200
+  })
 }
 
 test "a first approval lapses if a site is added and then removed" with scenarios {
@@ -903,39 +869,33 @@ test "removed sites agree with a plain model" (early: TreeSteps, late: TreeSteps
 
 // ## Lost logins
 
-// Carl's case is blocked.
-fn Hosting.reset_carls_login(self, case: Str) {
-  Hosting { sam, tess, rita, carl, .. } = self
-  (admin, events) = (log_in("admin"), tess.events(case))
-  expect tess.reset(carl.id).status() == 403
-  expect refusal(admin.reset(sam.id)) == "409 is_staff"
-  expect admin.reset("nobody").status() == 404
-  expect admin.reset(carl.id, "short").status() == 400
-  expect carl.client.get(case).status() == 200 and tess.events(case) == events
-
-  expect admin.reset(carl.id).status() == 204
-  kill()
-  start([])
-  expect carl.client.get(case).status() == 401
-  expect try_log_in("carl", "carl password").status() == 401
-  returned = carl.after_reset()
-  expect returned.appeal(case).status() == 201
-  expect tess.client.get(case).text_at("status") == "blocked"
-  expect tess.events(case) == events + ["login_reset", "appealed"]
-  expect returned.events(case).count(event => event == "login_reset") == 1
-  for person in [returned, tess] {
-    expect person.client.get("{case}/history").contains("Checked by phone.")
-  }
-
-  hidden = rita.client.get("{case}/history")
-  expect not hidden.contains("login_reset") and not hidden.contains("Checked by phone.")
-}
-
 test "a customer whose login is reset can appeal, and the block stays" with scenarios {
-  with_server(() => {
-    hosting = new_hosting()
-    hosting.hear_sams_case()
-    hosting.reset_carls_login(hosting.block_after_removals())
+  with_world(w => {
+    World { sam, sue, rita, carl, .. } = w
+    case = w.block(["wiki.example/a"])
+    (admin, events) = (log_in("admin"), sue.events(case))
+    expect sue.reset(carl.id).status() == 403
+    expect refusal(admin.reset(sam.id)) == "409 is_staff"
+    expect admin.reset("nobody").status() == 404
+    expect admin.reset(carl.id, "short").status() == 400
+    expect carl.client.get(case).status() == 200 and sue.events(case) == events
+
+    expect admin.reset(carl.id).status() == 204
+    kill()
+    start([])
+    expect carl.client.get(case).status() == 401
+    expect try_log_in("carl", "carl password").status() == 401
+    returned = carl.after_reset()
+    expect returned.appeal(case).status() == 201
+    expect sue.client.get(case).text_at("status") == "blocked"
+    expect sue.events(case) == events + ["login_reset", "appealed"]
+    expect returned.events(case).count(event => event == "login_reset") == 1
+    for person in [returned, sue] {
+      expect person.client.get("{case}/history").contains("Checked by phone.")
+    }
+
+    hidden = rita.client.get("{case}/history")
+    expect not hidden.contains("login_reset") and not hidden.contains("Checked by phone.")
   })
 }
 
