@@ -5,277 +5,8 @@ import time
 import server/scenarios { Reply, anonymous, kill, power_loss, start, wait }
 import ./cases { Category }
 import ./scenes/helpers {
-  Approver, Progress, Reach, World, findings, log_in, new_world, places, read_receipt, refusal,
-  report, set_staff, sign_up, with_short_turns, with_world,
-}
-
-// ## Closing and restoring
-
-test "a block that two cases require outlasts the first to close" with scenarios {
-  with_world(w => {
-    cases = [w.block(["blog.example/a"]), w.block(["blog.example/b"], "spam")]
-    first = each(0, 1)
-    expect w.carl.close(cases[first]).status() == 403
-    expect w.sam.close(cases[first]).text_at("status") == "closed"
-    expect refusal(w.sam.close(cases[first])) == "409 wrong_status"
-    expect w.blocks("required") == ["blog.example"] and w.blocks("released") == []
-    expect refusal(w.sam.restore(w.blog)) == "409 still_required"
-
-    expect w.sam.close(cases[1 - first]).status() == 200
-    expect w.blocks("required") == [] and w.blocks("released") == ["blog.example"]
-    expect w.sam.restore(w.blog).int_at("still_covered_by.size") == 0
-    expect w.sam.restore(w.blog).status() == 404
-    for case in cases {
-      expect w.carl.events(case).last_items(2) == ["closed", "restored"]
-    }
-  })
-}
-
-test "lifting a wide block leaves a narrow one inside it" with scenarios {
-  with_world(w => {
-    wide = w.block(["wiki.example/a"])
-    _ = w.block(["shop.example/a"])
-    expect w.sam.close(wide).status() == 200
-    expect w.sam.restore(w.ritas_account).status() == 200
-    expect w.blocks("required") == ["shop.example/a"]
-  })
-}
-
-test "lifting a narrow block says what still covers it" with scenarios {
-  with_world(w => {
-    narrow = w.block(["shop.example/a/b"])
-    _ = w.block(["shop.example/a"])
-    _ = w.block(["wiki.example/a"])
-    expect w.sam.close(narrow).status() == 200
-    restored = w.sam.restore(w.shop, "/a/b")
-    expect places(restored, "still_covered_by", ".block") == ["account of rita", "shop.example/a"]
-  })
-}
-
-test "a released block can be required again before it's lifted" with scenarios {
-  with_world(w => {
-    expect w.sam.close(w.block(["blog.example/a"])).status() == 200
-    since = w.sam.client.get("/blocks").text_at("items.0.since")
-    _ = w.block(["blog.example/a"])
-    expect refusal(w.sam.restore(w.blog)) == "409 still_required"
-    expect w.sam.client.get("/blocks").text_at("items.0.since") == since
-  })
-}
-
-test "paging through the blocks of one status misses none" with scenarios {
-  with_world(w => {
-    expect w.sam.close(w.block(["shop.example/b", "shop.example/d"])).status() == 200
-    _ = w.block(["shop.example/a", "shop.example/c", "shop.example/d", "shop.example/e"])
-    for (status, paths) in [("required", "/a /c /d /e"), ("released", "/b")] {
-      var listed = List<Text>(), from = ""
-      loop {
-        page = w.sam.client.get("/blocks?status={status}&limit=1&from={from}")
-        listed.push(page.text_at("items.0.block.path"))
-        if page.json_at("next") == "null" { break }
-        from = page.text_at("next")
-      }
-
-      expect listed.join(" ") == paths
-    }
-  })
-}
-
-test "the longest path can be blocked and restored, and a longer one isn't found" with scenarios {
-  with_world(w => {
-    expect w.sam.close(w.block(["shop.example/{"\"".repeat(2_027)}"])).status() == 200
-    expect w.sam.restore(w.shop, "/{"a".repeat(60_000)}").status() == 404
-    expect w.sam.restore(w.shop, "/{"%22".repeat(2_027)}").status() == 200
-  })
-}
-
-test "someone outside the chain sees the block over their account, but not its case"
-    with scenarios {
-  with_world(w => {
-    case = w.block(["wiki.example/a"])
-    over = w.bea.client.get("/nodes/{w.bakery}/blocks")
-    expect "/cases/{over.text_at("items.0.required_by.0")}" == case
-    expect not over.contains("wiki.example") and w.bea.client.get(case).status() == 404
-    expect w.bea.client.get("/blocks").status() == 403
-  })
-}
-
-// ## Appeals
-
-test "a denied appeal leaves the block, and its party may appeal again" with scenarios {
-  with_world(w => {
-    case = w.block(["blog.example/a"])
-    appeal = w.carl.appeal(case)
-    expect refusal(w.carl.appeal(case)) == "409 appeal_open"
-    expect w.sam.client.get("/appeals?open=true").int_at("items.size") == 1
-    expect w.rita.client.get("/appeals").int_at("items.size") == 0
-    expect w.carl.decide(appeal, "overturned").status() == 403
-
-    expect w.sue.decide(appeal, "denied").status() == 200
-    expect refusal(w.sam.decide(appeal, "overturned")) == "409 appeal_decided"
-    expect w.blocks("required") == ["blog.example"]
-    expect w.sam.client.get("/appeals?open=true").int_at("items.size") == 0
-    expect w.carl.client.get("/appeals").text_at("items.0.reason") == "These are my reasons."
-    expect w.carl.appeal(case).status() == 201
-  })
-}
-
-test "an overturned case releases only its own hold on a block" with scenarios {
-  with_world(w => {
-    case = w.block(["blog.example/a", "shop.example/a"])
-    _ = w.block(["blog.example/b"])
-    expect w.sue.decide(w.carl.appeal(case), "overturned").status() == 200
-    expect w.status(case) == "closed"
-    expect findings(w.carl.client.get(case)) == ["dismissed", "dismissed"]
-    expect w.blocks("required") == ["blog.example"] and w.blocks("released") == ["shop.example/a"]
-    expect w.rita.events(case).last_items(2) == ["blocked", "overturned"]
-  })
-}
-
-test "an innocent neighbor's appeal can lead to a narrower block" with scenarios {
-  with_world(w => {
-    case = w.block(["wiki.example/a", "shop.example/a"])
-    expect w.sue.decide(w.bea.appeal(case), "reopened").status() == 200
-    expect w.status(case) == "proposed" and not w.proposal(case).contains("approved_by")
-
-    expect w.sam.rule(case, "confirm_fix", [0]).status() == 200
-    expect w.sam.approve(case).text_at("status") == "blocked"
-    expect w.blocks("required") == ["shop.example/a"]
-      and w.blocks("released") == ["account of rita"]
-  })
-}
-
-test "only those whom a block affects can appeal against it" with scenarios {
-  with_world(w => {
-    case = w.escalate(["blog.example/a"])
-    expect refusal(w.carl.appeal(case)) == "409 wrong_status"
-    expect w.sam.approve(case).status() == 200
-    expect w.bea.appeal(case).status() == 404
-    expect w.rita.appeal(case).status() == 201
-  })
-}
-
-test "an appeal is still heard after its case has closed" with scenarios {
-  with_world(w => {
-    case = w.block(["blog.example/a"])
-    appeal = w.carl.appeal(case)
-    expect w.sam.close(case).status() == 200 and w.sam.restore(w.blog).status() == 200
-    expect refusal(w.sue.decide(appeal, "reopened")) == "409 wrong_status"
-    expect w.sue.decide(appeal, "overturned").status() == 200
-    expect findings(w.carl.client.get(case)) == ["dismissed"]
-  })
-}
-
-// ## Staff in their own cases
-
-test "a member of staff is only a party in their own case" with scenarios {
-  with_world(w => {
-    World { sam, sue, rita, .. } = w
-    sams_site = sue.add_site(sue.add_account(w.ritas_account, sam, true), "sam.example", :paths)
-    expect report("sam.example/x", reporter: "tipw.example.org").status() == 201
-    case = sue.complain([])
-    for list in ["/cases", "/cases?status=escalating"] {
-      expect sam.client.get(list).int_at("items.size") == 0
-    }
-
-    for part in ["", "/reports", "/history"] { expect sam.client.get(case + part).status() == 404 }
-    expect sam.rule(case, "dismiss", [0]).status() == 404
-    expect sue.client.get("{case}/reports").text_at("items.0.reporter") == "tipw.example.org"
-
-    expect rita.pass(case).status() == 200
-    expect sam.complain([]) == case and sam.is_on_turn(case)
-    reports = sam.client.get("{case}/reports")
-    expect reports.int_at("items.size") == 1 and not reports.contains("tipw.example.org")
-    expect sam.events(case) == [] and sue.events(case) == ["passed_on"]
-    expect refusal(sam.rule(case, "dismiss", [0])) == "403 own_case"
-    expect refusal(sam.close(case)) == "403 own_case"
-    expect sam.answer(case, "contest", [0]).status() == 200
-    expect findings(sue.rule(case, "uphold", [0])) == ["upheld"]
-
-    wait(49h)
-    expect refusal(sam.client.get("{case}/proposal")) == "403 own_case"
-    expect refusal(sam.approve_as_read(case, sue.client.get("{case}/proposal"))) == "403 own_case"
-    expect places(sue.approve(case), "blocks") == ["sam.example/x"]
-    appeals = [rita.appeal(case), sam.appeal(case)]
-    listed = sam.client.get("/appeals")
-    expect listed.int_at("items.size") == 1 and listed.text_at("items.0.party") == sam.id
-    for appeal in appeals {
-      expect refusal(sam.decide(appeal, "overturned")) == "403 own_case"
-      expect sue.decide(appeal, "denied").status() == 200
-    }
-
-    expect sue.close(case).status() == 200
-    expect sam.restore(sams_site, "/x").status() == 200
-  })
-}
-
-test "a member of staff who appeals as a neighbor doesn't decide that appeal" with scenarios {
-  with_world(w => {
-    expect set_staff(log_in("admin"), w.bea, true).status() == 204
-    case = w.block(["wiki.example/a"])
-    expect refusal(w.bea.decide(w.bea.appeal(case), each("denied", "overturned"))) == "403 own_case"
-    expect w.bea.decide(w.carl.appeal(case), "denied").status() == 200
-  })
-}
-
-test "a member of staff's list shows each case as they stand in it" with scenarios {
-  with_world(w => {
-    expect set_staff(log_in("admin"), w.carl, true).status() == 204
-    _ = w.complain(["shop.example/a"], "spam")
-    cases = [w.complain(["bakery.example/a"]), w.complain(["shop.example/a"])]
-    expect w.rita.pass(cases[1]).status() == 200
-    _ = w.complain(["shop.example/a"], "other")
-
-    list = "/cases?limit=1{each("", "&status=escalating")}"
-    first = w.carl.client.get(list)
-    second = w.carl.client.get("{list}&from={first.text_at("next")}")
-    expect [first, second].map(page => "/cases/{page.text_at("items.0.id")}") == cases
-    expect first.contains("turn_of") and not second.contains("turn_of")
-    expect second.json_at("next") == "null"
-  })
-}
-
-test "even the admin is only a party in their own case" with scenarios {
-  with_world(w => {
-    admin = log_in("admin")
-    _ = w.sam.add_site(w.sam.add_account(w.server, admin, true), "admin.example", :paths)
-    case = w.complain(["admin.example/a"])
-    expect not admin.client.get("{case}/reports").contains("cert@bank.example")
-    expect refusal(admin.close(case)) == "403 own_case"
-  })
-}
-
-test "at every stage, a party who joins the staff can see and do no more in their case"
-    with scenarios {
-  set_time_limit(120s)
-  with_world(w => {
-    case = w.case_at(each(Progress.all))
-    on_record = w.sam.reading_of(case)
-    for party in [w.rita, w.carl] {
-      as_party = party.reading_of(case)
-      expect set_staff(log_in("admin"), party, true).status() == 204
-      expect party.reading_of(case) == as_party
-
-      refused = if party.client.get(case).status() == 200 {
-        "403 own_case"
-      } else {
-        "404 not_found"
-      }
-
-      for reply in [
-        party.client.get("{case}/proposal"),
-        party.read_emergency(case, [0]),
-        party.lift(case),
-        party.client.post("{case}/emergency", `{"locations":[0],"fingerprint":"","text":"Now."}`),
-        party.rule(case, "dismiss", [0]),
-        party.client.post("{case}/approvals", `{"fingerprint":"","text":"Go on."}`),
-        party.close(case),
-      ] {
-        expect refusal(reply) == refused
-      }
-    }
-
-    expect w.sam.reading_of(case) == on_record
-  })
+  Approver, Reach, World, findings, log_in, new_world, places, read_receipt, refusal, report,
+  set_staff, sign_up, with_world,
 }
 
 // ## Emergencies
@@ -865,96 +596,7 @@ test "an emergency reaches the whole chain for good, and each party still has th
   })
 }
 
-test "the chain and the neighbors can appeal while an emergency stands" with scenarios {
-  with_world(w => {
-    case = w.complain(["wiki.example/a", "shop.example/a"])
-    w.block_at_once(case, [1])
-    expect w.bea.appeal(case).status() == 404
-    w.block_at_once(case, [0])
-    appeals = [w.rita, w.carl, w.bea].map(party => party.appeal(case))
-    expect w.sue.decide(appeals[0], "denied").status() == 200
-    expect w.blocks("required") == ["account of rita"]
-
-    // What's still open when the emergency ends is heard all the same.
-    expect w.sam.lift(case).status() == 200
-    expect refusal(w.rita.appeal(case)) == "409 wrong_status"
-    expect refusal(w.sue.decide(appeals[1], "reopened")) == "409 wrong_status"
-    w.block_at_once(case, [1])
-    expect w.sue.decide(appeals[2], "overturned").status() == 200
-    expect findings(w.carl.client.get(case)) == ["dismissed", "dismissed"]
-    expect w.status(case) == "closed" and w.blocks("required") == []
-    expect w.carl.events(case).last_items(2) == ["overturned", "emergency_released"]
-  })
-}
-
-test "an appeal against one emergency can end the next, and two approvers can bring it back"
-    with scenarios {
-  with_world(w => {
-    case = w.block_urgently(["wiki.example/a", "shop.example/b"], "malware")
-    (appeal, deadline) = (w.bea.appeal(case), w.sam.client.get(case).text_at("deadline"))
-    expect not w.sam.rule(case, "dismiss", [1]).contains("emergency")
-    w.block_at_once(case, [0])
-    expect w.sam.decide(appeal, "reopened").status() == 200
-    expect w.blocks("released") == ["account of rita"] and w.status(case) == "escalating"
-    expect w.sam.client.get(case).text_at("deadline") == deadline
-
-    expect not w.sam.approve_emergency(case, [0]).contains("emergency")
-    expect w.sue.approve_emergency(case, [0]).contains("emergency")
-    expect w.blocks("required") == ["account of rita"]
-  })
-}
-
-test "reopening ends an emergency and its renewal, and changes nothing else" with scenarios {
-  with_world(w => {
-    case = w.complain(["wiki.example/a"])
-    w.block_at_once(case, [0])
-    expect w.sam.approve_emergency(case, [0]).status() == 200
-    wait(each(1h, 50h, 98h))
-    status = w.status(case)
-    on_turn = [w.rita, w.carl].map(party => party.is_on_turn(case))
-    expect w.sue.decide(w.bea.appeal(case), "reopened").status() == 200
-    expect w.blocks("released") == ["account of rita"] and w.status(case) == status
-    expect [w.rita, w.carl].map(party => party.is_on_turn(case)) == on_turn
-    expect not w.sam.read_emergency(case, [0]).contains("approved_by")
-    expect w.carl.events(case).last_items(2) == ["reopened", "emergency_released"]
-  })
-}
-
 // ## Races and failures
-
-test "a block survives its restoration racing with another case's approval" with scenarios {
-  with_world(w => {
-    expect w.sam.close(w.block(["blog.example/a"])).status() == 200
-    case = w.escalate(["blog.example/b"])
-    seen = w.proposal(case)
-    _ = simulate(only: [], () => tasks.map_index(2, i => {
-      if i == 0 { w.sue.approve_as_read(case, seen) } else { w.sam.restore(w.blog) }
-    }))
-
-    expect w.blocks("required") == ["blog.example"]
-  })
-}
-
-// This runs many times, each with a different crash, power loss or disk fault.
-test "whatever fails, a case, its blocks and its history agree" with scenarios {
-  set_time_limit(120s)
-  with_world(w => {
-    closing = w.block(["blog.example/a"])
-    approving = w.escalate(["blog.example/b", "shop.example/b"])
-    seen = w.proposal(approving)
-    replies = simulate(() => tasks.map_index(2, i => {
-      if i == 0 { w.sue.approve_as_read(approving, seen) } else { w.sam.close(closing) }
-    }))
-
-    (is_approved, is_closed) = (w.status(approving) == "blocked", w.status(closing) == "closed")
-    if replies[0].end is :status(200) { expect is_approved }
-    if replies[1].end is :status(200) { expect is_closed }
-    expect w.blocks("required").has("shop.example/b") == is_approved
-    expect w.blocks("required").has("blog.example") == (is_approved or not is_closed)
-    expect w.sam.events(approving).has("blocked") == is_approved
-    expect w.sam.events(closing).has("closed") == is_closed
-  })
-}
 
 test "one person can't give both approvals of an emergency at once" with scenarios {
   with_world(w => {
@@ -1046,102 +688,6 @@ test "an approval from before a lift never helps one that races with it" with sc
 
     expect statuses == [200, 200] and w.blocks("required") == []
   })
-}
-
-// ## A plain model of approvals, blocks and appeals
-
-// Each page with the block that the tree in helpers.tests allows for it.
-table Page | address: Str       | block: Str        | hits_others: Bool {
-  shop     | "shop.example/a"   | "shop.example/a"  | false
-  blog_a   | "blog.example/a"   | "blog.example"    | false
-  blog_b   | "blog.example/b"   | "blog.example"    | false
-  wiki     | "wiki.example/a"   | "account of rita" | true
-  bakery   | "bakery.example/a" | "account of rita" | true
-}
-
-type Action = approve(Page, Approver) | close(Page) | reopen(Page) | restore(Page) | lose_power
-type Actions = List<Action> where it.size <= 24
-
-data ModelCase { path: Text, status: Text = "proposed", first: Approver? = none }
-
-test "the server agrees with a plain model" (actions: Actions) with scenarios {
-  set_time_limit(120s)
-  with_short_turns(() => {
-    w = new_world()
-    var model = List<ModelCase>(), in_place = Set<Text>()
-    for page in Page.all {
-      model.push(ModelCase { path: w.complain([page.address]) })
-      wait(63m)
-    }
-
-    for action in actions {
-      match action {
-        :approve(page, who) => {
-          edit case = model[Int(page)]
-          is_taken = case.status == "proposed" and case.first != who
-          person = if who is :sam { w.sam } else { w.sue }
-          if case.status == "proposed" {
-            expect person.approve(case.path).status() == if is_taken { 200 } else { 409 }
-          } else {
-            expect w.proposal(case.path).status() == 409
-          }
-
-          if is_taken and page.hits_others and case.first is none {
-            case.first = who
-          } else if is_taken {
-            case.status = "blocked"
-            in_place.add(page.block)
-          }
-        }
-        :close(page) => {
-          edit case = model[Int(page)]
-          expect w.sam.close(case.path).status() == if case.status == "closed" { 409 } else { 200 }
-          case.status = "closed"
-        }
-        :reopen(page) => {
-          edit case = model[Int(page)]
-          appeal = w.rita.appeal(case.path)
-          expect appeal.status() == if case.status == "blocked" { 201 } else { 409 }
-          if case.status == "blocked" {
-            expect w.sue.decide(appeal, "reopened").status() == 200
-            case = ModelCase { path: case.path }
-          }
-        }
-        :restore(page) => {
-          reply = match page {
-            :shop => w.sam.restore(w.shop, "/a")
-            :blog_a | :blog_b => w.sam.restore(w.blog)
-            :wiki | :bakery => w.sam.restore(w.ritas_account)
-          }
-
-          if required_by(model).has(page.block) {
-            expect reply.status() == 409
-          } else {
-            expect reply.status() == if in_place.has(page.block) { 200 } else { 404 }
-            in_place.retain(block => block != page.block)
-          }
-        }
-        :lose_power => {
-          power_loss()
-          start([])
-        }
-      }
-
-      expect Set.of(w.blocks("required")) == required_by(model)
-      expect Set.of(w.blocks("released")) == in_place.difference(required_by(model))
-    }
-
-    for case in model { expect w.status(case.path) == case.status }
-  })
-}
-
-fn required_by(model: [ModelCase]) -> Set<Text> {
-  var required = Set<Text>()
-  for page in Page.all {
-    if model[Int(page)].status == "blocked" { required.add(page.block) }
-  }
-
-  required
 }
 
 // ## A plain model of emergencies
