@@ -212,6 +212,21 @@ test "after a lift, it takes two new approvals to bring an emergency back" with 
   })
 }
 
+test "an approval that a lift withdrew can be sent again, as a new first approval" with scenarios {
+  with_world(w => {
+    case = w.block_urgently(["wiki.example/x"], "malware")
+    seen = w.sam.read_emergency(case, [0])
+    expect w.sam.approve_emergency_as_read(case, [0], seen).status() == 200
+    expect w.sue.lift(case).status() == 200
+    expect not w.sam.read_emergency(case, [0]).contains("approved_by")
+
+    again = w.sam.approve_emergency_as_read(case, [0], seen)
+    expect again.status() == 200 and not again.contains("emergency")
+    expect w.sam.read_emergency(case, [0]).text_at("approved_by") == w.sam.id
+    expect w.sam.close(case).status() == 200
+  })
+}
+
 test "a lift leaves the ordinary proposal's first approval" with scenarios {
   with_world(w => {
     case = w.complain(["wiki.example/a"])

@@ -107,6 +107,25 @@ test "a site's block narrows to its paths, and those narrow further, ruling by r
   })
 }
 
+test "a site's block narrows once its paths can be blocked, but only when a page is cleared"
+    with scenarios {
+  with_world(w => {
+    w.sam.set_reach(w.shop, :whole_site)
+    case = w.block_urgently(["shop.example/a", "shop.example/b"])
+    expect w.blocks("required") == ["shop.example"]
+    w.sam.set_reach(w.shop, :paths)
+
+    expect w.rita.answer(case, "contest", [0]).status() == 200
+    expect places(w.sam.rule(case, "uphold", [0]), "blocks") == ["shop.example"]
+    expect w.blocks("required") == ["shop.example"] and w.sam.events(case).last() == "upheld"
+
+    expect places(w.sam.rule(case, "dismiss", [0]), "blocks") == ["shop.example/b"]
+    expect w.sam.events(case).last_items(3)
+      == ["dismissed", "emergency_narrowed", "emergency_released"]
+    expect w.sam.close(case).status() == 200
+  })
+}
+
 test "a site's block stays whole if its paths can no longer be blocked" with scenarios {
   with_world(w => {
     expect w.sam.lift(w.block_urgently(["shop.example/"], "malware")).status() == 200

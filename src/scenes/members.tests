@@ -38,6 +38,14 @@ test "a new password replaces the old one" with scenarios {
   })
 }
 
+test "logging out ends just that session" with scenarios {
+  with_server(() => {
+    (one, other) = (sign_up("rita"), log_in("rita"))
+    expect one.client.post("/logout", "").status() == 204
+    expect one.client.get("/cases").status() == 401 and other.client.get("/cases").status() == 200
+  })
+}
+
 // ## Lost logins
 
 test "a customer whose login is reset can appeal, and the block stays" with scenarios {

@@ -54,6 +54,18 @@ test "a member of staff who appeals as a neighbor doesn't decide that appeal" wi
   })
 }
 
+test "a member of staff who is only a neighbor can lift the block that's over them" with scenarios {
+  with_world(w => {
+    expect set_staff(log_in("admin"), w.bea, true).status() == 204
+    case = w.block_urgently(["wiki.example/x"], "malware")
+    expect w.blocks("required") == ["account of rita"]
+    expect w.sam.approve_emergency(case, [0]).status() == 200
+    expect w.bea.lift(case).status() == 200 and w.blocks("required") == []
+    expect not w.sam.read_emergency(case, [0]).contains("approved_by")
+    expect set_staff(log_in("admin"), w.bea, false).status() == 204
+  })
+}
+
 test "a member of staff's list shows each case as they stand in it" with scenarios {
   with_world(w => {
     expect set_staff(log_in("admin"), w.carl, true).status() == 204

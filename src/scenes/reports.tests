@@ -2,7 +2,7 @@
 import json
 import tasks
 import server/scenarios { wait }
-import ./helpers { findings, refusal, report, with_world }
+import ./helpers { findings, places, read_receipt, refusal, report, with_world }
 
 test "reports about one account and one kind of abuse share a case" with scenarios {
   with_world(w => {
@@ -51,6 +51,27 @@ test "a report has to be about a page that's hosted here" with scenarios {
     expect refusal(report("mail.shop.example/a")) == "422 not_hosted"
     expect report("/a").text_at("field") == "url"
     expect w.sam.client.get("/cases").int_at("items.size") == 0
+  })
+}
+
+test "a report's contact can be left out, but can't be empty" with scenarios {
+  with_world(w => {
+    refused = report("shop.example/?p=123", reporter: "")
+    expect refused.status() == 400 and refused.text_at("field") == "reporter"
+    expect w.sam.client.get("/cases").int_at("items.size") == 0
+    expect report("shop.example/?p=123", reporter: none).status() == 201
+  })
+}
+
+test "a page that's known only by its query counts as the page without it" with scenarios {
+  with_world(w => {
+    receipt = report("shop.example/?p=123", reporter: none).text_at("id")
+    case = w.complain([])
+    expect w.sam.client.get(case).text_at("locations.0.address") == "shop.example/"
+    expect read_receipt(receipt).text_at("url") == "https://shop.example/?p=123"
+    proposal = w.sam.read_emergency(case, [0])
+    expect places(proposal, "blocks") == ["shop.example"]
+    expect proposal.int_at("approvers_needed") == 1
   })
 }
 

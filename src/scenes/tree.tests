@@ -67,6 +67,18 @@ test "an account changes hands only while no case is open in it" with scenarios 
   })
 }
 
+test "an account's new holder gets its nodes, and its former holder keeps its cases"
+    with scenarios {
+  with_world(w => {
+    case = w.escalate(["shop.example/c"], "spam")
+    expect w.sam.close(case).status() == 200
+    expect w.sam.set_holder(w.carls_account, w.bea).status() == 200
+    paths = [case, "/nodes/{w.shop}"]
+    expect paths.map(path => w.carl.client.get(path).status()) == [200, 404]
+    expect paths.map(path => w.bea.client.get(path).status()) == [404, 200]
+  })
+}
+
 test "a site can't be removed to get away from a case or a block" with scenarios {
   with_world(w => {
     case = w.block(["shop.example/a", "shop.example/b"])

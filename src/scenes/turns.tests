@@ -1,6 +1,6 @@
 // How a case goes down its chain, and how its parties follow it.
 import json
-import server/scenarios { kill, start, wait }
+import server/scenarios { kill, send_sigterm, start, wait }
 import ./helpers { findings, refusal, with_world }
 
 test "a case goes to the top of its chain first, without the reporter's name" with scenarios {
@@ -67,6 +67,19 @@ test "an outage doesn't use up the next party's turn" with scenarios {
     start([])
     wait(47h)
     expect w.carl.is_on_turn(case)
+  })
+}
+
+test "an outage can use up the turn that it falls in" with scenarios {
+  with_world(w => {
+    case = w.complain(["shop.example/c"], "spam")
+    expect w.rita.pass(case).status() == 200
+    send_sigterm()
+    wait(49h)
+    start([])
+    expect refusal(w.carl.answer(case, "contest", [0])) == "409 not_your_turn"
+    expect scenarios.becomes_true(10s, () => w.status(case) == "proposed")
+    expect findings(w.sam.client.get(case)) == ["upheld"]
   })
 }
 
@@ -173,6 +186,22 @@ test "a case's history says who did what, and each party sees their part" with s
       overturned
       restored ["account account of rita"] "It's back online."
       """
+  })
+}
+
+test "a remark by staff is seen by other staff, and by no party" with scenarios {
+  with_world(w => {
+    case = w.complain(["shop.example/a"])
+    expect w.sam.remark(case).status() == 204
+    expect w.sue.events(case) == ["remarked"] and w.rita.events(case) == []
+    expect w.sam.close(case).status() == 200
+  })
+}
+
+test "a page of cases has from 1 to 200 items" with scenarios {
+  with_world(w => {
+    statuses = [0, 1, 200, 201].map(limit => w.rita.client.get("/cases?limit={limit}").status())
+    expect statuses == [400, 200, 200, 400]
   })
 }
 
