@@ -2,12 +2,10 @@
 // would notice if a rule were weakened or removed.
 import server/members { Members }
 import ./appeals { Appeal, Decision }
-import ./cases { Approval, Location }
+import ./cases { Approval }
+import ./fixtures { location_at, new_case, no_members, one_of_staff, one_site, site, two_sites }
 import ./history { Entry }
-import ./place { Place }
 import ./tree { Node }
-
-fn no_members() -> Members { copy saved_state.fake_tx("sam", Moment.epoch()).members }
 
 // Returns the rule that refuses this edit, if one does.
 fn broken_rule(
@@ -44,30 +42,6 @@ test "a case's history is never rewritten" {
   }) == rule
 }
 
-fn site(name: Str) -> Node {
-  Node { kind: :site, name, line: ["server", "account", name], can_block: false }
-}
-
-// An account that can be blocked, with one site that can't.
-fn one_site() -> State {
-  var state = State {}
-  state.nodes.put("server", Node { kind: :server, name: "web-1", line: ["server"] })
-  account = Node { kind: :account, name: "carl", line: ["server", "account"], holder: "carl" }
-  state.nodes.put("account", account)
-  state.nodes.put("bad.example", site("bad.example"))
-  state
-}
-
-fn location_at(page: Str) -> Location {
-  at = Place { line: site("bad.example").line, path: "{page}/" }
-  Location { address: "bad.example/{page}", place: at }
-}
-
-// A case about a page of that site.
-fn new_case(page: Str, chain: List<Text> = ["carl"]) -> Case {
-  cases.open(:malware, ["server", "account"], chain, location_at(page), 1h, Moment.epoch(), 0)
-}
-
 fn proposed_case(page: Str) -> Case {
   var case = new_case(page)
   expect case.run_out(Moment.epoch() + 2h)
@@ -101,8 +75,7 @@ fn report_of(url: Str, location_id: Int = 0, reporter: Text? = none) -> Report {
 }
 
 test "a report is filed under the page that it names" {
-  var before = one_site()
-  before.nodes.put("good.example", site("good.example"))
+  var before = two_sites()
   before.cases.put("a", new_case("a"))
   expect broken_rule(before, state => state.reports.put("r", report_of("http://bad.example/a?b")))
     is none
@@ -198,18 +171,9 @@ test "blocking an unrelated site takes two approvers" {
 
 // First approvals are saved by their fingerprints, so a new one would make them all lapse.
 test "a proposal with no removed sites has the fingerprint that earlier builds gave it" {
-  var state = one_site()
-  state.nodes.put("good.example", site("good.example"))
+  state = two_sites()
   expect proposal.for_case(state.nodes, state.removals, proposed_case("a")).fingerprint()
     == "f01d1f43c97aaea80b7e2972c0c66f9d0fac396a0098237ce7ebe277cf8e91bf"
-}
-
-// Returns the members, and the id of the only one, who is staff.
-fn one_of_staff() -> (Members, Text) {
-  var tx = saved_state.fake_tx("admin", Moment.epoch())
-  id = members.add_account(edit tx, "sue", members.no_password(), database).id
-  members.set_role(edit tx, id, staff_role, members.allowed_by_app(), database)
-  (copy tx.members, id)
 }
 
 fn broken_by_blocking(before: State, case: Case, by: Str, role: Int, people: Members) -> Text? {
@@ -342,8 +306,8 @@ test "whoever is in a case's chain only answers or passes" {
 // No route records such an approval, but an earlier build may have.
 test "a first approval from someone in the chain doesn't count" {
   (people, sue) = one_of_staff()
-  var before = one_site(), case = new_case("a", [sue])
-  before.nodes.put("good.example", site("good.example"))
+  before = two_sites()
+  var case = new_case("a", [sue])
   expect case.run_out(Moment.epoch() + 2h)
   approve(edit case, before, sue, people)
   expect case.first_approver(proposal.for_case(before.nodes, before.removals, case), people) is none
