@@ -3,61 +3,19 @@
 import client
 import error
 import exec
-import json { Json }
-import settings
+import json
 import tasks
 import web
-
-data Member is Json { id: Text, token: Text }
-data Made is Json { id: Text }
-data Item is Json {}
-data Location is Json { site: Text }
-data Case is Json { id: Text, locations: List<Location> }
-data Cases is Json { items: List<Case>, next: Text? }
-data Proposal is Json { fingerprint: Text }
-
-const longest_text = "x".repeat(8_000)
-
-fn start(folder: Setting, memory: Setting) -> exec.Child {
-  program = settings.program("PROGRAM") else panic("PROGRAM isn't set")
-  options = exec.Start {
-    output: :pipe,
-    overrides: exec.any_environment(),
-    settings: [
-      exec.EnvVar { name: "ADMIN_NAME", value: "admin" },
-      exec.EnvVar { name: "ADMIN_PASSWORD", value: "admin password" },
-      exec.EnvVar { name: "TURN_LENGTH", value: "1s" },  // The first turn is an hour longer.
-      exec.EnvVar { name: "DATA", value: folder },
-      exec.EnvVar { name: "STET_MEMORY", value: memory },
-      exec.EnvVar { name: "STET_BEHIND_PROXY", value: "http" },
-    ],
-  }
-
-  :started(server) = exec.start(program, options) else panic("the server didn't start")
-  if Exec.stream(server, :output)?.next() is none { panic("the server didn't start") }
-  server
+import ./built_server {
+  Case, Item, Made, Page, Person, Proposal, enter, guest, hire, longest_text, report, report_body,
+  start, stop,
 }
 
-fn stop(take server: exec.Child) {
-  if exec.stop(server, :term, 30s) is not :exited(0) { panic("the server didn't stop cleanly") }
-}
-
-fn site() -> Url { settings.url("URL") else panic("URL isn't set") }
-
-// A client at the nth of many addresses, which the server takes a proxy's word for.
-fn guest(n: Int = 0) -> web.Client {
-  address = "11.{n / 65_536 % 256}.{n / 256 % 256}.{n % 256}"
-  web.Client { site: web.site(site()), headers: [("x-forwarded-for", address)] }
-}
-
-data Person { id: Text, api: web.Client }
-
-fn enter(path: Url, name: Str) -> Person {
-  var api = guest()
-  login = json.object().put("name", name).put("password", "{name} password")
-  member = api.post_json<Member>(path, login.finish())
-  api.auth = web.bearer_from_secret(member.token, site())
-  Person { id: member.id, api }
+fn start_in(folder: Setting, memory: Setting) -> exec.Child {
+  start([
+    exec.EnvVar { name: "DATA", value: folder },
+    exec.EnvVar { name: "STET_MEMORY", value: memory },
+  ])
 }
 
 fn status_of(api: web.Client, path: Url, body: Text) -> Int {
@@ -66,31 +24,31 @@ fn status_of(api: web.Client, path: Url, body: Text) -> Int {
 }
 
 // Sends these fields with the longest text, and returns the id in the reply.
-fn Person.say(self, path: Url, take fields: json.Writer = json.object()) -> Text {
-  @api.post_json<Made>(path, fields.put("text", longest_text).finish()).id
+fn say(person: Person, path: Url, take fields: json.Writer = json.object()) -> Text {
+  person.api.post_json<Made>(path, fields.put("text", longest_text).finish()).id
 }
 
-fn Person.add_account(self, parent: Str, holder: Person) -> Text {
+fn add_account(person: Person, parent: Str, holder: Person) -> Text {
   body = json.object().put("parent", parent).put("name", "account").put("holder", holder.id)
-  @api.post_json<Made>("/accounts", body.put("can_block", true).finish()).id
+  person.api.post_json<Made>("/accounts", body.put("can_block", true).finish()).id
 }
 
-fn Person.add_site(self, parent: Str, domain: Str) -> Text {
+fn add_site(person: Person, parent: Str, domain: Str) -> Text {
   body = json.object().put("parent", parent).put("domain", domain).put("can_block", true)
-  @api.post_json<Made>("/sites", body.put("can_block_paths", true).finish()).id
+  person.api.post_json<Made>("/sites", body.put("can_block_paths", true).finish()).id
 }
 
-fn report(n: Int, address: Str, category: Str, description: Str) -> Int {
-  body = json.object().put("url", "https://{address}").put("category", category)
-  status_of(guest(n / 100), "/reports", body.put("description", description).finish())
+// Sends a flood's nth report, and returns its status. Each address sends too few to be limited.
+fn try_report(n: Int, address: Str, category: Str, description: Str) -> Int {
+  status_of(guest(n / 100), "/reports", report_body(address, category, description))
 }
 
-fn Person.approve_emergency(self, case: Case) {
+fn approve_emergency(person: Person, case: Case) {
   ids = List.filled_by(case.locations.size, i => i)
   asked = ids.map(i => "{i}").join(",")
-  seen = @api.get_json<Proposal>("/cases/{case.id}/emergency?locations={asked}")
+  seen = person.api.get_json<Proposal>("/cases/{case.id}/emergency?locations={asked}")
   fields = json.object().put("locations", ids).put("fingerprint", seen.fingerprint)
-  _ = @say("/cases/{case.id}/emergency", fields)
+  _ = say(person, "/cases/{case.id}/emergency", fields)
 }
 
 // Carl has shop.example, with two cases that are in his turn and under an emergency. One has a
@@ -98,21 +56,19 @@ fn Person.approve_emergency(self, case: Case) {
 data World { server: Text, tess: Person, carl: Person, cases: List<Case> }
 
 fn new_world() -> World {
-  (admin, tess, carl) = (enter("/login", "admin"), enter("/join", "tess"), enter("/join", "carl"))
-  hiring = web.Request { method: "PUT", body: :json(`{"is_staff":true}`) }
-  _ = admin.api.request("/members/{tess.id}/role", hiring)
+  (tess, carl) = (hire(enter("/login", "admin").api, "tess"), enter("/join", "carl"))
   server = tess.api.post_json<Made>("/servers", `{"name":"web-1"}`).id
-  _ = tess.add_site(tess.add_account(server, carl), "shop.example")
-  _ = tess.add_site(tess.add_account(server, enter("/join", "bea")), "bakery.example")
+  _ = add_site(tess, add_account(tess, server, carl), "shop.example")
+  _ = add_site(tess, add_account(tess, server, enter("/join", "bea")), "bakery.example")
 
-  _ = report(0, "shop.example/login", "phishing", "A fake bank.")
+  _ = report("shop.example/login", "phishing", "A fake bank.")
   for i in 0..100 {
-    _ = report(0, "shop.example/{i}{"ü".repeat(1_000)}", "malware", "A virus.")
+    _ = report("shop.example/{i}{"ü".repeat(1_000)}", "malware", "A virus.")
   }
 
-  cases = carl.api.get_json<Cases>("/cases").items
+  cases = carl.api.get_json<Page<Case>>("/cases").items
   if cases.map(case => case.locations.size) != [1, 100] { panic("locations are missing") }
-  for case in cases { tess.approve_emergency(case) }
+  for case in cases { approve_emergency(tess, case) }
   World { server, tess, carl, cases }
 }
 
@@ -121,16 +77,16 @@ fn World.hear_cases(self) {
   World { tess, carl, .. } = self
   for case in @cases {
     about_first = json.object().put("locations", [0])
-    _ = carl.say("/cases/{case.id}/answers", (copy about_first).put("answer", "contest"))
-    appeal = carl.say("/cases/{case.id}/appeals")
-    _ = tess.say("/cases/{case.id}/rulings", about_first.put("ruling", "uphold"))
-    _ = tess.say("/appeals/{appeal}/decision", json.object().put("outcome", "denied"))
-    _ = tess.say("/cases/{case.id}/emergency/lift")
-    _ = tess.say("/cases/{case.id}/close")
+    _ = say(carl, "/cases/{case.id}/answers", (copy about_first).put("answer", "contest"))
+    appeal = say(carl, "/cases/{case.id}/appeals")
+    _ = say(tess, "/cases/{case.id}/rulings", about_first.put("ruling", "uphold"))
+    _ = say(tess, "/appeals/{appeal}/decision", json.object().put("outcome", "denied"))
+    _ = say(tess, "/cases/{case.id}/emergency/lift")
+    _ = say(tess, "/cases/{case.id}/close")
   }
 }
 
-fn long_report(n: Int) -> Int { report(n, "bakery.example/a", "spam", longest_text) }
+fn long_report(n: Int) -> Int { try_report(n, "bakery.example/a", "spam", longest_text) }
 
 // Makes the nth request, for each n from `first`, until a whole batch gets 507. Returns the next n.
 fn flood<E: Copy>(first: Int, send: concurrent fn(Int) -> Int fails E) -> Int fails E {
@@ -145,13 +101,13 @@ fn flood<E: Copy>(first: Int, send: concurrent fn(Int) -> Int fails E) -> Int fa
 }
 
 fn hear_during_flood(folder: Setting, restarts: Bool) {
-  var server = start(folder, "512M")
+  var server = start_in(folder, "512M")
   world = new_world()
   sent = flood(0, n => long_report(n))
   Console.print("the store was full after {sent} reports")
   if restarts {
     stop(server)
-    server = start(folder, "512M")
+    server = start_in(folder, "512M")
   }
 
   tasks.each_index(2, i => {
@@ -177,19 +133,19 @@ const categories: List<Text> = [
 fn World.add_resellers(self) -> List<Person> {
   chain = List.filled_by(depth, i => enter("/join", "reseller{i}"))
   var lowest = @server
-  for reseller in chain { lowest = @tess.add_account(lowest, reseller) }
+  for reseller in chain { lowest = add_account(@tess, lowest, reseller) }
   tasks.each_index(accounts, max_tasks: 32, i => {
-    account = @tess.add_account(lowest, chain[depth - 1])
-    for j in 0..sites_per_account { _ = @tess.add_site(account, "s{i}-{j}.example") }
+    account = add_account(@tess, lowest, chain[depth - 1])
+    for j in 0..sites_per_account { _ = add_site(@tess, account, "s{i}-{j}.example") }
   })
 
   chain
 }
 
-fn Person.case_ids(self, status: Str) -> List<Text> {
+fn case_ids(person: Person, status: Str) -> List<Text> {
   var ids = List<Text>(), from = ""
   loop {
-    page = @api.get_json<Cases>("/cases?status={status}&limit=200&from={from}")
+    page = person.api.get_json<Page<Case>>("/cases?status={status}&limit=200&from={from}")
     ids.append(page.items.map(case => case.id))
     from = page.next else return ids
   }
@@ -204,11 +160,11 @@ fn Flood.send(self, n: Int, chain: [Person], shared_case: Str) -> Int {
   match self {
     :new_cases => {
       site = "s{n / categories.size % accounts}-0.example"
-      report(n, "{site}/{n}", categories[n % categories.size], "Bad.")
+      try_report(n, "{site}/{n}", categories[n % categories.size], "Bad.")
     }
-    :new_locations => report(n, "bakery.example/{n}{"ü".repeat(1_000)}", "other", "Bad.")
+    :new_locations => try_report(n, "bakery.example/{n}{"ü".repeat(1_000)}", "other", "Bad.")
     :long_reports => long_report(n)
-    :short_reports => report(n, "bakery.example/a", "spam", "Bad.")
+    :short_reports => try_report(n, "bakery.example/a", "spam", "Bad.")
     :remarks => {
       body = json.object().put("text", longest_text).finish()
       status_of(chain[n % chain.size].api, "/cases/{shared_case}/remarks", body)
@@ -217,40 +173,40 @@ fn Flood.send(self, n: Int, chain: [Person], shared_case: Str) -> Int {
 }
 
 fn hear_after_every_flood() {
-  server = start("every-kind", "256M")
+  server = start_in("every-kind", "256M")
   world = new_world()
   tess = world.tess
   chain = world.add_resellers()
-  _ = report(0, "s0-1.example/a", "phishing", "A fake bank.")
-  [shared_case] = chain[0].api.get_json<Cases>("/cases").items else panic("there's one case")
-  tess.approve_emergency(shared_case)
+  _ = report("s0-1.example/a", "phishing", "A fake bank.")
+  [shared_case] = chain[0].api.get_json<Page<Case>>("/cases").items else panic("there's one case")
+  approve_emergency(tess, shared_case)
   for i, kind in Flood.all {
     sent = flood(i * 1_000_000, n => kind.send(n, chain, shared_case.id))
     Console.print("{kind.name}: {sent - i * 1_000_000} sent")
   }
 
   // The first reseller passes each case on, and the other turns run out.
-  opened = chain[0].case_ids("escalating")
+  opened = case_ids(chain[0], "escalating")
   tasks.each_index(opened.size, max_tasks: 16, i => {
     _ = chain[0].api.post_json<Made>("/cases/{opened[i]}/pass", "\{}")
   })
 
   deadline = Clock.monotonic() + 5m
-  while not chain[0].api.get_json<Cases>("/cases?status=escalating&limit=1").items.is_empty() {
+  while not chain[0].api.get_json<Page<Case>>("/cases?status=escalating&limit=1").items.is_empty() {
     if Clock.monotonic() > deadline { panic("the turns have stopped") }
     _ = tasks.sleep(500ms)
   }
 
-  for case in world.cases { tess.approve_emergency(case) }
+  for case in world.cases { approve_emergency(tess, case) }
   world.hear_cases()
 
   // What's left for staff to do in a case: block it, reopen it, dismiss it and restore its page.
   id = shared_case.id
   seen = tess.api.get_json<Proposal>("/cases/{id}/proposal")
-  _ = tess.say("/cases/{id}/approvals", json.object().put("fingerprint", seen.fingerprint))
-  appeal = chain[0].say("/cases/{id}/appeals")
-  _ = tess.say("/appeals/{appeal}/decision", json.object().put("outcome", "reopened"))
-  _ = tess.say("/cases/{id}/rulings", json.object().put("ruling", "dismiss").put("locations", [0]))
+  _ = say(tess, "/cases/{id}/approvals", json.object().put("fingerprint", seen.fingerprint))
+  appeal = say(chain[0], "/cases/{id}/appeals")
+  _ = say(tess, "/appeals/{appeal}/decision", json.object().put("outcome", "reopened"))
+  _ = say(tess, "/cases/{id}/rulings", json.object().put("ruling", "dismiss").put("locations", [0]))
   restoration = json.object().put("node", shared_case.locations[0].site).put("path", "/a")
   _ = tess.api.post_json<Item>("/restorations", restoration.put("text", longest_text).finish())
   stop(server)

@@ -4,61 +4,20 @@
 import client
 import exec
 import json { Json }
-import settings
 import tasks
 import web
+import ./built_server {
+  Case, Item, Made, Page, Proposal, enter, guest, hire, longest_text, report, start, stop,
+}
 
 const depth = 30  // accounts, between the server and a site
 const sites = 50_000
 const locations = 100
 
-data Member is Json { id: Text, token: Text }
-data Made is Json { id: Text }
-data Item is Json {}
-data Case is Json { id: Text, status: Text, locations: List<Item>, blocks: List<Item> }
-data Listed<T> { items: List<T> }
-Listed<T: Json> is Json
-
-data Proposal is Json {
-  fingerprint: Text,
-  blocks: List<Item>,
-  unrelated_sites: List<Text>,
-  removed_sites: List<Text>,
-}
+const longest_contact = "c".repeat(500)
 
 data Report is Json { url: Text, description: Text, reporter: Text? }
-data ReportPage is Json { items: List<Report>, next: Text? }
 data Restored is Json { still_covered_by: List<Item> }
-
-fn start(emergency_length: Setting = "1h") -> exec.Child {
-  program = settings.program("PROGRAM") else panic("PROGRAM isn't set")
-  options = exec.Start {
-    output: :pipe,
-    overrides: exec.any_environment(),
-    settings: [
-      exec.EnvVar { name: "ADMIN_NAME", value: "admin" },
-      exec.EnvVar { name: "ADMIN_PASSWORD", value: "admin password" },
-      exec.EnvVar { name: "TURN_LENGTH", value: "1s" },
-      exec.EnvVar { name: "EMERGENCY_LENGTH", value: emergency_length },
-    ],
-  }
-
-  :started(server) = exec.start(program, options) else panic("the server didn't start")
-  if Exec.stream(server, :output)?.next() is none { panic("the server didn't start") }
-  server
-}
-
-fn guest() -> web.Client {
-  web.Client { site: web.site(settings.url("URL") else panic("URL isn't set")) }
-}
-
-fn enter(path: Url, name: Str) -> (Text, web.Client) {
-  var api = guest()
-  login = json.object().put("name", name).put("password", "{name} password")
-  member = api.post_json<Member>(path, login.finish())
-  api.auth = web.bearer_from_secret(member.token, settings.url("URL") else panic("URL isn't set"))
-  (member.id, api)
-}
 
 fn check(holds: Bool, what: Literal) {
   if not holds { panic("{what}") }
@@ -105,19 +64,14 @@ fn fill_server(admin: web.Client, holders: [Text]) -> (Text, List<Text>) {
 }
 
 // Returns the receipt.
-fn report(category: Str, url: Str) -> Text {
-  body = json.object()
-    .put("url", url)
-    .put("category", category)
-    .put("description", "x".repeat(8_000))
-    .put("reporter", "c".repeat(500))
-  guest().post_json<Made>("/reports", body.finish()).id
+fn report_at_length(address: Str, category: Str) -> Text {
+  report(address, category, longest_text, longest_contact)
 }
 
 // Adds a report to the case that has the first site's paths, and erases its contact.
 fn erase_contact(admin: web.Client, case_id: Str) {
   url = "https://s0.example{long_path(0)}?".pad_end(2_048, 'q')
-  id = report("phishing", url)
+  id = report_at_length(url.trim_prefix("https://"), "phishing")
   sent = timed("receipt", () => guest().get_json<Report>("/reports/{id}"))
   check(sent.url == url and sent.reporter?.size == 500, "the receipt is wrong")
   erasure = web.Request { method: "DELETE" }
@@ -126,7 +80,7 @@ fn erase_contact(admin: web.Client, case_id: Str) {
   var seen = List<Report>(), from = ""
   loop {
     page = timed("reports' page", () => {
-      admin.get_json<ReportPage>("/cases/{case_id}/reports?from={from}")
+      admin.get_json<Page<Report>>("/cases/{case_id}/reports?from={from}")
     })
 
     seen.append(page.items)
@@ -156,7 +110,7 @@ fn block_at_once(approvers: [web.Client], id: Str, first: Int, end: Int) -> Prop
   body = json.object()
     .put("locations", ids)
     .put("fingerprint", proposal.fingerprint)
-    .put("text", "x".repeat(8_000))
+    .put("text", longest_text)
     .finish()
   for i, api in approvers {
     case = timed("emergency's approval", () => api.post_json<Case>("/cases/{id}/emergency", body))
@@ -175,26 +129,20 @@ fn lift(api: web.Client, id: Str) {
 
 fn run() {
   var server = start()
-  (_, admin) = enter("/login", "admin")
-  (sue_id, sue) = enter("/join", "sue")
-  (rita_id, rita) = enter("/join", "rita")
-  (carl_id, carl) = enter("/join", "carl")
-  _ = admin.request("/members/{sue_id}/role", web.Request {
-    method: "PUT",
-    body: :json(`{"is_staff":true}`),
-  })
-
-  (server_id, site_ids) = timed("sites", () => fill_server(admin, [rita_id, carl_id]))
+  admin = enter("/login", "admin").api
+  sue = hire(admin, "sue").api
+  (rita, carl) = (enter("/join", "rita"), enter("/join", "carl"))
+  (server_id, site_ids) = timed("sites", () => fill_server(admin, [rita.id, carl.id]))
 
   timed(
     "reports",
     () => for i in 0..locations {
-      _ = report("phishing", "https://s0.example{long_path(i)}")
-      _ = report("malware", "https://s{i + 1}.example{long_path(i)}")
+      _ = report_at_length("s0.example{long_path(i)}", "phishing")
+      _ = report_at_length("s{i + 1}.example{long_path(i)}", "malware")
     },
   )
 
-  [narrow, wide] = timed("list", () => rita.get_json<Listed<Case>>("/cases").items)
+  [narrow, wide] = timed("list", () => rita.api.get_json<Page<Case>>("/cases").items)
     else panic("there should be two cases")
   check(
     narrow.locations.size == locations and wide.locations.size == locations,
@@ -208,9 +156,9 @@ fn run() {
   for count in [locations, locations - 1] { _ = block_at_once([copy admin], narrow.id, 0, count) }
   _ = block_at_once([copy admin, copy sue], wide.id, 0, locations)
 
-  for case in [narrow, wide] { _ = rita.post_json<Case>("/cases/{case.id}/pass", "\{}") }
+  for case in [narrow, wide] { _ = rita.api.post_json<Case>("/cases/{case.id}/pass", "\{}") }
   for _ in 0..300 {
-    if admin.get_json<Listed<Case>>("/cases?status=proposed").items.size == 2 { break }
+    if admin.get_json<Page<Case>>("/cases?status=proposed").items.size == 2 { break }
     _ = tasks.sleep(200ms)
   }
 
@@ -226,7 +174,7 @@ fn run() {
   _ = exec.stop(server, :kill, 0s)
   server = timed("restart", () => start())
   check(
-    timed("blocks", () => admin.get_json<Listed<Item>>("/blocks?limit=200")).items.size
+    timed("blocks", () => admin.get_json<Page<Item>>("/blocks?limit=200")).items.size
       == locations + 1,
     "blocks are lost",
   )
@@ -235,13 +183,13 @@ fn run() {
 
   // Rulings narrow a site's block to its paths, and release one of those. Then another emergency
   // runs out during an outage.
-  _ = report("illegal_content", "https://s1.example")
-  _ = report("illegal_content", "https://s0.example")
+  _ = report_at_length("s1.example", "illegal_content")
+  _ = report_at_length("s0.example", "illegal_content")
   for i in 2..locations {
-    _ = report("illegal_content", "https://s0.example{long_path(i)}")
+    _ = report_at_length("s0.example{long_path(i)}", "illegal_content")
   }
 
-  [urgent] = admin.get_json<Listed<Case>>("/cases?status=escalating").items
+  [urgent] = admin.get_json<Page<Case>>("/cases?status=escalating").items
     else panic("there should be one new case")
   _ = block_at_once([copy admin], urgent.id, 1, locations)
   for id in [1, 2] {
@@ -254,14 +202,14 @@ fn run() {
   whole_site = json.object().put("node", site_ids[0]).put("text", "Lifted.").finish()
   _ = admin.post_json<Restored>("/restorations", whole_site)
   _ = exec.stop(server, :kill, 0s)
-  server = start(emergency_length: "1s")
+  server = start([exec.EnvVar { name: "EMERGENCY_LENGTH", value: "1s" }])
   _ = block_at_once([copy admin], urgent.id, 3, locations)
   _ = exec.stop(server, :kill, 0s)
   _ = tasks.sleep(1s)
   server = timed("restart", () => start())
   check(admin.get_json<Case>("/cases/{urgent.id}").blocks.is_empty(), "it should have run out")
 
-  appeal = carl.post_json<Made>("/cases/{narrow.id}/appeals", `{"text":"It's clean."}`)
+  appeal = carl.api.post_json<Made>("/cases/{narrow.id}/appeals", `{"text":"It's clean."}`)
   decision = `{"outcome":"overturned","text":"So it is."}`
   _ = timed("decision", () => sue.post_json<Made>("/appeals/{appeal.id}/decision", decision))
   path =
@@ -278,23 +226,23 @@ fn run() {
   check(widest.removed_sites.size == gone.size, "the emergency's removed sites are missing")
   lift(admin, urgent.id)
 
-  again = carl.post_json<Made>("/cases/{wide.id}/appeals", `{"text":"Look again."}`)
+  again = carl.api.post_json<Made>("/cases/{wide.id}/appeals", `{"text":"Look again."}`)
   _ = sue.post_json<Made>("/appeals/{again.id}/decision", `{"outcome":"reopened","text":"Yes."}`)
   emptied = timed("proposal", () => admin.get_json<Proposal>("/cases/{wide.id}/proposal"))
   check(emptied.removed_sites.size == gone.size, "removed sites are missing")
   check(approve(admin, wide.id, emptied).status == "proposed", "one approver was enough")
   check(approve(sue, wide.id, emptied).status == "blocked", "two approvers weren't enough")
 
-  reset = json.object().put("new_password", "y".repeat(4_096)).put("text", "x".repeat(8_000))
+  reset = json.object().put("new_password", "y".repeat(4_096)).put("text", longest_text)
   request = web.Request { method: "POST", body: :json(reset.finish()) }
-  _ = timed("reset", () => admin.request("/members/{carl_id}/password", request))
+  _ = timed("reset", () => admin.request("/members/{carl.id}/password", request))
 
   _ = timed("closing", () => admin.post_json<Case>("/cases/{wide.id}/close", `{"text":"Fixed."}`))
   _ = admin.post_json<Restored>(
     "/restorations",
     json.object().put("node", server_id).put("text", "Lifted.").finish(),
   )
-  check(exec.stop(server, :term, 10s) is :exited(0), "the server didn't stop cleanly")
+  stop(server, 10s)
 }
 
 fn main() {
