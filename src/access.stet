@@ -1,5 +1,6 @@
-// Who may see what. A route that's for staff alone says so by its first parameter, and every other
-// test of the caller is here, except that reports.stet guards the reporter's contact.
+// Who may see and do what. A route that's for staff alone says so by its first parameter, and a
+// list picks its rows by a `Viewer`. The other tests of the caller are here, except that cases.stet
+// knows whose turn it is and who has approved, and reports.stet guards the reporter's contact.
 import error
 import server/http { SignedIn, Staff }
 import server/saved_state { Tx }
@@ -10,20 +11,30 @@ import ./state { State }
 import ./tree { Node, Nodes }
 import ./staff
 
+// Whoever is asking. Each kind of route makes one by its own function below.
 pub check Viewer { pub id: Text, pub is_staff: Bool }
 
-pub fn viewer_for(caller: SignedIn<Text>) -> Viewer {
+// For a route that any member may call, whether it reads or writes.
+pub fn viewer_for_member(caller: SignedIn<Text>) -> Viewer {
   claim result.id == caller.id and result.is_staff == (caller.role > 0)
 
   Viewer { id: caller.id, is_staff: caller.role >= staff.staff_role }
 }
 
-pub fn staff_viewer(caller: Staff<Text>) -> Viewer { Viewer { id: caller.id, is_staff: true } }
+// For a staff route that only reads.
+pub fn viewer_for_staff_read(caller: Staff<Text>) -> Viewer {
+  Viewer { id: caller.id, is_staff: true }
+}
 
-// Whoever a change is made for. The rules go by this, and a proof doesn't know that it's the
-// caller.
-pub fn viewer_of(tx: Tx) -> Viewer {
+// For a staff route that writes. `State.rules` judges a change by its `tx`, and a proof doesn't
+// know that this is the route's caller, so the route's checks have to go by the `tx` too.
+pub fn viewer_for_staff_change(tx: Tx) -> Viewer {
   Viewer { id: tx.user_id, is_staff: tx.role >= staff.staff_role }
+}
+
+// Fails with this refusal unless the caller is the admin.
+pub fn permit_admin(caller: Staff<Text>, refusal: error.Sentence) {
+  if caller.role < staff.admin_role { fail error.forbidden(refusal) }
 }
 
 // A party sees what they hold and all that's below it. Any other node gets 404, as if it didn't
@@ -76,7 +87,8 @@ pub fn case(state: State, viewer: Viewer, id: Str) -> Case {
   found
 }
 
-// For reading a case's proposal, ruling on it, approving it or closing it.
+// For all that only staff may do to a case: reading a proposal, ruling, approving, closing,
+// approving or lifting an emergency, and deciding an appeal.
 pub fn case_to_judge(state: State, viewer: Viewer, id: Str) -> Case {
   claim succeeds == (state.cases.row(id) is some(stored) and may_judge(viewer, stored))
   claim if succeeds { state.cases.row(id) == some(result) }

@@ -43,7 +43,7 @@ fn view(id: Str, appeal: Appeal) -> AppealView {
 data NewAppeal is Json { text: Statement }
 
 fn add(caller: SignedIn<Text>, request: Request, id: Str, new: NewAppeal) -> Response {
-  viewer = access.viewer_for(caller)
+  viewer = access.viewer_for_member(caller)
   database.write(request, caller, (state, tx) => take_appeal(edit state, edit tx, viewer, id, new))
 }
 
@@ -65,7 +65,9 @@ fn take_appeal(
     fail error.conflict("your last appeal hasn't been decided", code: "appeal_open")
   }
 
-  tx.allow_when_full()  // A flood of reports mustn't cost anyone their hearing.
+  // `room.is_short` doesn't stop new members or answers, which can still fill the store. That
+  // mustn't cost anyone their hearing.
+  tx.allow_when_full()
   appeal_id = tx.new_id()
   appeal = Appeal { case_id: id, party: tx.user_id, at: tx.now, text: new.text }
   state.appeals.insert(appeal_id, appeal)
@@ -78,7 +80,7 @@ data AppealsWanted is http.Query { open: Bool = false, from: Text = "", limit: P
 
 // A party gets their own appeals. Staff also get those in the cases whose chain they aren't in.
 fn list(caller: SignedIn<Text>, request: Request, wanted: AppealsWanted) -> Response {
-  viewer = access.viewer_for(caller)
+  viewer = access.viewer_for_member(caller)
   database.read(request, state => {
     paging.respond(
       if viewer.is_staff {
@@ -104,7 +106,7 @@ fn decide(caller: Staff<Text>, request: Request, id: Str, new: NewDecision) -> R
   NewDecision { outcome, text } = new
   database.write(request, caller, (state, tx) => {
     var appeal = error.found(state.appeals.get(id))
-    access.permit_decision(state, access.viewer_of(tx), appeal)
+    access.permit_decision(state, access.viewer_for_staff_change(tx), appeal)
     if appeal.decision is not none {
       fail error.conflict("the appeal has been decided", code: "appeal_decided")
     }

@@ -18,7 +18,7 @@ pub fn add_routes(edit router: http.Router<Text>) {
 }
 
 fn show_proposal(caller: Staff<Text>, request: Request, id: Str) -> ProposalView {
-  viewer = access.staff_viewer(caller)
+  viewer = access.viewer_for_staff_read(caller)
   people = database.members()
   database.read(request, state => {
     case = access.case_to_judge(state, viewer, id)
@@ -31,7 +31,7 @@ data NewApproval is Json { fingerprint: Text, text: Statement }
 
 fn approve(caller: Staff<Text>, request: Request, id: Str, new: NewApproval) -> Response {
   database.write(request, caller, (state, tx) => {
-    viewer = access.viewer_of(tx)
+    viewer = access.viewer_for_staff_change(tx)
     var case = access.case_to_judge(state, viewer, id)
     proposed = proposal.for_case(state.nodes, state.removals, case)
     case.approve(proposed, Approval { by: tx.user_id, fingerprint: new.fingerprint }, tx.members)

@@ -77,7 +77,7 @@ data BlockList is Json { items: List<BlockView> }
 // This is how someone who isn't in a case's chain finds out why their sites are offline.
 fn list_over_node(caller: SignedIn<Text>, request: Request, id: Str) -> BlockList {
   database.read(request, state => {
-    node = access.node(state, access.viewer_for(caller), id)
+    node = access.node(state, access.viewer_for_member(caller), id)
     BlockList { items: blocks.over(state.blocks, node.line).map(block => view(state, block)) }
   })
 }
@@ -86,7 +86,7 @@ data Closing is Json { text: Statement }
 
 fn close(caller: Staff<Text>, request: Request, id: Str, closing: Closing) -> Response {
   database.write(request, caller, (state, tx) => {
-    viewer = access.viewer_of(tx)
+    viewer = access.viewer_for_staff_change(tx)
     var case = access.case_to_judge(state, viewer, id)
     case.close()
     history.record(edit state.history, edit tx, id, Entry { event: :closed, text: closing.text })

@@ -23,7 +23,7 @@ data CasesWanted is http.Query { status: Status?, from: Text = "", limit: PageSi
 // A party gets the cases that have reached them. Staff also get those whose chain they aren't in.
 fn list(caller: SignedIn<Text>, request: Request, wanted: CasesWanted) -> Response {
   CasesWanted { status, from, limit } = wanted
-  viewer = access.viewer_for(caller)
+  viewer = access.viewer_for_member(caller)
   database.read(request, state => {
     paging.respond(
       if not viewer.is_staff {
@@ -47,7 +47,7 @@ fn listed(state: State, viewer: Viewer, id: Str, case: Case) -> CaseView? {
 }
 
 fn show(caller: SignedIn<Text>, request: Request, id: Str) -> CaseView {
-  database.read(request, state => shown_case(state, access.viewer_for(caller), id))
+  database.read(request, state => shown_case(state, access.viewer_for_member(caller), id))
 }
 
 pub fn shown_case(state: State, viewer: Viewer, id: Str) -> CaseView {
@@ -55,7 +55,7 @@ pub fn shown_case(state: State, viewer: Viewer, id: Str) -> CaseView {
 }
 
 fn list_reports(caller: SignedIn<Text>, request: Request, id: Str, wanted: Wanted) -> Response {
-  viewer = access.viewer_for(caller)
+  viewer = access.viewer_for_member(caller)
   database.read(request, state => paging.respond(shown_reports(state, viewer, id, wanted)))
 }
 
@@ -120,7 +120,7 @@ pub data EntryView {
 pub EntryView is Json
 
 fn list_history(caller: SignedIn<Text>, request: Request, id: Str, wanted: Wanted) -> Response {
-  viewer = access.viewer_for(caller)
+  viewer = access.viewer_for_member(caller)
   database.read(request, state => paging.respond(shown_history(state, viewer, id, wanted)))
 }
 

@@ -8,7 +8,7 @@ pub data Emergency {
 }
 
 // Whether this is the earlier emergency, or a part of it that ends at the same time.
-pub fn Emergency.is_left_of(self, earlier: Emergency?) -> Bool {
+pub fn Emergency.is_remainder_of(self, earlier: Emergency?) -> Bool {
   // A part blocks no page that the whole didn't.
   claim if result and earlier is some(whole) {
     every page: Place {
@@ -127,7 +127,7 @@ fn has_site_under(locations: [Location], ids: [Int], site: Line, block: Place) -
 fn Emergency.after_ruling(self, locations: [Location], nodes: Nodes) -> Emergency? {
   require every id in @locations { 0 <= id < locations.size }
   claim if result is some(left) {
-    left.is_left_of(self) and every id in left.locations {
+    left.is_remainder_of(self) and every id in left.locations {
       locations[id].finding.is_open
         and any block in left.suspension.blocks { block.covers(locations[id].place) }
     }

@@ -37,7 +37,7 @@ fn Choice.ids(self) -> List<Int> {
 }
 
 fn show_proposal(caller: Staff<Text>, request: Request, id: Str, choice: Choice) -> ProposalView {
-  viewer = access.staff_viewer(caller)
+  viewer = access.viewer_for_staff_read(caller)
   ids = choice.ids()
   people = database.members()
   database.read(request, state => {
@@ -53,7 +53,7 @@ data NewApproval is Json { locations: List<Int>, fingerprint: Text, text: Statem
 fn approve(caller: Staff<Text>, request: Request, id: Str, new: NewApproval) -> Response {
   length = settings.Given<Policy>.get().emergency_length
   database.write(request, caller, (state, tx) => {
-    viewer = access.viewer_of(tx)
+    viewer = access.viewer_for_staff_change(tx)
     var case = access.case_to_judge(state, viewer, id)
     chosen = case.choose_for_emergency(new.locations)
     proposed = proposal.for_emergency(state.nodes, state.removals, case, chosen)
@@ -75,7 +75,7 @@ data Lifting is Json { text: Statement }
 
 fn lift(caller: Staff<Text>, request: Request, id: Str, lifting: Lifting) -> Response {
   database.write(request, caller, (state, tx) => {
-    viewer = access.viewer_of(tx)
+    viewer = access.viewer_for_staff_change(tx)
     var case = access.case_to_judge(state, viewer, id)
     case.lift_emergency()
     state.update_case(edit tx, id, case, lifting.text)
@@ -92,7 +92,9 @@ fn expire(edit state: State, edit tx: Tx, id: Str) {
   var case = state.cases.get(id) else panic("a case that's due is there")
   if not case.expire_emergency(tx.now) { return }  // The clock was set back, so it's tried again.
 
-  tx.allow_when_full()  // A flood of reports mustn't keep anyone blocked.
+  // This adds to the history, so a store that new members or answers have filled would refuse it,
+  // and the block would outlast its time.
+  tx.allow_when_full()
   state.update_case(edit tx, id, case)
 }
 

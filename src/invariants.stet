@@ -119,7 +119,7 @@ spec fn approves_emergency(after: State, old_case: Case?, case: Case) -> Bool {
 spec fn emergencies_are_as_approved(before: State, after: State) -> Bool {
   every id: Text {
     if after.cases.row(id) is some(case) and case.emergency is some(emergency) {
-      emergency.is_left_of(before.cases.row(id)?.emergency)
+      emergency.is_remainder_of(before.cases.row(id)?.emergency)
         or approves_emergency(after, before.cases.row(id), case)
     }
   }

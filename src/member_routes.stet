@@ -9,6 +9,7 @@ import server/members { Member, Members, PasswordHash, Permission }
 import server/saved_state { Draft, Tx }
 import server/store
 import server/verbs { Verbs }
+import ./access
 import ./fields { Statement }
 import ./history { Entry }
 import ./paging { Wanted }
@@ -58,7 +59,7 @@ fn change_password(caller: SignedIn<Text>, request: Request, change: PasswordCha
 data Reset is Json { new_password: Text, text: Statement }
 
 fn reset_login(caller: Staff<Text>, request: Request, id: Str, reset: Reset) -> Response {
-  if caller.role < staff.admin_role { fail error.forbidden("only an admin resets a login") }
+  access.permit_admin(caller, "only an admin resets a login")
   password = hash_for(member_to_reset(database.members(), id), reset.new_password)
   database.write(request, caller, (state, tx) => {
     take_reset(edit state, edit tx, members.as_staff(caller), id, password, reset.text)
@@ -120,7 +121,7 @@ data Appointment is Json { is_staff: Bool }
 
 // Only an admin appoints staff, or any approver could make up a second one.
 fn set_role(caller: Staff<Text>, request: Request, id: Str, appointment: Appointment) -> Response {
-  if caller.role < staff.admin_role { fail error.forbidden("only an admin appoints staff") }
+  access.permit_admin(caller, "only an admin appoints staff")
   role = if appointment.is_staff { staff.staff_role } else { 0 }
   database.write(request, caller, (_, tx) => {
     members.set_role(edit tx, id, role, members.as_staff(caller), database)

@@ -109,7 +109,7 @@ pub fn Proposal.approvers_needed(self) -> Int {
   if @unrelated_sites.is_empty() and @removed_sites.is_empty() { 1 } else { 2 }
 }
 
-data Terms is Json {
+data Fingerprinted is Json {
   upheld: List<Place>,
   blocks: List<Place>,
   unrelated_sites: List<Text>,
@@ -119,9 +119,9 @@ data Terms is Json {
   emergency_round: Size?,
 }
 
-fn Proposal.terms(self) -> Terms {
+fn Proposal.fingerprinted(self) -> Fingerprinted {
   removed_sites = if @removed_sites.is_empty() { none } else { @removed_sites }
-  Terms {
+  Fingerprinted {
     upheld: @upheld,
     blocks: @blocks,
     unrelated_sites: @unrelated_sites,
@@ -132,7 +132,9 @@ fn Proposal.terms(self) -> Terms {
 }
 
 // An approval names this, so that it can't count for blocks or sites that the approver didn't see.
-pub fn Proposal.fingerprint(self) -> Text { codec.hex(sha256.sha256(json.encode(@terms()))) }
+pub fn Proposal.fingerprint(self) -> Text {
+  codec.hex(sha256.sha256(json.encode(@fingerprinted())))
+}
 
 // Whether a saved first approval with this fingerprint is of this proposal. A case is only in round
 // 0 if an earlier build had its last emergency, and those builds' fingerprints had no round.
@@ -147,13 +149,14 @@ pub fn Proposal.was_approved_as(self, fingerprint: Str) -> Bool {
 
 // Two proposals could only share a fingerprint by a collision in SHA-256.
 pub proof fn a_fingerprint_names_one_proposal(one: Proposal, other: Proposal) {
-  spec (one_text, other_text) = (json.encode(one.terms()), json.encode(other.terms()))
+  spec (one_text, other_text) =
+    (json.encode(one.fingerprinted()), json.encode(other.fingerprinted()))
   claim if one.fingerprint() == other.fingerprint() {
     sha256.sha256(one_text) == sha256.sha256(other_text)
   }
 
   claim if one_text == other_text {
-    json.try_decode<Terms>(one_text) == one.terms() and one == other
+    json.try_decode<Fingerprinted>(one_text) == one.fingerprinted() and one == other
   }
 }
 

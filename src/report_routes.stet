@@ -81,7 +81,9 @@ fn show(_: Anyone, request: Request, id: Str) -> OwnReport {
 // This needs no limit, since it only ever saves once for each report, and adds nothing.
 fn erase_contact(_: Anyone<http.NoLimit>, request: Request, id: Str) -> Response {
   database.write(request, rules.no_caller().ignore_idempotency_key(), (state, tx) => {
-    tx.allow_when_full()  // A flood of reports mustn't stop anyone from taking their contact back.
+    // This saves the report again, which a store that new members or answers have filled could
+    // refuse. That mustn't stop anyone from taking their contact back.
+    tx.allow_when_full()
     erase(edit state.reports, id)
     http.empty(204)
   })

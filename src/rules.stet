@@ -117,7 +117,7 @@ pub State is saved_state.Stored {
     emergencies_are_counted = cases.all_changes(before.cases, (_, old_case, new_case) => {
       earlier = old_case else return true
       case = new_case else return true
-      if case.emergency is some(emergency) and not emergency.is_left_of(earlier.emergency) {
+      if case.emergency is some(emergency) and not emergency.is_remainder_of(earlier.emergency) {
         return case.emergency_count > earlier.emergency_count
       }
 
@@ -302,7 +302,7 @@ fn names_emergency_approvers(earlier: Case, later: Case, tx: Tx) -> Bool {
   }
 
   emergency = later.emergency else return true
-  emergency.is_left_of(earlier.emergency)
+  emergency.is_remainder_of(earlier.emergency)
     or (later.emergency_approval is none
       and is_completed_by_caller(emergency.suspension, earlier.emergency_approval, earlier, tx))
 }

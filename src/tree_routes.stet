@@ -44,7 +44,7 @@ fn check_holder(tx: Tx, holder: Text?) {
   }
 }
 
-fn check_terms(kind: Kind, holder: Text?, can_block: Bool, can_block_paths: Bool) {
+fn check_settings(kind: Kind, holder: Text?, can_block: Bool, can_block_paths: Bool) {
   match kind {
     :server => error.check(can_block, "a server can always be blocked")
     :account => error.check(holder is not none, "an account needs a holder")
@@ -95,7 +95,7 @@ data NewSite is Json { parent: Text, domain: Text, can_block: Bool, can_block_pa
 fn add_site(caller: Staff<Text>, request: Request, new: NewSite) -> Response {
   NewSite { parent, domain, can_block, can_block_paths } = new
   name = error.check_field("domain", address.parse_domain(domain), "isn't a domain name in ASCII")
-  check_terms(:site, none, can_block, can_block_paths)
+  check_settings(:site, none, can_block, can_block_paths)
   database.write(request, caller, (state, tx) => {
     id = tx.new_id()
     line = tree.line_under(state.nodes, parent, :site, id)
@@ -110,19 +110,24 @@ fn check_no_open_case(state: State, id: Str) {
   }
 }
 
-data Terms is Json { holder: Text?, can_block: Bool, can_block_paths: Bool }
+data NodeSettings is Json { holder: Text?, can_block: Bool, can_block_paths: Bool }
 
-fn change(caller: Staff<Text>, request: Request, id: Str, patch: http.Patch<Terms>) -> Response {
+fn change(
+  caller: Staff<Text>,
+  request: Request,
+  id: Str,
+  patch: http.Patch<NodeSettings>,
+) -> Response {
   database.write(request, caller, (state, tx) => {
     node = error.found(state.nodes.get(id))
-    Terms { holder, can_block, can_block_paths } = patch.applied_to(Terms {
+    NodeSettings { holder, can_block, can_block_paths } = patch.applied_to(NodeSettings {
       holder: node.holder,
       can_block: node.can_block,
       can_block_paths: node.can_block_paths,
     })
 
     check_holder(tx, holder)
-    check_terms(node.kind, holder, can_block, can_block_paths)
+    check_settings(node.kind, holder, can_block, can_block_paths)
     if holder != node.holder { check_no_open_case(state, id) }
     changed = Node { ..node, holder, can_block, can_block_paths }
     state.nodes.put(id, changed)
@@ -153,7 +158,7 @@ fn remove(caller: Staff<Text>, request: Request, id: Str) -> Response {
 
 // Staff get the servers, and a party gets the nodes that they hold.
 fn list_top(caller: SignedIn<Text>, request: Request, wanted: Wanted) -> Response {
-  viewer = access.viewer_for(caller)
+  viewer = access.viewer_for_member(caller)
   database.read(request, state => {
     rows = if viewer.is_staff {
       state.nodes.all_with_key(it => it.parent, "")
@@ -166,12 +171,15 @@ fn list_top(caller: SignedIn<Text>, request: Request, wanted: Wanted) -> Respons
 }
 
 fn show(caller: SignedIn<Text>, request: Request, id: Str) -> NodeView {
-  database.read(request, state => view(id, access.node(state, access.viewer_for(caller), id)))
+  database.read(
+    request,
+    state => view(id, access.node(state, access.viewer_for_member(caller), id)),
+  )
 }
 
 fn list_children(caller: SignedIn<Text>, request: Request, id: Str, wanted: Wanted) -> Response {
   database.read(request, state => {
-    _ = access.node(state, access.viewer_for(caller), id)
+    _ = access.node(state, access.viewer_for_member(caller), id)
     rows = state.nodes.all_with_key(it => it.parent, id)
     paging.respond(rows.page(wanted.from, wanted.limit, (child, node) => view(child, node)))
   })

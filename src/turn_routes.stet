@@ -24,7 +24,7 @@ pub fn add_routes(edit router: http.Router<Text>) {
 }
 
 fn pass_on(caller: SignedIn<Text>, request: Request, id: Str) -> Response {
-  viewer = access.viewer_for(caller)
+  viewer = access.viewer_for_member(caller)
   database.write(request, caller, (state, tx) => {
     var case = access.case(state, viewer, id)
     case.pass_on(tx.user_id, tx.now)
@@ -42,7 +42,7 @@ table answer_event(answer: Answer) -> Event {
 }
 
 fn add_answer(caller: SignedIn<Text>, request: Request, id: Str, new: NewAnswer) -> Response {
-  viewer = access.viewer_for(caller)
+  viewer = access.viewer_for_member(caller)
   database.write(request, caller, (state, tx) => take_answer(edit state, edit tx, viewer, id, new))
 }
 
@@ -68,7 +68,10 @@ fn take_answer(
   NewAnswer { answer, locations, text } = new
   var case = access.case(state, viewer, id)
   case.answer(tx.user_id, answer, locations, tx.now)
-  tx.allow_when_full()  // A flood of reports mustn't cost anyone their turn.
+
+  // `room.is_short` doesn't stop new members or other parties' answers, which can still fill the
+  // store. That mustn't cost anyone their turn.
+  tx.allow_when_full()
   state.cases.put(id, case)
   entry = Entry { event: answer_event(answer), party: tx.user_id, locations, text }
   history.record(edit state.history, edit tx, id, entry)
@@ -86,7 +89,7 @@ fn add_remark(caller: SignedIn<Text>, request: Request, id: Str, new: NewRemark)
   rate.enforce(remarks, caller.id)
   is_short_of_room = room.is_short()
   database.write(request, caller, (state, tx) => {
-    _ = access.case(state, access.viewer_for(caller), id)
+    _ = access.case(state, access.viewer_for_member(caller), id)
     history.check_quota(state.history, id, tx.user_id)
     if is_short_of_room { fail room.refusal() }
     entry = Entry { event: :remarked, party: tx.user_id, text: new.text }
@@ -106,7 +109,7 @@ table ruling_event(ruling: Ruling) -> Event {
 fn add_ruling(caller: Staff<Text>, request: Request, id: Str, new: NewRuling) -> Response {
   NewRuling { ruling, locations, text } = new
   database.write(request, caller, (state, tx) => {
-    viewer = access.viewer_of(tx)
+    viewer = access.viewer_for_staff_change(tx)
     var case = access.case_to_judge(state, viewer, id)
     earlier_blocks = copy case.blocks()
     case.rule(ruling, locations, state.nodes)
