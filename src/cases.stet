@@ -7,7 +7,7 @@ import server/store
 import ./finding { Answer, Finding, Ruling }
 import ./narrowest
 import ./place { Place }
-import ./proposal { Proposal }
+import ./proposal { Proposal, Round }
 import ./staff { is_staff }
 import ./tree { Line, Nodes }
 
@@ -56,8 +56,8 @@ pub type Case {
   pub readonly locations: List<Location>,  // A location's id is its position here.
   pub readonly emergency: Emergency? = none,
   pub readonly emergency_approval: Approval? = none,  // the first of two, for the next emergency
+  // These two are how `round()` is saved.
   pub readonly has_had_emergency: Bool = false,
-  // How many have come into force. Earlier builds didn't count theirs.
   pub readonly emergency_count: Size = 0,
 }
   claim every location in @locations { location.is_in(@account) }
@@ -323,8 +323,12 @@ pub fn Case.first_approval(self) -> Approval? {
 
 // Whether the case holds this person's approval of this very proposal, and they may judge the case.
 spec fn Case.has_approval(self, by: Str, proposed: Proposal, people: Members) -> Bool {
-  (if proposed.emergency_locations is none { @first_approval() } else { @emergency_approval })
-      is some(first)
+  held = match proposed.kind {
+    :ordinary => @first_approval()
+    :emergency(_, _) => @emergency_approval
+  }
+
+  held is some(first)
     and first.by == by
     and proposed.was_approved_as(first.fingerprint)
     and is_staff(people, by)
@@ -336,10 +340,9 @@ spec fn Case.has_approval(self, by: Str, proposed: Proposal, people: Members) ->
 pub fn Case.first_approver(self, proposed: Proposal, people: Members) -> Text? {
   claim every by: Text { (result == some(by)) == @has_approval(by, proposed, people) }
 
-  first = try if proposed.emergency_locations is none {
-    @first_approval()
-  } else {
-    @emergency_approval
+  first = try match proposed.kind {
+    :ordinary => @first_approval()
+    :emergency(_, _) => @emergency_approval
   }
 
   if not proposed.was_approved_as(first.fingerprint) or not is_staff(people, first.by) {
@@ -353,7 +356,7 @@ pub fn Case.first_approver(self, proposed: Proposal, people: Members) -> Text? {
 // The approval's fingerprint is that of the proposal which its giver read.
 pub fn Case.approve(edit self, proposed: Proposal, approval: Approval, people: Members) {
   proved require @stage is :proposed(_) and proposed.upheld == @upheld()
-  proved require proposed.emergency_locations is none
+  proved require proposed.kind is :ordinary
   spec takes_two = not (proposed.unrelated_sites.is_empty() and proposed.removed_sites.is_empty())
   claim fails
     == (approval.fingerprint != proposed.fingerprint()

@@ -75,11 +75,7 @@ pub fn Case.choose_for_emergency(self, ids: [Int]) -> List<Int> {
   chosen
 }
 
-// An emergency's fingerprint includes this, so that none can be used again once an emergency has
-// come into force.
-pub fn Case.emergency_round(self) -> Size? {
-  if @has_had_emergency { @emergency_count } else { none }
-}
+pub fn Case.round(self) -> Round { Round.from_saved(@has_had_emergency, @emergency_count) }
 
 // Returns whether the emergency has come into force. It then replaces any other.
 pub fn Case.approve_emergency(
@@ -89,21 +85,21 @@ pub fn Case.approve_emergency(
   people: Members,
   until: Moment,
 ) -> Bool {
-  proved require proposed.emergency_locations is some(ids)
+  proved require proposed.kind is :emergency(ids, round)
     and @allows_emergency(ids)
     and proposed.upheld == @places(ids)
-    and proposed.emergency_round == @emergency_round()
+    and round == @round()
   claim if succeeds and result {
     @emergency is some(emergency)
       and emergency.until == until
-      and some(emergency.locations) == proposed.emergency_locations
+      and proposed.kind == :emergency(emergency.locations, (old self).round())
       and emergency.suspension.blocks == proposed.blocks
-      and @emergency_round() == some(old @emergency_count + 1)
+      and @round() == :after(old @emergency_count + 1)
   }
 
   claim if succeeds { approval.fingerprint == proposed.fingerprint() }
 
-  locations = proposed.emergency_locations else panic("the proposal is for an emergency")
+  :emergency(locations, _) = proposed.kind else panic("the proposal is for an emergency")
   suspension = @suspension_after(proposed, approval, people) else {
     @emergency_approval = approval
     return false

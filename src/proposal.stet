@@ -1,5 +1,7 @@
 // What the service proposes for a case whose time has run out, or for an emergency. It's worked out
 // afresh each time, since the tree and the case's locations can change while it waits for approval.
+part fingerprints
+
 import codec
 import error
 import json { Json }
@@ -10,16 +12,17 @@ import ./place { Place }
 import ./removals { Removals, was_under }
 import ./tree { Nodes }
 
+// An emergency's proposal has the ids of the locations that were chosen, and its case's round.
+pub type Kind = ordinary | emergency(ids: List<Int>, round: Round)
+
 pub type Proposal {
-  pub readonly upheld: List<Place>,
+  pub readonly kind: Kind,
+  pub readonly upheld: List<Place>,  // or for an emergency, those that were chosen
   pub readonly blocks: List<Place>,
-  pub readonly unrelated_sites: List<Text>,      // their ids
-  pub readonly removed_sites: List<Text>,        // their domains
-  pub readonly emergency_locations: List<Int>?,  // the ids of `upheld`, if it's for an emergency
-  pub readonly emergency_round: Size?,           // its case's, if it's for an emergency
+  pub readonly unrelated_sites: List<Text>,  // their ids
+  pub readonly removed_sites: List<Text>,    // their domains
 }
   claim cover_all(@blocks, @upheld)
-  claim @emergency_locations is not none or @emergency_round is none
 
 // Whether these blocks, for these locations, would need a second approver in this case.
 pub spec fn takes_two(
@@ -36,20 +39,19 @@ pub spec fn takes_two(
 pub fn for_case(nodes: Nodes, removed: Removals, case: Case) -> Proposal {
   claim succeeds == (case.stage is :proposed(_))
   claim if succeeds {
-    result == work_out(nodes, removed, case, case.upheld(), none)
+    result == work_out(nodes, removed, case, case.upheld(), :ordinary)
   }
 
   if case.stage is not :proposed(_) {
     fail error.conflict("the case has no proposal now", code: "wrong_status")
   }
 
-  work_out(nodes, removed, case, case.upheld(), none)
+  work_out(nodes, removed, case, case.upheld(), :ordinary)
 }
 
 // The proposal as it would be if just the locations from `Case.choose_for_emergency` were upheld.
 pub fn for_emergency(nodes: Nodes, removed: Removals, case: Case, chosen: List<Int>) -> Proposal {
-  claim result.emergency_locations == some(chosen) and result.upheld == case.places(chosen)
-  claim result.emergency_round == case.emergency_round()
+  claim result.kind == :emergency(chosen, case.round()) and result.upheld == case.places(chosen)
 
   // One approver is enough only if each site under the blocks has a chosen location.
   claim if result.approvers_needed() == 1 {
@@ -62,7 +64,7 @@ pub fn for_emergency(nodes: Nodes, removed: Removals, case: Case, chosen: List<I
     }
   }
 
-  work_out(nodes, removed, case, case.places(chosen), chosen)
+  work_out(nodes, removed, case, case.places(chosen), :emergency(chosen, case.round()))
 }
 
 fn work_out(
@@ -70,10 +72,9 @@ fn work_out(
   removed: Removals,
   case: Case,
   upheld: List<Place>,
-  emergency_locations: List<Int>?,
+  kind: Kind,
 ) -> Proposal {
-  claim result.upheld == upheld and result.emergency_locations == emergency_locations
-  claim emergency_locations is none or result.emergency_round == case.emergency_round()
+  claim result.upheld == upheld and result.kind == kind
   claim is_choice(nodes, result.blocks, upheld)
   claim every id: Text {
     result.unrelated_sites.has(id) == is_unrelated_site(nodes, id, result.blocks, upheld)
@@ -101,77 +102,11 @@ fn work_out(
   blocks = narrowest.blocks_for(nodes, upheld)
   unrelated_sites = narrowest.unrelated_sites(nodes, case.account[0], blocks, upheld)
   removed_sites = removals.domains_under(removed, case.removals_before, case.account[0], blocks)
-  emergency_round = if emergency_locations is none { none } else { case.emergency_round() }
-  Proposal { upheld, blocks, unrelated_sites, removed_sites, emergency_locations, emergency_round }
+  Proposal { kind, upheld, blocks, unrelated_sites, removed_sites }
 }
 
 pub fn Proposal.approvers_needed(self) -> Int {
   if @unrelated_sites.is_empty() and @removed_sites.is_empty() { 1 } else { 2 }
-}
-
-data Fingerprinted is Json {
-  upheld: List<Place>,
-  blocks: List<Place>,
-  unrelated_sites: List<Text>,
-  // This is left out if it's empty, so that the first approvals that earlier builds saved count.
-  removed_sites: List<Text>?,
-  emergency_locations: List<Int>?,
-  emergency_round: Size?,
-}
-
-fn Proposal.fingerprinted(self) -> Fingerprinted {
-  removed_sites = if @removed_sites.is_empty() { none } else { @removed_sites }
-  Fingerprinted {
-    upheld: @upheld,
-    blocks: @blocks,
-    unrelated_sites: @unrelated_sites,
-    removed_sites,
-    emergency_locations: @emergency_locations,
-    emergency_round: @emergency_round,
-  }
-}
-
-// An approval names this, so that it can't count for blocks or sites that the approver didn't see.
-pub fn Proposal.fingerprint(self) -> Text {
-  codec.hex(sha256.sha256(json.encode(@fingerprinted())))
-}
-
-// Whether a saved first approval with this fingerprint is of this proposal. A case is only in round
-// 0 if an earlier build had its last emergency, and those builds' fingerprints had no round.
-pub fn Proposal.was_approved_as(self, fingerprint: Str) -> Bool {
-  // The rules and the code both call this, so only this claim would notice if it took too much.
-  claim if @emergency_round != some(0) { result == (fingerprint == @fingerprint()) }
-
-  fingerprint == @fingerprint()
-    or (@emergency_round == some(0)
-      and fingerprint == Proposal { ..self, emergency_round: none }.fingerprint())
-}
-
-// Two proposals could only share a fingerprint by a collision in SHA-256.
-pub proof fn a_fingerprint_names_one_proposal(one: Proposal, other: Proposal) {
-  spec (one_text, other_text) =
-    (json.encode(one.fingerprinted()), json.encode(other.fingerprinted()))
-  claim if one.fingerprint() == other.fingerprint() {
-    sha256.sha256(one_text) == sha256.sha256(other_text)
-  }
-
-  claim if one_text == other_text {
-    json.try_decode<Fingerprinted>(one_text) == one.fingerprinted() and one == other
-  }
-}
-
-// A proposal that was read before an emergency came into force is never the same as one that's read
-// afterwards, whatever their trees and locations.
-pub proof fn an_emergency_outdates_earlier_readings(
-  read: Proposal,
-  earlier: Case,
-  current: Proposal,
-  later: Case,
-) {
-  require read.emergency_round == earlier.emergency_round()
-  require current.emergency_round == later.emergency_round()
-  require later.has_had_emergency and later.emergency_count > earlier.emergency_count
-  claim read != current
 }
 
 // One available block, for staff to compare with the others.

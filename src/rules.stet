@@ -118,10 +118,10 @@ pub State is saved_state.Stored {
       earlier = old_case else return true
       case = new_case else return true
       if case.emergency is some(emergency) and not emergency.is_remainder_of(earlier.emergency) {
-        return case.emergency_count > earlier.emergency_count
+        return case.round().counted() > earlier.round().counted()
       }
 
-      case.emergency_count >= earlier.emergency_count
+      case.round().counted() >= earlier.round().counted()
     })
 
     kept_count = tx.keeps_rule("each emergency begins a new round", emergencies_are_counted)
