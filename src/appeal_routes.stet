@@ -134,6 +134,5 @@ fn carry_out(edit state: State, edit tx: Tx, case_id: Str, outcome: Outcome) {
     }
   }
 
-  history.record(edit state.history, edit tx, case_id, Entry { event })
-  state.update_case(edit tx, case_id, case)
+  state.update_case(edit tx, case_id, case, :act(Entry { event }))
 }

@@ -35,13 +35,13 @@ fn approve(caller: Staff<Text>, request: Request, id: Str, new: NewApproval) -> 
     var case = access.case_to_judge(state, viewer, id)
     proposed = proposal.for_case(state.nodes, state.removals, case)
     case.approve(proposed, Approval { by: tx.user_id, fingerprint: new.fingerprint }, tx.members)
-    history.record(edit state.history, edit tx, id, Entry {
+    entry = Entry {
       event: if case.stage is :blocked(_) { :blocked } else { :first_approval },
       blocks: place_view.all_in_words(state.nodes, proposed.blocks),
       text: new.text,
-    })
+    }
 
-    state.update_case(edit tx, id, case)
+    state.update_case(edit tx, id, case, :act(entry))
     http.json_of(200, case_view.of(state, viewer, id, case))
   })
 }

@@ -89,8 +89,7 @@ fn close(caller: Staff<Text>, request: Request, id: Str, closing: Closing) -> Re
     viewer = access.viewer_for_staff_change(tx)
     var case = access.case_to_judge(state, viewer, id)
     case.close()
-    history.record(edit state.history, edit tx, id, Entry { event: :closed, text: closing.text })
-    state.update_case(edit tx, id, case)
+    state.update_case(edit tx, id, case, :act(Entry { event: :closed, text: closing.text }))
     http.json_of(200, case_view.of(state, viewer, id, case))
   })
 }

@@ -117,9 +117,7 @@ fn has_site_under(locations: [Location], ids: [Int], site: Line, block: Place) -
   ids.any(id => block.covers(locations[id].place) and locations[id].place.line == site)
 }
 
-// What's left once a ruling may have cleared some of its locations. A block goes when any one site
-// under it has none left, since nobody approved blocking that site as an unrelated one. The other
-// blocks are narrowed to what's left under them.
+// What's left once a ruling may have cleared some of its locations.
 fn Emergency.after_ruling(self, locations: [Location], nodes: Nodes) -> Emergency? {
   require every id in @locations { 0 <= id < locations.size }
   claim if result is some(left) {
@@ -137,23 +135,40 @@ fn Emergency.after_ruling(self, locations: [Location], nodes: Nodes) -> Emergenc
     }
   }
 
-  open = @locations.filter(id => locations[id].finding.is_open)
-  kept = @suspension.blocks.filter(block => @locations.all(id => {
+  remainder = try @release_cleared_sites(locations)
+  cleared_ids = @locations.filter(id => not locations[id].finding.is_open)
+  remainder.narrow(cleared_ids, locations, nodes)
+}
+
+// A block goes when any one site under it has no open location left, since nobody approved blocking
+// that site as an unrelated one. Returns the other blocks with their open locations, if any.
+fn Emergency.release_cleared_sites(self, locations: [Location]) -> Emergency? {
+  require every id in @locations { 0 <= id < locations.size }
+
+  open_ids = @locations.filter(id => locations[id].finding.is_open)
+  blocks = @suspension.blocks.filter(block => @locations.all(id => {
     at = locations[id].place
-    not block.covers(at) or has_site_under(locations, open, at.line, block)
+    not block.covers(at) or has_site_under(locations, open_ids, at.line, block)
   }))
 
-  if kept.is_empty() { return none }
-  cleared = @locations.filter(id => not locations[id].finding.is_open)
-  staying = open.filter(id => kept.any(block => block.covers(locations[id].place)))
+  if blocks.is_empty() { return none }
+  covered_ids = open_ids.filter(id => blocks.any(block => block.covers(locations[id].place)))
+  Emergency { ..self, locations: covered_ids, suspension: Suspension { ..@suspension, blocks } }
+}
+
+// Narrows each block that had a cleared location under it, to the locations that are left there.
+fn Emergency.narrow(self, cleared_ids: [Int], locations: [Location], nodes: Nodes) -> Emergency {
+  require every id in cleared_ids { 0 <= id < locations.size }
+  require every id in @locations { 0 <= id < locations.size }
+
   blocks = narrowest.after_clearing(
     nodes,
-    kept,
-    cleared.map(id => locations[id].place),
-    staying.map(id => locations[id].place),
+    @suspension.blocks,
+    cleared_ids.map(id => locations[id].place),
+    @locations.map(id => locations[id].place),
   )
 
-  Emergency { locations: staying, suspension: Suspension { ..@suspension, blocks }, until: @until }
+  Emergency { ..self, suspension: Suspension { ..@suspension, blocks } }
 }
 
 // Whoever lifts a block has decided against it, so no earlier approval may help to bring it back.

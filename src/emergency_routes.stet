@@ -59,14 +59,14 @@ fn approve(caller: Staff<Text>, request: Request, id: Str, new: NewApproval) -> 
     proposed = proposal.for_emergency(state.nodes, state.removals, case, chosen)
     approval = Approval { by: tx.user_id, fingerprint: new.fingerprint }
     is_in_force = case.approve_emergency(proposed, approval, tx.members, tx.now + length)
-    history.record(edit state.history, edit tx, id, Entry {
+    entry = Entry {
       event: if is_in_force { :emergency_blocked } else { :emergency_approval },
       locations: chosen,
       blocks: place_view.all_in_words(state.nodes, proposed.blocks),
       text: new.text,
-    })
+    }
 
-    state.update_case(edit tx, id, case)
+    state.update_case(edit tx, id, case, :act(entry))
     http.json_of(200, case_view.of(state, viewer, id, case))
   })
 }
@@ -78,7 +78,7 @@ fn lift(caller: Staff<Text>, request: Request, id: Str, lifting: Lifting) -> Res
     viewer = access.viewer_for_staff_change(tx)
     var case = access.case_to_judge(state, viewer, id)
     case.lift_emergency()
-    state.update_case(edit tx, id, case, lifting.text)
+    state.update_case(edit tx, id, case, :lift(lifting.text))
     http.json_of(200, case_view.of(state, viewer, id, case))
   })
 }
@@ -95,7 +95,7 @@ fn expire(edit state: State, edit tx: Tx, id: Str) {
   // This adds to the history, so a store that new members or answers have filled would refuse it,
   // and the block would outlast its time.
   tx.allow_when_full()
-  state.update_case(edit tx, id, case)
+  state.update_case(edit tx, id, case, :expiry)
 }
 
 // For `main`. The job only starts along with the routes, so after an outage the first replies would

@@ -31,9 +31,13 @@ pub State is store.Tables
 
 pub const database = saved_state.Database<State>.new()
 
-// Saves a case that may have come to require blocks, or ceased to. Record what changed it first,
-// since this adds the entry for any of its emergency's blocks that are released, with `text`.
-pub fn State.update_case(edit self, edit tx: Tx, id: Str, case: Case, text: Text? = none) {
+// Why a case has changed. Most acts have an entry of their own in its history, but a lift or an
+// expiry shows only as the release of the emergency's blocks.
+pub type Cause = act(Entry) | lift(reason: Text) | expiry
+
+// Saves a case that may have come to require blocks, or ceased to. Its history gets the cause, and
+// then whatever has become of its emergency's blocks.
+pub fn State.update_case(edit self, edit tx: Tx, id: Str, case: Case, cause: Cause) {
   claim @cases.row(id) == some(case)
   claim if (old @cases).row(id) is some(earlier) {
     every key: BlockKey {
@@ -55,13 +59,25 @@ pub fn State.update_case(edit self, edit tx: Tx, id: Str, case: Case, text: Text
   blocks.impose(edit @blocks, case.blocks(), id, tx.now)
   @cases.put(id, case)
 
-  if earlier.emergency is not none and not released.is_empty() {
-    entry = Entry {
-      event: :emergency_released,
-      blocks: place_view.all_in_words(@nodes, released),
-      text,
-    }
+  if cause is :act(entry) { history.record(edit @history, edit tx, id, entry) }
+  if earlier.emergency is none or released.is_empty() { return }
 
-    history.record(edit @history, edit tx, id, entry)
+  narrower = place_view.all_in_words(@nodes, narrower_blocks(earlier, case))
+  if not narrower.is_empty() {
+    narrowing = Entry { event: :emergency_narrowed, blocks: narrower }
+    history.record(edit @history, edit tx, id, narrowing)
   }
+
+  history.record(edit @history, edit tx, id, Entry {
+    event: :emergency_released,
+    blocks: place_view.all_in_words(@nodes, released),
+    text: if cause is :lift(reason) { reason } else { none },
+  })
+}
+
+// The blocks that have taken the place of wider ones in the same emergency. Those of another
+// emergency, or of the ordinary proposal, are in the entry for their approval.
+fn narrower_blocks(earlier: Case, later: Case) -> List<Place> {
+  is_same_emergency = later.emergency is not none and later.round() == earlier.round()
+  if is_same_emergency { blocks.without(later.blocks(), earlier.blocks()) } else { [] }
 }

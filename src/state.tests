@@ -67,7 +67,7 @@ fn add_blocked(edit state: State, id: Str, case: Case) {
 
 fn save(edit state: State, id: Str, case: Case) {
   var tx = saved_state.fake_tx("sam", Moment.epoch())
-  state.update_case(edit tx, id, case)
+  state.update_case(edit tx, id, case, :act(Entry { event: :remarked }))
 }
 
 fn report_of(url: Str, location_id: Int = 0, reporter: Text? = none) -> Report {

@@ -6,12 +6,10 @@ import server/rate
 import server/saved_state { Tx }
 import server/verbs { Verbs }
 import ./access { Viewer }
-import ./blocks
 import ./case_view
 import ./fields { LocationIds, Statement }
 import ./finding { Answer, Ruling }
 import ./history { Entry, Event }
-import ./place_view
 import ./room
 import ./state { State, database }
 
@@ -111,18 +109,9 @@ fn add_ruling(caller: Staff<Text>, request: Request, id: Str, new: NewRuling) ->
   database.write(request, caller, (state, tx) => {
     viewer = access.viewer_for_staff_change(tx)
     var case = access.case_to_judge(state, viewer, id)
-    earlier_blocks = copy case.blocks()
     case.rule(ruling, locations, state.nodes)
     entry = Entry { event: ruling_event(ruling), locations, text }
-    history.record(edit state.history, edit tx, id, entry)
-
-    narrower = place_view.all_in_words(state.nodes, blocks.without(case.blocks(), earlier_blocks))
-    if not narrower.is_empty() {
-      narrowing = Entry { event: :emergency_narrowed, blocks: narrower }
-      history.record(edit state.history, edit tx, id, narrowing)
-    }
-
-    state.update_case(edit tx, id, case)
+    state.update_case(edit tx, id, case, :act(entry))
     http.json_of(200, case_view.of(state, viewer, id, case))
   })
 }
