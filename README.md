@@ -1,14 +1,18 @@
 # Hosting Complaint Escalation
 
-An HTTP service that passes abuse complaints down a chain of hosting resellers, and proposes the
-narrowest suspension when nobody fixes the problem.
+This is an HTTP service for a hosting company whose resellers have customers of their own, sometimes
+several layers down. It passes each abuse complaint down that chain of resellers. If nobody fixes
+the problem, it proposes the suspension that takes the fewest innocent sites offline.
 
-1. Anyone reports a URL. Reports about one kind of abuse in one account are grouped into a case.
-2. Each party, from the top reseller down to the customer, has a turn to fix the problem, contest
-   it or pass it on. Staff rule on each answer.
+1. Anyone reports a URL, which is called a *location*. Reports about one kind of abuse in one
+   account are grouped into a *case*.
+2. The case's *chain* is its parties, from the top reseller down to the customer. Each has a turn to
+   fix the problem, contest it or pass it on. Staff rule on each answer.
 3. When the turns have run out, the service proposes blocks on paths, sites, accounts or a server.
-   One member of staff approves them, or two if any unrelated site would be affected, or a site has
-   been removed from under those blocks since the case opened.
+   A site is *unrelated* if it has no upheld location in the case. One member of staff approves the
+   blocks, or two if they'd affect an unrelated site, or a site has been removed from under them
+   since the case opened. An approver names the proposal that they read by its *fingerprint*, which
+   is a hash of it.
 4. Whoever is blocked can appeal. Closing a case releases its blocks, and staff record the
    restoration of each one that no other case requires.
 
@@ -26,23 +30,9 @@ staff see or do in a case is for those outside its chain.
 The service keeps the list of blocks, and doesn't apply them. It sends no mail and calls no other
 system, so parties have to ask it for their cases. NOTES.md has the finer rules.
 
-## Known limits
-
-- Parties don't see a remark by staff, so staff can't reply to them that way.
-- A member of staff who is under a block, but outside its case's chain, can lift it.
-- Deciding an appeal as `overturned` dismisses the whole case, even if the appeal came from a
-  neighbor who only wanted their own site back.
-- A page that's known only by its query counts as the page without it. So a report of `/?p=123` is
-  about the home page, and a block on that takes the whole site offline.
-- Members' names can look alike, as `carl` and `carI` do, so check before you make someone a holder
-  or appoint them to the staff.
-- Some disguised URLs, such as `https://a@b@shop.example/x`, get 400 though a browser would open
-  them. The reporter has to tidy the URL first.
-- Joining doesn't stop when reports do. Anyone can join, 600 times an hour from one address, so a
-  flood of new members can use up the room that's kept for answers and staff (see "A full store").
-  So can a party who answers at length in thousands of cases.
-
 ## Running it
+
+Build the service, and start it with a name and a password for its admin:
 
     stet build
     ADMIN_NAME=admin ADMIN_PASSWORD='a long password' tmp/main
@@ -51,22 +41,51 @@ It listens on `HOST` (127.0.0.1) and `PORT` (8080), and keeps its data in the fo
 `TURN_LENGTH` (48h) is how long each party has, and `EMERGENCY_LENGTH` (168h) is how long an
 emergency lasts. Neither can be zero. Set `HOSTS` to the names that it's deployed under.
 
-With the server running, this hosts a site, reports it, and has its owner contest the report:
+### From a report to a block
 
-    post() { curl -s "127.0.0.1:8080$1" -H "Authorization: Bearer $2" --json "$3"; }
+This example needs curl 7.82 or later. Start the service on a new folder, with very short turns:
+
+    DATA=$(mktemp -d) TURN_LENGTH=2s ADMIN_NAME=admin ADMIN_PASSWORD='a long password' tmp/main
+
+In another terminal, log in as the admin, who counts as staff. Have a reseller, Rita, and her
+customer, Carl, join:
+
+    get() { curl -s -w '\n' "127.0.0.1:8080$1" -H "Authorization: Bearer $2"; }
+    post() { curl -s -w '\n' "127.0.0.1:8080$1" -H "Authorization: Bearer $2" --json "$3"; }
+    guest() { curl -s -w '\n' "127.0.0.1:8080$1" --json "$2"; }
     field() { grep -o "\"$1\":\"[^\"]*" | head -1 | cut -d'"' -f4; }
 
-    admin=$(curl -s 127.0.0.1:8080/login --json '{"name":"admin","password":"a long password"}' | field token)
-    joined=$(curl -s 127.0.0.1:8080/join --json '{"name":"carl","password":"carl keeps a shop"}')
-    carl=$(echo "$joined" | field token) carl_id=$(echo "$joined" | field id)
+    admin=$(guest /login '{"name":"admin","password":"a long password"}' | field token)
+    joined=$(guest /join '{"name":"rita","password":"she resells hosting"}')
+    rita=$(echo "$joined" | field token) rita_id=$(echo "$joined" | field id)
+    carl_id=$(guest /join '{"name":"carl","password":"he keeps a shop"}' | field id)
+
+Put Rita's account on a server, Carl's account in hers, and his site in his:
 
     server=$(post /servers $admin '{"name":"web-1"}' | field id)
-    account=$(post /accounts $admin '{"parent":"'$server'","name":"carl","holder":"'$carl_id'","can_block":true}' | field id)
-    post /sites $admin '{"parent":"'$account'","domain":"shop.example","can_block":true,"can_block_paths":true}'
+    ritas=$(post /accounts $admin '{"parent":"'$server'","name":"rita","holder":"'$rita_id'","can_block":true}' | field id)
+    carls=$(post /accounts $admin '{"parent":"'$ritas'","name":"carl","holder":"'$carl_id'","can_block":true}' | field id)
+    post /sites $admin '{"parent":"'$carls'","domain":"shop.example","can_block":true,"can_block_paths":true}'
 
-    curl -s 127.0.0.1:8080/reports --json '{"url":"https://shop.example/login","category":"phishing","description":"A fake bank login."}'
-    id=$(curl -s 127.0.0.1:8080/cases -H "Authorization: Bearer $carl" | field id)
-    post /cases/$id/answers $carl '{"answer":"contest","locations":[0],"text":"It is our own login."}'
+Someone reports a page. The case goes to Rita first, and a first turn always has an extra hour. She
+contests the report, the admin upholds it, and she passes the case on to Carl:
+
+    guest /reports '{"url":"https://shop.example/login","category":"phishing","description":"A fake bank login."}'
+    id=$(get /cases $rita | field id)
+    post /cases/$id/answers $rita '{"answer":"contest","locations":[0],"text":"It is the login of the shop."}'
+    post /cases/$id/rulings $admin '{"ruling":"uphold","locations":[0],"text":"It has the logo of a bank."}'
+    post /cases/$id/pass $rita '{}'
+
+Carl lets his turn run out, so the service proposes to block that one path. That affects no
+unrelated site, so the admin's approval is enough:
+
+    sleep 5
+    get /cases/$id/proposal $admin
+    fingerprint=$(get /cases/$id/proposal $admin | field fingerprint)
+    post /cases/$id/approvals $admin '{"fingerprint":"'$fingerprint'","text":"It is still online."}'
+    get '/blocks?status=required' $admin
+
+The case is now `blocked`, and the last reply lists the path `/login` of shop.example as `required`.
 
 ### A lost or stolen admin login
 
@@ -110,6 +129,22 @@ The service doesn't erase a contact from backups, or wipe the disk blocks that i
 use, so encrypt the disk. Restoring a backup brings back the contacts that were erased since. If a
 report was sent with an `idempotency-key`, a hash of that request is kept for a day, and can then
 stay in the files likewise.
+
+## Known limits
+
+- Parties don't see a remark by staff, so staff can't reply to them that way.
+- A member of staff who is under a block, but outside its case's chain, can lift it.
+- Deciding an appeal as `overturned` dismisses the whole case, even if the appeal came from a
+  neighbor who only wanted their own site back.
+- A page that's known only by its query counts as the page without it. So a report of `/?p=123` is
+  about the home page, and a block on that takes the whole site offline.
+- Members' names can look alike, as `carl` and `carI` do, so check before you make someone a holder
+  or appoint them to the staff.
+- Some disguised URLs, such as `https://a@b@shop.example/x`, get 400 though a browser would open
+  them. The reporter has to tidy the URL first.
+- Joining doesn't stop when reports do. Anyone can join, 600 times an hour from one address, so a
+  flood of new members can use up the room that's kept for answers and staff (see "A full store").
+  So can a party who answers at length in thousands of cases.
 
 ## Routes
 
