@@ -190,12 +190,9 @@ A list has `items`, and takes `?limit=` and `?from=`, which is the `next` of the
 
 ## What's proved
 
-The numbers are those of the rules in NOTES.md. What's said of the stored data holds for every route
-and job, including any that's added later. The last list here says where all the proofs stop.
-
-A *location* is a reported page, and a case's *chain* is its parties, from the top reseller down. A
-site is *unrelated* if it has no upheld location in the case. An approver names the proposal that
-they read by its *fingerprint*, which is a hash of it.
+`stet prove` proves all that this section says, within the limits under "Where the proofs stop".
+What's said of the stored data holds for every route and job, including any that's added later. The
+numbers are those of the rules in NOTES.md.
 
 **The blocks (1 and 2)**
 - A proposal's blocks are all available, and cover every upheld location. A case is only ever
@@ -204,116 +201,150 @@ they read by its *fingerprint*, which is a hash of it.
   and the pages whose URLs go on from it with a slash.
 - A proposal lists exactly the unrelated sites that it affects. No other available blocks could
   cover those locations and spare any of those sites.
-- A report is filed under its URL's path, on the site that has its URL's host. No location is added
-  without such a report, or moved later. Reading the URL is only tested.
+- A report is filed under the host and path that were read from its URL. No location is added
+  without such a report, or moved later.
+- Only staff change the tree. A node never moves, or goes while it's in use.
 
 **Approvals (3)**
 - A proposal that lists an unrelated or a removed site becomes a block only when two different
-  members of staff have each approved it in a request of their own, and the first is still staff.
+  members of staff have each approved its fingerprint in a request of their own, and the first is
+  still staff. Two proposals could only share a fingerprint by a collision in SHA-256.
 - If a block would need two approvers in a case, it still needs two in that case, whatever is then
-  removed from the tree.
-- `removed_sites` is in alphabetical order, and has each domain once. That it leaves out the sites
-  that were removed before the case opened is only tested.
-- Both approvals have that proposal's fingerprint, which another proposal could only share by a
-  collision in SHA-256. That staff are shown the proposal that goes with a fingerprint, and that the
-  route passes on the one that they sent, is only tested.
-- While a case is blocked on one approval, its blocks cover no unrelated site, even a newer one.
+  removed from the tree. `removed_sites` is in alphabetical order, and has each domain once.
+- No site is added under a block. While a case is blocked on one approval, its blocks cover no
+  unrelated site.
 
 **Closing (4)**
 - Each block that a case requires, even for an emergency, is on the list of blocks, with just the
   cases that require it. So ending or replacing one case's blocks lifts no other case's.
 - `GET /blocks` shows a block as `released` exactly when no case requires it, and `?status=` shows
-  only blocks with that status. That its pages miss none is only tested, and so is that a released
-  block stays listed until it's restored.
+  only blocks with that status.
 
-**Turns (5)**
+**Turns and appeals (5)**
 - An open case's chain is every present holder of the server and the accounts above each of its
   locations, and nobody else.
 - No case is `proposed` or `blocked` until each of them has had a turn and every answer has its
   ruling. Only an emergency blocks anything sooner.
 - A case moves past a party only after its full turn length, or when that party passes it on. That
-  goes by the clock, so an outage can use up a turn. That the length comes from `TURN_LENGTH` is
-  only tested.
+  goes by the clock, so an outage can use up a turn.
 - A location joins a case only while the first party still has a full turn length left.
 - The service accepts any answer that's given in time by the party whose turn it is, about locations
-  that are reported or upheld. Only staff settle an answer, and a dismissal or a confirmed fix is
-  final.
+  that are reported or upheld. Only staff settle an answer.
+- While a case is blocked or has an emergency, the service accepts an appeal from anyone in its
+  chain or under its blocks who has none open in it.
 
 **Emergencies (1 to 3, 5 and 6)**
-- One comes into force only in a phishing, malware or illegal-content case that's in its turns, and
-  only for open locations. It gets just the blocks of its proposal at that moment, and all that's
-  said above of a proposal holds for that, with the chosen locations as the upheld ones.
-- If that proposal lists an unrelated or a removed site, two different members of staff have each
-  approved its fingerprint, and the first is still staff. That first approval is then used up. An
-  emergency's fingerprint could only match an ordinary one by a collision in SHA-256.
-- The same goes for one that was read before an emergency came into force in that case, and any that
-  is read afterwards. An approval is only taken with the present one, so none is used twice. A first
-  approval of a renewal that an earlier build saved counts under the fingerprint that it had then.
+- An emergency comes into force only in a phishing, malware or illegal-content case that's in its
+  turns, and only for open locations. All that's said above of a proposal's blocks and approvers
+  holds for it, with the chosen locations as the upheld ones.
+- Its fingerprint differs from the ordinary proposal's, and changes each time an emergency comes
+  into force in the case. An approval is only taken with the present one, so none is used twice. A
+  first approval of a renewal that an earlier build saved counts under the fingerprint that it had.
 - While it stands, each location that it lists is open and under its blocks. No ruling, new site or
   lone approval puts an unrelated site under them.
-- Without new approvals, as at a ruling, it never comes to block a page that it didn't.
-- When a ruling narrows a block on a site or a path, no other available blocks within it could cover
-  what's left there and spare a page. Which blocks a ruling narrows or releases is otherwise only
-  tested. Clearing one site releases a block that it shares with another, even if the abuse there
-  goes on.
+- Only new approvals move its `until`, or make it block a page that it didn't. A job is always set
+  for that time, and ends it if it runs then or later, but never earlier.
+- When a block on a site or a path is narrowed, no other available blocks within it could cover
+  what's left there and spare a page.
 - Its coming into force changes no turn, deadline or finding, and what's said above of turns holds
   while it stands. It never stands in a case that's `blocked` or `closed`.
-- Only new approvals add to it or move its `until`. A job is always set for that time, and ends it
-  if it runs then or later, but never earlier. That the job runs on time, even after downtime, and
-  that `until` comes from `EMERGENCY_LENGTH`, is only tested.
 - A lift ends the emergency, withdraws any first approval of another, and changes nothing else in
   the case. With no emergency to lift, it's refused and changes nothing.
 
-**Staff in their own cases (8)**
-- Nobody in a case's chain rules on it, approves it, closes it, or approves or lifts its emergency,
-  and a first approval of theirs never leads to a block. As staff, they can still change the tree
-  that its proposal goes by.
-- No appeal is decided by whoever made it, or by someone in its case's chain.
-- Someone in the chain sees the same case, reports and history whether or not they're staff, and
-  never a reporter's contact. The check that guards a case's staff routes refuses them either way.
-  The lists of cases and appeals, and the code `own_case`, are only tested.
-
 **What parties see (7)**
-- What a party is shown of a report doesn't depend on its contact. Only staff and the reporters' own
-  routes can get at a contact. That those routes show it only for its own receipt is only tested.
-- The `next` of a page of reports is too short to hold a receipt. That it's no help in guessing one
-  is only tested.
-- Earlier builds let parties find receipts, so a report that's marked as from one of those shows no
-  contact on its receipt. That their reports get that mark is only tested. Such a receipt can still
-  erase the contact.
 - A case is only shown to staff, or to a party whom it has reached. They're shown the turn's real
   deadline, and the locations' real findings. It reaches a party before their turn only when an
   emergency comes into force, and then reaches the whole chain for good.
 - A party can't tell that a case exists before it reaches them, by asking for it, its reports or its
   history. Nor can they from the check that guards an answer, a pass, a remark or an appeal. But
   anyone under its blocks may appeal, and so can tell.
-- A page of reports or history has only that case's rows. In a history, a party gets no entry that's
-  marked as another party's, and isn't told who made an entry. That each answer, remark and appeal
-  is marked with its party is only tested.
-- These proofs don't cover other cursors, timing, the other routes, or a new route that reads the
-  tables for itself. They trust each handler to pass on its real caller.
+- What a party is shown of a report doesn't depend on its contact. Only staff and the reporters' own
+  routes can get at a contact, and those routes get none from a report that's marked as an earlier
+  build's.
+- A page of reports or history has only that case's rows, and the `next` of a page of reports is too
+  short to hold a receipt. In a history, a party gets no entry that's marked as another party's, and
+  isn't told who made an entry.
 
-**Erasing a contact (11)**
+**Staff in their own cases (7 and 8)**
+- Nobody in a case's chain rules on it, approves it, closes it, or approves or lifts its emergency,
+  and a first approval of theirs never leads to a block. As staff, they can still change the tree
+  that its proposal goes by.
+- No appeal is decided by whoever made it, or by someone in its case's chain.
+- Someone in the chain sees the same case, reports and history whether or not they're staff, and
+  never a reporter's contact. The check that guards a case's staff routes refuses them either way.
+
+**The record (9 to 11)**
+- No entry in a history is changed or removed. A dismissal or a confirmed fix is final, and an
+  appeal is decided once.
+- Resetting a login changes no case, block or appeal, and only adds to histories.
 - Erasing works for any receipt that exists, and leaves the report as if it had been sent without a
-  contact. Neither its receipt nor its case's list of reports then shows one.
+  contact. Neither its receipt nor its case's list of reports then shows one. It changes no other
+  report, and no case, block, appeal or history.
 - A report is never removed, or changed in any other way, so no request or job brings an erased
-  contact back. That this outlasts a restart is only tested. So is that the contact leaves the data
-  folder.
-- A change that erases a contact changes no other report, and no case, block, appeal or history.
+  contact back.
 
-**History and the rest (9)**
-- No entry in a history is changed or removed.
-- While a case is blocked or has an emergency, the service accepts an appeal from anyone in its
-  chain or under its blocks who has none open in it. An appeal is decided once.
-- Only staff change the tree. A node never moves, or goes while it's in use, and no site is added
-  under a block.
+## What's only tested
 
-**Resetting a login (10)**
-- A reset changes no case, block or appeal, and only adds to histories. That it adds to those of
-  just the member's open cases is only tested.
+`stet test --scripts` tests all of this, and none of it is proved.
 
-**Where all the proofs stop**
-- They know logins, and not people. One person with two staff logins counts as two approvers, and a
+**Reports and receipts**
+- A URL is read into the right host and path, and the right reports share a case.
+- A receipt shows its own report as it was sent, and no other contact. An earlier build's report is
+  marked as such.
+- No log, and no reply but the first, gives out a receipt, and a cursor is no help in guessing one.
+- An erased contact stays erased after a restart, and leaves the data folder.
+
+**Turns, rulings and appeals**
+- A case's chain is stored from the top down. Its turns last `TURN_LENGTH`, and end on time.
+- Each ruling and each decision of an appeal has the effect that NOTES.md gives.
+- A history records what happened, and marks each answer, remark and appeal with its party.
+
+**Proposals and blocks**
+- Staff are shown the proposal that goes with a fingerprint, and the route passes on the fingerprint
+  that they sent.
+- The counts in `candidates` are right, and `removed_sites` leaves out the sites that were removed
+  before the case opened.
+- The pages of `GET /blocks` miss no block, and a released block stays listed until it's restored.
+
+**Emergencies**
+- An emergency lasts `EMERGENCY_LENGTH`, and its job runs on time, even after downtime.
+- A ruling narrows and releases just the blocks that NOTES.md says.
+- A case and a receipt show the emergency, and a block keeps its `since` when another emergency or
+  the ordinary blocks take over.
+
+**Who sees what**
+- Each route, node and appeal is open to just the right people, and a party's list has all their
+  cases.
+- No route's reply to a party depends on a contact, or on a case that hasn't reached them. Each
+  route is tried in two worlds that differ only in that. NOTES.md has the exceptions: receipts,
+  reports of a blocked page, the blocks over a party's own nodes, and what staff can tell from the
+  tree and the blocks.
+- A party who joins the staff sees no more of their case in a list, and is refused with `own_case`.
+
+**Logins**
+- A reset ends the old password and sessions, refuses the passwords that joining does, and is
+  recorded in just the member's open cases.
+- A start that adds an admin demotes the earlier ones, and no other start changes a role.
+
+**Load and failures**
+- No flood of reports or remarks shuts out parties or staff (12). test/floods.stet fills the built
+  server with each kind. A party can't store much faster than a stranger can report.
+- The service copes with races, crashes and disk faults in a simulation, and gives no 500 to the
+  generated requests that a search sends to every route.
+- It takes the largest case that the limits allow, which test/largest.stet sends it.
+
+## What's checked on every change
+
+The named rules in src/rules.stet also run on every change, and one that breaks them is refused.
+Two things are checked that often, but aren't proved:
+
+- A second count of the sites in the tree, made another way, has to agree that one approver is
+  enough.
+- A report that's matched to an open case by its address has to find that very page in the case.
+
+## Where the proofs stop
+
+- The proofs know logins, and not people. One person with two staff logins counts as two approvers, and a
   party with a second login on the staff can judge their own case.
 - **The admin is trusted not to act through another login.** They can appoint a second one of their
   own, or reset a member's password and sign in as that member.
@@ -326,41 +357,11 @@ they read by its *fingerprint*, which is a hash of it.
   emergency, neither takes any waiting.
 - They take the server library's word for sign-in, roles, the clock and the store, which can still
   refuse a request, as when the disk fails.
+- Those about what parties see don't cover timing, any cursor but that of a case's reports, a route
+  that isn't named there, or a new one that reads the tables for itself. They trust each handler to
+  pass on its real caller.
 - What's said of one request, such as a read, an answer, an appeal, a lift, an erasure or a reset,
   is proved of the function that does the work. That its route calls that function, saves the
   result and sends the reply is only tested.
 - What's said to hold at all times, such as that the list of blocks matches the cases, is proved
   for a server that started empty. Data that an earlier build saved isn't checked against it.
-
-## What's checked on every change
-
-The named rules in src/rules.stet also run on every change, and one that breaks them is refused.
-These two are only checked, and not proved:
-
-- A second count of the sites in the tree, made another way, has to agree that one approver is
-  enough.
-- A report that's matched to an open case by its address has to find that very page in the case.
-
-## What's only tested
-
-- Reading a URL, which reports share a case, and that a case's chain is stored from the top down.
-- That no route's reply to a party depends on a contact, or on a case that hasn't reached them.
-  Each route is tried in two worlds that differ only in that. NOTES.md has the exceptions: receipts,
-  reports of a blocked page, the blocks over a party's own nodes, and what staff can tell from the
-  tree and the blocks.
-- That a receipt shows its report as it was sent, and that no log, and no reply but the first, gives
-  out a receipt.
-- That a party who joins the staff sees no more of their case in a list, at any stage.
-- That a start which adds an admin demotes the earlier ones, and that no other start changes a role.
-- That a reset ends the old password and sessions, and refuses the passwords that joining does.
-- Who may use each route and see each node or appeal, and that a party's list has all their cases.
-- That turns end on time, the effect of rulings and appeals, what a history records, and the counts
-  in `candidates`.
-- What a case and a receipt show of an emergency, and that a block keeps its `since` when another
-  emergency or the ordinary blocks take over. Emergencies are also compared with a plain model.
-- That requests are accepted, and get no 500. A search sends generated requests to every route.
-- That a party can't store much faster than a stranger can report.
-- That no flood of reports or remarks shuts out parties or staff (12). test/floods.stet fills the
-  built server with each kind.
-- Races, crashes and disk faults, in a simulation. test/largest.stet takes the largest case that
-  the limits allow through the built server.
