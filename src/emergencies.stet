@@ -9,6 +9,8 @@ pub data Emergency {
 
 // Whether this is the earlier emergency, or a part of it that ends at the same time.
 pub fn Emergency.is_remainder_of(self, earlier: Emergency?) -> Bool {
+  claim if earlier == some(self) { result }
+
   // A part blocks no page that the whole didn't.
   claim if result and earlier is some(whole) {
     every page: Place {

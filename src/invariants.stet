@@ -1,39 +1,6 @@
-// What's proved of the stored data, and would be too slow to test at each change.
+// What's proved of the stored data, and would be too slow to test at each change. The end of
+// `State.rules` holds every route and job to these.
 part of state
-
-// `State.rules` holds every route and job to these, which never run. The numbers are NOTES.md's.
-fn keep_invariants(before: State, after: State, tx: Tx) {
-  if tx.skips_proof { return }
-
-  // Rules 1 and 2. The blocks are the proposal's, for reported pages that are still hosted.
-  proved require adds_only_reported_locations(before, after)
-  proved require blocks_what_was_approved(before, after)
-  proved require emergencies_are_as_approved(before, after)
-  proved require if tree.is_whole(before.nodes) { tree.is_whole(after.nodes) }
-  proved require if tree.is_whole(before.nodes) and before.open_locations_are_hosted() {
-    after.open_locations_are_hosted()
-  }
-
-  // Rule 3.
-  proved require if before.counts_next_removal() { after.counts_next_removal() }
-  proved require if before.counts_next_removal() { keeps_second_approvers(before, after) }
-  proved require if before.blocks_match_cases() and before.spares_unrelated_sites() {
-    after.spares_unrelated_sites()
-  }
-
-  proved require if before.blocks_match_cases() and before.open_locations_are_hosted() {
-    only_two_catch_a_site(before, after)
-  }
-
-  // Rule 4.
-  proved require if before.blocks_match_cases() { after.blocks_match_cases() }
-
-  // Rule 5.
-  proved require if before.chains_are_whole() { after.chains_are_whole() }
-
-  // Rule 11.
-  proved require erases_nothing_else(before, after)
-}
 
 // ## Of every state
 
