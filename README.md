@@ -109,7 +109,7 @@ limit is left** for answers, appeals, staff and logins. Under `512M`, that's 128
 answers of 8,000 bytes, or 100 approvals or lifts in the largest case. New members use it too.
 
 The log has a line with 507 when a write is refused. Nothing in a case is ever deleted, except a
-contact that its reporter erases, so then:
+contact that its reporter erases, so the store won't empty by itself:
 1. Stop the flood's addresses at your proxy or firewall.
 2. Restart the service with a higher `STET_MEMORY`, on a larger machine if need be. Do that too if
    an earlier build let reports fill three quarters, since none of the room is then left.
@@ -149,7 +149,8 @@ stay in the files likewise.
 ## Routes
 
 Bodies are JSON, and a field with `?` may be left out. A refusal is `{"error": CODE, "message": …}`.
-A list has `items`, and takes `?limit=` and `?from=`, which is the `next` of the page before.
+A list has `items`, and takes `?limit=`, from 1 to 200, and `?from=`, which is the `next` of the page
+before.
 
 | Who | Route | Body, or what it shows |
 |-|-|-|
@@ -203,7 +204,8 @@ numbers are those of the rules in NOTES.md.
   cover those locations and spare any of those sites.
 - A report is filed under the host and path that were read from its URL. No location is added
   without such a report, or moved later.
-- Only staff change the tree. A node never moves, or goes while it's in use.
+- Only staff change the hosting tree, whose *nodes* are its servers, accounts and sites. A node
+  never moves, or goes while it's in use.
 
 **Approvals (3)**
 - A proposal that lists an unrelated or a removed site becomes a block only when two different
@@ -237,9 +239,10 @@ numbers are those of the rules in NOTES.md.
 - An emergency comes into force only in a phishing, malware or illegal-content case that's in its
   turns, and only for open locations. All that's said above of a proposal's blocks and approvers
   holds for it, with the chosen locations as the upheld ones.
-- Its fingerprint differs from the ordinary proposal's, and changes each time an emergency comes
-  into force in the case. An approval is only taken with the present one, so none is used twice. A
-  first approval of a renewal that an earlier build saved counts under the fingerprint that it had.
+- Barring a collision in SHA-256, its fingerprint differs from the ordinary proposal's, and changes
+  each time an emergency comes into force in the case. An approval is only taken with the present
+  one, so none is used twice. A first approval of a renewal that an earlier build saved counts under
+  the fingerprint that it had.
 - While it stands, each location that it lists is open and under its blocks. No ruling, new site or
   lone approval puts an unrelated site under them.
 - Only new approvals move its `until`, or make it block a page that it didn't. A job is always set
@@ -333,10 +336,10 @@ numbers are those of the rules in NOTES.md.
   generated requests that a search sends to every route.
 - It takes the largest case that the limits allow, which test/largest.stet sends it.
 
-## What's checked on every change
+## What's checked as it runs
 
 The named rules in src/rules.stet also run on every change, and one that breaks them is refused.
-Two things are checked that often, but aren't proved:
+These two things are only checked as the service runs, and aren't proved:
 
 - A second count of the sites in the tree, made another way, has to agree that one approver is
   enough.
@@ -344,8 +347,8 @@ Two things are checked that often, but aren't proved:
 
 ## Where the proofs stop
 
-- The proofs know logins, and not people. One person with two staff logins counts as two approvers, and a
-  party with a second login on the staff can judge their own case.
+- The proofs know logins, and not people. One person with two staff logins counts as two approvers,
+  and a party with a second login on the staff can judge their own case.
 - **The admin is trusted not to act through another login.** They can appoint a second one of their
   own, or reset a member's password and sign in as that member.
 - They know only the sites that are in the tree, or were removed after the case opened. **A site
